@@ -1,0 +1,51 @@
+# Notes
+
+## Open questions
+The brief is silent on these, so each says what the app does until the assembly decides otherwise.
+
+1. **Do terms from before the app need three agreements?** They were agreed on paper, and leaving them out would show tired people as rested. So the secretary alone may copy a term that has already ended from the town's book. The history marks it as copied.
+2. **Does a new rest period undo what was already settled?** No. It applies to whatever is settled from then on, counting from each person's last day served.
+3. **Is there credit for a term that nobody finished?** No. The holder is credited once the term has ended, if somebody was serving on its last day.
+4. **May someone who is resting be named?** Only if they live abroad. They can then arrange a stand-in, but can't serve in person until they have rested.
+5. **Does a short stint earn the whole rest?** Yes, counted from its last day. Its server may still go back to that same term.
+
+## Rules that must always hold
+- Nobody serves two terms on the same day, and no term is served by two people on the same day.
+- Nobody is put down to serve during their rest, or so soon before a term that they have promised that they couldn't rest in between.
+- The rest falls on whoever served, and the credit goes to the holder.
+- An arrangement counts only when the holder, the stand-in and the secretary have all agreed.
+- Nobody agrees for someone else, and the three agreements come from three accounts. A secretary who is the holder or the stand-in can't approve.
+- What was agreed (the term, the people and the dates) never changes afterwards.
+- Only the secretary changes the roll, the posts, the terms and the rest period.
+- Only you say which posts you would cover, and how to reach you.
+- No term or service is struck out or cut short without a public correction, and corrections are never changed.
+- Nobody sees the town's records until the secretary has found them on the roll.
+- Your phone and where you live are seen only by you, the secretary, and someone with whom you have agreed to an arrangement that still stands.
+- A request and its notes are seen only by the holder, the stand-in and the secretary.
+
+## Other rules
+### Who may do what
+- A **visitor** can only sign in or join. A **newcomer** has an account, and waits to be found on the roll.
+- A **member** is on the roll, and sees the roll, the posts, the terms and the history.
+- A **resident** is a member who lives in town. They choose posts to cover, offer to stand in, and answer requests.
+- A **holder** is a member who was named to a term. If they live abroad they ask residents, and answer offers.
+- The **secretary** keeps the records, lets newcomers in, and approves arrangements. An **admin** does all of that, and gives out roles.
+
+### The roll
+- Someone can be on the roll, be named and serve in person with no account. They need one to agree to an arrangement.
+- The secretary says who lives in town and who lives abroad.
+- No two people on the roll, and no two posts, have the same name. A person or a post that is in the records can't be removed.
+
+### Terms
+- A day is a day in Oaxaca, wherever the reader is. A term includes its first day and its last.
+- Nobody is named until the rest period has been entered. It is in whole months, and is the same for every post.
+- Several people may hold one post at once, but nobody holds two terms at once.
+- A holder who lives in town is put down to serve in person, so has to be free and rested. One who lives abroad needs a stand-in, unless they say that they'll come back to serve.
+- Someone whose own term still needs a server isn't free to stand in during it.
+
+### Arrangements
+- A holder may ask several residents who would cover the post, and any resident who is free and rested may offer. Only one arrangement for a term waits for the secretary at a time, and approving it closes the rest.
+- An arrangement covers the term's first uncovered stretch. If it's approved after that has begun, the service starts on the day of approval. Once that stretch is over, it can't be approved.
+- Either side may back out until the service begins. After that only the secretary can end it, with a correction, and only until the term is over.
+- A term that a stand-in has begun to serve by an arrangement can't be struck out.
+- Whoever has to answer next gets an email, and both sides get one when it's decided.
