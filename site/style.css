@@ -1,0 +1,15 @@
+@import "stet/look";
+
+/* The red of cochineal, which Oaxaca dyes its wool with. The build works out the other colors. */
+@palette { color: #a3213f; gray: warm }
+
+.sign-in { width: 100%; max-width: 24rem; margin-inline: auto }
+.signed-out { visibility: hidden }
+.sign-in-again { width: 26rem; border: 0; background: none; box-shadow: none }
+.sign-in-again[open] { display: grid; gap: 1rem }
+.sign-in-again > .row { order: -1 }
+.sign-in-again::backdrop { background: var(--background) }
+fieldset[name=code] { display: contents }
+
+.form-card { max-width: 34rem }
+.field { display: grid; gap: .375rem; align-content: start }

@@ -1,0 +1,9 @@
+// The rules about who may change what. `State.rules` applies them to every change, and each
+// compares the State before it with the State after it.
+import ./state { State }
+
+pub fn only_own_name(before: State, after: State, account_id: Str) -> Bool {
+  after.names.all_changes(before.names, (id, _, _) => id == account_id)
+}
+
+pub fn records_are_untouched(before: State, after: State) -> Bool { after.town == before.town }

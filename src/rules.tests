@@ -1,0 +1,29 @@
+// These tests break each rule on purpose. The mutations never do, so nothing else would notice if a
+// rule were weakened or removed.
+import server/saved_state
+import ./records { Town }
+import ./roles { Role }
+
+fn sample() -> State { State { town: Town { name: "Yalina", rest_months: 12 } } }
+
+// Returns the name of the rule that refuses this edit, or "" if it's allowed. The account "sec" is
+// the secretary's.
+fn refusal(account_id: Str, make_edit: fn(edit State)) -> Text {
+  before = sample()
+  role = if account_id == "sec" { Role.secretary } else { Role.member }
+  var after = copy before, tx = saved_state.fake_tx(account_id, Moment.epoch(), role.rank())
+  make_edit(edit after)
+  saved_state.run_rules(before, after, edit tx)
+  if tx.broken_rule is some(rule) { "{rule.text()}" } else { "" }
+}
+
+test "only the secretary can set someone else's name" {
+  expect refusal(each("ana", "sec"), db => db.names.put("ana", "Ana")) == ""
+  expect refusal("beto", db => db.names.put("ana", "Ana")).contains("someone else's name")
+}
+
+test "only the secretary changes the rest period" {
+  no_rest = Town { name: "Yalina", rest_months: 0 }
+  expect refusal("sec", db => { db.town = no_rest }) == ""
+  expect refusal("ana", db => { db.town = no_rest }).contains("the town's records")
+}

@@ -1,0 +1,51 @@
+// What the server saves. Rows are held in memory, and each change is synced to a log on disk before
+// the reply is sent. records.stet has the rows' types, and rules.stet what every change must obey.
+import server/members
+import server/saved_state
+import server/store
+import ./records { Name, Town }
+import ./roles { Role }
+import ./rules
+
+pub type State {
+  pub town: Town? = none,
+  pub names: store.Table<Text, Name> = store.Table(),  // what each account calls itself, by its id
+}
+
+pub State is store.Tables
+
+pub const database = saved_state.Database<State>.new()
+
+// Users sign in with an email address that they've shown is theirs. Their session is in a cookie.
+pub const store_options: saved_state.Options = saved_state.Options {
+  members: members.Options {
+    token_transport: :cookie,
+    names: :confirmed_emails,
+    top_role: Role.admin.rank(),  // So that an admin who leaves can be removed by another.
+  },
+}
+
+pub State is saved_state.Stored {
+  keeps_members = true
+  keeps_jobs = true
+  staff_role = Role.secretary.rank()  // The lowest rank for an export that takes `Staff`.
+
+  // This runs after every change, whichever mutation, job or sign-up made it. If a rule is broken,
+  // nothing is saved.
+  fn rules(before: State, after: State, edit tx: saved_state.Tx) {
+    // A new table won't compile until it's listed here. Give it a rule first.
+    State { town: _, names: _ } = after
+    is_secretary = tx.role >= Role.secretary.rank()
+
+    tx.guard_rule(
+      "only the secretary can set someone else's name",
+      is_secretary or rules.only_own_name(before, after, tx.user_id),
+    )
+
+    kept_records = tx.keeps_rule(
+      "only the secretary changes the town's records",
+      is_secretary or rules.records_are_untouched(before, after),
+    )
+    proved require kept_records
+  }
+}

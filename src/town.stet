@@ -1,0 +1,22 @@
+// The town's name, and the rest period that its assembly has chosen.
+import calls { Edit }
+import server/backend { Staff, User }
+import ./records { Name, RestMonths, Town }
+import ./state { State }
+
+pub data Decisions { name: Name, rest_months: RestMonths }
+
+// This is none until the secretary has entered them.
+export query decisions(_user: User, db: State) -> Decisions? { saved_decisions(db) }
+
+fn saved_decisions(db: State) -> Decisions? {
+  db.town.map(town => Decisions { name: town.name, rest_months: town.rest_months })
+}
+
+export mutation save(_: Staff, edit db: State, change: Edit<Decisions?>) -> Decisions? {
+  chosen = change.over(saved_decisions(db))
+    else fail calls.invalid("Enter the town's name and its rest period.")
+
+  db.town = Town { name: chosen.name, rest_months: chosen.rest_months }
+  chosen
+}
