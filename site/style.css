@@ -13,3 +13,9 @@ fieldset[name=code] { display: contents }
 
 .form-card { max-width: 34rem }
 .field { display: grid; gap: .375rem; align-content: start }
+.form-dialog { width: 32rem; overflow: visible }
+.form-dialog[open] { display: grid; gap: 1rem }
+.form-dialog > * { margin: 0 }
+.person, .with-icon { display: inline-flex; align-items: center; gap: .5rem }
+.person { color: inherit; font-weight: 500; text-decoration: none }
+.person:hover { text-decoration: underline }

@@ -4,53 +4,67 @@ import server/two_worlds
 import ./account { joined, signed_in }
 import ./main { play }
 import ./people { invited }
+import ./roll
 
-// This fails if a user can see or change what's another's, or use what's only for staff. It finds
-// each export by itself, so keep it when you replace the example. If the app is meant to share
-// something, list that here.
-test "each route keeps users apart" with scenarios {
+// Members share the town's records, so this tests the roles: it fails if a newcomer can use
+// anything but their own account, a member what's for the secretary, or a secretary what's for an
+// admin. It finds each export by itself.
+test "each route refuses those who may not use it" with scenarios {
   set_time_limit(5m)
-  access_test.run(play, set_up_users, [
-    :shared("/_calls/account/join"),
-    :shared("/_calls/reset/*"),
-    :shared("/_calls/town/*"),
-  ])
+  access_test.run(play, set_up_users, [:shared("/*")])
 }
 
-// The test above lets a `:shared` route send anything. This one plays a scene twice, changing only
-// a secret, and fails if any route then sends an outsider something different. Copy it for each
-// thing that your app hides, such as a private title or a bid.
-test "only staff can tell what a member's email address is" with scenarios {
+// This plays a scene twice, changing only a secret, and fails if any route then sends an outsider
+// something different.
+test "only the secretary can tell what a member's email address is" with scenarios {
   set_time_limit(5m)
   two_worlds.run(play, worlds => {
     (admin, (bo, _)) = (signed_in("admin"), invited("bo"))
+    ann_id = admin.send(Server.roll.add(roll.Details { name: "Ann", home: :abroad }))
     _ = worlds.secretly_either(
       owner: admin,
       outsiders: [bo, anonymous()],
-      () => admin.post_call(Server.people.invite("Ann", "ann@example.com", :member)),
-      () => admin.post_call(Server.people.invite("Ann", "amy@example.com", :member)),
+      () => admin.post_call(Server.people.invite(ann_id, "ann@example.com")),
+      () => admin.post_call(Server.people.invite(ann_id, "amy@example.com")),
     )
   })
 }
 
-// List what a lower role may use after `except`, so that a route that's added later is refused too.
+// Each of these lists what a role may use after `except`, so that a new route is refused too.
+const not_for_newcomers = """
+  /_calls/* except /_calls/account/* /_calls/reset/* /_calls/session /_calls/sign_out
+  """
+
 const only_for_admins = """
   /_calls/people/* except /_calls/people/list /_calls/people/invite /_calls/people/withdraw
   /_calls/people/set_disabled
   """
 
+const only_for_secretaries: List<Text> = [
+  "/_calls/people/*",
+  "/_calls/links/*",
+  "/_calls/town/* except /_calls/town/decisions",
+  "/_calls/roll/* except /_calls/roll/list /_calls/roll/one",
+]
+
 // This is called for each of two users, on one server. If the test can't make an export work, it
-// prints a line to add here, and a release waits for that.
+// prints a line to add here.
 fn set_up_users(name: Str) -> Customer {
-  (user, signed_out, admin) = (joined(name), joined("old-{name}"), signed_in("admin"))
+  ((member, _), newcomer, admin) = (invited(name), joined("new-{name}"), signed_in("admin"))
+  signed_out = joined("old-{name}")
   expect signed_out.post("/_calls/sign_out", "").status() == 204
   ((clerk, _), (leaver, leaver_id)) =
     (invited("clerk-{name}", :secretary), invited("left-{name}", :secretary))
+  admin.send(Server.people.set_disabled(leaver_id, true))
   Customer {
-    people: [user],
-    staff: [copy admin, copy clerk],  // They may see every user's data.
-    staff_only: ["/_calls/people/*", "/_calls/town/save"],
-    refused: [(signed_out, "/_calls/account/my_name"), (clerk, only_for_admins)],
-    leavers: [(leaver, admin.new_call(Server.people.set_disabled(leaver_id, true)))],
+    people: [member],
+    staff: [copy admin, copy clerk],
+    staff_only: only_for_secretaries,
+    refused: [
+      (signed_out, "/_calls/account/me"),
+      (newcomer, not_for_newcomers),
+      (leaver, not_for_newcomers),
+      (clerk, only_for_admins),
+    ],
   }
 }

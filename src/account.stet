@@ -2,6 +2,7 @@
 import calls
 import server/backend { Password, Session, User }
 import ../share/joining { anyone_may_join }
+import ./access
 import ./account_mail
 import ./records
 import ./roles { Role }
@@ -11,10 +12,19 @@ pub type UserName = records.Name
 
 pub fn name_of(db: State, user_id: Str) -> Text { db.names.get(user_id) else "" }
 
-export query my_name(user: User, db: State) -> Text { name_of(db, user.id) }
+// `person_id` is none until the account is linked to the roll.
+pub data Me { name: Text, town: Text?, person_id: Text?, is_secretary: Bool, is_admin: Bool }
 
-export query is_staff(user: User) -> Bool { user.role >= Role.secretary.rank() }
-export query is_admin(user: User) -> Bool { user.role >= Role.admin.rank() }
+export query me(user: User, db: State) -> Me {
+  person_id = db.links.get(user.id)
+  Me {
+    name: if person_id is some(id) { db.name_of(id) } else { name_of(db, user.id) },
+    town: db.town?.name,
+    person_id,
+    is_secretary: access.is_secretary(user),
+    is_admin: user.role >= Role.admin.rank(),
+  }
+}
 
 // The page calls this twice: the first call mails a code, and the second brings it. Without that, a
 // stranger could take someone's address, and be given their records by staff who go by it. The

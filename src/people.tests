@@ -5,31 +5,29 @@ import ./main { play }
 import ./people
 import ./reset
 import ./roles { Role }
+import ./roll
 
 // Returns someone whom the admin has invited, and their account's id.
 pub fn invited(name: Str, role: Role = :member) -> (TestClient, Text) {
   (admin, since) = (signed_in("admin"), checkpoint())
-  admin.send(Server.people.invite(name, "{name}@example.com", role))
+  person_id = admin.send(Server.roll.add(roll.Details { name, home: :in_town }))
+  admin.send(Server.people.invite(person_id, "{name}@example.com"))
   anonymous().send(Server.reset.set_password(mailed_code(name, since), "a-password"))
-  (signed_in(name), id_of(admin, name))
+  id = id_of(admin, name)
+  admin.send(Server.people.set_role(id, role))
+  (signed_in(name), id)
 }
 
-fn id_of(staff: TestClient, name: Str) -> Text {
+pub fn id_of(staff: TestClient, name: Str) -> Text {
   everyone = staff.send(Server.people.list())
-  copy (everyone.first_where(it => it.email == "{name}@example.com") else panic("not listed")).id
+  copy (everyone.first_where(it => it.email.lower_ascii() == "{name.lower_ascii()}@example.com")
+    else panic("not listed")).id
 }
 
-test "an admin invites someone as staff, demotes them, and disables them"
-    with scenarios, test_tabs {
+test "an admin makes someone secretary, demotes them, and disables them" with scenarios, test_tabs {
   play(() => {
-    (office, since) = (signed_in("admin").open_tab("/account"), checkpoint())
-    office.click("People")
-    office.type("Their name", "ann")
-    office.type("Their email", "ann@example.com")
-    office.type("Their role", "secretary")
-    office.click("Invite")
-    anonymous().send(Server.reset.set_password(mailed_code("ann", since), "a-password"))
-
+    (_, office) = (invited("ann"), signed_in("admin").open_tab("/people"))
+    office.click("Make ann@example.com secretary")
     ann = signed_in("ann")
     expect ann.send(Server.people.list()).size == 2
     office.click("Make ann@example.com member")
@@ -39,14 +37,15 @@ test "an admin invites someone as staff, demotes them, and disables them"
   })
 }
 
-test "staff can't give a role, or change their equals or an admin" with scenarios {
+test "a secretary can't give a role, or change their equals or an admin" with scenarios {
   play(() => {
     ((ann, _), _) = (invited("ann", :secretary), invited("bo", :secretary))
-    inviting = Server.people.invite("cy", "cy@example.com", :secretary)
-    expect ann.send(inviting) fails e and e.kind is :forbidden
     for person in ann.send(Server.people.list()) {
       expect ann.send(Server.people.set_disabled(person.id, true)) fails e and e.kind is :forbidden
     }
+
+    promoting = Server.people.set_role(invited("cy").1, :secretary)
+    expect ann.send(promoting) fails e and e.kind is :forbidden
   })
 }
 

@@ -1,9 +1,22 @@
 // The rows that the server saves. A form shows the message that follows each `where`.
+import text_search
 
 pub type Name = Text
   where not it.is_blank() and it.char_count() <= 100, "Enter a name of up to 100 characters."
+
+// Accents, capitals and extra spaces don't make a name another one.
+pub fn is_same_name(a: Str, b: Str) -> Bool { name_key(a) == name_key(b) }
+
+fn name_key(name: Str) -> Text { text_search.fold(name).words().list().join(" ") }
+
+expect is_same_name("José Luna", " JOSE  luna") and not is_same_name("José Luna", "José Lunas")
 
 pub type RestMonths = Int where 0 <= it <= 240, "Enter a number of months from 0 to 240."
 
 // What the assembly has decided. Nobody can be named until the secretary has entered it.
 pub data Town { name: Name, rest_months: RestMonths }
+
+pub type Home = in_town | abroad
+
+// A member of the town, who may not have an account.
+pub data Person { name: Name, home: Home }

@@ -6,4 +6,12 @@ pub fn only_own_name(before: State, after: State, account_id: Str) -> Bool {
   after.names.all_changes(before.names, (id, _, _) => id == account_id)
 }
 
-pub fn records_are_untouched(before: State, after: State) -> Bool { after.town == before.town }
+pub fn records_are_untouched(before: State, after: State) -> Bool {
+  after.town == before.town
+    and after.roll.all_changes(before.roll, (_, _, _) => false)
+    and after.links.all_changes(before.links, (_, _, _) => false)
+}
+
+pub fn keeps_own_link(before: State, after: State, account_id: Str) -> Bool {
+  after.links.all_changes(before.links, (id, old_link, _) => id != account_id or old_link is none)
+}

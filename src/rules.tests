@@ -1,10 +1,20 @@
 // These tests break each rule on purpose. The mutations never do, so nothing else would notice if a
 // rule were weakened or removed.
 import server/saved_state
-import ./records { Town }
+import ./records { Person, Town }
 import ./roles { Role }
 
-fn sample() -> State { State { town: Town { name: "Yalina", rest_months: 12 } } }
+// Ana lives abroad. Beto, Cira and the secretary live in town. Each has the same id on the roll as
+// their account has.
+fn sample() -> State {
+  var db = State { town: Town { name: "Yalina", rest_months: 12 } }
+  for id in ["ana", "beto", "cira", "sec"] {
+    db.roll.put(id, Person { name: "Someone", home: if id == "ana" { :abroad } else { :in_town } })
+    db.links.put(id, id)
+  }
+
+  db
+}
 
 // Returns the name of the rule that refuses this edit, or "" if it's allowed. The account "sec" is
 // the secretary's.
@@ -26,4 +36,16 @@ test "only the secretary changes the rest period" {
   no_rest = Town { name: "Yalina", rest_months: 0 }
   expect refusal("sec", db => { db.town = no_rest }) == ""
   expect refusal("ana", db => { db.town = no_rest }).contains("the town's records")
+}
+
+test "only the secretary changes the roll, or says whose an account is" {
+  moved = Person { name: "Beto", home: :abroad }
+  expect refusal("sec", db => db.roll.put("beto", moved)) == ""
+  expect refusal("beto", db => db.roll.put("beto", moved)).contains("the town's records")
+  expect refusal("mal", db => db.links.put("mal", "nobody")).contains("the town's records")
+}
+
+test "nobody unlinks their own account" {
+  expect refusal("sec", db => db.links.remove("ana")) == ""
+  expect refusal("sec", db => db.links.remove("sec")).contains("their own account")
 }

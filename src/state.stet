@@ -3,16 +3,34 @@
 import server/members
 import server/saved_state
 import server/store
-import ./records { Name, Town }
+import ./records { Name, Person, Town }
 import ./roles { Role }
 import ./rules
 
 pub type State {
   pub town: Town? = none,
   pub names: store.Table<Text, Name> = store.Table(),  // what each account calls itself, by its id
+  pub roll: store.Table<Text, Person> = store.Table(),
+
+  // The id of the person on the roll that each account belongs to, by the account's id.
+  pub links: store.Table<Text, Text, store.InMemory, LinkIndexes> = store.Table(),
 }
 
 pub State is store.Tables
+
+pub data LinkIndexes { person: store.Index<Text> }
+
+pub LinkIndexes is store.Indexes<Text, Text> {
+  fn add_keys(edit self, _account_id: Text, person_id: Text) { @person.add_unique(person_id) }
+}
+
+pub fn State.account_of(self, person_id: Str) -> Text? {
+  @links.find(it => it.person, person_id).map(found => found.0)
+}
+
+pub fn State.name_of(self, person_id: Str) -> Text {
+  @roll.get(person_id)?.name else panic("a person who is in the records isn't removed")
+}
 
 pub const database = saved_state.Database<State>.new()
 
@@ -34,7 +52,7 @@ pub State is saved_state.Stored {
   // nothing is saved.
   fn rules(before: State, after: State, edit tx: saved_state.Tx) {
     // A new table won't compile until it's listed here. Give it a rule first.
-    State { town: _, names: _ } = after
+    State { town: _, names: _, roll: _, links: _ } = after
     is_secretary = tx.role >= Role.secretary.rank()
 
     tx.guard_rule(
@@ -47,5 +65,10 @@ pub State is saved_state.Stored {
       is_secretary or rules.records_are_untouched(before, after),
     )
     proved require kept_records
+
+    tx.guard_rule(
+      "nobody unlinks their own account",
+      rules.keeps_own_link(before, after, tx.user_id),
+    )
   }
 }

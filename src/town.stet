@@ -1,13 +1,17 @@
 // The town's name, and the rest period that its assembly has chosen.
 import calls { Edit }
 import server/backend { Staff, User }
+import ./access
 import ./records { Name, RestMonths, Town }
 import ./state { State }
 
 pub data Decisions { name: Name, rest_months: RestMonths }
 
 // This is none until the secretary has entered them.
-export query decisions(_user: User, db: State) -> Decisions? { saved_decisions(db) }
+export query decisions(user: User, db: State) -> Decisions? {
+  _ = access.viewer(db, user)
+  saved_decisions(db)
+}
 
 fn saved_decisions(db: State) -> Decisions? {
   db.town.map(town => Decisions { name: town.name, rest_months: town.rest_months })

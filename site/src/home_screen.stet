@@ -1,6 +1,7 @@
 // The first screen.
 import messages
 import ../../src/account
+import ../../src/town
 import ./layout { Shell }
 
 table Say           | text: Literal? {
@@ -10,7 +11,8 @@ table Say           | text: Literal? {
 Say is translated
 
 view HomeScreen() at "/" in Shell {
-  live name = await Server.account.my_name()
+  live me = await Server.account.me()
+  live _decisions = await Server.town.decisions()
 
-  <h1>{say(:hello(@name))}</h1>
+  <h1>{say(:hello(@me.name))}</h1>
 }

@@ -2,16 +2,19 @@
 import avatar { Avatar }
 import icons { Icon }
 import messages
+import router
 import widgets/dialog
 import widgets/toasts
 import ../../src/account
-import ../../src/town
 import ./sign_in { SignInAgain }
 
 table Say       | text: Literal? {
   app_name      | `Standing In Back Home`
   sign_in_again | `Sign in again`
   sign_out      | `Sign out`
+  sections      | `Sections`
+  home          | `Home`
+  roll          | `People`
   your_account  | `Your account`
 }
 
@@ -33,8 +36,7 @@ pub view Layout(children: view()) {
 
 // Goes around the screens that need an account.
 pub view Shell(children: view()) in Layout {
-  live name = await Server.account.my_name()
-  live decisions = await Server.town.decisions()
+  live me = await Server.account.me()
 
   // Shows what other people have done meanwhile.
   task live { await Server.follow_changes() }
@@ -43,10 +45,14 @@ pub view Shell(children: view()) in Layout {
     <header>
       <a class="brand" href="/">
         <Icon name={icons.landmark}/>
-        <span>{@decisions?.name else say(:app_name)}</span>
+        <span>{@me.town else say(:app_name)}</span>
       </a>
+      <nav aria-label={say(:sections)}>
+        <a href="/" aria-current={current("")}><Icon name={icons.house}/>{say(:home)}</a>
+        <a href="/roll" aria-current={current("roll")}><Icon name={icons.users}/>{say(:roll)}</a>
+      </nav>
       <div class="row">
-        <a href="/account" aria-label={say(:your_account)}><Avatar name={@name}/></a>
+        <a href="/account" aria-label={say(:your_account)}><Avatar name={@me.name}/></a>
         <button class="ghost icon" aria-label={say(:sign_out)} on.click={Server.sign_out("/")}>
           <Icon name={icons.log_out}/>
         </button>
@@ -54,6 +60,10 @@ pub view Shell(children: view()) in Layout {
     </header>
     <main class="flow">children()</main>
   </div>
+}
+
+fn current(section: Str) -> Literal? {
+  if (router.segments().first() else "") == section { "page" } else { none }
 }
 
 // Goes around the screens that a visitor can open.

@@ -1,0 +1,59 @@
+// Small views that several screens draw.
+import avatar { Avatar }
+import icons { Icon }
+import messages
+import widgets/dialog
+import ../../src/roll { Home }
+
+table Say | text: Literal? {
+  cancel  | `Cancel`
+  in_town | `Lives in town`
+  abroad  | `Lives abroad`
+}
+
+Say is translated
+
+// A screen's title. Its children are the buttons beside it.
+pub view Heading(title: Str, lead: Str = "", children: view()) {
+  <title>{title}</title>
+  <header>
+    <hgroup>
+      <h1>{title}</h1>
+      if not lead.is_empty() { <p>{lead}</p> }
+    </hgroup>
+    children()
+  </header>
+}
+
+// A dialog around a form.
+pub view FormDialog(title: Str, on.close, children: view()) {
+  <dialog.AlertDialog aria-label={title} class="form-dialog" on.close={on.close()}>
+    <h2>{title}</h2>
+    children()
+  </dialog.AlertDialog>
+}
+
+pub view FormButtons(accept: Str, on.cancel) {
+  <footer>
+    <button type="button" on.click={on.cancel()}>{say(:cancel)}</button>
+    <button class="primary">{accept}</button>
+  </footer>
+}
+
+pub view PersonLink(id: Str, name: Str) {
+  <a class="person" href="/roll/{id}"><Avatar name={name} aria-hidden="true"/>{name}</a>
+}
+
+pub fn home_text(home: Home) -> Text {
+  match home {
+    :in_town => say(:in_town)
+    :abroad => say(:abroad)
+  }
+}
+
+pub view HomeLabel(home: Home) {
+  <span class="with-icon">
+    <Icon name={if home is :abroad { icons.plane } else { icons.house }}/>
+    {home_text(home)}
+  </span>
+}

@@ -1,0 +1,59 @@
+// One person on the roll.
+import calls
+import messages
+import router
+import widgets/dialog
+import ../../src/account
+import ../../src/roll { Entry }
+import ./layout { Shell }
+import ./parts { Heading }
+import ./person_forms { EditPersonDialog, InviteDialog }
+
+table Say                | text: Literal? {
+  invite                 | `Invite by email`
+  change                 | `Edit`
+  remove                 | `Remove`
+  ask_remove(name: Text) | `Remove {name} from the roll?`
+}
+
+Say is translated
+
+view PersonScreen(id: Text) at "/roll/{id}" in Shell {
+  live me = await Server.account.me()
+  live entry = await Server.roll.one(id)
+
+  <Heading title={@entry.name} lead={parts.home_text(@entry.home)}>
+    if @me.is_secretary { <SecretaryButtons entry={@entry}/> }
+  </Heading>
+}
+
+view SecretaryButtons(entry: Entry) {
+  live decision = calls.deciding_on(entry)
+  var is_editing = false
+  var is_inviting = false
+
+  <div class="row">
+    <button on.click={@is_editing = true}>{say(:change)}</button>
+    if not entry.has_account {
+      <button on.click={@is_inviting = true}>{say(:invite)}</button>
+      <button
+        class="ghost"
+        on.click={
+          question = say(:ask_remove(entry.name))
+          if await dialog.confirm(question, accept: say(:remove), is_destructive: true) {
+            await Server.roll.remove(@decision.seen)
+            router.replace("/roll")
+          }
+        }
+      >
+        {say(:remove)}
+      </button>
+    }
+  </div>
+  if @is_editing {
+    <EditPersonDialog entry={entry} on.close={@is_editing = false}/>
+  }
+  if @is_inviting {
+    <InviteDialog entry={entry} on.close={@is_inviting = false}/>
+  }
+}

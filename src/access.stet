@@ -1,0 +1,33 @@
+// Who may see and do what. Queries and mutations ask here, and don't test the user themselves.
+import calls
+import server/backend { User }
+import ./records { Person }
+import ./roles { Role }
+import ./state { State }
+
+// A caller who may see the town's records. Only `viewer` makes one, so a function that takes it
+// can't be reached by a newcomer. An admin needn't be on the roll, and then has no `person_id`.
+pub check Viewer {
+  pub readonly account_id: Text,
+  pub readonly person_id: Text?,
+  pub readonly is_secretary: Bool,
+}
+
+pub fn is_secretary(user: User) -> Bool { user.role >= Role.secretary.rank() }
+
+pub fn viewer(db: State, user: User) -> Viewer {
+  // Nobody but the secretary sees the records until they have been found on the roll.
+  claim succeeds == (db.links.row(user.id) is not none or user.role >= Role.secretary.rank())
+
+  person_id = db.links.get(user.id)
+  if person_id is none and not is_secretary(user) {
+    fail calls.forbidden("The secretary hasn't found you on the town's roll yet.")
+      .with_code("waiting")
+  }
+
+  Viewer { account_id: user.id, person_id, is_secretary: is_secretary(user) }
+}
+
+pub fn person(db: State, id: Str) -> Person {
+  db.roll.get(id) else fail calls.not_found("That person isn't on the roll.")
+}

@@ -1,0 +1,63 @@
+// The secretary says whose each account is, by linking it to a person on the roll. That lets its
+// owner see the town's records, and agree to arrangements in that person's name.
+import calls
+import server/backend { Staff, Tx }
+import ./access
+import ./account
+import ./roles { Role }
+import ./roll
+import ./state { database, State }
+
+pub data Newcomer { key id: Text, name: Text, email: Text, is_waiting: Bool }
+
+// The accounts that aren't linked. An admin's may stay that way, so it isn't waiting.
+export query unlinked(_: Staff) -> List<Newcomer> {
+  db = database.state()
+  database.members()
+    .list().items
+    .filter(member => not member.disabled and not db.links.has(member.id))
+    .map(member => Newcomer {
+      id: member.id,
+      name: account.name_of(db, member.id),
+      email: member.name,
+      is_waiting: member.role < Role.secretary.rank(),
+    })
+}
+
+export mutation let_in(_: Staff, edit db: State, account_id: Text, person_id: Text) {
+  link(edit db, account_id, person_id)
+}
+
+// For a newcomer who isn't on the roll yet.
+export mutation enroll(
+  _: Staff,
+  edit db: State,
+  edit tx: Tx,
+  account_id: Text,
+  details: roll.Details,
+) {
+  person_id = tx.new_id()
+  roll.put(edit db, person_id, details)
+  link(edit db, account_id, person_id)
+}
+
+pub fn link(edit db: State, account_id: Str, person_id: Str) {
+  if not db.names.has(account_id) { fail calls.not_found("That account no longer exists.") }
+  _ = access.person(db, person_id)
+  if db.links.get(account_id) == person_id { return }
+  if db.links.has(account_id) {
+    fail calls.invalid("That account is already someone else's.")
+  }
+
+  if db.account_of(person_id) is not none {
+    fail calls.invalid("That person already has an account.")
+  }
+
+  db.links.put(account_id, person_id)
+}
+
+// A secretary who could unlink their own account could then approve their own arrangement.
+export mutation unlink(_: Staff, edit db: State, edit tx: Tx, account_id: Text) {
+  if account_id == tx.user_id { fail calls.forbidden("You can't unlink your own account.") }
+  db.links.remove(account_id)
+}

@@ -1,0 +1,52 @@
+import calls { Seen }
+import server/scenarios
+import ./account { joined, signed_in }
+import ./main { play }
+import ./people { id_of, invited }
+import ./roll { Details }
+
+with scenarios
+
+test "a newcomer sees the roll only while their account is linked to it" {
+  play(() => {
+    (admin, ana) = (signed_in("admin"), joined("ana"))
+    person_id = admin.send(Server.roll.add(Details { name: "Ana Cruz", home: :abroad }))
+    expect ana.send(Server.roll.list()) fails e and e.code == "waiting"
+    admin.send(Server.links.let_in(id_of(admin, "ana"), person_id))
+    expect ana.send(Server.account.me()).name == "Ana Cruz"
+    expect ana.send(Server.roll.list()).size == 1
+    admin.send(Server.links.unlink(id_of(admin, "ana")))
+    expect ana.send(Server.roll.list()) fails e and e.code == "waiting"
+  })
+}
+
+test "a person has one account, and an account is one person's" {
+  play(() => {
+    (admin, (ana, ana_account), _) = (signed_in("admin"), invited("ana"), joined("mal"))
+    ana_id = ana.send(Server.account.me()).person_id else panic("she's on the roll")
+    expect admin.send(Server.links.let_in(id_of(admin, "mal"), ana_id)) fails e
+      and e.message == "That person already has an account."
+    twin = Details { name: "Another Ana", home: :abroad }
+    expect admin.send(Server.links.enroll(ana_account, twin)) fails e
+      and e.message == "That account is already someone else's."
+    expect admin.send(Server.roll.list()).size == 1
+    expect admin.send(Server.roll.remove(Seen.of(admin.send(Server.roll.one(ana_id))))) fails e
+      and e.message == "Unlink their account first."
+  })
+}
+
+test "a secretary can't unlink their own account" {
+  play(() => {
+    (rosa, account_id) = invited("rosa", :secretary)
+    expect rosa.send(Server.links.unlink(account_id)) fails e and e.kind is :forbidden
+  })
+}
+
+test "a name is on the roll once, however it's typed" {
+  play(() => {
+    admin = signed_in("admin")
+    _ = admin.send(Server.roll.add(Details { name: "José Luna", home: :abroad }))
+    expect admin.send(Server.roll.add(Details { name: " JOSÉ  luna", home: :in_town })) fails e
+      and e.field == "name"
+  })
+}

@@ -1,0 +1,63 @@
+// The town's roll of members, which the secretary keeps.
+import calls { Edit, Seen }
+import fields
+import server/backend { Staff, Tx, User }
+import ./access
+import ./records { Name, Person }
+import ./state { State }
+
+pub type Home = records.Home
+
+pub data Details { name: Name, home: Home }
+pub data Entry { key id: Text, name: Name, home: Home, has_account: Bool }
+
+pub Entry is fields.Fields
+
+export query list(user: User, db: State) -> List<Entry> {
+  _ = access.viewer(db, user)
+  db.roll.all().map(row => entry(db, row.key(), row.value()))
+}
+
+export query one(user: User, db: State, id: Text) -> Entry {
+  _ = access.viewer(db, user)
+  entry(db, id, access.person(db, id))
+}
+
+fn entry(db: State, id: Str, person: Person) -> Entry {
+  Entry { id, name: person.name, home: person.home, has_account: db.account_of(id) is not none }
+}
+
+export mutation add(_: Staff, edit db: State, edit tx: Tx, details: Details) -> Text {
+  id = tx.new_id()
+  put(edit db, id, details)
+  id
+}
+
+export mutation update(_: Staff, edit db: State, id: Text, change: Edit<Details>) -> Details {
+  saved = access.person(db, id)
+  details = change.over(Details { name: saved.name, home: saved.home })
+  put(edit db, id, details)
+  details
+}
+
+// People are picked by name, so two who share one could be credited for each other's terms.
+pub fn put(edit db: State, id: Str, details: Details) {
+  for row in db.roll.all() {
+    if row.key() != id and records.is_same_name(row.value().name, details.name) {
+      fail calls.invalid(
+        "That name is already on the roll. If this is someone else, add a second surname.",
+        field: "name",
+      )
+    }
+  }
+
+  db.roll.put(id, Person { name: details.name, home: details.home })
+}
+
+// For someone who was added by mistake.
+export mutation remove(_: Staff, edit db: State, seen: Seen<Entry>) {
+  id = seen.value.id
+  seen.check_unchanged(entry(db, id, access.person(db, id)))
+  if db.account_of(id) is not none { fail calls.invalid("Unlink their account first.") }
+  db.roll.remove(id)
+}
