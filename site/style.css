@@ -19,3 +19,11 @@ fieldset[name=code] { display: contents }
 .person, .with-icon { display: inline-flex; align-items: center; gap: .5rem }
 .person { color: inherit; font-weight: 500; text-decoration: none }
 .person:hover { text-decoration: underline }
+
+.notice { flex-wrap: nowrap; padding: .75rem 1rem; border-radius: var(--radius); background: var(--muted) }
+.notice > svg { flex: none }
+.cards { display: grid; grid-template-columns: repeat(auto-fill, minmax(min(19rem, 100%), 1fr)); gap: 1rem; padding: 0; list-style: none }
+.cards > li { display: flex; flex-direction: column; gap: .75rem; margin: 0 }
+.cards .chosen { border-color: var(--primary); box-shadow: 0 0 0 1px var(--primary) }
+.duties { flex: 1; white-space: pre-line; overflow-wrap: anywhere }
+.willing { padding-top: .75rem; border-top: 1px solid var(--border) }

@@ -1,7 +1,7 @@
 // Who may see and do what. Queries and mutations ask here, and don't test the user themselves.
 import calls
 import server/backend { User }
-import ./records { Person }
+import ./records { Person, Post }
 import ./roles { Role }
 import ./state { State }
 
@@ -30,4 +30,14 @@ pub fn viewer(db: State, user: User) -> Viewer {
 
 pub fn person(db: State, id: Str) -> Person {
   db.roll.get(id) else fail calls.not_found("That person isn't on the roll.")
+}
+
+pub fn post(db: State, id: Str) -> Post {
+  db.posts.get(id) else fail calls.not_found("That post has been removed.")
+}
+
+// Returns the viewer's id on the roll, if they may stand in for others.
+pub fn resident_id(db: State, viewer: Viewer) -> Text {
+  if viewer.person_id is some(id) and db.lives_in_town(id) { return id }
+  fail calls.forbidden("Only someone who lives in town can stand in.")
 }

@@ -45,6 +45,7 @@ const only_for_secretaries: List<Text> = [
   "/_calls/links/*",
   "/_calls/town/* except /_calls/town/decisions",
   "/_calls/roll/* except /_calls/roll/list /_calls/roll/one",
+  "/_calls/posts/* except /_calls/posts/list /_calls/posts/set_willing",
 ]
 
 // This is called for each of two users, on one server. If the test can't make an export work, it

@@ -12,14 +12,22 @@ pub type UserName = records.Name
 
 pub fn name_of(db: State, user_id: Str) -> Text { db.names.get(user_id) else "" }
 
-// `person_id` is none until the account is linked to the roll.
-pub data Me { name: Text, town: Text?, person_id: Text?, is_secretary: Bool, is_admin: Bool }
+// `person_id` and `home` are none until the account is linked to the roll.
+pub data Me {
+  name: Text,
+  town: Text?,
+  person_id: Text?,
+  home: records.Home?,
+  is_secretary: Bool,
+  is_admin: Bool,
+}
 
 export query me(user: User, db: State) -> Me {
   person_id = db.links.get(user.id)
   Me {
     name: if person_id is some(id) { db.name_of(id) } else { name_of(db, user.id) },
     town: db.town?.name,
+    home: db.roll.get(person_id else "")?.home,
     person_id,
     is_secretary: access.is_secretary(user),
     is_admin: user.role >= Role.admin.rank(),

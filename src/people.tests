@@ -11,7 +11,7 @@ import ./roll
 pub fn invited(name: Str, role: Role = :member) -> (TestClient, Text) {
   (admin, since) = (signed_in("admin"), checkpoint())
   person_id = admin.send(Server.roll.add(roll.Details { name, home: :in_town }))
-  admin.send(Server.people.invite(person_id, "{name}@example.com"))
+  admin.send(Server.people.invite(person_id, "{name.lower_ascii()}@example.com"))
   anonymous().send(Server.reset.set_password(mailed_code(name, since), "a-password"))
   id = id_of(admin, name)
   admin.send(Server.people.set_role(id, role))

@@ -20,3 +20,9 @@ pub type Home = in_town | abroad
 
 // A member of the town, who may not have an account.
 pub data Person { name: Name, home: Home }
+
+pub type Duties = Text where it.char_count() <= 1_000, "Keep the duties to 1,000 characters."
+pub type TermMonths = Int where 1 <= it <= 120, "Enter a number of months from 1 to 120."
+
+// `months` is how long a term usually lasts. It only suggests a term's last day.
+pub data Post { name: Name, duties: Duties, months: TermMonths }

@@ -59,5 +59,6 @@ export mutation remove(_: Staff, edit db: State, seen: Seen<Entry>) {
   id = seen.value.id
   seen.check_unchanged(entry(db, id, access.person(db, id)))
   if db.account_of(id) is not none { fail calls.invalid("Unlink their account first.") }
+  for post_id in db.posts.all().keys() { db.willing.remove((post_id, id)) }
   db.roll.remove(id)
 }

@@ -10,8 +10,18 @@ pub fn records_are_untouched(before: State, after: State) -> Bool {
   after.town == before.town
     and after.roll.all_changes(before.roll, (_, _, _) => false)
     and after.links.all_changes(before.links, (_, _, _) => false)
+    and after.posts.all_changes(before.posts, (_, _, _) => false)
 }
 
 pub fn keeps_own_link(before: State, after: State, account_id: Str) -> Bool {
   after.links.all_changes(before.links, (id, old_link, _) => id != account_id or old_link is none)
+}
+
+// Someone else's row only goes when its post or its person does.
+pub fn only_own_willingness(before: State, after: State, account_id: Str) -> Bool {
+  after.willing.all_changes(before.willing, (key, _, since) => {
+    (post_id, person_id) = key
+    is_orphan = not after.posts.has(post_id) or not after.roll.has(person_id)
+    before.links.get(account_id) == person_id or (since is none and is_orphan)
+  })
 }

@@ -1,7 +1,7 @@
 // These tests break each rule on purpose. The mutations never do, so nothing else would notice if a
 // rule were weakened or removed.
 import server/saved_state
-import ./records { Person, Town }
+import ./records { Person, Post, Town }
 import ./roles { Role }
 
 // Ana lives abroad. Beto, Cira and the secretary live in town. Each has the same id on the roll as
@@ -13,6 +13,8 @@ fn sample() -> State {
     db.links.put(id, id)
   }
 
+  db.posts.put("topil", Post { name: "Topil", duties: "", months: 12 })
+  db.willing.put(("topil", "beto"), Moment.epoch())
   db
 }
 
@@ -48,4 +50,15 @@ test "only the secretary changes the roll, or says whose an account is" {
 test "nobody unlinks their own account" {
   expect refusal("sec", db => db.links.remove("ana")) == ""
   expect refusal("sec", db => db.links.remove("sec")).contains("their own account")
+}
+
+test "only the secretary changes the posts" {
+  expect refusal("beto", db => db.posts.remove("topil")).contains("the town's records")
+}
+
+test "only you say which posts you would cover" {
+  (beto, cira): ((Text, Text), (Text, Text)) = (("topil", "beto"), ("topil", "cira"))
+  expect refusal("cira", db => db.willing.put(cira, Moment.epoch())) == ""
+  expect refusal(each("beto", "sec"), db => db.willing.put(cira, Moment.epoch())).contains("cover")
+  expect refusal(each("cira", "sec"), db => db.willing.remove(beto)).contains("cover")
 }

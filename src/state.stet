@@ -3,7 +3,7 @@
 import server/members
 import server/saved_state
 import server/store
-import ./records { Name, Person, Town }
+import ./records { Name, Person, Post, Town }
 import ./roles { Role }
 import ./rules
 
@@ -14,6 +14,10 @@ pub type State {
 
   // The id of the person on the roll that each account belongs to, by the account's id.
   pub links: store.Table<Text, Text, store.InMemory, LinkIndexes> = store.Table(),
+  pub posts: store.Table<Text, Post> = store.Table(),
+
+  // When each person said that they would cover a post, by the post's id and theirs.
+  pub willing: store.Table<(Text, Text), Moment> = store.Table(),
 }
 
 pub State is store.Tables
@@ -31,6 +35,13 @@ pub fn State.account_of(self, person_id: Str) -> Text? {
 pub fn State.name_of(self, person_id: Str) -> Text {
   @roll.get(person_id)?.name else panic("a person who is in the records isn't removed")
 }
+
+// The ids of those who would cover this post, and still live in town.
+pub fn State.residents_willing(self, post_id: Str) -> List<Text> {
+  @willing.all().under(post_id).keys().map(key => key.1).filter(id => @lives_in_town(id))
+}
+
+pub fn State.lives_in_town(self, person_id: Str) -> Bool { @roll.get(person_id)?.home == :in_town }
 
 pub const database = saved_state.Database<State>.new()
 
@@ -52,7 +63,7 @@ pub State is saved_state.Stored {
   // nothing is saved.
   fn rules(before: State, after: State, edit tx: saved_state.Tx) {
     // A new table won't compile until it's listed here. Give it a rule first.
-    State { town: _, names: _, roll: _, links: _ } = after
+    State { town: _, names: _, roll: _, links: _, posts: _, willing: _ } = after
     is_secretary = tx.role >= Role.secretary.rank()
 
     tx.guard_rule(
@@ -69,6 +80,11 @@ pub State is saved_state.Stored {
     tx.guard_rule(
       "nobody unlinks their own account",
       rules.keeps_own_link(before, after, tx.user_id),
+    )
+
+    tx.guard_rule(
+      "only you say which posts you would cover",
+      rules.only_own_willingness(before, after, tx.user_id),
     )
   }
 }

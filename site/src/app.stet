@@ -7,6 +7,7 @@ import ./home_screen
 import ./layout { Layout }
 import ./people_screen
 import ./person_screen
+import ./posts_screen
 import ./reset_screens
 import ./roll_screen
 import ./sign_in { SignInForm }

@@ -14,6 +14,7 @@ table Say       | text: Literal? {
   sign_out      | `Sign out`
   sections      | `Sections`
   home          | `Home`
+  posts         | `Posts`
   roll          | `People`
   your_account  | `Your account`
 }
@@ -49,6 +50,9 @@ pub view Shell(children: view()) in Layout {
       </a>
       <nav aria-label={say(:sections)}>
         <a href="/" aria-current={current("")}><Icon name={icons.house}/>{say(:home)}</a>
+        <a href="/posts" aria-current={current("posts")}>
+          <Icon name={icons.hand_helping}/>{say(:posts)}
+        </a>
         <a href="/roll" aria-current={current("roll")}><Icon name={icons.users}/>{say(:roll)}</a>
       </nav>
       <div class="row">

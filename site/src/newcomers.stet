@@ -71,6 +71,7 @@ view LetInForm(account_id: Text, on.close) {
   live entries = Server.roll.list()
   live without_account = (@entries else []).filter(entry => not entry.has_account)
 
+  // allow(unchecked-edit): the picker starts empty, and a link is never replaced.
   <form
     on.submit={
       await Server.links.let_in(account_id, form)

@@ -1,0 +1,65 @@
+// Days, spans of days and rests, as both the server and the page count them.
+import time { Date }
+
+// Includes its first day and its last.
+pub data Span { first: Date, last: Date }
+  where first <= last, "The last day can't be before the first."
+
+// The date in Oaxaca, which is six hours behind UTC all year.
+pub fn today(now: Moment) -> Date { time.date(now - 6h) }
+
+pub fn Span.has(self, day: Date) -> Bool { @first <= day and day <= @last }
+
+pub fn Span.overlaps(self, other: Span) -> Bool {
+  // Two spans overlap just when some day is in both.
+  claim result == (any day: Date { @has(day) and other.has(day) })
+
+  @has(other.first) or other.has(@first)
+}
+
+pub fn Span.is_within(self, other: Span) -> Bool { other.first <= @first and @last <= other.last }
+
+// What's left of it from `day` on.
+pub fn Span.from(self, day: Date) -> Span? {
+  claim (result is none) == (@last < day)
+  claim if result is some(rest) {
+    rest.is_within(self) and day <= rest.first and rest.last == @last
+  }
+
+  if @last < day { return none }
+  Span { first: if day < @first { @first } else { day }, last: @last }
+}
+
+const end_of_calendar = Date { year: 9999, month: 12, day: 31 }
+
+// The last day of so many months that begin on `first`.
+pub fn last_day_of(months: Int, first: Date) -> Date {
+  next = first.plus_months(months) else return end_of_calendar
+
+  // A month that begins on January 31 has no February 31 to stop short of, so it runs to the end.
+  if next.day < first.day { next } else { next.plus_days(-1) else next }
+}
+
+// The last day on which someone rests after serving `served`. With no rest, it's their last day.
+pub fn last_day_of_rest(served: Span, rest_months: Int) -> Date {
+  last_day_of(rest_months, served.last.plus_days(1) else return end_of_calendar)
+}
+
+// Whether one person can serve both, with a whole rest after whichever comes first.
+pub fn leave_a_rest(a: Span, b: Span, rest_months: Int) -> Bool {
+  last_day_of_rest(a, rest_months) < b.first or last_day_of_rest(b, rest_months) < a.first
+}
+
+// The first stretch of `whole` that none of `covered` touches.
+pub fn first_gap(whole: Span, covered: [Span]) -> Span? {
+  var gap = whole
+  for span in covered.sorted_by(span => span.first) {
+    if span.has(gap.first) {
+      gap = try gap.from(try span.last.plus_days(1))
+    } else if gap.has(span.first) {
+      return Span { first: gap.first, last: try span.first.plus_days(-1) }
+    }
+  }
+
+  gap
+}

@@ -1,0 +1,56 @@
+pub fn day(text: Str) -> Date { Date.parse(text) else panic("not a date") }
+pub fn span(first: Str, last: Str) -> Span { Span { first: day(first), last: day(last) } }
+
+test "the day changes at midnight in Oaxaca" {
+  midnight = day("2027-03-02").start_of_day() + 6h
+  expect today(midnight - 1ms) == day("2027-03-01") and today(midnight) == day("2027-03-02")
+}
+
+test "a rest is whole months, from the day after the last one served" {
+  expect last_day_of_rest(span("2026-01-01", "2026-12-31"), 12) == day("2027-12-31")
+  expect last_day_of_rest(span("2026-01-01", "2026-12-31"), 0) == day("2026-12-31")
+  expect last_day_of_rest(span("2026-01-01", "2026-06-15"), 2) == day("2026-08-15")
+  expect last_day_of_rest(span("2026-03-01", "2027-02-28"), 12) == day("2028-02-29")
+  expect last_day_of_rest(span("2027-01-01", "2027-01-30"), 1) == day("2027-02-28")
+  expect last_day_of_rest(span("9999-01-01", each("9999-06-30", "9999-12-31")), 12).month == 12
+}
+
+test "a term can begin on the day after a rest, and not on its last day" {
+  served = span("2026-01-01", "2026-12-31")
+  (rested, early) = (span("2028-01-01", "2028-12-31"), span("2027-12-31", "2028-12-31"))
+  expect leave_a_rest(served, rested, 12) and leave_a_rest(rested, served, 12)
+  expect not leave_a_rest(served, early, 12) and not leave_a_rest(early, served, 12)
+}
+
+test "a rest never ends before the service did, and a longer one never ends sooner" (
+  served: Span,
+  months: u8,
+) {
+  expect served.last <= last_day_of_rest(served, months)
+  expect last_day_of_rest(served, months) <= last_day_of_rest(served, Int(months) + 1)
+}
+
+type DayOfMarch = Int where 1 <= it <= 20
+
+fn in_march(ends: (DayOfMarch, DayOfMarch)) -> Span {
+  first = day("2027-03-01")
+  Span { first: first.with_day(min(ends.0, ends.1)), last: first.with_day(max(ends.0, ends.1)) }
+}
+
+test "the first gap is the one that's found a day at a time" (
+  whole_ends: (DayOfMarch, DayOfMarch),
+  covered_ends: List<(DayOfMarch, DayOfMarch)>,
+) {
+  (whole, covered) = (in_march(whole_ends), covered_ends.map(in_march))
+  var free_days = List<Date>()
+  for date in whole.first.through(whole.last) {
+    if not covered.any(it => it.first <= date and date <= it.last) {
+      free_days.push(date)
+    } else if not free_days.is_empty() {
+      break
+    }
+  }
+
+  gap = first_gap(whole, covered)
+  expect gap?.first == free_days.first() and gap?.last == free_days.last()
+}

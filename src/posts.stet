@@ -1,0 +1,72 @@
+// The town's posts, and which of them each resident would cover for someone who is away.
+import calls { Edit, Seen }
+import server/backend { Staff, Tx, User }
+import ./access
+import ./records { Duties, Name, TermMonths }
+import ./state { State }
+
+pub data Details { name: Name, duties: Duties, months: TermMonths = 12 }
+pub data Post { key id: Text, details: Details }
+pub data Listed { post: Post, willing_count: Int, is_willing: Bool }
+
+export query list(user: User, db: State) -> List<Listed> {
+  viewer = access.viewer(db, user)
+  db.posts.all().map(row => {
+    willing = db.residents_willing(row.key())
+    Listed {
+      post: Post { id: row.key(), details: Details(row.value()) },
+      willing_count: willing.size,
+      is_willing: willing.any(id => viewer.person_id == id),
+    }
+  })
+}
+
+fn Details.new(post: records.Post) -> Details {
+  Details { name: post.name, duties: post.duties, months: post.months }
+}
+
+export mutation add(_: Staff, edit db: State, edit tx: Tx, details: Details) -> Text {
+  id = tx.new_id()
+  put(edit db, id, details)
+  id
+}
+
+export mutation update(_: Staff, edit db: State, id: Text, change: Edit<Details>) -> Details {
+  details = change.over(Details(access.post(db, id)))
+  put(edit db, id, details)
+  details
+}
+
+fn put(edit db: State, id: Str, details: Details) {
+  for row in db.posts.all() {
+    if row.key() != id and records.is_same_name(row.value().name, details.name) {
+      fail calls.invalid("There's already a post with that name.", field: "name")
+    }
+  }
+
+  Details { name, duties, months } = details
+  db.posts.put(id, records.Post { name, duties, months })
+}
+
+export mutation remove(_: Staff, edit db: State, seen: Seen<Post>) {
+  id = seen.value.id
+  seen.check_unchanged(Post { id, details: Details(access.post(db, id)) })
+  for key in db.willing.all().under(id).keys() { db.willing.remove(key) }
+  db.posts.remove(id)
+}
+
+export mutation set_willing(
+  user: User,
+  edit db: State,
+  edit tx: Tx,
+  post_id: Text,
+  is_willing: Bool,
+) {
+  person_id = access.resident_id(db, access.viewer(db, user))
+  _ = access.post(db, post_id)
+  if is_willing {
+    db.willing.put((post_id, person_id), tx.now)
+  } else {
+    db.willing.remove((post_id, person_id))
+  }
+}
