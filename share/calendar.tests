@@ -1,5 +1,6 @@
 pub fn day(text: Str) -> Date { Date.parse(text) else panic("not a date") }
 pub fn span(first: Str, last: Str) -> Span { Span { first: day(first), last: day(last) } }
+pub fn whole_year(year: Int) -> Span { span("{year}-01-01", "{year}-12-31") }
 
 test "the day changes at midnight in Oaxaca" {
   midnight = day("2027-03-02").start_of_day() + 6h

@@ -1,7 +1,9 @@
 // The people and the town that scenes begin with. A scene starts on Monday 2027-03-01.
 import calls { Edit }
 import server/scenarios { TestClient }
+import ../share/calendar { Span, whole_year }
 import ./account { signed_in }
+import ./naming
 import ./people { invited }
 import ./posts
 import ./records { Home }
@@ -55,4 +57,14 @@ pub fn add_post(secretary: Actor, name: Str) -> Text {
 
 pub fn would_cover(resident: Actor, post_id: Str) {
   resident.client.send(Server.posts.set_willing(post_id, true))
+}
+
+// Names someone to a post for a calendar year, and returns the term's id.
+pub fn name_for(secretary: Actor, holder: Actor, post_id: Str, year: Int) -> Text {
+  name_during(secretary, holder, post_id, whole_year(year))
+}
+
+pub fn name_during(secretary: Actor, holder: Actor, post_id: Str, span: Span) -> Text {
+  named = naming.Naming { post_id, holder_id: holder.id, first: span.first, last: span.last }
+  secretary.client.send(Server.naming.name_holder(named))
 }

@@ -51,6 +51,10 @@ fn put(edit db: State, id: Str, details: Details) {
 export mutation remove(_: Staff, edit db: State, seen: Seen<Post>) {
   id = seen.value.id
   seen.check_unchanged(Post { id, details: Details(access.post(db, id)) })
+  if db.terms.count_by(it => it.post, id) > 0 {
+    fail calls.invalid("People have been named to this post, so it stays in the records.")
+  }
+
   for key in db.willing.all().under(id).keys() { db.willing.remove(key) }
   db.posts.remove(id)
 }

@@ -1,5 +1,6 @@
 // The rows that the server saves. A form shows the message that follows each `where`.
 import text_search
+import ../share/calendar { Span }
 
 pub type Name = Text
   where not it.is_blank() and it.char_count() <= 100, "Enter a name of up to 100 characters."
@@ -26,3 +27,12 @@ pub type TermMonths = Int where 1 <= it <= 120, "Enter a number of months from 1
 
 // `months` is how long a term usually lasts. It only suggests a term's last day.
 pub data Post { name: Name, duties: Duties, months: TermMonths }
+
+// The assembly has named the holder to a post for these days. The holder gets the credit.
+pub data Term { post_id: Text, holder_id: Text, span: Span }
+
+// Why someone is serving a term.
+pub type Basis = in_person
+
+// Days of a term that one person serves, or has promised to. The rest that follows is theirs.
+pub data Service { term_id: Text, server_id: Text, span: Span, basis: Basis }

@@ -11,6 +11,7 @@ pub fn records_are_untouched(before: State, after: State) -> Bool {
     and after.roll.all_changes(before.roll, (_, _, _) => false)
     and after.links.all_changes(before.links, (_, _, _) => false)
     and after.posts.all_changes(before.posts, (_, _, _) => false)
+    and after.terms.all_changes(before.terms, (_, _, _) => false)
 }
 
 pub fn keeps_own_link(before: State, after: State, account_id: Str) -> Bool {

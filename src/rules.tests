@@ -1,12 +1,14 @@
 // These tests break each rule on purpose. The mutations never do, so nothing else would notice if a
 // rule were weakened or removed.
 import server/saved_state
-import ./records { Person, Post, Town }
+import ../share/calendar { whole_year }
+import ./records { Person, Post, Service, Term, Town }
 import ./roles { Role }
 
 // Ana lives abroad. Beto, Cira and the secretary live in town. Each has the same id on the roll as
-// their account has.
-fn sample() -> State {
+// their account has. Ana and Beto hold terms in 2028, when he serves his own, and he also holds one
+// in 2029.
+pub fn sample() -> State {
   var db = State { town: Town { name: "Yalina", rest_months: 12 } }
   for id in ["ana", "beto", "cira", "sec"] {
     db.roll.put(id, Person { name: "Someone", home: if id == "ana" { :abroad } else { :in_town } })
@@ -15,12 +17,25 @@ fn sample() -> State {
 
   db.posts.put("topil", Post { name: "Topil", duties: "", months: 12 })
   db.willing.put(("topil", "beto"), Moment.epoch())
+  for (id, holder_id, year) in [
+    ("anas", "ana", 2028), ("betos", "beto", 2028), ("later", "beto", 2029),
+  ] {
+    db.terms.put(id, Term { post_id: "topil", holder_id, span: whole_year(year) })
+  }
+
+  db.services.put("1", Service {
+    term_id: "betos",
+    server_id: "beto",
+    span: whole_year(2028),
+    basis: :in_person,
+  })
+
   db
 }
 
 // Returns the name of the rule that refuses this edit, or "" if it's allowed. The account "sec" is
 // the secretary's.
-fn refusal(account_id: Str, make_edit: fn(edit State)) -> Text {
+pub fn refusal(account_id: Str, make_edit: fn(edit State)) -> Text {
   before = sample()
   role = if account_id == "sec" { Role.secretary } else { Role.member }
   var after = copy before, tx = saved_state.fake_tx(account_id, Moment.epoch(), role.rank())
@@ -52,7 +67,8 @@ test "nobody unlinks their own account" {
   expect refusal("sec", db => db.links.remove("sec")).contains("their own account")
 }
 
-test "only the secretary changes the posts" {
+test "only the secretary changes the posts and the terms" {
+  expect refusal("ana", db => db.terms.remove("anas")).contains("the town's records")
   expect refusal("beto", db => db.posts.remove("topil")).contains("the town's records")
 }
 

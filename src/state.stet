@@ -3,9 +3,10 @@
 import server/members
 import server/saved_state
 import server/store
-import ./records { Name, Person, Post, Town }
+import ./records { Name, Person, Post, Service, Term, Town }
 import ./roles { Role }
 import ./rules
+import ./service_rules
 
 pub type State {
   pub town: Town? = none,
@@ -18,6 +19,8 @@ pub type State {
 
   // When each person said that they would cover a post, by the post's id and theirs.
   pub willing: store.Table<(Text, Text), Moment> = store.Table(),
+  pub terms: store.Table<Text, Term, store.InMemory, TermIndexes> = store.Table(),
+  pub services: store.Table<Text, Service, store.InMemory, ServiceIndexes> = store.Table(),
 }
 
 pub State is store.Tables
@@ -26,6 +29,59 @@ pub data LinkIndexes { person: store.Index<Text> }
 
 pub LinkIndexes is store.Indexes<Text, Text> {
   fn add_keys(edit self, _account_id: Text, person_id: Text) { @person.add_unique(person_id) }
+}
+
+pub data TermIndexes { holder: store.Index<Text>, post: store.Index<Text> }
+
+pub TermIndexes is store.Indexes<Text, Term> {
+  fn add_keys(edit self, _id: Text, term: Term) {
+    @holder.add(term.holder_id)
+    @post.add(term.post_id)
+  }
+}
+
+pub data ServiceIndexes { server: store.Index<Text>, term: store.Index<Text> }
+
+pub ServiceIndexes is store.Indexes<Text, Service> {
+  fn add_keys(edit self, _id: Text, service: Service) {
+    @server.add(service.server_id)
+    @term.add(service.term_id)
+  }
+}
+
+pub fn State.rest_months(self) -> Int { @town?.rest_months else 0 }
+
+pub fn State.terms_held_by(self, person_id: Str) -> List<(Text, Term)> {
+  @terms.all_with_key(it => it.holder, person_id).to_list()
+}
+
+pub fn State.services_by(self, person_id: Str) -> List<(Text, Service)> {
+  // The rules and the mutations both call this, so only these claims would notice a missing row.
+  claim every (id, service) in result {
+    @services.row(id) == service and service.server_id == person_id
+  }
+
+  claim every id: Text {
+    if @services.row(id) is some(service) and service.server_id == person_id {
+      result.has((id, service))
+    }
+  }
+
+  @services.all_with_key(it => it.server, person_id).to_list()
+}
+
+pub fn State.services_in(self, term_id: Str) -> List<(Text, Service)> {
+  claim every (id, service) in result {
+    @services.row(id) == service and service.term_id == term_id
+  }
+
+  claim every id: Text {
+    if @services.row(id) is some(service) and service.term_id == term_id {
+      result.has((id, service))
+    }
+  }
+
+  @services.all_with_key(it => it.term, term_id).to_list()
 }
 
 pub fn State.account_of(self, person_id: Str) -> Text? {
@@ -63,7 +119,8 @@ pub State is saved_state.Stored {
   // nothing is saved.
   fn rules(before: State, after: State, edit tx: saved_state.Tx) {
     // A new table won't compile until it's listed here. Give it a rule first.
-    State { town: _, names: _, roll: _, links: _, posts: _, willing: _ } = after
+    State { town: _, names: _, roll: _, links: _, posts: _, willing: _, terms: _, services: _ } =
+      after
     is_secretary = tx.role >= Role.secretary.rank()
 
     tx.guard_rule(
@@ -86,5 +143,27 @@ pub State is saved_state.Stored {
       "only you say which posts you would cover",
       rules.only_own_willingness(before, after, tx.user_id),
     )
+
+    kept_one_at_a_time = tx.keeps_rule(
+      "nobody serves overlapping terms",
+      service_rules.nobody_serves_twice(before, after),
+    )
+    proved require kept_one_at_a_time
+
+    kept_one_server = tx.keeps_rule(
+      "no term has two servers on one day",
+      service_rules.no_term_is_served_twice(before, after),
+    )
+    proved require kept_one_server
+
+    kept_rest =
+      tx.keeps_rule("whoever serves gets to rest", service_rules.servers_rest(before, after))
+    proved require kept_rest
+
+    kept_agreement = tx.keeps_rule(
+      "nobody serves unless it was agreed",
+      service_rules.services_are_agreed(before, after, tx.user_id, is_secretary),
+    )
+    proved require kept_agreement
   }
 }

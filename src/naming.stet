@@ -1,0 +1,49 @@
+// The secretary records whom the assembly has named to each term.
+import calls
+import time { Date }
+import server/backend { Staff, Tx }
+import ../share/calendar { Span }
+import ./access
+import ./records { Service, Term }
+import ./schedule
+import ./state { State }
+
+pub data Naming { post_id: Text, holder_id: Text, first: Date, last: Date }
+
+// Returns the term's id. A holder who lives in town is put down to serve it in person.
+export mutation name_holder(_: Staff, edit db: State, edit tx: Tx, naming: Naming) -> Text {
+  term = checked_term(db, naming)
+  if term.span.last < calendar.today(tx.now) {
+    fail calls.invalid("That term has ended. Copy it from the book, under History.", field: "last")
+  }
+
+  term_id = tx.new_id()
+  db.terms.insert(term_id, term)
+  if db.lives_in_town(term.holder_id) {
+    service = Service { term_id, server_id: term.holder_id, span: term.span, basis: :in_person }
+    schedule.add_service(edit db, tx.new_id(), service)
+  }
+
+  term_id
+}
+
+fn checked_term(db: State, naming: Naming) -> Term {
+  Naming { post_id, holder_id, first, last } = naming
+  if db.town is none {
+    fail calls.invalid("Enter the rest period first, under Posts.")
+  }
+
+  _ = access.post(db, post_id)
+  holder = access.person(db, holder_id)
+  if last < first {
+    fail calls.invalid("The last day can't be before the first.", field: "last")
+  }
+
+  span = Span { first, last }
+  if db.terms_held_by(holder_id).any(((_, other)) => other.span.overlaps(span)) {
+    fail calls.invalid(`{name} already holds a post on some of those days.`)
+      .with_value("name", holder.name)
+  }
+
+  Term { post_id, holder_id, span }
+}

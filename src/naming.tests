@@ -1,0 +1,73 @@
+import calls { Seen }
+import server/scenarios
+import ../share/calendar { day, span }
+import ./cast { Cast, actor, add_post, name_during, name_for }
+import ./main { play }
+import ./posts
+import ./links
+import ./roll
+
+with scenarios
+
+test "a resident is named only when they have rested, before or after their other term" {
+  play(() => {
+    Cast { rosa, beto, topil, .. } = Cast()
+    _ = name_for(rosa, beto, topil, 2030)
+    expect name_for(rosa, beto, topil, 2031) fails e
+      and e.message == "Beto won't have finished resting by then."
+    expect name_for(rosa, beto, topil, 2029) fails e
+      and e.message == "Beto has promised another term, and couldn't rest before it."
+    _ = name_for(rosa, beto, topil, each(2028, 2032))
+  })
+}
+
+test "nobody holds two posts at once, though two people may hold one" {
+  play(() => {
+    Cast { rosa, ana, beto, topil, .. } = Cast()
+    _ = (name_for(rosa, ana, topil, 2028), name_for(rosa, beto, topil, 2028))
+    expect name_during(
+      rosa,
+      ana,
+      add_post(rosa, "Mayordomo"),
+      span("2028-12-31", "2029-06-30"),
+    ) fails e and e.message == "Ana already holds a post on some of those days."
+  })
+}
+
+test "a term that has ended or runs backwards is refused" {
+  play(() => {
+    Cast { rosa, ana, topil, .. } = Cast()
+    expect name_during(rosa, ana, topil, span("2026-03-01", "2027-02-28")) fails e
+      and e.message.starts_with("That term has ended.")
+    backwards = Naming {
+      post_id: topil,
+      holder_id: ana.id,
+      first: day("2028-01-02"),
+      last: day("2028-01-01"),
+    }
+
+    expect rosa.client.send(Server.naming.name_holder(backwards)) fails e and e.field == "last"
+    _ = name_during(rosa, ana, topil, span("2026-03-02", "2027-03-01"))
+  })
+}
+
+test "nobody is named until the rest period has been entered" {
+  play(() => {
+    rosa = actor("Rosa", :in_town, :secretary)
+    expect name_for(rosa, rosa, add_post(rosa, "Topil"), 2028) fails e
+      and e.message.contains("rest period first")
+  })
+}
+
+test "a post and a person stay once they're in the records" {
+  play(() => {
+    Cast { rosa, ana, topil, .. } = Cast()
+    office = rosa.client
+    _ = name_for(rosa, ana, topil, 2028)
+    post = copy office.send(Server.posts.list())[0].post
+    expect office.send(Server.posts.remove(Seen.of(post))) fails e and e.message.contains("stays")
+    office.send(Server.links.unlink(ana.account_id))
+    expect office.send(Server.roll.remove(Seen.of(office.send(Server.roll.one(ana.id))))) fails e
+      and e.message.contains("stay on the roll")
+  })
+}

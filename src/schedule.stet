@@ -1,0 +1,85 @@
+// Who is serving when, and so who is free and rested.
+import calls
+import time { Date }
+import ../share/calendar { Span }
+import ./records { Service, Term }
+import ./state { State }
+
+// What keeps someone from serving.
+pub type Obstacle =
+  | serving(span: Span)       // They serve on some of the same days.
+  | resting(until: Date)      // Their rest isn't over by the first day.
+  | serves_soon(first: Date)  // They couldn't rest before a term that they have promised.
+  | named(span: Span)         // A term of their own still needs someone to serve it.
+
+// Returns why this person can't serve these days of a term, or none if they're free and rested.
+pub fn obstacle(db: State, person_id: Str, term_id: Str, span: Span) -> Obstacle? {
+  if clash(db, person_id, term_id, span) is some(found) { return found }
+  for (id, term) in db.terms_held_by(person_id) {
+    if id != term_id and has_uncovered_day(db, id, term, span) { return :named(term.span) }
+  }
+
+  none
+}
+
+fn clash(db: State, person_id: Str, term_id: Str, span: Span) -> Obstacle? {
+  // Nobody is offered days that overlap their own or cut into a rest, and nobody else is held back.
+  claim (result is none) == every id: Text {
+    if db.services.row(id) is some(other) and other.server_id == person_id {
+      not other.span.overlaps(span)
+        and (other.term_id == term_id or calendar.leave_a_rest(other.span, span, db.rest_months()))
+    }
+  }
+
+  var found: Obstacle? = none
+  for (_, other) in db.services_by(person_id) {
+    if other.span.overlaps(span) { return :serving(other.span) }
+    if other.term_id == term_id or calendar.leave_a_rest(other.span, span, db.rest_months()) {
+      continue
+    }
+
+    until = calendar.last_day_of_rest(other.span, db.rest_months())
+    if other.span.first > span.first {
+      if found is none { found = :serves_soon(other.span.first) }
+    } else if not (found is some(:resting(later)) and later > until) {
+      found = :resting(until)
+    }
+  }
+
+  found
+}
+
+fn has_uncovered_day(db: State, term_id: Str, term: Term, during: Span) -> Bool {
+  if not term.span.overlaps(during) { return false }
+  vacancy(db, term_id, term, during.first) is some(gap) and gap.overlaps(during)
+}
+
+// The first stretch of a term, from `day` on, that nobody is down to serve.
+pub fn vacancy(db: State, term_id: Str, term: Term, day: Date) -> Span? {
+  covered = db.services_in(term_id).map(((_, service)) => service.span)
+  calendar.first_gap(try term.span.from(day), covered)
+}
+
+// Fails with the reason if there's an obstacle.
+pub fn check_is_free(db: State, person_id: Str, term_id: Str, span: Span) {
+  found = obstacle(db, person_id, term_id, span) else return
+  refusal = match found {
+    :serving(_) => calls.invalid(`{name} is already serving on some of those days.`)
+    :resting(_) => calls.invalid(`{name} won't have finished resting by then.`)
+    :serves_soon(_) =>
+      calls.invalid(`{name} has promised another term, and couldn't rest before it.`)
+    :named(_) => calls.invalid(`{name} has been named to a term of their own on those days.`)
+  }
+
+  fail refusal.with_value("name", db.name_of(person_id))
+}
+
+// Every service is added here, so each is checked against the schedule as it is at that moment.
+pub fn add_service(edit db: State, id: Str, service: Service) {
+  check_is_free(db, service.server_id, service.term_id, service.span)
+  if db.services_in(service.term_id).any(((_, other)) => other.span.overlaps(service.span)) {
+    fail calls.invalid("Someone else is already down to serve those days.")
+  }
+
+  db.services.insert(id, service)
+}

@@ -1,0 +1,60 @@
+// The rules about who serves when. They share no checks with schedule.stet, so that one slip can't
+// get past both.
+import ../share/calendar
+import ./records { Service }
+import ./state { State }
+
+// Whether `rule` is true of each service that puts its server down for a day that it didn't before.
+inline fn all_new_days(before: State, after: State, rule: fn(Text, Service) -> Bool) -> Bool {
+  after.services.all_changes(before.services, (id, old_service, new_service) => {
+    service = new_service else return true
+    (old_service is some(was) and is_part_of(service, was)) or rule(id, service)
+  })
+}
+
+fn is_part_of(service: Service, whole: Service) -> Bool {
+  service.span.is_within(whole.span) and Service { ..service, span: whole.span } == whole
+}
+
+pub fn nobody_serves_twice(before: State, after: State) -> Bool {
+  all_new_days(before, after, (id, service) => {
+    after.services_by(service.server_id)
+      .all(((other_id, other)) => { other_id == id or are_apart(service, other) })
+  })
+}
+
+pub fn no_term_is_served_twice(before: State, after: State) -> Bool {
+  all_new_days(before, after, (id, service) => {
+    after.services_in(service.term_id)
+      .all(((other_id, other)) => { other_id == id or are_apart(service, other) })
+  })
+}
+
+fn are_apart(a: Service, b: Service) -> Bool {
+  a.span.last < b.span.first or b.span.last < a.span.first
+}
+
+pub fn servers_rest(before: State, after: State) -> Bool {
+  all_new_days(before, after, (_, service) => {
+    after.services_by(service.server_id).all(((_, other)) => {
+      other.term_id == service.term_id
+        or calendar.leave_a_rest(other.span, service.span, after.rest_months())
+    })
+  })
+}
+
+// `is_secretary` and `account_id` say who made the change.
+pub fn services_are_agreed(
+  before: State,
+  after: State,
+  account_id: Str,
+  is_secretary: Bool,
+) -> Bool {
+  all_new_days(before, after, (_, service) => {
+    term = after.terms.get(service.term_id) else return false
+    service.span.is_within(term.span) and match service.basis {
+      :in_person => service.server_id == term.holder_id
+        and (is_secretary or before.links.get(account_id) == term.holder_id)
+    }
+  })
+}
