@@ -27,3 +27,36 @@ fieldset[name=code] { display: contents }
 .cards .chosen { border-color: var(--primary); box-shadow: 0 0 0 1px var(--primary) }
 .duties { flex: 1; white-space: pre-line; overflow-wrap: anywhere }
 .willing { padding-top: .75rem; border-top: 1px solid var(--border) }
+
+.pair { display: grid; grid-template-columns: repeat(auto-fit, minmax(min(12rem, 100%), 1fr)); gap: 1rem 1.5rem }
+.term-card { display: grid; gap: 1.25rem }
+.term-card h2 { font: 600 .75rem var(--font-sans); letter-spacing: .08em; text-transform: uppercase; color: var(--muted-foreground) }
+.term-card .person { font-size: 1.125rem }
+.term-card small { color: var(--muted-foreground) }
+.term-card .side { display: grid; gap: .375rem; align-content: start; justify-items: start }
+.stint + .stint { margin-top: .75rem }
+
+/* Timelines. Each row has its words and then its track, and the years stand over the tracks. */
+.timeline > ul:not(.legend) { margin: 0; padding: 0; list-style: none }
+.timeline > ul:not(.legend) > li { display: grid; grid-template-columns: 1fr auto 42%; align-items: center; gap: .5rem 1.5rem; margin: 0; padding: .75rem 0; border-top: 1px solid var(--border) }
+.timeline a { color: inherit; font-weight: 500; text-decoration: none }
+.timeline a:hover { text-decoration: underline }
+.timeline small { display: block; color: var(--muted-foreground) }
+.years { display: flex; width: 42%; margin-inline-start: auto; font-size: .75rem; color: var(--muted-foreground) }
+.years span { flex: 1; min-width: 0; overflow: hidden; padding: .25rem; border-inline-start: 1px solid var(--border) }
+.track { position: relative; height: .875rem; border-radius: .25rem; background: var(--muted) }
+.bar { border-radius: .25rem; print-color-adjust: exact }
+.track .bar { position: absolute; inset-block: 0 }
+.bar.in-person { background: light-dark(#2d5a7b, #7fb0d4) }
+.bar.stand-in { background: var(--primary) }
+.bar.vacant { background: repeating-linear-gradient(135deg, #e3a72f 0 3px, #e3a72f40 3px 7px) }
+.bar.rest { background: light-dark(#b5cdb0, #4c6548) }
+.today { position: absolute; inset-block: -.3rem; width: 2px; background: var(--foreground) }
+.legend { display: flex; flex-wrap: wrap; gap: .5rem 1.25rem; margin: .75rem 0 0; padding: 0; list-style: none; font-size: .8125rem; color: var(--muted-foreground) }
+.legend li { display: flex; align-items: center; gap: .4rem; margin: 0 }
+.legend .bar { width: 1.25rem; height: .75rem }
+
+@media (max-width: 52rem) {
+  .timeline > ul:not(.legend) > li { grid-template-columns: 1fr; justify-items: start }
+  .timeline .track, .years { width: 100% }
+}

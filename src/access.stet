@@ -1,7 +1,7 @@
 // Who may see and do what. Queries and mutations ask here, and don't test the user themselves.
 import calls
 import server/backend { User }
-import ./records { Person, Post }
+import ./records { Person, Post, Term }
 import ./roles { Role }
 import ./state { State }
 
@@ -34,6 +34,10 @@ pub fn person(db: State, id: Str) -> Person {
 
 pub fn post(db: State, id: Str) -> Post {
   db.posts.get(id) else fail calls.not_found("That post has been removed.")
+}
+
+pub fn term(db: State, id: Str) -> Term {
+  db.terms.get(id) else fail calls.not_found("That term isn't in the records.")
 }
 
 // Returns the viewer's id on the roll, if they may stand in for others.

@@ -1,6 +1,8 @@
 // Joining, signing in, and a user's own account.
 import calls
-import server/backend { Password, Session, User }
+import time { Date }
+import server/backend { Now, Password, Session, User }
+import ../share/calendar
 import ../share/joining { anyone_may_join }
 import ./access
 import ./account_mail
@@ -20,9 +22,10 @@ pub data Me {
   home: records.Home?,
   is_secretary: Bool,
   is_admin: Bool,
+  today: Date,
 }
 
-export query me(user: User, db: State) -> Me {
+export query me(user: User, db: State, now: Now) -> Me {
   person_id = db.links.get(user.id)
   Me {
     name: if person_id is some(id) { db.name_of(id) } else { name_of(db, user.id) },
@@ -31,6 +34,7 @@ export query me(user: User, db: State) -> Me {
     person_id,
     is_secretary: access.is_secretary(user),
     is_admin: user.role >= Role.admin.rank(),
+    today: calendar.today(now),
   }
 }
 

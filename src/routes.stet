@@ -10,6 +10,7 @@ import ./posts
 import ./reset
 import ./roll
 import ./state { database }
+import ./terms
 import ./town
 
 // To keep one user from filling the server, add `calls_per_tenant` (`stet doc OVERLOAD`).
@@ -28,6 +29,7 @@ pub fn add(edit router: backend.Router) {
   posts.add_routes(edit router)
   reset.add_routes(edit router)
   roll.add_routes(edit router)
+  terms.add_routes(edit router)
   town.add_routes(edit router)
   backend.add_sign_out(edit router, database)
   router.background(() => account_mail.send_codes(database))

@@ -32,7 +32,14 @@ fn clash(db: State, person_id: Str, term_id: Str, span: Span) -> Obstacle? {
   }
 
   var found: Obstacle? = none
-  for (_, other) in db.services_by(person_id) {
+  services = db.services_by(person_id)
+  for done, (_, other) in services {
+    invariant (found is none) == services[..done].all(((_, earlier)) => {
+      not earlier.span.overlaps(span)
+        and (earlier.term_id == term_id
+          or calendar.leave_a_rest(earlier.span, span, db.rest_months()))
+    })
+
     if other.span.overlaps(span) { return :serving(other.span) }
     if other.term_id == term_id or calendar.leave_a_rest(other.span, span, db.rest_months()) {
       continue

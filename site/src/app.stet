@@ -11,6 +11,8 @@ import ./posts_screen
 import ./reset_screens
 import ./roll_screen
 import ./sign_in { SignInForm }
+import ./term_screen
+import ./terms_screen
 import ./town_screen
 
 const config = site.Config {}

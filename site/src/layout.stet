@@ -14,6 +14,7 @@ table Say       | text: Literal? {
   sign_out      | `Sign out`
   sections      | `Sections`
   home          | `Home`
+  terms         | `Terms`
   posts         | `Posts`
   roll          | `People`
   your_account  | `Your account`
@@ -50,6 +51,9 @@ pub view Shell(children: view()) in Layout {
       </a>
       <nav aria-label={say(:sections)}>
         <a href="/" aria-current={current("")}><Icon name={icons.house}/>{say(:home)}</a>
+        <a href="/terms" aria-current={current("terms")}>
+          <Icon name={icons.calendar_range}/>{say(:terms)}
+        </a>
         <a href="/posts" aria-current={current("posts")}>
           <Icon name={icons.hand_helping}/>{say(:posts)}
         </a>

@@ -1,8 +1,10 @@
 // Small views that several screens draw.
 import avatar { Avatar }
 import icons { Icon }
+import locale
 import messages
 import widgets/dialog
+import ../../share/calendar { Span }
 import ../../src/roll { Home }
 
 table Say | text: Literal? {
@@ -57,3 +59,5 @@ pub view HomeLabel(home: Home) {
     {home_text(home)}
   </span>
 }
+
+pub fn span_text(span: Span) -> Text { "{locale.date(span.first)} – {locale.date(span.last)}" }

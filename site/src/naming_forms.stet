@@ -1,0 +1,77 @@
+// The secretary's form for recording whom the assembly has named.
+import messages
+import router
+import time { Date }
+import ../../share/calendar
+import ../../src/naming
+import ../../src/posts
+import ../../src/roll
+import ./layout { Field }
+import ./parts { FormButtons, FormDialog }
+import ./person_forms { PersonPicker }
+
+table Say      | text: Literal? {
+  title        | `Name someone to a post`
+  how_it_works | `Someone who lives in town is put down to serve in person. Someone abroad can then arrange a stand-in.`
+  post         | `Post`
+  choose       | `Choose a post`
+  holder       | `Who was named`
+  first        | `First day`
+  last         | `Last day`
+  record       | `Record the naming`
+}
+
+Say is translated
+
+pub view NamingDialog(on.close) {
+  live entries = Server.roll.list()
+
+  <FormDialog title={say(:title)} on.close={on.close()}>
+    <p class="muted">{say(:how_it_works)}</p>
+    // allow(unchecked-edit): this adds a term, and its fields start empty.
+    <form
+      on.submit={
+        id = await Server.naming.name_holder(form)
+        router.push("/terms/{id}")
+      }
+    >
+      <TermFields entries={@entries else []}/>
+      <FormButtons accept={say(:record)} on.cancel={on.close()}/>
+    </form>
+  </FormDialog>
+}
+
+view TermFields(entries: [roll.Entry]) {
+  live listed = Server.posts.list()
+  live choices = (@listed else []).map(it => it.post)
+  var post_id = ""
+  var first: Date? = none
+  var last: Date? = none
+
+  fn suggest_last_day() {
+    post = @choices.first_where(post => post.id == @post_id) else return
+    @last = calendar.last_day_of(post.details.months, @first else return)
+  }
+
+  <div>
+    <label>
+      {say(:post)}
+      <select name="post_id" value={edit @post_id} on.change={suggest_last_day()} required>
+        <option value="">{say(:choose)}</option>
+        for post in @choices { <option value={post.id}>{post.details.name}</option> }
+      </select>
+    </label>
+  </div>
+  <PersonPicker label={say(:holder)} name="holder_id" entries={entries}/>
+  <div class="pair">
+    <Field
+      label={say(:first)}
+      name="first"
+      type="date"
+      value={edit @first}
+      on.change={suggest_last_day()}
+      required
+    />
+    <Field label={say(:last)} name="last" type="date" value={edit @last} required/>
+  </div>
+}

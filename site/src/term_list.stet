@@ -1,0 +1,57 @@
+// A list of terms, each with who was named, who serves and its place on a timeline.
+import locale
+import messages
+import time { Date }
+import ../../src/terms { Summary }
+import ./parts
+import ./timeline { Legend, Track, Years }
+
+table Say               | text: Literal? {
+  needs_stand_in        | `Needs a stand-in`
+  needs_someone         | `Needs someone to serve`
+  nobody_served         | `Nobody served`
+  in_person             | `In person`
+  stand_in(names: Text) | `Stand-in: {names}`
+}
+
+Say is translated
+
+pub view TermList(summaries: [Summary], today: Date) {
+  live scale = timeline.scale_for(summaries.map(term => term.span), today)
+
+  <div class="timeline">
+    <Years scale={@scale}/>
+    <ul>
+      for term in summaries {
+        <li>
+          <div>
+            <a href="/terms/{term.id}">"{term.post} · {term.holder.name}"</a>
+            <small>{parts.span_text(term.span)}</small>
+          </div>
+          <Coverage term={term}/>
+          <Track bars={timeline.term_bars(term)} scale={@scale} today={today}/>
+        </li>
+      }
+    </ul>
+    <Legend kinds={[:in_person, :stand_in, :vacant]}/>
+  </div>
+}
+
+// Says in a few words how a term is covered.
+pub view Coverage(term: Summary) {
+  live stand_ins = term.stints.filter(stint => stint.server.id != term.holder.id)
+
+  if term.vacancy is not none {
+    <span class="badge warning">
+      {say(if term.is_holder_abroad { :needs_stand_in } else { :needs_someone })}
+    </span>
+  } else if term.stints.is_empty() {
+    <span class="badge">{say(:nobody_served)}</span>
+  } else if @stand_ins.is_empty() {
+    <span class="badge">{say(:in_person)}</span>
+  } else {
+    <span class="badge primary">
+      {say(:stand_in(locale.list(@stand_ins.map(stint => stint.server.name))))}
+    </span>
+  }
+}

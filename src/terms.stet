@@ -1,0 +1,80 @@
+// Terms as every member sees them: who was named, and who serves.
+import time { Date }
+import server/backend { Now, User }
+import ../share/calendar { Span }
+import ./access
+import ./records { Service, Term }
+import ./schedule
+import ./state { State }
+
+pub type Basis = records.Basis
+pub type Stage = upcoming | under_way | ended
+
+pub data Who { id: Text, name: Text }
+
+// One person's service in a term.
+pub data Stint { key id: Text, server: Who, span: Span, basis: Basis, rests_until: Date }
+
+// `vacancy` is the next stretch that still needs someone.
+pub data Summary {
+  key id: Text,
+  post: Text,
+  holder: Who,
+  is_holder_abroad: Bool,
+  span: Span,
+  stage: Stage,
+  stints: List<Stint>,
+  vacancy: Span?,
+}
+
+pub data Overview { summary: Summary, duties: Text }
+
+// The terms that haven't ended, soonest first.
+export query current(user: User, db: State, now: Now) -> List<Summary> {
+  _ = access.viewer(db, user)
+  today = calendar.today(now)
+  summaries(db, db.terms.all().to_list().filter(((_, term)) => term.span.last >= today), today)
+}
+
+export query one(user: User, db: State, now: Now, id: Text) -> Overview {
+  _ = access.viewer(db, user)
+  term = access.term(db, id)
+  Overview {
+    summary: summary(db, id, term, calendar.today(now)),
+    duties: access.post(db, term.post_id).duties,
+  }
+}
+
+pub fn summaries(db: State, terms: [(Text, Term)], today: Date) -> List<Summary> {
+  terms.map(((id, term)) => summary(db, id, term, today)).sorted_by(it => it.span.first)
+}
+
+pub fn summary(db: State, id: Str, term: Term, today: Date) -> Summary {
+  stints = db.services_in(id).map(((service_id, service)) => stint(db, service_id, service))
+  Summary {
+    id,
+    post: access.post(db, term.post_id).name,
+    holder: who(db, term.holder_id),
+    is_holder_abroad: not db.lives_in_town(term.holder_id),
+    span: term.span,
+    stage: stage(term.span, today),
+    stints: stints.sorted_by(it => it.span.first),
+    vacancy: schedule.vacancy(db, id, term, today),
+  }
+}
+
+fn stint(db: State, id: Str, service: Service) -> Stint {
+  Stint {
+    id,
+    server: who(db, service.server_id),
+    span: service.span,
+    basis: service.basis,
+    rests_until: calendar.last_day_of_rest(service.span, db.rest_months()),
+  }
+}
+
+fn stage(span: Span, today: Date) -> Stage {
+  if today < span.first { :upcoming } else if today <= span.last { :under_way } else { :ended }
+}
+
+pub fn who(db: State, id: Str) -> Who { Who { id, name: db.name_of(id) } }

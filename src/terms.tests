@@ -1,0 +1,52 @@
+import test_tabs { css }
+import server/scenarios { wait }
+import ../share/calendar { span }
+import ./cast { Cast, name_during, name_for }
+import ./main { play }
+
+with scenarios, test_tabs
+
+test "the secretary names a resident, who is then down to serve and to rest" {
+  play(() => {
+    office = Cast().rosa.client.open_tab("/terms")
+    expect office.is_visible("Nobody has been named to a coming term.")
+    office.click("Name someone")
+    office.type("Post", "Topil")
+    office.type("Who was named", "Beto")
+    office.type("First day", "2028-01-01")
+    expect office.value("Last day") == "2028-12-31"
+    office.click("Record the naming")
+    expect office.texts(css(".stint small"))
+      == ["Jan 1, 2028 – Dec 31, 2028", "The rest is theirs, through Dec 31, 2029."]
+  })
+}
+
+test "the list has the terms that haven't ended, soonest first, and how each is covered" {
+  play(() => {
+    Cast { rosa, ana, beto, cira, topil } = Cast()
+    _ = name_for(rosa, ana, topil, 2028)
+    _ = name_for(rosa, beto, topil, 2027)
+    _ = name_during(rosa, cira, topil, span("2026-03-02", "2027-03-01"))
+    expect cira.client.send(Server.terms.current()).size == 3
+    wait(24h)
+    tab = cira.client.open_tab("/terms")
+    expect tab.texts(css(".timeline li a")) == ["Topil · Beto", "Topil · Ana"]
+    expect tab.texts(css(".timeline .badge")) == ["In person", "Needs a stand-in"]
+    expect tab.is_visible("All (2)") and not tab.is_visible("Name someone")
+    tab.click("Not covered (1)")
+    expect tab.texts(css(".timeline li a")) == ["Topil · Ana"]
+  })
+}
+
+test "a bar is drawn where its days fall" {
+  play(() => {
+    Cast { rosa, beto, topil, .. } = Cast()
+
+    // These are the 74th to the 219th of the year's 365 days.
+    _ = name_during(rosa, beto, topil, span("2027-03-15", "2027-08-07"))
+    tab = beto.client.open_tab("/terms")
+    expect tab.texts(css(".years span")) == ["2027"]
+    style = tab.attribute(css(".track .in-person"), "style") else ""
+    expect style.contains("left: 20%") and style.contains("width: 40%")
+  })
+}
