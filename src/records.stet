@@ -32,7 +32,40 @@ pub data Post { name: Name, duties: Duties, months: TermMonths }
 pub data Term { post_id: Text, holder_id: Text, span: Span }
 
 // Why someone is serving a term.
-pub type Basis = in_person
+pub type Basis =
+  | in_person
+  | agreed  // by the arrangement that has the same id as the service
 
 // Days of a term that one person serves, or has promised to. The rest that follows is theirs.
 pub data Service { term_id: Text, server_id: Text, span: Span, basis: Basis }
+
+// One party's agreement.
+pub data Signature { account_id: Text, at: Moment }
+
+// Who ended an arrangement. It's superseded when its term is covered in another way.
+pub type Ending = by_holder | by_stand_in | by_secretary | superseded
+
+// A proposal that someone stand in for a term's holder, and who has agreed to it so far.
+pub data Arrangement {
+  term_id: Text,
+  stand_in_id: Text,
+  span: Span,
+  holder_yes: Signature? = none,
+  stand_in_yes: Signature? = none,
+  approval: Signature? = none,
+  ending: Ending? = none,
+}
+
+// Whether it has three agreements, from three accounts, and none has been taken back.
+pub fn Arrangement.counts(self) -> Bool {
+  (some(holder), some(stand_in), some(secretary)) =
+    (@holder_yes, @stand_in_yes, @approval) else return false
+
+  @ending is none
+    and holder.account_id != stand_in.account_id
+    and secretary.account_id != holder.account_id
+    and secretary.account_id != stand_in.account_id
+}
+
+// Whether it's still waiting for someone's answer.
+pub fn Arrangement.is_pending(self) -> Bool { @approval is none and @ending is none }

@@ -36,7 +36,10 @@ pub fn sample() -> State {
 // Returns the name of the rule that refuses this edit, or "" if it's allowed. The account "sec" is
 // the secretary's.
 pub fn refusal(account_id: Str, make_edit: fn(edit State)) -> Text {
-  before = sample()
+  refusal_from(sample(), account_id, make_edit)
+}
+
+pub fn refusal_from(before: State, account_id: Str, make_edit: fn(edit State)) -> Text {
   role = if account_id == "sec" { Role.secretary } else { Role.member }
   var after = copy before, tx = saved_state.fake_tx(account_id, Moment.epoch(), role.rank())
   make_edit(edit after)

@@ -50,11 +50,16 @@ pub fn services_are_agreed(
   account_id: Str,
   is_secretary: Bool,
 ) -> Bool {
-  all_new_days(before, after, (_, service) => {
+  all_new_days(before, after, (id, service) => {
     term = after.terms.get(service.term_id) else return false
     service.span.is_within(term.span) and match service.basis {
       :in_person => service.server_id == term.holder_id
         and (is_secretary or before.links.get(account_id) == term.holder_id)
+      :agreed => after.arrangements.get(id) is some(arrangement)
+        and arrangement.counts()
+        and arrangement.term_id == service.term_id
+        and arrangement.stand_in_id == service.server_id
+        and service.span.is_within(arrangement.span)
     }
   })
 }

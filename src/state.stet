@@ -3,7 +3,8 @@
 import server/members
 import server/saved_state
 import server/store
-import ./records { Name, Person, Post, Service, Term, Town }
+import ./arrangement_rules
+import ./records { Arrangement, Name, Person, Post, Service, Term, Town }
 import ./roles { Role }
 import ./rules
 import ./service_rules
@@ -21,6 +22,8 @@ pub type State {
   pub willing: store.Table<(Text, Text), Moment> = store.Table(),
   pub terms: store.Table<Text, Term, store.InMemory, TermIndexes> = store.Table(),
   pub services: store.Table<Text, Service, store.InMemory, ServiceIndexes> = store.Table(),
+  pub arrangements: store.Table<Text, Arrangement, store.InMemory, ArrangementIndexes> =
+    store.Table(),
 }
 
 pub State is store.Tables
@@ -47,6 +50,16 @@ pub ServiceIndexes is store.Indexes<Text, Service> {
     @server.add(service.server_id)
     @term.add(service.term_id)
   }
+}
+
+pub data ArrangementIndexes { term: store.Index<Text> }
+
+pub ArrangementIndexes is store.Indexes<Text, Arrangement> {
+  fn add_keys(edit self, _id: Text, arrangement: Arrangement) { @term.add(arrangement.term_id) }
+}
+
+pub fn State.arrangements_for(self, term_id: Str) -> List<(Text, Arrangement)> {
+  @arrangements.all_with_key(it => it.term, term_id).to_list()
 }
 
 pub fn State.rest_months(self) -> Int { @town?.rest_months else 0 }
@@ -119,8 +132,18 @@ pub State is saved_state.Stored {
   // nothing is saved.
   fn rules(before: State, after: State, edit tx: saved_state.Tx) {
     // A new table won't compile until it's listed here. Give it a rule first.
-    State { town: _, names: _, roll: _, links: _, posts: _, willing: _, terms: _, services: _ } =
-      after
+    State {
+      town: _,
+      names: _,
+      roll: _,
+      links: _,
+      posts: _,
+      willing: _,
+      terms: _,
+      services: _,
+      arrangements: _,
+    } = after
+
     is_secretary = tx.role >= Role.secretary.rank()
 
     tx.guard_rule(
@@ -165,5 +188,23 @@ pub State is saved_state.Stored {
       service_rules.services_are_agreed(before, after, tx.user_id, is_secretary),
     )
     proved require kept_agreement
+
+    kept_standing = tx.keeps_rule(
+      "a stand-in's service goes when its arrangement does",
+      arrangement_rules.ended_ones_have_no_service(before, after),
+    )
+    proved require kept_standing
+
+    kept_own_word = tx.keeps_rule(
+      "nobody agrees for someone else",
+      arrangement_rules.each_signs_for_themselves(before, after, tx.user_id, is_secretary),
+    )
+    proved require kept_own_word
+
+    kept_deal = tx.keeps_rule(
+      "what was agreed never changes",
+      arrangement_rules.deals_are_fixed(before, after),
+    )
+    proved require kept_deal
   }
 }
