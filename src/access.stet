@@ -1,7 +1,8 @@
 // Who may see and do what. Queries and mutations ask here, and don't test the user themselves.
 import calls
-import server/backend { User }
-import ./records { Person, Post, Term }
+import server/backend { Staff, User }
+import server/private_rows
+import ./records { Arrangement, Notes, Person, Post, Side, Term }
 import ./roles { Role }
 import ./state { State }
 
@@ -28,6 +29,10 @@ pub fn viewer(db: State, user: User) -> Viewer {
   Viewer { account_id: user.id, person_id, is_secretary: is_secretary(user) }
 }
 
+pub fn secretary(db: State, staff: Staff) -> Viewer {
+  Viewer { account_id: staff.id, person_id: db.links.get(staff.id), is_secretary: true }
+}
+
 pub fn person(db: State, id: Str) -> Person {
   db.roll.get(id) else fail calls.not_found("That person isn't on the roll.")
 }
@@ -44,4 +49,69 @@ pub fn term(db: State, id: Str) -> Term {
 pub fn resident_id(db: State, viewer: Viewer) -> Text {
   if viewer.person_id is some(id) and db.lives_in_town(id) { return id }
   fail calls.forbidden("Only someone who lives in town can stand in.")
+}
+
+pub fn own_term(db: State, viewer: Viewer, id: Str) -> Term {
+  held = term(db, id)
+  if viewer.person_id != held.holder_id { fail calls.forbidden("That isn't your term.") }
+  held
+}
+
+// ## Arrangements
+
+// Which side of it this person is on, if either.
+pub fn side_of(db: State, person_id: Text?, saved: Arrangement) -> Side? {
+  id = try person_id
+  if db.terms.get(saved.term_id)?.holder_id == id { return :holder }
+  if saved.stand_in_id == id { :stand_in } else { none }
+}
+
+fn may_see(db: State, viewer: Viewer, saved: Arrangement) -> Bool {
+  viewer.is_secretary or side_of(db, viewer.person_id, saved) is not none
+}
+
+pub fn visible(
+  db: State,
+  viewer: Viewer,
+  rows: [(Text, Arrangement)],
+) -> List<(Text, Arrangement)> {
+  rows.filter(row => may_see(db, viewer, row.1))
+}
+
+// An outsider gets the same answer as for one that doesn't exist.
+pub fn arrangement(db: State, viewer: Viewer, id: Str) -> Arrangement {
+  if db.arrangements.get(id) is some(saved) and may_see(db, viewer, saved) { return saved }
+  fail calls.not_found("That arrangement isn't in the records.")
+}
+
+pub fn own_arrangement(db: State, viewer: Viewer, id: Str) -> (Arrangement, Side) {
+  saved = arrangement(db, viewer, id)
+  side = side_of(db, viewer.person_id, saved)
+    else fail calls.forbidden("Only the holder and the stand-in can answer for themselves.")
+  (saved, side)
+}
+
+pub fn arrangement_to_approve(db: State, viewer: Viewer, id: Str) -> Arrangement {
+  saved = arrangement(db, viewer, id)
+  if side_of(db, viewer.person_id, saved) is not none {
+    fail calls.forbidden(
+      "You can't approve your own arrangement. Another secretary or an admin has to."
+    )
+  }
+
+  saved
+}
+
+pub fn notes(db: State, viewer: Viewer, id: Str) -> Notes {
+  // Only the secretary, the holder and the stand-in can read what was written.
+  claim if succeeds {
+    db.arrangements.row(id) is some(saved)
+      and (viewer.is_secretary
+        or viewer.person_id == saved.stand_in_id
+        or (db.terms.row(saved.term_id) is some(held) and viewer.person_id == held.holder_id))
+  }
+
+  _ = arrangement(db, viewer, id)
+  stored = db.notes.get(id) else panic("a proposal saves its notes")
+  copy (stored.read(private_rows.read_as(id)) else panic("notes belong to their arrangement"))
 }

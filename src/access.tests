@@ -44,6 +44,8 @@ const only_for_secretaries: List<Text> = [
   "/_calls/people/*",
   "/_calls/links/*",
   "/_calls/naming/*",
+  "/_calls/arranging/approve",
+  "/_calls/arranging/refuse",
   "/_calls/town/* except /_calls/town/decisions",
   "/_calls/roll/* except /_calls/roll/list /_calls/roll/one",
   "/_calls/posts/* except /_calls/posts/list /_calls/posts/set_willing",

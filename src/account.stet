@@ -28,7 +28,7 @@ pub data Me {
 export query me(user: User, db: State, now: Now) -> Me {
   person_id = db.links.get(user.id)
   Me {
-    name: if person_id is some(id) { db.name_of(id) } else { name_of(db, user.id) },
+    name: db.name_of_account(user.id),
     town: db.town?.name,
     home: db.roll.get(person_id else "")?.home,
     person_id,

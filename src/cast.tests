@@ -1,14 +1,17 @@
 // The people and the town that scenes begin with. A scene starts on Monday 2027-03-01.
-import calls { Edit }
+import calls { Edit, Seen }
 import server/scenarios { TestClient }
 import ../share/calendar { Span, whole_year }
 import ./account { signed_in }
+import ./arrangements { Card }
+import ./arranging
 import ./naming
 import ./people { invited }
 import ./posts
 import ./records { Home }
 import ./roles { Role }
 import ./roll
+import ./terms { Summary }
 import ./town
 
 // `id` is their id on the roll.
@@ -67,4 +70,44 @@ pub fn name_for(secretary: Actor, holder: Actor, post_id: Str, year: Int) -> Tex
 pub fn name_during(secretary: Actor, holder: Actor, post_id: Str, span: Span) -> Text {
   named = naming.Naming { post_id, holder_id: holder.id, first: span.first, last: span.last }
   secretary.client.send(Server.naming.name_holder(named))
+}
+
+pub fn Actor.term(self, term_id: Str) -> Summary { @client.send(Server.terms.one(term_id)).summary }
+
+// The days that this term needs someone for, or else all of its days.
+pub fn Actor.days(self, term_id: Str) -> Seen<Span> {
+  term = @term(term_id)
+  Seen.of(term.vacancy else term.span)
+}
+
+// These two return the arrangement's id.
+pub fn Actor.asks(self, resident: Actor, term_id: Str, message: Str = "") -> Text {
+  @client.send(Server.arranging.ask(term_id, @days(term_id), resident.id, message))
+}
+
+pub fn Actor.offers(self, term_id: Str) -> Text {
+  @client.send(Server.arranging.offer(term_id, @days(term_id), ""))
+}
+
+pub fn Actor.agrees(self, id: Str) { @client.send(Server.arranging.agree(id)) }
+pub fn Actor.approves(self, id: Str) { @client.send(Server.arranging.approve(id)) }
+
+pub fn Actor.card(self, term_id: Str, id: Str) -> Card {
+  cards = @client.send(Server.arrangements.for_term(term_id))
+  copy (cards.first_where(card => card.standing.id == id) else panic("they can't see it"))
+}
+
+pub fn Actor.backs_out(self, term_id: Str, id: Str) {
+  @client.send(Server.arranging.back_out(Seen.of(@card(term_id, id).standing), ""))
+}
+
+// The resident offers and the holder agrees. Returns the arrangement's id.
+pub fn both_agree(holder: Actor, resident: Actor, term_id: Str) -> Text {
+  id = resident.offers(term_id)
+  holder.agrees(id)
+  id
+}
+
+pub fn Actor.servers_of(self, term_id: Str) -> List<Text> {
+  @term(term_id).stints.map(stint => stint.server.name)
 }

@@ -69,3 +69,18 @@ pub fn Arrangement.counts(self) -> Bool {
 
 // Whether it's still waiting for someone's answer.
 pub fn Arrangement.is_pending(self) -> Bool { @approval is none and @ending is none }
+
+pub type Side = holder | stand_in
+
+pub fn Arrangement.signature_of(self, side: Side) -> Signature? {
+  if side is :holder { @holder_yes } else { @stand_in_yes }
+}
+
+pub fn Arrangement.has_both_sides(self) -> Bool {
+  @holder_yes is not none and @stand_in_yes is not none
+}
+
+pub type Message = Text where it.char_count() <= 1_000, "Keep it to 1,000 characters."
+
+// What was written with a proposal, which may say what is to be paid, and why it was ended.
+pub data Notes { message: Message, reason: Message = "" }

@@ -59,10 +59,16 @@ export mutation remove(_: Staff, edit db: State, seen: Seen<Entry>) {
   id = seen.value.id
   seen.check_unchanged(entry(db, id, access.person(db, id)))
   if db.account_of(id) is not none { fail calls.invalid("Unlink their account first.") }
-  if not db.terms_held_by(id).is_empty() or not db.services_by(id).is_empty() {
+  if is_in_the_records(db, id) {
     fail calls.invalid("They're in the town's records, so they stay on the roll.")
   }
 
   for post_id in db.posts.all().keys() { db.willing.remove((post_id, id)) }
   db.roll.remove(id)
+}
+
+fn is_in_the_records(db: State, id: Str) -> Bool {
+  not db.terms_held_by(id).is_empty()
+    or not db.services_by(id).is_empty()
+    or db.arrangements.all().values().any(arrangement => arrangement.stand_in_id == id)
 }

@@ -3,6 +3,8 @@ import server/backend
 import server/http
 import ./account
 import ./account_mail
+import ./arrangements
+import ./arranging
 import ./links
 import ./naming
 import ./people
@@ -23,6 +25,8 @@ pub fn config() -> http.Config {
 // A file's add_routes serves its queries and mutations.
 pub fn add(edit router: backend.Router) {
   account.add_routes(edit router)
+  arrangements.add_routes(edit router)
+  arranging.add_routes(edit router)
   links.add_routes(edit router)
   naming.add_routes(edit router)
   people.add_routes(edit router)

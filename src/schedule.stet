@@ -1,12 +1,14 @@
 // Who is serving when, and so who is free and rested.
-import calls
+import calls { Seen }
 import time { Date }
 import ../share/calendar { Span }
+import ./access
 import ./records { Service, Term }
 import ./state { State }
 
 // What keeps someone from serving.
 pub type Obstacle =
+  | abroad                    // They can't stand in from there.
   | serving(span: Span)       // They serve on some of the same days.
   | resting(until: Date)      // Their rest isn't over by the first day.
   | serves_soon(first: Date)  // They couldn't rest before a term that they have promised.
@@ -67,10 +69,20 @@ pub fn vacancy(db: State, term_id: Str, term: Term, day: Date) -> Span? {
   calendar.first_gap(try term.span.from(day), covered)
 }
 
+// The days that a term needs someone for, as long as they're still those that the caller saw.
+pub fn seen_vacancy(db: State, term_id: Str, days: Seen<Span>, today: Date) -> Span {
+  term = access.term(db, term_id)
+  if term.span.last < today { fail calls.invalid("That term has ended.") }
+  span = vacancy(db, term_id, term, today) else fail calls.invalid("That term is already covered.")
+  days.check_unchanged(span)
+  span
+}
+
 // Fails with the reason if there's an obstacle.
 pub fn check_is_free(db: State, person_id: Str, term_id: Str, span: Span) {
   found = obstacle(db, person_id, term_id, span) else return
   refusal = match found {
+    :abroad => calls.invalid(`{name} lives abroad.`)
     :serving(_) => calls.invalid(`{name} is already serving on some of those days.`)
     :resting(_) => calls.invalid(`{name} won't have finished resting by then.`)
     :serves_soon(_) =>
@@ -84,6 +96,10 @@ pub fn check_is_free(db: State, person_id: Str, term_id: Str, span: Span) {
 // Every service is added here, so each is checked against the schedule as it is at that moment.
 pub fn add_service(edit db: State, id: Str, service: Service) {
   check_is_free(db, service.server_id, service.term_id, service.span)
+  if not service.span.is_within(access.term(db, service.term_id).span) {
+    panic("a service's days come from its term")
+  }
+
   if db.services_in(service.term_id).any(((_, other)) => other.span.overlaps(service.span)) {
     fail calls.invalid("Someone else is already down to serve those days.")
   }

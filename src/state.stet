@@ -1,10 +1,12 @@
 // What the server saves. Rows are held in memory, and each change is synced to a log on disk before
 // the reply is sent. records.stet has the rows' types, and rules.stet what every change must obey.
+import time { Date }
 import server/members
+import server/private_rows { Private }
 import server/saved_state
 import server/store
 import ./arrangement_rules
-import ./records { Arrangement, Name, Person, Post, Service, Term, Town }
+import ./records { Arrangement, Name, Notes, Person, Post, Service, Term, Town }
 import ./roles { Role }
 import ./rules
 import ./service_rules
@@ -24,6 +26,7 @@ pub type State {
   pub services: store.Table<Text, Service, store.InMemory, ServiceIndexes> = store.Table(),
   pub arrangements: store.Table<Text, Arrangement, store.InMemory, ArrangementIndexes> =
     store.Table(),
+  pub notes: store.Table<Text, Private<Notes>> = store.Table(),  // by the id of their arrangement
 }
 
 pub State is store.Tables
@@ -60,6 +63,13 @@ pub ArrangementIndexes is store.Indexes<Text, Arrangement> {
 
 pub fn State.arrangements_for(self, term_id: Str) -> List<(Text, Arrangement)> {
   @arrangements.all_with_key(it => it.term, term_id).to_list()
+}
+
+// Those that are waiting for an answer, and whose days haven't passed.
+pub fn State.open_arrangements(self, term_id: Str, today: Date) -> List<Arrangement> {
+  @arrangements_for(term_id)
+    .map(row => row.1)
+    .filter(it => it.is_pending() and today <= it.span.last)
 }
 
 pub fn State.rest_months(self) -> Int { @town?.rest_months else 0 }
@@ -105,9 +115,18 @@ pub fn State.name_of(self, person_id: Str) -> Text {
   @roll.get(person_id)?.name else panic("a person who is in the records isn't removed")
 }
 
-// The ids of those who would cover this post, and still live in town.
+// The name on the roll, or else the one that the account gave.
+pub fn State.name_of_account(self, account_id: Str) -> Text {
+  if @links.get(account_id) is some(id) { @name_of(id) } else { @names.get(account_id) else "" }
+}
+
+// The ids of those who would cover this post, still live in town, and have an account to answer by.
 pub fn State.residents_willing(self, post_id: Str) -> List<Text> {
-  @willing.all().under(post_id).keys().map(key => key.1).filter(id => @lives_in_town(id))
+  @willing.all()
+    .under(post_id)
+    .keys()
+    .map(key => key.1)
+    .filter(id => @lives_in_town(id) and @account_of(id) is not none)
 }
 
 pub fn State.lives_in_town(self, person_id: Str) -> Bool { @roll.get(person_id)?.home == :in_town }
@@ -142,6 +161,7 @@ pub State is saved_state.Stored {
       terms: _,
       services: _,
       arrangements: _,
+      notes: _,
     } = after
 
     is_secretary = tx.role >= Role.secretary.rank()

@@ -1,0 +1,107 @@
+// Arrangements as their two sides and the secretary see them. Nobody else sees one at all.
+import time { Date }
+import server/backend { Now, User }
+import ../share/calendar { Span }
+import ./access { Viewer }
+import ./records { Arrangement }
+import ./schedule
+import ./state { State }
+import ./terms { Who }
+
+pub type Ending = records.Ending
+pub type Obstacle = schedule.Obstacle
+pub type Side = records.Side
+
+pub type Status =
+  | awaits_holder
+  | awaits_stand_in
+  | awaits_secretary
+  | approved
+  | lapsed  // Its days passed before all three had agreed.
+  | ended(Ending)
+
+// What someone's decision to back out depends on.
+pub data Standing { id: Text, status: Status }
+
+pub fn Standing.new(id: Str, arrangement: Arrangement, today: Date) -> Standing {
+  Standing { id, status: status(arrangement, today) }
+}
+
+fn status(arrangement: Arrangement, today: Date) -> Status {
+  if arrangement.ending is some(ending) { return :ended(ending) }
+  if arrangement.approval is not none { return :approved }
+  if arrangement.span.last < today { return :lapsed }
+  if arrangement.holder_yes is none { return :awaits_holder }
+  if arrangement.stand_in_yes is none { :awaits_stand_in } else { :awaits_secretary }
+}
+
+// What the viewer can do to an arrangement.
+pub type Step = agree | back_out | approve | refuse
+
+pub data Card {
+  standing: Standing,
+  term_id: Text,
+  post: Text,
+  span: Span,
+  holder: Who,
+  stand_in: Who,
+  holder_agreed: Date?,
+  stand_in_agreed: Date?,
+  approved: Date?,
+  approver: Text?,
+  message: Text,
+  reason: Text,
+  obstacle: Obstacle?,  // what has come up, since it was proposed, to keep the stand-in from it
+  my_side: Side?,
+  steps: List<Step>,
+}
+
+// The viewer's arrangements for a term, newest first.
+export query for_term(user: User, db: State, now: Now, term_id: Text) -> List<Card> {
+  viewer = access.viewer(db, user)
+  access.visible(db, viewer, db.arrangements_for(term_id))
+    .reversed()
+    .map(((id, arrangement)) => card(db, viewer, id, arrangement, calendar.today(now)))
+}
+
+pub fn card(db: State, viewer: Viewer, id: Str, arrangement: Arrangement, today: Date) -> Card {
+  term = access.term(db, arrangement.term_id)
+  notes = access.notes(db, viewer, id)
+  Card {
+    standing: Standing(id, arrangement, today),
+    term_id: arrangement.term_id,
+    post: access.post(db, term.post_id).name,
+    span: arrangement.span,
+    holder: terms.who(db, term.holder_id),
+    stand_in: terms.who(db, arrangement.stand_in_id),
+    holder_agreed: arrangement.holder_yes.map(yes => calendar.today(yes.at)),
+    stand_in_agreed: arrangement.stand_in_yes.map(yes => calendar.today(yes.at)),
+    approved: arrangement.approval.map(yes => calendar.today(yes.at)),
+    approver: arrangement.approval.map(yes => db.name_of_account(yes.account_id)),
+    message: notes.message,
+    reason: notes.reason,
+    obstacle: obstacle(db, arrangement, today),
+    my_side: access.side_of(db, viewer.person_id, arrangement),
+    steps: steps(db, viewer, id, arrangement, today),
+  }
+}
+
+fn obstacle(db: State, arrangement: Arrangement, today: Date) -> Obstacle? {
+  if not arrangement.is_pending() { return none }
+  days = try arrangement.span.from(today)
+  if not db.lives_in_town(arrangement.stand_in_id) { return :abroad }
+  schedule.obstacle(db, arrangement.stand_in_id, arrangement.term_id, days)
+}
+
+fn steps(db: State, viewer: Viewer, id: Str, arrangement: Arrangement, today: Date) -> List<Step> {
+  side = access.side_of(db, viewer.person_id, arrangement)
+  is_to_come = db.services.get(id) is some(service) and today < service.span.first
+  match (status(arrangement, today), side) {
+    (:awaits_holder, some(:holder)) | (:awaits_stand_in, some(:stand_in)) => [:agree, :back_out]
+    (:awaits_holder | :awaits_stand_in | :awaits_secretary, some(_)) => [:back_out]
+    (:approved, some(_)) if is_to_come => [:back_out]
+    (:awaits_secretary, none) => [:approve, :refuse]
+    (:awaits_holder | :awaits_stand_in, none) => [:refuse]
+    else => []
+  }
+}

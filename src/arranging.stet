@@ -1,0 +1,200 @@
+// The steps of an arrangement. One side proposes, the other agrees, and the secretary approves.
+import calls { Seen }
+import time { Date }
+import server/backend { Staff, Tx, User }
+import server/private_rows { Private }
+import ../share/calendar { Span }
+import ./access
+import ./arrangements { Standing }
+import ./records { Arrangement, Ending, Message, Notes, Service, Signature }
+import ./schedule
+import ./state { State }
+
+// The holder asks a resident. `days` are those that the page showed as needing someone.
+export mutation ask(
+  user: User,
+  edit db: State,
+  edit tx: Tx,
+  term_id: Text,
+  days: Seen<Span>,
+  stand_in_id: Text,
+  message: Message,
+) -> Text {
+  term = access.own_term(db, access.viewer(db, user), term_id)
+  if not db.residents_willing(term.post_id).has(stand_in_id) {
+    fail calls.invalid("They aren't offering to cover this post.")
+  }
+
+  span = schedule.seen_vacancy(db, term_id, days, calendar.today(tx.now))
+  propose(
+    edit db,
+    edit tx,
+    Arrangement { term_id, stand_in_id, span, holder_yes: sign(tx) },
+    message,
+  )
+}
+
+// A resident offers to stand in, whether or not they had ticked the post.
+export mutation offer(
+  user: User,
+  edit db: State,
+  edit tx: Tx,
+  term_id: Text,
+  days: Seen<Span>,
+  message: Message,
+) -> Text {
+  stand_in_id = access.resident_id(db, access.viewer(db, user))
+  span = schedule.seen_vacancy(db, term_id, days, calendar.today(tx.now))
+  propose(
+    edit db,
+    edit tx,
+    Arrangement { term_id, stand_in_id, span, stand_in_yes: sign(tx) },
+    message,
+  )
+}
+
+fn sign(tx: Tx) -> Signature { Signature { account_id: tx.user_id, at: tx.now } }
+
+fn propose(edit db: State, edit tx: Tx, proposal: Arrangement, message: Message) -> Text {
+  today = calendar.today(tx.now)
+  _ = days_to_serve(db, proposal, today)
+  if db.open_arrangements(proposal.term_id, today)
+      .any(it => it.stand_in_id == proposal.stand_in_id) {
+    fail calls.invalid("The two of you already have a request open for this term.")
+  }
+
+  id = tx.new_id()
+  db.arrangements.insert(id, proposal)
+  db.notes.put(id, Private(id, Notes { message }))
+  id
+}
+
+// An arrangement's people and days never change, so its id says just what is being agreed to.
+export mutation agree(user: User, edit db: State, edit tx: Tx, id: Text) {
+  (saved, side) = access.own_arrangement(db, access.viewer(db, user), id)
+  check_is_pending(saved)
+  if saved.signature_of(side) is not none { return }
+
+  today = calendar.today(tx.now)
+  _ = days_to_serve(db, saved, today)
+  if db.open_arrangements(saved.term_id, today).any(it => it.has_both_sides()) {
+    fail calls.invalid("Another arrangement for this term is already waiting for the secretary.")
+  }
+
+  db.arrangements.put(id, match side {
+    :holder => Arrangement { ..saved, holder_yes: sign(tx) }
+    :stand_in => Arrangement { ..saved, stand_in_yes: sign(tx) }
+  })
+}
+
+export mutation approve(staff: Staff, edit db: State, edit tx: Tx, id: Text) {
+  saved = access.arrangement_to_approve(db, access.secretary(db, staff), id)
+  check_is_pending(saved)
+  if not saved.has_both_sides() {
+    fail calls.invalid("The holder and the stand-in both have to agree first.")
+  }
+
+  approved = Arrangement { ..saved, approval: sign(tx) }
+  if not approved.counts() or not is_signed_by_its_sides(db, saved) {
+    fail calls.invalid(
+      "One of the accounts that agreed is no longer that person's. They have to start again."
+    )
+  }
+
+  span = days_to_serve(db, saved, calendar.today(tx.now))
+  service = Service { term_id: saved.term_id, server_id: saved.stand_in_id, span, basis: :agreed }
+  schedule.add_service(edit db, id, service)
+  db.arrangements.put(id, approved)
+  supersede_requests(edit db, saved.term_id)
+}
+
+// An account that was linked to the wrong person, and then unlinked, mustn't still speak for them.
+fn is_signed_by_its_sides(db: State, arrangement: Arrangement) -> Bool {
+  (some(holder), some(stand_in)) =
+    (arrangement.holder_yes, arrangement.stand_in_yes) else return false
+  db.links.get(holder.account_id) == access.term(db, arrangement.term_id).holder_id
+    and db.links.get(stand_in.account_id) == arrangement.stand_in_id
+}
+
+// Ends the requests for a term that has just been covered.
+pub fn supersede_requests(edit db: State, term_id: Str) {
+  for (id, _) in db.arrangements_for(term_id) {
+    other = db.arrangements.get(id) else continue
+    if other.term_id == term_id and other.is_pending() {
+      db.arrangements.put(id, Arrangement { ..other, ending: :superseded })
+    }
+  }
+}
+
+// Either side declines, withdraws, or calls off an approved arrangement before its service begins.
+export mutation back_out(
+  user: User,
+  edit db: State,
+  edit tx: Tx,
+  seen: Seen<Standing>,
+  reason: Message,
+) {
+  (id, viewer, today) = (seen.value.id, access.viewer(db, user), calendar.today(tx.now))
+  (saved, side) = access.own_arrangement(db, viewer, id)
+  check_has_not_ended(saved)
+  seen.check_unchanged(Standing(id, saved, today))
+  if db.services.get(id) is some(service) and service.span.first <= today {
+    fail calls.invalid("The service has begun, so only the secretary can end it.")
+  }
+
+  db.services.remove(id)
+  end(edit db, viewer, id, saved, if side is :holder { :by_holder } else { :by_stand_in }, reason)
+}
+
+export mutation refuse(staff: Staff, edit db: State, id: Text, reason: Message) {
+  viewer = access.secretary(db, staff)
+  saved = access.arrangement(db, viewer, id)
+  check_is_pending(saved)
+  end(edit db, viewer, id, saved, :by_secretary, reason)
+}
+
+fn end(
+  edit db: State,
+  viewer: access.Viewer,
+  id: Str,
+  saved: Arrangement,
+  ending: Ending,
+  reason: Message,
+) {
+  notes = Notes { ..access.notes(db, viewer, id), reason }
+  db.notes.put(id, Private(id, notes))
+  db.arrangements.put(id, Arrangement { ..saved, ending })
+}
+
+// Returns the days that the stand-in would serve if it were approved today, or fails with the
+// reason that it can't go ahead. Each step asks again, since much can change between one and the
+// next.
+fn days_to_serve(db: State, arrangement: Arrangement, today: Date) -> Span {
+  span = arrangement.span.from(today) else fail calls.invalid("Those days have already passed.")
+  if db.lives_in_town(access.term(db, arrangement.term_id).holder_id) {
+    fail calls.invalid("Only a holder who lives abroad can have a stand-in.")
+  }
+
+  if not db.lives_in_town(arrangement.stand_in_id) {
+    fail calls.invalid("Only someone who lives in town can stand in.")
+  }
+
+  schedule.check_is_free(db, arrangement.stand_in_id, arrangement.term_id, span)
+  span
+}
+
+fn check_is_pending(arrangement: Arrangement) {
+  check_has_not_ended(arrangement)
+  if arrangement.approval is not none { fail calls.invalid("It has already been approved.") }
+}
+
+fn check_has_not_ended(arrangement: Arrangement) {
+  if arrangement.ending is some(ending) {
+    fail match ending {
+      :by_holder => calls.invalid("The holder has pulled out of this arrangement.")
+      :by_stand_in => calls.invalid("The stand-in has pulled out of this arrangement.")
+      :by_secretary => calls.invalid("The secretary has turned this arrangement down.")
+      :superseded => calls.invalid("The term has been covered in another way.")
+    }
+  }
+}
