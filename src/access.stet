@@ -1,8 +1,9 @@
 // Who may see and do what. Queries and mutations ask here, and don't test the user themselves.
-import calls
+import calls { CallError }
+import time { Date }
 import server/backend { Staff, User }
 import server/private_rows
-import ./records { Arrangement, Notes, Person, Post, Side, Term }
+import ./records { Arrangement, Notes, Person, Post, Service, Side, Term }
 import ./roles { Role }
 import ./state { State }
 
@@ -45,6 +46,10 @@ pub fn term(db: State, id: Str) -> Term {
   db.terms.get(id) else fail calls.not_found("That term isn't in the records.")
 }
 
+pub fn service(db: State, id: Str) -> Service {
+  db.services.get(id) else fail calls.not_found("That service is no longer in the records.")
+}
+
 // Returns the viewer's id on the roll, if they may stand in for others.
 pub fn resident_id(db: State, viewer: Viewer) -> Text {
   if viewer.person_id is some(id) and db.lives_in_town(id) { return id }
@@ -55,6 +60,29 @@ pub fn own_term(db: State, viewer: Viewer, id: Str) -> Term {
   held = term(db, id)
   if viewer.person_id != held.holder_id { fail calls.forbidden("That isn't your term.") }
   held
+}
+
+pub fn may_see_candidates(viewer: Viewer, held: Term) -> Bool {
+  viewer.is_secretary or viewer.person_id == held.holder_id
+}
+
+// Only a holder who is abroad can say that they'll come back.
+pub fn may_put_down_in_person(db: State, viewer: Viewer, held: Term) -> Bool {
+  viewer.person_id == held.holder_id or (viewer.is_secretary and db.lives_in_town(held.holder_id))
+}
+
+// The term's screen asks this too, so it offers only what would be allowed.
+pub fn step_back_refusal(db: State, viewer: Viewer, saved: Service, today: Date) -> CallError? {
+  if viewer.person_id != saved.server_id or saved.basis is not :in_person {
+    return calls.forbidden("That isn't your term.")
+  }
+
+  if db.lives_in_town(saved.server_id) {
+    return calls.forbidden("Only a holder who lives abroad can have a stand-in.")
+  }
+
+  if today < saved.span.first { return none }
+  calls.invalid("The service has begun, so only the secretary can end it.")
 }
 
 // ## Arrangements

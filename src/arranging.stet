@@ -119,11 +119,23 @@ fn is_signed_by_its_sides(db: State, arrangement: Arrangement) -> Bool {
 // Ends the requests for a term that has just been covered.
 pub fn supersede_requests(edit db: State, term_id: Str) {
   for (id, _) in db.arrangements_for(term_id) {
+    invariant every key: Text {
+      is_same_or_superseded((old db).arrangements.row(key), db.arrangements.row(key), term_id)
+    }
+
     other = db.arrangements.get(id) else continue
     if other.term_id == term_id and other.is_pending() {
       db.arrangements.put(id, Arrangement { ..other, ending: :superseded })
     }
   }
+}
+
+spec fn is_same_or_superseded(was: Arrangement?, now: Arrangement?, term_id: Str) -> Bool {
+  now == was
+    or (was is some(request)
+      and request.term_id == term_id
+      and request.is_pending()
+      and now == Arrangement { ..request, ending: :superseded })
 }
 
 // Either side declines, withdraws, or calls off an approved arrangement before its service begins.

@@ -5,7 +5,9 @@ import ./account
 import ./account_mail
 import ./arrangements
 import ./arranging
+import ./in_person
 import ./links
+import ./matching
 import ./naming
 import ./people
 import ./posts
@@ -27,7 +29,9 @@ pub fn add(edit router: backend.Router) {
   account.add_routes(edit router)
   arrangements.add_routes(edit router)
   arranging.add_routes(edit router)
+  in_person.add_routes(edit router)
   links.add_routes(edit router)
+  matching.add_routes(edit router)
   naming.add_routes(edit router)
   people.add_routes(edit router)
   posts.add_routes(edit router)

@@ -27,7 +27,8 @@ pub data Summary {
   vacancy: Span?,
 }
 
-pub data Overview { summary: Summary, duties: Text }
+// `step_back_from` is a service of the viewer's that they may still give up.
+pub data Overview { summary: Summary, duties: Text, step_back_from: Text? }
 
 // The terms that haven't ended, soonest first.
 export query current(user: User, db: State, now: Now) -> List<Summary> {
@@ -37,11 +38,14 @@ export query current(user: User, db: State, now: Now) -> List<Summary> {
 }
 
 export query one(user: User, db: State, now: Now, id: Text) -> Overview {
-  _ = access.viewer(db, user)
+  (viewer, today) = (access.viewer(db, user), calendar.today(now))
   term = access.term(db, id)
   Overview {
-    summary: summary(db, id, term, calendar.today(now)),
+    summary: summary(db, id, term, today),
     duties: access.post(db, term.post_id).duties,
+    step_back_from: db.services_in(id)
+      .first_where(row => access.step_back_refusal(db, viewer, row.1, today) is none)
+      .map(row => row.0),
   }
 }
 

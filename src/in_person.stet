@@ -1,0 +1,33 @@
+// A holder who serves their own term needs nobody else's agreement.
+import calls { Seen }
+import server/backend { Tx, User }
+import ../share/calendar { Span }
+import ./access
+import ./arranging
+import ./records { Service }
+import ./schedule
+import ./state { State }
+
+// The secretary can do this for a holder who lives in town, and may have no account.
+export mutation serve(user: User, edit db: State, edit tx: Tx, term_id: Text, days: Seen<Span>) {
+  (viewer, term) = (access.viewer(db, user), access.term(db, term_id))
+  if not access.may_put_down_in_person(db, viewer, term) {
+    fail calls.forbidden("That isn't your term.")
+  }
+
+  span = schedule.seen_vacancy(db, term_id, days, calendar.today(tx.now))
+  service = Service { term_id, server_id: term.holder_id, span, basis: :in_person }
+  schedule.add_service(edit db, tx.new_id(), service)
+  arranging.supersede_requests(edit db, term_id)
+}
+
+// A holder who is abroad finds that they can't come after all.
+export mutation step_back(user: User, edit db: State, edit tx: Tx, service_id: Text) {
+  viewer = access.viewer(db, user)
+  service = access.service(db, service_id)
+  if access.step_back_refusal(db, viewer, service, calendar.today(tx.now)) is some(refusal) {
+    fail refusal
+  }
+
+  db.services.remove(service_id)
+}

@@ -1,0 +1,84 @@
+// Who could serve a term that needs someone, and what the viewer can do about it.
+import time { Date }
+import server/backend { Now, User }
+import ../share/calendar { Span }
+import ./access { Viewer }
+import ./records { Term }
+import ./schedule { Obstacle }
+import ./state { State }
+import ./terms { Who }
+
+// A resident who would cover the post. They're free and rested if there's no obstacle.
+pub data Candidate {
+  who: Who,
+  obstacle: Obstacle?,
+  last_served: Date?,
+  has_served_this_post: Bool,
+  has_open_request: Bool,
+}
+
+// What the viewer could do about the days that need someone.
+pub type Choice = serve_in_person | offer
+
+// Only the holder and the secretary are told the candidates. `obstacle` is the viewer's own, for
+// their `choice`.
+pub data Options {
+  candidates: List<Candidate>? = none,
+  may_ask: Bool = false,
+  choice: Choice? = none,
+  obstacle: Obstacle? = none,
+}
+
+export query options(user: User, db: State, now: Now, term_id: Text) -> Options {
+  (viewer, today) = (access.viewer(db, user), calendar.today(now))
+  term = access.term(db, term_id)
+  days = schedule.vacancy(db, term_id, term, today) else return Options {}
+  (is_holder, is_away) = (viewer.person_id == term.holder_id, not db.lives_in_town(term.holder_id))
+
+  var found = Options {
+    may_ask: is_holder and is_away,
+    choice: choice(db, viewer, term_id, term, today),
+  }
+
+  if is_away and access.may_see_candidates(viewer, term) {
+    found.candidates = candidates(db, term_id, term, days, today)
+  }
+
+  if found.choice is some(chosen) {
+    server_id = if chosen is :offer { viewer.person_id else "" } else { term.holder_id }
+    found.obstacle = schedule.obstacle(db, server_id, term_id, days)
+  }
+
+  found
+}
+
+fn choice(db: State, viewer: Viewer, term_id: Str, term: Term, today: Date) -> Choice? {
+  if access.may_put_down_in_person(db, viewer, term) { return :serve_in_person }
+  if db.lives_in_town(term.holder_id) { return none }
+  person_id = try viewer.person_id
+  if db.lives_in_town(person_id) and not has_open_request(db, term_id, person_id, today) {
+    :offer
+  } else {
+    none
+  }
+}
+
+// Those who have gone longest without serving come first, to spread the work.
+pub fn candidates(db: State, term_id: Str, term: Term, days: Span, today: Date) -> List<Candidate> {
+  found = db.residents_willing(term.post_id).map(id => {
+    finished = db.services_by(id).map(row => row.1).filter(service => service.span.last < today)
+    Candidate {
+      who: terms.who(db, id),
+      obstacle: schedule.obstacle(db, id, term_id, days),
+      last_served: finished.map(service => service.span.last).max(),
+      has_served_this_post: finished.any(it => db.terms.get(it.term_id)?.post_id == term.post_id),
+      has_open_request: has_open_request(db, term_id, id, today),
+    }
+  })
+
+  found.sorted_by(it => (it.last_served is not none, it.last_served else today, it.who.name[..]))
+}
+
+fn has_open_request(db: State, term_id: Str, person_id: Str, today: Date) -> Bool {
+  db.open_arrangements(term_id, today).any(it => it.stand_in_id == person_id)
+}

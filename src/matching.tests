@@ -1,0 +1,88 @@
+import server/scenarios { wait }
+import ../share/calendar { day, span }
+import ./cast { Cast, actor, add_post, move_home, name_during, name_for, would_cover }
+import ./main { play }
+import ./people
+import ./in_person
+
+with scenarios
+
+test "the holder is told who is free and rested, and what keeps each of the others" {
+  play(() => {
+    Cast { rosa, ana, beto, cira, topil } = Cast()
+    (dani, eva, fito) = (actor("Dani", :in_town), actor("Eva", :in_town), actor("Fito", :in_town))
+    for resident in [copy beto, copy cira, copy dani, copy eva] { would_cover(resident, topil) }
+    would_cover(fito, add_post(rosa, "Mayordomo"))
+    _ = name_for(rosa, beto, topil, 2027)
+    _ = name_during(rosa, cira, topil, span("2028-12-31", "2029-06-30"))
+    _ = name_for(rosa, dani, topil, 2029)
+
+    offered = ana.client.send(Server.matching.options(name_for(rosa, ana, topil, 2028)))
+    found = offered.candidates else []
+    expect found.map(it => it.who.name) == ["Beto", "Cira", "Dani", "Eva"]
+    expect found[0].obstacle == :resting(day("2028-12-31"))
+    expect found[1].obstacle == :serving(span("2028-12-31", "2029-06-30"))
+    expect found[2].obstacle == :serves_soon(day("2029-01-01"))
+    expect found[3].obstacle is none
+  })
+}
+
+test "whoever has gone longest without serving comes first" {
+  play(() => {
+    Cast { rosa, ana, beto, cira, topil } = Cast()
+    for resident in [copy beto, copy cira, copy rosa] { would_cover(resident, topil) }
+    _ = name_during(rosa, beto, add_post(rosa, "Mayordomo"), span("2026-03-03", "2027-03-02"))
+    _ = name_during(rosa, cira, topil, span("2026-03-02", "2027-03-01"))
+    term = name_for(rosa, ana, topil, 2029)
+    wait(48h)
+    found = ana.client.send(Server.matching.options(term)).candidates else []
+    expect found.map(it => it.who.name) == ["Rosa", "Cira", "Beto"]
+    expect found.map(it => it.has_served_this_post) == [false, true, false]
+  })
+}
+
+test "a resident isn't told the candidates, and a disabled account isn't one" {
+  play(() => {
+    Cast { rosa, ana, beto, cira, topil } = Cast()
+    term = name_for(rosa, ana, topil, 2028)
+    would_cover(beto, topil)
+    expect cira.client.send(Server.matching.options(term)) == Options { choice: :offer }
+    rosa.client.send(Server.people.set_disabled(beto.account_id, true))
+    expect ana.client.send(Server.matching.options(term)).candidates?.size == 0
+  })
+}
+
+test "a holder who comes back serves in person, and can step back until it begins" {
+  play(() => {
+    Cast { rosa, ana, beto, topil, .. } = Cast()
+    term = name_during(rosa, ana, topil, span("2027-03-02", "2028-03-01"))
+    (offer, serving) = (beto.offers(term), Server.in_person.serve(term, ana.days(term)))
+    expect each(beto, rosa).client.send(serving) fails e and e.kind is :forbidden
+    ana.client.send(serving)
+    expect beto.card(term, offer).standing.status == :ended(:superseded)
+
+    stepping_back = Server.in_person.step_back(ana.term(term).stints[0].id)
+    expect beto.client.send(stepping_back) fails e and e.kind is :forbidden
+    ana.client.send(stepping_back)
+    expect ana.servers_of(term).is_empty()
+
+    ana.client.send(serving)
+    wait(24h)
+    expect ana.client.send(Server.in_person.step_back(ana.term(term).stints[0].id)) fails e
+      and e.message.starts_with("The service has begun")
+  })
+}
+
+test "a holder who lives in town can't step back, and has to be rested to serve" {
+  play(() => {
+    Cast { rosa, beto, topil, .. } = Cast()
+    stepping_back =
+      Server.in_person.step_back(beto.term(name_for(rosa, beto, topil, 2028)).stints[0].id)
+    expect beto.client.send(stepping_back) fails e and e.kind is :forbidden
+    move_home(beto, :abroad)
+    next = name_for(rosa, beto, topil, 2029)
+    move_home(beto, :in_town)
+    expect rosa.client.send(Server.in_person.serve(next, beto.days(next))) fails e
+      and e.message.contains("resting")
+  })
+}
