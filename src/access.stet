@@ -1,7 +1,7 @@
 // Who may see and do what. Queries and mutations ask here, and don't test the user themselves.
 import calls { CallError }
 import time { Date }
-import server/backend { Staff, User }
+import server/backend { Staff, Tx, User }
 import server/private_rows
 import ./records { Arrangement, Notes, Person, Post, Service, Side, Term }
 import ./roles { Role }
@@ -30,8 +30,8 @@ pub fn viewer(db: State, user: User) -> Viewer {
   Viewer { account_id: user.id, person_id, is_secretary: is_secretary(user) }
 }
 
-pub fn secretary(db: State, staff: Staff) -> Viewer {
-  Viewer { account_id: staff.id, person_id: db.links.get(staff.id), is_secretary: true }
+pub fn secretary(db: State, _: Staff, tx: Tx) -> Viewer {
+  Viewer { account_id: tx.user_id, person_id: db.links.get(tx.user_id), is_secretary: true }
 }
 
 pub fn person(db: State, id: Str) -> Person {

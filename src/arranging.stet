@@ -88,7 +88,7 @@ export mutation agree(user: User, edit db: State, edit tx: Tx, id: Text) {
 }
 
 export mutation approve(staff: Staff, edit db: State, edit tx: Tx, id: Text) {
-  saved = access.arrangement_to_approve(db, access.secretary(db, staff), id)
+  saved = access.arrangement_to_approve(db, access.secretary(db, staff, tx), id)
   check_is_pending(saved)
   if not saved.has_both_sides() {
     fail calls.invalid("The holder and the stand-in both have to agree first.")
@@ -158,8 +158,8 @@ export mutation back_out(
   end(edit db, viewer, id, saved, if side is :holder { :by_holder } else { :by_stand_in }, reason)
 }
 
-export mutation refuse(staff: Staff, edit db: State, id: Text, reason: Message) {
-  viewer = access.secretary(db, staff)
+export mutation refuse(staff: Staff, edit db: State, edit tx: Tx, id: Text, reason: Message) {
+  viewer = access.secretary(db, staff, tx)
   saved = access.arrangement(db, viewer, id)
   check_is_pending(saved)
   end(edit db, viewer, id, saved, :by_secretary, reason)

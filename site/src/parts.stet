@@ -42,8 +42,14 @@ pub view FormButtons(accept: Str, on.cancel) {
   </footer>
 }
 
+pub view MessageField(label: Str, ...textarea) {
+  <div><label>{label} <textarea rows="3" ...></textarea></label></div>
+}
+
 pub view PersonLink(id: Str, name: Str) {
-  <a class="person" href="/roll/{id}"><Avatar name={name} aria-hidden="true"/>{name}</a>
+  <a class="person" href="/roll/{id}">
+    <Avatar name={name} aria-hidden="true"/><span class="name">{name}</span>
+  </a>
 }
 
 pub fn home_text(home: Home) -> Text {

@@ -2,13 +2,20 @@
 import messages
 import time { Date }
 import ../../src/account
+import ../../src/arrangements
+import ../../src/matching
 import ../../src/terms { Stint, Summary }
+import ./arrangement_card { ArrangementCard }
+import ./candidates { Candidates }
 import ./layout { Shell }
 import ./parts { Heading, HomeLabel, PersonLink }
 import ./term_list { Coverage }
 import ./timeline { Track }
+import ./vacancy { StepBackButton, Vacancy }
 
 table Say                | text: Literal? {
+  arrangements           | `Arrangements`
+  only_three             | `Only the holder, the stand-in and the secretary can see these.`
   named                  | `Named`
   gets_credit            | `The credit for the post is theirs.`
   serving                | `Serves`
@@ -23,33 +30,50 @@ Say is translated
 view TermScreen(id: Text) at "/terms/{id}" in Shell {
   live me = await Server.account.me()
   live overview = await Server.terms.one(id)
+  live options = await Server.matching.options(id)
+  live cards = await Server.arrangements.for_term(id)
   live term = @overview.summary
 
   <Heading title={@term.post} lead={parts.span_text(@term.span)}><Coverage term={@term}/></Heading>
+  <TermCard term={@term} duties={@overview.duties} today={@me.today}/>
+  if @overview.step_back_from is some(service_id) { <StepBackButton service_id={service_id}/> }
+  if @term.vacancy is some(days) { <Vacancy term={@term} days={days} options={@options}/> }
+  if not @cards.is_empty() {
+    <section>
+      <hgroup><h2>{say(:arrangements)}</h2><p>{say(:only_three)}</p></hgroup>
+      for card in @cards key card.standing.id { <ArrangementCard card={card}/> }
+    </section>
+  }
+  if (@term.vacancy, @options.candidates) is (some(days), some(found)) {
+    <Candidates term_id={id} days={days} candidates={found} may_ask={@options.may_ask}/>
+  }
+}
+
+view TermCard(term: Summary, duties: Str, today: Date) {
   <div class="card term-card">
     <div class="pair">
       <div class="side holder">
         <h2>{say(:named)}</h2>
-        <PersonLink id={@term.holder.id} name={@term.holder.name}/>
+        <PersonLink id={term.holder.id} name={term.holder.name}/>
         <small>
-          <HomeLabel home={if @term.is_holder_abroad { :abroad } else { :in_town }}/>
+          <HomeLabel home={if term.is_holder_abroad { :abroad } else { :in_town }}/>
         </small>
         <small>{say(:gets_credit)}</small>
       </div>
       <div class="side servers">
         <h2>
-          {say(if @term.stage is :ended { :served } else { :serving })}
+          {say(if term.stage is :ended { :served } else { :serving })}
         </h2>
-        for stint in @term.stints { <StintLines stint={stint}/> }
-        if @term.stints.is_empty() {
+        for stint in term.stints { <StintLines stint={stint}/> }
+        if term.stints.is_empty() {
           <p class="muted">
-            {say(if @term.stage is :ended { :nobody } else { :nobody_yet })}
+            {say(if term.stage is :ended { :nobody } else { :nobody_yet })}
           </p>
         }
       </div>
     </div>
-    <Track bars={timeline.term_bars(@term)} scale={@term.span} today={@me.today}/>
-    if not @overview.duties.is_blank() { <p class="duties muted">{@overview.duties}</p> }
+    <Track bars={timeline.term_bars(term)} scale={term.span} today={today}/>
+    if not duties.is_blank() { <p class="duties muted">{duties}</p> }
   </div>
 }
 

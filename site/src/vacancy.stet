@@ -1,0 +1,88 @@
+// The days of a term that need someone, and what the viewer can do about them.
+import calls
+import icons { Icon }
+import messages
+import widgets/dialog
+import ../../share/calendar { Span }
+import ../../src/arranging
+import ../../src/in_person
+import ../../src/matching { Options }
+import ../../src/terms { Summary }
+import ./obstacles
+import ./parts { FormButtons, FormDialog, MessageField }
+
+table Say                                      | text: Literal? {
+  needed(days: Text)                           | `Someone is needed for {days}.`
+  cannot_offer(why: Text)                      | `You can''t stand in. {why}.`
+  cannot_serve(why: Text)                      | `It can''t be served in person. {why}.`
+  offer                                        | `Offer to stand in`
+  offering_is_agreeing(name: Text, days: Text) | `By offering, you agree to serve for {name} during {days}, and to rest afterwards. It counts once they and the secretary agree too.`
+  message                                      | `A message (optional)`
+  send                                         | `Send the offer`
+  serve                                        | `Serve in person`
+  ask_serve(name: Text)                        | `Will {name} serve in person?`
+  serving_means                                | `The rest that follows will be theirs, and any open requests will end.`
+  step_back                                    | `I need a stand-in after all`
+}
+
+Say is translated
+
+pub view Vacancy(term: Summary, days: Span, options: Options) {
+  live decision = calls.deciding_on(days)
+  var is_offering = false
+
+  action serve() {
+    skip if running
+
+    question = say(:ask_serve(term.holder.name))
+    if await dialog.confirm(question, detail: say(:serving_means), accept: say(:serve)) {
+      await Server.in_person.serve(term.id, @decision.seen)
+    }
+  }
+
+  <div class="row notice vacancy">
+    <Icon name={icons.calendar_clock}/>
+    <p>
+      {say(:needed(parts.span_text(days)))}
+      if options.obstacle is some(obstacle) {
+        why = obstacles.text(obstacle)
+        " {say(if options.choice == :offer { :cannot_offer(why) } else { :cannot_serve(why) })}"
+      }
+    </p>
+    if options.obstacle is none {
+      match options.choice {
+        some(:offer) => <button class="primary end" on.click={@is_offering = true}>
+          {say(:offer)}
+        </button>
+        some(:serve_in_person) => <button class="end" on.click={serve()}>{say(:serve)}</button>
+        none => {}
+      }
+    }
+  </div>
+  if @is_offering {
+    <OfferDialog term={term} days={days} on.close={@is_offering = false}/>
+  }
+}
+
+view OfferDialog(term: Summary, days: Span, on.close) {
+  live decision = calls.deciding_on(days)
+
+  <FormDialog title={say(:offer)} on.close={on.close()}>
+    <p>{say(:offering_is_agreeing(term.holder.name, parts.span_text(days)))}</p>
+    <form
+      on.submit={
+        _ = await Server.arranging.offer(term.id, @decision.seen, form)
+        on.close()
+      }
+    >
+      <MessageField label={say(:message)} name="message"/>
+      <FormButtons accept={say(:send)} on.cancel={on.close()}/>
+    </form>
+  </FormDialog>
+}
+
+pub view StepBackButton(service_id: Text) {
+  <div>
+    <button on.click={await Server.in_person.step_back(service_id)}>{say(:step_back)}</button>
+  </div>
+}
