@@ -67,8 +67,10 @@ fieldset[name=code] { display: contents }
 .arrangement > .row:first-child { align-items: start }
 .arrangement blockquote, .reason { white-space: pre-line; overflow-wrap: anywhere }
 .seals { display: grid; grid-template-columns: repeat(auto-fit, minmax(11rem, 1fr)); gap: .75rem; padding: 0; list-style: none }
-.seals li { display: flex; align-items: center; gap: .75rem; margin: 0 }
+.seals li { display: flex; align-items: start; gap: .75rem; margin: 0 }
 .seals small, .seals strong { display: block; line-height: 1.35 }
 .seals small { color: var(--muted-foreground) }
 .seal { display: grid; place-items: center; flex: none; width: 2.75rem; height: 2.75rem; border: 2px dashed var(--input); border-radius: 50%; color: var(--muted-foreground) }
 .signed .seal { border: 4px double var(--card); background: var(--primary); color: var(--primary-foreground); outline: 1px solid var(--primary); rotate: -8deg; print-color-adjust: exact }
+.contact { display: grid; gap: .125rem; margin-top: .25rem; font-size: .875rem; overflow-wrap: anywhere }
+.contact svg { flex: none; color: var(--muted-foreground) }

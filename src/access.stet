@@ -3,7 +3,7 @@ import calls { CallError }
 import time { Date }
 import server/backend { Staff, Tx, User }
 import server/private_rows
-import ./records { Arrangement, Notes, Person, Post, Service, Side, Term }
+import ./records { Arrangement, Contact, Notes, Person, Post, Service, Side, Term }
 import ./roles { Role }
 import ./state { State }
 
@@ -94,6 +94,12 @@ pub fn side_of(db: State, person_id: Text?, saved: Arrangement) -> Side? {
   if saved.stand_in_id == id { :stand_in } else { none }
 }
 
+spec fn is_party(db: State, viewer: Viewer, saved: Arrangement) -> Bool {
+  viewer.is_secretary
+    or viewer.person_id == saved.stand_in_id
+    or (db.terms.row(saved.term_id) is some(held) and viewer.person_id == held.holder_id)
+}
+
 fn may_see(db: State, viewer: Viewer, saved: Arrangement) -> Bool {
   viewer.is_secretary or side_of(db, viewer.person_id, saved) is not none
 }
@@ -133,13 +139,48 @@ pub fn arrangement_to_approve(db: State, viewer: Viewer, id: Str) -> Arrangement
 pub fn notes(db: State, viewer: Viewer, id: Str) -> Notes {
   // Only the secretary, the holder and the stand-in can read what was written.
   claim if succeeds {
-    db.arrangements.row(id) is some(saved)
-      and (viewer.is_secretary
-        or viewer.person_id == saved.stand_in_id
-        or (db.terms.row(saved.term_id) is some(held) and viewer.person_id == held.holder_id))
+    db.arrangements.row(id) is some(saved) and is_party(db, viewer, saved)
   }
 
   _ = arrangement(db, viewer, id)
   stored = db.notes.get(id) else panic("a proposal saves its notes")
   copy (stored.read(private_rows.read_as(id)) else panic("notes belong to their arrangement"))
+}
+
+// ## Contact details
+
+pub fn own_contact(db: State, user: User) -> Contact? {
+  stored = try db.contacts.get(user.id)
+  copy try stored.read(private_rows.read_as(user.id))
+}
+
+// Only a secretary's call is given a `Staff`.
+pub fn contact_for_secretary(db: State, _: Staff, account_id: Str) -> Contact? {
+  stored = try db.contacts.get(account_id)
+  copy try stored.read(private_rows.read_as(account_id))
+}
+
+// How to reach one side of an arrangement.
+pub fn contact_of_side(
+  db: State,
+  viewer: Viewer,
+  saved: Arrangement,
+  side: Side,
+  today: Date,
+) -> Contact? {
+  // That takes their own agreement, to an arrangement that's the viewer's too and still stands.
+  claim if result is not none {
+    saved.signature_of(side) is not none
+      and saved.ending is none
+      and today <= saved.span.last
+      and is_party(db, viewer, saved)
+  }
+
+  signature = try saved.signature_of(side)
+  if saved.ending is not none or saved.span.last < today or not may_see(db, viewer, saved) {
+    return none
+  }
+
+  stored = try db.contacts.get(signature.account_id)
+  copy try stored.read(private_rows.read_as(signature.account_id))
 }

@@ -1,10 +1,14 @@
+import calls { Edit }
 import server/access_test { Customer }
 import server/scenarios { anonymous }
 import server/two_worlds
 import ./account { joined, signed_in }
+import ./cast { Cast, both_agree, name_for, would_cover }
+import ./contacts { Details }
 import ./main { play }
 import ./people { invited }
 import ./roll
+import ./arranging
 
 // Members share the town's records, so this tests the roles: it fails if a newcomer can use
 // anything but their own account, a member what's for the secretary, or a secretary what's for an
@@ -30,9 +34,46 @@ test "only the secretary can tell what a member's email address is" with scenari
   })
 }
 
+// Cira has offered to stand in for Ana, who hasn't answered. Beto has an arrangement with her.
+test "a phone is kept from anyone with whom its owner hasn't agreed" with scenarios {
+  set_time_limit(5m)
+  two_worlds.run(play, worlds => {
+    Cast { rosa, ana, beto, cira, topil } = Cast()
+    term = name_for(rosa, ana, topil, 2028)
+    _ = (cira.offers(term), both_agree(ana, beto, term))
+    _ = worlds.secretly_either(
+      owner: ana.client,
+      outsiders: [copy cira.client, joined("mal"), anonymous()],
+      () => ana.client.post_call(
+        Server.contacts.save(Edit.of(Details {}, Details { phone: "111" }))
+      ),
+      () => ana.client.post_call(
+        Server.contacts.save(Edit.of(Details {}, Details { phone: "222" }))
+      ),
+    )
+  })
+}
+
+test "other members can't tell that a holder has asked someone" with scenarios {
+  set_time_limit(5m)
+  two_worlds.run(play, worlds => {
+    Cast { rosa, ana, beto, cira, topil } = Cast()
+    term = name_for(rosa, ana, topil, 2028)
+    would_cover(beto, topil)
+    asking = Server.arranging.ask(term, ana.days(term), beto.id, "4,000 pesos")
+    _ = worlds.secretly(
+      owner: ana.client,
+      outsiders: [copy cira.client, anonymous()],
+      () => ana.client.post_call(asking),
+    )
+    _ = cira.offers(term)
+  })
+}
+
 // Each of these lists what a role may use after `except`, so that a new route is refused too.
 const not_for_newcomers = """
   /_calls/* except /_calls/account/* /_calls/reset/* /_calls/session /_calls/sign_out
+  /_calls/contacts/mine /_calls/contacts/save
   """
 
 const only_for_admins = """
@@ -44,6 +85,7 @@ const only_for_secretaries: List<Text> = [
   "/_calls/people/*",
   "/_calls/links/*",
   "/_calls/naming/*",
+  "/_calls/contacts/of_person",
   "/_calls/arranging/approve",
   "/_calls/arranging/refuse",
   "/_calls/town/* except /_calls/town/decisions",

@@ -3,6 +3,7 @@ import time { Date }
 import server/backend { Now, User }
 import ../share/calendar { Span }
 import ./access { Viewer }
+import ./contacts
 import ./records { Arrangement }
 import ./schedule
 import ./state { State }
@@ -45,6 +46,8 @@ pub data Card {
   span: Span,
   holder: Who,
   stand_in: Who,
+  holder_contact: contacts.Details,
+  stand_in_contact: contacts.Details,
   holder_agreed: Date?,
   stand_in_agreed: Date?,
   approved: Date?,
@@ -74,6 +77,12 @@ pub fn card(db: State, viewer: Viewer, id: Str, arrangement: Arrangement, today:
     span: arrangement.span,
     holder: terms.who(db, term.holder_id),
     stand_in: terms.who(db, arrangement.stand_in_id),
+    holder_contact: contacts.Details(
+      access.contact_of_side(db, viewer, arrangement, :holder, today)
+    ),
+    stand_in_contact: contacts.Details(
+      access.contact_of_side(db, viewer, arrangement, :stand_in, today)
+    ),
     holder_agreed: arrangement.holder_yes.map(yes => calendar.today(yes.at)),
     stand_in_agreed: arrangement.stand_in_yes.map(yes => calendar.today(yes.at)),
     approved: arrangement.approval.map(yes => calendar.today(yes.at)),

@@ -17,8 +17,13 @@ import ./people
 import ./routes
 import ./state { database }
 
-// Only this function can look inside a private row, and it claims whom it does that for.
-claim never uses private_rows.read_as except [access.notes]
+// Only these functions can look inside a private row.
+claim never uses private_rows.read_as except [
+  access.notes,
+  access.own_contact,
+  access.contact_for_secretary,
+  access.contact_of_side,
+]
 
 fn main() {
   system.private_file_modes()  // so that this machine's other users can't read what it saves

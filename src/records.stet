@@ -84,3 +84,9 @@ pub type Message = Text where it.char_count() <= 1_000, "Keep it to 1,000 charac
 
 // What was written with a proposal, which may say what is to be paid, and why it was ended.
 pub data Notes { message: Message, reason: Message = "" }
+
+pub type Phone = Text where it.char_count() <= 40, "Keep the number to 40 characters."
+pub type Place = Text where it.char_count() <= 100, "Keep the place to 100 characters."
+
+// Where a migrant lives can put them at risk, so this is kept apart from the roll.
+pub data Contact { phone: Phone, place: Place }

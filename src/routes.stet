@@ -5,6 +5,7 @@ import ./account
 import ./account_mail
 import ./arrangements
 import ./arranging
+import ./contacts
 import ./in_person
 import ./links
 import ./matching
@@ -29,6 +30,7 @@ pub fn add(edit router: backend.Router) {
   account.add_routes(edit router)
   arrangements.add_routes(edit router)
   arranging.add_routes(edit router)
+  contacts.add_routes(edit router)
   in_person.add_routes(edit router)
   links.add_routes(edit router)
   matching.add_routes(edit router)

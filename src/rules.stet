@@ -26,3 +26,7 @@ pub fn only_own_willingness(before: State, after: State, account_id: Str) -> Boo
     before.links.get(account_id) == person_id or (since is none and is_orphan)
   })
 }
+
+pub fn only_own_contact(before: State, after: State, account_id: Str) -> Bool {
+  after.contacts.all_changes(before.contacts, (id, _, _) => id == account_id)
+}

@@ -1,8 +1,9 @@
 // These tests break each rule on purpose. The mutations never do, so nothing else would notice if a
 // rule were weakened or removed.
+import server/private_rows { Private }
 import server/saved_state
 import ../share/calendar { whole_year }
-import ./records { Person, Post, Service, Term, Town }
+import ./records { Contact, Person, Post, Service, Term, Town }
 import ./roles { Role }
 
 // Ana lives abroad. Beto, Cira and the secretary live in town. Each has the same id on the roll as
@@ -80,4 +81,10 @@ test "only you say which posts you would cover" {
   expect refusal("cira", db => db.willing.put(cira, Moment.epoch())) == ""
   expect refusal(each("beto", "sec"), db => db.willing.put(cira, Moment.epoch())).contains("cover")
   expect refusal(each("cira", "sec"), db => db.willing.remove(beto)).contains("cover")
+}
+
+test "only you say how to reach you" {
+  contact = Private("ana", Contact { phone: "555", place: "" })
+  expect refusal("ana", db => db.contacts.put("ana", contact)) == ""
+  expect refusal(each("beto", "sec"), db => db.contacts.put("ana", contact)).contains("reach you")
 }

@@ -6,7 +6,7 @@ import server/private_rows { Private }
 import server/saved_state
 import server/store
 import ./arrangement_rules
-import ./records { Arrangement, Name, Notes, Person, Post, Service, Term, Town }
+import ./records { Arrangement, Contact, Name, Notes, Person, Post, Service, Term, Town }
 import ./roles { Role }
 import ./rules
 import ./service_rules
@@ -27,6 +27,7 @@ pub type State {
   pub arrangements: store.Table<Text, Arrangement, store.InMemory, ArrangementIndexes> =
     store.Table(),
   pub notes: store.Table<Text, Private<Notes>> = store.Table(),  // by the id of their arrangement
+  pub contacts: store.Table<Text, Private<Contact>> = store.Table(),  // by account id
 }
 
 pub State is store.Tables
@@ -162,6 +163,7 @@ pub State is saved_state.Stored {
       services: _,
       arrangements: _,
       notes: _,
+      contacts: _,
     } = after
 
     is_secretary = tx.role >= Role.secretary.rank()
@@ -185,6 +187,11 @@ pub State is saved_state.Stored {
     tx.guard_rule(
       "only you say which posts you would cover",
       rules.only_own_willingness(before, after, tx.user_id),
+    )
+
+    tx.guard_rule(
+      "only you say how to reach you",
+      rules.only_own_contact(before, after, tx.user_id),
     )
 
     kept_one_at_a_time = tx.keeps_rule(

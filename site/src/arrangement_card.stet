@@ -8,7 +8,7 @@ import widgets/toasts
 import ../../src/arrangements { Card }
 import ../../src/arranging
 import ./obstacles
-import ./parts { FormButtons, FormDialog, MessageField }
+import ./parts { ContactLine, FormButtons, FormDialog, MessageField }
 
 table Say                             | text: Literal? {
   title(stand_in: Text, holder: Text) | `{stand_in} for {holder}`
@@ -50,8 +50,12 @@ pub view ArrangementCard(card: Card) {
       <StatusBadge card={card}/>
     </div>
     <ol class="seals">
-      <Seal role={say(:holder)} name={card.holder.name} day={card.holder_agreed}/>
-      <Seal role={say(:stand_in)} name={card.stand_in.name} day={card.stand_in_agreed}/>
+      <Seal role={say(:holder)} name={card.holder.name} day={card.holder_agreed}>
+        <ContactLine contact={card.holder_contact}/>
+      </Seal>
+      <Seal role={say(:stand_in)} name={card.stand_in.name} day={card.stand_in_agreed}>
+        <ContactLine contact={card.stand_in_contact}/>
+      </Seal>
       <Seal role={say(:secretary)} name={card.approver else "—"} day={card.approved}/>
     </ol>
     if not card.message.is_blank() { <blockquote>{card.message}</blockquote> }
@@ -91,7 +95,7 @@ fn status_message(card: Card) -> Say {
   }
 }
 
-view Seal(role: Str, name: Str, day: Date?) {
+view Seal(role: Str, name: Str, day: Date?, children: view()) {
   <li class.signed={day is not none}>
     <span class="seal">
       <Icon name={if day is none { icons.ellipsis } else { icons.check }}/>
@@ -102,6 +106,7 @@ view Seal(role: Str, name: Str, day: Date?) {
       <small>
         {say(if day is some(signed) { :agreed_on(locale.date(signed)) } else { :not_yet })}
       </small>
+      children()
     </div>
   </li>
 }

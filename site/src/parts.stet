@@ -5,6 +5,7 @@ import locale
 import messages
 import widgets/dialog
 import ../../share/calendar { Span }
+import ../../src/contacts
 import ../../src/roll { Home }
 
 table Say | text: Literal? {
@@ -67,3 +68,18 @@ pub view HomeLabel(home: Home) {
 }
 
 pub fn span_text(span: Span) -> Text { "{locale.date(span.first)} – {locale.date(span.last)}" }
+
+pub view ContactLine(contact: contacts.Details) {
+  if not contact.phone.is_blank() or not contact.place.is_blank() {
+    <div class="contact">
+      if not contact.phone.is_blank() {
+        <div class="with-icon">
+          <Icon name={icons.phone}/><a href="tel:{contact.phone}">{contact.phone}</a>
+        </div>
+      }
+      if not contact.place.is_blank() {
+        <div class="with-icon"><Icon name={icons.map_pin}/>{contact.place}</div>
+      }
+    </div>
+  }
+}

@@ -4,9 +4,10 @@ import messages
 import router
 import widgets/dialog
 import ../../src/account
+import ../../src/contacts
 import ../../src/roll { Entry }
 import ./layout { Shell }
-import ./parts { Heading }
+import ./parts { ContactLine, Heading }
 import ./person_forms { EditPersonDialog, InviteDialog }
 
 table Say                | text: Literal? {
@@ -25,6 +26,13 @@ view PersonScreen(id: Text) at "/roll/{id}" in Shell {
   <Heading title={@entry.name} lead={parts.home_text(@entry.home)}>
     if @me.is_secretary { <SecretaryButtons entry={@entry}/> }
   </Heading>
+  if @me.is_secretary { <ContactForSecretary person_id={id}/> }
+}
+
+view ContactForSecretary(person_id: Text) {
+  live found = Server.contacts.of_person(person_id)
+
+  if @found is some(contact) { <ContactLine contact={contact}/> }
 }
 
 view SecretaryButtons(entry: Entry) {
