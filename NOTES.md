@@ -18,7 +18,7 @@ The brief is silent on these, so each says what the app does until the assembly 
 - What was agreed (the term, the people and the dates) never changes afterwards.
 - Only the secretary changes the roll, the posts, the terms and the rest period.
 - Only you say which posts you would cover, and how to reach you.
-- No term or service is struck out or cut short without a public correction, and corrections are never changed.
+- No term or service is struck out or cut short without a public correction, unless one side backs out before the service begins. Corrections are never changed.
 - Nobody sees the town's records until the secretary has found them on the roll.
 - Your phone and where you live are seen only by you, the secretary, and someone with whom you have agreed to an arrangement that still stands.
 - A request and its notes are seen only by the holder, the stand-in and the secretary.
@@ -33,6 +33,7 @@ The brief is silent on these, so each says what the app does until the assembly 
 
 ### The roll
 - Someone can be on the roll, be named and serve in person with no account. They need one to agree to an arrangement.
+- Disabling an account unlinks it from the roll. What an unlinked account had agreed to can no longer be approved.
 - The secretary says who lives in town and who lives abroad.
 - No two people on the roll, and no two posts, have the same name. A person or a post that is in the records can't be removed.
 
@@ -46,6 +47,6 @@ The brief is silent on these, so each says what the app does until the assembly 
 ### Arrangements
 - A holder may ask several residents who would cover the post, and any resident who is free and rested may offer. Only one arrangement for a term waits for the secretary at a time, and approving it closes the rest.
 - An arrangement covers the term's first uncovered stretch. If it's approved after that has begun, the service starts on the day of approval. Once that stretch is over, it can't be approved.
-- Either side may back out until the service begins. After that only the secretary can end it, with a correction, and only until the term is over.
-- A term that a stand-in has begun to serve by an arrangement can't be struck out.
+- Either side may back out until the service begins. After that only the secretary can end it, with a correction.
+- A term with an approved stand-in can't be struck out until their service has been.
 - Whoever has to answer next gets an email, and both sides get one when it's decided.

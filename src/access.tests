@@ -85,6 +85,7 @@ const only_for_secretaries: List<Text> = [
   "/_calls/people/*",
   "/_calls/links/*",
   "/_calls/naming/*",
+  "/_calls/corrections/* except /_calls/corrections/list",
   "/_calls/contacts/of_person",
   "/_calls/arranging/approve",
   "/_calls/arranging/refuse",

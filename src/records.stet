@@ -1,5 +1,6 @@
 // The rows that the server saves. A form shows the message that follows each `where`.
 import text_search
+import time { Date }
 import ../share/calendar { Span }
 
 pub type Name = Text
@@ -90,3 +91,18 @@ pub type Place = Text where it.char_count() <= 100, "Keep the place to 100 chara
 
 // Where a migrant lives can put them at risk, so this is kept apart from the roll.
 pub data Contact { phone: Phone, place: Place }
+
+pub type Reason = Text
+  where not it.is_blank() and it.char_count() <= 1_000, "Give a reason, in up to 1,000 characters."
+
+pub type Change = term_struck | service_struck(server: Text) | cut_short(server: Text, last: Date)
+
+// A correction has names and not ids, so that it still reads well once its term has gone.
+pub data Correction {
+  post: Text,
+  holder: Text,
+  span: Span,
+  change: Change,
+  reason: Reason,
+  signature: Signature,
+}

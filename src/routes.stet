@@ -6,6 +6,7 @@ import ./account_mail
 import ./arrangements
 import ./arranging
 import ./contacts
+import ./corrections
 import ./in_person
 import ./links
 import ./matching
@@ -31,6 +32,7 @@ pub fn add(edit router: backend.Router) {
   arrangements.add_routes(edit router)
   arranging.add_routes(edit router)
   contacts.add_routes(edit router)
+  corrections.add_routes(edit router)
   in_person.add_routes(edit router)
   links.add_routes(edit router)
   matching.add_routes(edit router)

@@ -12,6 +12,7 @@ pub fn records_are_untouched(before: State, after: State) -> Bool {
     and after.links.all_changes(before.links, (_, _, _) => false)
     and after.posts.all_changes(before.posts, (_, _, _) => false)
     and after.terms.all_changes(before.terms, (_, _, _) => false)
+    and after.corrections.all_changes(before.corrections, (_, _, _) => false)
 }
 
 pub fn keeps_own_link(before: State, after: State, account_id: Str) -> Bool {

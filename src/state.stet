@@ -5,8 +5,11 @@ import server/members
 import server/private_rows { Private }
 import server/saved_state
 import server/store
+import ../share/calendar
 import ./arrangement_rules
-import ./records { Arrangement, Contact, Name, Notes, Person, Post, Service, Term, Town }
+import ./records {
+  Arrangement, Contact, Correction, Name, Notes, Person, Post, Service, Term, Town,
+}
 import ./roles { Role }
 import ./rules
 import ./service_rules
@@ -28,6 +31,9 @@ pub type State {
     store.Table(),
   pub notes: store.Table<Text, Private<Notes>> = store.Table(),  // by the id of their arrangement
   pub contacts: store.Table<Text, Private<Contact>> = store.Table(),  // by account id
+
+  // By the id of the term and their own.
+  pub corrections: store.Table<(Text, Text), Correction> = store.Table(),
 }
 
 pub State is store.Tables
@@ -164,6 +170,7 @@ pub State is saved_state.Stored {
       arrangements: _,
       notes: _,
       contacts: _,
+      corrections: _,
     } = after
 
     is_secretary = tx.role >= Role.secretary.rank()
@@ -233,5 +240,16 @@ pub State is saved_state.Stored {
       arrangement_rules.deals_are_fixed(before, after),
     )
     proved require kept_deal
+
+    tx.guard_rule(
+      "nothing is struck out without a correction",
+      service_rules.losses_are_recorded(before, after, tx.user_id, calendar.today(tx.now)),
+    )
+
+    kept_corrections = tx.keeps_rule(
+      "a correction is never changed",
+      after.corrections.all_old_rows(before.corrections, _ => false),
+    )
+    proved require kept_corrections
   }
 }

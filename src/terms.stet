@@ -67,7 +67,7 @@ pub fn summary(db: State, id: Str, term: Term, today: Date) -> Summary {
   }
 }
 
-fn stint(db: State, id: Str, service: Service) -> Stint {
+pub fn stint(db: State, id: Str, service: Service) -> Stint {
   Stint {
     id,
     server: who(db, service.server_id),

@@ -7,6 +7,7 @@ import ../../src/matching
 import ../../src/terms { Stint, Summary }
 import ./arrangement_card { ArrangementCard }
 import ./candidates { Candidates }
+import ./correction_forms { Corrections }
 import ./layout { Shell }
 import ./parts { Heading, HomeLabel, PersonLink }
 import ./term_list { Coverage }
@@ -47,6 +48,7 @@ view TermScreen(id: Text) at "/terms/{id}" in Shell {
   if (@term.vacancy, @options.candidates) is (some(days), some(found)) {
     <Candidates term_id={id} days={days} candidates={found} may_ask={@options.may_ask}/>
   }
+  if @me.is_secretary { <Corrections term={@term}/> }
 }
 
 view TermCard(term: Summary, duties: Str, today: Date) {

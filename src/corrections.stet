@@ -1,0 +1,114 @@
+// The secretary corrects the records. Each correction is kept, with its reason, for all to see.
+import calls { Seen }
+import time { Date }
+import server/backend { Staff, Tx, User }
+import ../share/calendar { Span }
+import ./access
+import ./records { Arrangement, Correction, Service, Term }
+import ./state { State }
+import ./terms { Stint }
+
+pub type Change = records.Change
+pub type Reason = records.Reason
+
+pub data Listed {
+  key id: Text,
+  post: Text,
+  holder: Text,
+  span: Span,
+  change: Change,
+  reason: Text,
+  author: Text,
+  day: Date,
+}
+
+// Newest first.
+export query list(user: User, db: State) -> List<Listed> {
+  _ = access.viewer(db, user)
+  db.corrections.all().to_list().sorted_by(row => row.0.1).reversed().map(((key, saved)) => Listed {
+    id: key.1,
+    post: saved.post,
+    holder: saved.holder,
+    span: saved.span,
+    change: saved.change,
+    reason: saved.reason,
+    author: db.name_of_account(saved.signature.account_id),
+    day: calendar.today(saved.signature.at),
+  })
+}
+
+// For someone who has to stop early. Their rest starts sooner, and the term needs someone again.
+export mutation cut_short(
+  _: Staff,
+  edit db: State,
+  edit tx: Tx,
+  seen: Seen<Stint>,
+  last: Date,
+  reason: Reason,
+) {
+  service = seen_service(db, seen)
+  if last < service.span.first or service.span.last <= last {
+    fail calls.invalid("Choose a day of their service, before its last.", field: "last")
+  }
+
+  span = Span { first: service.span.first, last }
+  db.services.put(seen.value.id, Service { ..service, span })
+  record(edit db, edit tx, service.term_id, :cut_short(db.name_of(service.server_id), last), reason)
+}
+
+// For someone who never served, or won't. They need no rest for it.
+export mutation strike_service(
+  _: Staff,
+  edit db: State,
+  edit tx: Tx,
+  seen: Seen<Stint>,
+  reason: Reason,
+) {
+  (id, service) = (seen.value.id, seen_service(db, seen))
+  db.services.remove(id)
+  if db.arrangements.get(id) is some(arrangement) and arrangement.ending is none {
+    db.arrangements.put(id, Arrangement { ..arrangement, ending: :by_secretary })
+  }
+
+  record(edit db, edit tx, service.term_id, :service_struck(db.name_of(service.server_id)), reason)
+}
+
+fn seen_service(db: State, seen: Seen<Stint>) -> Service {
+  service = access.service(db, seen.value.id)
+  seen.check_unchanged(terms.stint(db, seen.value.id, service))
+  service
+}
+
+// For a term that was entered by mistake, or that the assembly has taken back. An agreed service
+// has to be struck out first, so this can't undo an approval that the secretary hasn't seen.
+export mutation strike_term(_: Staff, edit db: State, edit tx: Tx, term_id: Text, reason: Reason) {
+  record(edit db, edit tx, term_id, :term_struck, reason)
+  for (id, service) in db.services_in(term_id) {
+    if service.basis is :agreed {
+      fail calls.invalid(
+        "A stand-in has been approved for this term. Strike out their service first."
+      )
+    }
+
+    db.services.remove(id)
+  }
+
+  for (id, _) in db.arrangements_for(term_id) {
+    db.arrangements.remove(id)
+    db.notes.remove(id)
+  }
+
+  db.terms.remove(term_id)
+}
+
+fn record(edit db: State, edit tx: Tx, term_id: Str, change: Change, reason: Reason) {
+  term = access.term(db, term_id)
+  db.corrections.insert((term_id, tx.new_id()), Correction {
+    post: access.post(db, term.post_id).name,
+    holder: db.name_of(term.holder_id),
+    span: term.span,
+    change,
+    reason,
+    signature: records.Signature { account_id: tx.user_id, at: tx.now },
+  })
+}

@@ -1,0 +1,69 @@
+import test_tabs { css }
+import server/scenarios
+import ../share/calendar { day, span }
+import ./cast { Cast, both_agree, name_for }
+import ./main { play }
+import ./in_person
+
+with scenarios, test_tabs
+
+test "a stand-in stops early, rests from then, and someone else serves what's left" {
+  play(() => {
+    Cast { rosa, ana, beto, cira, topil } = Cast()
+    term = name_for(rosa, ana, topil, 2028)
+    rosa.approves(both_agree(ana, beto, term))
+    office = rosa.client.open_tab("/terms/{term}")
+    office.click("Beto stops early")
+    office.type("Their last day", each("2027-12-31", "2028-12-31"))
+    office.type("Reason", "He is leaving for the harvest.")
+    office.click("Record the correction")
+    expect office.is_visible("Choose a day of their service, before its last.")
+    office.type("Their last day", "2028-06-30")
+    office.click("Record the correction")
+    expect office.is_visible("The rest is theirs, through Jun 30, 2029.")
+
+    rosa.approves(both_agree(ana, cira, term))
+    expect ana.term(term).stints.map(it => it.span)
+      == [span("2028-01-01", "2028-06-30"), span("2028-07-01", "2028-12-31")]
+    made = copy cira.client.send(Server.corrections.list())[0]
+    expect made.change == :cut_short("Beto", day("2028-06-30")) and made.author == "Rosa"
+  })
+}
+
+test "someone who stopped early may go back to the same term" {
+  play(() => {
+    Cast { rosa, beto, topil, .. } = Cast()
+    term = name_for(rosa, beto, topil, 2028)
+    seen = Seen.of(rosa.term(term).stints[0])
+    rosa.client.send(Server.corrections.cut_short(seen, day("2028-06-30"), "A slip"))
+    expect rosa.client.send(Server.corrections.strike_service(seen, "From an old screen")) fails e
+      and e.code == "changed_elsewhere"
+    beto.client.send(Server.in_person.serve(term, beto.days(term)))
+    expect beto.term(term).vacancy is none
+  })
+}
+
+test "a term with a stand-in is struck out only after their service is, which frees them" {
+  play(() => {
+    Cast { rosa, ana, beto, topil, .. } = Cast()
+    term = name_for(rosa, ana, topil, 2028)
+    id = both_agree(ana, beto, term)
+    rosa.approves(id)
+    striking = Server.corrections.strike_term(term, "The wrong year")
+    expect ana.client.send(striking) fails e and e.kind is :forbidden
+    expect rosa.client.send(striking) fails e and e.message.ends_with("their service first.")
+    expect rosa.client.send(Server.corrections.list()).is_empty()
+
+    office = rosa.client.open_tab("/terms/{term}")
+    for button in ["Beto doesn't serve at all", "Strike out this term"] {
+      office.click(button)
+      office.type("Reason", "The wrong year")
+      office.click("Record the correction")
+    }
+
+    expect office.is_visible("Nobody has been named to a coming term.")
+    expect ana.client.send(Server.corrections.list()).map(it => it.change)
+      == [:term_struck, :service_struck("Beto")]
+    _ = name_for(rosa, beto, topil, 2028)
+  })
+}
