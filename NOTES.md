@@ -3,8 +3,8 @@
 ## Open questions
 The brief is silent on these, so each says what the app does until the assembly decides otherwise.
 
-1. **Do terms from before the app need three agreements?** They were agreed on paper, and leaving them out would show tired people as rested. So the secretary alone may copy a term that has already ended from the town's book. The history marks it as copied.
-2. **Does a new rest period undo what was already settled?** No. It applies to whatever is settled from then on, counting from each person's last day served.
+1. **Do terms from before the app need three agreements?** They were agreed on paper, and leaving them out would show tired people as rested. So the secretary alone may copy a term that has already ended from the town's book. The history marks it as copied, and today's rest period isn't held against it.
+2. **Does a new rest period undo what was already settled?** No. It applies to whatever is settled from then on, counting from each person's last day served. A settled term that it leaves short of rest is pointed out to the secretary.
 3. **Is there credit for a term that nobody finished?** No. The holder is credited once the term has ended, if somebody was serving on its last day.
 4. **May someone who is resting be named?** Only if they live abroad. They can then arrange a stand-in, but can't serve in person until they have rested.
 5. **Does a short stint earn the whole rest?** Yes, counted from its last day. Its server may still go back to that same term.

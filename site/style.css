@@ -42,6 +42,7 @@ fieldset[name=code] { display: contents }
 .timeline a { color: inherit; font-weight: 500; text-decoration: none }
 .timeline a:hover { text-decoration: underline }
 .timeline small { display: block; color: var(--muted-foreground) }
+.timeline .whole { grid-column: 1 / -2 }
 .years { display: flex; width: 42%; margin-inline-start: auto; font-size: .75rem; color: var(--muted-foreground) }
 .years span { flex: 1; min-width: 0; overflow: hidden; padding: .25rem; border-inline-start: 1px solid var(--border) }
 .track { position: relative; height: .875rem; border-radius: .25rem; background: var(--muted) }
@@ -58,6 +59,7 @@ fieldset[name=code] { display: contents }
 
 @media (max-width: 52rem) {
   .timeline > ul:not(.legend) > li { grid-template-columns: 1fr; justify-items: start }
+  .timeline .whole { grid-column: auto }
   .timeline .track, .years { width: 100% }
 }
 

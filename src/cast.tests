@@ -72,6 +72,17 @@ pub fn name_during(secretary: Actor, holder: Actor, post_id: Str, span: Span) ->
   secretary.client.send(Server.naming.name_holder(named))
 }
 
+pub fn copy_from_book(
+  secretary: Actor,
+  holder: Actor,
+  server: Actor,
+  post_id: Str,
+  span: Span,
+) -> Text {
+  named = naming.Naming { post_id, holder_id: holder.id, first: span.first, last: span.last }
+  secretary.client.send(Server.naming.copy_from_book(named, Text(server.id)))
+}
+
 pub fn Actor.term(self, term_id: Str) -> Summary { @client.send(Server.terms.one(term_id)).summary }
 
 // The days that this term needs someone for, or else all of its days.

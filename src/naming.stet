@@ -27,6 +27,28 @@ export mutation name_holder(_: Staff, edit db: State, edit tx: Tx, naming: Namin
   term_id
 }
 
+// Records a term from before the app. `server_id` is none if the holder served it. The book says
+// what happened, so today's rest period isn't held against it.
+export mutation copy_from_book(
+  _: Staff,
+  edit db: State,
+  edit tx: Tx,
+  naming: Naming,
+  server_id: Text?,
+) -> Text {
+  term = checked_term(db, naming)
+  if calendar.today(tx.now) <= term.span.last {
+    fail calls.invalid("Only a term that has ended can be copied from the book.", field: "last")
+  }
+
+  (term_id, served_by) = (tx.new_id(), server_id else term.holder_id)
+  _ = access.person(db, served_by)
+  db.terms.insert(term_id, term)
+  service = Service { term_id, server_id: served_by, span: term.span, basis: :from_book }
+  schedule.add_past_service(edit db, tx.new_id(), service)
+  term_id
+}
+
 fn checked_term(db: State, naming: Naming) -> Term {
   Naming { post_id, holder_id, first, last } = naming
   if db.town is none {

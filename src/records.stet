@@ -35,7 +35,8 @@ pub data Term { post_id: Text, holder_id: Text, span: Span }
 // Why someone is serving a term.
 pub type Basis =
   | in_person
-  | agreed  // by the arrangement that has the same id as the service
+  | agreed     // by the arrangement that has the same id as the service
+  | from_book  // The term had ended when the secretary copied it from the town's book.
 
 // Days of a term that one person serves, or has promised to. The rest that follows is theirs.
 pub data Service { term_id: Text, server_id: Text, span: Span, basis: Basis }

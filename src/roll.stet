@@ -23,7 +23,7 @@ export query one(user: User, db: State, id: Text) -> Entry {
   entry(db, id, access.person(db, id))
 }
 
-fn entry(db: State, id: Str, person: Person) -> Entry {
+pub fn entry(db: State, id: Str, person: Person) -> Entry {
   Entry { id, name: person.name, home: person.home, has_account: db.account_of(id) is not none }
 }
 

@@ -7,6 +7,7 @@ import ./arrangements
 import ./arranging
 import ./contacts
 import ./corrections
+import ./history
 import ./in_person
 import ./links
 import ./matching
@@ -33,6 +34,7 @@ pub fn add(edit router: backend.Router) {
   arranging.add_routes(edit router)
   contacts.add_routes(edit router)
   corrections.add_routes(edit router)
+  history.add_routes(edit router)
   in_person.add_routes(edit router)
   links.add_routes(edit router)
   matching.add_routes(edit router)

@@ -80,8 +80,11 @@ pub fn seen_vacancy(db: State, term_id: Str, days: Seen<Span>, today: Date) -> S
 
 // Fails with the reason if there's an obstacle.
 pub fn check_is_free(db: State, person_id: Str, term_id: Str, span: Span) {
-  found = obstacle(db, person_id, term_id, span) else return
-  refusal = match found {
+  if obstacle(db, person_id, term_id, span) is some(found) { fail refusal(db, person_id, found) }
+}
+
+fn refusal(db: State, person_id: Str, found: Obstacle) -> calls.CallError {
+  error = match found {
     :abroad => calls.invalid(`{name} lives abroad.`)
     :serving(_) => calls.invalid(`{name} is already serving on some of those days.`)
     :resting(_) => calls.invalid(`{name} won't have finished resting by then.`)
@@ -90,12 +93,25 @@ pub fn check_is_free(db: State, person_id: Str, term_id: Str, span: Span) {
     :named(_) => calls.invalid(`{name} has been named to a term of their own on those days.`)
   }
 
-  fail refusal.with_value("name", db.name_of(person_id))
+  error.with_value("name", db.name_of(person_id))
 }
 
-// Every service is added here, so each is checked against the schedule as it is at that moment.
+// Every service is added by one of these two, so each is checked against the schedule as it is
+// then.
 pub fn add_service(edit db: State, id: Str, service: Service) {
   check_is_free(db, service.server_id, service.term_id, service.span)
+  insert(edit db, id, service)
+}
+
+pub fn add_past_service(edit db: State, id: Str, service: Service) {
+  if db.services_by(service.server_id).any(((_, other)) => other.span.overlaps(service.span)) {
+    fail refusal(db, service.server_id, :serving(service.span))
+  }
+
+  insert(edit db, id, service)
+}
+
+fn insert(edit db: State, id: Str, service: Service) {
   if not service.span.is_within(access.term(db, service.term_id).span) {
     panic("a service's days come from its term")
   }
@@ -105,4 +121,14 @@ pub fn add_service(edit db: State, id: Str, service: Service) {
   }
 
   db.services.insert(id, service)
+}
+
+// Whether it begins before its server has rested. That's never so when it's settled, but the
+// assembly may then lengthen the rest, or an earlier term may be copied from the book.
+pub fn is_short_of_rest(db: State, service: Service) -> Bool {
+  db.services_by(service.server_id).any(((_, other)) => {
+    other.term_id != service.term_id
+      and other.span.last < service.span.first
+      and service.span.first <= calendar.last_day_of_rest(other.span, db.rest_months())
+  })
 }

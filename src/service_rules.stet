@@ -37,6 +37,7 @@ fn are_apart(a: Service, b: Service) -> Bool {
 
 pub fn servers_rest(before: State, after: State) -> Bool {
   all_new_days(before, after, (_, service) => {
+    if service.basis is :from_book { return true }
     after.services_by(service.server_id).all(((_, other)) => {
       other.term_id == service.term_id
         or calendar.leave_a_rest(other.span, service.span, after.rest_months())
@@ -50,12 +51,15 @@ pub fn services_are_agreed(
   after: State,
   account_id: Str,
   is_secretary: Bool,
+  today: Date,
 ) -> Bool {
   all_new_days(before, after, (id, service) => {
     term = after.terms.get(service.term_id) else return false
     service.span.is_within(term.span) and match service.basis {
       :in_person => service.server_id == term.holder_id
         and (is_secretary or before.links.get(account_id) == term.holder_id)
+      :from_book =>
+        is_secretary and term.span.last < today and not before.terms.has(service.term_id)
       :agreed => after.arrangements.get(id) is some(arrangement)
         and arrangement.counts()
         and arrangement.term_id == service.term_id

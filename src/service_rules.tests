@@ -1,6 +1,6 @@
 // As in rules.tests, these break each rule on purpose.
 import ../share/calendar { Span, span, whole_year }
-import ./records { Basis, Correction, Signature, Town }
+import ./records { Basis, Correction, Signature, Term, Town }
 import ./rules { refusal, refusal_from, sample }
 
 fn serve(edit db: State, server_id: Str, term_id: Str, days: Span, basis: Basis = :in_person) {
@@ -74,4 +74,17 @@ test "only the secretary makes a correction, and it's never changed" {
   correct(edit corrected, "betos")
   expect refusal_from(corrected, "sec", db => db.corrections.remove(("betos", "1")))
     .contains("never changed")
+}
+
+test "the book is only for a term that has ended, as the secretary enters it" {
+  expect refusal("sec", db => copy_term(edit db, 1968)) == ""
+  expect refusal("sec", db => copy_term(edit db, 1970)).contains("agreed")
+  var entered = sample()
+  entered.terms.put("old", Term { post_id: "topil", holder_id: "ana", span: whole_year(1968) })
+  expect refusal_from(entered, "sec", db => copy_term(edit db, 1968)).contains("agreed")
+}
+
+fn copy_term(edit db: State, year: Int) {
+  db.terms.put("old", Term { post_id: "topil", holder_id: "ana", span: whole_year(year) })
+  serve(edit db, "cira", "old", whole_year(year), basis: :from_book)
 }

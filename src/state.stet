@@ -174,6 +174,7 @@ pub State is saved_state.Stored {
     } = after
 
     is_secretary = tx.role >= Role.secretary.rank()
+    today = calendar.today(tx.now)
 
     tx.guard_rule(
       "only the secretary can set someone else's name",
@@ -219,7 +220,7 @@ pub State is saved_state.Stored {
 
     kept_agreement = tx.keeps_rule(
       "nobody serves unless it was agreed",
-      service_rules.services_are_agreed(before, after, tx.user_id, is_secretary),
+      service_rules.services_are_agreed(before, after, tx.user_id, is_secretary, today),
     )
     proved require kept_agreement
 
@@ -243,7 +244,7 @@ pub State is saved_state.Stored {
 
     tx.guard_rule(
       "nothing is struck out without a correction",
-      service_rules.losses_are_recorded(before, after, tx.user_id, calendar.today(tx.now)),
+      service_rules.losses_are_recorded(before, after, tx.user_id, today),
     )
 
     kept_corrections = tx.keeps_rule(

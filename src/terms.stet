@@ -13,7 +13,14 @@ pub type Stage = upcoming | under_way | ended
 pub data Who { id: Text, name: Text }
 
 // One person's service in a term.
-pub data Stint { key id: Text, server: Who, span: Span, basis: Basis, rests_until: Date }
+pub data Stint {
+  key id: Text,
+  server: Who,
+  span: Span,
+  basis: Basis,
+  rests_until: Date,
+  is_short_of_rest: Bool,
+}
 
 // `vacancy` is the next stretch that still needs someone.
 pub data Summary {
@@ -25,6 +32,7 @@ pub data Summary {
   stage: Stage,
   stints: List<Stint>,
   vacancy: Span?,
+  is_credited: Bool,
 }
 
 // `step_back_from` is a service of the viewer's that they may still give up.
@@ -64,7 +72,20 @@ pub fn summary(db: State, id: Str, term: Term, today: Date) -> Summary {
     stage: stage(term.span, today),
     stints: stints.sorted_by(it => it.span.first),
     vacancy: schedule.vacancy(db, id, term, today),
+    is_credited: is_credited(db, id, term, today),
   }
+}
+
+// Whether its holder has earned the credit for a term, whoever served it.
+pub fn is_credited(db: State, term_id: Str, term: Term, today: Date) -> Bool {
+  claim result
+    == (term.span.last < today and any id: Text {
+      db.services.row(id) is some(service)
+        and service.term_id == term_id
+        and service.span.has(term.span.last)
+    })
+
+  term.span.last < today and db.services_in(term_id).any(row => row.1.span.has(term.span.last))
 }
 
 pub fn stint(db: State, id: Str, service: Service) -> Stint {
@@ -74,6 +95,7 @@ pub fn stint(db: State, id: Str, service: Service) -> Stint {
     span: service.span,
     basis: service.basis,
     rests_until: calendar.last_day_of_rest(service.span, db.rest_months()),
+    is_short_of_rest: schedule.is_short_of_rest(db, service),
   }
 }
 

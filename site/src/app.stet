@@ -3,6 +3,7 @@ import calls { CallError }
 import messages
 import site
 import ./account_screen
+import ./history_screen
 import ./home_screen
 import ./layout { Layout }
 import ./people_screen

@@ -15,6 +15,7 @@ table Say       | text: Literal? {
   sections      | `Sections`
   home          | `Home`
   terms         | `Terms`
+  history       | `History`
   posts         | `Posts`
   roll          | `People`
   your_account  | `Your account`
@@ -58,6 +59,9 @@ pub view Shell(children: view()) in Layout {
           <Icon name={icons.hand_helping}/>{say(:posts)}
         </a>
         <a href="/roll" aria-current={current("roll")}><Icon name={icons.users}/>{say(:roll)}</a>
+        <a href="/history" aria-current={current("history")}>
+          <Icon name={icons.book_open}/>{say(:history)}
+        </a>
       </nav>
       <div class="row">
         <a href="/account" aria-label={say(:your_account)}><Avatar name={@me.name}/></a>

@@ -1,7 +1,8 @@
-// The secretary's form for recording whom the assembly has named.
+// The secretary's forms for recording whom the assembly has named, now or in the past.
 import messages
 import router
 import time { Date }
+import widgets/toasts
 import ../../share/calendar
 import ../../src/naming
 import ../../src/posts
@@ -18,6 +19,11 @@ table Say      | text: Literal? {
   holder       | `Who was named`
   first        | `First day`
   last         | `Last day`
+  book_title   | `Copy a term from the book`
+  book_is_for  | `For a term that ended before the town used this app. It counts toward credit and rest.`
+  server       | `Who stood in, if anyone`
+  copy_term    | `Add to the history`
+  copied       | `The term is in the history.`
   record       | `Record the naming`
 }
 
@@ -37,6 +43,31 @@ pub view NamingDialog(on.close) {
     >
       <TermFields entries={@entries else []}/>
       <FormButtons accept={say(:record)} on.cancel={on.close()}/>
+    </form>
+  </FormDialog>
+}
+
+pub view BookDialog(on.close) {
+  live entries = Server.roll.list()
+
+  <FormDialog title={say(:book_title)} on.close={on.close()}>
+    <p class="muted">{say(:book_is_for)}</p>
+    // allow(unchecked-edit): this adds a term, and its fields start empty.
+    <form
+      on.submit={
+        _ = await Server.naming.copy_from_book(form)
+        toasts.show(say(:copied), kind: :success)
+        on.close()
+      }
+    >
+      <TermFields entries={@entries else []}/>
+      <PersonPicker
+        label={say(:server)}
+        name="server_id"
+        entries={@entries else []}
+        is_required={false}
+      />
+      <FormButtons accept={say(:copy_term)} on.cancel={on.close()}/>
     </form>
   </FormDialog>
 }

@@ -5,10 +5,12 @@ import router
 import widgets/dialog
 import ../../src/account
 import ../../src/contacts
+import ../../src/history
 import ../../src/roll { Entry }
 import ./layout { Shell }
 import ./parts { ContactLine, Heading }
 import ./person_forms { EditPersonDialog, InviteDialog }
+import ./person_record { PersonRecord }
 
 table Say                | text: Literal? {
   invite                 | `Invite by email`
@@ -21,12 +23,16 @@ Say is translated
 
 view PersonScreen(id: Text) at "/roll/{id}" in Shell {
   live me = await Server.account.me()
-  live entry = await Server.roll.one(id)
+  live record = await Server.history.of_person(id)
+  live entry = @record.member.entry
 
   <Heading title={@entry.name} lead={parts.home_text(@entry.home)}>
-    if @me.is_secretary { <SecretaryButtons entry={@entry}/> }
+    if @me.is_secretary {
+      <SecretaryButtons entry={@entry} has_terms={@record.held.size + @record.served.size > 0}/>
+    }
   </Heading>
   if @me.is_secretary { <ContactForSecretary person_id={id}/> }
+  <PersonRecord record={@record} today={@me.today}/>
 }
 
 view ContactForSecretary(person_id: Text) {
@@ -35,7 +41,7 @@ view ContactForSecretary(person_id: Text) {
   if @found is some(contact) { <ContactLine contact={contact}/> }
 }
 
-view SecretaryButtons(entry: Entry) {
+view SecretaryButtons(entry: Entry, has_terms: Bool) {
   live decision = calls.deciding_on(entry)
   var is_editing = false
   var is_inviting = false
@@ -44,6 +50,8 @@ view SecretaryButtons(entry: Entry) {
     <button on.click={@is_editing = true}>{say(:change)}</button>
     if not entry.has_account {
       <button on.click={@is_inviting = true}>{say(:invite)}</button>
+    }
+    if not entry.has_account and not has_terms {
       <button
         class="ghost"
         on.click={

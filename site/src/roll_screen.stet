@@ -3,11 +3,13 @@ import icons { Icon }
 import messages
 import extra/data_table { DataTable, FilterOption }
 import ../../src/account
+import ../../src/history { Standing }
 import ../../src/roll { Home }
 import ./layout { Shell }
 import ./newcomers { Newcomers }
 import ./parts { Heading, HomeLabel, PersonLink }
 import ./person_forms { NewPersonDialog }
+import ./person_record { StandingLabel }
 
 table Say | text: Literal? {
   title   | `People`
@@ -15,6 +17,8 @@ table Say | text: Literal? {
   add     | `Add a person`
   name    | `Name`
   home    | `Home`
+  today   | `Today`
+  credits | `Posts credited`
   nobody  | `Nobody is on the roll yet.`
 }
 
@@ -22,13 +26,17 @@ Say is translated
 
 view RollScreen() at "/roll" in Shell {
   live me = await Server.account.me()
-  live entries = await Server.roll.list()
-  live homes = Home.all.map(home => FilterOption { value: home.name, label: parts.home_text(home) })
+  live members = await Server.history.members()
+  live homes = Home.all.map(it => FilterOption { value: it.name, label: parts.home_text(it) })
+  live standings =
+    Standing.all.map(it => FilterOption { value: it.name, label: person_record.standing_text(it) })
   live columns = [
-    data_table.column("name", say(:name)),
-    data_table.column("home", say(:home), options: @homes),
+    data_table.column("entry.name", say(:name)),
+    data_table.column("entry.home", say(:home), options: @homes),
+    data_table.column("standing", say(:today), options: @standings),
+    data_table.column("credits", say(:credits)),
   ]
-  live table = data_table.table(@entries, entry => entry.id, @columns, default_sort: "name")
+  live table = data_table.table(@members, it => it.entry.id, @columns, default_sort: "entry.name")
   var is_adding = false
 
   <Heading title={say(:title)} lead={say(:lead)}>
@@ -41,11 +49,12 @@ view RollScreen() at "/roll" in Shell {
   </Heading>
   if @me.is_secretary { <Newcomers/> }
   <DataTable table={@table} label={say(:title)} empty={say(:nobody)}>
-    view cell(entry, field) {
+    view cell(member, field) {
       match field {
-        "name" => <PersonLink id={entry.id} name={entry.name}/>
-        "home" => <HomeLabel home={entry.home}/>
-        else => "{@table.cell_text(entry, field)}"
+        "entry.name" => <PersonLink id={member.entry.id} name={member.entry.name}/>
+        "standing" => <StandingLabel member={member}/>
+        "entry.home" => <HomeLabel home={member.entry.home}/>
+        else => "{@table.cell_text(member, field)}"
       }
     }
   </DataTable>

@@ -10,6 +10,9 @@ table Say               | text: Literal? {
   needs_stand_in        | `Needs a stand-in`
   needs_someone         | `Needs someone to serve`
   nobody_served         | `Nobody served`
+  credited              | `Credited`
+  under_way             | `Under way`
+  no_credit             | `No credit`
   in_person             | `In person`
   stand_in(names: Text) | `Stand-in: {names}`
 }
@@ -52,6 +55,17 @@ pub view Coverage(term: Summary) {
   } else {
     <span class="badge primary">
       {say(:stand_in(locale.list(@stand_ins.map(stint => stint.server.name))))}
+    </span>
+  }
+}
+
+// Says whether the holder of a term that has begun has the credit for it.
+pub view Credit(term: Summary) {
+  if term.is_credited {
+    <span class="badge success">{say(:credited)}</span>
+  } else {
+    <span class="badge">
+      {say(if term.stage is :ended { :no_credit } else { :under_way })}
     </span>
   }
 }

@@ -14,16 +14,18 @@ import ./term_list { Coverage }
 import ./timeline { Track }
 import ./vacancy { StepBackButton, Vacancy }
 
-table Say                | text: Literal? {
-  arrangements           | `Arrangements`
-  only_three             | `Only the holder, the stand-in and the secretary can see these.`
-  named                  | `Named`
-  gets_credit            | `The credit for the post is theirs.`
-  serving                | `Serves`
-  served                 | `Served`
-  nobody_yet             | `Nobody yet`
-  nobody                 | `Nobody`
-  rests_until(day: Date) | `The rest is theirs, through {day, date, medium}.`
+table Say                   | text: Literal? {
+  from_book                 | `Copied from the town''s book.`
+  short_of_rest(name: Text) | `This was settled, but by the records as they are now, {name} starts it without a full rest.`
+  arrangements              | `Arrangements`
+  only_three                | `Only the holder, the stand-in and the secretary can see these.`
+  named                     | `Named`
+  gets_credit               | `The credit for the post is theirs.`
+  serving                   | `Serves`
+  served                    | `Served`
+  nobody_yet                | `Nobody yet`
+  nobody                    | `Nobody`
+  rests_until(day: Date)    | `The rest is theirs, through {day, date, medium}.`
 }
 
 Say is translated
@@ -37,6 +39,9 @@ view TermScreen(id: Text) at "/terms/{id}" in Shell {
 
   <Heading title={@term.post} lead={parts.span_text(@term.span)}><Coverage term={@term}/></Heading>
   <TermCard term={@term} duties={@overview.duties} today={@me.today}/>
+  for stint in @term.stints if stint.is_short_of_rest and @term.stage is not :ended {
+    <p class="alert warning">{say(:short_of_rest(stint.server.name))}</p>
+  }
   if @overview.step_back_from is some(service_id) { <StepBackButton service_id={service_id}/> }
   if @term.vacancy is some(days) { <Vacancy term={@term} days={days} options={@options}/> }
   if not @cards.is_empty() {
@@ -83,6 +88,7 @@ view StintLines(stint: Stint) {
   <div class="side stint">
     <PersonLink id={stint.server.id} name={stint.server.name}/>
     <small>{parts.span_text(stint.span)}</small>
+    if stint.basis is :from_book { <small>{say(:from_book)}</small> }
     if stint.rests_until > stint.span.last { <small>{say(:rests_until(stint.rests_until))}</small> }
   </div>
 }

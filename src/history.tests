@@ -1,0 +1,129 @@
+import calls { Seen }
+import test_tabs { css }
+import server/scenarios { wait }
+import ../share/calendar { day, span, whole_year }
+import ./cast { Actor, Cast, both_agree, copy_from_book, name_during, name_for }
+import ./main { play }
+import ./corrections
+
+with scenarios
+
+fn member_of(someone: Actor) -> Member {
+  someone.client.send(Server.history.of_person(someone.id)).member
+}
+
+test "the holder gets the credit once the term ends, and the stand-in gets the rest" {
+  play(() => {
+    Cast { rosa, ana, beto, topil, .. } = Cast()
+    rosa.approves(
+      both_agree(ana, beto, name_during(rosa, ana, topil, span("2027-03-01", "2027-03-02")))
+    )
+    wait(24h)
+    expect member_of(ana).credits == 0 and member_of(beto).standing is :serving
+    wait(24h)
+    expect member_of(ana).credits == 1 and member_of(ana).standing is :free
+    expect member_of(beto).credits == 0 and member_of(beto).standing is :resting
+    expect member_of(beto).until == day("2028-03-02")
+  })
+}
+
+test "there's no credit for a term that nobody served, or that nobody finished" {
+  play(() => {
+    Cast { rosa, ana, beto, topil, .. } = Cast()
+    days = span("2027-03-01", "2027-03-02")
+    (anas, betos) = (name_during(rosa, ana, topil, days), name_during(rosa, beto, topil, days))
+    _ = both_agree(ana, rosa, anas)
+    stint = Seen.of(rosa.term(betos).stints[0])
+    rosa.client.send(Server.corrections.cut_short(stint, days.first, "He left."))
+    wait(48h)
+    expect member_of(ana).credits == 0 and member_of(beto).credits == 0
+  })
+}
+
+test "a term from the book gives credit and rest, which ends on the right day" {
+  play(() => {
+    Cast { rosa, ana, beto, topil, .. } = Cast()
+    _ = copy_from_book(rosa, ana, beto, topil, span("2025-03-02", "2026-03-01"))
+    expect member_of(ana).credits == 1 and member_of(beto).standing is :resting
+    wait(24h)
+    expect member_of(beto).standing is :free
+  })
+}
+
+test "the book can't be used for a term that hasn't ended, or to have someone serve twice" {
+  play(() => {
+    Cast { rosa, ana, beto, cira, topil } = Cast()
+    expect copy_from_book(rosa, ana, beto, topil, span("2026-03-02", "2027-03-01")) fails e
+      and e.field == "last"
+    _ = copy_from_book(rosa, ana, beto, topil, span("2025-01-01", "2025-12-31"))
+    expect copy_from_book(rosa, cira, beto, topil, span("2025-12-31", "2026-12-31")) fails e
+      and e.message == "Beto is already serving on some of those days."
+  })
+}
+
+test "the book says what happened, and a term that it leaves short of rest is marked" {
+  play(() => {
+    Cast { rosa, ana, beto, topil, .. } = Cast()
+    term = name_for(rosa, beto, topil, 2027)
+    expect not rosa.term(term).stints[0].is_short_of_rest
+    earlier = copy_from_book(rosa, ana, beto, topil, span("2026-01-01", "2026-12-31"))
+    expect rosa.term(term).stints[0].is_short_of_rest
+    expect not rosa.term(earlier).stints[0].is_short_of_rest
+  })
+}
+
+// ## Through the page
+
+test "the history shows who was named and who served, newest first, and each correction"
+    with test_tabs {
+  play(() => {
+    Cast { rosa, ana, beto, cira, topil } = Cast()
+    office = rosa.client.open_tab("/history")
+    expect office.is_visible("No term has begun yet.")
+    for (holder, stand_in, first) in [("Ana", "Beto", "2024-01-01"), ("Cira", "", "2025-01-01")] {
+      office.click("Copy from the book")
+      office.type(css("dialog select"), "Topil")
+      office.type("Who was named", holder)
+      office.type("First day", first)
+      office.type("Who stood in, if anyone", stand_in)
+      office.click("Add to the history")
+    }
+
+    rosa.approves(both_agree(ana, beto, name_for(rosa, ana, topil, 2027)))
+    rosa.client.send(
+      Server.corrections.strike_term(name_for(rosa, cira, topil, 2028), "Wrong year")
+    )
+    _ = name_for(rosa, cira, topil, 2029)
+    tab = cira.client.open_tab("/history")
+    expect tab.texts(css("tbody tr")) == [
+      "Topil Jan 1, 2027 – Dec 31, 2027 Ana Beto Stand-in Mar 1, 2027 – Dec 31, 2027 Under way",
+      "Topil Jan 1, 2025 – Dec 31, 2025 Cira Cira From the book Credited",
+      "Topil Jan 1, 2024 – Dec 31, 2024 Ana Beto Stand-in From the book Credited",
+    ]
+    expect tab.texts(css(".corrections li")) == [
+      "Topil · Cira · Jan 1, 2028 – Dec 31, 2028 The term was struck out. “Wrong year” Rosa, Mar 1, 2027",
+    ]
+  })
+}
+
+test "the roll and each person's screen show their credit and their rest" with test_tabs {
+  play(() => {
+    Cast { rosa, ana, beto, cira, topil } = Cast()
+    _ = copy_from_book(rosa, ana, beto, topil, whole_year(2026))
+    _ = copy_from_book(rosa, ana, cira, topil, whole_year(2024))
+    _ = copy_from_book(rosa, beto, beto, topil, whole_year(2022))
+    _ = name_for(rosa, cira, topil, 2027)
+    rosa.approves(both_agree(ana, beto, name_for(rosa, ana, topil, 2028)))
+    tab = ana.client.open_tab("/roll")
+    expect tab.texts(css("tbody .name")) == ["Ana", "Beto", "Cira", "Rosa"]
+    expect tab.texts(css("tbody .status"))
+      == ["Free", "Resting through Dec 31, 2027", "Serving through Dec 31, 2027", "Free"]
+    expect tab.texts(css("tbody td:last-child")) == ["2", "1", "0", "0"]
+
+    tab.click("Beto")
+    expect tab.texts(css(".stats dd")) == ["Resting", "through Dec 31, 2027", "1", "1"]
+    expect tab.texts(css(".held li")) == ["Topil Jan 1, 2022 – Dec 31, 2022 In person Credited"]
+    expect tab.texts(css(".served a")) == ["Topil, for Ana", "Topil, for Ana", "Topil, in person"]
+    expect tab.texts(css(".years span")).last() == "2029"
+  })
+}
