@@ -76,3 +76,7 @@ fieldset[name=code] { display: contents }
 .signed .seal { border: 4px double var(--card); background: var(--primary); color: var(--primary-foreground); outline: 1px solid var(--primary); rotate: -8deg; print-color-adjust: exact }
 .contact { display: grid; gap: .125rem; margin-top: .25rem; font-size: .875rem; overflow-wrap: anywhere }
 .contact svg { flex: none; color: var(--muted-foreground) }
+
+.own-standing { display: flex; flex-wrap: wrap; gap: .25rem 1.25rem; color: inherit; text-decoration: none }
+.call-to-act { border-inline-start: 4px solid var(--primary) }
+.call-to-act .free-count { margin-top: .5rem; color: var(--foreground) }

@@ -36,7 +36,7 @@ export query of_person(user: User, db: State, now: Now, id: Text) -> Record {
   record(db, id, calendar.today(now))
 }
 
-pub fn record(db: State, id: Str, today: Date) -> Record {
+fn record(db: State, id: Str, today: Date) -> Record {
   var served = List<(Text, records.Term)>()
   for term_id in Set.of(db.services_by(id).map(row => row.1.term_id)) {
     served.push((term_id, access.term(db, term_id)))
@@ -49,7 +49,7 @@ pub fn record(db: State, id: Str, today: Date) -> Record {
   }
 }
 
-fn member(db: State, id: Str, today: Date) -> Member {
+pub fn member(db: State, id: Str, today: Date) -> Member {
   (standing, until) = standing_of(db, id, today)
   Member {
     entry: roll.entry(db, id, access.person(db, id)),

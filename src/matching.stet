@@ -30,7 +30,10 @@ pub data Options {
 }
 
 export query options(user: User, db: State, now: Now, term_id: Text) -> Options {
-  (viewer, today) = (access.viewer(db, user), calendar.today(now))
+  options_for(db, access.viewer(db, user), term_id, calendar.today(now))
+}
+
+pub fn options_for(db: State, viewer: Viewer, term_id: Str, today: Date) -> Options {
   term = access.term(db, term_id)
   days = schedule.vacancy(db, term_id, term, today) else return Options {}
   (is_holder, is_away) = (viewer.person_id == term.holder_id, not db.lives_in_town(term.holder_id))
@@ -64,7 +67,7 @@ fn choice(db: State, viewer: Viewer, term_id: Str, term: Term, today: Date) -> C
 }
 
 // Those who have gone longest without serving come first, to spread the work.
-pub fn candidates(db: State, term_id: Str, term: Term, days: Span, today: Date) -> List<Candidate> {
+fn candidates(db: State, term_id: Str, term: Term, days: Span, today: Date) -> List<Candidate> {
   found = db.residents_willing(term.post_id).map(id => {
     finished = db.services_by(id).map(row => row.1).filter(service => service.span.last < today)
     Candidate {

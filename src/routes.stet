@@ -3,6 +3,7 @@ import server/backend
 import server/http
 import ./account
 import ./account_mail
+import ./agenda
 import ./arrangements
 import ./arranging
 import ./contacts
@@ -30,6 +31,7 @@ pub fn config() -> http.Config {
 // A file's add_routes serves its queries and mutations.
 pub fn add(edit router: backend.Router) {
   account.add_routes(edit router)
+  agenda.add_routes(edit router)
   arrangements.add_routes(edit router)
   arranging.add_routes(edit router)
   contacts.add_routes(edit router)

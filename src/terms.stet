@@ -41,7 +41,10 @@ pub data Overview { summary: Summary, duties: Text, step_back_from: Text? }
 // The terms that haven't ended, soonest first.
 export query current(user: User, db: State, now: Now) -> List<Summary> {
   _ = access.viewer(db, user)
-  today = calendar.today(now)
+  not_ended(db, calendar.today(now))
+}
+
+pub fn not_ended(db: State, today: Date) -> List<Summary> {
   summaries(db, db.terms.all().to_list().filter(((_, term)) => term.span.last >= today), today)
 }
 

@@ -40,6 +40,19 @@ pub view TermList(summaries: [Summary], today: Date) {
   </div>
 }
 
+// A list under a heading, or nothing if it would be empty.
+pub view TermSection(title: Str, lead: Str = "", summaries: [Summary], today: Date, ...section) {
+  if not summaries.is_empty() {
+    <section ...>
+      <hgroup>
+        <h2>{title}</h2>
+        if not lead.is_empty() { <p>{lead}</p> }
+      </hgroup>
+      <TermList summaries={summaries} today={today}/>
+    </section>
+  }
+}
+
 // Says in a few words how a term is covered.
 pub view Coverage(term: Summary) {
   live stand_ins = term.stints.filter(stint => stint.server.id != term.holder.id)

@@ -1,0 +1,93 @@
+// What the first screen has for each person.
+import time { Date }
+import server/backend { Now, User }
+import ../share/calendar
+import ./access { Viewer }
+import ./arrangements { Card }
+import ./history { Member }
+import ./matching
+import ./state { State }
+import ./terms { Summary }
+
+// One of the viewer's terms that needs someone, and how many willing residents are free and rested.
+pub data OwnVacancy { term: Summary, free_count: Int }
+
+// For someone on the roll. `commitments` are the covered terms that they hold or serve.
+pub data Personal {
+  member: Member,
+  vacancies: List<OwnVacancy>,
+  commitments: List<Summary>,
+  could_cover: List<Summary>,
+  has_chosen_posts: Bool,
+}
+
+pub type SetUpStep = rest_period | posts | roll | terms
+
+// For the secretary.
+pub data Desk {
+  still_to_do: List<SetUpStep>,
+  uncovered: List<Summary>,
+  short_of_rest: List<Summary>,
+}
+
+pub data Agenda { my_turn: List<Card>, waiting: List<Card>, personal: Personal?, desk: Desk? }
+
+export query mine(user: User, db: State, now: Now) -> Agenda {
+  (viewer, today) = (access.viewer(db, user), calendar.today(now))
+  (cards, current) = (open_cards(db, viewer, today), terms.not_ended(db, today))
+  Agenda {
+    my_turn: cards.filter(card => is_my_turn(card)),
+    waiting: cards.filter(card => card.my_side is not none and not is_my_turn(card)),
+    personal: viewer.person_id.map(id => personal(db, viewer, id, current, today)),
+    desk: if viewer.is_secretary { desk(db, current) } else { none },
+  }
+}
+
+fn open_cards(db: State, viewer: Viewer, today: Date) -> List<Card> {
+  open =
+    db.arrangements.all().to_list().filter(row => row.1.is_pending() and today <= row.1.span.last)
+  access.visible(db, viewer, open)
+    .map(((id, arrangement)) => arrangements.card(db, viewer, id, arrangement, today))
+    .sorted_by(card => card.span.first)
+}
+
+fn is_my_turn(card: Card) -> Bool { card.steps.has(:agree) or card.steps.has(:approve) }
+
+fn personal(db: State, viewer: Viewer, id: Str, current: [Summary], today: Date) -> Personal {
+  Personal {
+    member: history.member(db, id, today),
+    vacancies: current
+      .filter(term => term.holder.id == id and term.vacancy is not none)
+      .map(term => OwnVacancy { term, free_count: free_count(db, viewer, term, today) }),
+    commitments: current.filter(term => {
+      if term.holder.id == id {
+        term.vacancy is none
+      } else {
+        term.stints.any(it => it.server.id == id)
+      }
+    }),
+    could_cover: current.filter(term => {
+      options = matching.options_for(db, viewer, term.id, today)
+      options.choice == :offer and options.obstacle is none
+    }),
+    has_chosen_posts: db.posts.all().keys().any(post_id => db.willing.has((post_id, id))),
+  }
+}
+
+fn free_count(db: State, viewer: Viewer, term: Summary, today: Date) -> Int {
+  candidates = matching.options_for(db, viewer, term.id, today).candidates else []
+  candidates.count(candidate => candidate.obstacle is none)
+}
+
+fn desk(db: State, current: [Summary]) -> Desk {
+  Desk {
+    still_to_do: SetUpStep.all.filter(step => match step {
+      :rest_period => db.town is none
+      :posts => db.posts.size() == 0
+      :roll => db.roll.size() == 0
+      :terms => db.terms.size() == 0
+    }),
+    uncovered: current.filter(term => term.vacancy is not none),
+    short_of_rest: current.filter(term => term.stints.any(stint => stint.is_short_of_rest)),
+  }
+}

@@ -1,0 +1,77 @@
+import test_tabs { css }
+import server/scenarios
+import ../share/calendar { whole_year }
+import ./account { signed_in }
+import ./cast { Cast, actor, add_post, both_agree, copy_from_book, name_for, set_rest, would_cover }
+import ./main { play }
+
+with scenarios, test_tabs
+
+test "a new secretary is led through setting up" {
+  play(() => {
+    expect signed_in("admin").open_tab("/").count(css(".set-up .badge")) == 0
+    rosa = actor("Rosa", :in_town, :secretary)
+    topil = add_post(rosa, "Topil")
+    expect rosa.client.open_tab("/").texts(css(".set-up li")) == [
+      "Enter the town's name and the rest period",
+      "Enter the posts Done",
+      "Put people on the roll Done",
+      "Record who has been named",
+    ]
+    set_rest(rosa, 12)
+    _ = name_for(rosa, rosa, topil, 2028)
+    expect not rosa.client.open_tab("/").is_visible("Set up the town's records")
+  })
+}
+
+test "a holder is told how many are free, and only those who are free are told of the term" {
+  play(() => {
+    Cast { rosa, ana, beto, cira, topil } = Cast()
+    for resident in [copy beto, copy cira] { would_cover(resident, topil) }
+    _ = copy_from_book(rosa, ana, beto, topil, whole_year(2020))
+    _ = (name_for(rosa, cira, topil, 2027), name_for(rosa, ana, topil, 2028))
+    holder = ana.client.open_tab("/")
+    expect holder.texts(css(".free-count"))
+      == ["1 resident is free and rested, and would cover it."]
+    expect holder.is_visible("1 post credited")
+    expect beto.client.open_tab("/").texts(css(".could-cover li a")) == ["Topil · Ana"]
+    resting = cira.client.open_tab("/")
+    expect resting.count(css(".could-cover")) == 0
+    expect resting.texts(css(".commitments li a")) == ["Topil · Cira"]
+    expect rosa.client.open_tab("/").texts(css(".uncovered li a")) == ["Topil · Ana"]
+  })
+}
+
+test "an arrangement is in front of whoever has to answer it next" {
+  play(() => {
+    Cast { rosa, ana, beto, cira, topil } = Cast()
+    _ = beto.offers(name_for(rosa, ana, topil, 2028))
+    expect beto.client.open_tab("/").texts(css(".waiting h3")) == ["Beto for Ana"]
+    for other in [copy rosa, copy cira] {
+      expect other.client.open_tab("/").count(css(".arrangement")) == 0
+    }
+
+    holder = ana.client.open_tab("/")
+    expect holder.texts(css(".my-turn h3")) == ["Beto for Ana"]
+    holder.click("Agree")
+    expect holder.texts(css(".waiting .badge")) == ["Waiting for the secretary"]
+    rosa.client.open_tab("/").click("Approve")
+    for side in [ana, beto] {
+      expect side.client.open_tab("/").texts(css(".commitments .badge")) == ["Stand-in: Beto"]
+    }
+  })
+}
+
+test "a longer rest leaves what's settled standing, and the secretary is shown it" {
+  play(() => {
+    Cast { rosa, ana, beto, topil, .. } = Cast()
+    _ = name_for(rosa, beto, topil, 2027)
+    rosa.approves(both_agree(ana, beto, name_for(rosa, ana, topil, 2029)))
+    expect rosa.client.open_tab("/").count(css(".short-of-rest")) == 0
+    set_rest(rosa, 13)
+    office = rosa.client.open_tab("/")
+    expect office.texts(css(".short-of-rest li a")) == ["Topil · Ana"]
+    office.click("Topil · Ana")
+    expect office.has_text(css(".alert"), "Beto starts it without a full rest.")
+  })
+}
