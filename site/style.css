@@ -3,6 +3,8 @@
 /* The red of cochineal, which Oaxaca dyes its wool with. The build works out the other colors. */
 @palette { color: #a3213f; gray: warm }
 
+:root { --font-heading: "Iowan Old Style", "Palatino Linotype", Palatino, Georgia, serif; --font-size: 15px }
+
 .sign-in { width: 100%; max-width: 24rem; margin-inline: auto }
 .signed-out { visibility: hidden }
 .sign-in-again { width: 26rem; border: 0; background: none; box-shadow: none }
@@ -80,3 +82,12 @@ fieldset[name=code] { display: contents }
 .own-standing { display: flex; flex-wrap: wrap; gap: .25rem 1.25rem; color: inherit; text-decoration: none }
 .call-to-act { border-inline-start: 4px solid var(--primary) }
 .call-to-act .free-count { margin-top: .5rem; color: var(--foreground) }
+
+/* A band of stepped frets, as on the walls of Mitla. */
+.frieze { height: 18px; background: #a3213f url(./frieze.svg) repeat-x }
+.welcome { display: grid; grid-template-columns: repeat(auto-fit, minmax(min(20rem, 100%), 1fr)); align-items: center; gap: 2rem 4rem; min-height: 72dvh }
+.welcome h1 { font-size: clamp(2.25rem, 5vw, 3.5rem); line-height: 1.05; color: var(--primary-text) }
+.welcome .lead { font-size: 1.25rem }
+.welcome ol { display: grid; gap: .75rem; padding: 0; list-style: none }
+.welcome li { display: flex; align-items: center; gap: .75rem; margin: 0 }
+.welcome .seal { border: 0; background: color-mix(in srgb, var(--primary) 12%, transparent); color: var(--primary-text) }

@@ -1,4 +1,4 @@
-import test_tabs { open_tab }
+import test_tabs { css, in_row }
 import server/scenarios { TestClient, anonymous, checkpoint }
 import ./account { mailed_code, signed_in }
 import ./main { play }
@@ -27,12 +27,13 @@ pub fn id_of(staff: TestClient, name: Str) -> Text {
 test "an admin makes someone secretary, demotes them, and disables them" with scenarios, test_tabs {
   play(() => {
     (_, office) = (invited("ann"), signed_in("admin").open_tab("/people"))
-    office.click("Make ann@example.com secretary")
+    office.click(in_row("ann@example.com", "Make Secretary"))
     ann = signed_in("ann")
     expect ann.send(Server.people.list()).size == 2
-    office.click("Make ann@example.com member")
+    office.click(in_row("ann@example.com", "Make Member"))
     expect ann.send(Server.people.list()) fails e and e.kind is :forbidden
-    office.click("Disable ann@example.com")
+    office.click(in_row("ann@example.com", "Disable"))
+    office.click(css("dialog button", text: "Disable"))
     expect ann.send(Server.people.list()) fails e and e.kind is :signed_out
   })
 }

@@ -28,6 +28,8 @@ pub view Layout(children: view()) {
   <title>{say(:app_name)}</title>
   if Server.session_ended { <SignInAgain/> }
 
+  <div class="frieze"></div>
+
   // An invisible screen keeps its typing and its scroll position.
   <div class.signed-out={Server.session_ended}>children()</div>
   <dialog.ConfirmDialog/>
