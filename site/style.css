@@ -5,6 +5,13 @@
 
 :root { --font-heading: "Iowan Old Style", "Palatino Linotype", Palatino, Georgia, serif; --font-size: 15px }
 
+h2 { font-family: var(--font-heading); font-size: 1.3rem }
+main > section { border-top: 1px solid var(--border) }
+.shell { min-height: calc(100dvh - 18px) }
+.list > li { align-items: center }
+.list > li > div { flex: 1 1 10rem }
+td .status { vertical-align: middle }
+
 .sign-in { width: 100%; max-width: 24rem; margin-inline: auto }
 .signed-out { visibility: hidden }
 .sign-in-again { width: 26rem; border: 0; background: none; box-shadow: none }
@@ -15,15 +22,18 @@ fieldset[name=code] { display: contents }
 
 .form-card { max-width: 34rem }
 .field { display: grid; gap: .375rem; align-content: start }
-.form-dialog { width: 32rem; overflow: visible }
+.form-dialog { width: 32rem }
+.form-dialog input[role=combobox], .form-dialog label > :has(input[role=combobox]) { width: 100% }
 .form-dialog[open] { display: grid; gap: 1rem }
 .form-dialog > * { margin: 0 }
-.person, .with-icon { display: inline-flex; align-items: center; gap: .5rem }
+.person, .with-icon { display: inline-flex; align-items: center; gap: .5rem; vertical-align: middle }
 .person { color: inherit; font-weight: 500; text-decoration: none }
 .person:hover { text-decoration: underline }
 
-.notice { flex-wrap: nowrap; padding: .75rem 1rem; border-radius: var(--radius); background: var(--muted) }
+.notice { padding: .75rem 1rem; border-radius: var(--radius); background: var(--muted) }
 .notice > svg { flex: none }
+.notice > p { flex: 1 1 14rem; max-width: none }
+.notice button:not(.primary), .notice .button { background: var(--card); box-shadow: 0 0 0 1px var(--border) }
 .cards { display: grid; grid-template-columns: repeat(auto-fill, minmax(min(19rem, 100%), 1fr)); gap: 1rem; padding: 0; list-style: none }
 .cards > li { display: flex; flex-direction: column; gap: .75rem; margin: 0 }
 .cards .chosen { border-color: var(--primary); box-shadow: 0 0 0 1px var(--primary) }
@@ -57,6 +67,7 @@ fieldset[name=code] { display: contents }
 .today { position: absolute; inset-block: -.3rem; width: 2px; background: var(--foreground) }
 .legend { display: flex; flex-wrap: wrap; gap: .5rem 1.25rem; margin: .75rem 0 0; padding: 0; list-style: none; font-size: .8125rem; color: var(--muted-foreground) }
 .legend li { display: flex; align-items: center; gap: .4rem; margin: 0 }
+.legend .today { position: static; height: 1rem }
 .legend .bar { width: 1.25rem; height: .75rem }
 
 @media (max-width: 52rem) {
@@ -69,6 +80,9 @@ fieldset[name=code] { display: contents }
 .arrangement { display: grid; gap: 1rem }
 .arrangement > * { margin: 0 }
 .arrangement > .row:first-child { align-items: start }
+.arrangement blockquote { padding: .25rem 0 .25rem .875rem; border-inline-start: 3px solid var(--border); color: inherit; font-style: italic }
+.arrangement hgroup { flex: 1 1 18rem }
+.arrangement .badge { margin: 0 }
 .arrangement blockquote, .reason { white-space: pre-line; overflow-wrap: anywhere }
 .seals { display: grid; grid-template-columns: repeat(auto-fit, minmax(11rem, 1fr)); gap: .75rem; padding: 0; list-style: none }
 .seals li { display: flex; align-items: start; gap: .75rem; margin: 0 }
@@ -80,6 +94,8 @@ fieldset[name=code] { display: contents }
 .contact svg { flex: none; color: var(--muted-foreground) }
 
 .own-standing { display: flex; flex-wrap: wrap; gap: .25rem 1.25rem; color: inherit; text-decoration: none }
+.call-to-act hgroup { flex: 1 1 18rem }
+.call-to-act .button { margin: 0 }
 .call-to-act { border-inline-start: 4px solid var(--primary) }
 .call-to-act .free-count { margin-top: .5rem; color: var(--foreground) }
 

@@ -13,8 +13,8 @@ test "a holder asks, the resident agrees and the secretary approves, each on the
     _ = name_for(rosa, cira, topil, 2027)
     address = "/terms/{name_for(rosa, ana, topil, 2028)}"
     holder = ana.client.open_tab(address)
-    expect holder.texts(css(".free .person .name")) == ["Beto"]
-    expect holder.texts(css(".busy .muted")) == ["Resting through Dec 31, 2028"]
+    expect holder.texts(css(".free .name")) == ["Beto"]
+    expect holder.texts(css(".busy small")) == ["Resting through Dec 31, 2028"]
     holder.click("Ask Beto")
     holder.type("A message (optional)", "I can send 4,000 pesos a month.")
     holder.click("Send the request")

@@ -20,7 +20,7 @@ test "a stand-in stops early, rests from then, and someone else serves what's le
     expect office.is_visible("Choose a day of their service, before its last.")
     office.type("Their last day", "2028-06-30")
     office.click("Record the correction")
-    expect office.is_visible("The rest is theirs, through Jun 30, 2029.")
+    expect office.is_visible("Then rests through Jun 30, 2029.")
 
     rosa.approves(both_agree(ana, cira, term))
     expect ana.term(term).stints.map(it => it.span)

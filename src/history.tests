@@ -124,6 +124,6 @@ test "the roll and each person's screen show their credit and their rest" with t
     expect tab.texts(css(".stats dd")) == ["Resting", "through Dec 31, 2027", "1", "1"]
     expect tab.texts(css(".held li")) == ["Topil Jan 1, 2022 – Dec 31, 2022 In person Credited"]
     expect tab.texts(css(".served a")) == ["Topil, for Ana", "Topil, for Ana", "Topil, in person"]
-    expect tab.texts(css(".years span")).last() == "2029"
+    expect tab.texts(css(".years span")) == ["2022", "2024", "2026", "2028"]
   })
 }

@@ -17,7 +17,7 @@ test "the secretary names a resident, who is then down to serve and to rest" {
     expect office.value("Last day") == "2028-12-31"
     office.click("Record the naming")
     expect office.texts(css(".stint small"))
-      == ["Jan 1, 2028 – Dec 31, 2028", "The rest is theirs, through Dec 31, 2029."]
+      == ["Jan 1, 2028 – Dec 31, 2028", "Then rests through Dec 31, 2029."]
   })
 }
 

@@ -18,8 +18,8 @@ import ./welcome { Waiting, Welcome }
 
 const config = site.Config {}
 
-table Say  | text: Literal? {
-  go_home  | `Go to the first page`
+table Say | text: Literal? {
+  go_home | `Go to the first page`
 }
 
 Say is translated

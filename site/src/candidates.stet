@@ -1,4 +1,5 @@
 // The residents who would cover a term, for its holder to choose from.
+import avatar { Avatar }
 import calls
 import locale
 import messages
@@ -7,7 +8,7 @@ import ../../share/calendar { Span }
 import ../../src/arranging
 import ../../src/matching { Candidate }
 import ./obstacles
-import ./parts { FormButtons, FormDialog, MessageField, PersonLink }
+import ./parts { FormButtons, FormDialog, MessageField }
 
 table Say                        | text: Literal? {
   free                           | `Free and rested`
@@ -46,12 +47,7 @@ pub view Candidates(term_id: Text, days: Span, candidates: [Candidate], may_ask:
       <h2>{say(:not_free)}</h2>
       <ul class="list">
         for candidate in @busy key candidate.who.id {
-          <li>
-            <div><PersonLink id={candidate.who.id} name={candidate.who.name}/></div>
-            if candidate.obstacle is some(obstacle) {
-              <span class="muted">{obstacles.text(obstacle)}</span>
-            }
-          </li>
+          <li><Description candidate={candidate}/></li>
         }
       </ul>
     </section>
@@ -63,23 +59,33 @@ view FreeRow(term_id: Text, days: Span, candidate: Candidate, may_ask: Bool) {
   var is_asking = false
 
   <li>
-    <div><PersonLink id={candidate.who.id} name={@name}/></div>
-    if candidate.has_served_this_post { <span class="badge success">{say(:knows_post)}</span> }
-    <span class="muted">
-      match candidate.last_served {
-        some(day) => "{say(:last_served(locale.date(day, :month_and_year)))}"
-        none => "{say(:never_served)}"
-      }
-    </span>
+    <Description candidate={candidate}/>
     if candidate.has_open_request {
       <span class="badge">{say(:already_open)}</span>
     } else if may_ask {
-      <button aria-label={say(:ask_name(@name))} on.click={@is_asking = true}>{say(:ask)}</button>
+      <button class="primary" aria-label={say(:ask_name(@name))} on.click={@is_asking = true}>
+        {say(:ask)}
+      </button>
     }
     if @is_asking {
       <AskDialog term_id={term_id} days={days} candidate={candidate} on.close={@is_asking = false}/>
     }
   </li>
+}
+
+view Description(candidate: Candidate) {
+  <Avatar name={candidate.who.name} aria-hidden="true"/>
+  <div>
+    <a class="person name" href="/roll/{candidate.who.id}">{candidate.who.name}</a>
+    if candidate.has_served_this_post { " " <span class="badge success">{say(:knows_post)}</span> }
+    <small>
+      match (candidate.obstacle, candidate.last_served) {
+        (some(obstacle), _) => "{obstacles.text(obstacle)}"
+        (none, some(day)) => "{say(:last_served(locale.date(day, :month_and_year)))}"
+        (none, none) => "{say(:never_served)}"
+      }
+    </small>
+  </div>
 }
 
 view AskDialog(term_id: Text, days: Span, candidate: Candidate, on.close) {

@@ -16,7 +16,7 @@ import ./term_list { Credit }
 
 table Say                           | text: Literal? {
   title                             | `History`
-  lead                              | `The credit goes to whoever was named, and the rest to whoever served.`
+  lead                              | `The credit goes to whoever was named, and the rest period to whoever served.`
   copy_from_book                    | `Copy from the book`
   post                              | `Post`
   term                              | `Term`

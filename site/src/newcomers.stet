@@ -26,12 +26,12 @@ pub view Newcomers() {
   live waiting = (@unlinked else []).filter(newcomer => newcomer.is_waiting)
 
   if not @waiting.is_empty() {
-    <section class="card stack newcomers">
+    <div class="card newcomers">
       <h2>{say(:waiting)}</h2>
       <ul class="list">
         for newcomer in @waiting { <NewcomerRow newcomer={newcomer}/> }
       </ul>
-    </section>
+    </div>
   }
 }
 

@@ -1,4 +1,5 @@
-// The secretary's list of accounts. For anyone else the query is refused, and they get the error page.
+// The secretary's list of accounts. For anyone else the query is refused, and they get the error
+// page.
 import avatar { Avatar }
 import messages
 import widgets/dialog
@@ -10,24 +11,24 @@ import ./layout { Shell }
 import ./newcomers { LinkDialog }
 import ./parts { Heading }
 
-table Say | text: Literal? {
-  title | `Accounts and roles`
-  lead | `Secretaries keep the records and approve arrangements. Admins also give out roles, and can demote or disable each other.`
-  member | `Member`
-  secretary | `Secretary`
-  admin | `Admin`
-  make(role: Text) | `Make {role}`
-  not_linked | `Not on the roll`
-  invited | `Invited`
-  disabled | `Disabled`
-  link | `Find on the roll`
-  unlink | `Unlink`
+table Say                             | text: Literal? {
+  title                               | `Accounts and roles`
+  lead                                | `Secretaries keep the records and approve arrangements. Admins also give out roles, and can demote or disable each other.`
+  member                              | `Member`
+  secretary                           | `Secretary`
+  admin                               | `Admin`
+  make(role: Text)                    | `Make {role}`
+  not_linked                          | `Not on the roll`
+  invited                             | `Invited`
+  disabled                            | `Disabled`
+  link                                | `Find on the roll`
+  unlink                              | `Unlink`
   ask_unlink(email: Text, name: Text) | `Unlink {email} from {name}?`
-  disable | `Disable`
-  ask_disable(email: Text) | `Disable {email}?`
-  unlinking_means | `Its owner can no longer answer in that name. Arrangements that are already approved stand.`
-  enable | `Enable`
-  withdraw | `Withdraw the invitation`
+  disable                             | `Disable`
+  ask_disable(email: Text)            | `Disable {email}?`
+  unlinking_means                     | `Its owner can no longer answer in that name. Arrangements that are already approved stand.`
+  enable                              | `Enable`
+  withdraw                            | `Withdraw the invitation`
 }
 
 Say is translated
@@ -58,7 +59,9 @@ view AccountRow(row: Account, is_admin: Bool) {
     <Avatar name={row.linked_to else row.name}/>
     <div>
       <span>{row.linked_to else row.name}</span>
-      if row.role is not :member { " " <span class="badge primary">{role_text(row.role)}</span> }
+      if row.role is not :member {
+        " " <span class="badge primary">{role_text(row.role)}</span>
+      }
       if row.is_invited { " " <span class="badge">{say(:invited)}</span> }
       if row.is_disabled {
         " " <span class="badge danger">{say(:disabled)}</span>
@@ -71,13 +74,20 @@ view AccountRow(row: Account, is_admin: Bool) {
       <button class="small" on.click={@is_linking = true}>{say(:link)}</button>
     }
     if row.may_change { <AccountButtons row={row} is_admin={is_admin}/> }
-    if @is_linking { <LinkDialog newcomer={@newcomer} on.close={@is_linking = false}/> }
+    if @is_linking {
+      <LinkDialog newcomer={@newcomer} on.close={@is_linking = false}/>
+    }
   </li>
 }
 
 view AccountButtons(row: Account, is_admin: Bool) {
   fn confirms(question: Str, verb: Str) -> Bool {
-    await dialog.confirm(question, detail: say(:unlinking_means), accept: verb, is_destructive: true)
+    await dialog.confirm(
+      question,
+      detail: say(:unlinking_means),
+      accept: verb,
+      is_destructive: true,
+    )
   }
 
   for role in Role.all.filter(it => is_admin and it != row.role) key role {
@@ -86,15 +96,21 @@ view AccountButtons(row: Account, is_admin: Bool) {
     </button>
   }
   if row.is_invited {
-    <button class="small ghost" on.click={await Server.people.withdraw(row.id)}>{say(:withdraw)}</button>
+    <button class="small ghost" on.click={await Server.people.withdraw(row.id)}>
+      {say(:withdraw)}
+    </button>
   } else if row.is_disabled {
-    <button class="small ghost" on.click={await Server.people.set_disabled(row.id, false)}>{say(:enable)}</button>
+    <button class="small ghost" on.click={await Server.people.set_disabled(row.id, false)}>
+      {say(:enable)}
+    </button>
   } else {
     if row.linked_to is some(name) {
       <button
         class="small ghost"
         on.click={
-          if await confirms(say(:ask_unlink(row.email, name)), say(:unlink)) { await Server.links.unlink(row.id) }
+          if await confirms(say(:ask_unlink(row.email, name)), say(:unlink)) {
+            await Server.links.unlink(row.id)
+          }
         }
       >
         {say(:unlink)}

@@ -4,18 +4,18 @@ import router
 import ../../src/reset
 import ./layout { Field, Porch }
 
-table Say | text: Literal? {
-  forgot | `Forgot your password?`
-  email | `Email`
-  send | `Send a link`
-  sent | `If that address has an account, a link is on its way. We send at most one every ten minutes. If your invitation has expired, ask to be invited again.`
-  back | `Back`
-  choose | `Choose a password`
-  is_set | `Your password has been set.`
-  sign_in | `Sign in with it`
-  password | `Password`
+table Say      | text: Literal? {
+  forgot       | `Forgot your password?`
+  email        | `Email`
+  send         | `Send a link`
+  sent         | `If that address has an account, a link is on its way. We send at most one every ten minutes. If your invitation has expired, ask to be invited again.`
+  back         | `Back`
+  choose       | `Choose a password`
+  is_set       | `Your password has been set.`
+  sign_in      | `Sign in with it`
+  password     | `Password`
   set_password | `Set password`
-  new_link | `Get a new link`
+  new_link     | `Get a new link`
 }
 
 Say is translated
@@ -36,9 +36,7 @@ view ForgotPassword() at "/forgot-password" in Porch {
     <Field label={say(:email)} name="email" type="email" required autocomplete="email" autofocus/>
     <button class="primary">{say(:send)}</button>
     <p role="status">
-      if @is_sent {
-        {say(:sent)}
-      }
+      if @is_sent { {say(:sent)} }
     </p>
     <a href="/">{say(:back)}</a>
   </form>
@@ -63,7 +61,13 @@ view ChoosePassword() at "/reset" in Porch {
         router.replace("/reset")
       }
     >
-      <Field label={say(:password)} name="password" type="password" required autocomplete="new-password"/>
+      <Field
+        label={say(:password)}
+        name="password"
+        type="password"
+        required
+        autocomplete="new-password"
+      />
       <button class="primary">{say(:set_password)}</button>
       <a href="/forgot-password">{say(:new_link)}</a>
     </form>

@@ -5,21 +5,21 @@ import ../../share/joining { anyone_may_join }
 import ../../src/account
 import ./layout { Field }
 
-table Say | text: Literal? {
-  welcome | `Welcome`
-  email | `Email`
-  password | `Password`
-  name | `Name`
-  code | `Code`
-  sign_in | `Sign in`
-  forgot | `Forgot your password?`
-  back | `Back`
-  create | `Create an account`
+table Say   | text: Literal? {
+  welcome   | `Welcome`
+  email     | `Email`
+  password  | `Password`
+  name      | `Name`
+  code      | `Code`
+  sign_in   | `Sign in`
+  forgot    | `Forgot your password?`
+  back      | `Back`
+  create    | `Create an account`
   code_sent | `We''ve emailed you a code.`
-  join | `Join`
-  again | `Sign in again`
-  ended | `Your session has ended.`
-  leave | `Continue as a visitor`
+  join      | `Join`
+  again     | `Sign in again`
+  ended     | `Your session has ended.`
+  leave     | `Continue as a visitor`
 }
 
 Say is translated
@@ -83,7 +83,13 @@ view JoinForm() {
       autofocus
     />
     <Field label={say(:name)} name="name" required autocomplete="name"/>
-    <Field label={say(:password)} name="password" type="password" required autocomplete="new-password"/>
+    <Field
+      label={say(:password)}
+      name="password"
+      type="password"
+      required
+      autocomplete="new-password"
+    />
     <fieldset name="code">
       if @needs_code {
         <p role="status">{say(:code_sent)}</p>

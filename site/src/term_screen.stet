@@ -10,7 +10,7 @@ import ./candidates { Candidates }
 import ./correction_forms { Corrections }
 import ./layout { Shell }
 import ./parts { Heading, HomeLabel, PersonLink }
-import ./term_list { Coverage }
+import ./term_list { Coverage, Credit }
 import ./timeline { Track }
 import ./vacancy { StepBackButton, Vacancy }
 
@@ -20,12 +20,12 @@ table Say                   | text: Literal? {
   arrangements              | `Arrangements`
   only_three                | `Only the holder, the stand-in and the secretary can see these.`
   named                     | `Named`
-  gets_credit               | `The credit for the post is theirs.`
+  gets_credit               | `Gets the credit once the term has been served.`
   serving                   | `Serves`
   served                    | `Served`
   nobody_yet                | `Nobody yet`
   nobody                    | `Nobody`
-  rests_until(day: Date)    | `The rest is theirs, through {day, date, medium}.`
+  rests_until(day: Date)    | `Then rests through {day, date, medium}.`
 }
 
 Say is translated
@@ -65,7 +65,11 @@ view TermCard(term: Summary, duties: Str, today: Date) {
         <small>
           <HomeLabel home={if term.is_holder_abroad { :abroad } else { :in_town }}/>
         </small>
-        <small>{say(:gets_credit)}</small>
+        if term.stage is :ended {
+          <Credit term={term}/>
+        } else {
+          <small>{say(:gets_credit)}</small>
+        }
       </div>
       <div class="side servers">
         <h2>

@@ -5,6 +5,7 @@ import ../../share/calendar { Span }
 import ../../src/terms { Stint, Summary }
 
 table Say   | text: Literal? {
+  today     | `Today`
   in_person | `Served in person`
   stand_in  | `Served by a stand-in`
   vacant    | `Nobody serving`
@@ -23,7 +24,10 @@ pub table Kind | class: Literal {
 pub data Bar { span: Span, kind: Kind }
 
 // One mistyped year would otherwise squeeze every other bar out of sight.
-const most_years_each_way = 8
+const most_years_each_way = 40
+
+// More than this wouldn't fit on a phone.
+const most_labels = 7
 
 // The whole years that take in today and each of `spans`.
 pub fn scale_for(spans: [Span], today: Date) -> Span {
@@ -79,8 +83,13 @@ pub view Track(bars: [Bar], scale: Span, today: Date) {
 }
 
 pub view Years(scale: Span) {
+  live years = List.filled_by(scale.last.year - scale.first.year + 1, i => scale.first.year + i)
+  live step = @years.size.ceil_div(most_labels)
+
   <div class="years" aria-hidden="true">
-    for year in scale.first.year..=scale.last.year { <span>"{year}"</span> }
+    for group in @years.chunks(@step) key group[0] {
+      <span style.flex-grow="{group.size}">"{group[0]}"</span>
+    }
   </div>
 }
 
@@ -89,6 +98,7 @@ pub view Legend(kinds: [Kind]) {
     for kind in kinds key kind {
       <li><span class="bar {kind.class}"></span>{label(kind)}</li>
     }
+    <li><span class="today"></span>{say(:today)}</li>
   </ul>
 }
 

@@ -21,7 +21,7 @@ table Say                                      | text: Literal? {
   send                                         | `Send the offer`
   serve                                        | `Serve in person`
   ask_serve(name: Text)                        | `Will {name} serve in person?`
-  serving_means                                | `The rest that follows will be theirs, and any open requests will end.`
+  serving_means                                | `The rest period that follows will be theirs, and any open requests will end.`
   step_back                                    | `I need a stand-in after all`
 }
 

@@ -1,17 +1,18 @@
-// What someone sees before they're let in: the sign-in form, and then a note that they have to wait.
+// What someone sees before they're let in: the sign-in form, and then a note that they have to
+// wait.
 import icons { Icon }
 import messages
 import ./sign_in { SignInForm }
 
-table Say | text: Literal? {
-  title | `Standing In Back Home`
-  lead | `Named to a post while you''re far away? Find a neighbor who will serve the term for you.`
-  step_find | `See who is willing, free and rested.`
-  step_agree | `You both agree, and the secretary approves.`
-  step_credit | `The credit is yours, and the rest is theirs.`
-  joined | `You''ve joined`
-  waiting | `The secretary now has to find you on the town''s roll. Let them know that you''ve joined, and this page will open by itself.`
-  sign_out | `Sign out`
+table Say     | text: Literal? {
+  title       | `Standing In Back Home`
+  lead        | `Named to a post while you''re far away? Find a neighbor who will serve the term for you.`
+  step_find   | `See who is willing, free and rested.`
+  step_agree  | `You both agree, and the secretary approves.`
+  step_credit | `You get the credit, and they get the rest period.`
+  joined      | `You''ve joined`
+  waiting     | `The secretary now has to find you on the town''s roll. Let them know that you''ve joined, and this page will open by itself.`
+  sign_out    | `Sign out`
 }
 
 Say is translated
