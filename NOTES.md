@@ -49,4 +49,4 @@ The brief is silent on these, so each says what the app does until the assembly 
 - An arrangement covers the term's first uncovered stretch. If it's approved after that has begun, the service starts on the day of approval. Once that stretch is over, it can't be approved.
 - Either side may back out until the service begins. After that only the secretary can end it, with a correction.
 - A term with an approved stand-in can't be struck out until their service has been.
-- Whoever has to answer next gets an email, and both sides get one when it's decided.
+- People are emailed, in Spanish and English, when they're named, when it's their turn to answer, and when an arrangement or a term of theirs is decided or corrected. An email names only the post.

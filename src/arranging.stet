@@ -6,6 +6,7 @@ import server/private_rows { Private }
 import ../share/calendar { Span }
 import ./access
 import ./arrangements { Standing }
+import ./notices
 import ./records { Arrangement, Ending, Message, Notes, Service, Signature }
 import ./schedule
 import ./state { State }
@@ -66,6 +67,7 @@ fn propose(edit db: State, edit tx: Tx, proposal: Arrangement, message: Message)
   id = tx.new_id()
   db.arrangements.insert(id, proposal)
   db.notes.put(id, Private(id, Notes { message }))
+  notices.tell_sides(db, edit tx, proposal, :proposed)
   id
 }
 
@@ -85,6 +87,9 @@ export mutation agree(user: User, edit db: State, edit tx: Tx, id: Text) {
     :holder => Arrangement { ..saved, holder_yes: sign(tx) }
     :stand_in => Arrangement { ..saved, stand_in_yes: sign(tx) }
   })
+
+  notices.tell_sides(db, edit tx, saved, :accepted)
+  notices.tell_approvers(db, edit tx, saved)
 }
 
 export mutation approve(staff: Staff, edit db: State, edit tx: Tx, id: Text) {
@@ -105,7 +110,8 @@ export mutation approve(staff: Staff, edit db: State, edit tx: Tx, id: Text) {
   service = Service { term_id: saved.term_id, server_id: saved.stand_in_id, span, basis: :agreed }
   schedule.add_service(edit db, id, service)
   db.arrangements.put(id, approved)
-  supersede_requests(edit db, saved.term_id)
+  notices.tell_sides(db, edit tx, saved, :approved)
+  supersede_requests(edit db, edit tx, saved.term_id)
 }
 
 // An account that was linked to the wrong person, and then unlinked, mustn't still speak for them.
@@ -117,7 +123,11 @@ fn is_signed_by_its_sides(db: State, arrangement: Arrangement) -> Bool {
 }
 
 // Ends the requests for a term that has just been covered.
-pub fn supersede_requests(edit db: State, term_id: Str) {
+pub fn supersede_requests(edit db: State, edit tx: Tx, term_id: Str) {
+  for request in db.open_arrangements(term_id, calendar.today(tx.now)) {
+    notices.tell(db, edit tx, request.stand_in_id, :ended, term_id)
+  }
+
   for (id, _) in db.arrangements_for(term_id) {
     invariant every key: Text {
       is_same_or_superseded((old db).arrangements.row(key), db.arrangements.row(key), term_id)
@@ -156,6 +166,7 @@ export mutation back_out(
 
   db.services.remove(id)
   end(edit db, viewer, id, saved, if side is :holder { :by_holder } else { :by_stand_in }, reason)
+  notices.tell_sides(db, edit tx, saved, :ended)
 }
 
 export mutation refuse(staff: Staff, edit db: State, edit tx: Tx, id: Text, reason: Message) {
@@ -163,6 +174,7 @@ export mutation refuse(staff: Staff, edit db: State, edit tx: Tx, id: Text, reas
   saved = access.arrangement(db, viewer, id)
   check_is_pending(saved)
   end(edit db, viewer, id, saved, :by_secretary, reason)
+  notices.tell_sides(db, edit tx, saved, :ended)
 }
 
 fn end(

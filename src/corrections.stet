@@ -4,6 +4,7 @@ import time { Date }
 import server/backend { Staff, Tx, User }
 import ../share/calendar { Span }
 import ./access
+import ./notices
 import ./records { Arrangement, Correction, Service, Term }
 import ./state { State }
 import ./terms { Stint }
@@ -52,6 +53,7 @@ export mutation cut_short(
   }
 
   span = Span { first: service.span.first, last }
+  tell_stand_in(db, edit tx, service)
   db.services.put(seen.value.id, Service { ..service, span })
   record(edit db, edit tx, service.term_id, :cut_short(db.name_of(service.server_id), last), reason)
 }
@@ -65,12 +67,20 @@ export mutation strike_service(
   reason: Reason,
 ) {
   (id, service) = (seen.value.id, seen_service(db, seen))
+  tell_stand_in(db, edit tx, service)
   db.services.remove(id)
   if db.arrangements.get(id) is some(arrangement) and arrangement.ending is none {
     db.arrangements.put(id, Arrangement { ..arrangement, ending: :by_secretary })
   }
 
   record(edit db, edit tx, service.term_id, :service_struck(db.name_of(service.server_id)), reason)
+}
+
+// `record` tells the holder.
+fn tell_stand_in(db: State, edit tx: Tx, service: Service) {
+  if service.server_id != access.term(db, service.term_id).holder_id {
+    notices.tell(db, edit tx, service.server_id, :corrected, service.term_id)
+  }
 }
 
 fn seen_service(db: State, seen: Seen<Stint>) -> Service {
@@ -103,6 +113,7 @@ export mutation strike_term(_: Staff, edit db: State, edit tx: Tx, term_id: Text
 
 fn record(edit db: State, edit tx: Tx, term_id: Str, change: Change, reason: Reason) {
   term = access.term(db, term_id)
+  notices.tell(db, edit tx, term.holder_id, :corrected, term_id)
   db.corrections.insert((term_id, tx.new_id()), Correction {
     post: access.post(db, term.post_id).name,
     holder: db.name_of(term.holder_id),

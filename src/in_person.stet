@@ -18,7 +18,7 @@ export mutation serve(user: User, edit db: State, edit tx: Tx, term_id: Text, da
   span = schedule.seen_vacancy(db, term_id, days, calendar.today(tx.now))
   service = Service { term_id, server_id: term.holder_id, span, basis: :in_person }
   schedule.add_service(edit db, tx.new_id(), service)
-  arranging.supersede_requests(edit db, term_id)
+  arranging.supersede_requests(edit db, edit tx, term_id)
 }
 
 // A holder who is abroad finds that they can't come after all.

@@ -4,6 +4,7 @@ import time { Date }
 import server/backend { Staff, Tx }
 import ../share/calendar { Span }
 import ./access
+import ./notices
 import ./records { Service, Term }
 import ./schedule
 import ./state { State }
@@ -24,6 +25,7 @@ export mutation name_holder(_: Staff, edit db: State, edit tx: Tx, naming: Namin
     schedule.add_service(edit db, tx.new_id(), service)
   }
 
+  notices.tell(db, edit tx, term.holder_id, :named, term_id)
   term_id
 }
 

@@ -13,6 +13,7 @@ import ./in_person
 import ./links
 import ./matching
 import ./naming
+import ./notices
 import ./people
 import ./posts
 import ./reset
@@ -50,6 +51,7 @@ pub fn add(edit router: backend.Router) {
   backend.add_sign_out(edit router, database)
   router.background(() => account_mail.send_codes(database))
   router.background(() => account_mail.send_links(database))
+  router.background(() => notices.send_all())
 }
 
 // Says who sent each request.

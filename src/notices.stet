@@ -1,0 +1,91 @@
+// Emails that tell people when a term needs them. Few will open the app unless they're told to.
+// A notice names only the post, since a mailbox may be shared.
+import json { Json }
+import smtp
+import server/backend { Tx }
+import server/jobs
+import server/mail
+import ./access
+import ./mail_settings { Mailer }
+import ./records { Arrangement }
+import ./roles { Role }
+import ./state { database, State }
+
+// The server doesn't know which language someone reads, so each notice is in both.
+pub table Event | spanish: Str                          | english: Str {
+  named         | "Te nombraron para un cargo"          | "You have been named to a post"
+  proposed      | "Una suplencia espera tu respuesta"   | "An arrangement is waiting for your answer"
+  agreed        | "Una suplencia espera tu aprobación"  | "An arrangement is waiting for your approval"
+  accepted      | "Aceptaron tu propuesta de suplencia" | "Your proposal has been accepted"
+  approved      | "Tu suplencia fue aprobada"           | "Your arrangement has been approved"
+  ended         | "Tu suplencia no sigue adelante"      | "Your arrangement isn't going ahead"
+  corrected     | "Se corrigió un periodo tuyo"         | "A term of yours has been corrected"
+}
+
+data Notice { account_id: Text, event: Event, post: Text, term_id: Text }
+
+Notice is Json { is_saved = true }
+
+data Notices {}
+
+Notices is jobs.Queue {
+  name = "notices"
+  Value = Notice
+}
+
+// Tells someone on the roll, if they have an account and didn't make this change themselves.
+pub fn tell(db: State, edit tx: Tx, person_id: Str, event: Event, term_id: Str) {
+  if db.account_of(person_id) is some(account_id) { add(db, edit tx, account_id, event, term_id) }
+}
+
+pub fn tell_sides(db: State, edit tx: Tx, arrangement: Arrangement, event: Event) {
+  term = db.terms.get(arrangement.term_id) else return
+  tell(db, edit tx, term.holder_id, event, arrangement.term_id)
+  tell(db, edit tx, arrangement.stand_in_id, event, arrangement.term_id)
+}
+
+// Tells each secretary and admin who could approve it.
+pub fn tell_approvers(db: State, edit tx: Tx, arrangement: Arrangement) {
+  for member in tx.members.list().items {
+    is_a_side = access.side_of(db, db.links.get(member.id), arrangement) is not none
+    if member.role >= Role.secretary.rank() and not is_a_side {
+      add(db, edit tx, member.id, :agreed, arrangement.term_id)
+    }
+  }
+}
+
+fn add(db: State, edit tx: Tx, account_id: Str, event: Event, term_id: Str) {
+  if account_id == tx.user_id { return }
+  post = access.post(db, access.term(db, term_id).post_id).name
+  Notices {}.add(edit tx, account_id, Notice { account_id, event, post, term_id })
+}
+
+// Sends them until the server stops. account_mail.stet logs what's wrong with the settings.
+pub fn send_all() {
+  (mailer, site_url) = (mail_settings.mailer(), mail_settings.site_url()) catch _ { return }
+  Notices {}.run_calls(
+    database,
+    :one_peer,
+    job => send(mailer, site_url, job.value, job.idempotency_key),
+  )
+}
+
+fn send(mailer: Mailer, site_url: Href, notice: Notice, key: Str) {
+  member = database.members().get(notice.account_id) else return
+  if member.disabled { return }
+  address = smtp.Address.parse_international(member.name) else return
+  link: Href = if database.state().terms.has(notice.term_id) {
+    "{site_url}/terms/{notice.term_id}"
+  } else {
+    "{site_url}/history"
+  }
+
+  message = smtp.Mail {
+    sender: smtp.Mailbox { name: "", address: mailer.sender },
+    to: [smtp.Mailbox { name: "", address }],
+    subject: "{notice.event.spanish} / {notice.event.english}",
+    text: "{notice.event.spanish}: {notice.post}.\n{notice.event.english}: {notice.post}.\n\n{link}\n",
+  }
+
+  jobs.require_sent(mail.try_send_smtp(mailer.relay, key, message))
+}
