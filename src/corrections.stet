@@ -93,22 +93,42 @@ fn seen_service(db: State, seen: Seen<Stint>) -> Service {
 // has to be struck out first, so this can't undo an approval that the secretary hasn't seen.
 export mutation strike_term(_: Staff, edit db: State, edit tx: Tx, term_id: Text, reason: Reason) {
   record(edit db, edit tx, term_id, :term_struck, reason)
-  for (id, service) in db.services_in(term_id) {
-    if service.basis is :agreed {
+  remove_arrangements(edit db, term_id)
+  remove_services(edit db, term_id)
+  db.terms.remove(term_id)
+}
+
+fn remove_services(edit db: State, term_id: Str) {
+  for (id, _) in db.services_in(term_id) {
+    invariant every key: Text {
+      db.services.row(key) == (old db).services.row(key) or db.services.row(key) is none
+    }
+
+    db.services.remove(id)
+  }
+}
+
+fn remove_arrangements(edit db: State, term_id: Str) {
+  for (id, _) in db.arrangements_for(term_id) {
+    invariant every key: Text {
+      db.arrangements.row(key) == (old db).arrangements.row(key)
+        or (db.arrangements.row(key) is none
+          and (old db).arrangements.row(key) is some(was)
+          and was.term_id == term_id
+          and not was.counts())
+    }
+
+    arrangement = db.arrangements.get(id) else continue
+    if arrangement.term_id != term_id { continue }
+    if arrangement.counts() {
       fail calls.invalid(
         "A stand-in has been approved for this term. Strike out their service first."
       )
     }
 
-    db.services.remove(id)
-  }
-
-  for (id, _) in db.arrangements_for(term_id) {
     db.arrangements.remove(id)
     db.notes.remove(id)
   }
-
-  db.terms.remove(term_id)
 }
 
 fn record(edit db: State, edit tx: Tx, term_id: Str, change: Change, reason: Reason) {
