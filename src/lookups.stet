@@ -1,0 +1,72 @@
+// The ways of finding rows that several modules share.
+part of state
+
+pub fn State.arrangements_for(self, term_id: Str) -> List<(Text, Arrangement)> {
+  @arrangements.all_with_key(it => it.term, term_id).to_list()
+}
+
+// Those that are waiting for an answer, and whose days haven't passed.
+pub fn State.open_arrangements(self, term_id: Str, today: Date) -> List<Arrangement> {
+  @arrangements_for(term_id)
+    .map(row => row.1)
+    .filter(it => it.is_pending() and today <= it.span.last)
+}
+
+pub fn State.rest_months(self) -> Int { @town?.rest_months else 0 }
+
+pub fn State.terms_held_by(self, person_id: Str) -> List<(Text, Term)> {
+  @terms.all_with_key(it => it.holder, person_id).to_list()
+}
+
+pub fn State.services_by(self, person_id: Str) -> List<(Text, Service)> {
+  // The rules and the mutations both call this, so only these claims would notice a missing row.
+  claim every (id, service) in result {
+    @services.row(id) == service and service.server_id == person_id
+  }
+
+  claim every id: Text {
+    if @services.row(id) is some(service) and service.server_id == person_id {
+      result.has((id, service))
+    }
+  }
+
+  @services.all_with_key(it => it.server, person_id).to_list()
+}
+
+pub fn State.services_in(self, term_id: Str) -> List<(Text, Service)> {
+  claim every (id, service) in result {
+    @services.row(id) == service and service.term_id == term_id
+  }
+
+  claim every id: Text {
+    if @services.row(id) is some(service) and service.term_id == term_id {
+      result.has((id, service))
+    }
+  }
+
+  @services.all_with_key(it => it.term, term_id).to_list()
+}
+
+pub fn State.account_of(self, person_id: Str) -> Text? {
+  @links.find(it => it.person, person_id).map(found => found.0)
+}
+
+pub fn State.name_of(self, person_id: Str) -> Text {
+  @roll.get(person_id)?.name else panic("a person who is in the records isn't removed")
+}
+
+// The name on the roll, or else the one that the account gave.
+pub fn State.name_of_account(self, account_id: Str) -> Text {
+  if @links.get(account_id) is some(id) { @name_of(id) } else { @names.get(account_id) else "" }
+}
+
+// The ids of those who would cover this post, still live in town, and have an account to answer by.
+pub fn State.residents_willing(self, post_id: Str) -> List<Text> {
+  @willing.all()
+    .under(post_id)
+    .keys()
+    .map(key => key.1)
+    .filter(id => @lives_in_town(id) and @account_of(id) is not none)
+}
+
+pub fn State.lives_in_town(self, person_id: Str) -> Bool { @roll.get(person_id)?.home == :in_town }

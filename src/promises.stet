@@ -1,0 +1,44 @@
+// What the town depends on, said of all the saved rows and without looking at the rules. It's true
+// of a new server, and `State.rules` proves that each change keeps it true.
+import ./records { Arrangement }
+import ./state { State }
+
+pub spec fn hold(db: State) -> Bool { nobody_is_in_two_places(db) and stand_ins_have_agreed(db) }
+
+pub proof fn hold_at_the_start() { claim hold(State {}) }
+
+// There's no day on which one person has two services.
+spec fn nobody_is_in_two_places(db: State) -> Bool {
+  every a: Text {
+    every b: Text {
+      if a != b and db.services.row(a) is some(one) and db.services.row(b) is some(other) {
+        one.server_id != other.server_id
+          or one.span.last < other.span.first
+          or other.span.last < one.span.first
+      }
+    }
+  }
+}
+
+// Each agreed service has an arrangement for its term and its server, which all three have signed
+// and nobody has ended.
+spec fn stand_ins_have_agreed(db: State) -> Bool {
+  every id: Text {
+    if db.services.row(id) is some(service) and service.basis is :agreed {
+      db.arrangements.row(id) is some(deal)
+        and deal.term_id == service.term_id
+        and deal.stand_in_id == service.server_id
+        and is_signed_three_times(deal)
+        and deal.ending is none
+    }
+  }
+}
+
+spec fn is_signed_three_times(deal: Arrangement) -> Bool {
+  deal.holder_yes is some(a)
+    and deal.stand_in_yes is some(b)
+    and deal.approval is some(c)
+    and a.account_id != b.account_id
+    and b.account_id != c.account_id
+    and a.account_id != c.account_id
+}
