@@ -1,0 +1,123 @@
+// What happens between people: acting at once, old screens, lost replies and crashes.
+import calls { ExportCall, Seen }
+import tasks
+import test_tabs { becomes_true, css }
+import server/scenarios { TestClient, kill, start, wait }
+import ./account { signed_in }
+import ./arranging
+import ./cast { Cast, actor, both_agree, name_for, would_cover }
+import ./in_person
+import ./main { play }
+
+with scenarios
+
+// Sends the calls at the same moment, and returns each one's status.
+fn at_once(sends: [(TestClient, ExportCall<()>)]) -> List<Int> {
+  tasks.map_index(sends.size, i => Int(sends[i].0.post_call(sends[i].1).status()))
+}
+
+test "two secretaries approve one stand-in for overlapping terms at once, and one is refused" {
+  play(() => {
+    Cast { rosa, ana, beto, topil, .. } = Cast()
+    (admin, dani) = (signed_in("admin"), actor("Dani", :abroad))
+    (anas, danis) =
+      (name_for(rosa, ana, topil, 2028), name_for(rosa, dani, topil, each(2028, 2029)))
+    (first, second) = (both_agree(ana, beto, anas), both_agree(dani, beto, danis))
+    statuses = simulate(only: [], () => at_once([
+      (copy rosa.client, Server.arranging.approve(first)),
+      (copy admin, Server.arranging.approve(second)),
+    ]))
+    expect statuses.sorted() == [200, 400]
+    expect ana.servers_of(anas) + ana.servers_of(danis) == ["Beto"]
+  })
+}
+
+test "of two residents who accept at once, one goes on to the secretary" {
+  play(() => {
+    Cast { rosa, ana, beto, cira, topil } = Cast()
+    term = name_for(rosa, ana, topil, 2028)
+    for resident in [copy beto, copy cira] { would_cover(resident, topil) }
+    (betos, ciras) = (ana.asks(beto, term), ana.asks(cira, term))
+    statuses = simulate(only: [], () => at_once([
+      (copy beto.client, Server.arranging.agree(betos)),
+      (copy cira.client, Server.arranging.agree(ciras)),
+    ]))
+    expect statuses.sorted() == [200, 400]
+  })
+}
+
+test "an approval races a withdrawal and the holder's return, and the term has one server" {
+  play(() => {
+    Cast { rosa, ana, beto, topil, .. } = Cast()
+    term = name_for(rosa, ana, topil, 2028)
+    id = both_agree(ana, beto, term)
+    (standing, days) = (Seen.of(beto.card(term, id).standing), ana.days(term))
+    statuses = simulate(only: [], () => at_once([
+      (copy rosa.client, Server.arranging.approve(id)),
+      (copy beto.client, Server.arranging.back_out(standing, "")),
+      (copy ana.client, Server.in_person.serve(term, days)),
+    ]))
+    if statuses[0] == 200 {
+      expect ana.servers_of(term) == ["Beto"] and statuses[1] != 200 and statuses[2] != 200
+    } else {
+      expect ana.servers_of(term) == ["Ana"]
+    }
+  })
+}
+
+test "an approval is saved once and whole, even if the server crashes or its disk fails" {
+  set_time_limit(3m)
+  play(() => {
+    Cast { rosa, ana, beto, topil, .. } = Cast()
+    term = name_for(rosa, ana, topil, 2028)
+    id = both_agree(ana, beto, term)
+    same_call = rosa.client.with_header("idempotency-key", "approval")
+    _ = simulate(() => same_call.post_call(Server.arranging.approve(id)))
+    same_call.send(Server.arranging.approve(id))
+    expect ana.servers_of(term) == ["Beto"] and ana.card(term, id).standing.status is :approved
+  })
+}
+
+test "after a restart, a stand-in is still resting and a request's message is still there" {
+  play(() => {
+    Cast { rosa, ana, beto, cira, topil } = Cast()
+    would_cover(cira, topil)
+    rosa.approves(both_agree(ana, beto, name_for(rosa, ana, topil, 2028)))
+    next = name_for(rosa, ana, topil, 2029)
+    id = ana.asks(cira, next, "Please?")
+    kill()
+    start([])
+    expect beto.offers(next) fails e and e.message.contains("resting")
+    expect cira.card(next, id).message == "Please?"
+  })
+}
+
+test "an offer is made once, whatever the network does" with test_tabs {
+  play(() => {
+    Cast { rosa, ana, beto, topil, .. } = Cast()
+    tab = beto.client.open_tab("/terms/{name_for(rosa, ana, topil, 2028)}")
+    tab.click("Offer to stand in")
+    tab.set_network(each(:lost_request(1), :lost_reply(1), :repeat(5s)))
+    tab.click("Send the offer")
+    wait(45s)
+    expect tab.texts(css(".arrangement .badge")) == ["Waiting for Ana"]
+    expect tab.count(css("dialog")) == 0
+  })
+}
+
+test "a secretary whose approval is overtaken by a withdrawal is told so" with test_tabs {
+  play(() => {
+    Cast { rosa, ana, beto, topil, .. } = Cast()
+    term = name_for(rosa, ana, topil, 2028)
+    id = both_agree(ana, beto, term)
+    office = rosa.client.open_tab("/")
+    office.set_network(:late_request(2s))
+    office.click("Approve")
+    beto.backs_out(term, id)
+    expect becomes_true(
+      10s,
+      () => office.is_visible("The stand-in has pulled out of this arrangement."),
+    )
+    expect ana.servers_of(term).is_empty()
+  })
+}
