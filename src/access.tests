@@ -1,14 +1,16 @@
 import calls { Edit }
 import server/access_test { Customer }
-import server/scenarios { anonymous }
+import server/scenarios { TestClient, anonymous }
 import server/two_worlds
+import ../share/calendar { whole_year }
 import ./account { joined, signed_in }
-import ./cast { Cast, both_agree, name_for, would_cover }
+import ./cast { Cast, actor, add_post, both_agree, copy_from_book, set_rest, name_for, would_cover }
 import ./contacts { Details }
 import ./main { play }
 import ./people { invited }
 import ./roll
 import ./arranging
+import ./in_person
 
 // Members share the town's records, so this tests the roles: it fails if a newcomer can use
 // anything but their own account, a member what's for the secretary, or a secretary what's for an
@@ -97,14 +99,14 @@ const only_for_secretaries: List<Text> = [
 // This is called for each of two users, on one server. If the test can't make an export work, it
 // prints a line to add here.
 fn set_up_users(name: Str) -> Customer {
-  ((member, _), newcomer, admin) = (invited(name), joined("new-{name}"), signed_in("admin"))
+  (newcomer, admin) = (joined("new-{name}"), signed_in("admin"))
   signed_out = joined("old-{name}")
   expect signed_out.post("/_calls/sign_out", "").status() == 204
   ((clerk, _), (leaver, leaver_id)) =
     (invited("clerk-{name}", :secretary), invited("left-{name}", :secretary))
   admin.send(Server.people.set_disabled(leaver_id, true))
   Customer {
-    people: [member],
+    people: members_with_terms(name),
     staff: [copy admin, copy clerk],
     staff_only: only_for_secretaries,
     refused: [
@@ -114,4 +116,21 @@ fn set_up_users(name: Str) -> Customer {
       (clerk, only_for_admins),
     ],
   }
+}
+
+// Leaves a term at each stage, so that every route has something to work on.
+fn members_with_terms(name: Str) -> List<TestClient> {
+  (holder, resident) = (actor(name, :abroad), actor("home-{name}", :in_town))
+  secretary = actor("desk-{name}", :in_town, :secretary)
+  set_rest(secretary, 12)
+  post = add_post(secretary, "Topil {name}")
+  would_cover(resident, post)
+  _ = copy_from_book(secretary, holder, resident, post, whole_year(2020))
+  secretary.approves(both_agree(holder, resident, name_for(secretary, holder, post, 2028)))
+  _ = both_agree(holder, resident, name_for(secretary, holder, post, 2030))
+  _ = holder.asks(resident, name_for(secretary, holder, post, 2031), "From {name}")
+  _ = name_for(secretary, holder, post, 2032)
+  own = name_for(secretary, holder, post, 2034)
+  holder.client.send(Server.in_person.serve(own, holder.days(own)))
+  [holder.client, resident.client]
 }
