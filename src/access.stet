@@ -125,11 +125,11 @@ pub fn own_arrangement(db: State, viewer: Viewer, id: Str) -> (Arrangement, Side
   (saved, side)
 }
 
-pub fn arrangement_to_approve(db: State, viewer: Viewer, id: Str) -> Arrangement {
+pub fn arrangement_to_decide(db: State, viewer: Viewer, id: Str) -> Arrangement {
   saved = arrangement(db, viewer, id)
   if side_of(db, viewer.person_id, saved) is not none {
     fail calls.forbidden(
-      "You can't approve your own arrangement. Another secretary or an admin has to."
+      "You can't decide on your own arrangement. Another secretary or an admin has to."
     )
   }
 

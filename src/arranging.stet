@@ -74,7 +74,7 @@ fn propose(edit db: State, edit tx: Tx, proposal: Arrangement, message: Message)
 // An arrangement's people and days never change, so its id says just what is being agreed to.
 export mutation agree(user: User, edit db: State, edit tx: Tx, id: Text) {
   (saved, side) = access.own_arrangement(db, access.viewer(db, user), id)
-  check_is_pending(saved)
+  check_is_pending(saved, calendar.today(tx.now))
   if saved.signature_of(side) is not none { return }
 
   today = calendar.today(tx.now)
@@ -93,8 +93,8 @@ export mutation agree(user: User, edit db: State, edit tx: Tx, id: Text) {
 }
 
 export mutation approve(staff: Staff, edit db: State, edit tx: Tx, id: Text) {
-  saved = access.arrangement_to_approve(db, access.secretary(db, staff, tx), id)
-  check_is_pending(saved)
+  saved = access.arrangement_to_decide(db, access.secretary(db, staff, tx), id)
+  check_is_pending(saved, calendar.today(tx.now))
   if not saved.has_both_sides() {
     fail calls.invalid("The holder and the stand-in both have to agree first.")
   }
@@ -124,10 +124,7 @@ fn is_signed_by_its_sides(db: State, arrangement: Arrangement) -> Bool {
 
 // Ends the requests for a term that has just been covered.
 pub fn supersede_requests(edit db: State, edit tx: Tx, term_id: Str) {
-  for request in db.open_arrangements(term_id, calendar.today(tx.now)) {
-    notices.tell(db, edit tx, request.stand_in_id, :ended, term_id)
-  }
-
+  notices.tell_requests_end(db, edit tx, term_id)
   for (id, _) in db.arrangements_for(term_id) {
     invariant every key: Text {
       is_same_or_superseded((old db).arrangements.row(key), db.arrangements.row(key), term_id)
@@ -158,7 +155,7 @@ export mutation back_out(
 ) {
   (id, viewer, today) = (seen.value.id, access.viewer(db, user), calendar.today(tx.now))
   (saved, side) = access.own_arrangement(db, viewer, id)
-  check_has_not_ended(saved)
+  check_has_not_ended(saved, today)
   seen.check_unchanged(Standing(id, saved, today))
   if db.services.get(id) is some(service) and service.span.first <= today {
     fail calls.invalid("The service has begun, so only the secretary can end it.")
@@ -171,8 +168,8 @@ export mutation back_out(
 
 export mutation refuse(staff: Staff, edit db: State, edit tx: Tx, id: Text, reason: Message) {
   viewer = access.secretary(db, staff, tx)
-  saved = access.arrangement(db, viewer, id)
-  check_is_pending(saved)
+  saved = access.arrangement_to_decide(db, viewer, id)
+  check_is_pending(saved, calendar.today(tx.now))
   end(edit db, viewer, id, saved, :by_secretary, reason)
   notices.tell_sides(db, edit tx, saved, :ended)
 }
@@ -207,12 +204,13 @@ fn days_to_serve(db: State, arrangement: Arrangement, today: Date) -> Span {
   span
 }
 
-fn check_is_pending(arrangement: Arrangement) {
-  check_has_not_ended(arrangement)
+fn check_is_pending(arrangement: Arrangement, today: Date) {
+  check_has_not_ended(arrangement, today)
   if arrangement.approval is not none { fail calls.invalid("It has already been approved.") }
 }
 
-fn check_has_not_ended(arrangement: Arrangement) {
+fn check_has_not_ended(arrangement: Arrangement, today: Date) {
+  if arrangement.span.last < today { fail calls.invalid("Those days have already passed.") }
   if arrangement.ending is some(ending) {
     fail match ending {
       :by_holder => calls.invalid("The holder has pulled out of this arrangement.")

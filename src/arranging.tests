@@ -41,7 +41,8 @@ test "a secretary's own arrangement needs someone else's approval" {
     term = name_for(rosa, ana, topil, 2028)
     id = both_agree(ana, rosa, term)
     expect rosa.card(term, id).steps == [:back_out]
-    expect rosa.approves(id) fails e and e.message.starts_with("You can't approve your own")
+    expect rosa.approves(id) fails e and e.message.starts_with("You can't decide on your own")
+    expect rosa.client.send(Server.arranging.refuse(id, "")) fails e and e.kind is :forbidden
     signed_in("admin").send(Server.arranging.approve(id))
     expect ana.card(term, id).approver == "Admin"
   })
@@ -120,6 +121,8 @@ test "a late approval starts the service that day, and one after the term is ref
     wait(48h)
     expect rosa.approves(too_late) fails e and e.message == "Those days have already passed."
     expect dani.card(danis, too_late).standing.status is :lapsed
+    expect dani.backs_out(danis, too_late) fails e
+      and e.message == "Those days have already passed."
     expect rosa.offers(danis) fails e and e.message == "That term has ended."
   })
 }

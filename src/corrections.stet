@@ -93,6 +93,7 @@ fn seen_service(db: State, seen: Seen<Stint>) -> Service {
 // has to be struck out first, so this can't undo an approval that the secretary hasn't seen.
 export mutation strike_term(_: Staff, edit db: State, edit tx: Tx, term_id: Text, reason: Reason) {
   record(edit db, edit tx, term_id, :term_struck, reason)
+  notices.tell_requests_end(db, edit tx, term_id)
   remove_arrangements(edit db, term_id)
   remove_services(edit db, term_id)
   db.terms.remove(term_id)

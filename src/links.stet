@@ -24,8 +24,8 @@ export query unlinked(_: Staff) -> List<Newcomer> {
     })
 }
 
-export mutation let_in(_: Staff, edit db: State, account_id: Text, person_id: Text) {
-  link(edit db, account_id, person_id)
+export mutation let_in(_: Staff, edit db: State, edit tx: Tx, account_id: Text, person_id: Text) {
+  link(edit db, tx, account_id, person_id)
 }
 
 // For a newcomer who isn't on the roll yet.
@@ -38,11 +38,12 @@ export mutation enroll(
 ) {
   person_id = tx.new_id()
   roll.put(edit db, person_id, details)
-  link(edit db, account_id, person_id)
+  link(edit db, tx, account_id, person_id)
 }
 
-pub fn link(edit db: State, account_id: Str, person_id: Str) {
-  if not db.names.has(account_id) { fail calls.not_found("That account no longer exists.") }
+pub fn link(edit db: State, tx: Tx, account_id: Str, person_id: Str) {
+  member = tx.members.get(account_id) else fail calls.not_found("That account no longer exists.")
+  if member.disabled { fail calls.invalid("That account has been disabled.") }
   _ = access.person(db, person_id)
   if db.links.get(account_id) == person_id { return }
   if db.links.has(account_id) {
@@ -57,7 +58,11 @@ pub fn link(edit db: State, account_id: Str, person_id: Str) {
 }
 
 // A secretary who could unlink their own account could then approve their own arrangement.
-export mutation unlink(_: Staff, edit db: State, edit tx: Tx, account_id: Text) {
+export mutation unlink(staff: Staff, edit db: State, edit tx: Tx, account_id: Text) {
   if account_id == tx.user_id { fail calls.forbidden("You can't unlink your own account.") }
+  if (tx.members.get(account_id)?.role else 0) >= staff.role {
+    roles.check_at_least(staff.role, :admin)
+  }
+
   db.links.remove(account_id)
 }

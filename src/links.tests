@@ -35,10 +35,18 @@ test "a person has one account, and an account is one person's" {
   })
 }
 
-test "a secretary can't unlink their own account" {
+test "a secretary can't unlink their own account or an equal's, or link a disabled one" {
   play(() => {
     (rosa, account_id) = invited("rosa", :secretary)
     expect rosa.send(Server.links.unlink(account_id)) fails e and e.kind is :forbidden
+    expect rosa.send(Server.links.unlink(invited("eva", :secretary).1)) fails e
+      and e.kind is :forbidden
+    (_, leaver_id) = invited("leaver")
+    rosa.send(Server.people.set_disabled(leaver_id, true))
+    expect rosa.send(Server.links.enroll(leaver_id, Details {
+      name: "Back",
+      home: :abroad,
+    })) fails e and e.message == "That account has been disabled."
   })
 }
 

@@ -5,6 +5,7 @@ import smtp
 import server/backend { Tx }
 import server/jobs
 import server/mail
+import ../share/calendar
 import ./access
 import ./mail_settings { Mailer }
 import ./records { Arrangement }
@@ -42,6 +43,13 @@ pub fn tell_sides(db: State, edit tx: Tx, arrangement: Arrangement, event: Event
   term = db.terms.get(arrangement.term_id) else return
   tell(db, edit tx, term.holder_id, event, arrangement.term_id)
   tell(db, edit tx, arrangement.stand_in_id, event, arrangement.term_id)
+}
+
+// Tells the residents whose requests for a term are about to end without an answer.
+pub fn tell_requests_end(db: State, edit tx: Tx, term_id: Str) {
+  for request in db.open_arrangements(term_id, calendar.today(tx.now)) {
+    tell(db, edit tx, request.stand_in_id, :ended, term_id)
+  }
 }
 
 // Tells each secretary and admin who could approve it.

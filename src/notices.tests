@@ -55,5 +55,11 @@ test "a resident whose offer is passed over is told, as is one whose service is 
     since = checkpoint()
     rosa.client.send(Server.corrections.strike_service(Seen.of(rosa.term(term).stints[0]), "Ill"))
     expect mailed(since) == ["ana", "beto"]
+
+    _ = cira.offers(term)
+    wait(30s)
+    since = checkpoint()
+    rosa.client.send(Server.corrections.strike_term(term, "The assembly took it back"))
+    expect mailed(since) == ["ana", "cira"]
   })
 }

@@ -68,7 +68,7 @@ Invitation is backend.Change {
     person = access.person(db, @person_id)
     member = password_reset.invite(edit tx, @email, members.as_staff(staff), database)
     db.names.put(member.id, person.name)
-    links.link(edit db, member.id, @person_id)
+    links.link(edit db, tx, member.id, @person_id)
   }
 }
 
