@@ -26,6 +26,7 @@ fieldset[name=code] { display: contents }
 .form-dialog input[role=combobox], .form-dialog label > :has(input[role=combobox]) { width: 100% }
 .form-dialog[open] { display: grid; gap: 1rem }
 .form-dialog > * { margin: 0 }
+.with-icon > svg { flex: none }
 .person, .with-icon { display: inline-flex; align-items: center; gap: .5rem; vertical-align: middle }
 .person { color: inherit; font-weight: 500; text-decoration: none }
 .person:hover { text-decoration: underline }

@@ -52,6 +52,7 @@ pub data Card {
   stand_in_agreed: Date?,
   approved: Date?,
   approver: Text?,
+  rests_until: Date,  // if the stand-in serves it all
   message: Text,
   reason: Text,
   obstacle: Obstacle?,  // what has come up, since it was proposed, to keep the stand-in from it
@@ -87,6 +88,7 @@ pub fn card(db: State, viewer: Viewer, id: Str, arrangement: Arrangement, today:
     stand_in_agreed: arrangement.stand_in_yes.map(yes => calendar.today(yes.at)),
     approved: arrangement.approval.map(yes => calendar.today(yes.at)),
     approver: arrangement.approval.map(yes => db.name_of_account(yes.account_id)),
+    rests_until: calendar.last_day_of_rest(arrangement.span, db.rest_months()),
     message: notes.message,
     reason: notes.reason,
     obstacle: obstacle(db, arrangement, today),

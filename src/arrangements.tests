@@ -22,6 +22,7 @@ test "a holder asks, the resident agrees and the secretary approves, each on the
 
     resident = beto.client.open_tab(address)
     expect resident.is_visible("I can send 4,000 pesos a month.")
+    expect resident.is_visible("Beto would then rest through Dec 31, 2029.")
     resident.click("Agree")
     expect resident.texts(css(".seals li")) == [
       "Holder Ana Agreed Mar 1, 2027",

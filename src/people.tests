@@ -28,9 +28,11 @@ test "an admin makes someone secretary, demotes them, and disables them" with sc
   play(() => {
     (_, office) = (invited("ann"), signed_in("admin").open_tab("/people"))
     office.click(in_row("ann@example.com", "Make Secretary"))
+    office.click("OK")
     ann = signed_in("ann")
     expect ann.send(Server.people.list()).size == 2
     office.click(in_row("ann@example.com", "Make Member"))
+    office.click("OK")
     expect ann.send(Server.people.list()) fails e and e.kind is :forbidden
     office.click(in_row("ann@example.com", "Disable"))
     office.click(css("dialog button", text: "Disable"))

@@ -27,6 +27,7 @@ table Say                             | text: Literal? {
   not_yet                             | `Hasn''t agreed`
   reason(words: Text)                 | `Reason: {words}`
   cannot_serve(name: Text, why: Text) | `{name} can''t serve as things stand. {why}.`
+  would_rest(name: Text, day: Date)   | `{name} would then rest through {day, date, medium}.`
   agree                               | `Agree`
   approve                             | `Approve`
   decline                             | `Decline`
@@ -65,19 +66,24 @@ pub view ArrangementCard(card: Card) {
         {say(:cannot_serve(card.stand_in.name, obstacles.text(obstacle)))}
       </p>
     }
+    if is_my_turn(card) and card.obstacle is none and card.rests_until > card.span.last {
+      <p class="with-icon muted">
+        <Icon name={icons.moon}/>{say(:would_rest(card.stand_in.name, card.rests_until))}
+      </p>
+    }
     if not card.steps.is_empty() { <Steps card={card}/> }
   </article>
 }
 
-view StatusBadge(card: Card) {
-  live is_my_turn = card.steps.has(:agree) or card.steps.has(:approve)
+fn is_my_turn(card: Card) -> Bool { card.steps.has(:agree) or card.steps.has(:approve) }
 
+view StatusBadge(card: Card) {
   <span
     class="badge end"
-    class.warning={@is_my_turn}
+    class.warning={is_my_turn(card)}
     class.success={card.standing.status is :approved}
   >
-    {say(if @is_my_turn { :awaits_you } else { status_message(card) })}
+    {say(if is_my_turn(card) { :awaits_you } else { status_message(card) })}
   </span>
 }
 

@@ -18,6 +18,7 @@ table Say                             | text: Literal? {
   secretary                           | `Secretary`
   admin                               | `Admin`
   make(role: Text)                    | `Make {role}`
+  ask_make(email: Text, role: Text)   | `Give {email} the role {role}?`
   not_linked                          | `Not on the roll`
   invited                             | `Invited`
   disabled                            | `Disabled`
@@ -90,10 +91,16 @@ view AccountButtons(row: Account, is_admin: Bool) {
     )
   }
 
+  action change_role(role: Role) {
+    skip if running
+
+    if await dialog.confirm(say(:ask_make(row.email, role_text(role)))) {
+      await Server.people.set_role(row.id, role)
+    }
+  }
+
   for role in Role.all.filter(it => is_admin and it != row.role) key role {
-    <button class="small ghost" on.click={await Server.people.set_role(row.id, role)}>
-      {say(:make(role_text(role)))}
-    </button>
+    <button class="small ghost" on.click={change_role(role)}>{say(:make(role_text(role)))}</button>
   }
   if row.is_invited {
     <button class="small ghost" on.click={await Server.people.withdraw(row.id)}>

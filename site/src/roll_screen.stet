@@ -11,15 +11,16 @@ import ./parts { Heading, HomeLabel, PersonLink }
 import ./person_forms { NewPersonDialog }
 import ./person_record { StandingLabel }
 
-table Say | text: Literal? {
-  title   | `People`
-  lead    | `The town''s roll, at home and abroad.`
-  add     | `Add a person`
-  name    | `Name`
-  home    | `Home`
-  today   | `Today`
-  credits | `Posts credited`
-  nobody  | `Nobody is on the roll yet.`
+table Say  | text: Literal? {
+  title    | `People`
+  lead     | `The town''s roll, at home and abroad.`
+  add      | `Add a person`
+  name     | `Name`
+  home     | `Home`
+  today    | `Today`
+  credits  | `Posts credited`
+  accounts | `Accounts and roles`
+  nobody   | `Nobody is on the roll yet.`
 }
 
 Say is translated
@@ -41,6 +42,7 @@ view RollScreen() at "/roll" in Shell {
 
   <Heading title={say(:title)} lead={say(:lead)}>
     if @me.is_secretary {
+      <a class="button end" href="/people">{say(:accounts)}</a>
       <button class="primary" on.click={@is_adding = true}>
         <Icon name={icons.user_plus}/>
         {say(:add)}
