@@ -50,3 +50,18 @@ test "a bar is drawn where its days fall" {
     expect style.contains("left: 20%") and style.contains("width: 40%")
   })
 }
+
+test "the page and the server's refusals can be read in Spanish" {
+  play(() => {
+    Cast { rosa, beto, topil, .. } = Cast()
+    _ = name_for(rosa, beto, topil, 2027)
+    office = rosa.client.open_tab("/terms")
+    office.click("Español")
+    office.click("Nombrar a alguien")
+    office.type("Cargo", "Topil")
+    office.type("A quién se nombró", "Beto")
+    office.type("Primer día", "2028-01-01")
+    office.click("Registrar el nombramiento")
+    expect office.is_visible("Beto no habrá terminado su descanso para entonces.")
+  })
+}

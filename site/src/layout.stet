@@ -1,6 +1,7 @@
 // What the screens share.
 import avatar { Avatar }
 import icons { Icon }
+import locale
 import messages
 import router
 import widgets/dialog
@@ -66,6 +67,7 @@ pub view Shell(children: view()) in Layout {
         </a>
       </nav>
       <div class="row">
+        <LanguageLink/>
         <a href="/account" aria-label={say(:your_account)}><Avatar name={@me.name}/></a>
         <button class="ghost icon" aria-label={say(:sign_out)} on.click={Server.sign_out("/")}>
           <Icon name={icons.log_out}/>
@@ -90,4 +92,13 @@ pub view Field(label: Str, hint: Str = "", ...input) {
     <label>{label} <input .../></label>
     if not hint.is_empty() { <small class="muted">{hint}</small> }
   </div>
+}
+
+// Each language is named in itself, for someone who can't read the other.
+pub view LanguageLink() {
+  if locale.language().starts_with("es") {
+    <a class="button ghost" href="?lang=en" lang="en">"English"</a>
+  } else {
+    <a class="button ghost" href="?lang=es" lang="es">"Español"</a>
+  }
 }

@@ -14,7 +14,7 @@ table Say                  | text: Literal? {
   add_title                | `Add a person`
   edit_title               | `Edit this person`
   name                     | `Full name`
-  home                     | `Home`
+  home                     | `Residence`
   add                      | `Add`
   added(name: Text)        | `{name} is on the roll.`
   save                     | `Save`

@@ -16,7 +16,7 @@ table Say  | text: Literal? {
   lead     | `The town''s roll, at home and abroad.`
   add      | `Add a person`
   name     | `Name`
-  home     | `Home`
+  home     | `Residence`
   today    | `Today`
   credits  | `Posts credited`
   accounts | `Accounts and roles`

@@ -2,6 +2,7 @@
 // wait.
 import icons { Icon }
 import messages
+import ./layout { LanguageLink }
 import ./sign_in { SignInForm }
 
 table Say     | text: Literal? {
@@ -18,6 +19,7 @@ table Say     | text: Literal? {
 Say is translated
 
 pub view Welcome() {
+  <div class="row"><span class="end"><LanguageLink/></span></div>
   <div class="welcome">
     <div class="stack">
       <h1>{say(:title)}</h1>
