@@ -6,7 +6,9 @@ import ../share/calendar { whole_year }
 import ./account { joined, signed_in }
 import ./cast { Cast, actor, add_post, both_agree, copy_from_book, set_rest, name_for, would_cover }
 import ./contacts { Details }
+import ./links
 import ./main { play }
+import ./naming
 import ./people { invited }
 import ./roll
 import ./arranging
@@ -33,6 +35,14 @@ test "only the secretary can tell what a member's email address is" with scenari
       () => admin.post_call(Server.people.invite(ann_id, "ann@example.com")),
       () => admin.post_call(Server.people.invite(ann_id, "amy@example.com")),
     )
+
+    // The test can't make up these two calls by itself.
+    past = whole_year(2020)
+    named = naming.Naming { post_id: "", holder_id: ann_id, first: past.first, last: past.last }
+    for outsider in [copy bo, anonymous()] {
+      _ = outsider.post_call(Server.links.enroll("", roll.Details { name: "Ann", home: :abroad }))
+      _ = outsider.post_call(Server.naming.copy_from_book(named, none))
+    }
   })
 }
 

@@ -130,10 +130,11 @@ pub State is saved_state.Stored {
       rules.only_own_willingness(before, after, tx.user_id),
     )
 
-    tx.guard_rule(
+    kept_own_contact = tx.keeps_rule(
       "only you say how to reach you",
       rules.only_own_contact(before, after, tx.user_id),
     )
+    proved require kept_own_contact
 
     kept_one_at_a_time = tx.keeps_rule(
       "nobody serves overlapping terms",
