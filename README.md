@@ -12,7 +12,7 @@ Open http://127.0.0.1:8081 and sign in as that admin. The first screen leads you
 For every mutation, including any that is added later:
 - Nobody serves two terms on one day, and no term has two servers on one day.
 - A stand-in is put down to serve only by an arrangement that three different accounts have agreed to: the holder's, the stand-in's, and that of a secretary who is neither. The service goes if the arrangement is ended. The exception is a term that has ended, which the secretary copies from the book.
-- Nobody is put down for a term that is within the rest period of another of theirs, before or after. This goes by the rest period at that moment, and leaves out a term that is being copied from the book. Working out the day on which a rest ends is only tested.
+- Nobody is put down for a term that is within the rest period of another of theirs, before or after. This goes by the rest period at that moment, and leaves out a term that is being copied from the book. Counting the months between two terms is only tested.
 - An arrangement's term, stand-in and days never change, and nor does a correction.
 - Only a secretary or an admin changes the roll, the posts, the terms and the rest period. Only you save your contact details.
 

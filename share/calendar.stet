@@ -17,7 +17,13 @@ pub fn Span.overlaps(self, other: Span) -> Bool {
   @has(other.first) or other.has(@first)
 }
 
-pub fn Span.is_within(self, other: Span) -> Bool { other.first <= @first and @last <= other.last }
+pub fn Span.is_within(self, other: Span) -> Bool {
+  claim result == (every day: Date {
+    if @has(day) { other.has(day) }
+  })
+
+  other.has(@first) and other.has(@last)
+}
 
 // What's left of it from `day` on.
 pub fn Span.from(self, day: Date) -> Span? {

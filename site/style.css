@@ -220,3 +220,8 @@ fieldset[name=code] { display: contents }
   background: color-mix(in srgb, var(--primary) 12%, transparent);
   color: var(--primary-text);
 }
+
+/* On a tablet the town's name needs the room more than the icons do. */
+@media (min-width: 50rem) and (max-width: 64rem) {
+  .shell > header nav svg { display: none }
+}

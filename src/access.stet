@@ -20,6 +20,10 @@ pub fn is_secretary(user: User) -> Bool { user.role >= Role.secretary.rank() }
 pub fn viewer(db: State, user: User) -> Viewer {
   // Nobody but the secretary sees the records until they have been found on the roll.
   claim succeeds == (db.links.row(user.id) is not none or user.role >= Role.secretary.rank())
+  claim if succeeds {
+    result.person_id == db.links.row(user.id)
+      and result.is_secretary == (user.role >= Role.secretary.rank())
+  }
 
   person_id = db.links.get(user.id)
   if person_id is none and not is_secretary(user) {

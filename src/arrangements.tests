@@ -1,7 +1,8 @@
 // Arrangements, through the page.
 import test_tabs { becomes_true, css }
-import server/scenarios
-import ./cast { Cast, both_agree, name_for, set_rest, would_cover }
+import server/scenarios { wait }
+import ../share/calendar { span, whole_year }
+import ./cast { Cast, both_agree, copy_from_book, name_during, name_for, set_rest, would_cover }
 import ./main { play }
 
 with scenarios, test_tabs
@@ -81,5 +82,27 @@ test "a holder says that they'll serve in person, and then that they can't" {
     expect holder.is_visible("In person")
     holder.click("I need a stand-in after all")
     expect holder.is_visible("Someone is needed for Jan 1, 2028 – Dec 31, 2028.")
+  })
+}
+
+test "each candidate is described by their own record, and each seal has its own day" {
+  play(() => {
+    Cast { rosa, ana, beto, cira, topil } = Cast()
+    for resident in [copy beto, copy cira, copy rosa] { would_cover(resident, topil) }
+    _ = copy_from_book(rosa, ana, beto, topil, whole_year(2024))
+    _ = name_during(rosa, cira, topil, span("2028-07-01", "2029-06-30"))
+    _ = name_for(rosa, rosa, topil, 2029)
+    term = name_for(rosa, ana, topil, 2028)
+    id = beto.offers(term)
+    wait(24h)
+    ana.agrees(id)
+    holder = ana.client.open_tab("/terms/{term}")
+    expect holder.texts(css(".free li div")) == ["Beto Knows the post Last served in December 2024"]
+    expect holder.texts(css(".busy li div")) == [
+      "Cira Serving another term, through Jun 30, 2029",
+      "Rosa Serves from Jan 1, 2029, with no time to rest first",
+    ]
+    expect holder.texts(css(".seals .signed"))
+      == ["Holder Ana Agreed Mar 2, 2027", "Stand-in Beto Agreed Mar 1, 2027"]
   })
 }

@@ -1,5 +1,5 @@
 import calls { Seen }
-import test_tabs { css }
+import test_tabs { BrowserTab, css }
 import server/scenarios { wait }
 import ../share/calendar { day, span, whole_year }
 import ./cast { Actor, Cast, both_agree, copy_from_book, name_during, name_for }
@@ -125,5 +125,38 @@ test "the roll and each person's screen show their credit and their rest" with t
     expect tab.texts(css(".held li")) == ["Topil Jan 1, 2022 – Dec 31, 2022 In person Credited"]
     expect tab.texts(css(".served a")) == ["Topil, for Ana", "Topil, for Ana", "Topil, in person"]
     expect tab.texts(css(".years span")) == ["2022", "2024", "2026", "2028"]
+  })
+}
+
+// Where a bar starts and how wide it is, in whole percents.
+fn place_of(tab: BrowserTab, selector: Str) -> List<Int> {
+  style = tab.attribute(css(selector), "style") else ""
+  style.split(';').list().filter_map(part => {
+    percent = try (try part.cut(':').1).trim().strip_suffix("%")
+    (try percent.to_float()).round().to_int()
+  })
+}
+
+test "a stand-in's timeline shows their service, the rest after it, and today" with test_tabs {
+  play(() => {
+    Cast { rosa, ana, beto, topil, .. } = Cast()
+    _ = copy_from_book(rosa, ana, beto, topil, whole_year(2024))
+
+    // The scale is the four years from 2024 to 2027, and the rest is drawn under the service.
+    tab = beto.client.open_tab("/roll/{beto.id}")
+    expect place_of(tab, ".track .stand-in") == [0, 25] and place_of(tab, ".track .rest") == [0, 50]
+    expect place_of(tab, ".track .today") == [79]
+  })
+}
+
+test "a term that ended unserved says so, and earns no credit" with test_tabs {
+  play(() => {
+    Cast { rosa, ana, topil, .. } = Cast()
+    _ = name_during(rosa, ana, topil, span("2027-03-01", "2027-03-01"))
+    wait(24h)
+    tab = ana.client.open_tab("/history")
+    expect tab.texts(css("tbody tr")) == ["Topil Mar 1, 2027 – Mar 1, 2027 Ana Nobody No credit"]
+    tab.click("Topil")
+    expect tab.texts(css("main .badge")) == ["Nobody served", "No credit"]
   })
 }

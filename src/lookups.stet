@@ -12,7 +12,12 @@ pub fn State.open_arrangements(self, term_id: Str, today: Date) -> List<Arrangem
     .filter(it => it.is_pending() and today <= it.span.last)
 }
 
-pub fn State.rest_months(self) -> Int { @town?.rest_months else 0 }
+// Nobody is named until the town has chosen its rest period, so the 0 never decides anything.
+pub fn State.rest_months(self) -> Int {
+  claim if @town is some(town) { result == town.rest_months }
+
+  @town?.rest_months else 0
+}
 
 pub fn State.terms_held_by(self, person_id: Str) -> List<(Text, Term)> {
   @terms.all_with_key(it => it.holder, person_id).to_list()
