@@ -102,7 +102,7 @@ const only_for_secretaries: List<Text> = [
   "/_calls/arranging/approve",
   "/_calls/arranging/refuse",
   "/_calls/town/* except /_calls/town/decisions",
-  "/_calls/roll/* except /_calls/roll/list /_calls/roll/one",
+  "/_calls/roll/* except /_calls/roll/list",
   "/_calls/posts/* except /_calls/posts/list /_calls/posts/set_willing",
 ]
 

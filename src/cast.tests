@@ -13,6 +13,7 @@ import ./roles { Role }
 import ./roll
 import ./terms { Summary }
 import ./town
+import ./history
 
 // `id` is their id on the roll.
 pub type Actor { pub client: TestClient, pub id: Text, pub account_id: Text }
@@ -43,7 +44,7 @@ pub fn actor(name: Str, home: Home, role: Role = :member) -> Actor {
 
 pub fn move_home(someone: Actor, home: Home) {
   admin = signed_in("admin")
-  entry = admin.send(Server.roll.one(someone.id))
+  entry = admin.send(Server.history.of_person(someone.id)).member.entry
   was = roll.Details { name: entry.name, home: entry.home }
   _ = admin.send(Server.roll.update(someone.id, Edit.of(was, roll.Details { ..was, home })))
 }

@@ -4,6 +4,7 @@ import ./account { joined, signed_in }
 import ./main { play }
 import ./people { id_of, invited }
 import ./roll { Details }
+import ./history
 
 with scenarios
 
@@ -30,8 +31,9 @@ test "a person has one account, and an account is one person's" {
     expect admin.send(Server.links.enroll(ana_account, twin)) fails e
       and e.message == "That account is already someone else's."
     expect admin.send(Server.roll.list()).size == 1
-    expect admin.send(Server.roll.remove(Seen.of(admin.send(Server.roll.one(ana_id))))) fails e
-      and e.message == "Unlink their account first."
+    expect admin.send(
+      Server.roll.remove(Seen.of(admin.send(Server.history.of_person(ana_id)).member.entry))
+    ) fails e and e.message == "Unlink their account first."
   })
 }
 

@@ -6,6 +6,7 @@ import ./main { play }
 import ./posts
 import ./links
 import ./roll
+import ./history
 
 with scenarios
 
@@ -67,7 +68,8 @@ test "a post and a person stay once they're in the records" {
     post = copy office.send(Server.posts.list())[0].post
     expect office.send(Server.posts.remove(Seen.of(post))) fails e and e.message.contains("stays")
     office.send(Server.links.unlink(ana.account_id))
-    expect office.send(Server.roll.remove(Seen.of(office.send(Server.roll.one(ana.id))))) fails e
-      and e.message.contains("stay on the roll")
+    expect office.send(
+      Server.roll.remove(Seen.of(office.send(Server.history.of_person(ana.id)).member.entry))
+    ) fails e and e.message.contains("stay on the roll")
   })
 }

@@ -18,11 +18,6 @@ export query list(user: User, db: State) -> List<Entry> {
   db.roll.all().map(row => entry(db, row.key(), row.value()))
 }
 
-export query one(user: User, db: State, id: Text) -> Entry {
-  _ = access.viewer(db, user)
-  entry(db, id, access.person(db, id))
-}
-
 pub fn entry(db: State, id: Str, person: Person) -> Entry {
   Entry { id, name: person.name, home: person.home, has_account: db.account_of(id) is not none }
 }
