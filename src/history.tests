@@ -76,6 +76,7 @@ test "the book says what happened, and a term that it leaves short of rest is ma
 
 test "the history shows who was named and who served, newest first, and each correction"
     with test_tabs {
+  set_time_limit(2m)  // This runs in Chromium.
   play(() => {
     Cast { rosa, ana, beto, cira, topil } = Cast()
     office = rosa.client.open_tab("/history")
@@ -138,6 +139,7 @@ fn place_of(tab: BrowserTab, selector: Str) -> List<Int> {
 }
 
 test "a stand-in's timeline shows their service, the rest after it, and today" with test_tabs {
+  set_time_limit(2m)  // This runs in Chromium.
   play(() => {
     Cast { rosa, ana, beto, topil, .. } = Cast()
     _ = copy_from_book(rosa, ana, beto, topil, whole_year(2024))

@@ -30,6 +30,7 @@ test "the secretary adds someone, moves them abroad, and invites them" {
 }
 
 test "a newcomer waits until the secretary finds them on the roll" {
+  set_time_limit(2m)  // This runs in Chromium.
   play(() => {
     admin = signed_in("admin")
     _ = admin.send(Server.roll.add(Details { name: "Ana Cruz", home: :abroad }))
