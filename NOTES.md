@@ -20,7 +20,7 @@ The brief is silent on these, so each says what the app does until the assembly 
 - Only you say which posts you would cover, and how to reach you.
 - No term or service is struck out or cut short without a public correction, unless one side backs out before the service begins. Corrections are never changed.
 - Nobody sees the town's records until the secretary has found them on the roll.
-- Your phone and where you live are seen only by you, the secretary, and someone with whom you have agreed to an arrangement that still stands.
+- Your phone and your city or neighborhood are seen only by you, the secretary, and someone with whom you have agreed to an arrangement that still stands.
 - A request and its notes are seen only by the holder, the stand-in and the secretary.
 
 ## Other rules
