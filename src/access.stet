@@ -3,6 +3,7 @@ import calls { CallError }
 import time { Date }
 import server/backend { Staff, Tx, User }
 import server/private_rows
+import ./privacy
 import ./records { Arrangement, Contact, Notes, Person, Post, Service, Side, Term }
 import ./roles { Role }
 import ./state { State }
@@ -98,10 +99,19 @@ pub fn side_of(db: State, person_id: Text?, saved: Arrangement) -> Side? {
   if saved.stand_in_id == id { :stand_in } else { none }
 }
 
+// Whether this side has agreed, from an account that's still theirs. One that was linked to the
+// wrong person, and then unlinked, mustn't still speak for them.
+pub fn is_signed_by(db: State, saved: Arrangement, side: Side) -> Bool {
+  signature = saved.signature_of(side) else return false
+  person_id = db.links.get(signature.account_id) else return false
+  match side {
+    :holder => db.terms.get(saved.term_id)?.holder_id == person_id
+    :stand_in => saved.stand_in_id == person_id
+  }
+}
+
 spec fn is_party(db: State, viewer: Viewer, saved: Arrangement) -> Bool {
-  viewer.is_secretary
-    or viewer.person_id == saved.stand_in_id
-    or (db.terms.row(saved.term_id) is some(held) and viewer.person_id == held.holder_id)
+  viewer.is_secretary or privacy.is_a_side(db, viewer.person_id, saved)
 }
 
 fn may_see(db: State, viewer: Viewer, saved: Arrangement) -> Bool {
@@ -153,7 +163,14 @@ pub fn notes(db: State, viewer: Viewer, id: Str) -> Notes {
 
 // ## Contact details
 
+spec fn saved_contact(db: State, account_id: Str) -> Contact? {
+  stored = try db.contacts.row(account_id)
+  copy try stored.read(private_rows.read_as(account_id))
+}
+
 pub fn own_contact(db: State, user: User) -> Contact? {
+  claim result == saved_contact(db, user.id)
+
   stored = try db.contacts.get(user.id)
   copy try stored.read(private_rows.read_as(user.id))
 }
@@ -165,26 +182,37 @@ pub fn contact_for_secretary(db: State, _: Staff, account_id: Str) -> Contact? {
 }
 
 // How to reach one side of an arrangement.
-pub fn contact_of_side(
-  db: State,
-  viewer: Viewer,
-  saved: Arrangement,
-  side: Side,
-  today: Date,
-) -> Contact? {
-  // That takes their own agreement, to an arrangement that's the viewer's too and still stands.
-  claim if result is not none {
-    saved.signature_of(side) is not none
-      and saved.ending is none
-      and today <= saved.span.last
-      and is_party(db, viewer, saved)
-  }
+pub fn contact_of_side(db: State, viewer: Viewer, id: Str, side: Side, today: Date) -> Contact? {
+  // It's what they saved, from the account by which they agreed. It's given just when the
+  // arrangement is the viewer's too, and still stands.
+  claim result
+    == if db.arrangements.row(id) is some(deal)
+        and is_party(db, viewer, deal)
+        and privacy.stands(db, id, today)
+        and privacy.signer(db, deal, side) is some(account_id) {
+          saved_contact(db, account_id)
+        } else {
+          none
+        }
 
+  saved = try db.arrangements.get(id)
   signature = try saved.signature_of(side)
-  if saved.ending is not none or saved.span.last < today or not may_see(db, viewer, saved) {
-    return none
-  }
+  if not may_see(db, viewer, saved) or not still_stands(db, id, saved, today) { return none }
+  if not is_signed_by(db, saved, side) { return none }
 
   stored = try db.contacts.get(signature.account_id)
   copy try stored.read(private_rows.read_as(signature.account_id))
+}
+
+// An approved arrangement lasts as long as its service, which may have been cut short. A request
+// lapses with its days, or with an account that agreed to it.
+fn still_stands(db: State, id: Str, saved: Arrangement, today: Date) -> Bool {
+  if saved.ending is not none { return false }
+  if saved.approval is not none {
+    return db.services.get(id) is some(service) and today <= service.span.last
+  }
+
+  today <= saved.span.last
+    and (saved.holder_yes is none or is_signed_by(db, saved, :holder))
+    and (saved.stand_in_yes is none or is_signed_by(db, saved, :stand_in))
 }

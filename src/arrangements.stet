@@ -78,12 +78,8 @@ pub fn card(db: State, viewer: Viewer, id: Str, arrangement: Arrangement, today:
     span: arrangement.span,
     holder: terms.who(db, term.holder_id),
     stand_in: terms.who(db, arrangement.stand_in_id),
-    holder_contact: contacts.Details(
-      access.contact_of_side(db, viewer, arrangement, :holder, today)
-    ),
-    stand_in_contact: contacts.Details(
-      access.contact_of_side(db, viewer, arrangement, :stand_in, today)
-    ),
+    holder_contact: contacts.Details(access.contact_of_side(db, viewer, id, :holder, today)),
+    stand_in_contact: contacts.Details(access.contact_of_side(db, viewer, id, :stand_in, today)),
     holder_agreed: arrangement.holder_yes.map(yes => calendar.today(yes.at)),
     stand_in_agreed: arrangement.stand_in_yes.map(yes => calendar.today(yes.at)),
     approved: arrangement.approval.map(yes => calendar.today(yes.at)),

@@ -100,7 +100,9 @@ export mutation approve(staff: Staff, edit db: State, edit tx: Tx, id: Text) {
   }
 
   approved = Arrangement { ..saved, approval: sign(tx) }
-  if not approved.counts() or not is_signed_by_its_sides(db, saved) {
+  if not approved.counts()
+      or not access.is_signed_by(db, saved, :holder)
+      or not access.is_signed_by(db, saved, :stand_in) {
     fail calls.invalid(
       "One of the accounts that agreed is no longer that person's. They have to start again."
     )
@@ -112,14 +114,6 @@ export mutation approve(staff: Staff, edit db: State, edit tx: Tx, id: Text) {
   db.arrangements.put(id, approved)
   notices.tell_sides(db, edit tx, saved, :approved)
   supersede_requests(edit db, edit tx, saved.term_id)
-}
-
-// An account that was linked to the wrong person, and then unlinked, mustn't still speak for them.
-fn is_signed_by_its_sides(db: State, arrangement: Arrangement) -> Bool {
-  (some(holder), some(stand_in)) =
-    (arrangement.holder_yes, arrangement.stand_in_yes) else return false
-  db.links.get(holder.account_id) == access.term(db, arrangement.term_id).holder_id
-    and db.links.get(stand_in.account_id) == arrangement.stand_in_id
 }
 
 // Ends the requests for a term that has just been covered.

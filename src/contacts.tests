@@ -1,8 +1,13 @@
+import calls { Seen }
 import test_tabs { css }
 import server/scenarios { wait }
-import ../share/calendar { span }
+import ../share/calendar { day, span }
+import ./account { joined }
 import ./cast { Actor, Cast, both_agree, name_during, name_for, would_cover }
+import ./corrections
+import ./links
 import ./main { play }
+import ./people { id_of }
 
 with scenarios, test_tabs
 
@@ -42,5 +47,56 @@ test "a phone isn't shown once the arrangement's days are over, except to the se
     wait(24h)
     expect beto.card(term, id).holder_contact.phone == ""
     expect rosa.client.open_tab("/roll/{ana.id}").is_visible("+1 213 555 0101")
+  })
+}
+
+test "a stand-in whose service is cut short sees the holder's phone until their new last day" {
+  play(() => {
+    Cast { rosa, ana, beto, cira, topil } = Cast()
+    save_phone(ana, "+1 213 555 0101")
+    save_phone(beto, "951 555 0102")
+    term = name_during(rosa, ana, topil, span("2027-03-01", "2028-12-31"))
+    betos = both_agree(ana, beto, term)
+    rosa.approves(betos)
+    stint = Seen.of(rosa.term(term).stints[0])
+    rosa.client.send(Server.corrections.cut_short(stint, day("2027-03-01"), "He left."))
+    expect beto.card(term, betos).holder_contact.phone == "+1 213 555 0101"
+
+    wait(48h)
+    ciras = both_agree(ana, cira, term)
+    rosa.approves(ciras)
+    expect beto.card(term, betos).holder_contact.phone == ""
+    expect ana.card(term, betos).stand_in_contact.phone == ""
+    expect cira.card(term, ciras).holder_contact.phone == "+1 213 555 0101"
+  })
+}
+
+// Unlinks their account, and gives their place on the roll to a new one.
+pub fn replace_account(secretary: Actor, someone: Actor, name: Str) -> Actor {
+  (client, account_id) = (joined(name), id_of(secretary.client, name))
+  secretary.client.send(Server.links.unlink(someone.account_id))
+  secretary.client.send(Server.links.let_in(account_id, someone.id))
+  Actor { client, id: someone.id, account_id }
+}
+
+test "an unlinked account's phone is shown neither to the next account nor to the other side" {
+  play(() => {
+    Cast { rosa, ana, cira, topil, .. } = Cast()
+    save_phone(ana, "+1 213 555 0101")
+    save_phone(cira, "951 555 0103")
+    term = name_for(rosa, ana, topil, 2028)
+    id = both_agree(ana, cira, term)
+    is_approved = each(false, true)
+    if is_approved { rosa.approves(id) }
+    expect ana.card(term, id).stand_in_contact.phone == "951 555 0103"
+
+    second = replace_account(rosa, cira, "second")
+    save_phone(second, "951 555 0104")
+    expect second.card(term, id).stand_in_contact.phone == ""
+    expect ana.card(term, id).stand_in_contact.phone == ""
+
+    // A request can't be approved any more, but an approved service is still Cira's.
+    expect second.card(term, id).holder_contact.phone
+      == if is_approved { "+1 213 555 0101" } else { "" }
   })
 }
