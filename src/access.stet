@@ -110,7 +110,7 @@ pub fn is_signed_by(db: State, saved: Arrangement, side: Side) -> Bool {
   }
 }
 
-spec fn is_party(db: State, viewer: Viewer, saved: Arrangement) -> Bool {
+pub spec fn is_party(db: State, viewer: Viewer, saved: Arrangement) -> Bool {
   viewer.is_secretary or privacy.is_a_side(db, viewer.person_id, saved)
 }
 
@@ -123,6 +123,8 @@ pub fn visible(
   viewer: Viewer,
   rows: [(Text, Arrangement)],
 ) -> List<(Text, Arrangement)> {
+  claim result == rows.filter(row => is_party(db, viewer, row.1))
+
   rows.filter(row => may_see(db, viewer, row.1))
 }
 

@@ -1,10 +1,13 @@
-import calls { Edit }
+import calls { Edit, ExportCall }
 import server/access_test { Customer }
-import server/scenarios { TestClient, anonymous }
+import server/scenarios { TestClient, anonymous, wait }
 import server/two_worlds
-import ../share/calendar { whole_year }
+import ../share/calendar { day, whole_year }
 import ./account { joined, signed_in }
-import ./cast { Cast, actor, add_post, both_agree, copy_from_book, set_rest, name_for, would_cover }
+import ./cast {
+  Cast, actor, add_post, both_agree, copy_from_book, set_rest, name_for, replace_account,
+  would_cover,
+}
 import ./contacts { Details }
 import ./links
 import ./main { play }
@@ -64,6 +67,30 @@ test "a phone is kept from anyone with whom its owner hasn't agreed" with scenar
       ),
     )
   })
+}
+
+// Beto's service was cut short. Cira's account agreed to another term, and has since been replaced.
+test "a phone is kept from those whose arrangement no longer stands" with scenarios {
+  set_time_limit(5m)
+  two_worlds.run(play, worlds => {
+    Cast { rosa, ana, beto, cira, topil } = Cast()
+    term = name_for(rosa, ana, topil, 2027)
+    rosa.approves(both_agree(ana, beto, term))
+    rosa.cuts_short(term, day("2027-03-01"))
+    _ = both_agree(ana, cira, name_for(rosa, ana, topil, 2028))
+    second = replace_account(rosa, cira, "second")
+    wait(24h)
+    _ = worlds.secretly_either(
+      owner: ana.client,
+      outsiders: [copy beto.client, copy cira.client, second.client],
+      () => ana.client.post_call(saving_place("Fresno")),
+      () => ana.client.post_call(saving_place("Oxnard")),
+    )
+  })
+}
+
+fn saving_place(place: Str) -> ExportCall<Details> {
+  Server.contacts.save(Edit.of(Details {}, Details { place }))
 }
 
 test "other members can't tell that a holder has asked someone" with scenarios {

@@ -46,9 +46,7 @@ export query mine(user: User, db: State, now: Now) -> Agenda {
 fn open_cards(db: State, viewer: Viewer, today: Date) -> List<Card> {
   open =
     db.arrangements.all().to_list().filter(row => row.1.is_pending() and today <= row.1.span.last)
-  access.visible(db, viewer, open)
-    .map(((id, arrangement)) => arrangements.card(db, viewer, id, arrangement, today))
-    .sorted_by(card => card.span.first)
+  arrangements.cards(db, viewer, open.sorted_by(row => row.1.span.first), today)
 }
 
 fn is_my_turn(card: Card) -> Bool { card.steps.has(:agree) or card.steps.has(:approve) }

@@ -46,8 +46,8 @@ pub data Card {
   span: Span,
   holder: Who,
   stand_in: Who,
-  holder_contact: contacts.Details,
-  stand_in_contact: contacts.Details,
+  holder_contact: contacts.Details = contacts.Details {},
+  stand_in_contact: contacts.Details = contacts.Details {},
   holder_agreed: Date?,
   stand_in_agreed: Date?,
   approved: Date?,
@@ -62,13 +62,35 @@ pub data Card {
 
 // The viewer's arrangements for a term, newest first.
 export query for_term(user: User, db: State, now: Now, term_id: Text) -> List<Card> {
-  viewer = access.viewer(db, user)
-  access.visible(db, viewer, db.arrangements_for(term_id))
-    .reversed()
-    .map(((id, arrangement)) => card(db, viewer, id, arrangement, calendar.today(now)))
+  cards(db, access.viewer(db, user), db.arrangements_for(term_id).reversed(), calendar.today(now))
 }
 
-pub fn card(db: State, viewer: Viewer, id: Str, arrangement: Arrangement, today: Date) -> Card {
+// Leaves out those that the viewer may not see. The contact details are added in a pass of their
+// own, which lets privacy.stet prove that nothing else depends on them.
+pub fn cards(db: State, viewer: Viewer, rows: [(Text, Arrangement)], today: Date) -> List<Card> {
+  bare_cards(db, viewer, rows, today).map(bare => with_contacts(db, viewer, bare, today))
+}
+
+fn bare_cards(db: State, viewer: Viewer, rows: [(Text, Arrangement)], today: Date) -> List<Card> {
+  access.visible(db, viewer, rows)
+    .map(((id, arrangement)) => card(db, viewer, id, arrangement, today))
+}
+
+fn with_contacts(db: State, viewer: Viewer, bare: Card, today: Date) -> Card {
+  id = bare.standing.id
+  Card {
+    ..bare,
+    holder_contact: contacts.Details(access.contact_of_side(db, viewer, id, :holder, today)),
+    stand_in_contact: contacts.Details(access.contact_of_side(db, viewer, id, :stand_in, today)),
+  }
+}
+
+fn card(db: State, viewer: Viewer, id: Str, arrangement: Arrangement, today: Date) -> Card {
+  // Even if `visible` let one through, an outsider would get no card.
+  claim if succeeds {
+    db.arrangements.row(id) is some(saved) and access.is_party(db, viewer, saved)
+  }
+
   term = access.term(db, arrangement.term_id)
   notes = access.notes(db, viewer, id)
   Card {
@@ -78,8 +100,6 @@ pub fn card(db: State, viewer: Viewer, id: Str, arrangement: Arrangement, today:
     span: arrangement.span,
     holder: terms.who(db, term.holder_id),
     stand_in: terms.who(db, arrangement.stand_in_id),
-    holder_contact: contacts.Details(access.contact_of_side(db, viewer, id, :holder, today)),
-    stand_in_contact: contacts.Details(access.contact_of_side(db, viewer, id, :stand_in, today)),
     holder_agreed: arrangement.holder_yes.map(yes => calendar.today(yes.at)),
     stand_in_agreed: arrangement.stand_in_yes.map(yes => calendar.today(yes.at)),
     approved: arrangement.approval.map(yes => calendar.today(yes.at)),

@@ -1,12 +1,15 @@
 // The people and the town that scenes begin with. A scene starts on Monday 2027-03-01.
 import calls { Edit, Seen }
+import time { Date }
 import server/scenarios { TestClient }
 import ../share/calendar { Span, whole_year }
-import ./account { signed_in }
+import ./account { joined, signed_in }
 import ./arrangements { Card }
 import ./arranging
+import ./corrections
+import ./links
 import ./naming
-import ./people { invited }
+import ./people { id_of, invited }
 import ./posts
 import ./records { Home }
 import ./roles { Role }
@@ -40,6 +43,14 @@ pub fn actor(name: Str, home: Home, role: Role = :member) -> Actor {
   someone = Actor { client, id, account_id }
   move_home(someone, home)
   someone
+}
+
+// Unlinks their account, and gives their place on the roll to a new one.
+pub fn replace_account(secretary: Actor, someone: Actor, name: Str) -> Actor {
+  (client, account_id) = (joined(name), id_of(secretary.client, name))
+  secretary.client.send(Server.links.unlink(someone.account_id))
+  secretary.client.send(Server.links.let_in(account_id, someone.id))
+  Actor { client, id: someone.id, account_id }
 }
 
 pub fn move_home(someone: Actor, home: Home) {
@@ -111,6 +122,11 @@ pub fn Actor.card(self, term_id: Str, id: Str) -> Card {
 
 pub fn Actor.backs_out(self, term_id: Str, id: Str) {
   @client.send(Server.arranging.back_out(Seen.of(@card(term_id, id).standing), ""))
+}
+
+// Ends the term's first service on this day.
+pub fn Actor.cuts_short(self, term_id: Str, last: Date) {
+  @client.send(Server.corrections.cut_short(Seen.of(@term(term_id).stints[0]), last, "They left."))
 }
 
 // The resident offers and the holder agrees. Returns the arrangement's id.

@@ -1,13 +1,8 @@
-import calls { Seen }
 import test_tabs { css }
 import server/scenarios { wait }
 import ../share/calendar { day, span }
-import ./account { joined }
-import ./cast { Actor, Cast, both_agree, name_during, name_for, would_cover }
-import ./corrections
-import ./links
+import ./cast { Actor, Cast, both_agree, name_during, name_for, replace_account, would_cover }
 import ./main { play }
-import ./people { id_of }
 
 with scenarios, test_tabs
 
@@ -58,8 +53,7 @@ test "a stand-in whose service is cut short sees the holder's phone until their 
     term = name_during(rosa, ana, topil, span("2027-03-01", "2028-12-31"))
     betos = both_agree(ana, beto, term)
     rosa.approves(betos)
-    stint = Seen.of(rosa.term(term).stints[0])
-    rosa.client.send(Server.corrections.cut_short(stint, day("2027-03-01"), "He left."))
+    rosa.cuts_short(term, day("2027-03-01"))
     expect beto.card(term, betos).holder_contact.phone == "+1 213 555 0101"
 
     wait(48h)
@@ -69,14 +63,6 @@ test "a stand-in whose service is cut short sees the holder's phone until their 
     expect ana.card(term, betos).stand_in_contact.phone == ""
     expect cira.card(term, ciras).holder_contact.phone == "+1 213 555 0101"
   })
-}
-
-// Unlinks their account, and gives their place on the roll to a new one.
-pub fn replace_account(secretary: Actor, someone: Actor, name: Str) -> Actor {
-  (client, account_id) = (joined(name), id_of(secretary.client, name))
-  secretary.client.send(Server.links.unlink(someone.account_id))
-  secretary.client.send(Server.links.let_in(account_id, someone.id))
-  Actor { client, id: someone.id, account_id }
 }
 
 test "an unlinked account's phone is shown neither to the next account nor to the other side" {

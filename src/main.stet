@@ -13,6 +13,9 @@ import server/http
 import server/private_rows
 import server/saved_state
 import ./access
+import ./agenda
+import ./arrangements
+import ./contacts
 import ./people
 import ./routes
 import ./state { database }
@@ -24,6 +27,11 @@ claim never uses private_rows.read_as except [
   access.contact_for_secretary,
   access.contact_of_side,
 ]
+
+// And only these reach contact details. privacy.stet proves that they give none away.
+claim never uses access.own_contact except [contacts.mine, contacts.save]
+claim never uses access.contact_for_secretary except [contacts.of_person]
+claim never uses access.contact_of_side except [arrangements.for_term, agenda.mine]
 
 fn main() {
   system.private_file_modes()  // so that this machine's other users can't read what it saves
