@@ -1,5 +1,6 @@
 // Days, spans of days and rests, as both the server and the page count them.
 import time { Date }
+import ./months
 
 // Includes its first day and its last.
 pub data Span { first: Date, last: Date }
@@ -36,30 +37,74 @@ pub fn Span.from(self, day: Date) -> Span? {
   Span { first: if day < @first { @first } else { day }, last: @last }
 }
 
+const start_of_calendar = Date { year: 0, month: 1, day: 1 }
 const end_of_calendar = Date { year: 9999, month: 12, day: 31 }
 
 // The last day of so many months that begin on `first`.
-pub fn last_day_of(months: Int, first: Date) -> Date {
-  next = first.plus_months(months) else return end_of_calendar
+pub fn last_day_of(count: Size, first: Date) -> Date {
+  claim if count > 0 or first != start_of_calendar {
+    every day: Date { (result < day) == months.have_passed(first, count, day) }
+  } by {
+    months.dates_are_in_order(result)
+  }
+
+  next = first.plus_months(count) else return end_of_calendar
+  proof months.steps_by_a_day(next)
 
   // A month that begins on January 31 has no February 31 to stop short of, so it runs to the end.
   if next.day < first.day { next } else { next.plus_days(-1) else next }
 }
 
 // The last day on which someone rests after serving `served`. With no rest, it's their last day.
-pub fn last_day_of_rest(served: Span, rest_months: Int) -> Date {
+pub fn last_day_of_rest(served: Span, rest_months: Size) -> Date {
+  claim every day: Date {
+    (result < day) == months.has_rested(served.last, rest_months, day)
+  }
+
+  claim served.last <= result
+
+  proof months.steps_by_a_day(served.last)
   last_day_of(rest_months, served.last.plus_days(1) else return end_of_calendar)
 }
 
 // Whether one person can serve both, with a whole rest after whichever comes first.
-pub fn leave_a_rest(a: Span, b: Span, rest_months: Int) -> Bool {
+pub fn leave_a_rest(a: Span, b: Span, rest_months: Size) -> Bool {
+  claim result
+    == (months.has_rested(a.last, rest_months, b.first)
+      or months.has_rested(b.last, rest_months, a.first))
+
   last_day_of_rest(a, rest_months) < b.first or last_day_of_rest(b, rest_months) < a.first
 }
 
 // The first stretch of `whole` that none of `covered` touches.
 pub fn first_gap(whole: Span, covered: [Span]) -> Span? {
+  claim if result is some(found) {
+    found.is_within(whole) and covered.all(span => not span.overlaps(found))
+  }
+
+  // It misses no earlier day, and goes on until the next one that's covered.
+  claim every day: Date {
+    if whole.has(day) and not covered.any(span => span.has(day)) {
+      result is some(found) and found.first <= day
+    }
+  }
+
+  claim if result is some(found) and found.last < whole.last {
+    covered.any(span => found.last.plus_days(1) == span.first)
+  }
+
   var gap = whole
-  for span in covered.sorted_by(span => span.first) {
+  in_order = covered.sorted_by(span => span.first)
+  for done, span in in_order {
+    invariant gap.is_within(whole) and gap.last == whole.last
+    invariant every day: Date {
+      if whole.has(day) and day < gap.first { covered.any(it => it.has(day)) }
+    }
+
+    invariant every earlier in in_order[..done] {
+      earlier.last < gap.first or whole.last < earlier.first
+    }
+
     if span.has(gap.first) {
       gap = try gap.from(try span.last.plus_days(1))
     } else if gap.has(span.first) {

@@ -25,10 +25,20 @@ test "a term can begin on the day after a rest, and not on its last day" {
 
 test "a rest never ends before the service did, and a longer one never ends sooner" (
   served: Span,
-  months: u8,
+  count: u8,
 ) {
-  expect served.last <= last_day_of_rest(served, months)
-  expect last_day_of_rest(served, months) <= last_day_of_rest(served, Int(months) + 1)
+  expect served.last <= last_day_of_rest(served, count)
+  expect last_day_of_rest(served, count) <= last_day_of_rest(served, Int(count) + 1)
+}
+
+// This counts days, so it would notice a slip that the code shared with months.stet.
+test "a month of rest has 28 to 31 days, and a year of it has 365 or 366" {
+  for last in day("2027-01-01").through(day("2029-01-01")) {
+    for (count, fewest, most) in [(0, 0, 0), (1, 28, 31), (12, 365, 366), (48, 1_461, 1_461)] {
+      rested = time.days_between(last, last_day_of_rest(Span { first: last, last }, count))
+      expect fewest <= rested <= most
+    }
+  }
 }
 
 type DayOfMarch = Int where 1 <= it <= 20

@@ -13,7 +13,7 @@ pub fn State.open_arrangements(self, term_id: Str, today: Date) -> List<Arrangem
 }
 
 // Nobody is named until the town has chosen its rest period, so the 0 never decides anything.
-pub fn State.rest_months(self) -> Int {
+pub fn State.rest_months(self) -> records.RestMonths {
   claim if @town is some(town) { result == town.rest_months }
 
   @town?.rest_months else 0
