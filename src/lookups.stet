@@ -20,6 +20,11 @@ pub fn State.rest_months(self) -> records.RestMonths {
 }
 
 pub fn State.terms_held_by(self, person_id: Str) -> List<(Text, Term)> {
+  claim every (id, term) in result { @terms.row(id) == term and term.holder_id == person_id }
+  claim every id: Text {
+    if @terms.row(id) is some(term) and term.holder_id == person_id { result.has((id, term)) }
+  }
+
   @terms.all_with_key(it => it.holder, person_id).to_list()
 }
 
@@ -53,6 +58,12 @@ pub fn State.services_in(self, term_id: Str) -> List<(Text, Service)> {
 }
 
 pub fn State.account_of(self, person_id: Str) -> Text? {
+  claim if result is some(account_id) {
+    @links.row(account_id) == person_id
+  } else {
+    every account_id: Text { @links.row(account_id) != person_id }
+  }
+
   @links.find(it => it.person, person_id).map(found => found.0)
 }
 
@@ -67,6 +78,10 @@ pub fn State.name_of_account(self, account_id: Str) -> Text {
 
 // The ids of those who would cover this post, still live in town, and have an account to answer by.
 pub fn State.residents_willing(self, post_id: Str) -> List<Text> {
+  claim every id: Text {
+    result.has(id) == availability.would_cover(self, id, post_id)
+  }
+
   @willing.all()
     .under(post_id)
     .keys()

@@ -3,6 +3,7 @@ import time { Date }
 import server/backend { Now, User }
 import ../share/calendar { Span }
 import ./access { Viewer }
+import ./availability
 import ./records { Term }
 import ./schedule { Obstacle }
 import ./state { State }
@@ -30,6 +31,22 @@ pub data Options {
 }
 
 export query options(user: User, db: State, now: Now, term_id: Text) -> Options {
+  // The holder and the secretary get the list whenever an absent holder's term needs someone.
+  claim if succeeds {
+    db.terms.row(term_id) is some(term)
+      and if schedule.vacancy(db, term_id, term, calendar.today(now)) is some(days)
+          and db.roll.row(term.holder_id)?.home != :in_town
+          and (db.links.row(user.id) == term.holder_id or access.is_secretary(user)) {
+            result.candidates is some(list) and is_right_list(db, term_id, term, days, list)
+          } else {
+            result.candidates is none
+          }
+  }
+
+  claim succeeds
+    == (db.terms.row(term_id) is not none
+      and (db.links.row(user.id) is not none or access.is_secretary(user)))
+
   options_for(db, access.viewer(db, user), term_id, calendar.today(now))
 }
 
@@ -66,8 +83,24 @@ fn choice(db: State, viewer: Viewer, term_id: Str, term: Term, today: Date) -> C
   }
 }
 
+// It has everyone who would cover the post and nobody else, and shows just those who are free and
+// rested as having no obstacle.
+spec fn is_right_list(db: State, term_id: Str, term: Term, days: Span, list: [Candidate]) -> Bool {
+  every shown in list {
+    availability.would_cover(db, shown.who.id, term.post_id)
+      and db.roll.row(shown.who.id)?.name == shown.who.name
+      and (shown.obstacle is none)
+        == availability.is_free_and_rested(db, shown.who.id, term_id, days)
+  }
+    and every id: Text {
+      if availability.would_cover(db, id, term.post_id) { list.any(shown => shown.who.id == id) }
+    }
+}
+
 // Those who have gone longest without serving come first, to spread the work.
 fn candidates(db: State, term_id: Str, term: Term, days: Span, today: Date) -> List<Candidate> {
+  claim is_right_list(db, term_id, term, days, result)
+
   found = db.residents_willing(term.post_id).map(id => {
     finished = db.services_by(id).map(row => row.1).filter(service => service.span.last < today)
     Candidate {

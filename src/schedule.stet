@@ -3,6 +3,7 @@ import calls { Seen }
 import time { Date }
 import ../share/calendar { Span }
 import ./access
+import ./availability
 import ./records { Service, Term }
 import ./state { State }
 
@@ -16,6 +17,8 @@ pub type Obstacle =
 
 // Returns why this person can't serve these days of a term, or none if they're free and rested.
 pub fn obstacle(db: State, person_id: Str, term_id: Str, span: Span) -> Obstacle? {
+  claim (result is none) == availability.is_free_and_rested(db, person_id, term_id, span)
+
   if clash(db, person_id, term_id, span) is some(found) { return found }
   for (id, term) in db.terms_held_by(person_id) {
     if id != term_id and has_uncovered_day(db, id, term, span) { return :named(term.span) }
@@ -26,12 +29,7 @@ pub fn obstacle(db: State, person_id: Str, term_id: Str, span: Span) -> Obstacle
 
 fn clash(db: State, person_id: Str, term_id: Str, span: Span) -> Obstacle? {
   // Nobody is offered days that overlap their own or cut into a rest, and nobody else is held back.
-  claim (result is none) == every id: Text {
-    if db.services.row(id) is some(other) and other.server_id == person_id {
-      not other.span.overlaps(span)
-        and (other.term_id == term_id or calendar.leave_a_rest(other.span, span, db.rest_months()))
-    }
-  }
+  claim (result is none) == availability.has_time_to_rest(db, person_id, term_id, span)
 
   var found: Obstacle? = none
   services = db.services_by(person_id)
@@ -59,12 +57,31 @@ fn clash(db: State, person_id: Str, term_id: Str, span: Span) -> Obstacle? {
 }
 
 fn has_uncovered_day(db: State, term_id: Str, term: Term, during: Span) -> Bool {
+  claim result == availability.needs_someone_during(db, term_id, term, during)
+
   if not term.span.overlaps(during) { return false }
   vacancy(db, term_id, term, during.first) is some(gap) and gap.overlaps(during)
 }
 
 // The first stretch of a term, from `day` on, that nobody is down to serve.
 pub fn vacancy(db: State, term_id: Str, term: Term, day: Date) -> Span? {
+  claim if result is some(gap) {
+    day <= gap.first and gap.is_within(term.span) and every other: Date {
+      if gap.has(other) { not availability.is_served_on(db, term_id, other) }
+    }
+  }
+
+  // It misses no earlier day, and goes on until someone is serving again.
+  claim every other: Date {
+    if day <= other and term.span.has(other) and not availability.is_served_on(db, term_id, other) {
+      result is some(gap) and gap.first <= other
+    }
+  }
+
+  claim if result is some(gap) and gap.last < term.span.last {
+    gap.last.plus_days(1) is some(next) and availability.is_served_on(db, term_id, next)
+  }
+
   covered = db.services_in(term_id).map(((_, service)) => service.span)
   calendar.first_gap(try term.span.from(day), covered)
 }
@@ -80,6 +97,8 @@ pub fn seen_vacancy(db: State, term_id: Str, days: Seen<Span>, today: Date) -> S
 
 // Fails with the reason if there's an obstacle.
 pub fn check_is_free(db: State, person_id: Str, term_id: Str, span: Span) {
+  claim succeeds == availability.is_free_and_rested(db, person_id, term_id, span)
+
   if obstacle(db, person_id, term_id, span) is some(found) { fail refusal(db, person_id, found) }
 }
 

@@ -9,6 +9,7 @@ import server/saved_state
 import server/store
 import ../share/calendar
 import ./arrangement_rules
+import ./availability
 import ./promises
 import ./records {
   Arrangement, Contact, Correction, Name, Notes, Person, Post, Service, Term, Town,

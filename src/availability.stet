@@ -1,0 +1,48 @@
+// What "free and rested" means, for claims. It reads the rows themselves, and calls nothing in
+// schedule.stet or lookups.stet, so that one slip can't change both.
+import time { Date }
+import ../share/calendar { Span }
+import ../share/months
+import ./records { Term }
+import ./state { State }
+
+pub spec fn is_free_and_rested(db: State, person_id: Str, term_id: Str, days: Span) -> Bool {
+  has_time_to_rest(db, person_id, term_id, days) and every id: Text {
+    if id != term_id and db.terms.row(id) is some(own) and own.holder_id == person_id {
+      not needs_someone_during(db, id, own, days)
+    }
+  }
+}
+
+// They serve on none of these days, and a whole rest lies between them and any other term's.
+pub spec fn has_time_to_rest(db: State, person_id: Str, term_id: Str, days: Span) -> Bool {
+  every id: Text {
+    if db.services.row(id) is some(other) and other.server_id == person_id {
+      not other.span.overlaps(days)
+        and (other.term_id == term_id
+          or months.has_rested(other.span.last, rest_months(db), days.first)
+          or months.has_rested(days.last, rest_months(db), other.span.first))
+    }
+  }
+}
+
+pub spec fn rest_months(db: State) -> Int { db.town?.rest_months else 0 }
+
+pub spec fn needs_someone_during(db: State, term_id: Str, term: Term, days: Span) -> Bool {
+  any day: Date {
+    days.has(day) and term.span.has(day) and not is_served_on(db, term_id, day)
+  }
+}
+
+pub spec fn is_served_on(db: State, term_id: Str, day: Date) -> Bool {
+  any id: Text {
+    db.services.row(id) is some(service) and service.term_id == term_id and service.span.has(day)
+  }
+}
+
+// They have ticked the post, live in town, and have an account to answer by.
+pub spec fn would_cover(db: State, person_id: Text, post_id: Text) -> Bool {
+  db.willing.row((post_id, person_id)) is not none
+    and db.roll.row(person_id)?.home == :in_town
+    and any account_id: Text { db.links.row(account_id) == person_id }
+}
