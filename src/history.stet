@@ -3,7 +3,9 @@ import fields
 import time { Date }
 import server/backend { Now, User }
 import ../share/calendar
+import ../share/months
 import ./access
+import ./availability
 import ./records
 import ./roll
 import ./state { State }
@@ -27,11 +29,23 @@ export query all_terms(user: User, db: State, now: Now) -> List<Summary> {
 }
 
 export query members(user: User, db: State, now: Now) -> List<Member> {
+  claim if succeeds {
+    every shown in result { is_right(db, shown, calendar.today(now)) }
+  }
+
+  claim if succeeds {
+    result.map(shown => shown.entry.id) == db.roll.entries().map(row => row.0)
+  }
+
   _ = access.viewer(db, user)
   db.roll.all().keys().map(id => member(db, id, calendar.today(now)))
 }
 
 export query of_person(user: User, db: State, now: Now, id: Text) -> Record {
+  claim if succeeds {
+    result.member.entry.id == id and is_right(db, result.member, calendar.today(now))
+  }
+
   _ = access.viewer(db, user)
   record(db, id, calendar.today(now))
 }
@@ -50,6 +64,17 @@ fn record(db: State, id: Str, today: Date) -> Record {
 }
 
 pub fn member(db: State, id: Str, today: Date) -> Member {
+  claim if succeeds { result.entry.id == id and is_right(db, result, today) }
+
+  // Standing in earns no credit, and having a stand-in brings no rest.
+  claim if succeeds and (every term_id: Text { db.terms.row(term_id)?.holder_id != id }) {
+    result.credits == 0
+  }
+
+  claim if succeeds and (every service_id: Text { db.services.row(service_id)?.server_id != id }) {
+    result.standing is :free
+  }
+
   (standing, until) = standing_of(db, id, today)
   Member {
     entry: roll.entry(db, id, access.person(db, id)),
@@ -61,9 +86,64 @@ pub fn member(db: State, id: Str, today: Date) -> Member {
 }
 
 fn standing_of(db: State, id: Str, today: Date) -> (Standing, Date?) {
+  claim result.0 == standing_on(db, id, today) and is_right_end(db, id, today, result.0, result.1)
+
   begun = db.services_by(id).map(row => row.1.span).filter(span => span.first <= today)
   latest = begun.max_by(span => span.last) else return (:free, none)
   if today <= latest.last { return (:serving, latest.last) }
   until = calendar.last_day_of_rest(latest, db.rest_months())
   if today <= until { (:resting, until) } else { (:free, none) }
+}
+
+// ## What the claims mean by credit and rest
+
+spec fn is_right(db: State, shown: Member, today: Date) -> Bool {
+  shown.credits == credits_of(db, shown.entry.id, today)
+    and shown.standing == standing_on(db, shown.entry.id, today)
+    and is_right_end(db, shown.entry.id, today, shown.standing, shown.until)
+}
+
+// One for each term in their name that has ended, with someone serving its last day.
+spec fn credits_of(db: State, person_id: Str, today: Date) -> Int {
+  db.terms.entries().count(((id, term)) => {
+    term.holder_id == person_id
+      and term.span.last < today
+      and availability.is_served_on(db, id, term.span.last)
+  })
+}
+
+// This goes by the days that they served, whoever was named.
+spec fn standing_on(db: State, person_id: Str, today: Date) -> Standing {
+  is_serving = any id: Text {
+    db.services.row(id) is some(own) and own.server_id == person_id and own.span.has(today)
+  }
+
+  is_resting = any id: Text {
+    db.services.row(id) is some(own)
+      and own.server_id == person_id
+      and own.span.last < today
+      and not months.has_rested(own.span.last, availability.rest_months(db), today)
+  }
+
+  if is_serving { :serving } else if is_resting { :resting } else { :free }
+}
+
+// Someone who is resting is told the day after which they have rested from all that they've served.
+spec fn is_right_end(
+  db: State,
+  person_id: Str,
+  today: Date,
+  standing: Standing,
+  until: Date?,
+) -> Bool {
+  standing is not :resting
+    or (until is some(last) and every day: Date {
+      (last < day) == every id: Text {
+        if db.services.row(id) is some(own)
+            and own.server_id == person_id
+            and own.span.last < today {
+          months.has_rested(own.span.last, availability.rest_months(db), day)
+        }
+      }
+    })
 }

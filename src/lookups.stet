@@ -20,12 +20,15 @@ pub fn State.rest_months(self) -> records.RestMonths {
 }
 
 pub fn State.terms_held_by(self, person_id: Str) -> List<(Text, Term)> {
-  claim every (id, term) in result { @terms.row(id) == term and term.holder_id == person_id }
-  claim every id: Text {
-    if @terms.row(id) is some(term) and term.holder_id == person_id { result.has((id, term)) }
-  }
+  claim result == @terms.entries().filter(row => row.1.holder_id == person_id)
 
-  @terms.all_with_key(it => it.holder, person_id).to_list()
+  held = @terms.all_with_key(it => it.holder, person_id).to_list()
+  spec theirs = @terms.entries().filter(row => row.1.holder_id == person_id)
+  prove every row in held { theirs.has(row) }
+  prove theirs.strictly_sorted((a, b) => a.0 < b.0)
+  prove held.strictly_sorted((a, b) => a.0 < b.0)
+  proof same_members_sorted(held, theirs, (a, b) => a.0 < b.0)
+  held
 }
 
 pub fn State.services_by(self, person_id: Str) -> List<(Text, Service)> {

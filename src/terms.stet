@@ -65,6 +65,34 @@ pub fn summaries(db: State, terms: [(Text, Term)], today: Date) -> List<Summary>
 }
 
 pub fn summary(db: State, id: Str, term: Term, today: Date) -> Summary {
+  // The history shows who was named, and everyone who served.
+  claim if succeeds {
+    result.id == id
+      and result.holder.id == term.holder_id
+      and db.roll.row(term.holder_id)?.name == result.holder.name
+      and result.span == term.span
+      and result.is_credited == is_credited(db, id, term, today)
+  }
+
+  claim if succeeds {
+    every shown in result.stints {
+      db.services.row(shown.id) is some(service)
+        and service.term_id == id
+        and service.server_id == shown.server.id
+        and db.roll.row(service.server_id)?.name == shown.server.name
+        and service.span == shown.span
+        and service.basis == shown.basis
+    }
+  }
+
+  claim if succeeds {
+    every service_id: Text {
+      if db.services.row(service_id)?.term_id == id {
+        result.stints.any(shown => shown.id == service_id)
+      }
+    }
+  }
+
   stints = db.services_in(id).map(((service_id, service)) => stint(db, service_id, service))
   Summary {
     id,
