@@ -151,8 +151,14 @@ export mutation back_out(
   (saved, side) = access.own_arrangement(db, viewer, id)
   check_has_not_ended(saved, today)
   seen.check_unchanged(Standing(id, saved, today))
-  if db.services.get(id) is some(service) and service.span.first <= today {
-    fail calls.invalid("The service has begun, so only the secretary can end it.")
+  if db.services.get(id) is some(service) {
+    if service.term_id != saved.term_id or service.server_id != saved.stand_in_id {
+      panic("a service that has an arrangement's id is that arrangement's")
+    }
+
+    if service.span.first <= today {
+      fail calls.invalid("The service has begun, so only the secretary can end it.")
+    }
   }
 
   db.services.remove(id)

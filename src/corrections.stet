@@ -102,7 +102,8 @@ export mutation strike_term(_: Staff, edit db: State, edit tx: Tx, term_id: Text
 fn remove_services(edit db: State, term_id: Str) {
   for (id, _) in db.services_in(term_id) {
     invariant every key: Text {
-      db.services.row(key) == (old db).services.row(key) or db.services.row(key) is none
+      db.services.row(key) == (old db).services.row(key)
+        or (db.services.row(key) is none and (old db).services.row(key)?.term_id == term_id)
     }
 
     db.services.remove(id)

@@ -7,12 +7,12 @@ import ./records { Contact, Person, Post, Service, Term, Town }
 import ./roles { Role }
 
 // Ana lives abroad. Beto, Cira and the secretary live in town. Each has the same id on the roll as
-// their account has. Ana and Beto hold terms in 2028, when he serves his own, and he also holds one
-// in 2029.
+// their account has, and that is their name too. Ana and Beto hold terms in 2028, when he serves
+// his own, and he also holds one in 2029.
 pub fn sample() -> State {
   var db = State { town: Town { name: "Yalina", rest_months: 12 } }
   for id in ["ana", "beto", "cira", "sec"] {
-    db.roll.put(id, Person { name: "Someone", home: if id == "ana" { :abroad } else { :in_town } })
+    db.roll.put(id, Person { name: id, home: if id == "ana" { :abroad } else { :in_town } })
     db.links.put(id, id)
   }
 

@@ -68,24 +68,3 @@ pub fn services_are_agreed(
     }
   })
 }
-
-// Without a correction, a service can only go before it begins, by its server's or its holder's
-// wish.
-pub fn losses_are_recorded(before: State, after: State, account_id: Str, today: Date) -> Bool {
-  person_id = before.links.get(account_id) else ""
-  after.terms.all_changes(
-    before.terms,
-    (id, was, _) => was is none or is_corrected(before, after, id),
-  )
-    and after.services.all_changes(before.services, (_, previous, changed) => {
-      was = previous else return true
-      is_theirs =
-        was.server_id == person_id or before.terms.get(was.term_id)?.holder_id == person_id
-      is_corrected(before, after, was.term_id)
-        or (changed is none and is_theirs and today < was.span.first)
-    })
-}
-
-fn is_corrected(before: State, after: State, term_id: Str) -> Bool {
-  after.corrections.count_under(term_id) > before.corrections.count_under(term_id)
-}

@@ -10,9 +10,10 @@ import server/store
 import ../share/calendar
 import ./arrangement_rules
 import ./availability
+import ./correction_rules
 import ./promises
 import ./records {
-  Arrangement, Contact, Correction, Name, Notes, Person, Post, Service, Term, Town,
+  Arrangement, Contact, Correction, Name, Notes, Person, Post, Service, Signature, Term, Town,
 }
 import ./roles { Role }
 import ./rules
@@ -177,16 +178,24 @@ pub State is saved_state.Stored {
     )
     proved require kept_deal
 
-    tx.guard_rule(
-      "nothing is struck out without a correction",
-      service_rules.losses_are_recorded(before, after, tx.user_id, today),
+    kept_losses = tx.keeps_rule(
+      "nothing is struck out without a correction that says so",
+      correction_rules.losses_are_recorded(before, after, tx.user_id, today),
     )
+    proved require kept_losses
 
     kept_corrections = tx.keeps_rule(
       "a correction is never changed",
       after.corrections.all_old_rows(before.corrections, _ => false),
     )
     proved require kept_corrections
+
+    author = Signature { account_id: tx.user_id, at: tx.now }
+    kept_truth = tx.keeps_rule(
+      "a correction says just what happened",
+      correction_rules.corrections_are_true(before, after, author),
+    )
+    proved require kept_truth
 
     // The `if` leaves out the tests that break a rule on purpose.
     if not tx.skips_proof {

@@ -1,0 +1,70 @@
+// The rules that keep the history honest: whatever is struck out or cut short has a correction that
+// says so, and a correction says nothing else.
+import time { Date }
+import ./records { Change, Service, Signature }
+import ./state { State }
+
+// Without a correction, a service can only go before it begins, by its server's or its holder's
+// wish.
+pub fn losses_are_recorded(before: State, after: State, account_id: Str, today: Date) -> Bool {
+  person_id = before.links.get(account_id)
+  after.terms.all_changes(before.terms, (id, was, _) => {
+    was is none or is_announced(before, after, id, :term_struck)
+  })
+    and after.services.all_changes(before.services, (_, previous, changed) => {
+      was = previous else return true
+      is_theirs = person_id is some(id)
+        and (was.server_id == id or before.terms.get(was.term_id)?.holder_id == id)
+      (changed is none and is_theirs and today < was.span.first)
+        or (changed is none and is_announced(before, after, was.term_id, :term_struck))
+        or (change_to(before, was, changed) is some(change)
+          and is_announced(before, after, was.term_id, change))
+    })
+}
+
+// Whether the term has gained a correction that says this.
+fn is_announced(before: State, after: State, term_id: Str, change: Change) -> Bool {
+  claim result == any key: (Text, Text) {
+    key.0 == term_id
+      and before.corrections.row(key) is none
+      and after.corrections.row(key)?.change == change
+  }
+
+  after.corrections.all()
+    .under(term_id)
+    .keys()
+    .any(key => not before.corrections.has(key) and after.corrections.get(key)?.change == change)
+}
+
+// What a correction has to say of a service that was `was`. It's none if no correction could say
+// it, since a service can only go or end sooner.
+fn change_to(before: State, was: Service, changed: Service?) -> Change? {
+  server = try before.roll.get(was.server_id)?.name
+  now = changed else return :service_struck(server)
+  ends_sooner = now.span.first == was.span.first and now.span.last < was.span.last
+  if ends_sooner and Service { ..now, span: was.span } == was {
+    :cut_short(server, now.span.last)
+  } else {
+    none
+  }
+}
+
+// `author` says who made the change, and when.
+pub fn corrections_are_true(before: State, after: State, author: Signature) -> Bool {
+  after.corrections.all_changes(before.corrections, (key, _, added) => {
+    (term_id, _) = key
+    correction = added else return true
+    term = before.terms.get(term_id) else return false
+    before.posts.get(term.post_id)?.name == correction.post
+      and before.roll.get(term.holder_id)?.name == correction.holder
+      and term.span == correction.span
+      and correction.signature == author
+      and has_happened(before, after, term_id, correction.change)
+  })
+}
+
+fn has_happened(before: State, after: State, term_id: Str, change: Change) -> Bool {
+  if change is :term_struck { return not after.terms.has(term_id) }
+  before.services_in(term_id)
+    .any(((id, was)) => change_to(before, was, after.services.get(id)) == change)
+}
