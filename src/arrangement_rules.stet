@@ -27,6 +27,18 @@ fn is_rightly_signed(was: Signature?, now: Signature?, account_id: Str, may_sign
   now == was or (was is none and may_sign and now?.account_id == account_id)
 }
 
+// When it's approved, both sides have agreed, from accounts that are still theirs.
+pub fn approvals_have_both_sides(before: State, after: State) -> Bool {
+  after.arrangements.all_changes(before.arrangements, (_, was, changed) => {
+    now = changed else return true
+    if now.approval is none or was?.approval is not none { return true }
+    (some(holder), some(stand_in), some(term)) =
+      (now.holder_yes, now.stand_in_yes, after.terms.get(now.term_id)) else return false
+    after.links.get(holder.account_id) == term.holder_id
+      and after.links.get(stand_in.account_id) == now.stand_in_id
+  })
+}
+
 // An arrangement keeps its term, its stand-in and its days. One that has ended is never taken up
 // again, and one is only removed with its term. A term is never edited, so it keeps its holder.
 pub fn deals_are_fixed(before: State, after: State) -> Bool {

@@ -69,6 +69,15 @@ test "only a secretary who is neither side approves" {
   expect refusal_of(accepted("sec"), "sec", their_own).contains("someone else")
 }
 
+test "nothing is approved before both sides agree, or once either's account is unlinked" {
+  early = Arrangement { ..proposed(), approval: yes("sec") }
+  expect refusal_of(proposed(), "sec", early).contains("can't be approved")
+  var unlinked = with_deal(accepted())
+  unlinked.links.remove(each("ana", "cira"))
+  expect refusal_from(unlinked, "sec", db => db.arrangements.put("deal", approved()))
+    .contains("can't be approved")
+}
+
 test "an outsider can't end an arrangement" {
   ended = Arrangement { ..accepted(), ending: :by_holder }
   expect refusal_of(accepted(), "ana", ended) == ""

@@ -100,7 +100,11 @@ export mutation strike_term(_: Staff, edit db: State, edit tx: Tx, term_id: Text
 }
 
 fn remove_services(edit db: State, term_id: Str) {
-  for (id, _) in db.services_in(term_id) {
+  claim every key: Text { db.services.row(key)?.term_id != term_id }
+
+  services = db.services_in(term_id)
+  for done, (id, _) in services {
+    invariant every (removed, _) in services[..done] { db.services.row(removed) is none }
     invariant every key: Text {
       db.services.row(key) == (old db).services.row(key)
         or (db.services.row(key) is none and (old db).services.row(key)?.term_id == term_id)

@@ -57,12 +57,16 @@ pub fn link(edit db: State, tx: Tx, account_id: Str, person_id: Str) {
   db.links.put(account_id, person_id)
 }
 
-// A secretary who could unlink their own account could then approve their own arrangement.
 export mutation unlink(staff: Staff, edit db: State, edit tx: Tx, account_id: Text) {
-  if account_id == tx.user_id { fail calls.forbidden("You can't unlink your own account.") }
-  if (tx.members.get(account_id)?.role else 0) >= staff.role {
+  if account_id != tx.user_id and (tx.members.get(account_id)?.role else 0) >= staff.role {
     roles.check_at_least(staff.role, :admin)
   }
 
+  remove_link(edit db, tx, account_id)
+}
+
+// A secretary who could unlink their own account could then approve their own arrangement.
+pub fn remove_link(edit db: State, tx: Tx, account_id: Str) {
+  if account_id == tx.user_id { fail calls.forbidden("You can't unlink your own account.") }
   db.links.remove(account_id)
 }

@@ -55,8 +55,19 @@ export mutation remove(_: Staff, edit db: State, seen: Seen<Post>) {
     fail calls.invalid("People have been named to this post, so it stays in the records.")
   }
 
-  for key in db.willing.all().under(id).keys() { db.willing.remove(key) }
+  forget_willing(edit db, id)
   db.posts.remove(id)
+}
+
+fn forget_willing(edit db: State, post_id: Str) {
+  for key in db.willing.all().under(post_id).keys() {
+    invariant every other: (Text, Text) {
+      db.willing.row(other) == (old db).willing.row(other)
+        or (db.willing.row(other) is none and other.0 == post_id)
+    }
+
+    db.willing.remove(key)
+  }
 }
 
 export mutation set_willing(

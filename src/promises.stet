@@ -3,7 +3,13 @@
 import ./records { Arrangement }
 import ./state { State }
 
-pub spec fn hold(db: State) -> Bool { nobody_is_in_two_places(db) and stand_ins_have_agreed(db) }
+pub spec fn hold(db: State) -> Bool {
+  nobody_is_in_two_places(db)
+    and no_term_has_two_servers(db)
+    and nobody_holds_two_terms(db)
+    and stand_ins_have_agreed(db)
+    and services_have_their_terms(db)
+}
 
 pub proof fn hold_at_the_start() { claim hold(State {}) }
 
@@ -16,6 +22,45 @@ spec fn nobody_is_in_two_places(db: State) -> Bool {
           or one.span.last < other.span.first
           or other.span.last < one.span.first
       }
+    }
+  }
+}
+
+// There's no day on which one term has two services.
+spec fn no_term_has_two_servers(db: State) -> Bool {
+  every a: Text {
+    every b: Text {
+      if a != b and db.services.row(a) is some(one) and db.services.row(b) is some(other) {
+        one.term_id != other.term_id
+          or one.span.last < other.span.first
+          or other.span.last < one.span.first
+      }
+    }
+  }
+}
+
+// So nobody is credited twice for the same days.
+spec fn nobody_holds_two_terms(db: State) -> Bool {
+  every a: Text {
+    every b: Text {
+      if a != b and db.terms.row(a) is some(one) and db.terms.row(b) is some(other) {
+        one.holder_id != other.holder_id
+          or one.span.last < other.span.first
+          or other.span.last < one.span.first
+      }
+    }
+  }
+}
+
+// Nobody has to rest for a term that isn't in the records, and nobody serves another's term without
+// an arrangement, unless the book says that they did.
+spec fn services_have_their_terms(db: State) -> Bool {
+  every id: Text {
+    if db.services.row(id) is some(service) {
+      db.terms.row(service.term_id) is some(term)
+        and term.span.first <= service.span.first
+        and service.span.last <= term.span.last
+        and (service.basis is not :in_person or service.server_id == term.holder_id)
     }
   }
 }

@@ -58,8 +58,19 @@ export mutation remove(_: Staff, edit db: State, seen: Seen<Entry>) {
     fail calls.invalid("They're in the town's records, so they stay on the roll.")
   }
 
-  for post_id in db.posts.all().keys() { db.willing.remove((post_id, id)) }
+  forget_willing(edit db, id)
   db.roll.remove(id)
+}
+
+fn forget_willing(edit db: State, person_id: Str) {
+  for post_id in db.posts.all().keys() {
+    invariant every key: (Text, Text) {
+      db.willing.row(key) == (old db).willing.row(key)
+        or (db.willing.row(key) is none and key.1 == person_id)
+    }
+
+    db.willing.remove((post_id, person_id))
+  }
 }
 
 fn is_in_the_records(db: State, id: Str) -> Bool {

@@ -111,10 +111,11 @@ pub State is saved_state.Stored {
     is_secretary = tx.role >= Role.secretary.rank()
     today = calendar.today(tx.now)
 
-    tx.guard_rule(
+    kept_own_name = tx.keeps_rule(
       "only the secretary can set someone else's name",
       is_secretary or rules.only_own_name(before, after, tx.user_id),
     )
+    proved require kept_own_name
 
     kept_records = tx.keeps_rule(
       "only the secretary changes the town's records",
@@ -122,15 +123,17 @@ pub State is saved_state.Stored {
     )
     proved require kept_records
 
-    tx.guard_rule(
+    kept_own_link = tx.keeps_rule(
       "nobody unlinks their own account",
       rules.keeps_own_link(before, after, tx.user_id),
     )
+    proved require kept_own_link
 
-    tx.guard_rule(
+    kept_own_posts = tx.keeps_rule(
       "only you say which posts you would cover",
       rules.only_own_willingness(before, after, tx.user_id),
     )
+    proved require kept_own_posts
 
     kept_own_contact = tx.keeps_rule(
       "only you say how to reach you",
@@ -171,6 +174,12 @@ pub State is saved_state.Stored {
       arrangement_rules.each_signs_for_themselves(before, after, tx.user_id, is_secretary),
     )
     proved require kept_own_word
+
+    kept_signers = tx.keeps_rule(
+      "an unlinked account's agreement can't be approved",
+      arrangement_rules.approvals_have_both_sides(before, after),
+    )
+    proved require kept_signers
 
     kept_deal = tx.keeps_rule(
       "what was agreed never changes",
