@@ -1,0 +1,395 @@
+// Plays months of the town's life, with steps of every kind drawn at random, on both the server and
+// plain_town.tests. After each step, the two have to agree on whether it was allowed, and on what
+// people are shown.
+import calls { CallError, Seen }
+import random
+import server/scenarios { wait }
+import ../share/calendar { Span }
+import ./account { signed_in }
+import ./arrangements
+import ./arranging
+import ./cast {
+  Actor, Cast, actor, copy_from_book, move_home, name_during, replace_account, set_rest,
+}
+import ./contacts { save_phone }
+import ./corrections
+import ./history
+import ./in_person
+import ./main { play }
+import ./matching
+import ./plain_town { Days, Person, PlainTown, date_of }
+import ./posts
+import ./terms
+
+// How often each is drawn, and whether the model can ever refuse it.
+table Step       | weight: Int | may_be_refused: Bool {
+  name_holder    | 10          | true
+  copy_book      | 1           | true
+  tick_post      | 4           | true
+  propose        | 12          | true
+  agree          | 16          | true
+  approve        | 14          | true
+  turn_down      | 3           | true
+  back_out       | 3           | true
+  serve          | 3           | true
+  step_back      | 3           | true
+  cut_short      | 3           | true
+  strike_service | 1           | false
+  strike_term    | 1           | true
+  move_home      | 2           | false
+  change_rest    | 1           | false
+  new_account    | 1           | false
+  let_days_pass  | 7           | false
+}
+
+const names: List<Text> = ["Ana", "Beto", "Cira", "Dani", "Eva"]
+
+// The lists have the server's side of what the model numbers.
+type Season {
+  model: PlainTown,
+  rng: random.Rng,
+  rosa: Actor,
+  topil: Text,
+  actors: List<Actor>,
+  term_ids: List<Text> = [],
+  deal_ids: List<Text> = [],
+}
+
+fn Season.new(seed: Int) -> Season {
+  Cast { rosa, ana, beto, cira, topil } = Cast()
+  set_rest(rosa, 1)
+  people = [true, false, false, true, false].map(is_abroad => Person { is_abroad })
+  season = Season {
+    model: PlainTown { people, rest_months: 1 },
+    rng: random.new(seed),
+    rosa,
+    topil,
+    actors: [ana, beto, cira, actor("Dani", :abroad), actor("Eva", :in_town)],
+  }
+
+  for person, someone in season.actors { save_phone(someone, season.login(person)) }
+  season
+}
+
+// The name of this person's current account, which is also the phone that it has saved.
+fn Season.login(self, person: Int) -> Text {
+  account = @model.people[person].account
+  if account == 0 { copy names[person] } else { "{names[person]}{account}" }
+}
+
+fn span_of(days: Days) -> Span {
+  Span { first: date_of(days.first), last: date_of(days.last) }
+}
+
+// Returns the call's result, or none if it was refused. Any other failure fails the test.
+fn attempt<T>(call: fn() -> T fails CallError) -> T? {
+  call() catch e {
+    expect e.kind is :invalid | :forbidden
+    return none
+  }
+}
+
+// ## Drawing what a step is about
+
+fn Season.coin(edit self) -> Bool { @rng.below(2) == 0 }
+
+// Mostly draws one that's likely to be accepted, since a refusal leads nowhere new.
+fn Season.one_of(edit self, possible: [Int], likely: [Int]) -> Int? {
+  pool = if likely.is_empty() or @rng.below(5) == 0 { possible } else { likely }
+  if pool.is_empty() { none } else { pool[@rng.below(pool.size)] }
+}
+
+fn numbers(count: Int) -> List<Int> { List.filled_by(count, i => i) }
+
+fn Season.a_person(edit self, is_abroad: Bool) -> Int {
+  all = numbers(names.size)
+  @one_of(all, all.filter(it => @model.people[it].is_abroad == is_abroad)) else panic("someone")
+}
+
+fn Season.live_terms(self) -> List<Int> {
+  numbers(@model.terms.size).filter(term => not @model.terms[term].is_struck)
+}
+
+fn Season.a_term(edit self) -> Int? {
+  all = @live_terms()
+  likely = all.filter(
+    term => @model.vacancy(term) is not none and @model.people[@model.terms[term].holder].is_abroad
+  )
+  @one_of(all, likely)
+}
+
+fn Season.a_deal(edit self, is_likely: fn(arrangements.Status) -> Bool) -> Int? {
+  all = numbers(@model.deals.size).filter(it => not @model.terms[@model.deals[it].term].is_struck)
+  likely = all.filter(it => is_likely(@model.status(@model.deals[it])))
+  if likely.is_empty() and @rng.below(4) > 0 { none } else { @one_of(all, likely) }
+}
+
+fn Season.a_service(edit self) -> (Int, terms.Stint)? {
+  all = numbers(@model.services.size)
+  number = try @one_of(all, all.filter(it => @model.services[it].days.last >= @model.today))
+  service = @model.services[number]
+  stints = @rosa.term(@term_ids[service.term]).stints
+  (
+    number,
+    copy (stints.first_where(it => it.span == span_of(service.days)) else panic("it's listed")),
+  )
+}
+
+fn Season.some_days(edit self, from: Int) -> Days {
+  first = from + @rng.below(if @coin() { 15 } else { 90 })
+  Days { first, last: first + @rng.below(25) }
+}
+
+// ## The steps
+
+// Returns whether the model allowed it and whether the server did, or none if there was nothing to
+// take it on.
+fn Season.take(edit self, step: Step) -> (Bool, Bool)? {
+  match step {
+    :name_holder | :copy_book => @add_term(step)
+    :propose | :serve | :strike_term => @act_on_term(step)
+    :agree | :approve | :turn_down | :back_out => @act_on_deal(step)
+    :step_back | :cut_short | :strike_service => @act_on_service(step)
+    :tick_post => {
+      (person, is_willing) = (@rng.below(names.size), @rng.below(5) > 0)
+      sent =
+        attempt(() => @actors[person].client.send(Server.posts.set_willing(@topil, is_willing)))
+      (@model.set_willing(person, is_willing), sent is not none)
+    }
+    :move_home | :change_rest | :new_account | :let_days_pass => {
+      @change_the_town(step)
+      (true, true)
+    }
+  }
+}
+
+fn Season.add_term(edit self, step: Step) -> (Bool, Bool) {
+  (holder, server) = (@a_person(true), @a_person(false))
+  days = @some_days(@model.today - if step is :copy_book { 50 } else { 8 })
+  (is_allowed, id) = if step is :copy_book {
+    (
+      @model.copy_from_book(holder, server, days),
+      attempt(() => copy_from_book(@rosa, @actors[holder], @actors[server], @topil, span_of(days))),
+    )
+  } else {
+    (
+      @model.name(holder, days),
+      attempt(() => name_during(@rosa, @actors[holder], @topil, span_of(days))),
+    )
+  }
+
+  if id is some(added) { @term_ids.push(added) }
+  (is_allowed, id is not none)
+}
+
+fn Season.act_on_term(edit self, step: Step) -> (Bool, Bool)? {
+  agreed = @model.services.filter(it => it.deal is not none).map(it => it.term)
+  term =
+    try (if step is :strike_term and @coin() { @one_of(@live_terms(), agreed) } else { @a_term() })
+  (id, holder) = (copy @term_ids[term], copy @actors[@model.terms[term].holder])
+  if step is :strike_term {
+    sent = attempt(() => @rosa.client.send(Server.corrections.strike_term(id, "A slip")))
+    return (@model.strike_term(term), sent is not none)
+  }
+
+  is_by_holder = @coin()
+  if step is :serve {
+    caller = if is_by_holder { holder } else { copy @rosa }
+    sent = attempt(() => caller.client.send(Server.in_person.serve(id, caller.days(id))))
+    return (@model.serve_in_person(term, not is_by_holder), sent is not none)
+  }
+
+  (everyone, days) = (numbers(names.size), @model.vacancy(term) else @model.terms[term].days)
+  resident = try @one_of(
+    everyone,
+    everyone.filter(it => not @model.people[it].is_abroad and @model.is_free(it, term, days)),
+  )
+  made = attempt(() => if is_by_holder {
+    holder.asks(@actors[resident], id)
+  } else {
+    @actors[resident].offers(id)
+  })
+
+  if made is some(deal_id) { @deal_ids.push(deal_id) }
+  (@model.propose(term, resident, is_by_holder), made is not none)
+}
+
+fn Season.act_on_deal(edit self, step: Step) -> (Bool, Bool)? {
+  number = try @a_deal(status => match step {
+    :agree => status is :awaits_holder | :awaits_stand_in
+    :back_out => status is :approved | :awaits_secretary
+    else => status is :awaits_secretary
+  })
+
+  (deal, id) = (copy @model.deals[number], copy @deal_ids[number])
+  is_by_holder = if step is :agree and @rng.below(8) > 0 {
+    deal.holder_yes is none
+  } else {
+    @coin()
+  }
+
+  side = copy @actors[if is_by_holder { @model.holder_of(deal) } else { deal.stand_in }]
+  (is_allowed, sent) = match step {
+    :agree => (@model.agree(number, is_by_holder), attempt(() => side.agrees(id)))
+    :approve => (@model.approve(number), attempt(() => @rosa.approves(id)))
+    :turn_down => (
+      @model.end(number, :by_secretary),
+      attempt(() => @rosa.client.send(Server.arranging.refuse(id, ""))),
+    )
+    else => (
+      @model.end(number, if is_by_holder { :by_holder } else { :by_stand_in }),
+      attempt(() => side.backs_out(@term_ids[deal.term], id)),
+    )
+  }
+
+  (is_allowed, sent is not none)
+}
+
+fn Season.act_on_service(edit self, step: Step) -> (Bool, Bool)? {
+  (number, stint) = try @a_service()
+  service = copy @model.services[number]
+  last = service.days.first - 1 + @rng.below(service.days.last - service.days.first + 2)
+  (is_allowed, sent) = match step {
+    :step_back => (
+      @model.step_back(number),
+      attempt(() => @actors[service.server].client.send(Server.in_person.step_back(stint.id))),
+    )
+    :cut_short => (
+      @model.cut_short(number, last),
+      attempt(
+        () => @rosa.client.send(Server.corrections.cut_short(Seen.of(stint), date_of(last), "Ill"))
+      ),
+    )
+    else => (
+      @model.strike_service(number),
+      attempt(() => @rosa.client.send(Server.corrections.strike_service(Seen.of(stint), "Ill"))),
+    )
+  }
+
+  (is_allowed, sent is not none)
+}
+
+fn Season.change_the_town(edit self, step: Step) {
+  // Whichever side is larger tends to lose someone, so that both keep some people.
+  person = @a_person(@model.people.count(it => it.is_abroad) > 2)
+  match step {
+    :move_home => {
+      @model.people[person].is_abroad = not @model.people[person].is_abroad
+      move_home(@actors[person], if @model.people[person].is_abroad { :abroad } else { :in_town })
+    }
+    :change_rest => {
+      @model.rest_months = @rng.below(3)
+      set_rest(@rosa, @model.rest_months)
+    }
+    :new_account => {
+      @model.people[person].account += 1
+      @actors[person] = replace_account(@rosa, @actors[person], @login(person))
+      save_phone(@actors[person], @login(person))
+    }
+    else => @let_pass(if @coin() { 1 } else { 1 + @rng.below(15) })
+  }
+}
+
+// A session lasts 30 days, so everyone signs in again.
+fn Season.let_pass(edit self, days: Int) {
+  @model.today += days
+  wait(24h * days, jumps: 1)
+  @rosa.client = signed_in("Rosa")
+  for person in 0..names.size { @actors[person].client = signed_in(@login(person)) }
+}
+
+// ## What people are shown
+
+fn Season.compare_roll(self) {
+  shown = @rosa.client.send(Server.history.members())
+  for person, name in names {
+    member = shown.first_where(it => it.entry.name == name) else panic("they're on the roll")
+    (standing, until) = @model.standing(person)
+    expect (member.standing, member.until) == (standing, until.map(date_of))
+    expect member.credits == @model.credits(person)
+  }
+}
+
+fn Season.compare_terms(self) {
+  (begun, current) =
+    (@rosa.client.send(Server.history.all_terms()), @rosa.client.send(Server.terms.current()))
+  expect begun.size == @live_terms().count(it => @model.terms[it].days.first <= @model.today)
+  expect current.size == @live_terms().count(it => @model.terms[it].days.last >= @model.today)
+  listed = begun + current
+  for term in @live_terms() {
+    shown = listed.first_where(it => it.id == @term_ids[term]) else panic("it's listed")
+    services = @model.services.filter(it => it.term == term).sorted_by(it => it.days.first)
+    expect shown.holder.name == names[@model.terms[term].holder]
+    expect shown.stints.map(it => (copy it.server.name, it.span))
+      == services.map(it => (copy names[it.server], span_of(it.days)))
+    expect shown.vacancy == @model.vacancy(term).map(span_of)
+    expect shown.is_credited == @model.is_credited(term)
+  }
+}
+
+fn Season.compare_candidates(self, term: Int) {
+  holder = @model.terms[term].holder
+  shown = @actors[holder].client.send(Server.matching.options(@term_ids[term])).candidates
+  days = if @model.people[holder].is_abroad { @model.vacancy(term) } else { none }
+  expect (shown is none) == (days is none)
+  (some(candidates), some(open)) = (shown, days) else return
+  willing = numbers(names.size)
+    .filter(it => @model.people[it].is_willing and not @model.people[it].is_abroad)
+  expect candidates.map(it => (copy it.who.name, it.obstacle is none)).sorted()
+    == willing.map(it => (copy names[it], @model.is_free(it, term, open)))
+}
+
+fn Season.compare_cards(self, term: Int, person: Int) {
+  shown = @actors[person].client.send(Server.arrangements.for_term(@term_ids[term])).reversed()
+  theirs = numbers(@model.deals.size).filter(it => {
+    deal = @model.deals[it]
+    deal.term == term and (deal.stand_in == person or @model.holder_of(deal) == person)
+  })
+
+  expect shown.map(card => copy card.standing.id) == theirs.map(it => copy @deal_ids[it])
+  for at, number in theirs {
+    (deal, (has_holders, has_stand_ins)) = (copy @model.deals[number], @model.shows_phones(number))
+    expect shown[at].standing.status == @model.status(deal)
+    expect shown[at].holder_contact.phone
+      == if has_holders { @login(@model.holder_of(deal)) } else { "" }
+    expect shown[at].stand_in_contact.phone
+      == if has_stand_ins { @login(deal.stand_in) } else { "" }
+  }
+}
+
+// Returns each step that was taken, and whether it was allowed.
+fn play_season(seed: Int, step_count: Int) -> List<(Step, Bool)> {
+  var season = Season(seed), taken = List<(Step, Bool)>()
+  deck = Step.all.flat_map(step => List.filled(step.weight, step))
+  for _ in 0..step_count {
+    step = deck[season.rng.below(deck.size)]
+    (by_model, by_server) = season.take(step) else continue
+    expect (step, by_server) == (step, by_model)
+    taken.push((step, by_model))
+    season.compare_roll()
+    season.compare_terms()
+    if season.a_term() is some(term) { season.compare_candidates(term) }
+    if season.a_deal(status => status is not :ended(_) | :lapsed) is some(number) {
+      deal = copy season.model.deals[number]
+      for person in [deal.stand_in, season.a_person(true)] {
+        season.compare_cards(deal.term, person)
+      }
+    }
+  }
+
+  taken
+}
+
+test "as days pass and plans change, the server agrees with the model" (seed: u32) with scenarios {
+  set_time_limit(5m)
+  play(() => { _ = play_season(seed, 250) })
+}
+
+test "a long season has every kind of step, both accepted and refused" with scenarios {
+  set_time_limit(5m)
+  play(() => {
+    taken = play_season(1, 700)
+    expect Step.all.filter(step => not taken.has((step, true))) == []
+    expect Step.all.filter(step => step.may_be_refused and not taken.has((step, false))) == []
+  })
+}
