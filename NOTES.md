@@ -18,7 +18,7 @@ The brief is silent on these, so each says what the app does until the assembly 
 - What was agreed (the term, the people and the dates) never changes afterwards.
 - Only the secretary changes the roll, the posts, the terms and the rest period.
 - Only you say which posts you would cover, and how to reach you.
-- No term or service is struck out or cut short without a public correction, unless one side backs out before the service begins. Corrections are never changed.
+- No term or service is struck out or cut short without a public correction that says what was changed, unless one side backs out before the service begins. A correction tells only of what happened, and is never changed.
 - Nobody sees the town's records until the secretary has found them on the roll.
 - Your phone and your city or neighborhood are seen only by you, the secretary, and someone with whom you have agreed to an arrangement that still stands.
 - A request and its notes are seen only by the holder, the stand-in and the secretary.
@@ -39,13 +39,13 @@ The brief is silent on these, so each says what the app does until the assembly 
 
 ### Terms
 - A day is a day in Oaxaca, wherever the reader is. A term includes its first day and its last.
-- Nobody is named until the rest period has been entered. It is in whole months, and is the same for every post.
+- Nobody is named until the rest period has been entered. It is in whole months, and is the same for every post. A rest of two months after June 15 runs through August 15. After a month's last day, or into a month that's too short, it runs to the month's end.
 - Several people may hold one post at once, but nobody holds two terms at once.
 - A holder who lives in town is put down to serve in person, so has to be free and rested. One who lives abroad needs a stand-in, unless they say that they'll come back to serve.
 - Someone whose own term still needs a server isn't free to stand in during it.
 
 ### Arrangements
-- A holder may ask several residents who would cover the post, and any resident who is free and rested may offer. Only one arrangement for a term waits for the secretary at a time, and approving it closes the rest.
+- A holder may ask several residents who would cover the post, and any resident who is free and rested may offer. Only one arrangement for a term waits for the secretary at a time, and approving it closes the rest. Someone who tries to agree meanwhile is told that another is waiting, but not whose.
 - An arrangement covers the term's first uncovered stretch. If it's approved after that has begun, the service starts on the day of approval. Once that stretch is over, it can't be approved.
 - An approved arrangement stands until the last day of its service, which may have been cut short. A request stands until it's ended, its days have passed, or an account that agreed to it is unlinked.
 - A phone belongs to the account that saved it. The other side sees it only while that account is the one that agreed, and is still that person's. If someone gets a new account after the approval, it sees the other side's.

@@ -10,27 +10,36 @@ Open http://127.0.0.1:8081 and sign in as that admin. The first screen leads you
 
 ## What's proved
 For every mutation, including any that is added later:
-- Nobody serves two terms on one day, and no term has two servers on one day.
-- A stand-in is put down to serve only by an arrangement that three different accounts have agreed to: the holder's, the stand-in's, and that of a secretary who is neither. The service goes if the arrangement is ended. The exception is a term that has ended, which the secretary copies from the book.
-- Nobody is put down for a term that is within the rest period of another of theirs, before or after. This goes by the rest period at that moment, and leaves out a term that is being copied from the book. Counting the months between two terms is only tested.
+- Nobody serves two terms on one day, nobody holds two, and no term has two servers on one day. Every service lies within a term that is in the records.
+- A stand-in is put down to serve only by an arrangement that three different accounts have agreed to: the holder's, the stand-in's, and that of a secretary who is neither. Both sides' accounts are still theirs when it's approved, and the service goes if the arrangement is ended. The exception is a term that has ended, which the secretary copies from the book.
+- Nobody is put down for a term that is within the rest period of another of theirs, before or after. This goes by the rest period at that moment, and leaves out a term that is being copied from the book. A rest ends on the same day of the month as the service did, that many months later. If the service ended with its month, or the later month is too short, the rest runs to that month's end.
+- No term or service is struck out or cut short without a new correction that says which of those happened, to whom, and any new last day. A struck term's correction covers its services. The exception is a service that its server or its holder gives up before it begins. A correction has the term's post, holder and days, and its real author, and never tells of something that didn't happen.
 - An arrangement's term, stand-in and days never change, and nor does a correction.
-- Only a secretary or an admin changes the roll, the posts, the terms and the rest period. Only you save your contact details.
+- Only a secretary or an admin changes the roll, the posts, the terms and the rest period. Only you save your contact details and choose the posts that you would cover, and nobody unlinks their own account.
 
-For the one function that decides it:
-- The check for overlaps and rest holds someone back just when it should. That the list of candidates shows its answer is only tested.
-- A term is credited just when it has ended with someone serving its last day. That the credit is counted for the holder is only tested.
-- An arrangement's notes are read only for its two sides and the secretary. A side's contact details are read for an arrangement only once they have agreed, and while it stands.
+These are about changes, starting from an empty server. Rows from a backup or another release aren't checked again at a start.
+
+For what the server replies:
+- When an absent holder's term needs someone, they and the secretary get the list of candidates, and nobody else does. It has just the residents with an account who would cover the post. It shows as free just those who are free and rested for the term's first uncovered stretch. Their order, and which obstacle is named, are only tested.
+- On the roll and on each person's screen, their credits are the terms in their own name that have ended with someone serving the last day. So standing in earns none. Whether they're serving or resting, and when the rest ends, goes by the days that they served themselves.
+- A term's summary names its holder and everyone who served it, with their days. Which terms each list has is only tested.
+- No reply or refusal depends on your phone or your city, unless it's to you, to a secretary, or to the other side of an arrangement that you agreed to and that still stands. NOTES.md says how long one stands. This says nothing of timing, or of a new route that tells whether you have saved any.
+- An arrangement's card is made, and its notes are read, only for its two sides and the secretary. That no other reply gives a request away is only tested.
+
+The proofs take the store's word for its rows, and the sign-in's for who is calling. They say nothing of a call that panics, which saves nothing.
 
 ## What's only tested
-- These are checked on every write: nothing is struck out without a correction, only you choose the posts that you would cover, and nobody unlinks their own account.
-- Each route refuses newcomers, members and secretaries what isn't for them. An outsider's replies don't reveal a phone, an email address or that a holder has asked someone.
-- A service is accepted just when a plain model has room for it. Races, old screens, lost replies, crashes and a restart are in src/mishaps.tests.
-- Everything on the page, and the emails. No native speaker has checked the Spanish.
+- That a valid request is accepted, and the rest of NOTES.md's rules on terms and arrangements. src/seasons.tests plays months of random steps against a day-by-day model. In it days pass, people back out, move and change accounts, services are cut short, and the rest period changes.
+- Each route refuses newcomers, members and secretaries what isn't for them. An outsider's replies don't reveal an email address, or that a holder has asked someone.
+- Which day it is in Oaxaca.
+- Races, old screens, lost replies, crashes and a restart, in src/mishaps.tests.
+- The list of corrections, and the rest of what the first screen is sent, such as its count of who is free. Everything on the page, and the emails. No native speaker has checked the Spanish.
 
 The secretary is trusted to say whose each account is, and could link one of their own making to someone else. Any admin can demote or disable the others.
 
 ## Reading it
 - src/records.stet has the saved rows, and src/state.stet the tables and the rules that every change passes. src/access.stet says who may do what, src/schedule.stet who is free, and src/arranging.stet has the steps of an arrangement.
+- What the claims mean by each rule is written apart from the code, in src/promises.stet, src/availability.stet, src/privacy.stet, share/months.stet and the end of src/history.stet.
 - site/src/ has the screens. Each file's words are in a table at its top, and site/catalogs/es.json has their Spanish. `stet build` lists any that are missing.
 - `stet prove --thorough` and then `stet test --thorough --scripts` check it all. src/demo.tests has a town to take screenshots of. Run `stet accept` after changing a saved type.
 
