@@ -34,7 +34,11 @@ pub data Agenda { my_turn: List<Card>, waiting: List<Card>, personal: Personal?,
 
 export query mine(user: User, db: State, now: Now) -> Agenda {
   (viewer, today) = (access.viewer(db, user), calendar.today(now))
-  (cards, current) = (open_cards(db, viewer, today), terms.not_ended(db, today))
+  agenda_for(db, viewer, open_cards(db, viewer, today), today)
+}
+
+fn agenda_for(db: State, viewer: Viewer, cards: [Card], today: Date) -> Agenda {
+  current = terms.not_ended(db, today)
   Agenda {
     my_turn: cards.filter(card => is_my_turn(card)),
     waiting: cards.filter(card => card.my_side is not none and not is_my_turn(card)),

@@ -29,6 +29,7 @@ pub spec fn has_time_to_rest(db: State, person_id: Str, term_id: Str, days: Span
 pub spec fn rest_months(db: State) -> Int { db.town?.rest_months else 0 }
 
 pub spec fn needs_someone_during(db: State, term_id: Str, term: Term, days: Span) -> Bool {
+  opaque
   any day: Date {
     days.has(day) and term.span.has(day) and not is_served_on(db, term_id, day)
   }

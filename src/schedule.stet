@@ -20,7 +20,16 @@ pub fn obstacle(db: State, person_id: Str, term_id: Str, span: Span) -> Obstacle
   claim (result is none) == availability.is_free_and_rested(db, person_id, term_id, span)
 
   if clash(db, person_id, term_id, span) is some(found) { return found }
-  for (id, term) in db.terms_held_by(person_id) {
+  held = db.terms_held_by(person_id)
+  prove every id: Text {
+    if db.terms.row(id) is some(own) and own.holder_id == person_id { held.has((id, own)) }
+  }
+
+  for done, (id, term) in held {
+    invariant every (earlier_id, earlier) in held[..done] {
+      earlier_id == term_id or not availability.needs_someone_during(db, earlier_id, earlier, span)
+    }
+
     if id != term_id and has_uncovered_day(db, id, term, span) { return :named(term.span) }
   }
 
