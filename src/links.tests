@@ -1,6 +1,7 @@
 import calls { Seen }
 import server/scenarios
 import ./account { joined, signed_in }
+import ./cast { Cast, both_agree, name_for, replace_account }
 import ./main { play }
 import ./people { id_of, invited }
 import ./roll { Details }
@@ -49,6 +50,43 @@ test "a secretary can't unlink their own account or an equal's, or link a disabl
       name: "Back",
       home: :abroad,
     })) fails e and e.message == "That account has been disabled."
+  })
+}
+
+test "a request whose account was unlinked or disabled keeps nobody else from the term" {
+  play(() => {
+    Cast { rosa, ana, beto, cira, topil } = Cast()
+    term = name_for(rosa, ana, topil, 2028)
+    _ = both_agree(ana, beto, term)
+    rosa.client.send(
+      each(Server.links.unlink(beto.account_id), Server.people.set_disabled(beto.account_id, true))
+    )
+    rosa.approves(both_agree(ana, cira, term))
+    expect ana.servers_of(term) == ["Cira"]
+  })
+}
+
+test "someone who is given a new account can ask again for what the old one had" {
+  play(() => {
+    Cast { rosa, ana, beto, topil, .. } = Cast()
+    term = name_for(rosa, ana, topil, 2028)
+    _ = beto.offers(term)
+    rosa.approves(both_agree(ana, replace_account(rosa, beto, "second"), term))
+    expect ana.servers_of(term) == ["Beto"]
+  })
+}
+
+// As when a thief has agreed in Beto's name, and he then gets his account back.
+test "linking an account again doesn't bring back what it had agreed to" {
+  play(() => {
+    Cast { rosa, ana, beto, topil, .. } = Cast()
+    id = both_agree(ana, beto, name_for(rosa, ana, topil, 2028))
+    for is_disabled in [true, false] {
+      rosa.client.send(Server.people.set_disabled(beto.account_id, is_disabled))
+    }
+
+    rosa.client.send(Server.links.let_in(beto.account_id, beto.id))
+    expect rosa.approves(id) fails e and e.message.contains("no longer that person's")
   })
 }
 
