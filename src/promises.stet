@@ -1,17 +1,19 @@
 // What the town depends on, said of all the saved rows and without looking at the rules. It's true
 // of a new server, and `State.rules` proves that each change keeps it true.
+import time { Date }
 import ./records { Arrangement }
 import ./state { State }
 
-pub spec fn hold(db: State) -> Bool {
+pub spec fn hold(db: State, today: Date) -> Bool {
   nobody_is_in_two_places(db)
     and no_term_has_two_servers(db)
     and nobody_holds_two_terms(db)
     and stand_ins_have_agreed(db)
     and services_have_their_terms(db)
+    and open_requests_have_their_signers(db, today)
 }
 
-pub proof fn hold_at_the_start() { claim hold(State {}) }
+pub proof fn hold_at_the_start(today: Date) { claim hold(State {}, today) }
 
 // There's no day on which one person has two services.
 spec fn nobody_is_in_two_places(db: State) -> Bool {
@@ -86,4 +88,20 @@ spec fn is_signed_three_times(deal: Arrangement) -> Bool {
     and a.account_id != b.account_id
     and b.account_id != c.account_id
     and a.account_id != c.account_id
+}
+
+// Each yes on an open request is from an account that's still that side's. So a request never waits
+// for an approval that can't be given, and linking an account again brings nothing back. A later
+// day only leaves fewer requests open.
+spec fn open_requests_have_their_signers(db: State, today: Date) -> Bool {
+  every id: Text {
+    if db.arrangements.row(id) is some(deal)
+        and deal.approval is none
+        and deal.ending is none
+        and today <= deal.span.last {
+      db.terms.row(deal.term_id) is some(term)
+        and (if deal.holder_yes is some(yes) { db.links.row(yes.account_id) == term.holder_id })
+        and (if deal.stand_in_yes is some(yes) { db.links.row(yes.account_id) == deal.stand_in_id })
+    }
+  }
 }

@@ -208,7 +208,7 @@ pub State is saved_state.Stored {
 
     // The `if` leaves out the tests that break a rule on purpose.
     if not tx.skips_proof {
-      proved require if promises.hold(before) { promises.hold(after) }
+      proved require if promises.hold(before, today) { promises.hold(after, today) }
     }
   }
 }
