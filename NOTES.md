@@ -33,7 +33,7 @@ The brief is silent on these, so each says what the app does until the assembly 
 
 ### The roll
 - Someone can be on the roll, be named and serve in person with no account. They need one to agree to an arrangement.
-- Disabling an account unlinks it from the roll. What an unlinked account had agreed to can no longer be approved.
+- Disabling an account unlinks it from the roll. Unlinking ends the open requests that the account had agreed to, and linking it again doesn't bring them back.
 - The secretary says who lives in town and who lives abroad.
 - No two people on the roll, and no two posts, have the same name. A person or a post that is in the records can't be removed.
 

@@ -48,8 +48,7 @@ fn agenda_for(db: State, viewer: Viewer, cards: [Card], today: Date) -> Agenda {
 }
 
 fn open_cards(db: State, viewer: Viewer, today: Date) -> List<Card> {
-  open =
-    db.arrangements.all().to_list().filter(row => row.1.is_pending() and today <= row.1.span.last)
+  open = db.arrangements.all().to_list().filter(row => row.1.is_open(today))
   arrangements.cards(db, viewer, open.sorted_by(row => row.1.span.first), today)
 }
 

@@ -99,13 +99,12 @@ export mutation approve(staff: Staff, edit db: State, edit tx: Tx, id: Text) {
     fail calls.invalid("The holder and the stand-in both have to agree first.")
   }
 
+  // Unlinking ends a request, but an older release left it open.
   approved = Arrangement { ..saved, approval: sign(tx) }
   if not approved.counts()
       or not access.is_signed_by(db, saved, :holder)
       or not access.is_signed_by(db, saved, :stand_in) {
-    fail calls.invalid(
-      "One of the accounts that agreed is no longer that person's. They have to start again."
-    )
+    fail account_is_gone()
   }
 
   span = days_to_serve(db, saved, calendar.today(tx.now))
@@ -137,6 +136,32 @@ spec fn is_same_or_superseded(was: Arrangement?, now: Arrangement?, term_id: Str
       and request.term_id == term_id
       and request.is_pending()
       and now == Arrangement { ..request, ending: :superseded })
+}
+
+// Ends the open requests that an account agreed to, now that it has been unlinked. They could never
+// be approved, and would keep anyone else from the term.
+pub fn end_requests_from(edit db: State, edit tx: Tx, account_id: Str) {
+  today = calendar.today(tx.now)
+  rows = db.arrangements.all().to_list()
+  for done, (id, request) in rows {
+    invariant every key: Text {
+      db.arrangements.row(key) == (old db).arrangements.row(key)
+        or ((old db).arrangements.row(key) is some(was)
+          and was.is_pending()
+          and db.arrangements.row(key) == Arrangement { ..was, ending: :unlinked })
+    }
+
+    invariant every (earlier_id, earlier) in rows[..done] {
+      if earlier.is_open(today) and earlier.has_yes_from(account_id) {
+        db.arrangements.row(earlier_id)?.ending == :unlinked
+      }
+    }
+
+    if request.is_open(today) and request.has_yes_from(account_id) {
+      db.arrangements.put(id, Arrangement { ..request, ending: :unlinked })
+      notices.tell_sides(db, edit tx, request, :ended)
+    }
+  }
 }
 
 // Either side declines, withdraws, or calls off an approved arrangement before its service begins.
@@ -217,6 +242,13 @@ fn check_has_not_ended(arrangement: Arrangement, today: Date) {
       :by_stand_in => calls.invalid("The stand-in has pulled out of this arrangement.")
       :by_secretary => calls.invalid("The secretary has turned this arrangement down.")
       :superseded => calls.invalid("The term has been covered in another way.")
+      :unlinked => account_is_gone()
     }
   }
+}
+
+fn account_is_gone() -> calls.CallError {
+  calls.invalid(
+    "One of the accounts that agreed is no longer that person's. They have to start again."
+  )
 }

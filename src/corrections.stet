@@ -115,7 +115,16 @@ fn remove_services(edit db: State, term_id: Str) {
 }
 
 fn remove_arrangements(edit db: State, term_id: Str) {
-  for (id, _) in db.arrangements_for(term_id) {
+  claim if succeeds {
+    every key: Text { db.arrangements.row(key)?.term_id != term_id }
+  }
+
+  arrangements = db.arrangements_for(term_id)
+  for done, (id, _) in arrangements {
+    invariant every (seen, _) in arrangements[..done] {
+      db.arrangements.row(seen)?.term_id != term_id
+    }
+
     invariant every key: Text {
       db.arrangements.row(key) == (old db).arrangements.row(key)
         or (db.arrangements.row(key) is none

@@ -4,6 +4,7 @@ import calls
 import server/backend { Staff, Tx }
 import ./access
 import ./account
+import ./arranging
 import ./roles { Role }
 import ./roll
 import ./state { database, State }
@@ -62,11 +63,12 @@ export mutation unlink(staff: Staff, edit db: State, edit tx: Tx, account_id: Te
     roles.check_at_least(staff.role, :admin)
   }
 
-  remove_link(edit db, tx, account_id)
+  remove_link(edit db, edit tx, account_id)
 }
 
 // A secretary who could unlink their own account could then approve their own arrangement.
-pub fn remove_link(edit db: State, tx: Tx, account_id: Str) {
+pub fn remove_link(edit db: State, edit tx: Tx, account_id: Str) {
   if account_id == tx.user_id { fail calls.forbidden("You can't unlink your own account.") }
   db.links.remove(account_id)
+  arranging.end_requests_from(edit db, edit tx, account_id)
 }

@@ -57,12 +57,13 @@ test "a request whose account was unlinked or disabled keeps nobody else from th
   play(() => {
     Cast { rosa, ana, beto, cira, topil } = Cast()
     term = name_for(rosa, ana, topil, 2028)
-    _ = both_agree(ana, beto, term)
+    id = both_agree(ana, beto, term)
     rosa.client.send(
       each(Server.links.unlink(beto.account_id), Server.people.set_disabled(beto.account_id, true))
     )
     rosa.approves(both_agree(ana, cira, term))
     expect ana.servers_of(term) == ["Cira"]
+    expect ana.card(term, id).standing.status == :ended(:unlinked)
   })
 }
 

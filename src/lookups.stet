@@ -5,11 +5,8 @@ pub fn State.arrangements_for(self, term_id: Str) -> List<(Text, Arrangement)> {
   @arrangements.all_with_key(it => it.term, term_id).to_list()
 }
 
-// Those that are waiting for an answer, and whose days haven't passed.
 pub fn State.open_arrangements(self, term_id: Str, today: Date) -> List<Arrangement> {
-  @arrangements_for(term_id)
-    .map(row => row.1)
-    .filter(it => it.is_pending() and today <= it.span.last)
+  @arrangements_for(term_id).map(row => row.1).filter(it => it.is_open(today))
 }
 
 // Nobody is named until the town has chosen its rest period, so the 0 never decides anything.

@@ -129,16 +129,10 @@ pub fn PlainTown.is_open(self, deal: Deal) -> Bool {
     and @status(deal) is :awaits_holder | :awaits_stand_in | :awaits_secretary
 }
 
-fn PlainTown.has_an_old_account(self, deal: Deal) -> Bool {
-  (deal.holder_yes is some(account) and account != @people[@holder_of(deal)].account)
-    or (deal.stand_in_yes is some(account) and account != @people[deal.stand_in].account)
-}
-
 // Whether this deal's card has the holder's phone, and whether it has the stand-in's.
 pub fn PlainTown.shows_phones(self, number: Int) -> (Bool, Bool) {
   deal = @deals[number]
-  stands = @services.any(it => it.deal == number and @today <= it.days.last)
-    or (@is_open(deal) and not @has_an_old_account(deal))
+  stands = @services.any(it => it.deal == number and @today <= it.days.last) or @is_open(deal)
   (
     stands and deal.holder_yes == @people[@holder_of(deal)].account,
     stands and deal.stand_in_yes == @people[deal.stand_in].account,
@@ -247,11 +241,7 @@ pub fn PlainTown.agree(edit self, number: Int, is_by_holder: Bool) -> Bool {
 
 pub fn PlainTown.approve(edit self, number: Int) -> Bool {
   deal = copy @deals[number]
-  if @status(deal) is not :awaits_secretary
-      or @has_an_old_account(deal)
-      or not @can_go_ahead(deal) {
-    return false
-  }
+  if @status(deal) is not :awaits_secretary or not @can_go_ahead(deal) { return false }
 
   @deals[number].is_approved = true
   @cover(Service { term: deal.term, server: deal.stand_in, days: @days_left(deal), deal: number })
@@ -264,6 +254,16 @@ pub fn PlainTown.end(edit self, number: Int, ending: Ending) -> Bool {
   @services.retain(it => it.deal != number)
   @deals[number].ending = ending
   true
+}
+
+pub fn PlainTown.replace_account(edit self, person: Int) {
+  @people[person].account += 1
+  for number in 0..@deals.size {
+    deal = copy @deals[number]
+    has_agreed = (deal.holder_yes is not none and @holder_of(deal) == person)
+      or (deal.stand_in_yes is not none and deal.stand_in == person)
+    if has_agreed and @is_open(deal) { @deals[number].ending = :unlinked }
+  }
 }
 
 // ## Corrections

@@ -44,8 +44,13 @@ pub data Service { term_id: Text, server_id: Text, span: Span, basis: Basis }
 // One party's agreement.
 pub data Signature { account_id: Text, at: Moment }
 
-// Who ended an arrangement. It's superseded when its term is covered in another way.
-pub type Ending = by_holder | by_stand_in | by_secretary | superseded
+// Who or what ended an arrangement.
+pub type Ending =
+  | by_holder
+  | by_stand_in
+  | by_secretary
+  | superseded  // Its term was covered in another way.
+  | unlinked    // Before it was approved, an account that had agreed to it was unlinked.
 
 // A proposal that someone stand in for a term's holder, and who has agreed to it so far.
 pub data Arrangement {
@@ -72,10 +77,18 @@ pub fn Arrangement.counts(self) -> Bool {
 // Whether it's still waiting for someone's answer.
 pub fn Arrangement.is_pending(self) -> Bool { @approval is none and @ending is none }
 
+// Whether it's waiting for an answer, and its days haven't passed.
+pub fn Arrangement.is_open(self, today: Date) -> Bool { @is_pending() and today <= @span.last }
+
 pub type Side = holder | stand_in
 
 pub fn Arrangement.signature_of(self, side: Side) -> Signature? {
   if side is :holder { @holder_yes } else { @stand_in_yes }
+}
+
+// Whether the holder or the stand-in agreed from this account.
+pub fn Arrangement.has_yes_from(self, account_id: Str) -> Bool {
+  @holder_yes?.account_id == account_id or @stand_in_yes?.account_id == account_id
 }
 
 pub fn Arrangement.has_both_sides(self) -> Bool {

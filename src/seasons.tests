@@ -282,7 +282,7 @@ fn Season.change_the_town(edit self, step: Step) {
       set_rest(@rosa, @model.rest_months)
     }
     :new_account => {
-      @model.people[person].account += 1
+      @model.replace_account(person)
       @actors[person] = replace_account(@rosa, @actors[person], @login(person))
       save_phone(@actors[person], @login(person))
     }

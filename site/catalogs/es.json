@@ -441,7 +441,8 @@
   "uncovered: Still to be covered": "Falta cubrir",
   "under_way: Under way": "En curso",
   "unlink: Unlink": "Desvincular",
-  "unlinking_means: Its owner can no longer answer in that name. Arrangements that are already approved stand.": "Ya no podrá responder con ese nombre. Las suplencias ya aprobadas siguen en pie.",
+  "unlinked: Ended when an account was unlinked": "Se cerró al desvincular una cuenta",
+  "unlinking_means: Its owner can no longer answer in that name, and the open requests that they agreed to end. Arrangements that are already approved stand.": "Ya no podrá responder con ese nombre, y se cerrarán las solicitudes abiertas que haya aceptado. Las suplencias ya aprobadas siguen en pie.",
   "until: through {day, date, medium}": "hasta el {day, date, medium}",
   "vacant: Nobody serving": "Nadie sirve",
   "vacant: Not covered ({count})": "Sin cubrir ({count})",

@@ -20,6 +20,7 @@ table Say                             | text: Literal? {
   pulled_out(name: Text)              | `{name} said no`
   refused                             | `Ended by the secretary`
   superseded                          | `Covered in another way`
+  unlinked                            | `Ended when an account was unlinked`
   holder                              | `Holder`
   stand_in                            | `Stand-in`
   secretary                           | `Secretary`
@@ -98,6 +99,7 @@ fn status_message(card: Card) -> Say {
     :ended(:by_stand_in) => :pulled_out(card.stand_in.name)
     :ended(:by_secretary) => :refused
     :ended(:superseded) => :superseded
+    :ended(:unlinked) => :unlinked
   }
 }
 
