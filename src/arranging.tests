@@ -76,6 +76,27 @@ test "one arrangement waits for the secretary at a time, and approving it ends t
   })
 }
 
+test "two people make at most five requests a day for one term, whoever makes them" {
+  play(() => {
+    Cast { rosa, ana, beto, cira, topil } = Cast()
+    (term, later) = (name_for(rosa, ana, topil, 2028), name_for(rosa, ana, topil, 2030))
+    would_cover(beto, topil)
+    for _ in 0..3 { beto.backs_out(term, beto.offers(term)) }
+    for _ in 0..2 { ana.backs_out(term, ana.asks(beto, term)) }
+    expect beto.offers(term) fails e and e.message.ends_with("Try again tomorrow.")
+    expect ana.asks(beto, term) fails e and e.message.ends_with("Try again tomorrow.")
+
+    // That holds up no other resident, and no other term.
+    _ = (cira.offers(term), beto.offers(later))
+
+    // A scene starts at 03:00 in Oaxaca.
+    wait(20h)
+    expect beto.offers(term) fails e and e.message.ends_with("Try again tomorrow.")
+    wait(1h)
+    rosa.approves(both_agree(ana, beto, term))
+  })
+}
+
 test "either side can back out until the service begins, which frees the stand-in" {
   play(() => {
     Cast { rosa, ana, beto, topil, .. } = Cast()
