@@ -7,7 +7,7 @@ import ./corrections
 with scenarios
 
 // Who has been mailed since then, once for each mail.
-fn mailed(since: Checkpoint) -> List<Text> {
+pub fn mailed(since: Checkpoint) -> List<Text> {
   wait(30s)
   ["admin", "ana", "beto", "cira", "rosa"].flat_map(name => {
     since.outgoing_calls("MAIL {name}@example.com").map(_ => Text(name))

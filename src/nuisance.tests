@@ -1,0 +1,53 @@
+// Ana and Beto keep taking whichever steps are open to a member, all on one day. However long they
+// go on, they mustn't fill anyone's mailbox or screen.
+import calls { ExportCall, Seen }
+import random
+import server/scenarios { checkpoint, wait }
+import ./arrangements
+import ./arranging
+import ./cast { Actor, Cast, name_for, would_cover }
+import ./in_person
+import ./main { play }
+import ./notices { mailed }
+import ./posts
+
+type Step = ask | offer | agree | back_out | serve | step_back | tick_post
+
+// It doesn't matter whether the step is refused.
+fn try_step(step: Step, caller: Actor, cast: Cast, term: Str) {
+  (client, days) = (copy caller.client, caller.days(term))
+  newest = client.send(Server.arrangements.for_term(term)).first().map(card => card.standing)
+  match step {
+    :ask => _ = client.post_call(Server.arranging.ask(term, days, cast.beto.id, "Please?"))
+    :offer => _ = client.post_call(Server.arranging.offer(term, days, "I could."))
+    :agree => _ = client.post_call(Server.arranging.agree(newest?.id else return))
+    :back_out => _ = client.post_call(Server.arranging.back_out(Seen.of(newest else return), "No"))
+    :serve => _ = client.post_call(Server.in_person.serve(term, days))
+    :step_back => for stint in caller.term(term).stints {
+      _ = client.post_call(Server.in_person.step_back(stint.id))
+    }
+    :tick_post => for is_willing in [false, true] {
+      _ = client.post_call(Server.posts.set_willing(cast.topil, is_willing))
+    }
+  }
+}
+
+test "whatever two members do in a day, they cause few emails and few rows" (seed: u32)
+    with scenarios {
+  set_time_limit(3m)
+  play(() => {
+    cast = Cast()
+    term = name_for(cast.rosa, cast.ana, cast.topil, 2028)
+    would_cover(cast.beto, cast.topil)
+    wait(30s)  // for the mail that says that Ana was named
+    (since, members) = (checkpoint(), [copy cast.ana, copy cast.beto])
+    var rng = random.new(seed)
+    for _ in 0..400 {
+      try_step(Step.all[rng.below(Step.all.size)], members[rng.below(2)], cast, term)
+    }
+
+    everyone_mailed = mailed(since)
+    for name in Set.of(everyone_mailed) { expect everyone_mailed.count(it => it == name) <= 10 }
+    expect 0 < cast.rosa.client.send(Server.arrangements.for_term(term)).size <= 10
+  })
+}
