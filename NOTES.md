@@ -46,6 +46,7 @@ The brief is silent on these, so each says what the app does until the assembly 
 
 ### Arrangements
 - A holder may ask several residents who would cover the post, and any resident who is free and rested may offer. Only one arrangement for a term waits for the secretary at a time, and approving it closes the rest. Someone who tries to agree meanwhile is told that another is waiting, but not whose.
+- A holder and a resident can make five requests a day between them for one term, counting those that have ended.
 - An arrangement covers the term's first uncovered stretch. If it's approved after that has begun, the service starts on the day of approval. Once that stretch is over, it can't be approved.
 - An approved arrangement stands until the last day of its service, which may have been cut short. A request stands until it's ended, its days have passed, or an account that agreed to it is unlinked.
 - A phone belongs to the account that saved it. The other side sees it only while that account is the one that agreed, and is still that person's. If someone gets a new account after the approval, it sees the other side's.

@@ -11,6 +11,10 @@ import ./records { Arrangement, Ending, Message, Notes, Service, Signature }
 import ./schedule
 import ./state { State }
 
+// For one term and one stand-in. Each request is kept for good and mails the other side, so without
+// a limit one member could fill a mailbox and the server. Asking many people is never held up.
+const most_requests_a_day = 5
+
 // The holder asks a resident. `days` are those that the page showed as needing someone.
 export mutation ask(
   user: User,
@@ -62,6 +66,16 @@ fn propose(edit db: State, edit tx: Tx, proposal: Arrangement, message: Message)
   if db.open_arrangements(proposal.term_id, today)
       .any(it => it.stand_in_id == proposal.stand_in_id) {
     fail calls.invalid("The two of you already have a request open for this term.")
+  }
+
+  made_today = db.arrangements_for(proposal.term_id).count(((_, other)) => {
+    other.stand_in_id == proposal.stand_in_id and other.proposed_at().map(calendar.today) == today
+  })
+
+  if made_today >= most_requests_a_day {
+    fail calls.invalid(
+      "The two of you have made too many requests for this term. Try again tomorrow."
+    )
   }
 
   id = tx.new_id()

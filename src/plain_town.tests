@@ -26,6 +26,7 @@ pub data Deal {
   term: Int,
   stand_in: Int,
   days: Days,
+  made_on: Int,
   holder_yes: Int? = none,
   stand_in_yes: Int? = none,
   is_approved: Bool = false,
@@ -213,9 +214,13 @@ fn PlainTown.days_left(self, deal: Deal) -> Days {
 }
 
 pub fn PlainTown.propose(edit self, term: Int, stand_in: Int, is_by_holder: Bool) -> Bool {
-  deal = Deal { term, stand_in, days: @vacancy(term) else return false }
+  deal = Deal { term, stand_in, days: @vacancy(term) else return false, made_on: @today }
   if not @can_go_ahead(deal) or (is_by_holder and not @people[stand_in].is_willing) { return false }
-  if @deals.any(it => @is_open(it) and it.term == term and it.stand_in == stand_in) { return false }
+  theirs = @deals.filter(it => it.term == term and it.stand_in == stand_in)
+  if theirs.any(it => @is_open(it)) or theirs.count(it => it.made_on == @today) == 5 {
+    return false
+  }
+
   @deals.push(deal)
   @sign(@deals.size - 1, is_by_holder)
   true

@@ -86,6 +86,11 @@ pub fn Arrangement.signature_of(self, side: Side) -> Signature? {
   if side is :holder { @holder_yes } else { @stand_in_yes }
 }
 
+// To propose is to agree, so this is when the first side did.
+pub fn Arrangement.proposed_at(self) -> Moment? {
+  [@holder_yes?.at, @stand_in_yes?.at].filter_map(at => at).min()
+}
+
 // Whether the holder or the stand-in agreed from this account.
 pub fn Arrangement.has_yes_from(self, account_id: Str) -> Bool {
   @holder_yes?.account_id == account_id or @stand_in_yes?.account_id == account_id

@@ -373,6 +373,7 @@
   "text: The stand-in has pulled out of this arrangement.": "El suplente se retiró de esta suplencia.",
   "text: The term has been covered in another way.": "El periodo se cubrió de otra forma.",
   "text: The two of you already have a request open for this term.": "Ustedes dos ya tienen una solicitud abierta para este periodo.",
+  "text: The two of you have made too many requests for this term. Try again tomorrow.": "Ya hicieron demasiadas solicitudes para este periodo. Inténtalo de nuevo mañana.",
   "text: There have been too many attempts. Try again later.": "Hubo demasiados intentos. Inténtalo más tarde.",
   "text: There have been too many tries. Please wait a while, and try again.": "Hubo demasiados intentos. Espera un rato e inténtalo de nuevo.",
   "text: There's already a post with that name.": "Ya hay un cargo con ese nombre.",
