@@ -1,9 +1,12 @@
 import test_tabs { css }
 import server/scenarios
 import ../share/calendar { day, span }
+import ./account { signed_in }
 import ./cast { Cast, both_agree, name_for }
 import ./main { play }
 import ./in_person
+import ./links
+import ./roll
 
 with scenarios, test_tabs
 
@@ -65,5 +68,21 @@ test "a term with a stand-in is struck out only after their service is, which fr
     expect ana.client.send(Server.corrections.list()).map(it => it.change)
       == [:term_struck, :service_struck("Beto")]
     _ = name_for(rosa, beto, topil, 2028)
+  })
+}
+
+test "a secretary's corrections and approvals stay hers when the office's account is handed on" {
+  play(() => {
+    Cast { rosa, ana, beto, topil, .. } = Cast()
+    term = name_for(rosa, ana, topil, 2028)
+    id = both_agree(ana, beto, term)
+    rosa.approves(id)
+    rosa.cuts_short(term, day("2028-06-30"))
+
+    admin = signed_in("admin")
+    admin.send(Server.links.unlink(rosa.account_id))
+    admin.send(Server.links.enroll(rosa.account_id, roll.Details { name: "Eva", home: :in_town }))
+    expect ana.client.send(Server.corrections.list()).map(it => it.author) == ["Rosa"]
+    expect ana.card(term, id).approver == "Rosa"
   })
 }
