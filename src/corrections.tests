@@ -1,11 +1,14 @@
+import calls { Edit }
 import test_tabs { css }
 import server/scenarios
 import ../share/calendar { day, span }
 import ./account { signed_in }
-import ./cast { Cast, both_agree, name_for }
+import ./cast { Actor, Cast, both_agree, name_for, replace_account, set_rest }
 import ./main { play }
 import ./in_person
 import ./links
+import ./people
+import ./posts
 import ./roll
 
 with scenarios, test_tabs
@@ -84,5 +87,57 @@ test "a secretary's corrections and approvals stay hers when the office's accoun
     admin.send(Server.links.enroll(rosa.account_id, roll.Details { name: "Eva", home: :in_town }))
     expect ana.client.send(Server.corrections.list()).map(it => it.author) == ["Rosa"]
     expect ana.card(term, id).approver == "Rosa"
+  })
+}
+
+// What an admin can do afterwards to anything that a correction mentions.
+type Later = rename | rename_post | unlink | hand_on | new_account | disable | demote | change_rest
+
+fn happen(later: Later, someone: Actor) {
+  admin = Actor { client: signed_in("admin"), id: "", account_id: "" }
+  (client, account_id) = (copy admin.client, copy someone.account_id)
+  match later {
+    :rename => {
+      entry = client.send(Server.roll.list()).filter(it => it.id == someone.id)
+      was = roll.Details { name: entry[0].name, home: entry[0].home }
+      _ = client.send(Server.roll.update(someone.id, Edit.of(was, roll.Details {
+        ..was,
+        name: "Eva",
+      })))
+    }
+    :rename_post => {
+      post = copy client.send(Server.posts.list())[0].post
+      renamed = posts.Details { ..post.details, name: "Mayordomo" }
+      _ = client.send(Server.posts.update(post.id, Edit.of(post.details, renamed)))
+    }
+    :unlink => client.send(Server.links.unlink(account_id))
+    :hand_on => {
+      client.send(Server.links.unlink(account_id))
+      client.send(Server.links.enroll(account_id, roll.Details { name: "Eva", home: :in_town }))
+    }
+    :new_account => _ = replace_account(admin, someone, "second")
+    :disable => client.send(Server.people.set_disabled(account_id, true))
+    :demote => client.send(Server.people.set_role(account_id, :member))
+    :change_rest => set_rest(admin, 1)
+  }
+}
+
+test "the corrections, and who approved, read the same whatever happens afterwards" {
+  set_time_limit(2m)
+  play(() => {
+    Cast { rosa, ana, beto, cira, topil } = Cast()
+    term = name_for(rosa, ana, topil, 2028)
+    id = both_agree(ana, beto, term)
+    rosa.approves(id)
+    rosa.cuts_short(term, day("2028-06-30"))
+    rosa.client.send(Server.corrections.strike_service(Seen.of(rosa.term(term).stints[0]), "Ill"))
+    rosa.client.send(Server.corrections.strike_term(name_for(rosa, ana, topil, 2030), "A slip"))
+    at_first = cira.client.send(Server.corrections.list())
+    expect at_first.map(it => it.author) == ["Rosa", "Rosa", "Rosa"]
+
+    happen(each(Later.all), each(rosa, ana, beto))
+    expect cira.client.send(Server.corrections.list()) == at_first
+    office = Actor { ..rosa, client: signed_in("admin") }
+    expect office.card(term, id).approver == "Rosa"
   })
 }
