@@ -51,5 +51,6 @@ The brief is silent on these, so each says what the app does until the assembly 
 - An approved arrangement stands until the last day of its service, which may have been cut short. A request stands until it's ended, its days have passed, or an account that agreed to it is unlinked.
 - A phone belongs to the account that saved it. The other side sees it only while that account is the one that agreed, and is still that person's. If someone gets a new account after the approval, it sees the other side's.
 - Either side may back out until the service begins. After that only the secretary can end it, with a correction.
+- A correction and an approval keep the name that their secretary had on the day, whatever becomes of that account.
 - A term with an approved stand-in can't be struck out until their service has been.
 - People are emailed, in Spanish and English, when they're named, when it's their turn to answer, and when an arrangement or a term of theirs is decided or corrected. An email names only the post.

@@ -13,7 +13,7 @@ For every mutation, including any that is added later:
 - Nobody serves two terms on one day, nobody holds two, and no term has two servers on one day. Every service lies within a term that is in the records.
 - A stand-in is put down to serve only by an arrangement that three different accounts have agreed to: the holder's, the stand-in's, and that of a secretary who is neither. Both sides' accounts are still theirs when it's approved, and the service goes if the arrangement is ended. The exception is a term that has ended, which the secretary copies from the book.
 - Nobody is put down for a term that is within the rest period of another of theirs, before or after. This goes by the rest period at that moment, and leaves out a term that is being copied from the book. A rest ends on the same day of the month as the service did, that many months later. If the service ended with its month, or the later month is too short, the rest runs to that month's end.
-- No term or service is struck out or cut short without a new correction that says which of those happened, to whom, and any new last day. A struck term's correction covers its services. The exception is a service that its server or its holder gives up before it begins. A correction has the term's post, holder and days, and its real author, and never tells of something that didn't happen.
+- No term or service is struck out or cut short without a new correction that says which of those happened, to whom, and any new last day. A struck term's correction covers its services. The exception is a service that its server or its holder gives up before it begins. A correction has the term's post, holder and days, and its real author under the name that they had then, and never tells of something that didn't happen.
 - Each agreement on an open request is from an account that's still that person's.
 - An arrangement's term, stand-in and days never change, and nor does a correction.
 - Only a secretary or an admin changes the roll, the posts, the terms and the rest period. Only you save your contact details and choose the posts that you would cover, and nobody unlinks their own account.

@@ -103,7 +103,7 @@ fn card(db: State, viewer: Viewer, id: Str, arrangement: Arrangement, today: Dat
     holder_agreed: arrangement.holder_yes.map(yes => calendar.today(yes.at)),
     stand_in_agreed: arrangement.stand_in_yes.map(yes => calendar.today(yes.at)),
     approved: arrangement.approval.map(yes => calendar.today(yes.at)),
-    approver: arrangement.approval.map(yes => db.name_of_account(yes.account_id)),
+    approver: arrangement.approval.map(yes => db.signer_name(yes)),
     rests_until: calendar.last_day_of_rest(arrangement.span, db.rest_months()),
     message: notes.message,
     reason: notes.reason,

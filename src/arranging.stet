@@ -34,7 +34,7 @@ export mutation ask(
   propose(
     edit db,
     edit tx,
-    Arrangement { term_id, stand_in_id, span, holder_yes: sign(tx) },
+    Arrangement { term_id, stand_in_id, span, holder_yes: sign(db, tx) },
     message,
   )
 }
@@ -53,12 +53,12 @@ export mutation offer(
   propose(
     edit db,
     edit tx,
-    Arrangement { term_id, stand_in_id, span, stand_in_yes: sign(tx) },
+    Arrangement { term_id, stand_in_id, span, stand_in_yes: sign(db, tx) },
     message,
   )
 }
 
-fn sign(tx: Tx) -> Signature { Signature { account_id: tx.user_id, at: tx.now } }
+fn sign(db: State, tx: Tx) -> Signature { db.signature(tx.user_id, tx.now) }
 
 fn propose(edit db: State, edit tx: Tx, proposal: Arrangement, message: Message) -> Text {
   today = calendar.today(tx.now)
@@ -98,8 +98,8 @@ export mutation agree(user: User, edit db: State, edit tx: Tx, id: Text) {
   }
 
   db.arrangements.put(id, match side {
-    :holder => Arrangement { ..saved, holder_yes: sign(tx) }
-    :stand_in => Arrangement { ..saved, stand_in_yes: sign(tx) }
+    :holder => Arrangement { ..saved, holder_yes: sign(db, tx) }
+    :stand_in => Arrangement { ..saved, stand_in_yes: sign(db, tx) }
   })
 
   notices.tell_sides(db, edit tx, saved, :accepted)
@@ -114,7 +114,7 @@ export mutation approve(staff: Staff, edit db: State, edit tx: Tx, id: Text) {
   }
 
   // Unlinking ends a request, but an older release left it open.
-  approved = Arrangement { ..saved, approval: sign(tx) }
+  approved = Arrangement { ..saved, approval: sign(db, tx) }
   if not approved.counts()
       or not access.is_signed_by(db, saved, :holder)
       or not access.is_signed_by(db, saved, :stand_in) {

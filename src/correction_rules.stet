@@ -49,8 +49,8 @@ fn change_to(before: State, was: Service, changed: Service?) -> Change? {
   }
 }
 
-// `author` says who made the change, and when.
-pub fn corrections_are_true(before: State, after: State, author: Signature) -> Bool {
+// `account_id` and `now` say who made the change, and when.
+pub fn corrections_are_true(before: State, after: State, account_id: Str, now: Moment) -> Bool {
   after.corrections.all_changes(before.corrections, (key, _, added) => {
     (term_id, _) = key
     correction = added else return true
@@ -58,9 +58,16 @@ pub fn corrections_are_true(before: State, after: State, author: Signature) -> B
     before.posts.get(term.post_id)?.name == correction.post
       and before.roll.get(term.holder_id)?.name == correction.holder
       and term.span == correction.span
-      and correction.signature == author
+      and correction.signature
+        == Signature { account_id, at: now, name: owner_of(before, account_id) }
       and has_happened(before, after, term_id, correction.change)
   })
+}
+
+// An admin who isn't on the roll goes by their account's name.
+fn owner_of(db: State, account_id: Str) -> Text? {
+  person_id = db.links.get(account_id) else return db.names.get(account_id) else ""
+  db.roll.get(person_id)?.name
 }
 
 fn has_happened(before: State, after: State, term_id: Str, change: Change) -> Bool {

@@ -10,7 +10,7 @@ fn saying(change: Change) -> Correction {
     span: whole_year(2028),
     change,
     reason: "A slip",
-    signature: Signature { account_id: "sec", at: Moment.epoch() },
+    signature: Signature { account_id: "sec", at: Moment.epoch(), name: "sec" },
   }
 }
 
@@ -87,6 +87,8 @@ test "the correction has to name the right term, and whoever made it" {
     Correction { ..right, holder: "ana" },
     Correction { ..right, span: whole_year(2029) },
     Correction { ..right, signature: Signature { ..right.signature, account_id: "cira" } },
+    Correction { ..right, signature: Signature { ..right.signature, name: "cira" } },
+    Correction { ..right, signature: Signature { ..right.signature, name: none } },
     Correction { ..right, signature: Signature { ..right.signature, at: Moment.epoch() - 24h } },
   )
   expect refusal_of(loss, wrong).contains("just what happened")
@@ -121,4 +123,8 @@ test "only the secretary makes a correction, and it's never changed" {
   corrected.corrections.put(("betos", "1"), made)
   expect refusal_from(corrected, "sec", db => db.corrections.remove(("betos", "1")))
     .contains("never changed")
+}
+
+test "a signature that was saved without a name goes by whose its account is" {
+  expect sample().signer_name(Signature { account_id: "cira", at: Moment.epoch() }) == "cira"
 }

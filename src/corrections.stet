@@ -33,7 +33,7 @@ export query list(user: User, db: State) -> List<Listed> {
     span: saved.span,
     change: saved.change,
     reason: saved.reason,
-    author: db.name_of_account(saved.signature.account_id),
+    author: db.signer_name(saved.signature),
     day: calendar.today(saved.signature.at),
   })
 }
@@ -155,6 +155,6 @@ fn record(edit db: State, edit tx: Tx, term_id: Str, change: Change, reason: Rea
     span: term.span,
     change,
     reason,
-    signature: records.Signature { account_id: tx.user_id, at: tx.now },
+    signature: db.signature(tx.user_id, tx.now),
   })
 }

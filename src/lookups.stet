@@ -76,6 +76,14 @@ pub fn State.name_of_account(self, account_id: Str) -> Text {
   if @links.get(account_id) is some(id) { @name_of(id) } else { @names.get(account_id) else "" }
 }
 
+pub fn State.signature(self, account_id: Str, at: Moment) -> Signature {
+  Signature { account_id, at, name: @name_of_account(account_id) }
+}
+
+pub fn State.signer_name(self, signature: Signature) -> Text {
+  signature.name else @name_of_account(signature.account_id)
+}
+
 // The ids of those who would cover this post, still live in town, and have an account to answer by.
 pub fn State.residents_willing(self, post_id: Str) -> List<Text> {
   claim every id: Text {

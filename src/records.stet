@@ -41,8 +41,9 @@ pub type Basis =
 // Days of a term that one person serves, or has promised to. The rest that follows is theirs.
 pub data Service { term_id: Text, server_id: Text, span: Span, basis: Basis }
 
-// One party's agreement.
-pub data Signature { account_id: Text, at: Moment }
+// One party's agreement. It has their name as it was then, since an account can pass to someone
+// else. An older release saved none.
+pub data Signature { account_id: Text, at: Moment, name: Text? = none }
 
 // Who or what ended an arrangement.
 pub type Ending =

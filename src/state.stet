@@ -199,10 +199,9 @@ pub State is saved_state.Stored {
     )
     proved require kept_corrections
 
-    author = Signature { account_id: tx.user_id, at: tx.now }
     kept_truth = tx.keeps_rule(
       "a correction says just what happened",
-      correction_rules.corrections_are_true(before, after, author),
+      correction_rules.corrections_are_true(before, after, tx.user_id, tx.now),
     )
     proved require kept_truth
 
