@@ -1,6 +1,8 @@
 import server/scenarios { wait }
-import ../share/calendar { day, span }
-import ./cast { Cast, actor, add_post, move_home, name_during, name_for, would_cover }
+import ../share/calendar { day, span, whole_year }
+import ./cast {
+  Cast, actor, add_post, copy_from_book, move_home, name_during, name_for, would_cover,
+}
 import ./main { play }
 import ./people
 import ./in_person
@@ -38,6 +40,20 @@ test "whoever has gone longest without serving comes first" {
     found = ana.client.send(Server.matching.options(term)).candidates else []
     expect found.map(it => it.who.name) == ["Rosa", "Cira", "Beto"]
     expect found.map(it => it.has_served_this_post) == [false, true, false]
+  })
+}
+
+test "someone who is serving today isn't put first as never having served" {
+  play(() => {
+    Cast { rosa, ana, beto, cira, topil } = Cast()
+    for resident in [copy beto, copy cira] { would_cover(resident, topil) }
+    _ = (
+      name_for(rosa, beto, topil, 2027),
+      copy_from_book(rosa, cira, cira, topil, whole_year(2010)),
+    )
+    found = ana.client.send(Server.matching.options(name_for(rosa, ana, topil, 2029))).candidates
+    expect (found else []).map(it => (copy it.who.name, it.last_served, it.has_served_this_post))
+      == [("Cira", day("2010-12-31"), true), ("Beto", day("2027-03-01"), true)]
   })
 }
 
