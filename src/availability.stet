@@ -41,6 +41,22 @@ pub spec fn is_served_on(db: State, term_id: Str, day: Date) -> Bool {
   }
 }
 
+// Whether `last` is the latest day, up to today, on which they served. It's none if they never
+// have.
+pub spec fn is_last_day_served(db: State, person_id: Str, today: Date, last: Date?) -> Bool {
+  (if last is some(day) { day <= today and serves_on(db, person_id, day) }) and every day: Date {
+    if day <= today and serves_on(db, person_id, day) { last is some(latest) and day <= latest }
+  }
+}
+
+spec fn serves_on(db: State, person_id: Str, day: Date) -> Bool {
+  any id: Text {
+    db.services.row(id) is some(service)
+      and service.server_id == person_id
+      and service.span.has(day)
+  }
+}
+
 // They have ticked the post, live in town, and have an account to answer by.
 pub spec fn would_cover(db: State, person_id: Text, post_id: Text) -> Bool {
   db.willing.row((post_id, person_id)) is not none

@@ -43,6 +43,10 @@ export query options(user: User, db: State, now: Now, term_id: Text) -> Options 
           }
   }
 
+  claim if succeeds and result.candidates is some(list) {
+    is_in_turn(db, calendar.today(now), list)
+  }
+
   claim succeeds
     == (db.terms.row(term_id) is not none
       and (db.links.row(user.id) is not none or access.is_secretary(user)))
@@ -97,9 +101,25 @@ spec fn is_right_list(db: State, term_id: Str, term: Term, days: Span, list: [Ca
     }
 }
 
+// Each has the last day that they served, and nobody comes ahead of someone who has gone longer
+// without serving.
+spec fn is_in_turn(db: State, today: Date, list: [Candidate]) -> Bool {
+  every shown in list {
+    availability.is_last_day_served(db, shown.who.id, today, shown.last_served)
+  }
+    and every behind in 0..list.size {
+      every ahead in 0..behind {
+        if list[ahead].last_served is some(day) {
+          list[behind].last_served is some(later) and day <= later
+        }
+      }
+    }
+}
+
 // Those who have gone longest without serving come first, to spread the work.
 fn candidates(db: State, term_id: Str, term: Term, days: Span, today: Date) -> List<Candidate> {
   claim is_right_list(db, term_id, term, days, result)
+  claim is_in_turn(db, today, result)
 
   found = db.residents_willing(term.post_id).map(id => {
     finished = db.services_by(id).map(row => row.1).filter(service => service.span.last < today)
