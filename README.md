@@ -21,7 +21,7 @@ For every mutation, including any that is added later:
 These are about changes, starting from an empty server. Rows from a backup or another release aren't checked again at a start.
 
 For what the server replies:
-- When an absent holder's term needs someone, they and the secretary get the list of candidates, and nobody else does. It has just the residents with an account who would cover the post. It shows as free just those who are free and rested for the term's first uncovered stretch. Their order, and which obstacle is named, are only tested.
+- When an absent holder's term needs someone, they and the secretary get the list of candidates, and nobody else does. It has just the residents with an account who would cover the post. It shows as free just those who are free and rested for the term's first uncovered stretch. It gives the last day that each served, which is today for someone who is serving, and puts first those who have gone longest without. Which obstacle is named, and who knows the post, are only tested.
 - On the roll and on each person's screen, their credits are the terms in their own name that have ended with someone serving the last day. So standing in earns none. Whether they're serving or resting, and when the rest ends, goes by the days that they served themselves.
 - A term's summary names its holder and everyone who served it, with their days. Which terms each list has is only tested.
 - No reply or refusal depends on your phone or your city, unless it's to you, to a secretary, or to the other side of an arrangement that you agreed to and that still stands. NOTES.md says how long one stands. This says nothing of timing, or of a new route that tells whether you have saved any.

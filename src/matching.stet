@@ -122,17 +122,25 @@ fn candidates(db: State, term_id: Str, term: Term, days: Span, today: Date) -> L
   claim is_in_turn(db, today, result)
 
   found = db.residents_willing(term.post_id).map(id => {
-    finished = db.services_by(id).map(row => row.1).filter(service => service.span.last < today)
+    begun = db.services_by(id).map(row => row.1).filter(service => service.span.first <= today)
     Candidate {
       who: terms.who(db, id),
       obstacle: schedule.obstacle(db, id, term_id, days),
-      last_served: finished.map(service => service.span.last).max(),
-      has_served_this_post: finished.any(it => db.terms.get(it.term_id)?.post_id == term.post_id),
+      last_served: last_served(db, id, today),
+      has_served_this_post: begun.any(it => db.terms.get(it.term_id)?.post_id == term.post_id),
       has_open_request: has_open_request(db, term_id, id, today),
     }
   })
 
   found.sorted_by(it => (it.last_served is not none, it.last_served else today, it.who.name[..]))
+}
+
+fn last_served(db: State, person_id: Str, today: Date) -> Date? {
+  claim availability.is_last_day_served(db, person_id, today, result)
+
+  begun = db.services_by(person_id).map(row => row.1.span).filter(span => span.first <= today)
+  latest = try begun.max_by(span => span.last)
+  min(latest.last, today)
 }
 
 fn has_open_request(db: State, term_id: Str, person_id: Str, today: Date) -> Bool {

@@ -21,11 +21,11 @@ test "the holder is told who is free and rested, and what keeps each of the othe
 
     offered = ana.client.send(Server.matching.options(name_for(rosa, ana, topil, 2028)))
     found = offered.candidates else []
-    expect found.map(it => it.who.name) == ["Beto", "Cira", "Dani", "Eva"]
-    expect found[0].obstacle == :resting(day("2028-12-31"))
-    expect found[1].obstacle == :serving(span("2028-12-31", "2029-06-30"))
-    expect found[2].obstacle == :serves_soon(day("2029-01-01"))
-    expect found[3].obstacle is none
+    expect found.map(it => it.who.name) == ["Cira", "Dani", "Eva", "Beto"]
+    expect found[0].obstacle == :serving(span("2028-12-31", "2029-06-30"))
+    expect found[1].obstacle == :serves_soon(day("2029-01-01"))
+    expect found[2].obstacle is none
+    expect found[3].obstacle == :resting(day("2028-12-31"))
   })
 }
 
