@@ -1,8 +1,10 @@
 import calls { Seen }
 import server/scenarios { Checkpoint, checkpoint, last_as_reply, wait }
-import ./cast { Cast, both_agree, name_for, would_cover }
+import ../share/calendar { whole_year }
+import ./cast { Cast, both_agree, copy_from_book, move_home, name_for, would_cover }
 import ./main { play }
 import ./corrections
+import ./in_person
 
 with scenarios
 
@@ -61,5 +63,27 @@ test "a resident whose offer is passed over is told, as is one whose service is 
     since = checkpoint()
     rosa.client.send(Server.corrections.strike_term(term, "The assembly took it back"))
     expect mailed(since) == ["ana", "cira"]
+  })
+}
+
+test "a holder is told when the secretary puts them down to serve in person" {
+  play(() => {
+    Cast { rosa, ana, topil, .. } = Cast()
+    term = name_for(rosa, ana, topil, 2028)
+    move_home(ana, :in_town)
+    wait(30s)
+    since = checkpoint()
+    rosa.client.send(Server.in_person.serve(term, rosa.days(term)))
+    expect mailed(since) == ["ana"]
+  })
+}
+
+test "a stand-in from the book is told when their service goes with its term" {
+  play(() => {
+    Cast { rosa, ana, beto, topil, .. } = Cast()
+    term = copy_from_book(rosa, ana, beto, topil, whole_year(2026))
+    since = checkpoint()
+    rosa.client.send(Server.corrections.strike_term(term, "The wrong year"))
+    expect mailed(since) == ["ana", "beto"]
   })
 }
