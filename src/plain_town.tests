@@ -140,6 +140,19 @@ pub fn PlainTown.shows_phones(self, number: Int) -> (Bool, Bool) {
   )
 }
 
+// All that has been settled for someone, or is open between them and another.
+pub data Affairs { terms: List<Term>, services: List<Service>, requests: List<(Int, Days)> }
+
+pub fn PlainTown.affairs(self, person: Int) -> Affairs {
+  Affairs {
+    terms: @terms.filter(it => it.holder == person),
+    services: @services.filter(it => it.server == person or @terms[it.term].holder == person),
+    requests: @deals
+      .filter(it => @is_open(it) and (it.stand_in == person or @holder_of(it) == person))
+      .map(it => (it.term, it.days)),
+  }
+}
+
 // ## Naming and serving
 
 pub fn PlainTown.name(edit self, holder: Int, days: Days) -> Bool {

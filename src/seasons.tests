@@ -1,9 +1,9 @@
 // Plays months of the town's life, with steps of every kind drawn at random, on both the server and
 // plain_town.tests. After each step, the two have to agree on whether it was allowed, and on what
-// people are shown.
+// people are shown, and whoever it affects has to have been mailed.
 import calls { CallError, Seen }
 import random
-import server/scenarios { wait }
+import server/scenarios { Checkpoint, becomes_true, checkpoint, wait }
 import ../share/calendar { Span }
 import ./account { signed_in }
 import ./arrangements
@@ -53,6 +53,7 @@ type Season {
   actors: List<Actor>,
   term_ids: List<Text> = [],
   deal_ids: List<Text> = [],
+  caller: Int? = none,  // who took the last step, unless it was the secretary
 }
 
 fn Season.new(seed: Int) -> Season {
@@ -145,6 +146,7 @@ fn Season.some_days(edit self, from: Int) -> Days {
 // Returns whether the model allowed it and whether the server did, or none if there was nothing to
 // take it on.
 fn Season.take(edit self, step: Step) -> (Bool, Bool)? {
+  @caller = none
   match step {
     :name_holder | :copy_book => @add_term(step)
     :propose | :serve | :strike_term => @act_on_term(step)
@@ -193,6 +195,7 @@ fn Season.act_on_term(edit self, step: Step) -> (Bool, Bool)? {
   }
 
   is_by_holder = @coin()
+  if is_by_holder { @caller = @model.terms[term].holder }
   if step is :serve {
     caller = if is_by_holder { holder } else { copy @rosa }
     sent = attempt(() => caller.client.send(Server.in_person.serve(id, caller.days(id))))
@@ -204,6 +207,7 @@ fn Season.act_on_term(edit self, step: Step) -> (Bool, Bool)? {
     everyone,
     everyone.filter(it => not @model.people[it].is_abroad and @model.is_free(it, term, days)),
   )
+  if not is_by_holder { @caller = resident }
   made = attempt(() => if is_by_holder {
     holder.asks(@actors[resident], id)
   } else {
@@ -228,7 +232,9 @@ fn Season.act_on_deal(edit self, step: Step) -> (Bool, Bool)? {
     @coin()
   }
 
-  side = copy @actors[if is_by_holder { @model.holder_of(deal) } else { deal.stand_in }]
+  person = if is_by_holder { @model.holder_of(deal) } else { deal.stand_in }
+  side = copy @actors[person]
+  if step is :agree | :back_out { @caller = person }
   (is_allowed, sent) = match step {
     :agree => (@model.agree(number, is_by_holder), attempt(() => side.agrees(id)))
     :approve => (@model.approve(number), attempt(() => @rosa.approves(id)))
@@ -248,6 +254,7 @@ fn Season.act_on_deal(edit self, step: Step) -> (Bool, Bool)? {
 fn Season.act_on_service(edit self, step: Step) -> (Bool, Bool)? {
   (number, stint) = try @a_service()
   service = copy @model.services[number]
+  if step is :step_back { @caller = service.server }
   last = service.days.first - 1 + @rng.below(service.days.last - service.days.first + 2)
   (is_allowed, sent) = match step {
     :step_back => (
@@ -282,6 +289,7 @@ fn Season.change_the_town(edit self, step: Step) {
       set_rest(@rosa, @model.rest_months)
     }
     :new_account => {
+      @caller = person  // They have no account at the moment that their requests end.
       @model.replace_account(person)
       @actors[person] = replace_account(@rosa, @actors[person], @login(person))
       save_phone(@actors[person], @login(person))
@@ -357,15 +365,30 @@ fn Season.compare_cards(self, term: Int, person: Int) {
   }
 }
 
+// Whoever's affairs someone else has changed is mailed.
+fn Season.expect_mail(self, before: PlainTown, since: Checkpoint) {
+  for person in 0..names.size {
+    if @caller == person or @model.affairs(person) == before.affairs(person) { continue }
+    is_invited = @model.people[person].account == 0  // `invited` lowers an address's capitals.
+    mailbox = if is_invited { @login(person).lower_ascii() } else { @login(person) }
+    to_them: Text = "MAIL {mailbox}@example.com"
+    expect becomes_true(20s, () => not since.outgoing_calls(to_them).is_empty())
+  }
+
+  wait(2s)  // so that none of this step's mail is taken for the next one's
+}
+
 // Returns each step that was taken, and whether it was allowed.
 fn play_season(seed: Int, step_count: Int) -> List<(Step, Bool)> {
   var season = Season(seed), taken = List<(Step, Bool)>()
   deck = Step.all.flat_map(step => List.filled(step.weight, step))
   for _ in 0..step_count {
     step = deck[season.rng.below(deck.size)]
+    (before, since) = (copy season.model, checkpoint())
     (by_model, by_server) = season.take(step) else continue
     expect (step, by_server) == (step, by_model)
     taken.push((step, by_model))
+    if step is not :copy_book | :let_days_pass { season.expect_mail(before, since) }
     season.compare_roll()
     season.compare_terms()
     if season.a_term() is some(term) { season.compare_candidates(term) }
