@@ -53,4 +53,4 @@ The brief is silent on these, so each says what the app does until the assembly 
 - Either side may back out until the service begins. After that only the secretary can end it, with a correction.
 - A correction and an approval keep the name that their secretary had on the day, whatever becomes of that account.
 - A term with an approved stand-in can't be struck out until their service has been.
-- People are emailed, in Spanish and English, when they're named, when it's their turn to answer, and when an arrangement or a term of theirs is decided or corrected. An email names only the post.
+- People are emailed, in Spanish and English, when they're named, when it's their turn to answer, and when an arrangement or a term of theirs is decided or corrected. Copying from the book mails nobody. An email names only the post.

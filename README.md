@@ -30,7 +30,7 @@ For what the server replies:
 The proofs take the store's word for its rows, and the sign-in's for who is calling. They say nothing of a call that panics, which saves nothing.
 
 ## What's only tested
-- That a valid request is accepted, and the rest of NOTES.md's rules on terms and arrangements. src/seasons.tests plays months of random steps against a day-by-day model. In it days pass, people back out, move and change accounts, services are cut short, and the rest period changes.
+- That a valid request is accepted, and the rest of NOTES.md's rules on terms and arrangements. src/seasons.tests plays months of random steps against a day-by-day model. In it days pass, people back out, move and change accounts, services are cut short, and the rest period changes. Whoever a step affects has to be mailed.
 - Each route refuses newcomers, members and secretaries what isn't for them. An outsider's replies don't reveal an email address, or that a holder has asked someone.
 - Whatever two members do about a term, it causes only a few emails and rows in a day.
 - Which day it is in Oaxaca.

@@ -94,6 +94,7 @@ fn seen_service(db: State, seen: Seen<Stint>) -> Service {
 export mutation strike_term(_: Staff, edit db: State, edit tx: Tx, term_id: Text, reason: Reason) {
   record(edit db, edit tx, term_id, :term_struck, reason)
   notices.tell_requests_end(db, edit tx, term_id)
+  for (_, service) in db.services_in(term_id) { tell_stand_in(db, edit tx, service) }
   remove_arrangements(edit db, term_id)
   remove_services(edit db, term_id)
   db.terms.remove(term_id)

@@ -4,6 +4,7 @@ import server/backend { Tx, User }
 import ../share/calendar { Span }
 import ./access
 import ./arranging
+import ./notices
 import ./records { Service }
 import ./schedule
 import ./state { State }
@@ -18,6 +19,7 @@ export mutation serve(user: User, edit db: State, edit tx: Tx, term_id: Text, da
   span = schedule.seen_vacancy(db, term_id, days, calendar.today(tx.now))
   service = Service { term_id, server_id: term.holder_id, span, basis: :in_person }
   schedule.add_service(edit db, tx.new_id(), service)
+  notices.tell(db, edit tx, term.holder_id, :put_down, term_id)
   arranging.supersede_requests(edit db, edit tx, term_id)
 }
 

@@ -15,6 +15,7 @@ import ./state { database, State }
 // The server doesn't know which language someone reads, so each notice is in both.
 pub table Event | spanish: Str                          | english: Str {
   named         | "Te nombraron para un cargo"          | "You have been named to a post"
+  put_down      | "Te anotaron para servir en persona"  | "You have been put down to serve in person"
   proposed      | "Una suplencia espera tu respuesta"   | "An arrangement is waiting for your answer"
   agreed        | "Una suplencia espera tu aprobación"  | "An arrangement is waiting for your approval"
   accepted      | "Aceptaron tu propuesta de suplencia" | "Your proposal has been accepted"
