@@ -1,15 +1,23 @@
 // The rows that the server saves. A form shows the message that follows each `where`.
 import text_search
 import time { Date }
+import unicode
 import ../share/calendar { Span }
 
 pub type Name = Text
   where not it.is_blank() and it.char_count() <= 100, "Enter a name of up to 100 characters."
 
-// Accents, capitals and extra spaces don't make a name another one.
+// Accents, capitals, extra spaces and characters that can't be seen don't make a name another one.
 pub fn is_same_name(a: Str, b: Str) -> Bool { name_key(a) == name_key(b) }
 
-fn name_key(name: Str) -> Text { text_search.fold(name).words().list().join(" ") }
+fn name_key(name: Str) -> Text {
+  var visible = ""
+  for c in name.chars {
+    if not unicode.is_default_ignorable(c) { visible.push_char(c) }
+  }
+
+  text_search.fold(visible).words().list().join(" ")
+}
 
 expect is_same_name("José Luna", " JOSE  luna") and not is_same_name("José Luna", "José Lunas")
 
