@@ -1,13 +1,19 @@
 # Notes
 
 ## Open questions
-The brief is silent on these, so each says what the app does until the assembly decides otherwise.
+The brief is silent on these, so each says what the app does until the assembly decides otherwise. Settle 1, 3 and 6 before a release, since each lets one person get around the three agreements.
 
-1. **Do terms from before the app need three agreements?** They were agreed on paper, and leaving them out would show tired people as rested. So the secretary alone may copy a term that has already ended from the town's book. The history marks it as copied, and today's rest period isn't held against it.
+1. **Do terms from before the app need three agreements?** They were agreed on paper, and leaving them out would show tired people as rested. So the secretary alone may copy a term that has already ended from the town's book. The history marks it as copied, and today's rest period isn't held against it. Any term that has ended will do, even yesterday's, so the secretary alone can give someone a credit and someone else a rest, and neither is mailed. The alternative is to take only terms that ended before a day that the assembly sets.
 2. **Does a new rest period undo what was already settled?** No. It applies to whatever is settled from then on, counting from each person's last day served. A settled term that it leaves short of rest is pointed out to the secretary.
-3. **Is there credit for a term that nobody finished?** No. The holder is credited once the term has ended, if somebody was serving on its last day.
+3. **Is there credit for a term that nobody finished?** No. The holder is credited once the term has ended, if somebody was serving on its last day. One day is enough, so a holder who is abroad can press "Serve in person" on the last day and be credited for an empty year. Nobody approves that or is mailed, though the history shows the one day. The alternatives are for the secretary to confirm it, or for credit to need a share of the term's days.
 4. **May someone who is resting be named?** Only if they live abroad. They can then arrange a stand-in, but can't serve in person until they have rested.
 5. **Does a short stint earn the whole rest?** Yes, counted from its last day. Its server may still go back to that same term.
+6. **Is one secretary trusted to say whose each account is?** Yes. They can unlink a holder and a resident, link two accounts of their own, and so give all three agreements. Neither person is mailed. The alternatives are to mail an account when it's unlinked, or to have an admin confirm each replacement.
+7. **May a secretary correct a service or a term of their own?** Yes, with a public correction, though they can't approve their own arrangement. So they can strike out their own service, and its rest. The alternative is to need another secretary or an admin.
+8. **Is renaming a person or a post a correction?** No. The history then shows the new name for every past term, and nothing records the old one. The alternative is a public correction for each renaming.
+9. **What if an approved stand-in moves abroad?** The term still reads as covered, and the secretary has to think of correcting it. The alternative is to point it out on their first screen.
+10. **May a resident learn that another arrangement is waiting?** Yes, if they try to agree to the same term, though not whose it is. The alternative is to let several wait, and have the secretary choose.
+11. **Should the server refuse to start on rows that break a rule?** It starts. Only a faulty release could have saved such rows, and the secretary can strike them out, but nothing points them out. The alternative is to check at each upgrade, and stay down until they're mended.
 
 ## Rules that must always hold
 - Nobody serves two terms on the same day, and no term is served by two people on the same day.

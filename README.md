@@ -31,13 +31,13 @@ The proofs take the store's word for its rows, and the sign-in's for who is call
 
 ## What's only tested
 - That a valid request is accepted, and the rest of NOTES.md's rules on terms and arrangements. src/seasons.tests plays months of random steps against a day-by-day model. In it days pass, people back out, move and change accounts, services are cut short, and the rest period changes. Whoever a step affects has to be mailed.
-- Each route refuses newcomers, members and secretaries what isn't for them. An outsider's replies don't reveal an email address, or that a holder has asked someone.
+- Each route refuses newcomers, members and secretaries what isn't for them. An outsider's replies don't reveal an email address, or that a holder has asked someone. NOTES.md's tenth question has the exception.
 - Whatever two members do about a term, it causes only a few emails and rows in a day.
 - Which day it is in Oaxaca.
 - Races, old screens, lost replies, crashes and a restart, in src/mishaps.tests.
 - The list of corrections, and the rest of what the first screen is sent, such as its count of who is free. Everything on the page, and the emails. No native speaker has checked the Spanish.
 
-The secretary is trusted to say whose each account is, and could link one of their own making to someone else. Any admin can demote or disable the others.
+The secretary is trusted to say whose each account is, and could link one of their own making to someone else. The proofs go by ids, so they don't stop the secretary from renaming someone in the history. Nor do they say that a holder who is put down in person really came. That nobody is put down in person for days that have passed, except when they're named, is only tested. Any admin can demote or disable the others.
 
 ## Reading it
 - src/records.stet has the saved rows, and src/state.stet the tables and the rules that every change passes. src/access.stet says who may do what, src/schedule.stet who is free, and src/arranging.stet has the steps of an arrangement.
