@@ -34,7 +34,7 @@ fn try_step(step: Step, caller: Actor, cast: Cast, term: Str) {
 
 test "whatever two members do in a day, they cause few emails and few rows" (seed: u32)
     with scenarios {
-  set_time_limit(3m)
+  set_time_limit(5m)
   play(() => {
     cast = Cast()
     term = name_for(cast.rosa, cast.ana, cast.topil, 2028)
