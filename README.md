@@ -31,7 +31,7 @@ The proofs take the store's word for its rows, and the sign-in's for who is call
 
 ## What's only tested
 - That a valid request is accepted, and the rest of NOTES.md's rules on terms and arrangements. src/seasons.tests plays months of random steps against a day-by-day model. In it days pass, people back out, move and change accounts, services are cut short, and the rest period changes. Whoever a step affects has to be mailed.
-- Each route refuses newcomers, members and secretaries what isn't for them. An outsider's replies don't reveal an email address, or that a holder has asked someone. NOTES.md's tenth question has the exception.
+- Each route refuses newcomers, members and secretaries what isn't for them. An outsider's replies don't reveal an email address, or that a holder has asked someone. The exception is that someone who tries to agree to a term is told if another arrangement is waiting.
 - Whatever two members do about a term, it causes only a few emails and rows in a day.
 - Which day it is in Oaxaca.
 - Races, old screens, lost replies, crashes and a restart, in src/mishaps.tests.
