@@ -128,7 +128,7 @@ const only_for_secretaries: List<Text> = [
   "/_calls/contacts/of_person",
   "/_calls/arranging/approve",
   "/_calls/arranging/refuse",
-  "/_calls/town/* except /_calls/town/decisions",
+  "/_calls/town/* except /_calls/town/decisions /_calls/town/start_day",
   "/_calls/roll/* except /_calls/roll/list",
   "/_calls/posts/* except /_calls/posts/list /_calls/posts/set_willing",
 ]

@@ -16,6 +16,8 @@ pub fn State.rest_months(self) -> records.RestMonths {
   @town?.rest_months else 0
 }
 
+pub fn State.start_day(self) -> Date? { @town?.start_day }
+
 pub fn State.terms_held_by(self, person_id: Str) -> List<(Text, Term)> {
   claim result == @terms.entries().filter(row => row.1.holder_id == person_id)
 

@@ -5,7 +5,7 @@ import server/backend { Staff, Tx }
 import ../share/calendar { Span }
 import ./access
 import ./notices
-import ./records { Service, Term }
+import ./records { Service, Term, Town }
 import ./schedule
 import ./state { State }
 
@@ -13,8 +13,10 @@ pub data Naming { post_id: Text, holder_id: Text, first: Date, last: Date }
 
 // Returns the term's id. A holder who lives in town is put down to serve it in person.
 export mutation name_holder(_: Staff, edit db: State, edit tx: Tx, naming: Naming) -> Text {
+  today = calendar.today(tx.now)
+  _ = settle_start_day(edit db, today)
   term = checked_term(db, naming)
-  if term.span.last < calendar.today(tx.now) {
+  if term.span.last < today {
     fail calls.invalid("That term has ended. Copy it from the book, under History.", field: "last")
   }
 
@@ -38,8 +40,10 @@ export mutation copy_from_book(
   naming: Naming,
   server_id: Text?,
 ) -> Text {
+  today = calendar.today(tx.now)
+  _ = settle_start_day(edit db, today)
   term = checked_term(db, naming)
-  if calendar.today(tx.now) <= term.span.last {
+  if today <= term.span.last {
     fail calls.invalid("Only a term that has ended can be copied from the book.", field: "last")
   }
 
@@ -51,12 +55,16 @@ export mutation copy_from_book(
   term_id
 }
 
+// Returns the town's start day. One that was saved without it starts today.
+fn settle_start_day(edit db: State, today: Date) -> Date {
+  town = db.town else fail calls.invalid("Enter the rest period first, under Posts.")
+  start_day = town.start_day else today
+  db.town = Town { ..town, start_day }
+  start_day
+}
+
 fn checked_term(db: State, naming: Naming) -> Term {
   Naming { post_id, holder_id, first, last } = naming
-  if db.town is none {
-    fail calls.invalid("Enter the rest period first, under Posts.")
-  }
-
   _ = access.post(db, post_id)
   holder = access.person(db, holder_id)
   if last < first {

@@ -73,3 +73,12 @@ test "a post and a person stay once they're in the records" {
     ) fails e and e.message.contains("stay on the roll")
   })
 }
+
+test "a town that was saved without a start day gets one with its next term, and keeps it" {
+  var db = State { town: Town { name: "Yalina", rest_months: 12 } }
+  for today in [day("2027-06-01"), day("2027-06-02")] {
+    expect settle_start_day(edit db, today) == day("2027-06-01")
+  }
+
+  expect db.town == Town { name: "Yalina", rest_months: 12, start_day: day("2027-06-01") }
+}

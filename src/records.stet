@@ -24,7 +24,8 @@ expect is_same_name("José Luna", " JOSE  luna") and not is_same_name("José Lun
 pub type RestMonths = Int where 0 <= it <= 240, "Enter a number of months from 0 to 240."
 
 // What the assembly has decided. Nobody can be named until the secretary has entered it.
-pub data Town { name: Name, rest_months: RestMonths }
+// `start_day` is when that was first done. An older release saved none.
+pub data Town { name: Name, rest_months: RestMonths, start_day: Date? = none }
 
 pub type Home = in_town | abroad
 

@@ -1,5 +1,6 @@
 // The rules about who may change what. `State.rules` applies them to every change, and each
 // compares the State before it with the State after it.
+import time { Date }
 import ./state { State }
 
 pub fn only_own_name(before: State, after: State, account_id: Str) -> Bool {
@@ -13,6 +14,14 @@ pub fn records_are_untouched(before: State, after: State) -> Bool {
     and after.posts.all_changes(before.posts, (_, _, _) => false)
     and after.terms.all_changes(before.terms, (_, _, _) => false)
     and after.corrections.all_changes(before.corrections, (_, _, _) => false)
+}
+
+// It's the day on which it was set, and that's no later than when the town or a term is entered.
+pub fn start_day_is_fixed(before: State, after: State, today: Date) -> Bool {
+  if before.town?.start_day is some(day) { return after.town?.start_day == day }
+  if after.town?.start_day is some(day) { return day == today }
+  (after.town is none) == (before.town is none)
+    and after.terms.all_changes(before.terms, (_, _, term) => term is none)
 }
 
 pub fn keeps_own_link(before: State, after: State, account_id: Str) -> Bool {

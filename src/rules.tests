@@ -2,15 +2,15 @@
 // rule were weakened or removed.
 import server/private_rows { Private }
 import server/saved_state
-import ../share/calendar { whole_year }
+import ../share/calendar { day, whole_year }
 import ./records { Contact, Person, Post, Service, Term, Town }
 import ./roles { Role }
 
 // Ana lives abroad. Beto, Cira and the secretary live in town. Each has the same id on the roll as
 // their account has, and that is their name too. Ana and Beto hold terms in 2028, when he serves
-// his own, and he also holds one in 2029.
+// his own, and he also holds one in 2029. The rules run on the last day of 1969.
 pub fn sample() -> State {
-  var db = State { town: Town { name: "Yalina", rest_months: 12 } }
+  var db = State { town: yalina() }
   for id in ["ana", "beto", "cira", "sec"] {
     db.roll.put(id, Person { name: id, home: if id == "ana" { :abroad } else { :in_town } })
     db.links.put(id, id)
@@ -34,6 +34,10 @@ pub fn sample() -> State {
   db
 }
 
+pub fn yalina() -> Town {
+  Town { name: "Yalina", rest_months: 12, start_day: day("1969-01-01") }
+}
+
 // Returns the name of the rule that refuses this edit, or "" if it's allowed. The account "sec" is
 // the secretary's.
 pub fn refusal(account_id: Str, make_edit: fn(edit State)) -> Text {
@@ -54,9 +58,31 @@ test "only the secretary can set someone else's name" {
 }
 
 test "only the secretary changes the rest period" {
-  no_rest = Town { name: "Yalina", rest_months: 0 }
+  no_rest = Town { ..yalina(), rest_months: 0 }
   expect refusal("sec", db => { db.town = no_rest }) == ""
   expect refusal("ana", db => { db.town = no_rest }).contains("the town's records")
+}
+
+test "the start day never changes" {
+  changed: Town? = each(
+    some(Town { ..yalina(), start_day: day("1969-12-31") }),
+    some(Town { ..yalina(), start_day: none }),
+    none,
+  )
+  expect refusal("sec", db => { db.town = changed }).contains("start day")
+}
+
+test "a town starts on the day that it's entered, or else with its next term" {
+  unstarted = Town { ..yalina(), start_day: none }
+  expect refusal_from(State {}, "sec", db => { db.town = unstarted }).contains("start day")
+  older = State { ..sample(), town: unstarted }
+  term = Term { post_id: "topil", holder_id: "ana", span: whole_year(2030) }
+  expect refusal_from(older, "sec", db => db.terms.put("new", term)).contains("start day")
+
+  before = each(State {}, older)
+  expect refusal_from(before, "sec", db => { db.town = yalina() }).contains("start day")
+  from_today = Town { ..yalina(), start_day: day("1969-12-31") }
+  expect refusal_from(before, "sec", db => { db.town = from_today }) == ""
 }
 
 test "only the secretary changes the roll, or says whose an account is" {

@@ -1,7 +1,7 @@
 // As in rules.tests, these break each rule on purpose.
 import ../share/calendar { Span, span, whole_year }
 import ./records { Basis, Term, Town }
-import ./rules { refusal, refusal_from, sample }
+import ./rules { refusal, refusal_from, sample, yalina }
 
 fn serve(edit db: State, server_id: Str, term_id: Str, days: Span, basis: Basis = :in_person) {
   db.services.put("new", Service { term_id, server_id, span: days, basis })
@@ -20,7 +20,7 @@ test "no term has two servers on one day" {
 test "whoever serves gets to rest, for as long as the assembly has chosen" {
   expect refusal("sec", db => serve(edit db, "beto", "later", whole_year(2029))).contains("rest")
   without_rest = refusal("sec", db => {
-    db.town = Town { name: "Yalina", rest_months: 0 }
+    db.town = Town { ..yalina(), rest_months: 0 }
     serve(edit db, "beto", "later", whole_year(2029))
   })
 

@@ -123,6 +123,12 @@ pub State is saved_state.Stored {
     )
     proved require kept_records
 
+    kept_start_day = tx.keeps_rule(
+      "the start day is set once, to that day",
+      rules.start_day_is_fixed(before, after, today),
+    )
+    proved require kept_start_day
+
     kept_own_link = tx.keeps_rule(
       "nobody unlinks their own account",
       rules.keeps_own_link(before, after, tx.user_id),

@@ -1,6 +1,8 @@
-// The town's name, and the rest period that its assembly has chosen.
+// The town's name, the rest period that its assembly has chosen, and its start day.
 import calls { Edit }
-import server/backend { Staff, User }
+import time { Date }
+import server/backend { Staff, Tx, User }
+import ../share/calendar
 import ./access
 import ./records { Name, RestMonths, Town }
 import ./state { State }
@@ -17,10 +19,25 @@ fn saved_decisions(db: State) -> Decisions? {
   db.town.map(town => Decisions { name: town.name, rest_months: town.rest_months })
 }
 
-export mutation save(_: Staff, edit db: State, change: Edit<Decisions?>) -> Decisions? {
+export query start_day(user: User, db: State) -> Date? {
+  _ = access.viewer(db, user)
+  db.start_day()
+}
+
+export mutation save(
+  _: Staff,
+  edit db: State,
+  edit tx: Tx,
+  change: Edit<Decisions?>,
+) -> Decisions? {
   chosen = change.over(saved_decisions(db))
     else fail calls.invalid("Enter the town's name and its rest period.")
 
-  db.town = Town { name: chosen.name, rest_months: chosen.rest_months }
+  db.town = Town {
+    name: chosen.name,
+    rest_months: chosen.rest_months,
+    start_day: if db.town is none { calendar.today(tx.now) } else { db.start_day() },
+  }
+
   chosen
 }

@@ -229,6 +229,7 @@
   "stand_in: Served by a stand-in": "Sirve un suplente",
   "stand_in: Stand-in": "Suplente",
   "stand_in: Stand-in: {names}": "Suplente: {names}",
+  "start_day: The town''s start day is {day, date, long}.": "El día de inicio del pueblo es el {day, date, long}.",
   "step_agree: You both agree, and the secretary approves.": "Los dos aceptan, y la secretaría aprueba.",
   "step_back: I need a stand-in after all": "Al final sí necesito suplente",
   "step_credit: You get the credit, and they get the rest period.": "El cargo te cuenta a ti, y el descanso es para quien sirvió.",

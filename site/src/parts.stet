@@ -3,6 +3,7 @@ import avatar { Avatar }
 import icons { Icon }
 import locale
 import messages
+import time { Date }
 import widgets/dialog
 import ../../share/calendar { Span }
 import ../../src/contacts
@@ -12,6 +13,7 @@ table Say | text: Literal? {
   cancel  | `Cancel`
   in_town | `Lives in town`
   abroad  | `Lives abroad`
+  start_day(day: Date) | `The town''s start day is {day, date, long}.`
 }
 
 Say is translated
@@ -68,6 +70,8 @@ pub view HomeLabel(home: Home) {
 }
 
 pub fn span_text(span: Span) -> Text { "{locale.date(span.first)} – {locale.date(span.last)}" }
+
+pub fn start_day_text(day: Date) -> Text { say(:start_day(day)) }
 
 pub view ContactLine(contact: contacts.Details) {
   if not contact.phone.is_blank() or not contact.place.is_blank() {

@@ -38,6 +38,7 @@ Say is translated
 view PostsScreen() at "/posts" in Shell {
   live me = await Server.account.me()
   live decisions = await Server.town.decisions()
+  live start_day = await Server.town.start_day()
   live listed_posts = await Server.posts.list()
   live is_resident = @me.home == :in_town
   var is_adding = false
@@ -53,7 +54,8 @@ view PostsScreen() at "/posts" in Shell {
   <div class="row notice">
     <Icon name={icons.moon}/>
     <p>
-      {say(if @decisions is some(chosen) { :rest(chosen.rest_months) } else { :no_rest_yet })}
+      <span>{say(if @decisions is some(chosen) { :rest(chosen.rest_months) } else { :no_rest_yet })}</span>
+      if @start_day is some(day) { " " <span>{parts.start_day_text(day)}</span> }
     </p>
     if @me.is_secretary { <a class="end" href="/town">{say(:set_rest)}</a> }
   </div>

@@ -4,6 +4,7 @@ import messages
 import widgets/toasts
 import ../../src/town
 import ./layout { Field, Shell }
+import ./parts
 
 table Say  | text: Literal? {
   title    | `Rest period`
@@ -19,6 +20,7 @@ Say is translated
 
 view TownScreen() at "/town" in Shell {
   live decisions = await Server.town.decisions()
+  live start_day = await Server.town.start_day()
   var draft = Draft.of(@decisions)
 
   <title>{say(:title)}</title>
@@ -40,6 +42,7 @@ view TownScreen() at "/town" in Shell {
       value={edit @draft.rest_months}
       required
     />
+    if @start_day is some(day) { <p>{parts.start_day_text(day)}</p> }
     <footer><button class="primary">{say(:save)}</button></footer>
   </form>
 }
