@@ -1,8 +1,8 @@
 // The people and the town that scenes begin with. A scene starts on Monday 2027-03-01.
 import calls { Edit, Seen }
 import time { Date }
-import server/scenarios { TestClient }
-import ../share/calendar { Span, whole_year }
+import server/scenarios { TestClient, wait }
+import ../share/calendar { Span, day, whole_year }
 import ./account { joined, signed_in }
 import ./arrangements { Card }
 import ./arranging
@@ -35,6 +35,15 @@ pub fn Cast.new() -> Cast {
     topil: add_post(rosa, "Topil"),
     rosa,
   }
+}
+
+// Lets time pass until this day. A session lasts 30 days, so everyone signs in again.
+pub fn Cast.wait_until(edit self, date: Str) {
+  wait(24h * time.days_between(calendar.today(Clock.now()), day(date)), jumps: 1)
+  @rosa.client = signed_in("Rosa")
+  @ana.client = signed_in("Ana")
+  @beto.client = signed_in("Beto")
+  @cira.client = signed_in("Cira")
 }
 
 pub fn actor(name: Str, home: Home, role: Role = :member) -> Actor {

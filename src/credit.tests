@@ -1,0 +1,85 @@
+// A holder's credit goes by how many of the term's days were served. The start day is 2027-03-01.
+import test_tabs { css }
+import server/scenarios
+import ../share/calendar { day, span }
+import ./cast { Actor, Cast, both_agree, name_during, name_for }
+import ./history
+import ./in_person
+import ./main { play }
+
+with scenarios, test_tabs
+
+fn credits(someone: Actor) -> Int {
+  someone.client.send(Server.history.of_person(someone.id)).member.credits
+}
+
+// What the term's screen says of its holder's credit.
+fn verdict(someone: Actor, term: Str) -> List<Text> {
+  someone.client.open_tab("/terms/{term}").texts(css(".holder .badge, .holder .days-served"))
+}
+
+test "a holder who turns up for the last day of an empty year has no credit, and rests" {
+  play(() => {
+    var cast = Cast()
+    term = name_for(cast.rosa, cast.ana, cast.topil, 2028)
+    cast.wait_until("2028-12-31")
+    cast.ana.client.send(Server.in_person.serve(term, cast.ana.days(term)))
+    cast.wait_until("2029-01-01")
+    ana = cast.cira.client.send(Server.history.of_person(cast.ana.id)).member
+    expect ana.credits == 0 and ana.standing is :resting
+    expect verdict(cast.cira, term) == ["No credit", "1 of 366 days served"]
+  })
+}
+
+test "a holder who serves all but the last day has the credit" {
+  play(() => {
+    var cast = Cast()
+    term = name_for(cast.rosa, cast.beto, cast.topil, 2028)
+    cast.rosa.cuts_short(term, day("2028-12-30"))
+    cast.wait_until("2029-01-01")
+    expect credits(cast.beto) == 1
+    expect verdict(cast.cira, term) == ["Credited", "365 of 366 days served"]
+  })
+}
+
+test "exactly half isn't enough, and one more day is, once the term has ended" {
+  play(() => {
+    (last, served, earned) = each(("2028-07-01", 183, 0), ("2028-07-02", 184, 1))
+    var cast = Cast()
+    term = name_for(cast.rosa, cast.ana, cast.topil, 2028)
+    cast.rosa.approves(both_agree(cast.ana, cast.beto, term))
+    cast.rosa.cuts_short(term, day(last))
+    cast.wait_until("2028-12-31")
+    expect credits(cast.ana) == 0
+    cast.wait_until("2029-01-01")
+    expect credits(cast.ana) == earned and credits(cast.beto) == 0
+    expect verdict(cast.cira, term)[1..] == ["{served} of 366 days served"]
+  })
+}
+
+test "the days of everyone who served are added up" {
+  play(() => {
+    (approved_on, served, earned) = each(("2028-09-30", 91 + 93, 1), ("2028-10-01", 91 + 92, 0))
+    var cast = Cast()
+    term = name_for(cast.rosa, cast.ana, cast.topil, 2028)
+    cast.rosa.approves(both_agree(cast.ana, cast.beto, term))
+    cast.rosa.cuts_short(term, day("2028-03-31"))
+    cast.wait_until(approved_on)
+    cast.rosa.approves(both_agree(cast.ana, cast.cira, term))
+    cast.wait_until("2029-01-01")
+    expect credits(cast.ana) == earned
+    expect verdict(cast.cira, term)[1..] == ["{served} of 366 days served"]
+  })
+}
+
+test "days before the start day that nobody is down for aren't counted" {
+  play(() => {
+    var cast = Cast()
+    term = name_during(cast.rosa, cast.ana, cast.topil, span("2026-05-01", "2027-04-30"))
+    cast.wait_until("2027-03-11")
+    cast.rosa.approves(both_agree(cast.ana, cast.beto, term))
+    cast.wait_until("2027-05-01")
+    expect credits(cast.ana) == 1
+    expect verdict(cast.cira, term) == ["Credited", "51 of 61 days served"]
+  })
+}
