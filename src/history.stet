@@ -6,6 +6,7 @@ import ../share/calendar
 import ../share/months
 import ./access
 import ./availability
+import ./earning
 import ./records
 import ./roll
 import ./state { State }
@@ -103,12 +104,10 @@ spec fn is_right(db: State, shown: Member, today: Date) -> Bool {
     and is_right_end(db, shown.entry.id, today, shown.standing, shown.until)
 }
 
-// One for each term in their name that has ended, with someone serving its last day.
+// One for each term in their name that has earned one.
 spec fn credits_of(db: State, person_id: Str, today: Date) -> Int {
   db.terms.entries().count(((id, term)) => {
-    term.holder_id == person_id
-      and term.span.last < today
-      and availability.is_served_on(db, id, term.span.last)
+    term.holder_id == person_id and earning.has_earned_credit(db, id, term, today)
   })
 }
 

@@ -6,7 +6,7 @@ import ./arrangements { Status }
 import ./history { Standing }
 import ./records { Ending }
 
-// Day 0 is 2027-03-01, when a scene starts.
+// Day 0 is 2027-03-01, when a scene starts. It's the town's start day.
 pub fn date_of(day: Int) -> Date {
   Date { year: 2027, month: 3, day: 1 }.plus_days(day) else panic("a date")
 }
@@ -95,8 +95,16 @@ pub fn PlainTown.vacancy(self, term: Int) -> Days? {
   Days { first, last }
 }
 
+// How many of its days were served, and how many count.
+pub fn PlainTown.tally(self, term: Int) -> (Int, Int) {
+  days = @terms[term].days
+  counted = days.all().filter(day => day >= 0 or not days.has(0) or @is_covered(term, day))
+  (counted.count(day => @is_covered(term, day)), counted.size)
+}
+
 pub fn PlainTown.is_credited(self, term: Int) -> Bool {
-  @terms[term].days.last < @today and @is_covered(term, @terms[term].days.last)
+  (served, counted) = @tally(term)
+  @terms[term].days.last < @today and served > counted - served
 }
 
 pub fn PlainTown.credits(self, person: Int) -> Int {

@@ -3,6 +3,7 @@ import time { Date }
 import server/backend { Now, User }
 import ../share/calendar { Span }
 import ./access
+import ./earning
 import ./records { Service, Term }
 import ./schedule
 import ./state { State }
@@ -109,12 +110,7 @@ pub fn summary(db: State, id: Str, term: Term, today: Date) -> Summary {
 
 // Whether its holder has earned the credit for a term, whoever served it.
 pub fn is_credited(db: State, term_id: Str, term: Term, today: Date) -> Bool {
-  claim result
-    == (term.span.last < today and any id: Text {
-      db.services.row(id) is some(service)
-        and service.term_id == term_id
-        and service.span.has(term.span.last)
-    })
+  claim result == earning.has_earned_credit(db, term_id, term, today)
 
   term.span.last < today and db.services_in(term_id).any(row => row.1.span.has(term.span.last))
 }
