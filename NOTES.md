@@ -1,16 +1,16 @@
 # Notes
 
 ## Open questions
-TICKET.md settles these three as faults. Each says what the app does until it's mended.
+TICKET.md settles these as faults. Each says what the app does until it's mended.
 
 1. **Do terms from before the app need three agreements?** They were agreed on paper, and leaving them out would show tired people as rested. So the secretary alone may copy a term that has already ended from the town's book. The history marks it as copied, and today's rest period isn't held against it. Any term that has ended will do, even yesterday's, so the secretary alone can give someone a credit and someone else a rest, and neither is mailed. The alternative is to take only terms that ended before a day that the assembly sets.
-3. **Is there credit for a term that nobody finished?** No. The holder is credited once the term has ended, if somebody was serving on its last day. One day is enough, so a holder who is abroad can press "Serve in person" on the last day and be credited for an empty year. Nobody approves that or is mailed, though the history shows the one day. The alternatives are for the secretary to confirm it, or for credit to need a share of the term's days.
 6. **Is one secretary trusted to say whose each account is?** Yes. They can unlink a holder and a resident, link two accounts of their own, and so give all three agreements. Neither person is mailed. The alternatives are to mail an account when it's unlinked, or to have an admin confirm each replacement.
 
 ## Rules that must always hold
 - Nobody serves two terms on the same day, and no term is served by two people on the same day.
 - Nobody is put down to serve during their rest, or so soon before a term that they have promised that they couldn't rest in between.
 - The rest falls on whoever served, and the credit goes to the holder.
+- A holder is credited just when the term has ended and more than half of its counted days were served.
 - An arrangement counts only when the holder, the stand-in and the secretary have all agreed.
 - Nobody agrees for someone else, and the three agreements come from three accounts. A secretary who is the holder or the stand-in can't approve.
 - A town's start day never changes.
@@ -46,6 +46,8 @@ TICKET.md settles these three as faults. Each says what the app does until it's 
 - A new rest period applies to whatever is settled from then on, counting from each person's last day served. A settled term that it leaves short of rest is pointed out to the secretary.
 - A short stint earns the whole rest, counted from its last day. Its server may still go back to that same term.
 - Someone who is resting may be named only if they live abroad. They can then arrange a stand-in, but can't serve in person until they have rested.
+- A term's days served are added up over everyone who served it, and exactly half earns no credit. All of its days are counted, unless it was under way on the start day. Then the earlier days that nobody is down for are left out. This goes for saved terms too, and a town with no start day yet leaves nothing out.
+- An ended term that has any day unserved shows its count, even if all of those days were left out, as in "61 of 61 days served".
 - Several people may hold one post at once, but nobody holds two terms at once.
 - A holder who lives in town is put down to serve in person, so has to be free and rested. One who lives abroad needs a stand-in, unless they say that they'll come back to serve.
 - Someone whose own term still needs a server isn't free to stand in during it.

@@ -26,6 +26,8 @@ pub fn Span.is_within(self, other: Span) -> Bool {
   other.has(@first) and other.has(@last)
 }
 
+pub fn Span.day_count(self) -> Int { time.days_between(@first, @last) + 1 }
+
 // What's left of it from `day` on.
 pub fn Span.from(self, day: Date) -> Span? {
   claim (result is none) == (@last < day)
@@ -113,4 +115,32 @@ pub fn first_gap(whole: Span, covered: [Span]) -> Span? {
   }
 
   gap
+}
+
+// How many days of `whole` are in any of `covered`.
+pub fn days_covered(whole: Span, covered: [Span]) -> Int {
+  spec days = whole.first.through(whole.last)
+  claim result == days.count(day => covered.any(span => span.has(day)))
+
+  // `next`, `from` and `to` are positions among its days.
+  var count = 0, next = 0
+  size = whole.day_count()
+  in_order = covered.sorted_by(span => span.first)
+  for done, span in in_order {
+    invariant 0 <= next <= size
+    invariant count == days[..next].count(day => covered.any(it => it.has(day)))
+    invariant every earlier in in_order[..done] {
+      next == size or time.days_between(whole.first, earlier.last) < next
+    }
+
+    from = time.days_between(whole.first, span.first).clamp(next, size)
+    to = (time.days_between(whole.first, span.last) + 1).clamp(from, size)
+    prove days[next..from].count(day => covered.any(it => it.has(day))) == 0
+    prove days[from..to].count(day => covered.any(it => it.has(day))) == to - from
+    count += to - from
+    next = to
+  }
+
+  prove days[next..].count(day => covered.any(it => it.has(day))) == 0
+  count
 }

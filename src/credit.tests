@@ -6,6 +6,9 @@ import ./cast { Actor, Cast, both_agree, name_during, name_for }
 import ./history
 import ./in_person
 import ./main { play }
+import ./records { Service, Town }
+import ./rules { sample, yalina }
+import ./terms
 
 with scenarios, test_tabs
 
@@ -74,12 +77,37 @@ test "the days of everyone who served are added up" {
 
 test "days before the start day that nobody is down for aren't counted" {
   play(() => {
+    (approved_on, served) = each(("2027-03-11", 51), ("2027-03-01", 61))
     var cast = Cast()
     term = name_during(cast.rosa, cast.ana, cast.topil, span("2026-05-01", "2027-04-30"))
-    cast.wait_until("2027-03-11")
+    cast.wait_until(approved_on)
     cast.rosa.approves(both_agree(cast.ana, cast.beto, term))
     cast.wait_until("2027-05-01")
     expect credits(cast.ana) == 1
-    expect verdict(cast.cira, term) == ["Credited", "51 of 61 days served"]
+    expect verdict(cast.cira, term) == ["Credited", "{served} of 61 days served"]
   })
+}
+
+// An older release saved no start day, and a faulty one could have saved services that overlap.
+test "a saved term's days are all counted unless it was under way on the start day, and once each" {
+  var db = sample()
+  for (id, days) in [
+    ("2", span("2028-03-01", "2028-03-31")), ("3", span("2028-03-31", "2028-04-30")),
+  ] {
+    db.services.put(id, Service { term_id: "anas", server_id: "cira", span: days, basis: :agreed })
+  }
+
+  term = db.terms.get("anas") else panic("it's in the sample")
+  for (start_day, counted) in [
+    (none, 366),
+    (some(day("2028-01-01")), 366),
+    (some(day("2028-04-01")), 306),
+    (some(day("2028-12-31")), 62),
+    (some(day("2029-01-01")), 366),
+  ] {
+    db.town = Town { ..yalina(), start_day }
+    shown = terms.summary(db, "anas", term, day("2029-01-01"))
+    expect shown.tally == terms.Tally { served: 61, counted }
+    expect shown.is_credited == (counted == 62)
+  }
 }

@@ -6,6 +6,7 @@ import ./records { Term }
 import ./state { State }
 
 pub spec fn has_earned_credit(db: State, term_id: Str, term: Term, today: Date) -> Bool {
+  opaque
   term.span.last < today and 2 * days_served(db, term_id, term) > days_counted(db, term_id, term)
 }
 
@@ -19,4 +20,16 @@ pub spec fn days_counted(db: State, term_id: Str, term: Term) -> Int {
     availability.is_served_on(db, term_id, day)
       or not (db.town?.start_day is some(start) and term.span.has(start) and day < start)
   })
+}
+
+// Whatever the start day, an empty term earns nothing, and one that was served throughout does.
+pub proof fn credit_follows_service(db: State, term_id: Str, term: Term, today: Date) {
+  claim if has_earned_credit(db, term_id, term, today) {
+    any day: Date { term.span.has(day) and availability.is_served_on(db, term_id, day) }
+  }
+
+  claim if term.span.last < today
+      and (every day: Date { if term.span.has(day) { availability.is_served_on(db, term_id, day) } }) {
+    has_earned_credit(db, term_id, term, today)
+  }
 }

@@ -81,9 +81,17 @@ pub fn member(db: State, id: Str, today: Date) -> Member {
     entry: roll.entry(db, id, access.person(db, id)),
     standing,
     until,
-    credits: db.terms_held_by(id)
-      .count(((term_id, term)) => terms.is_credited(db, term_id, term, today)),
+    credits: credits(db, id, today),
   }
+}
+
+fn credits(db: State, id: Str, today: Date) -> Int {
+  claim result == credits_of(db, id, today)
+
+  held = db.terms_held_by(id)
+  count = held.count(((term_id, term)) => terms.is_credited(db, term_id, term, today))
+  prove count == held.count(((term_id, term)) => earning.has_earned_credit(db, term_id, term, today))
+  count
 }
 
 fn standing_of(db: State, id: Str, today: Date) -> (Standing, Date?) {

@@ -27,7 +27,7 @@ test "the holder gets the credit once the term ends, and the stand-in gets the r
   })
 }
 
-test "there's no credit for a term that nobody served, or that nobody finished" {
+test "there's no credit for a term that nobody served, or that was only half served" {
   play(() => {
     Cast { rosa, ana, beto, topil, .. } = Cast()
     days = span("2027-03-01", "2027-03-02")
@@ -157,7 +157,8 @@ test "a term that ended unserved says so, and earns no credit" with test_tabs {
     _ = name_during(rosa, ana, topil, span("2027-03-01", "2027-03-01"))
     wait(24h)
     tab = ana.client.open_tab("/history")
-    expect tab.texts(css("tbody tr")) == ["Topil Mar 1, 2027 – Mar 1, 2027 Ana Nobody No credit"]
+    expect tab.texts(css("tbody tr"))
+      == ["Topil Mar 1, 2027 – Mar 1, 2027 Ana Nobody No credit 0 of 1 day served"]
     tab.click("Topil")
     expect tab.texts(css("main .badge")) == ["Nobody served", "No credit"]
   })

@@ -3,6 +3,7 @@ import time { Date }
 import server/backend { Now, User }
 import ../share/calendar { Span }
 import ./access
+import ./availability
 import ./earning
 import ./records { Service, Term }
 import ./schedule
@@ -23,6 +24,9 @@ pub data Stint {
   is_short_of_rest: Bool,
 }
 
+// How many of a term's days somebody is down for, out of those that count toward its credit.
+pub data Tally { served: Int, counted: Int }
+
 // `vacancy` is the next stretch that still needs someone.
 pub data Summary {
   key id: Text,
@@ -33,6 +37,7 @@ pub data Summary {
   stage: Stage,
   stints: List<Stint>,
   vacancy: Span?,
+  tally: Tally,
   is_credited: Bool,
 }
 
@@ -72,6 +77,7 @@ pub fn summary(db: State, id: Str, term: Term, today: Date) -> Summary {
       and result.holder.id == term.holder_id
       and db.roll.row(term.holder_id)?.name == result.holder.name
       and result.span == term.span
+      and result.tally == tally(db, id, term)
       and result.is_credited == is_credited(db, id, term, today)
   }
 
@@ -104,6 +110,7 @@ pub fn summary(db: State, id: Str, term: Term, today: Date) -> Summary {
     stage: stage(term.span, today),
     stints: stints.sorted_by(it => it.span.first),
     vacancy: schedule.vacancy(db, id, term, today),
+    tally: tally(db, id, term),
     is_credited: is_credited(db, id, term, today),
   }
 }
@@ -112,7 +119,30 @@ pub fn summary(db: State, id: Str, term: Term, today: Date) -> Summary {
 pub fn is_credited(db: State, term_id: Str, term: Term, today: Date) -> Bool {
   claim result == earning.has_earned_credit(db, term_id, term, today)
 
-  term.span.last < today and db.services_in(term_id).any(row => row.1.span.has(term.span.last))
+  Tally { served, counted } = tally(db, term_id, term)
+  term.span.last < today and 2 * served > counted
+}
+
+fn tally(db: State, term_id: Str, term: Term) -> Tally {
+  claim result.served == earning.days_served(db, term_id, term)
+  claim result.counted == earning.days_counted(db, term_id, term)
+
+  // Before the start day, somebody may have been serving whom the app never heard of.
+  known = if db.start_day() is some(start) and term.span.has(start) {
+    Span { first: start, last: term.span.last }
+  } else {
+    term.span
+  }
+
+  served = db.services_in(term_id).map(row => row.1.span)
+  prove every day: Date {
+    served.any(span => span.has(day)) == availability.is_served_on(db, term_id, day)
+  }
+
+  Tally {
+    served: calendar.days_covered(term.span, served),
+    counted: calendar.days_covered(term.span, served + [known]),
+  }
 }
 
 pub fn stint(db: State, id: Str, service: Service) -> Stint {

@@ -63,6 +63,7 @@
   "credits: {count, plural, =0 {No posts credited yet} one {# post credited} other {# posts credited}}": "{count, plural, =0 {Aún sin cargos cumplidos} one {# cargo cumplido} other {# cargos cumplidos}}",
   "cut_short: The last day for {name} was changed to {last, date, medium}.": "El último día de {name} se cambió al {last, date, medium}.",
   "cut_short: {name} stops early": "{name} termina antes",
+  "days_served: {served, number} of {counted, plural, one {# day} other {# days}} served": "{served, number} de {counted, plural, one {# día servido} other {# días servidos}}",
   "decline: Decline": "Rechazar",
   "disable: Disable": "Desactivar",
   "disabled: Disabled": "Desactivada",
@@ -87,7 +88,7 @@
   "from_book: Copied from the town''s book.": "Copiado del libro del pueblo.",
   "from_book: From the book": "Del libro",
   "from_now: A change applies from now on. What is already settled stays as it is.": "Un cambio vale de ahora en adelante. Lo ya acordado queda como está.",
-  "gets_credit: Gets the credit once the term has been served.": "El cargo le contará cuando se haya servido el periodo.",
+  "gets_credit: Gets the credit when the term ends, if more than half of it was served.": "El cargo le contará al terminar el periodo, si se sirvió más de la mitad.",
   "go_home: Go to the first page": "Ir al inicio",
   "held: Named to": "Nombramientos",
   "hello: Hello, {name}": "Hola, {name}",

@@ -13,6 +13,7 @@ table Say               | text: Literal? {
   credited              | `Credited`
   under_way             | `Under way`
   no_credit             | `No credit`
+  days_served(served: Int, counted: Int) | `{served, number} of {counted, plural, one {# day} other {# days}} served`
   in_person             | `In person`
   stand_in(names: Text) | `Stand-in: {names}`
 }
@@ -72,7 +73,8 @@ pub view Coverage(term: Summary) {
   }
 }
 
-// Says whether the holder of a term that has begun has the credit for it.
+// Says whether the holder of a term that has begun has the credit for it. If it has ended with
+// days unserved, this gives the count too.
 pub view Credit(term: Summary) {
   if term.is_credited {
     <span class="badge success">{say(:credited)}</span>
@@ -80,5 +82,8 @@ pub view Credit(term: Summary) {
     <span class="badge">
       {say(if term.stage is :ended { :no_credit } else { :under_way })}
     </span>
+  }
+  if term.stage is :ended and term.tally.served < term.span.day_count() {
+    " " <small class="days-served muted">{say(:days_served(term.tally.served, term.tally.counted))}</small>
   }
 }

@@ -20,7 +20,7 @@ table Say                   | text: Literal? {
   arrangements              | `Arrangements`
   only_three                | `Only the holder, the stand-in and the secretary can see these.`
   named                     | `Named`
-  gets_credit               | `Gets the credit once the term has been served.`
+  gets_credit               | `Gets the credit when the term ends, if more than half of it was served.`
   serving                   | `Serves`
   served                    | `Served`
   nobody_yet                | `Nobody yet`
