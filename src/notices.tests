@@ -1,7 +1,7 @@
 import calls { Seen }
-import server/scenarios { Checkpoint, checkpoint, last_as_reply, wait }
+import server/scenarios { Checkpoint, checkpoint, kill, last_as_reply, start, wait }
 import ../share/calendar { whole_year }
-import ./cast { Cast, both_agree, copy_from_book, move_home, name_for, would_cover }
+import ./cast { Actor, Cast, both_agree, copy_from_book, move_home, name_for, would_cover }
 import ./main { play }
 import ./corrections
 import ./in_person
@@ -75,6 +75,47 @@ test "a holder is told when the secretary puts them down to serve in person" {
     since = checkpoint()
     rosa.client.send(Server.in_person.serve(term, rosa.days(term)))
     expect mailed(since) == ["ana"]
+  })
+}
+
+test "the secretary and the admin are told when a holder abroad says that they're serving" {
+  play(() => {
+    var cast = Cast()
+    term = name_for(cast.rosa, cast.ana, cast.topil, 2028)
+    cast.wait_until("2028-12-31")
+    wait(30s)
+    since = checkpoint()
+    cast.ana.client.send(Server.in_person.serve(term, cast.ana.days(term)))
+    expect mailed(since) == ["admin", "rosa"]
+  })
+}
+
+// Serves in person, and then steps back.
+fn waver(holder: Actor, term: Str) {
+  holder.client.send(Server.in_person.serve(term, holder.days(term)))
+  holder.client.send(Server.in_person.step_back(holder.term(term).stints[0].id))
+}
+
+test "they're told once a day for each term, and a secretary isn't told of their own" {
+  play(() => {
+    Cast { rosa, topil, .. } = Cast()
+    move_home(rosa, :abroad)
+    (first, second) = (name_for(rosa, rosa, topil, 2028), name_for(rosa, rosa, topil, 2030))
+    var since = checkpoint()
+    for term in [copy first, copy second, copy first] { waver(rosa, term) }
+    expect mailed(since) == ["admin", "admin"]
+
+    // It's now past midnight in UTC, but not in Oaxaca.
+    kill()
+    start([])
+    wait(20h)
+    since = checkpoint()
+    waver(rosa, first)
+    expect mailed(since).is_empty()
+
+    wait(1h)
+    waver(rosa, first)
+    expect mailed(since) == ["admin"]
   })
 }
 
