@@ -40,6 +40,7 @@ pub data PlainTown {
   terms: List<Term> = [],
   services: List<Service> = [],
   deals: List<Deal> = [],
+  homecomings: List<(Int, Int)> = [],  // each term whose holder abroad said they'd serve, and the day
 }
 
 // ## Who is free, and what each person is shown
@@ -161,6 +162,12 @@ pub fn PlainTown.affairs(self, person: Int) -> Affairs {
   }
 }
 
+// How many emails the secretary should have had in all.
+pub fn PlainTown.mails_to_secretary(self) -> Int {
+  Set.of(@homecomings).size
+    + @deals.count(it => it.holder_yes is not none and it.stand_in_yes is not none)
+}
+
 // ## Naming and serving
 
 pub fn PlainTown.name(edit self, holder: Int, days: Days) -> Bool {
@@ -196,6 +203,7 @@ pub fn PlainTown.serve_in_person(edit self, term: Int, is_by_secretary: Bool) ->
     return false
   }
 
+  if @people[holder].is_abroad { @homecomings.push((term, @today)) }
   @cover(Service { term, server: holder, days })
   true
 }

@@ -366,7 +366,8 @@ fn Season.compare_cards(self, term: Int, person: Int) {
   }
 }
 
-// Whoever's affairs someone else has changed is mailed.
+// Whoever's affairs someone else has changed is mailed, and so is the secretary when it's theirs to
+// check.
 fn Season.expect_mail(self, before: PlainTown, since: Checkpoint) {
   for person in 0..names.size {
     if @caller == person or @model.affairs(person) == before.affairs(person) { continue }
@@ -376,7 +377,10 @@ fn Season.expect_mail(self, before: PlainTown, since: Checkpoint) {
     expect becomes_true(20s, () => not since.outgoing_calls(to_them).is_empty())
   }
 
+  due = @model.mails_to_secretary() - before.mails_to_secretary()
+  expect becomes_true(20s, () => since.outgoing_calls("MAIL rosa@example.com").size >= due)
   wait(2s)  // so that none of this step's mail is taken for the next one's
+  expect since.outgoing_calls("MAIL rosa@example.com").size == due
 }
 
 // Returns each step that was taken, and whether it was allowed.
