@@ -50,6 +50,7 @@ TICKET.md settles these as faults. Each says what the app does until it's mended
 - An ended term that has any day unserved shows its count, even if all of those days were left out, as in "61 of 61 days served".
 - Several people may hold one post at once, but nobody holds two terms at once.
 - A holder who lives in town is put down to serve in person, so has to be free and rested. One who lives abroad needs a stand-in, unless they say that they'll come back to serve.
+- When a holder who lives abroad puts themselves down in person, the other secretaries and admins are mailed, at most once a day for a term.
 - Someone whose own term still needs a server isn't free to stand in during it.
 
 ### Arrangements

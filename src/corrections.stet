@@ -97,6 +97,7 @@ export mutation strike_term(_: Staff, edit db: State, edit tx: Tx, term_id: Text
   for (_, service) in db.services_in(term_id) { tell_stand_in(db, edit tx, service) }
   remove_arrangements(edit db, term_id)
   remove_services(edit db, term_id)
+  db.homecomings.remove(term_id)
   db.terms.remove(term_id)
 }
 

@@ -16,11 +16,19 @@ export mutation serve(user: User, edit db: State, edit tx: Tx, term_id: Text, da
     fail calls.forbidden("That isn't your term.")
   }
 
-  span = schedule.seen_vacancy(db, term_id, days, calendar.today(tx.now))
+  today = calendar.today(tx.now)
+  span = schedule.seen_vacancy(db, term_id, days, today)
   service = Service { term_id, server_id: term.holder_id, span, basis: :in_person }
   schedule.add_service(edit db, tx.new_id(), service)
   notices.tell(db, edit tx, term.holder_id, :put_down, term_id)
   arranging.supersede_requests(edit db, edit tx, term_id)
+
+  // Nobody approves this, so the secretaries are told. That's once a day, since a holder can step
+  // back and do it again.
+  if not db.lives_in_town(term.holder_id) and db.homecomings.get(term_id) != today {
+    db.homecomings.put(term_id, today)
+    notices.tell_secretaries(db, edit tx, :homecoming, term_id)
+  }
 }
 
 // A holder who is abroad finds that they can't come after all.

@@ -13,15 +13,16 @@ import ./roles { Role }
 import ./state { database, State }
 
 // The server doesn't know which language someone reads, so each notice is in both.
-pub table Event | spanish: Str                          | english: Str {
-  named         | "Te nombraron para un cargo"          | "You have been named to a post"
-  put_down      | "Te anotaron para servir en persona"  | "You have been put down to serve in person"
-  proposed      | "Una suplencia espera tu respuesta"   | "An arrangement is waiting for your answer"
-  agreed        | "Una suplencia espera tu aprobación"  | "An arrangement is waiting for your approval"
-  accepted      | "Aceptaron tu propuesta de suplencia" | "Your proposal has been accepted"
-  approved      | "Tu suplencia fue aprobada"           | "Your arrangement has been approved"
-  ended         | "Tu suplencia no sigue adelante"      | "Your arrangement isn't going ahead"
-  corrected     | "Se corrigió un periodo tuyo"         | "A term of yours has been corrected"
+pub table Event | spanish: Str                                   | english: Str {
+  named         | "Te nombraron para un cargo"                   | "You have been named to a post"
+  put_down      | "Te anotaron para servir en persona"           | "You have been put down to serve in person"
+  homecoming    | "Un titular del extranjero servirá en persona" | "A holder abroad will serve in person"
+  proposed      | "Una suplencia espera tu respuesta"            | "An arrangement is waiting for your answer"
+  agreed        | "Una suplencia espera tu aprobación"           | "An arrangement is waiting for your approval"
+  accepted      | "Aceptaron tu propuesta de suplencia"          | "Your proposal has been accepted"
+  approved      | "Tu suplencia fue aprobada"                    | "Your arrangement has been approved"
+  ended         | "Tu suplencia no sigue adelante"               | "Your arrangement isn't going ahead"
+  corrected     | "Se corrigió un periodo tuyo"                  | "A term of yours has been corrected"
 }
 
 data Notice { account_id: Text, event: Event, post: Text, term_id: Text }
@@ -60,6 +61,12 @@ pub fn tell_approvers(db: State, edit tx: Tx, arrangement: Arrangement) {
     if member.role >= Role.secretary.rank() and not is_a_side {
       add(db, edit tx, member.id, :agreed, arrangement.term_id)
     }
+  }
+}
+
+pub fn tell_secretaries(db: State, edit tx: Tx, event: Event, term_id: Str) {
+  for member in tx.members.list().items {
+    if member.role >= Role.secretary.rank() { add(db, edit tx, member.id, event, term_id) }
   }
 }
 

@@ -40,3 +40,11 @@ pub fn only_own_willingness(before: State, after: State, account_id: Str) -> Boo
 pub fn only_own_contact(before: State, after: State, account_id: Str) -> Bool {
   after.contacts.all_changes(before.contacts, (id, _, _) => id == account_id)
 }
+
+// A row holds back that day's mail to the secretaries. It only goes when its term does.
+pub fn only_own_homecoming(before: State, after: State, account_id: Str, today: Date) -> Bool {
+  after.homecomings.all_changes(before.homecomings, (term_id, _, day) => {
+    term = after.terms.get(term_id) else return day is none
+    day == today and before.links.get(account_id) == term.holder_id
+  })
+}

@@ -114,3 +114,11 @@ test "only you say how to reach you" {
   expect refusal("ana", db => db.contacts.put("ana", contact)) == ""
   expect refusal(each("beto", "sec"), db => db.contacts.put("ana", contact)).contains("reach you")
 }
+
+test "only a term's holder says that they're coming home for it, and only for today" {
+  today = day("1969-12-31")
+  expect refusal("ana", db => db.homecomings.put("anas", today)) == ""
+  expect refusal(each("beto", "sec"), db => db.homecomings.put("anas", today))
+    .contains("coming home")
+  expect refusal("ana", db => db.homecomings.put("anas", day("1970-01-01"))).contains("coming home")
+}

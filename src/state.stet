@@ -37,6 +37,9 @@ pub type State {
   pub notes: store.Table<Text, Private<Notes>> = store.Table(),  // by the id of their arrangement
   pub contacts: store.Table<Text, Private<Contact>> = store.Table(),  // by account id
 
+  // The last day on which a holder abroad put themselves down in person, by the term's id.
+  pub homecomings: store.Table<Text, Date> = store.Table(),
+
   // By the id of the term and their own.
   pub corrections: store.Table<(Text, Text), Correction> = store.Table(),
 }
@@ -105,6 +108,7 @@ pub State is saved_state.Stored {
       arrangements: _,
       notes: _,
       contacts: _,
+      homecomings: _,
       corrections: _,
     } = after
 
@@ -146,6 +150,12 @@ pub State is saved_state.Stored {
       rules.only_own_contact(before, after, tx.user_id),
     )
     proved require kept_own_contact
+
+    kept_own_homecoming = tx.keeps_rule(
+      "only a term's holder says that they're coming home for it",
+      rules.only_own_homecoming(before, after, tx.user_id, today),
+    )
+    proved require kept_own_homecoming
 
     kept_one_at_a_time = tx.keeps_rule(
       "nobody serves overlapping terms",
