@@ -1,0 +1,49 @@
+// The book is only for terms from before the town's start day, which is 2027-03-01.
+import test_tabs { css }
+import server/scenarios { checkpoint }
+import ../share/calendar { span, whole_year }
+import ./cast { Cast, copy_from_book, name_during, set_rest }
+import ./corrections
+import ./history
+import ./main { play }
+import ./notices { mailed }
+
+with scenarios
+
+test "a term that nobody served can't be struck out and copied back as served" {
+  play(() => {
+    var cast = Cast()
+    days = span("2027-03-02", "2027-03-10")
+    term = name_during(cast.rosa, cast.ana, cast.topil, days)
+    cast.wait_until("2027-03-11")
+    Cast { rosa, ana, beto, topil, .. } = take cast
+    rosa.client.send(Server.corrections.strike_term(term, "A slip"))
+    expect copy_from_book(rosa, ana, beto, topil, days) fails e and e.kind is :invalid
+    expect ana.client.send(Server.history.members())
+      .all(it => it.credits == 0 and it.standing is :free)
+  })
+}
+
+test "the book takes a term that began before the start day, and its two people are mailed" {
+  play(() => {
+    var cast = Cast()
+    cast.wait_until("2027-03-11")
+    set_rest(cast.rosa, 6)
+    cast.wait_until("2027-03-12")
+    Cast { rosa, ana, beto, topil, .. } = take cast
+    since = checkpoint()
+    expect copy_from_book(rosa, ana, beto, topil, span("2027-03-01", "2027-03-10")) fails e
+      and e.message.contains("March 1, 2027")
+    _ = copy_from_book(rosa, ana, beto, topil, span("2027-02-28", "2027-03-10"))
+    expect mailed(since) == ["ana", "beto"]
+  })
+}
+
+test "a holder who served their own term from the book is mailed once" {
+  play(() => {
+    Cast { rosa, beto, topil, .. } = Cast()
+    since = checkpoint()
+    _ = copy_from_book(rosa, beto, beto, topil, whole_year(2026))
+    expect mailed(since) == ["beto"]
+  })
+}
