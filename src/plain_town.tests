@@ -185,6 +185,7 @@ pub fn PlainTown.name(edit self, holder: Int, days: Days) -> Bool {
 }
 
 pub fn PlainTown.copy_from_book(edit self, holder: Int, server: Int, days: Days) -> Bool {
+  if days.first >= 0 { return false }
   if days.all().any(
     day => day >= @today or @serves_on(server, day) or not @terms_held_on(holder, day).is_empty()
   ) {

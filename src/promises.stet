@@ -9,6 +9,7 @@ pub spec fn hold(db: State, today: Date) -> Bool {
     and no_term_has_two_servers(db)
     and nobody_holds_two_terms(db)
     and stand_ins_have_agreed(db)
+    and only_early_terms_lack_agreement(db, today)
     and services_have_their_terms(db)
     and open_requests_have_their_signers(db, today)
 }
@@ -77,6 +78,18 @@ spec fn stand_ins_have_agreed(db: State) -> Bool {
         and deal.stand_in_id == service.server_id
         and is_signed_three_times(deal)
         and deal.ending is none
+    }
+  }
+}
+
+// Whoever serves another's term does so by an arrangement, unless it began before the start day. A
+// town that has none yet will get today or a later one.
+spec fn only_early_terms_lack_agreement(db: State, today: Date) -> Bool {
+  every id: Text {
+    if db.services.row(id) is some(service)
+        and db.terms.row(service.term_id) is some(term)
+        and service.server_id != term.holder_id {
+      service.basis is :agreed or term.span.first < (db.town?.start_day else today)
     }
   }
 }

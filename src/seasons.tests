@@ -167,7 +167,11 @@ fn Season.take(edit self, step: Step) -> (Bool, Bool)? {
 
 fn Season.add_term(edit self, step: Step) -> (Bool, Bool) {
   (holder, server) = (@a_person(true), @a_person(false))
-  days = @some_days(@model.today - if step is :copy_book { 50 } else { 8 })
+
+  // Half of the terms from the book are from around the start day.
+  days = @some_days(
+    if step is :name_holder { @model.today - 8 } else if @coin() { @model.today - 50 } else { -20 }
+  )
   (is_allowed, id) = if step is :copy_book {
     (
       @model.copy_from_book(holder, server, days),
@@ -393,7 +397,7 @@ fn play_season(seed: Int, step_count: Int) -> List<(Step, Bool)> {
     (by_model, by_server) = season.take(step) else continue
     expect (step, by_server) == (step, by_model)
     taken.push((step, by_model))
-    if step is not :copy_book | :let_days_pass { season.expect_mail(before, since) }
+    if step is not :let_days_pass { season.expect_mail(before, since) }
     season.compare_roll()
     season.compare_terms()
     if season.a_term() is some(term) { season.compare_candidates(term) }

@@ -58,8 +58,11 @@ pub fn services_are_agreed(
     service.span.is_within(term.span) and match service.basis {
       :in_person => service.server_id == term.holder_id
         and (is_secretary or before.links.get(account_id) == term.holder_id)
-      :from_book =>
-        is_secretary and term.span.last < today and not before.terms.has(service.term_id)
+      :from_book => is_secretary
+        and term.span.last < today
+        and not before.terms.has(service.term_id)
+        and after.town?.start_day is some(start_day)
+        and term.span.first < start_day
       :agreed => after.arrangements.get(id) is some(arrangement)
         and arrangement.counts()
         and arrangement.term_id == service.term_id

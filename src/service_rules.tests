@@ -36,14 +36,21 @@ test "only a holder serves in person, within their term, and by their word or th
 }
 
 test "the book is only for a term that has ended, as the secretary enters it" {
-  expect refusal("sec", db => copy_term(edit db, 1968)) == ""
-  expect refusal("sec", db => copy_term(edit db, 1970)).contains("agreed")
+  expect refusal("sec", db => copy_term(edit db, whole_year(1968))) == ""
+  expect refusal("sec", db => copy_term(edit db, span("1968-12-31", "1969-12-31")))
+    .contains("agreed")
   var entered = sample()
   entered.terms.put("old", Term { post_id: "topil", holder_id: "ana", span: whole_year(1968) })
-  expect refusal_from(entered, "sec", db => copy_term(edit db, 1968)).contains("agreed")
+  expect refusal_from(entered, "sec", db => copy_term(edit db, whole_year(1968))).contains("agreed")
 }
 
-fn copy_term(edit db: State, year: Int) {
-  db.terms.put("old", Term { post_id: "topil", holder_id: "ana", span: whole_year(year) })
-  serve(edit db, "cira", "old", whole_year(year), basis: :from_book)
+test "the book is only for a term that began before the start day" {
+  expect refusal("sec", db => copy_term(edit db, span("1968-12-31", "1969-06-30"))) == ""
+  expect refusal("sec", db => copy_term(edit db, span("1969-01-01", "1969-06-30")))
+    .contains("agreed")
+}
+
+fn copy_term(edit db: State, days: Span) {
+  db.terms.put("old", Term { post_id: "topil", holder_id: "ana", span: days })
+  serve(edit db, "cira", "old", days, basis: :from_book)
 }
