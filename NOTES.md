@@ -3,7 +3,6 @@
 ## Open questions
 TICKET.md settles these as faults. Each says what the app does until it's mended.
 
-1. **Do terms from before the app need three agreements?** They were agreed on paper, and leaving them out would show tired people as rested. So the secretary alone may copy a term that has already ended from the town's book. The history marks it as copied, and today's rest period isn't held against it. Any term that has ended will do, even yesterday's, so the secretary alone can give someone a credit and someone else a rest, and neither is mailed. The alternative is to take only terms that ended before a day that the assembly sets.
 6. **Is one secretary trusted to say whose each account is?** Yes. They can unlink a holder and a resident, link two accounts of their own, and so give all three agreements. Neither person is mailed. The alternatives are to mail an account when it's unlinked, or to have an admin confirm each replacement.
 
 ## Rules that must always hold
@@ -12,6 +11,7 @@ TICKET.md settles these as faults. Each says what the app does until it's mended
 - The rest falls on whoever served, and the credit goes to the holder.
 - A holder is credited just when the term has ended and more than half of its counted days were served.
 - An arrangement counts only when the holder, the stand-in and the secretary have all agreed.
+- No term that begins on or after the start day gets a stand-in without all three agreements.
 - Nobody agrees for someone else, and the three agreements come from three accounts. A secretary who is the holder or the stand-in can't approve.
 - A town's start day never changes.
 - What was agreed (the term, the people and the dates) never changes afterwards.
@@ -48,6 +48,7 @@ TICKET.md settles these as faults. Each says what the app does until it's mended
 - Someone who is resting may be named only if they live abroad. They can then arrange a stand-in, but can't serve in person until they have rested.
 - A term's days served are added up over everyone who served it, and exactly half earns no credit. All of its days are counted, unless it was under way on the start day. Then the earlier days that nobody is down for are left out. This goes for saved terms too, and a town with no start day yet leaves nothing out.
 - An ended term that has any day unserved shows its count, even if all of those days were left out, as in "61 of 61 days served".
+- The secretary alone may copy a term from the town's book, if it has ended and began before the start day. The refusal gives that day. The history marks the term as copied, and today's rest period isn't held against it.
 - Several people may hold one post at once, but nobody holds two terms at once.
 - A holder who lives in town is put down to serve in person, so has to be free and rested. One who lives abroad needs a stand-in, unless they say that they'll come back to serve.
 - When a holder who lives abroad puts themselves down in person, the other secretaries and admins are mailed, at most once a day for a term.
@@ -64,7 +65,7 @@ TICKET.md settles these as faults. Each says what the app does until it's mended
 - A secretary or an admin who holds or serves a term isn't offered its corrections, and is told that another has to make them. Like any member, they can still back out before their service begins.
 - A correction and an approval keep the name that their secretary had on the day, whatever becomes of that account.
 - A term with an approved stand-in can't be struck out until their service has been.
-- People are emailed, in Spanish and English, when they're named, when it's their turn to answer, and when an arrangement or a term of theirs is decided or corrected. Copying from the book mails nobody. An email names only the post.
+- People are emailed, in Spanish and English, when they're named, when it's their turn to answer, and when an arrangement or a term of theirs is decided or corrected. The holder and the server of a term that's copied from the book are mailed once each. An email names only the post.
 
 ### Saved data
 - The server starts even on rows that break a rule, which only a faulty release could have saved. The secretary can strike them out, but nothing points them out.

@@ -47,3 +47,32 @@ test "a holder who served their own term from the book is mailed once" {
     expect mailed(since) == ["beto"]
   })
 }
+
+test "the refusal gives the start day in the reader's language" with test_tabs {
+  play(() => {
+    var cast = Cast()
+    cast.wait_until("2027-03-12")
+    office = cast.rosa.client.open_tab("/history")
+    office.click("Español")
+    office.click("Copiar del libro")
+    office.type(css("dialog select"), "Topil")
+    office.type("A quién se nombró", "Ana")
+    office.type("Primer día", "2027-03-01")
+    office.type("Último día", "2027-03-10")
+    office.click("Agregar al historial")
+    expect office.is_visible(
+      "Solo se puede copiar del libro un periodo que ya terminó y que empezó antes del 1 de marzo de 2027."
+    )
+  })
+}
+
+test "a secretary who names someone to an ended term is sent to the book only if it would take it" {
+  play(() => {
+    var cast = Cast()
+    cast.wait_until("2027-03-12")
+    (first, is_for_the_book) = each(("2027-02-28", true), ("2027-03-01", false))
+    expect name_during(cast.rosa, cast.ana, cast.topil, span(first, "2027-03-10")) fails e
+      and e.message.starts_with("That term has ended.")
+      and e.message.contains("book") == is_for_the_book
+  })
+}

@@ -90,7 +90,8 @@ fn credits(db: State, id: Str, today: Date) -> Int {
 
   held = db.terms_held_by(id)
   count = held.count(((term_id, term)) => terms.is_credited(db, term_id, term, today))
-  prove count == held.count(((term_id, term)) => earning.has_earned_credit(db, term_id, term, today))
+  prove count
+    == held.count(((term_id, term)) => earning.has_earned_credit(db, term_id, term, today))
   count
 }
 

@@ -14,9 +14,10 @@ pub data Naming { post_id: Text, holder_id: Text, first: Date, last: Date }
 // Returns the term's id. A holder who lives in town is put down to serve it in person.
 export mutation name_holder(_: Staff, edit db: State, edit tx: Tx, naming: Naming) -> Text {
   today = calendar.today(tx.now)
-  _ = settle_start_day(edit db, today)
+  start_day = settle_start_day(edit db, today)
   term = checked_term(db, naming)
   if term.span.last < today {
+    if start_day <= term.span.first { fail calls.invalid("That term has ended.", field: "last") }
     fail calls.invalid("That term has ended. Copy it from the book, under History.", field: "last")
   }
 
@@ -31,8 +32,8 @@ export mutation name_holder(_: Staff, edit db: State, edit tx: Tx, naming: Namin
   term_id
 }
 
-// Records a term from before the app. `server_id` is none if the holder served it. The book says
-// what happened, so today's rest period isn't held against it.
+// Records a term that began before the app. `server_id` is none if the holder served it. The book
+// says what happened, so today's rest period isn't held against it.
 export mutation copy_from_book(
   _: Staff,
   edit db: State,
@@ -41,18 +42,28 @@ export mutation copy_from_book(
   server_id: Text?,
 ) -> Text {
   today = calendar.today(tx.now)
-  _ = settle_start_day(edit db, today)
+  start_day = settle_start_day(edit db, today)
   term = checked_term(db, naming)
-  if today <= term.span.last {
-    fail calls.invalid("Only a term that has ended can be copied from the book.", field: "last")
-  }
+  if start_day <= term.span.first { fail too_late_for_the_book(start_day, "first") }
+  if today <= term.span.last { fail too_late_for_the_book(start_day, "last") }
 
   (term_id, served_by) = (tx.new_id(), server_id else term.holder_id)
   _ = access.person(db, served_by)
   db.terms.insert(term_id, term)
   service = Service { term_id, server_id: served_by, span: term.span, basis: :from_book }
   schedule.add_past_service(edit db, tx.new_id(), service)
+  notices.tell(db, edit tx, term.holder_id, :copied, term_id)
+  if served_by != term.holder_id { notices.tell(db, edit tx, served_by, :copied, term_id) }
   term_id
+}
+
+// The page says this in its own words, since its catalog can't translate a date.
+fn too_late_for_the_book(start_day: Date, field: Str) -> calls.CallError {
+  day: Text = "{time.month_names[start_day.month - 1]} {start_day.day}, {start_day.year}"
+  calls.invalid(
+    "The book only takes a term that has ended, and that began before {day}.",
+    field: field,
+  ).with_code("too_late_for_the_book")
 }
 
 // Returns the town's start day. One that was saved without it starts today.

@@ -17,6 +17,7 @@ pub table Event | spanish: Str                                   | english: Str 
   named         | "Te nombraron para un cargo"                   | "You have been named to a post"
   put_down      | "Te anotaron para servir en persona"           | "You have been put down to serve in person"
   homecoming    | "Un titular del extranjero servirá en persona" | "A holder abroad will serve in person"
+  copied        | "Se copió del libro un periodo tuyo"           | "A term of yours has been copied from the book"
   proposed      | "Una suplencia espera tu respuesta"            | "An arrangement is waiting for your answer"
   agreed        | "Una suplencia espera tu aprobación"           | "An arrangement is waiting for your approval"
   accepted      | "Aceptaron tu propuesta de suplencia"          | "Your proposal has been accepted"

@@ -420,7 +420,7 @@ test "as days pass and plans change, the server agrees with the model" (seed: u3
 test "a long season has every kind of step, both accepted and refused" with scenarios {
   set_time_limit(5m)
   play(() => {
-    taken = play_season(1, 700)
+    taken = play_season(4, 700)
     expect Step.all.filter(step => not taken.has((step, true))) == []
     expect Step.all.filter(step => step.may_be_refused and not taken.has((step, false))) == []
   })

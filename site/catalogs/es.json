@@ -33,7 +33,7 @@
   "awaits_secretary: Waiting for the secretary": "Espera a la secretaría",
   "awaits_you: Waiting for you": "Te toca responder",
   "back: Back": "Volver",
-  "book_is_for: For a term that ended before the town used this app. It counts toward credit and rest.": "Para un periodo que terminó antes de que el pueblo usara esta aplicación. Cuenta como cargo cumplido y para el descanso.",
+  "book_is_for: For a term that has ended, and that began before {day, date, long}. It counts toward credit and rest.": "Para un periodo que ya terminó y que empezó antes del {day, date, long}. Cuenta como cargo cumplido y para el descanso.",
   "book_title: Copy a term from the book": "Copiar un periodo del libro",
   "call_off: Call it off": "Deshacer el acuerdo",
   "cancel: Cancel": "Cancelar",
@@ -304,7 +304,6 @@
   "text: OK": "Aceptar",
   "text: One of the accounts that agreed is no longer that person's. They have to start again.": "Una de las cuentas que aceptó ya no es de esa persona. Tienen que empezar de nuevo.",
   "text: Only a holder who lives abroad can have a stand-in.": "Solo un titular que vive en el extranjero puede tener suplente.",
-  "text: Only a term that has ended can be copied from the book.": "Solo se puede copiar del libro un periodo que ya terminó.",
   "text: Only someone who lives in town can stand in.": "Solo puede suplir quien vive en el pueblo.",
   "text: Only the holder and the stand-in can answer for themselves.": "Solo el titular y el suplente pueden responder por sí mismos.",
   "text: Part of it may have been done, so please check.": "Puede que se haya hecho una parte, así que revísalo.",
@@ -439,6 +438,7 @@
   "title: {stand_in} for {holder}": "{stand_in} por {holder}",
   "today: In Oaxaca it''s {day}.": "En Oaxaca es {day}.",
   "today: Today": "Hoy",
+  "too_late: The book only takes a term that has ended, and that began before {day, date, long}.": "Solo se puede copiar del libro un periodo que ya terminó y que empezó antes del {day, date, long}.",
   "town: Town": "Pueblo",
   "type_a_name: Type a name": "Escribe un nombre",
   "uncovered: Still to be covered": "Falta cubrir",

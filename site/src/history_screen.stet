@@ -9,6 +9,7 @@ import ../../src/account
 import ../../src/corrections
 import ../../src/history
 import ../../src/terms { Summary }
+import ../../src/town
 import ./layout { Shell }
 import ./naming_forms { BookDialog }
 import ./parts { Heading }
@@ -49,6 +50,7 @@ view HistoryScreen() at "/history" in Shell {
   live me = await Server.account.me()
   live begun = await Server.history.all_terms()
   live made = await Server.corrections.list()
+  live start_day = await Server.town.start_day()
   var is_copying = false
 
   <Heading title={say(:title)} lead={say(:lead)}>
@@ -67,7 +69,9 @@ view HistoryScreen() at "/history" in Shell {
       </ul>
     </section>
   }
-  if @is_copying { <BookDialog on.close={@is_copying = false}/> }
+
+  // A town that has no start day yet would get today.
+  if @is_copying { <BookDialog start_day={@start_day else @me.today} on.close={@is_copying = false}/> }
 }
 
 view HistoryTable(summaries: [Summary]) {

@@ -1,4 +1,5 @@
 // The secretary's forms for recording whom the assembly has named, now or in the past.
+import calls
 import messages
 import router
 import time { Date }
@@ -20,7 +21,8 @@ table Say      | text: Literal? {
   first        | `First day`
   last         | `Last day`
   book_title   | `Copy a term from the book`
-  book_is_for  | `For a term that ended before the town used this app. It counts toward credit and rest.`
+  too_late(day: Date) | `The book only takes a term that has ended, and that began before {day, date, long}.`
+  book_is_for(day: Date) | `For a term that has ended, and that began before {day, date, long}. It counts toward credit and rest.`
   server       | `Who stood in, if anyone`
   copy_term    | `Add to the history`
   copied       | `The term is in the history.`
@@ -47,15 +49,19 @@ pub view NamingDialog(on.close) {
   </FormDialog>
 }
 
-pub view BookDialog(on.close) {
+pub view BookDialog(start_day: Date, on.close) {
   live entries = Server.roll.list()
 
   <FormDialog title={say(:book_title)} on.close={on.close()}>
-    <p class="muted">{say(:book_is_for)}</p>
+    <p class="muted">{say(:book_is_for(start_day))}</p>
     // allow(unchecked-edit): this adds a term, and its fields start empty.
     <form
       on.submit={
-        _ = await Server.naming.copy_from_book(form)
+        _ = await Server.naming.copy_from_book(form) catch e {
+          if e.code != "too_late_for_the_book" { fail e }
+          fail calls.CallError { ..e, message: say(:too_late(start_day)) }
+        }
+
         toasts.show(say(:copied), kind: :success)
         on.close()
       }
