@@ -1,11 +1,14 @@
 import calls { Seen }
-import server/scenarios
-import ./account { joined, signed_in }
+import test_tabs { css }
+import server/scenarios { checkpoint, wait }
+import ./account { joined, mailed_code, signed_in }
 import ./cast { Cast, both_agree, name_for, replace_account }
 import ./main { play }
+import ./notices { mailed }
 import ./people { id_of, invited }
 import ./roll { Details }
 import ./history
+import ./corrections
 
 with scenarios
 
@@ -88,6 +91,44 @@ test "linking an account again doesn't bring back what it had agreed to" {
 
     rosa.client.send(Server.links.let_in(beto.account_id, beto.id))
     expect rosa.approves(id) fails e and e.message.contains("no longer that person's")
+  })
+}
+
+test "an account that's unlinked or disabled is mailed, and every member can see who did it"
+    with test_tabs {
+  play(() => {
+    Cast { rosa, ana, beto, cira, .. } = Cast()
+    since = checkpoint()
+    for _ in 0..2 {
+      rosa.client.send(Server.links.unlink(ana.account_id))
+      rosa.client.send(Server.people.set_disabled(beto.account_id, true))
+    }
+
+    expect mailed(since) == ["ana", "beto"]
+    tab = cira.client.open_tab("/history")
+    expect tab.texts(css(".corrections li")) == [
+      "The account of Beto was unlinked. Rosa, Mar 1, 2027",
+      "The account of Ana was unlinked. Rosa, Mar 1, 2027",
+    ]
+    expect not cira.client.post_call(Server.corrections.list()).contains("@")
+  })
+}
+
+test "withdrawing an unused invitation is neither mailed nor listed, nor is disabling a newcomer" {
+  play(() => {
+    (Cast { rosa, cira, .. }, _) = (Cast(), joined("mal"))
+    delia = rosa.client.send(Server.roll.add(Details { name: "Delia", home: :abroad }))
+    invitation = checkpoint()
+    rosa.client.send(Server.people.invite(delia, "delia@example.com"))
+    _ = mailed_code("delia", invitation)
+
+    since = checkpoint()
+    rosa.client.send(Server.people.withdraw(id_of(rosa.client, "delia")))
+    rosa.client.send(Server.people.set_disabled(id_of(rosa.client, "mal"), true))
+    expect rosa.client.send(Server.people.withdraw(cira.account_id)) fails _
+    wait(30s)
+    expect since.outgoing_calls("MAIL {each("delia", "mal")}@example.com").is_empty()
+    expect cira.client.send(Server.corrections.list()).is_empty()
   })
 }
 
