@@ -65,7 +65,7 @@ pub fn corrections_are_true(before: State, after: State, account_id: Str, now: M
 }
 
 // An admin who isn't on the roll goes by their account's name.
-fn owner_of(db: State, account_id: Str) -> Text? {
+pub fn owner_of(db: State, account_id: Str) -> Text? {
   person_id = db.links.get(account_id) else return db.names.get(account_id) else ""
   db.roll.get(person_id)?.name
 }

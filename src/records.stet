@@ -135,3 +135,9 @@ pub data Correction {
   reason: Reason,
   signature: Signature,
 }
+
+// Each has the person's name as it was then, and never an email address.
+pub type Amended = unlinked(person: Text)
+
+// A correction that isn't about one term. It needs no reason.
+pub data Amendment { what: Amended, signature: Signature }

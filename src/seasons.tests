@@ -78,6 +78,13 @@ fn Season.login(self, person: Int) -> Text {
   if account == 0 { copy names[person] } else { "{names[person]}{account}" }
 }
 
+// What a scene calls a mail to their current account.
+fn Season.mail_to(self, person: Int) -> Text {
+  is_invited = @model.people[person].account == 0  // `invited` lowers an address's capitals.
+  mailbox = if is_invited { @login(person).lower_ascii() } else { @login(person) }
+  "MAIL {mailbox}@example.com"
+}
+
 fn span_of(days: Days) -> Span {
   Span { first: date_of(days.first), last: date_of(days.last) }
 }
@@ -294,8 +301,10 @@ fn Season.change_the_town(edit self, step: Step) {
     }
     :new_account => {
       @caller = person  // They have no account at the moment that their requests end.
+      (to_old_account, since) = (@mail_to(person), checkpoint())
       @model.replace_account(person)
       @actors[person] = replace_account(@rosa, @actors[person], @login(person))
+      expect becomes_true(20s, () => since.outgoing_calls(to_old_account).size == 1)
       save_phone(@actors[person], @login(person))
     }
     else => @let_pass(if @coin() { 1 } else { 1 + @rng.below(15) })
@@ -375,10 +384,7 @@ fn Season.compare_cards(self, term: Int, person: Int) {
 fn Season.expect_mail(self, before: PlainTown, since: Checkpoint) {
   for person in 0..names.size {
     if @caller == person or @model.affairs(person) == before.affairs(person) { continue }
-    is_invited = @model.people[person].account == 0  // `invited` lowers an address's capitals.
-    mailbox = if is_invited { @login(person).lower_ascii() } else { @login(person) }
-    to_them: Text = "MAIL {mailbox}@example.com"
-    expect becomes_true(20s, () => not since.outgoing_calls(to_them).is_empty())
+    expect becomes_true(20s, () => not since.outgoing_calls(@mail_to(person)).is_empty())
   }
 
   due = @model.mails_to_secretary() - before.mails_to_secretary()

@@ -8,12 +8,13 @@ import server/private_rows { Private }
 import server/saved_state
 import server/store
 import ../share/calendar
+import ./amendment_rules
 import ./arrangement_rules
 import ./availability
 import ./correction_rules
 import ./promises
 import ./records {
-  Arrangement, Contact, Correction, Name, Notes, Person, Post, Service, Signature, Term, Town,
+  Amendment, Arrangement, Contact, Correction, Name, Notes, Person, Post, Service, Signature, Term, Town,
 }
 import ./roles { Role }
 import ./rules
@@ -42,6 +43,9 @@ pub type State {
 
   // By the id of the term and their own.
   pub corrections: store.Table<(Text, Text), Correction> = store.Table(),
+
+  // By the id of the account that each is about, and their own.
+  pub amendments: store.Table<(Text, Text), Amendment> = store.Table(),
 }
 
 pub State is store.Tables
@@ -110,6 +114,7 @@ pub State is saved_state.Stored {
       contacts: _,
       homecomings: _,
       corrections: _,
+      amendments: _,
     } = after
 
     is_secretary = tx.role >= Role.secretary.rank()
@@ -220,6 +225,18 @@ pub State is saved_state.Stored {
       correction_rules.corrections_are_true(before, after, tx.user_id, tx.now),
     )
     proved require kept_truth
+
+    kept_unlinkings = tx.keeps_rule(
+      "no account is unlinked without a public record",
+      amendment_rules.unlinkings_are_recorded(before, after, tx.members),
+    )
+    proved require kept_unlinkings
+
+    kept_amendments = tx.keeps_rule(
+      "an amendment says just what happened, and is never changed",
+      amendment_rules.amendments_are_true(before, after, tx.user_id, tx.now),
+    )
+    proved require kept_amendments
 
     // The `if` leaves out the tests that break a rule on purpose.
     if not tx.skips_proof {

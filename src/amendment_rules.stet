@@ -1,0 +1,47 @@
+// The rules that keep the roll honest: an account isn't unlinked without an amendment that says so,
+// and an amendment says nothing else.
+import server/members { Members }
+import ./correction_rules
+import ./records { Amended, Signature }
+import ./state { State }
+
+// The exception is an account that's gone, which only happens to an unused invitation.
+pub fn unlinkings_are_recorded(before: State, after: State, accounts: Members) -> Bool {
+  after.links.all_changes(before.links, (account_id, was, _) => {
+    person_id = was else return true
+    accounts.get(account_id) is none
+      or (before.roll.get(person_id) is some(person)
+        and is_announced(before, after, account_id, :unlinked(person.name)))
+  })
+}
+
+// Whether there's a new amendment about this id that says this.
+fn is_announced(before: State, after: State, id: Str, what: Amended) -> Bool {
+  claim result == any key: (Text, Text) {
+    key.0 == id and before.amendments.row(key) is none and after.amendments.row(key)?.what == what
+  }
+
+  after.amendments.all()
+    .under(id)
+    .keys()
+    .any(key => not before.amendments.has(key) and after.amendments.get(key)?.what == what)
+}
+
+// `account_id` and `now` say who made the change, and when.
+pub fn amendments_are_true(before: State, after: State, account_id: Str, now: Moment) -> Bool {
+  after.amendments.all_changes(before.amendments, (key, was, added) => {
+    was is none
+      and added is some(amendment)
+      and amendment.signature
+        == Signature { account_id, at: now, name: correction_rules.owner_of(before, account_id) }
+      and has_happened(before, after, key.0, amendment.what)
+  })
+}
+
+fn has_happened(before: State, after: State, id: Str, what: Amended) -> Bool {
+  match what {
+    :unlinked(name) => before.links.get(id) is some(person_id)
+      and before.roll.get(person_id)?.name == name
+      and after.links.get(id) != person_id
+  }
+}
