@@ -1,9 +1,8 @@
 # Notes
 
 ## Open questions
-TICKET.md settles these as faults. Each says what the app does until it's mended.
+None.
 
-6. **Is one secretary trusted to say whose each account is?** Yes. They can unlink a holder and a resident, link two accounts of their own, and so give all three agreements. Neither person is mailed. The alternatives are to mail an account when it's unlinked, or to have an admin confirm each replacement.
 
 ## Rules that must always hold
 - Nobody serves two terms on the same day, and no term is served by two people on the same day.
@@ -18,7 +17,7 @@ TICKET.md settles these as faults. Each says what the app does until it's mended
 - Only the secretary changes the roll, the posts, the terms and the rest period.
 - Only you say which posts you would cover, and how to reach you.
 - No term or service is struck out or cut short without a public correction that says what was changed, unless one side backs out before the service begins. A correction tells only of what happened, and is never changed.
-- No name in the history changes without a public record.
+- No account in use is unlinked, and no name in the history changes, without a public record.
 - Nobody corrects a term that they hold or serve any part of, or copies one from the book.
 - Nobody sees the town's records until the secretary has found them on the roll.
 - Your phone and your city or neighborhood are seen only by you, the secretary, and someone with whom you have agreed to an arrangement that still stands.
@@ -35,6 +34,7 @@ TICKET.md settles these as faults. Each says what the app does until it's mended
 ### The roll
 - Someone can be on the roll, be named and serve in person with no account. They need one to agree to an arrangement.
 - Disabling an account unlinks it from the roll. Unlinking ends the open requests that the account had agreed to, and linking it again doesn't bring them back.
+- When an account is unlinked, also by being disabled, its address is mailed. That's listed among the corrections with the person, the secretary and the day, but no email address, and needs no reason. Withdrawing an unused invitation is neither mailed nor listed, and nor is disabling an account that wasn't linked.
 - The secretary says who lives in town and who lives abroad.
 - No two people on the roll, and no two posts, have the same name. A person or a post that is in the records can't be removed.
 - Renaming a person who holds or serves any term, past or to come, or a post that has one, is listed among the corrections with both names, the secretary and the day. Even a changed accent counts. It needs no reason. Other renamings aren't listed.

@@ -5,36 +5,41 @@ import server/backend { Staff, Tx, User }
 import ../share/calendar { Span }
 import ./access
 import ./notices
-import ./records { Arrangement, Correction, Service, Term }
+import ./records { Amendment, Arrangement, Correction, Service, Signature, Term }
 import ./state { State }
 import ./terms { Stint }
 
+pub type Amended = records.Amended
 pub type Change = records.Change
 pub type Reason = records.Reason
 
-pub data Listed {
-  key id: Text,
-  post: Text,
-  holder: Text,
-  span: Span,
-  change: Change,
-  reason: Text,
-  author: Text,
-  day: Date,
-}
+pub data TermCorrection { post: Text, holder: Text, span: Span, change: Change, reason: Text }
+pub type Entry = of_term(TermCorrection) | amendment(Amended)
+pub data Listed { key id: Text, entry: Entry, author: Text, day: Date }
 
 // Newest first.
 export query list(user: User, db: State) -> List<Listed> {
   _ = access.viewer(db, user)
-  db.corrections.all().to_list().sorted_by(row => row.0.1).reversed().map(((key, saved)) => Listed {
-    id: key.1,
-    post: saved.post,
-    holder: saved.holder,
-    span: saved.span,
-    change: saved.change,
-    reason: saved.reason,
-    author: db.signer_name(saved.signature),
-    day: calendar.today(saved.signature.at),
+  of_terms = db.corrections.all().to_list().map(((key, saved)) => {
+    Correction { post, holder, span, change, reason, signature } = saved
+    listed(db, key.1, :of_term(TermCorrection { post, holder, span, change, reason }), signature)
+  })
+
+  amendments = db.amendments.all()
+    .to_list()
+    .map(((key, saved)) => listed(db, key.1, :amendment(saved.what), saved.signature))
+  (of_terms + amendments).sorted_by(it => it.id[..]).reversed()
+}
+
+fn listed(db: State, id: Str, take entry: Entry, signature: Signature) -> Listed {
+  Listed { id, entry, author: db.signer_name(signature), day: calendar.today(signature.at) }
+}
+
+// Lists something that was done to the account with this id.
+pub fn amend(edit db: State, edit tx: Tx, id: Str, what: Amended) {
+  db.amendments.insert((id, tx.new_id()), Amendment {
+    what,
+    signature: db.signature(tx.user_id, tx.now),
   })
 }
 

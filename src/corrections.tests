@@ -3,7 +3,7 @@ import test_tabs { css }
 import server/scenarios
 import ../share/calendar { day, span }
 import ./account { signed_in }
-import ./cast { Actor, Cast, both_agree, name_for, replace_account, set_rest }
+import ./cast { Actor, Cast, actor, both_agree, name_for, replace_account, set_rest }
 import ./main { play }
 import ./in_person
 import ./links
@@ -12,6 +12,10 @@ import ./posts
 import ./roll
 
 with scenarios, test_tabs
+
+fn change_of(listed: Listed) -> Change? {
+  if listed.entry is :of_term(correction) { correction.change } else { none }
+}
 
 test "a stand-in stops early, rests from then, and someone else serves what's left" {
   play(() => {
@@ -32,7 +36,7 @@ test "a stand-in stops early, rests from then, and someone else serves what's le
     expect ana.term(term).stints.map(it => it.span)
       == [span("2028-01-01", "2028-06-30"), span("2028-07-01", "2028-12-31")]
     made = copy cira.client.send(Server.corrections.list())[0]
-    expect made.change == :cut_short("Beto", day("2028-06-30")) and made.author == "Rosa"
+    expect change_of(made) == :cut_short("Beto", day("2028-06-30")) and made.author == "Rosa"
   })
 }
 
@@ -68,7 +72,7 @@ test "a term with a stand-in is struck out only after their service is, which fr
     }
 
     expect office.is_visible("Nobody has been named to a coming term.")
-    expect ana.client.send(Server.corrections.list()).map(it => it.change)
+    expect ana.client.send(Server.corrections.list()).filter_map(change_of)
       == [:term_struck, :service_struck("Beto")]
     _ = name_for(rosa, beto, topil, 2028)
   })
@@ -85,7 +89,7 @@ test "a secretary's corrections and approvals stay hers when the office's accoun
     admin = signed_in("admin")
     admin.send(Server.links.unlink(rosa.account_id))
     admin.send(Server.links.enroll(rosa.account_id, roll.Details { name: "Eva", home: :in_town }))
-    expect ana.client.send(Server.corrections.list()).map(it => it.author) == ["Rosa"]
+    expect ana.client.send(Server.corrections.list()).map(it => it.author) == ["Admin", "Rosa"]
     expect ana.card(term, id).approver == "Rosa"
   })
 }
@@ -132,11 +136,14 @@ test "the corrections, and who approved, read the same whatever happens afterwar
     rosa.cuts_short(term, day("2028-06-30"))
     rosa.client.send(Server.corrections.strike_service(Seen.of(rosa.term(term).stints[0]), "Ill"))
     rosa.client.send(Server.corrections.strike_term(name_for(rosa, ana, topil, 2030), "A slip"))
+    rosa.client.send(Server.links.unlink(actor("Dani", :abroad).account_id))
     at_first = cira.client.send(Server.corrections.list())
-    expect at_first.map(it => it.author) == ["Rosa", "Rosa", "Rosa"]
+    expect at_first.map(it => it.author) == ["Rosa", "Rosa", "Rosa", "Rosa"]
 
-    happen(each(Later.all), each(rosa, ana, beto))
-    expect cira.client.send(Server.corrections.list()) == at_first
+    later = each(Later.all)
+    happen(later, each(rosa, ana, beto))
+    added = if later is :unlink | :hand_on | :new_account | :disable { 1 } else { 0 }
+    expect cira.client.send(Server.corrections.list())[added..] == at_first
     office = Actor { ..rosa, client: signed_in("admin") }
     expect office.card(term, id).approver == "Rosa"
   })

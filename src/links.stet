@@ -5,6 +5,8 @@ import server/backend { Staff, Tx }
 import ./access
 import ./account
 import ./arranging
+import ./corrections
+import ./notices
 import ./roles { Role }
 import ./roll
 import ./state { database, State }
@@ -69,6 +71,13 @@ export mutation unlink(staff: Staff, edit db: State, edit tx: Tx, account_id: Te
 // A secretary who could unlink their own account could then approve their own arrangement.
 pub fn remove_link(edit db: State, edit tx: Tx, account_id: Str) {
   if account_id == tx.user_id { fail calls.forbidden("You can't unlink your own account.") }
+  person_id = db.links.get(account_id)
   db.links.remove(account_id)
   arranging.end_requests_from(edit db, edit tx, account_id)
+
+  // An invitation that was withdrawn has no account by now, and nobody ever used it.
+  if person_id is some(id) and tx.members.get(account_id) is not none {
+    corrections.amend(edit db, edit tx, account_id, :unlinked(db.name_of(id)))
+    notices.tell_unlinked(edit tx, account_id)
+  }
 }

@@ -23,10 +23,12 @@ pub table Event | spanish: Str                                   | english: Str 
   accepted      | "Aceptaron tu propuesta de suplencia"          | "Your proposal has been accepted"
   approved      | "Tu suplencia fue aprobada"                    | "Your arrangement has been approved"
   ended         | "Tu suplencia no sigue adelante"               | "Your arrangement isn't going ahead"
+  unlinked      | "Tu cuenta se desvinculó del padrón"           | "Your account has been unlinked from the town's roll"
   corrected     | "Se corrigió un periodo tuyo"                  | "A term of yours has been corrected"
 }
 
-data Notice { account_id: Text, event: Event, post: Text, term_id: Text }
+// One that's about the account itself has no post or term.
+data Notice { account_id: Text, event: Event, post: Text?, term_id: Text? }
 
 Notice is Json { is_saved = true }
 
@@ -71,6 +73,15 @@ pub fn tell_secretaries(db: State, edit tx: Tx, event: Event, term_id: Str) {
   }
 }
 
+pub fn tell_unlinked(edit tx: Tx, account_id: Str) {
+  Notices {}.add(edit tx, account_id, Notice {
+    account_id,
+    event: :unlinked,
+    post: none,
+    term_id: none,
+  })
+}
+
 fn add(db: State, edit tx: Tx, account_id: Str, event: Event, term_id: Str) {
   if account_id == tx.user_id { return }
   post = access.post(db, access.term(db, term_id).post_id).name
@@ -89,19 +100,20 @@ pub fn send_all() {
 
 fn send(mailer: Mailer, site_url: Href, notice: Notice, key: Str) {
   member = database.members().get(notice.account_id) else return
-  if member.disabled { return }
+  if member.disabled and notice.event is not :unlinked { return }
   address = smtp.Address.parse_international(member.name) else return
-  link: Href = if database.state().terms.has(notice.term_id) {
-    "{site_url}/terms/{notice.term_id}"
-  } else {
-    "{site_url}/history"
+  link: Href = match notice.term_id {
+    some(id) if database.state().terms.has(id) => "{site_url}/terms/{id}"
+    some(_) => "{site_url}/history"
+    none => "{site_url}/"
   }
 
+  about: Text = if notice.post is some(post) { ": {post}" } else { "" }
   message = smtp.Mail {
     sender: smtp.Mailbox { name: "", address: mailer.sender },
     to: [smtp.Mailbox { name: "", address }],
     subject: "{notice.event.spanish} / {notice.event.english}",
-    text: "{notice.event.spanish}: {notice.post}.\n{notice.event.english}: {notice.post}.\n\n{link}\n",
+    text: "{notice.event.spanish}{about}.\n{notice.event.english}{about}.\n\n{link}\n",
   }
 
   jobs.require_sent(mail.try_send_smtp(mailer.relay, key, message))

@@ -5,6 +5,8 @@ import ./cast { Actor, Cast, both_agree, copy_from_book, move_home, name_for, wo
 import ./main { play }
 import ./corrections
 import ./in_person
+import ./links
+import ./people
 
 with scenarios
 
@@ -116,6 +118,20 @@ test "they're told once a day for each term, and a secretary isn't told of their
     wait(1h)
     waver(rosa, first)
     expect mailed(since) == ["admin"]
+  })
+}
+
+test "an unlinked account is told so in both languages, even if it's disabled next" {
+  play(() => {
+    Cast { rosa, ana, .. } = Cast()
+    since = checkpoint()
+    rosa.client.send(Server.links.unlink(ana.account_id))
+    rosa.client.send(Server.people.set_disabled(ana.account_id, true))
+    expect mailed(since) == ["ana"]
+    expect last_as_reply(since.outgoing_calls("MAIL ana@example.com")).body.lines()[..2] == [
+      "Tu cuenta se desvinculó del padrón.",
+      "Your account has been unlinked from the town's roll.",
+    ]
   })
 }
 

@@ -32,6 +32,7 @@ table Say                           | text: Literal? {
   term_struck                       | `The term was struck out.`
   service_struck(name: Text)        | `The service of {name} was struck out.`
   cut_short(name: Text, last: Date) | `The last day for {name} was changed to {last, date, medium}.`
+  unlinked(name: Text) | `The account of {name} was unlinked.`
 }
 
 Say is translated
@@ -121,19 +122,30 @@ view Servers(term: Summary) {
 }
 
 view CorrectionRow(correction: corrections.Listed) {
+  <li>
+    <div>
+      match correction.entry {
+        :of_term(made) => <TermCorrectionLines correction={made}/>
+        :amendment(what) => <p class="reason">{amendment_text(what)}</p>
+      }
+      <small>"{correction.author}, {locale.date(correction.day)}"</small>
+    </div>
+  </li>
+}
+
+view TermCorrectionLines(correction: corrections.TermCorrection) {
   live what = match correction.change {
     :term_struck => say(:term_struck)
     :service_struck(name) => say(:service_struck(name))
     :cut_short(name, last) => say(:cut_short(name, last))
   }
 
-  <li>
-    <div>
-      <strong>
-        "{correction.post} · {correction.holder} · {parts.span_text(correction.span)}"
-      </strong>
-      <p class="reason">"{@what} “{correction.reason}”"</p>
-      <small>"{correction.author}, {locale.date(correction.day)}"</small>
-    </div>
-  </li>
+  <strong>"{correction.post} · {correction.holder} · {parts.span_text(correction.span)}"</strong>
+  <p class="reason">"{@what} “{correction.reason}”"</p>
+}
+
+fn amendment_text(what: corrections.Amended) -> Text {
+  match what {
+    :unlinked(name) => say(:unlinked(name))
+  }
 }
