@@ -25,11 +25,15 @@ pub spec fn days_counted(db: State, term_id: Str, term: Term) -> Int {
 // Whatever the start day, an empty term earns nothing, and one that was served throughout does.
 pub proof fn credit_follows_service(db: State, term_id: Str, term: Term, today: Date) {
   claim if has_earned_credit(db, term_id, term, today) {
-    any day: Date { term.span.has(day) and availability.is_served_on(db, term_id, day) }
+    any day: Date {
+      term.span.has(day) and availability.is_served_on(db, term_id, day)
+    }
   }
 
   claim if term.span.last < today
-      and (every day: Date { if term.span.has(day) { availability.is_served_on(db, term_id, day) } }) {
+      and (every day: Date {
+        if term.span.has(day) { availability.is_served_on(db, term_id, day) }
+      }) {
     has_earned_credit(db, term_id, term, today)
   }
 }

@@ -32,7 +32,7 @@ table Say                           | text: Literal? {
   term_struck                       | `The term was struck out.`
   service_struck(name: Text)        | `The service of {name} was struck out.`
   cut_short(name: Text, last: Date) | `The last day for {name} was changed to {last, date, medium}.`
-  unlinked(name: Text) | `The account of {name} was unlinked.`
+  unlinked(name: Text)              | `The account of {name} was unlinked.`
 }
 
 Say is translated
@@ -72,7 +72,9 @@ view HistoryScreen() at "/history" in Shell {
   }
 
   // A town that has no start day yet would get today.
-  if @is_copying { <BookDialog start_day={@start_day else @me.today} on.close={@is_copying = false}/> }
+  if @is_copying {
+    <BookDialog start_day={@start_day else @me.today} on.close={@is_copying = false}/>
+  }
 }
 
 view HistoryTable(summaries: [Summary]) {

@@ -12,21 +12,21 @@ import ./layout { Field }
 import ./parts { FormButtons, FormDialog }
 import ./person_forms { PersonPicker }
 
-table Say      | text: Literal? {
-  title        | `Name someone to a post`
-  how_it_works | `Someone who lives in town is put down to serve in person. Someone abroad can then arrange a stand-in.`
-  post         | `Post`
-  choose       | `Choose a post`
-  holder       | `Who was named`
-  first        | `First day`
-  last         | `Last day`
-  book_title   | `Copy a term from the book`
-  too_late(day: Date) | `The book only takes a term that has ended, and that began before {day, date, long}.`
+table Say                | text: Literal? {
+  title                  | `Name someone to a post`
+  how_it_works           | `Someone who lives in town is put down to serve in person. Someone abroad can then arrange a stand-in.`
+  post                   | `Post`
+  choose                 | `Choose a post`
+  holder                 | `Who was named`
+  first                  | `First day`
+  last                   | `Last day`
+  book_title             | `Copy a term from the book`
+  too_late(day: Date)    | `The book only takes a term that has ended, and that began before {day, date, long}.`
   book_is_for(day: Date) | `For a term that has ended, and that began before {day, date, long}. It counts toward credit and rest.`
-  server       | `Who stood in, if anyone`
-  copy_term    | `Add to the history`
-  copied       | `The term is in the history.`
-  record       | `Record the naming`
+  server                 | `Who stood in, if anyone`
+  copy_term              | `Add to the history`
+  copied                 | `The term is in the history.`
+  record                 | `Record the naming`
 }
 
 Say is translated

@@ -9,10 +9,10 @@ import ../../share/calendar { Span }
 import ../../src/contacts
 import ../../src/roll { Home }
 
-table Say | text: Literal? {
-  cancel  | `Cancel`
-  in_town | `Lives in town`
-  abroad  | `Lives abroad`
+table Say              | text: Literal? {
+  cancel               | `Cancel`
+  in_town              | `Lives in town`
+  abroad               | `Lives abroad`
   start_day(day: Date) | `The town''s start day is {day, date, long}.`
 }
 

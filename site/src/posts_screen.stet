@@ -54,7 +54,9 @@ view PostsScreen() at "/posts" in Shell {
   <div class="row notice">
     <Icon name={icons.moon}/>
     <p>
-      <span>{say(if @decisions is some(chosen) { :rest(chosen.rest_months) } else { :no_rest_yet })}</span>
+      <span>
+        {say(if @decisions is some(chosen) { :rest(chosen.rest_months) } else { :no_rest_yet })}
+      </span>
       if @start_day is some(day) { " " <span>{parts.start_day_text(day)}</span> }
     </p>
     if @me.is_secretary { <a class="end" href="/town">{say(:set_rest)}</a> }

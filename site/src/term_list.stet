@@ -6,16 +6,16 @@ import ../../src/terms { Summary }
 import ./parts
 import ./timeline { Legend, Track, Years }
 
-table Say               | text: Literal? {
-  needs_stand_in        | `Needs a stand-in`
-  needs_someone         | `Needs someone to serve`
-  nobody_served         | `Nobody served`
-  credited              | `Credited`
-  under_way             | `Under way`
-  no_credit             | `No credit`
+table Say                                | text: Literal? {
+  needs_stand_in                         | `Needs a stand-in`
+  needs_someone                          | `Needs someone to serve`
+  nobody_served                          | `Nobody served`
+  credited                               | `Credited`
+  under_way                              | `Under way`
+  no_credit                              | `No credit`
   days_served(served: Int, counted: Int) | `{served, number} of {counted, plural, one {# day} other {# days}} served`
-  in_person             | `In person`
-  stand_in(names: Text) | `Stand-in: {names}`
+  in_person                              | `In person`
+  stand_in(names: Text)                  | `Stand-in: {names}`
 }
 
 Say is translated
@@ -84,6 +84,9 @@ pub view Credit(term: Summary) {
     </span>
   }
   if term.stage is :ended and term.tally.served < term.span.day_count() {
-    " " <small class="days-served muted">{say(:days_served(term.tally.served, term.tally.counted))}</small>
+    " "
+    <small class="days-served muted">
+      {say(:days_served(term.tally.served, term.tally.counted))}
+    </small>
   }
 }
