@@ -90,6 +90,31 @@ pub fn step_back_refusal(db: State, viewer: Viewer, saved: Service, today: Date)
   calls.invalid("The service has begun, so only the secretary can end it.")
 }
 
+// ## Corrections
+
+// A secretary mustn't change their own credit or rest.
+pub fn may_correct(db: State, viewer: Viewer, term_id: Str) -> Bool {
+  viewer.is_secretary
+    and viewer.person_id != term(db, term_id).holder_id
+    and db.services_in(term_id).all(row => viewer.person_id != row.1.server_id)
+}
+
+pub fn check_may_correct(db: State, viewer: Viewer, term_id: Str) {
+  if not may_correct(db, viewer, term_id) {
+    fail calls.forbidden(
+      "You can't correct a term that you hold or serve. Another secretary or an admin has to."
+    )
+  }
+}
+
+pub fn check_may_copy(viewer: Viewer, holder_id: Str, server_id: Str) {
+  if viewer.person_id == holder_id or viewer.person_id == server_id {
+    fail calls.forbidden(
+      "You can't copy a term that you held or served. Another secretary or an admin has to."
+    )
+  }
+}
+
 // ## Arrangements
 
 // Which side of it this person is on, if either.

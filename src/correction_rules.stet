@@ -49,6 +49,22 @@ fn change_to(before: State, was: Service, changed: Service?) -> Change? {
   }
 }
 
+// Nobody corrects a term that they hold or serve, or copies one from the book.
+pub fn nobody_corrects_their_own(before: State, after: State, account_id: Str) -> Bool {
+  person_id = before.links.get(account_id) else return true
+  after.corrections.all_changes(before.corrections, (key, _, _) => {
+    before.terms.get(key.0)?.holder_id != person_id
+      and before.services_in(key.0).all(row => row.1.server_id != person_id)
+  })
+    and after.services.all_changes(before.services, (_, was, changed) => {
+      service = changed else return true
+      was is not none
+        or service.basis is not :from_book
+        or (service.server_id != person_id
+          and after.terms.get(service.term_id)?.holder_id != person_id)
+    })
+}
+
 // `account_id` and `now` say who made the change, and when.
 pub fn corrections_are_true(before: State, after: State, account_id: Str, now: Moment) -> Bool {
   after.corrections.all_changes(before.corrections, (key, _, added) => {

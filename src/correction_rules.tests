@@ -125,6 +125,25 @@ test "only the secretary makes a correction, and it's never changed" {
     .contains("never changed")
 }
 
+test "a secretary doesn't correct a term that they hold or serve, or copy one from the book" {
+  (holder_id, server_id) = each(("sec", "cira"), ("ana", "sec"))
+  days = whole_year(1968)
+  term = records.Term { post_id: "topil", holder_id, span: days }
+  service = Service { term_id: "old", server_id, span: days, basis: :from_book }
+  var copied = sample()
+  copied.terms.put("old", term)
+  copied.services.put("2", service)
+  expect refusal("sec", db => { db = copy copied }).contains("of their own")
+  expect refusal_from(copied, "sec", db => {
+    db.services.remove("2")
+    db.corrections.put(("old", "1"), Correction {
+      ..saying(:service_struck(server_id)),
+      holder: holder_id,
+      span: days,
+    })
+  }).contains("of their own")
+}
+
 test "a signature that was saved without a name goes by whose its account is" {
   expect sample().signer_name(Signature { account_id: "cira", at: Moment.epoch() }) == "cira"
 }

@@ -3,7 +3,7 @@ import calls { Seen }
 import time { Date }
 import server/backend { Staff, Tx, User }
 import ../share/calendar { Span }
-import ./access
+import ./access { Viewer }
 import ./notices
 import ./records { Amendment, Arrangement, Correction, Service, Signature, Term }
 import ./state { State }
@@ -45,14 +45,14 @@ pub fn amend(edit db: State, edit tx: Tx, id: Str, what: Amended) {
 
 // For someone who has to stop early. Their rest starts sooner, and the term needs someone again.
 export mutation cut_short(
-  _: Staff,
+  staff: Staff,
   edit db: State,
   edit tx: Tx,
   seen: Seen<Stint>,
   last: Date,
   reason: Reason,
 ) {
-  service = seen_service(db, seen)
+  service = service_to_correct(db, access.secretary(db, staff, tx), seen)
   if last < service.span.first or service.span.last <= last {
     fail calls.invalid("Choose a day of their service, before its last.", field: "last")
   }
@@ -65,13 +65,13 @@ export mutation cut_short(
 
 // For someone who never served, or won't. They need no rest for it.
 export mutation strike_service(
-  _: Staff,
+  staff: Staff,
   edit db: State,
   edit tx: Tx,
   seen: Seen<Stint>,
   reason: Reason,
 ) {
-  (id, service) = (seen.value.id, seen_service(db, seen))
+  (id, service) = (seen.value.id, service_to_correct(db, access.secretary(db, staff, tx), seen))
   tell_stand_in(db, edit tx, service)
   db.services.remove(id)
   if db.arrangements.get(id) is some(arrangement) and arrangement.ending is none {
@@ -88,15 +88,23 @@ fn tell_stand_in(db: State, edit tx: Tx, service: Service) {
   }
 }
 
-fn seen_service(db: State, seen: Seen<Stint>) -> Service {
+fn service_to_correct(db: State, viewer: Viewer, seen: Seen<Stint>) -> Service {
   service = access.service(db, seen.value.id)
+  access.check_may_correct(db, viewer, service.term_id)
   seen.check_unchanged(terms.stint(db, seen.value.id, service))
   service
 }
 
 // For a term that was entered by mistake, or that the assembly has taken back. An agreed service
 // has to be struck out first, so this can't undo an approval that the secretary hasn't seen.
-export mutation strike_term(_: Staff, edit db: State, edit tx: Tx, term_id: Text, reason: Reason) {
+export mutation strike_term(
+  staff: Staff,
+  edit db: State,
+  edit tx: Tx,
+  term_id: Text,
+  reason: Reason,
+) {
+  access.check_may_correct(db, access.secretary(db, staff, tx), term_id)
   record(edit db, edit tx, term_id, :term_struck, reason)
   notices.tell_requests_end(db, edit tx, term_id)
   for (_, service) in db.services_in(term_id) { tell_stand_in(db, edit tx, service) }

@@ -1,10 +1,13 @@
 import calls { Edit }
 import test_tabs { css }
 import server/scenarios
-import ../share/calendar { day, span }
+import ../share/calendar { day, span, whole_year }
 import ./account { signed_in }
-import ./cast { Actor, Cast, actor, both_agree, name_for, replace_account, set_rest }
+import ./cast {
+  Actor, Cast, actor, both_agree, copy_from_book, name_for, replace_account, set_rest,
+}
 import ./main { play }
+import ./arranging
 import ./in_person
 import ./links
 import ./people
@@ -91,6 +94,45 @@ test "a secretary's corrections and approvals stay hers when the office's accoun
     admin.send(Server.links.enroll(rosa.account_id, roll.Details { name: "Eva", home: :in_town }))
     expect ana.client.send(Server.corrections.list()).map(it => it.author) == ["Admin", "Rosa"]
     expect ana.card(term, id).approver == "Rosa"
+  })
+}
+
+test "a secretary can't copy or correct a term that she held or served, and the admin can" {
+  play(() => {
+    Cast { rosa, ana, beto, topil, .. } = Cast()
+    admin = Actor { client: signed_in("admin"), id: "", account_id: "" }
+    (holder, server) = each((rosa, rosa), (rosa, beto), (ana, rosa))
+    expect copy_from_book(rosa, holder, server, topil, whole_year(2026)) fails e
+      and needs_another(e)
+    term = copy_from_book(admin, holder, server, topil, whole_year(2026))
+    expect not rosa.client.open_tab("/terms/{term}").is_visible("Correct the record")
+    expect admin.client.open_tab("/terms/{term}").is_visible("Correct the record")
+
+    expect rosa.cuts_short(term, day("2026-06-30")) fails e and needs_another(e)
+    admin.cuts_short(term, day("2026-06-30"))
+    striking_service =
+      Server.corrections.strike_service(Seen.of(rosa.term(term).stints[0]), "A slip")
+    strikes = [striking_service, Server.corrections.strike_term(term, "A slip")]
+    for strike in strikes { expect rosa.client.send(strike) fails e and needs_another(e) }
+    for strike in strikes { admin.client.send(strike) }
+  })
+}
+
+fn needs_another(error: calls.CallError) -> Bool {
+  error.kind is :forbidden and error.message.ends_with("Another secretary or an admin has to.")
+}
+
+test "a secretary who serves part of a term can't correct someone else's part, but can back out" {
+  play(() => {
+    Cast { rosa, ana, beto, topil, .. } = Cast()
+    term = name_for(rosa, ana, topil, 2028)
+    rosa.approves(both_agree(ana, beto, term))
+    rosa.cuts_short(term, day("2028-06-30"))
+    id = both_agree(ana, rosa, term)
+    signed_in("admin").send(Server.arranging.approve(id))
+    expect rosa.cuts_short(term, day("2028-05-31")) fails e and needs_another(e)
+    rosa.backs_out(term, id)
+    rosa.cuts_short(term, day("2028-05-31"))
   })
 }
 

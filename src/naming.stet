@@ -35,7 +35,7 @@ export mutation name_holder(_: Staff, edit db: State, edit tx: Tx, naming: Namin
 // Records a term that began before the app. `server_id` is none if the holder served it. The book
 // says what happened, so today's rest period isn't held against it.
 export mutation copy_from_book(
-  _: Staff,
+  staff: Staff,
   edit db: State,
   edit tx: Tx,
   naming: Naming,
@@ -49,6 +49,7 @@ export mutation copy_from_book(
 
   (term_id, served_by) = (tx.new_id(), server_id else term.holder_id)
   _ = access.person(db, served_by)
+  access.check_may_copy(access.secretary(db, staff, tx), term.holder_id, served_by)
   db.terms.insert(term_id, term)
   service = Service { term_id, server_id: served_by, span: term.span, basis: :from_book }
   schedule.add_past_service(edit db, tx.new_id(), service)

@@ -40,7 +40,8 @@ pub data PlainTown {
   terms: List<Term> = [],
   services: List<Service> = [],
   deals: List<Deal> = [],
-  homecomings: List<(Int, Int)> = [],  // each term whose holder abroad said they'd serve, and the day
+  // each term whose holder abroad said they'd serve, and the day
+  homecomings: List<(Int, Int)> = [],
 }
 
 // ## Who is free, and what each person is shown

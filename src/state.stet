@@ -14,7 +14,8 @@ import ./availability
 import ./correction_rules
 import ./promises
 import ./records {
-  Amendment, Arrangement, Contact, Correction, Name, Notes, Person, Post, Service, Signature, Term, Town,
+  Amendment, Arrangement, Contact, Correction, Name, Notes, Person, Post, Service, Signature, Term,
+  Town,
 }
 import ./roles { Role }
 import ./rules
@@ -225,6 +226,12 @@ pub State is saved_state.Stored {
       correction_rules.corrections_are_true(before, after, tx.user_id, tx.now),
     )
     proved require kept_truth
+
+    kept_distance = tx.keeps_rule(
+      "nobody corrects a term of their own",
+      correction_rules.nobody_corrects_their_own(before, after, tx.user_id),
+    )
+    proved require kept_distance
 
     kept_unlinkings = tx.keeps_rule(
       "no account is unlinked without a public record",

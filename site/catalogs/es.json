@@ -404,6 +404,8 @@
   "text: Waiting for the server. Please keep this page open.": "Esperando al servidor. Deja esta página abierta.",
   "text: What you had typed here has been put back.": "Se recuperó lo que habías escrito aquí.",
   "text: You aren't allowed to do that.": "No tienes permiso para hacer eso.",
+  "text: You can't copy a term that you held or served. Another secretary or an admin has to.": "No puedes copiar un periodo del que fuiste titular o en el que serviste. Tiene que hacerlo alguien más de la secretaría o de la administración.",
+  "text: You can't correct a term that you hold or serve. Another secretary or an admin has to.": "No puedes corregir un periodo del que eres titular o en el que sirves. Tiene que hacerlo alguien más de la secretaría o de la administración.",
   "text: You can't decide on your own arrangement. Another secretary or an admin has to.": "No puedes decidir sobre tu propia suplencia. Tiene que hacerlo alguien más de la secretaría o de la administración.",
   "text: You can't unlink your own account.": "No puedes desvincular tu propia cuenta.",
   "text: You don't have enough storage left for that.": "No te queda espacio suficiente para eso.",

@@ -53,7 +53,7 @@ view TermScreen(id: Text) at "/terms/{id}" in Shell {
   if (@term.vacancy, @options.candidates) is (some(days), some(found)) {
     <Candidates term_id={id} days={days} candidates={found} may_ask={@options.may_ask}/>
   }
-  if @me.is_secretary { <Corrections term={@term}/> }
+  if @overview.may_correct { <Corrections term={@term}/> }
 }
 
 view TermCard(term: Summary, duties: Str, today: Date) {
