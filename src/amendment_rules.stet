@@ -1,5 +1,5 @@
-// The rules that keep the roll honest: an account isn't unlinked without an amendment that says so,
-// and an amendment says nothing else.
+// The rules that keep names honest: an account isn't unlinked, and a name in the history doesn't
+// change, without an amendment that says so, and an amendment says nothing else.
 import server/members { Members }
 import ./correction_rules
 import ./records { Amended, Signature }
@@ -13,6 +13,22 @@ pub fn unlinkings_are_recorded(before: State, after: State, accounts: Members) -
       or (before.roll.get(person_id) is some(person)
         and is_announced(before, after, account_id, :unlinked(person.name)))
   })
+}
+
+// A person or a post that a term mentions isn't removed either.
+pub fn renamings_are_recorded(before: State, after: State) -> Bool {
+  after.roll.all_changes(before.roll, (id, previous, changed) => {
+    was = previous else return true
+    if before.terms_held_by(id).is_empty() and before.services_by(id).is_empty() { return true }
+    now = changed else return false
+    now.name == was.name or is_announced(before, after, id, :person_renamed(was.name, now.name))
+  })
+    and after.posts.all_changes(before.posts, (id, previous, changed) => {
+      was = previous else return true
+      if before.terms.count_by(it => it.post, id) == 0 { return true }
+      now = changed else return false
+      now.name == was.name or is_announced(before, after, id, :post_renamed(was.name, now.name))
+    })
 }
 
 // Whether there's a new amendment about this id that says this.
@@ -43,5 +59,9 @@ fn has_happened(before: State, after: State, id: Str, what: Amended) -> Bool {
     :unlinked(name) => before.links.get(id) is some(person_id)
       and before.roll.get(person_id)?.name == name
       and after.links.get(id) != person_id
+    :person_renamed(from, to) =>
+      from != to and before.roll.get(id)?.name == from and after.roll.get(id)?.name == to
+    :post_renamed(from, to) =>
+      from != to and before.posts.get(id)?.name == from and after.posts.get(id)?.name == to
   }
 }

@@ -52,3 +52,34 @@ test "there's no amendment of something that didn't happen, and none is removed"
   expect refusal_from(amended, "sec", db => db.amendments.remove(("ana", "1")))
     .contains("an amendment")
 }
+
+fn rename(edit db: State, id: Str) {
+  _ = db.roll.update(id, person => { person.name = "new" })
+  _ = db.posts.update(id, post => { post.name = "new" })
+}
+
+test "a name in the history changes only with a record of both names, and isn't removed" {
+  var before = sample()
+  _ = before.services.update("1", service => { service.server_id = "cira" })
+  (id, right, wrong): (Text, Amended, Amended) = each(
+    ("ana", :person_renamed("ana", "new"), :person_renamed("beto", "new")),
+    ("cira", :person_renamed("cira", "new"), :person_renamed("cira", "newer")),
+    ("topil", :post_renamed("Topil", "new"), :person_renamed("Topil", "new")),
+  )
+  for said in [copy right, copy wrong] {
+    expect (refusal_from(before, "sec", db => {
+      rename(edit db, id)
+      db.amendments.put((id, "1"), saying(said))
+    }) == "") == (said == right)
+  }
+
+  expect refusal_from(before, "sec", db => rename(edit db, id)).contains("no name in the history")
+  expect refusal_from(before, "sec", db => db.amendments.put((id, "1"), saying(right)))
+    .contains("an amendment")
+  expect refusal_from(before, "sec", db => {
+    db.roll.remove(id)
+    db.posts.remove(id)
+  }).contains("no name in the history")
+
+  expect refusal_from(before, "sec", db => rename(edit db, "sec")) == ""
+}

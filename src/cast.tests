@@ -69,6 +69,17 @@ pub fn move_home(someone: Actor, home: Home) {
   _ = admin.send(Server.roll.update(someone.id, Edit.of(was, roll.Details { ..was, home })))
 }
 
+pub fn Actor.renames(self, someone: Actor, name: Str) {
+  entry = @client.send(Server.history.of_person(someone.id)).member.entry
+  was = roll.Details { name: entry.name, home: entry.home }
+  _ = @client.send(Server.roll.update(someone.id, Edit.of(was, roll.Details { ..was, name })))
+}
+
+pub fn Actor.renames_post(self, post_id: Str, name: Str) {
+  was = copy @client.send(Server.posts.list()).filter(it => it.post.id == post_id)[0].post.details
+  _ = @client.send(Server.posts.update(post_id, Edit.of(was, posts.Details { ..was, name })))
+}
+
 pub fn set_rest(secretary: Actor, rest_months: Int) {
   was = secretary.client.send(Server.town.decisions())
   chosen = town.Decisions { name: "Yalina", rest_months }

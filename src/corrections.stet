@@ -35,7 +35,7 @@ fn listed(db: State, id: Str, take entry: Entry, signature: Signature) -> Listed
   Listed { id, entry, author: db.signer_name(signature), day: calendar.today(signature.at) }
 }
 
-// Lists something that was done to the account with this id.
+// Lists something that was done to the account, the person or the post with this id.
 pub fn amend(edit db: State, edit tx: Tx, id: Str, what: Amended) {
   db.amendments.insert((id, tx.new_id()), Amendment {
     what,

@@ -1,10 +1,10 @@
-import calls { Edit }
 import test_tabs { css }
 import server/scenarios
 import ../share/calendar { day, span, whole_year }
 import ./account { signed_in }
 import ./cast {
-  Actor, Cast, actor, both_agree, copy_from_book, name_for, replace_account, set_rest,
+  Actor, Cast, actor, add_post, both_agree, copy_from_book, move_home, name_for, replace_account,
+  set_rest,
 }
 import ./main { play }
 import ./arranging
@@ -136,6 +136,30 @@ test "a secretary who serves part of a term can't correct someone else's part, b
   })
 }
 
+test "renaming is listed for a person or a post that has a term, with both names" {
+  play(() => {
+    Cast { rosa, ana, beto, cira, topil } = Cast()
+    rosa.approves(both_agree(ana, beto, name_for(rosa, ana, topil, 2028)))
+    rosa.renames(beto, "Alberto")
+    rosa.renames(cira, "Cirila")
+    rosa.renames_post(add_post(rosa, "Mayordomo"), "Fiscal")
+    rosa.renames_post(topil, "Topil")
+    move_home(beto, :abroad)
+    rosa.client.send(Server.corrections.strike_term(name_for(rosa, ana, topil, 2030), "A slip"))
+    rosa.renames_post(topil, "Topil mayor")
+    rosa.renames(ana, "Aná")
+    _ = name_for(rosa, rosa, topil, 2028)
+    rosa.renames(rosa, "Rosalba")
+    expect cira.client.open_tab("/history").texts(css(".corrections li")) == [
+      "The name of Rosa was changed to Rosalba. Rosa, Mar 1, 2027",
+      "The name of Ana was changed to Aná. Rosa, Mar 1, 2027",
+      "The name of the post Topil was changed to Topil mayor. Rosa, Mar 1, 2027",
+      "Topil · Ana · Jan 1, 2030 – Dec 31, 2030 The term was struck out. “A slip” Rosa, Mar 1, 2027",
+      "The name of Beto was changed to Alberto. Rosa, Mar 1, 2027",
+    ]
+  })
+}
+
 // What an admin can do afterwards to anything that a correction mentions.
 type Later = rename | rename_post | unlink | hand_on | new_account | disable | demote | change_rest
 
@@ -143,19 +167,8 @@ fn happen(later: Later, someone: Actor) {
   admin = Actor { client: signed_in("admin"), id: "", account_id: "" }
   (client, account_id) = (copy admin.client, copy someone.account_id)
   match later {
-    :rename => {
-      entry = client.send(Server.roll.list()).filter(it => it.id == someone.id)
-      was = roll.Details { name: entry[0].name, home: entry[0].home }
-      _ = client.send(Server.roll.update(someone.id, Edit.of(was, roll.Details {
-        ..was,
-        name: "Eva",
-      })))
-    }
-    :rename_post => {
-      post = copy client.send(Server.posts.list())[0].post
-      renamed = posts.Details { ..post.details, name: "Mayordomo" }
-      _ = client.send(Server.posts.update(post.id, Edit.of(post.details, renamed)))
-    }
+    :rename => admin.renames(someone, "Eva")
+    :rename_post => admin.renames_post(client.send(Server.posts.list())[0].post.id, "Mayordomo")
     :unlink => client.send(Server.links.unlink(account_id))
     :hand_on => {
       client.send(Server.links.unlink(account_id))
@@ -182,9 +195,16 @@ test "the corrections, and who approved, read the same whatever happens afterwar
     at_first = cira.client.send(Server.corrections.list())
     expect at_first.map(it => it.author) == ["Rosa", "Rosa", "Rosa", "Rosa"]
 
-    later = each(Later.all)
-    happen(later, each(rosa, ana, beto))
-    added = if later is :unlink | :hand_on | :new_account | :disable { 1 } else { 0 }
+    (later, someone) = (each(Later.all), each(rosa, ana, beto))
+    happen(later, someone)
+
+    // Of the three, only Ana still has a term.
+    added = match later {
+      :demote | :change_rest => 0
+      :rename if someone.id != ana.id => 0
+      else => 1
+    }
+
     expect cira.client.send(Server.corrections.list())[added..] == at_first
     office = Actor { ..rosa, client: signed_in("admin") }
     expect office.card(term, id).approver == "Rosa"

@@ -40,7 +40,7 @@ export mutation enroll(
   details: roll.Details,
 ) {
   person_id = tx.new_id()
-  roll.put(edit db, person_id, details)
+  roll.put(edit db, edit tx, person_id, details)
   link(edit db, tx, account_id, person_id)
 }
 

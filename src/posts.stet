@@ -2,6 +2,7 @@
 import calls { Edit, Seen }
 import server/backend { Staff, Tx, User }
 import ./access
+import ./corrections
 import ./records { Duties, Name, TermMonths }
 import ./state { State }
 
@@ -27,17 +28,23 @@ fn Details.new(post: records.Post) -> Details {
 
 export mutation add(_: Staff, edit db: State, edit tx: Tx, details: Details) -> Text {
   id = tx.new_id()
-  put(edit db, id, details)
+  put(edit db, edit tx, id, details)
   id
 }
 
-export mutation update(_: Staff, edit db: State, id: Text, change: Edit<Details>) -> Details {
+export mutation update(
+  _: Staff,
+  edit db: State,
+  edit tx: Tx,
+  id: Text,
+  change: Edit<Details>,
+) -> Details {
   details = change.over(Details(access.post(db, id)))
-  put(edit db, id, details)
+  put(edit db, edit tx, id, details)
   details
 }
 
-fn put(edit db: State, id: Str, details: Details) {
+fn put(edit db: State, edit tx: Tx, id: Str, details: Details) {
   for row in db.posts.all() {
     if row.key() != id and records.is_same_name(row.value().name, details.name) {
       fail calls.invalid("There's already a post with that name.", field: "name")
@@ -45,13 +52,19 @@ fn put(edit db: State, id: Str, details: Details) {
   }
 
   Details { name, duties, months } = details
+  if db.posts.get(id) is some(was) and was.name != name and has_terms(db, id) {
+    corrections.amend(edit db, edit tx, id, :post_renamed(was.name, name))
+  }
+
   db.posts.put(id, records.Post { name, duties, months })
 }
+
+fn has_terms(db: State, id: Str) -> Bool { db.terms.count_by(it => it.post, id) > 0 }
 
 export mutation remove(_: Staff, edit db: State, seen: Seen<Post>) {
   id = seen.value.id
   seen.check_unchanged(Post { id, details: Details(access.post(db, id)) })
-  if db.terms.count_by(it => it.post, id) > 0 {
+  if has_terms(db, id) {
     fail calls.invalid("People have been named to this post, so it stays in the records.")
   }
 

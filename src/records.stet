@@ -136,8 +136,11 @@ pub data Correction {
   signature: Signature,
 }
 
-// Each has the person's name as it was then, and never an email address.
-pub type Amended = unlinked(person: Text)
+// Each has the names as they were then, and never an email address.
+pub type Amended =
+  | unlinked(person: Text)
+  | person_renamed(from: Text, to: Text)
+  | post_renamed(from: Text, to: Text)
 
 // A correction that isn't about one term. It needs no reason.
 pub data Amendment { what: Amended, signature: Signature }

@@ -3,6 +3,7 @@ import calls { Edit, Seen }
 import fields
 import server/backend { Staff, Tx, User }
 import ./access
+import ./corrections
 import ./records { Name, Person }
 import ./state { State }
 
@@ -24,19 +25,25 @@ pub fn entry(db: State, id: Str, person: Person) -> Entry {
 
 export mutation add(_: Staff, edit db: State, edit tx: Tx, details: Details) -> Text {
   id = tx.new_id()
-  put(edit db, id, details)
+  put(edit db, edit tx, id, details)
   id
 }
 
-export mutation update(_: Staff, edit db: State, id: Text, change: Edit<Details>) -> Details {
+export mutation update(
+  _: Staff,
+  edit db: State,
+  edit tx: Tx,
+  id: Text,
+  change: Edit<Details>,
+) -> Details {
   saved = access.person(db, id)
   details = change.over(Details { name: saved.name, home: saved.home })
-  put(edit db, id, details)
+  put(edit db, edit tx, id, details)
   details
 }
 
 // People are picked by name, so two who share one could be credited for each other's terms.
-pub fn put(edit db: State, id: Str, details: Details) {
+pub fn put(edit db: State, edit tx: Tx, id: Str, details: Details) {
   for row in db.roll.all() {
     if row.key() != id and records.is_same_name(row.value().name, details.name) {
       fail calls.invalid(
@@ -44,6 +51,10 @@ pub fn put(edit db: State, id: Str, details: Details) {
         field: "name",
       )
     }
+  }
+
+  if db.roll.get(id) is some(was) and was.name != details.name and has_terms(db, id) {
+    corrections.amend(edit db, edit tx, id, :person_renamed(was.name, details.name))
   }
 
   db.roll.put(id, Person { name: details.name, home: details.home })
@@ -73,8 +84,11 @@ fn forget_willing(edit db: State, person_id: Str) {
   }
 }
 
+fn has_terms(db: State, id: Str) -> Bool {
+  not db.terms_held_by(id).is_empty() or not db.services_by(id).is_empty()
+}
+
 fn is_in_the_records(db: State, id: Str) -> Bool {
-  not db.terms_held_by(id).is_empty()
-    or not db.services_by(id).is_empty()
+  has_terms(db, id)
     or db.arrangements.all().values().any(arrangement => arrangement.stand_in_id == id)
 }

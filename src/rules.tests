@@ -86,7 +86,7 @@ test "a town starts on the day that it's entered, or else with its next term" {
 }
 
 test "only the secretary changes the roll, or says whose an account is" {
-  moved = Person { name: "Beto", home: :abroad }
+  moved = Person { name: "beto", home: :abroad }
   expect refusal("sec", db => db.roll.put("beto", moved)) == ""
   expect refusal("beto", db => db.roll.put("beto", moved)).contains("the town's records")
   expect refusal("mal", db => db.links.put("mal", "nobody")).contains("the town's records")

@@ -45,7 +45,7 @@ pub type State {
   // By the id of the term and their own.
   pub corrections: store.Table<(Text, Text), Correction> = store.Table(),
 
-  // By the id of the account that each is about, and their own.
+  // By the id of the account, person or post that each is about, and their own.
   pub amendments: store.Table<(Text, Text), Amendment> = store.Table(),
 }
 
@@ -238,6 +238,12 @@ pub State is saved_state.Stored {
       amendment_rules.unlinkings_are_recorded(before, after, tx.members),
     )
     proved require kept_unlinkings
+
+    kept_names = tx.keeps_rule(
+      "no name in the history changes without a public record",
+      amendment_rules.renamings_are_recorded(before, after),
+    )
+    proved require kept_names
 
     kept_amendments = tx.keeps_rule(
       "an amendment says just what happened, and is never changed",

@@ -173,9 +173,11 @@
   "pagination_previous: Previous page": "Página anterior",
   "password: Password": "Contraseña",
   "person: Person on the roll": "Persona del padrón",
+  "person_renamed: The name of {from} was changed to {to}.": "El nombre de {from} se cambió a {to}.",
   "phone: Phone or WhatsApp": "Teléfono o WhatsApp",
   "place: Your city or neighborhood": "Tu ciudad o barrio",
   "post: Post": "Cargo",
+  "post_renamed: The name of the post {from} was changed to {to}.": "El nombre del cargo {from} se cambió a {to}.",
   "posts: Enter the posts": "Anota los cargos",
   "posts: Posts": "Cargos",
   "pulled_out: {name} said no": "{name} dijo que no",

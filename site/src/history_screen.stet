@@ -15,24 +15,26 @@ import ./naming_forms { BookDialog }
 import ./parts { Heading }
 import ./term_list { Credit }
 
-table Say                           | text: Literal? {
-  title                             | `History`
-  lead                              | `The credit goes to whoever was named, and the rest period to whoever served.`
-  copy_from_book                    | `Copy from the book`
-  post                              | `Post`
-  term                              | `Term`
-  named                             | `Named`
-  served                            | `Served`
-  credit                            | `Credit`
-  nobody                            | `Nobody`
-  stand_in                          | `Stand-in`
-  from_book                         | `From the book`
-  empty                             | `No term has begun yet.`
-  corrections                       | `Corrections`
-  term_struck                       | `The term was struck out.`
-  service_struck(name: Text)        | `The service of {name} was struck out.`
-  cut_short(name: Text, last: Date) | `The last day for {name} was changed to {last, date, medium}.`
-  unlinked(name: Text)              | `The account of {name} was unlinked.`
+table Say                              | text: Literal? {
+  title                                | `History`
+  lead                                 | `The credit goes to whoever was named, and the rest period to whoever served.`
+  copy_from_book                       | `Copy from the book`
+  post                                 | `Post`
+  term                                 | `Term`
+  named                                | `Named`
+  served                               | `Served`
+  credit                               | `Credit`
+  nobody                               | `Nobody`
+  stand_in                             | `Stand-in`
+  from_book                            | `From the book`
+  empty                                | `No term has begun yet.`
+  corrections                          | `Corrections`
+  term_struck                          | `The term was struck out.`
+  service_struck(name: Text)           | `The service of {name} was struck out.`
+  cut_short(name: Text, last: Date)    | `The last day for {name} was changed to {last, date, medium}.`
+  unlinked(name: Text)                 | `The account of {name} was unlinked.`
+  person_renamed(from: Text, to: Text) | `The name of {from} was changed to {to}.`
+  post_renamed(from: Text, to: Text)   | `The name of the post {from} was changed to {to}.`
 }
 
 Say is translated
@@ -149,5 +151,7 @@ view TermCorrectionLines(correction: corrections.TermCorrection) {
 fn amendment_text(what: corrections.Amended) -> Text {
   match what {
     :unlinked(name) => say(:unlinked(name))
+    :person_renamed(from, to) => say(:person_renamed(from, to))
+    :post_renamed(from, to) => say(:post_renamed(from, to))
   }
 }
