@@ -30,7 +30,14 @@ pub data Desk {
   short_of_rest: List<Summary>,
 }
 
-pub data Agenda { my_turn: List<Card>, waiting: List<Card>, personal: Personal?, desk: Desk? }
+// Only the secretary and a term's holder have it in `stand_in_abroad`.
+pub data Agenda {
+  my_turn: List<Card>,
+  waiting: List<Card>,
+  stand_in_abroad: List<Summary>,
+  personal: Personal?,
+  desk: Desk?,
+}
 
 export query mine(user: User, db: State, now: Now) -> Agenda {
   (viewer, today) = (access.viewer(db, user), calendar.today(now))
@@ -42,9 +49,21 @@ fn agenda_for(db: State, viewer: Viewer, cards: [Card], today: Date) -> Agenda {
   Agenda {
     my_turn: cards.filter(card => is_my_turn(card)),
     waiting: cards.filter(card => card.my_side is not none and not is_my_turn(card)),
+    stand_in_abroad: current.filter(term => {
+      (viewer.is_secretary or viewer.person_id == term.holder.id)
+        and has_stand_in_abroad(db, term, today)
+    }),
     personal: viewer.person_id.map(id => personal(db, viewer, id, current, today)),
     desk: if viewer.is_secretary { desk(db, current) } else { none },
   }
+}
+
+fn has_stand_in_abroad(db: State, term: Summary, today: Date) -> Bool {
+  term.stints.any(stint => {
+    stint.server.id != term.holder.id
+      and today <= stint.span.last
+      and not db.lives_in_town(stint.server.id)
+  })
 }
 
 fn open_cards(db: State, viewer: Viewer, today: Date) -> List<Card> {

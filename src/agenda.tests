@@ -1,8 +1,11 @@
 import test_tabs { css }
 import server/scenarios
-import ../share/calendar { whole_year }
+import ../share/calendar { day, whole_year }
 import ./account { signed_in }
-import ./cast { Cast, actor, add_post, both_agree, copy_from_book, name_for, set_rest, would_cover }
+import ./cast {
+  Actor, Cast, actor, add_post, both_agree, copy_from_book, move_home, name_for, set_rest,
+  would_cover,
+}
 import ./main { play }
 
 with scenarios, test_tabs
@@ -73,5 +76,47 @@ test "a longer rest leaves what's settled standing, and the secretary is shown i
     expect office.texts(css(".short-of-rest li a")) == ["Topil · Ana"]
     office.click("Topil · Ana")
     expect office.has_text(css(".alert"), "Beto starts it without a full rest.")
+  })
+}
+
+fn pointed_out_to(someone: Actor) -> List<Text> {
+  tab = someone.client.open_tab("/")
+  found = tab.texts(css(".stand-in-abroad li a, .stand-in-abroad .badge"))
+  tab.close()
+  found
+}
+
+test "a stand-in who moves abroad is pointed out to the secretary and the holder, until they're back" {
+  play(() => {
+    Cast { rosa, ana, beto, cira, topil } = Cast()
+    term = name_for(rosa, ana, topil, 2028)
+    rosa.approves(both_agree(ana, beto, term))
+    rosa.renames(beto, "Alberto")
+    move_home(beto, :abroad)
+    for told in [copy rosa, copy ana] {
+      expect pointed_out_to(told) == ["Topil · Ana", "Stand-in: Alberto"]
+    }
+
+    for other in [copy beto, copy cira] { expect pointed_out_to(other).is_empty() }
+    expect ana.servers_of(term) == ["Alberto"]
+
+    move_home(beto, :in_town)
+    for someone in [rosa, ana, cira] { expect pointed_out_to(someone).is_empty() }
+  })
+}
+
+test "that ends with their service, and a holder abroad who serves in person isn't pointed out" {
+  play(() => {
+    var cast = Cast()
+    term = name_for(cast.rosa, cast.ana, cast.topil, 2027)
+    cast.rosa.approves(both_agree(cast.ana, cast.beto, term))
+    cast.rosa.cuts_short(term, day("2027-03-02"))
+    _ = name_for(cast.rosa, cast.cira, cast.topil, 2027)
+    move_home(cast.beto, :abroad)
+    move_home(cast.cira, :abroad)
+    cast.wait_until("2027-03-02")
+    expect pointed_out_to(cast.rosa) == ["Topil · Ana", "Needs a stand-in"]
+    cast.wait_until("2027-03-03")
+    expect pointed_out_to(cast.rosa).is_empty()
   })
 }

@@ -232,6 +232,8 @@
   "stand_in: Served by a stand-in": "Sirve un suplente",
   "stand_in: Stand-in": "Suplente",
   "stand_in: Stand-in: {names}": "Suplente: {names}",
+  "stand_in_abroad: A stand-in now lives abroad": "Un suplente ahora vive en el extranjero",
+  "stand_in_abroad_lead: They are still down to serve, until someone ends their service.": "Sigue anotado para servir, hasta que alguien termine su servicio.",
   "start_day: The town''s start day is {day, date, long}.": "El día de inicio del pueblo es el {day, date, long}.",
   "step_agree: You both agree, and the secretary approves.": "Los dos aceptan, y la secretaría aprueba.",
   "step_back: I need a stand-in after all": "Al final sí necesito suplente",

@@ -20,6 +20,8 @@ table Say              | text: Literal? {
   credits(count: Int)  | `{count, plural, =0 {No posts credited yet} one {# post credited} other {# posts credited}}`
   my_turn              | `Waiting for your answer`
   waiting              | `Waiting for others`
+  stand_in_abroad      | `A stand-in now lives abroad`
+  stand_in_abroad_lead | `They are still down to serve, until someone ends their service.`
   all_clear            | `Nothing is waiting for your answer.`
   named_to(post: Text) | `You''ve been named {post}`
   free(count: Int)     | `{count, plural, =0 {No willing resident is free and rested yet.} one {# resident is free and rested, and would cover it.} other {# residents are free and rested, and would cover it.}}`
@@ -58,6 +60,13 @@ view HomeScreen() at "/" in Shell {
   }
   <CardSection class="my-turn" title={say(:my_turn)} cards={@mine.my_turn}/>
   <CardSection class="waiting" title={say(:waiting)} cards={@mine.waiting}/>
+  <TermSection
+    class="stand-in-abroad"
+    title={say(:stand_in_abroad)}
+    lead={say(:stand_in_abroad_lead)}
+    summaries={@mine.stand_in_abroad}
+    today={@me.today}
+  />
   if @mine.desk is some(desk) { <Watchlist desk={desk} today={@me.today}/> }
   if @mine.personal is some(own) { <OwnTerms own={own} today={@me.today}/> }
 }
