@@ -63,7 +63,7 @@ None.
 - Either side may back out until the service begins. After that only the secretary can end it, with a correction.
 - While a stand-in lives abroad and their service hasn't ended, the secretary's and the holder's first screens point that term out. The service stays until someone ends it.
 - A secretary or an admin who holds or serves a term isn't offered its corrections, and is told that another has to make them. Like any member, they can still back out before their service begins.
-- A correction and an approval keep the name that their secretary had on the day, whatever becomes of that account.
+- A correction and an approval keep the name that their secretary had on the day, whatever becomes of that account. One that an older release saved without a name keeps the one that it showed at the upgrade.
 - A term with an approved stand-in can't be struck out until their service has been.
 - People are emailed, in Spanish and English, when they're named, when it's their turn to answer, and when an arrangement or a term of theirs is decided or corrected. The holder and the server of a term that's copied from the book are mailed once each. An email names only the post.
 

@@ -83,7 +83,9 @@ pub fn State.signature(self, account_id: Str, at: Moment) -> Signature {
 }
 
 pub fn State.signer_name(self, signature: Signature) -> Text {
-  signature.name else @name_of_account(signature.account_id)
+  signature.name
+    else @old_signers.get(signature.account_id)
+    else @name_of_account(signature.account_id)
 }
 
 // The ids of those who would cover this post, still live in town, and have an account to answer by.

@@ -47,6 +47,9 @@ pub type State {
 
   // By the id of the account, person or post that each is about, and their own.
   pub amendments: store.Table<(Text, Text), Amendment> = store.Table(),
+
+  // The name on each signature that was saved without one, by its account's id.
+  pub old_signers: store.Table<Text, Text> = store.Table(),
 }
 
 pub State is store.Tables
@@ -116,6 +119,7 @@ pub State is saved_state.Stored {
       homecomings: _,
       corrections: _,
       amendments: _,
+      old_signers: _,
     } = after
 
     is_secretary = tx.role >= Role.secretary.rank()
@@ -250,6 +254,12 @@ pub State is saved_state.Stored {
       amendment_rules.amendments_are_true(before, after, tx.user_id, tx.now),
     )
     proved require kept_amendments
+
+    kept_old_signers = tx.keeps_rule(
+      "an old signature keeps the name that it showed",
+      correction_rules.old_signers_are_fixed(before, after),
+    )
+    proved require kept_old_signers
 
     // The `if` leaves out the tests that break a rule on purpose.
     if not tx.skips_proof {
