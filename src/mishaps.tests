@@ -2,12 +2,16 @@
 import calls { ExportCall, Seen }
 import tasks
 import test_tabs { becomes_true, css }
-import server/scenarios { TestClient, kill, start, wait }
+import server/scenarios { TestClient, checkpoint, kill, start, wait }
 import ./account { signed_in }
 import ./arranging
 import ./cast { Cast, actor, both_agree, name_for, would_cover }
+import ./corrections
 import ./in_person
+import ./links
 import ./main { play }
+import ./notices { mailed }
+import ./people
 
 with scenarios
 
@@ -62,6 +66,20 @@ test "an approval races a withdrawal and the holder's return, and the term has o
     } else {
       expect ana.servers_of(term) == ["Ana"]
     }
+  })
+}
+
+test "an account that's unlinked and disabled at once is listed once, and mailed once" {
+  play(() => {
+    Cast { rosa, ana, cira, .. } = Cast()
+    (admin, since) = (signed_in("admin"), checkpoint())
+    statuses = simulate(only: [], () => at_once([
+      (copy rosa.client, Server.links.unlink(ana.account_id)),
+      (copy admin, Server.people.set_disabled(ana.account_id, true)),
+    ]))
+    expect statuses == [200, 200] and mailed(since) == ["ana"]
+    expect cira.client.send(Server.corrections.list()).map(it => it.entry)
+      == [:amendment(:unlinked("Ana"))]
   })
 }
 
