@@ -1,7 +1,10 @@
 # Notes
 
 ## Open questions
-None.
+Each says what the app does until the assembly decides otherwise.
+
+1. **Should naming a resident put them down for days that have passed?** It does, back to the term's first day, and those days count as served. So a secretary can name themselves to a term that ends today, and be credited tomorrow. The history shows the term, but nobody else is mailed. The alternatives are to need another secretary for one's own naming, or to start the service on the day of naming.
+2. **Should a town that was already saved lose credits until it has a start day?** It can. Until its next naming or copy from the book, every day of a term is counted. A term that ends before then is never under way on the start day, so one that was entered late may lose its credit for good. The alternative is to start such a town on the day of its first saved naming.
 
 
 ## Rules that must always hold
@@ -18,7 +21,7 @@ None.
 - Only you say which posts you would cover, and how to reach you.
 - No term or service is struck out or cut short without a public correction that says what was changed, unless one side backs out before the service begins. A correction tells only of what happened, and is never changed.
 - No account in use is unlinked, and no name in the history changes, without a public record.
-- Nobody corrects a term that they hold or serve any part of, or copies one from the book.
+- Nobody corrects a term that they hold or serve any part of, or copies such a term from the book.
 - Nobody sees the town's records until the secretary has found them on the roll.
 - Your phone and your city or neighborhood are seen only by you, the secretary, and someone with whom you have agreed to an arrangement that still stands.
 - A request and its notes are seen only by the holder, the stand-in and the secretary.
@@ -65,7 +68,7 @@ None.
 - A secretary or an admin who holds or serves a term isn't offered its corrections, and is told that another has to make them. Like any member, they can still back out before their service begins.
 - A correction and an approval keep the name that their secretary had on the day, whatever becomes of that account. One that an older release saved without a name keeps the one that it showed at the upgrade.
 - A term with an approved stand-in can't be struck out until their service has been.
-- People are emailed, in Spanish and English, when they're named, when it's their turn to answer, and when an arrangement or a term of theirs is decided or corrected. The holder and the server of a term that's copied from the book are mailed once each. An email names only the post.
+- People are emailed, in Spanish and English, when they're named, when it's their turn to answer, and when an arrangement or a term of theirs is decided or corrected. The holder and the server of a term that's copied from the book are mailed once each. An email names nobody, and at most the post.
 
 ### Saved data
 - The server starts even on rows that break a rule, which only a faulty release could have saved. The secretary can strike them out, but nothing points them out.
