@@ -6,7 +6,6 @@ Each says what the app does until the assembly decides otherwise.
 1. **Should naming a resident put them down for days that have passed?** It does, back to the term's first day, and those days count as served. So a secretary can name themselves to a term that ends today, and be credited tomorrow. The history shows the term, but nobody else is mailed. The alternatives are to need another secretary for one's own naming, or to start the service on the day of naming.
 2. **Should a town that was already saved lose credits until it has a start day?** It can. Until its next naming or copy from the book, every day of a term is counted. A term that ends before then is never under way on the start day, so one that was entered late may lose its credit for good. The alternative is to start such a town on the day of its first saved naming.
 
-
 ## Rules that must always hold
 - Nobody serves two terms on the same day, and no term is served by two people on the same day.
 - Nobody is put down to serve during their rest, or so soon before a term that they have promised that they couldn't rest in between.
