@@ -1,16 +1,16 @@
 # Notes
 
 ## Open questions
-Each says what the app does until the assembly decides otherwise.
-
-1. **Should naming a resident put them down for days that have passed?** It does, back to the term's first day, and those days count as served. So a secretary can name themselves to a term that ends today, and be credited tomorrow. The history shows the term, but nobody else is mailed. The alternatives are to need another secretary for one's own naming, or to start the service on the day of naming.
-2. **Should a town that was already saved lose credits until it has a start day?** It can. Until its next naming or copy from the book, every day of a term is counted. A term that ends before then is never under way on the start day, so one that was entered late may lose its credit for good. The alternative is to start such a town on the day of its first saved naming.
+There are none.
 
 ## Rules that must always hold
 - Nobody serves two terms on the same day, and no term is served by two people on the same day.
 - Nobody is put down to serve during their rest, or so soon before a term that they have promised that they couldn't rest in between.
 - The rest falls on whoever served, and the credit goes to the holder.
 - A holder is credited just when the term has ended and more than half of its counted days were served.
+- A resident is shown as free for just those uncovered days on which they're free and rested.
+- Settling one part never changes another, and closes just the requests that it makes impossible.
+- No two arrangements that wait for the secretary share a day of one term.
 - An arrangement counts only when the holder, the stand-in and the secretary have all agreed.
 - No term that begins on or after the start day gets a stand-in without all three agreements.
 - Nobody agrees for someone else, and the three agreements come from three accounts. A secretary who is the holder or the stand-in can't approve.
@@ -21,6 +21,7 @@ Each says what the app does until the assembly decides otherwise.
 - No term or service is struck out or cut short without a public correction that says what was changed, unless one side backs out before the service begins. A correction tells only of what happened, and is never changed.
 - No account in use is unlinked, and no name in the history changes, without a public record.
 - Nobody corrects a term that they hold or serve any part of, or copies such a term from the book.
+- Nobody names themselves to a term whose first day has passed.
 - Nobody sees the town's records until the secretary has found them on the roll.
 - Your phone and your city or neighborhood are seen only by you, the secretary, and someone with whom you have agreed to an arrangement that still stands.
 - A request and its notes are seen only by the holder, the stand-in and the secretary.
@@ -44,25 +45,37 @@ Each says what the app does until the assembly decides otherwise.
 ### Terms
 - A day is a day in Oaxaca, wherever the reader is. A term includes its first day and its last.
 - Nobody is named until the rest period has been entered. It is in whole months, and is the same for every post. A rest of two months after June 15 runs through August 15. After a month's last day, or into a month that's too short, it runs to the month's end.
-- The town's **start day** is the day on which its rest period was first entered, and is shown beside it. A town that was saved without one gets it at its next naming or copy from the book, and not by changing its rest period.
+- The town's **start day** is the day on which its rest period was first entered, and is shown beside it. A town that was saved without one gets it at its next naming or copy from the book, and not by changing its rest period. Until then every day of a term is counted, so one that was entered late, and ends before then, can lose its credit for good.
 - A new rest period applies to whatever is settled from then on, counting from each person's last day served. A settled term that it leaves short of rest is pointed out to the secretary.
-- A short stint earns the whole rest, counted from its last day. Its server may still go back to that same term.
+- A short part earns the whole rest, counted from its last day. One person may serve several parts of a term with no rest between them, and their rest is shown after the last.
 - Someone who is resting may be named only if they live abroad. They can then arrange a stand-in, but can't serve in person until they have rested.
 - A term's days served are added up over everyone who served it, and exactly half earns no credit. All of its days are counted, unless it was under way on the start day. Then the earlier days that nobody is down for are left out. This goes for saved terms too, and a town with no start day yet leaves nothing out.
+- Until a term ends, its screen shows how many of its counted days are covered, past or to come. If that wouldn't earn the credit, it says how many more are needed, or that too few uncovered days are left, counting today.
 - An ended term that has any day unserved shows its count, even if all of those days were left out, as in "61 of 61 days served".
 - The secretary alone may copy a term from the town's book, if it has ended and began before the start day. The refusal gives that day. The history marks the term as copied, and today's rest period isn't held against it.
 - Several people may hold one post at once, but nobody holds two terms at once.
-- A holder who lives in town is put down to serve in person, so has to be free and rested. One who lives abroad needs a stand-in, unless they say that they'll come back to serve.
+- A holder who lives in town is put down to serve in person, so has to be free and rested. That's for the whole term, including any days that have passed. One who lives abroad needs a stand-in, unless they say that they'll come back to serve.
 - When a holder who lives abroad puts themselves down in person, the other secretaries and admins are mailed, at most once a day for a term.
 - Someone whose own term still needs a server isn't free to stand in during it.
 
+### Parts
+- Asking, offering and serving in person are each for a **part**, from a first day to a last. Its days have to be within the term, today or later, and all uncovered, and its server has to be free and rested for just those days. Anything else is refused with its reason, and never trimmed.
+- A term has at most five in-person parts that haven't begun. One that starts today has begun. A holder abroad can give up each separately until then.
+- A term's screen lists every uncovered stretch from today on. Candidates are free for all of those days, for some, or for none. Someone who is free for some is shown with each unbroken run, and someone who is free for none with what keeps them from the first stretch. Open requests don't affect who is free.
+- Each form starts with its server's longest run, the earliest if there's a tie. Asking and offering are no longer suggested, on the term's screen or the resident's first, once the two have requests open for all of the resident's free days.
+- The holder's first screen counts those who are free for all and for some separately. A resident's lists each term that they could serve any of, with their days unless those are the whole term.
+- The history gives a server's days unless they're the whole term. So does the correction that strikes out a service, unless an older release saved it.
+
 ### Arrangements
-- A holder may ask several residents who would cover the post, and any resident who is free and rested may offer. Only one arrangement for a term waits for the secretary at a time, and approving it closes the rest. Someone who tries to agree meanwhile is told that another is waiting, but not whose.
+- A holder may ask several residents who would cover the post, and any resident who is free and rested may offer. The same two people may have several requests open for a term, if those share no day.
+- Several arrangements for a term may wait for the secretary, if they share no day. Someone whose agreement would break that is told that another is waiting, but not whose or for which days.
+- Approving a part, or putting a holder down in person, closes that term's open requests that share a day with it. It also closes the server's open requests to stand in for other terms, if it overlaps their remaining days or leaves no rest between. Naming a resident puts them down in person, so does this too. Every other request stays open, even one that something else is holding up.
+- A request that's closed in that way says why. Its stand-in is mailed, and so is its holder if it was for another term. Nobody is mailed about their own step.
 - A holder and a resident can make five requests a day between them for one term, counting those that have ended.
-- An arrangement covers the term's first uncovered stretch. If it's approved after that has begun, the service starts on the day of approval. Once that stretch is over, it can't be approved.
+- If an arrangement is approved after its part has begun, the service starts on the day of approval. Once its days are over, it can't be approved. Its card gives the days of the service beside those that were agreed, when they differ.
 - An approved arrangement stands until the last day of its service, which may have been cut short. A request stands until it's ended, its days have passed, or an account that agreed to it is unlinked.
 - A phone belongs to the account that saved it. The other side sees it only while that account is the one that agreed, and is still that person's. If someone gets a new account after the approval, it sees the other side's.
-- Either side may back out until the service begins. After that only the secretary can end it, with a correction.
+- Either side may back out of each part until its service begins. After that only the secretary can end it, with a correction.
 - While a stand-in lives abroad and their service hasn't ended, the secretary's and the holder's first screens point that term out. The service stays until someone ends it.
 - A secretary or an admin who holds or serves a term isn't offered its corrections, and is told that another has to make them. Like any member, they can still back out before their service begins.
 - A correction and an approval keep the name that their secretary had on the day, whatever becomes of that account. One that an older release saved without a name keeps the one that it showed at the upgrade.
