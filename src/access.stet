@@ -115,6 +115,15 @@ pub fn check_may_copy(viewer: Viewer, holder_id: Str, server_id: Str) {
   }
 }
 
+// Naming puts a resident down for days that have passed, and those count toward their credit.
+pub fn check_may_name(viewer: Viewer, named: Term, today: Date) {
+  if viewer.person_id == named.holder_id and named.span.first < today {
+    fail calls.forbidden(
+      "You can't name yourself to a term whose first day has passed. Another secretary or an admin has to."
+    )
+  }
+}
+
 // ## Arrangements
 
 // Which side of it this person is on, if either.

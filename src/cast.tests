@@ -54,6 +54,9 @@ pub fn actor(name: Str, home: Home, role: Role = :member) -> Actor {
   someone
 }
 
+// The admin isn't on the roll.
+pub fn the_admin() -> Actor { Actor { client: signed_in("admin"), id: "", account_id: "" } }
+
 // Unlinks their account, and gives their place on the roll to a new one.
 pub fn replace_account(secretary: Actor, someone: Actor, name: Str) -> Actor {
   (client, account_id) = (joined(name), id_of(secretary.client, name))

@@ -4,7 +4,7 @@ import ../share/calendar { day, span, whole_year }
 import ./account { signed_in }
 import ./cast {
   Actor, Cast, actor, add_post, both_agree, copy_from_book, move_home, name_for, replace_account,
-  set_rest,
+  set_rest, the_admin,
 }
 import ./main { play }
 import ./arranging
@@ -100,7 +100,7 @@ test "a secretary's corrections and approvals stay hers when the office's accoun
 test "a secretary can't copy or correct a term that she held or served, and the admin can" {
   play(() => {
     Cast { rosa, ana, beto, topil, .. } = Cast()
-    admin = Actor { client: signed_in("admin"), id: "", account_id: "" }
+    admin = the_admin()
     (holder, server) = each((rosa, rosa), (rosa, beto), (ana, rosa))
     expect copy_from_book(rosa, holder, server, topil, whole_year(2026)) fails e
       and needs_another(e)
@@ -164,7 +164,7 @@ test "renaming is listed for a person or a post that has a term, with both names
 type Later = rename | rename_post | unlink | hand_on | new_account | disable | demote | change_rest
 
 fn happen(later: Later, someone: Actor) {
-  admin = Actor { client: signed_in("admin"), id: "", account_id: "" }
+  admin = the_admin()
   (client, account_id) = (copy admin.client, copy someone.account_id)
   match later {
     :rename => admin.renames(someone, "Eva")

@@ -12,7 +12,7 @@ import ./state { State }
 pub data Naming { post_id: Text, holder_id: Text, first: Date, last: Date }
 
 // Returns the term's id. A holder who lives in town is put down to serve it in person.
-export mutation name_holder(_: Staff, edit db: State, edit tx: Tx, naming: Naming) -> Text {
+export mutation name_holder(staff: Staff, edit db: State, edit tx: Tx, naming: Naming) -> Text {
   today = calendar.today(tx.now)
   start_day = settle_start_day(edit db, today)
   term = checked_term(db, naming)
@@ -21,6 +21,7 @@ export mutation name_holder(_: Staff, edit db: State, edit tx: Tx, naming: Namin
     fail calls.invalid("That term has ended. Copy it from the book, under History.", field: "last")
   }
 
+  access.check_may_name(access.secretary(db, staff, tx), term, today)
   term_id = tx.new_id()
   db.terms.insert(term_id, term)
   if db.lives_in_town(term.holder_id) {

@@ -1,7 +1,7 @@
 import calls { Seen }
 import server/scenarios
 import ../share/calendar { day, span }
-import ./cast { Cast, actor, add_post, name_during, name_for }
+import ./cast { Cast, actor, add_post, move_home, name_during, name_for, the_admin }
 import ./main { play }
 import ./posts
 import ./links
@@ -49,6 +49,28 @@ test "a term that has ended or runs backwards is refused" {
 
     expect rosa.client.send(Server.naming.name_holder(backwards)) fails e and e.field == "last"
     _ = name_during(rosa, ana, topil, span("2026-03-02", "2027-03-01"))
+  })
+}
+
+test "a secretary can't name herself to a term whose first day has passed, and the admin can" {
+  play(() => {
+    Cast { rosa, topil, .. } = Cast()
+    late = span("2027-02-28", "2027-12-31")
+    move_home(rosa, each(:in_town, :abroad))
+    expect name_during(rosa, rosa, topil, late) fails e
+      and e.kind is :forbidden
+      and e.message.ends_with("Another secretary or an admin has to.")
+    move_home(rosa, :in_town)
+    expect rosa.term(name_during(the_admin(), rosa, topil, late)).stints.map(it => it.span)
+      == [late]
+  })
+}
+
+test "she can name herself to a term that begins today" {
+  play(() => {
+    Cast { rosa, topil, .. } = Cast()
+    term = name_during(rosa, rosa, topil, span("2027-03-01", "2027-12-31"))
+    expect rosa.servers_of(term) == ["Rosa"]
   })
 }
 

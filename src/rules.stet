@@ -28,6 +28,18 @@ pub fn keeps_own_link(before: State, after: State, account_id: Str) -> Bool {
   after.links.all_changes(before.links, (id, old_link, _) => id != account_id or old_link is none)
 }
 
+pub fn nobody_names_themselves_late(
+  before: State,
+  after: State,
+  account_id: Str,
+  today: Date,
+) -> Bool {
+  after.terms.all_changes(before.terms, (_, _, added) => {
+    term = added else return true
+    before.links.get(account_id) != term.holder_id or today <= term.span.first
+  })
+}
+
 // Someone else's row only goes when its post or its person does.
 pub fn only_own_willingness(before: State, after: State, account_id: Str) -> Bool {
   after.willing.all_changes(before.willing, (key, _, since) => {

@@ -2,7 +2,7 @@
 // rule were weakened or removed.
 import server/private_rows { Private }
 import server/saved_state
-import ../share/calendar { day, whole_year }
+import ../share/calendar { day, span, whole_year }
 import ./records { Contact, Person, Post, Service, Term, Town }
 import ./roles { Role }
 
@@ -100,6 +100,16 @@ test "nobody unlinks their own account" {
 test "only the secretary changes the posts and the terms" {
   expect refusal("ana", db => db.terms.remove("anas")).contains("the town's records")
   expect refusal("beto", db => db.posts.remove("topil")).contains("the town's records")
+}
+
+test "nobody names themselves to a term whose first day has passed" {
+  late = Term { post_id: "topil", holder_id: "sec", span: span("1969-12-30", "1970-12-31") }
+  expect refusal("sec", db => db.terms.put("new", late)).contains("names themselves")
+  allowed = each(
+    Term { ..late, holder_id: "cira" },
+    Term { ..late, span: span("1969-12-31", "1970-12-31") },
+  )
+  expect refusal("sec", db => db.terms.put("new", allowed)) == ""
 }
 
 test "only you say which posts you would cover" {

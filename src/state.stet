@@ -237,6 +237,12 @@ pub State is saved_state.Stored {
     )
     proved require kept_distance
 
+    kept_own_naming = tx.keeps_rule(
+      "nobody names themselves to a term whose first day has passed",
+      rules.nobody_names_themselves_late(before, after, tx.user_id, today),
+    )
+    proved require kept_own_naming
+
     kept_unlinkings = tx.keeps_rule(
       "no account is unlinked without a public record",
       amendment_rules.unlinkings_are_recorded(before, after, tx.members),

@@ -411,6 +411,7 @@
   "text: You can't copy a term that you held or served. Another secretary or an admin has to.": "No puedes copiar un periodo del que fuiste titular o en el que serviste. Tiene que hacerlo alguien más de la secretaría o de la administración.",
   "text: You can't correct a term that you hold or serve. Another secretary or an admin has to.": "No puedes corregir un periodo del que eres titular o en el que sirves. Tiene que hacerlo alguien más de la secretaría o de la administración.",
   "text: You can't decide on your own arrangement. Another secretary or an admin has to.": "No puedes decidir sobre tu propia suplencia. Tiene que hacerlo alguien más de la secretaría o de la administración.",
+  "text: You can't name yourself to a term whose first day has passed. Another secretary or an admin has to.": "No puedes nombrarte para un periodo cuyo primer día ya pasó. Tiene que hacerlo alguien más de la secretaría o de la administración.",
   "text: You can't unlink your own account.": "No puedes desvincular tu propia cuenta.",
   "text: You don't have enough storage left for that.": "No te queda espacio suficiente para eso.",
   "text: You need an invitation to join.": "Necesitas una invitación para registrarte.",
