@@ -78,43 +78,38 @@ pub fn leave_a_rest(a: Span, b: Span, rest_months: Size) -> Bool {
   last_day_of_rest(a, rest_months) < b.first or last_day_of_rest(b, rest_months) < a.first
 }
 
-// The first stretch of `whole` that none of `covered` touches.
-pub fn first_gap(whole: Span, covered: [Span]) -> Span? {
-  claim if result is some(found) {
-    found.is_within(whole) and covered.all(span => not span.overlaps(found))
+// Each is over, with at least a day to spare, before the next begins.
+pub spec fn are_separate(spans: [Span]) -> Bool {
+  every later in 0..spans.size {
+    every earlier in 0..later {
+      time.days_between(spans[earlier].last, spans[later].first) > 1
+    }
   }
+}
 
-  // It misses no earlier day, and goes on until the next one that's covered.
+// The unbroken stretches of `whole` that none of `covered` touches, in order.
+pub fn gaps(whole: Span, covered: [Span]) -> List<Span> {
   claim every day: Date {
-    if whole.has(day) and not covered.any(span => span.has(day)) {
-      result is some(found) and found.first <= day
-    }
+    result.any(gap => gap.has(day)) == (whole.has(day) and not covered.any(span => span.has(day)))
   }
 
-  claim if result is some(found) and found.last < whole.last {
-    covered.any(span => found.last.plus_days(1) == span.first)
+  claim are_separate(result)
+
+  var found = List<Span>(), rest = whole
+  for span in covered.sorted_by(it => it.first) {
+    if not span.overlaps(rest) { continue }
+    if rest.first < span.first {
+      last = span.first.plus_days(-1) else panic("a day comes before it")
+      found.push(Span { first: rest.first, last })
+    }
+
+    if rest.last <= span.last { return found }
+    first = span.last.plus_days(1) else panic("a day comes after it")
+    rest = Span { first, last: rest.last }
   }
 
-  var gap = whole
-  in_order = covered.sorted_by(span => span.first)
-  for done, span in in_order {
-    invariant gap.is_within(whole) and gap.last == whole.last
-    invariant every day: Date {
-      if whole.has(day) and day < gap.first { covered.any(it => it.has(day)) }
-    }
-
-    invariant every earlier in in_order[..done] {
-      earlier.last < gap.first or whole.last < earlier.first
-    }
-
-    if span.has(gap.first) {
-      gap = try gap.from(try span.last.plus_days(1))
-    } else if gap.has(span.first) {
-      return Span { first: gap.first, last: try span.first.plus_days(-1) }
-    }
-  }
-
-  gap
+  found.push(rest)
+  found
 }
 
 // How many days of `whole` are in any of `covered`.

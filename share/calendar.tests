@@ -48,20 +48,28 @@ fn in_march(ends: (DayOfMarch, DayOfMarch)) -> Span {
   Span { first: first.with_day(min(ends.0, ends.1)), last: first.with_day(max(ends.0, ends.1)) }
 }
 
-test "the first gap is the one that's found a day at a time" (
+test "the gaps are those that are found a day at a time" (
   whole_ends: (DayOfMarch, DayOfMarch),
   covered_ends: List<(DayOfMarch, DayOfMarch)>,
 ) {
   (whole, covered) = (in_march(whole_ends), covered_ends.map(in_march))
-  var free_days = List<Date>()
+  var found = List<Span>(), was_free = false
   for date in whole.first.through(whole.last) {
-    if not covered.any(it => it.first <= date and date <= it.last) {
-      free_days.push(date)
-    } else if not free_days.is_empty() {
-      break
+    is_free = not covered.any(it => it.first <= date and date <= it.last)
+    if is_free {
+      first = if was_free { found.remove(found.size - 1).first } else { date }
+      found.push(Span { first, last: date })
     }
+
+    was_free = is_free
   }
 
-  gap = first_gap(whole, covered)
-  expect gap?.first == free_days.first() and gap?.last == free_days.last()
+  expect gaps(whole, covered) == found
+}
+
+test "a gap can reach either end of the calendar" {
+  always = span("0000-01-01", "9999-12-31")
+  expect gaps(always, [always]).is_empty()
+  expect gaps(always, [span("0000-01-02", "9999-12-30")])
+    == [span("0000-01-01", "0000-01-01"), span("9999-12-31", "9999-12-31")]
 }

@@ -77,11 +77,11 @@ fn personal(db: State, viewer: Viewer, id: Str, current: [Summary], today: Date)
   Personal {
     member: history.member(db, id, today),
     vacancies: current
-      .filter(term => term.holder.id == id and term.vacancy is not none)
+      .filter(term => term.holder.id == id and not term.vacancies.is_empty())
       .map(term => OwnVacancy { term, free_count: free_count(db, viewer, term, today) }),
     commitments: current.filter(term => {
       if term.holder.id == id {
-        term.vacancy is none
+        term.vacancies.is_empty()
       } else {
         term.stints.any(it => it.server.id == id)
       }
@@ -107,7 +107,7 @@ fn desk(db: State, current: [Summary]) -> Desk {
       :roll => db.roll.size() == 0
       :terms => db.terms.size() == 0
     }),
-    uncovered: current.filter(term => term.vacancy is not none),
+    uncovered: current.filter(term => not term.vacancies.is_empty()),
     short_of_rest: current.filter(term => term.stints.any(stint => stint.is_short_of_rest)),
   }
 }

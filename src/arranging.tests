@@ -21,7 +21,7 @@ test "an arrangement counts only once all three have agreed" {
     expect ana.approves(id) fails e and e.kind is :forbidden
     expect ana.servers_of(term).is_empty()
     rosa.approves(id)
-    expect ana.servers_of(term) == ["Beto"] and ana.term(term).vacancy is none
+    expect ana.servers_of(term) == ["Beto"] and ana.term(term).vacancies.is_empty()
   })
 }
 

@@ -35,6 +35,11 @@ pub spec fn needs_someone_during(db: State, term_id: Str, term: Term, days: Span
   }
 }
 
+// It's a day of the term, from `today` on, that nobody is down to serve.
+pub spec fn is_uncovered(db: State, term_id: Str, term: Term, today: Date, day: Date) -> Bool {
+  today <= day and term.span.has(day) and not is_served_on(db, term_id, day)
+}
+
 pub spec fn is_served_on(db: State, term_id: Str, day: Date) -> Bool {
   any id: Text {
     db.services.row(id) is some(service) and service.term_id == term_id and service.span.has(day)

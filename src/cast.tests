@@ -123,7 +123,7 @@ pub fn Actor.term(self, term_id: Str) -> Summary { @client.send(Server.terms.one
 // The days that this term needs someone for, or else all of its days.
 pub fn Actor.days(self, term_id: Str) -> Seen<Span> {
   term = @term(term_id)
-  Seen.of(term.vacancy else term.span)
+  Seen.of(term.vacancies.first() else term.span)
 }
 
 // These two return the arrangement's id.

@@ -52,7 +52,7 @@ test "someone who stopped early may go back to the same term" {
     expect rosa.client.send(Server.corrections.strike_service(seen, "From an old screen")) fails e
       and e.code == "changed_elsewhere"
     beto.client.send(Server.in_person.serve(term, beto.days(term)))
-    expect beto.term(term).vacancy is none
+    expect beto.term(term).vacancies.is_empty()
   })
 }
 

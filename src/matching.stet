@@ -34,7 +34,7 @@ export query options(user: User, db: State, now: Now, term_id: Text) -> Options 
   // The holder and the secretary get the list whenever an absent holder's term needs someone.
   claim if succeeds {
     db.terms.row(term_id) is some(term)
-      and if schedule.vacancy(db, term_id, term, calendar.today(now)) is some(days)
+      and if schedule.vacancies(db, term_id, term, calendar.today(now)).first() is some(days)
           and db.roll.row(term.holder_id)?.home != :in_town
           and (db.links.row(user.id) == term.holder_id or access.is_secretary(user)) {
             result.candidates is some(list) and is_right_list(db, term_id, term, days, list)
@@ -56,7 +56,7 @@ export query options(user: User, db: State, now: Now, term_id: Text) -> Options 
 
 pub fn options_for(db: State, viewer: Viewer, term_id: Str, today: Date) -> Options {
   term = access.term(db, term_id)
-  days = schedule.vacancy(db, term_id, term, today) else return Options {}
+  days = schedule.vacancies(db, term_id, term, today).first() else return Options {}
   (is_holder, is_away) = (viewer.person_id == term.holder_id, not db.lives_in_town(term.holder_id))
 
   var found = Options {

@@ -89,13 +89,21 @@ pub fn PlainTown.is_free(self, person: Int, term: Int, days: Days) -> Bool {
   })
 }
 
-pub fn PlainTown.vacancy(self, term: Int) -> Days? {
-  open = @terms[term].days.all().filter(day => day >= @today and not @is_covered(term, day))
-  first = try open.first()
-  var last = first
-  while open.has(last + 1) { last += 1 }
-  Days { first, last }
+// Groups days that are in order into unbroken runs.
+fn runs_of(days: [Int]) -> List<Days> {
+  days.filter(day => not days.has(day - 1)).map(first => {
+    var last = first
+    while days.has(last + 1) { last += 1 }
+    Days { first, last }
+  })
 }
+
+fn PlainTown.uncovered(self, term: Int) -> List<Int> {
+  @terms[term].days.all().filter(day => day >= @today and not @is_covered(term, day))
+}
+
+pub fn PlainTown.vacancies(self, term: Int) -> List<Days> { runs_of(@uncovered(term)) }
+pub fn PlainTown.vacancy(self, term: Int) -> Days? { @vacancies(term).first() }
 
 // How many of its days were served, and how many count.
 pub fn PlainTown.tally(self, term: Int) -> (Int, Int) {

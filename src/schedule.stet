@@ -69,37 +69,27 @@ fn has_uncovered_day(db: State, term_id: Str, term: Term, during: Span) -> Bool 
   claim result == availability.needs_someone_during(db, term_id, term, during)
 
   if not term.span.overlaps(during) { return false }
-  vacancy(db, term_id, term, during.first) is some(gap) and gap.overlaps(during)
+  vacancies(db, term_id, term, during.first).any(gap => gap.overlaps(during))
 }
 
-// The first stretch of a term, from `day` on, that nobody is down to serve.
-pub fn vacancy(db: State, term_id: Str, term: Term, day: Date) -> Span? {
-  claim if result is some(gap) {
-    day <= gap.first and gap.is_within(term.span) and every other: Date {
-      if gap.has(other) { not availability.is_served_on(db, term_id, other) }
-    }
+// The stretches of a term, from `from` on, that nobody is down to serve.
+pub fn vacancies(db: State, term_id: Str, term: Term, from: Date) -> List<Span> {
+  claim every day: Date {
+    result.any(gap => gap.has(day)) == availability.is_uncovered(db, term_id, term, from, day)
   }
 
-  // It misses no earlier day, and goes on until someone is serving again.
-  claim every other: Date {
-    if day <= other and term.span.has(other) and not availability.is_served_on(db, term_id, other) {
-      result is some(gap) and gap.first <= other
-    }
-  }
-
-  claim if result is some(gap) and gap.last < term.span.last {
-    gap.last.plus_days(1) is some(next) and availability.is_served_on(db, term_id, next)
-  }
+  claim calendar.are_separate(result)
 
   covered = db.services_in(term_id).map(((_, service)) => service.span)
-  calendar.first_gap(try term.span.from(day), covered)
+  calendar.gaps(term.span.from(from) else return [], covered)
 }
 
 // The days that a term needs someone for, as long as they're still those that the caller saw.
 pub fn seen_vacancy(db: State, term_id: Str, days: Seen<Span>, today: Date) -> Span {
   term = access.term(db, term_id)
   if term.span.last < today { fail calls.invalid("That term has ended.") }
-  span = vacancy(db, term_id, term, today) else fail calls.invalid("That term is already covered.")
+  span = vacancies(db, term_id, term, today).first()
+    else fail calls.invalid("That term is already covered.")
   days.check_unchanged(span)
   span
 }

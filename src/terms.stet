@@ -27,7 +27,7 @@ pub data Stint {
 // How many of a term's days somebody is down for, out of those that count toward its credit.
 pub data Tally { served: Int, counted: Int }
 
-// `vacancy` is the next stretch that still needs someone.
+// `vacancies` are the stretches, from today on, that still need someone.
 pub data Summary {
   key id: Text,
   post: Text,
@@ -36,7 +36,7 @@ pub data Summary {
   span: Span,
   stage: Stage,
   stints: List<Stint>,
-  vacancy: Span?,
+  vacancies: List<Span>,
   tally: Tally,
   is_credited: Bool,
 }
@@ -78,6 +78,7 @@ pub fn summary(db: State, id: Str, term: Term, today: Date) -> Summary {
       and result.holder.id == term.holder_id
       and db.roll.row(term.holder_id)?.name == result.holder.name
       and result.span == term.span
+      and result.vacancies == schedule.vacancies(db, id, term, today)
       and result.tally == tally(db, id, term)
       and result.is_credited == is_credited(db, id, term, today)
   }
@@ -110,7 +111,7 @@ pub fn summary(db: State, id: Str, term: Term, today: Date) -> Summary {
     span: term.span,
     stage: stage(term.span, today),
     stints: stints.sorted_by(it => it.span.first),
-    vacancy: schedule.vacancy(db, id, term, today),
+    vacancies: schedule.vacancies(db, id, term, today),
     tally: tally(db, id, term),
     is_credited: is_credited(db, id, term, today),
   }

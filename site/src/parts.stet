@@ -71,6 +71,8 @@ pub view HomeLabel(home: Home) {
 
 pub fn span_text(span: Span) -> Text { "{locale.date(span.first)} – {locale.date(span.last)}" }
 
+pub fn spans_text(spans: [Span]) -> Text { locale.list(spans.map(span_text)) }
+
 pub fn start_day_text(day: Date) -> Text { say(:start_day(day)) }
 
 pub view ContactLine(contact: contacts.Details) {

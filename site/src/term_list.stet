@@ -58,7 +58,7 @@ pub view TermSection(title: Str, lead: Str = "", summaries: [Summary], today: Da
 pub view Coverage(term: Summary) {
   live stand_ins = term.stints.filter(stint => stint.server.id != term.holder.id)
 
-  if term.vacancy is not none {
+  if not term.vacancies.is_empty() {
     <span class="badge warning">
       {say(if term.is_holder_abroad { :needs_stand_in } else { :needs_someone })}
     </span>

@@ -43,14 +43,16 @@ view TermScreen(id: Text) at "/terms/{id}" in Shell {
     <p class="alert warning">{say(:short_of_rest(stint.server.name))}</p>
   }
   if @overview.step_back_from is some(service_id) { <StepBackButton service_id={service_id}/> }
-  if @term.vacancy is some(days) { <Vacancy term={@term} days={days} options={@options}/> }
+  if @term.vacancies.first() is some(days) {
+    <Vacancy term={@term} days={days} options={@options}/>
+  }
   if not @cards.is_empty() {
     <section>
       <hgroup><h2>{say(:arrangements)}</h2><p>{say(:only_three)}</p></hgroup>
       for card in @cards key card.standing.id { <ArrangementCard card={card}/> }
     </section>
   }
-  if (@term.vacancy, @options.candidates) is (some(days), some(found)) {
+  if (@term.vacancies.first(), @options.candidates) is (some(days), some(found)) {
     <Candidates term_id={id} days={days} candidates={found} may_ask={@options.may_ask}/>
   }
   if @overview.may_correct { <Corrections term={@term}/> }

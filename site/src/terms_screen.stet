@@ -23,7 +23,7 @@ Say is translated
 view TermsScreen(edit only_vacant: Bool = false) at "/terms" in Shell {
   live me = await Server.account.me()
   live current = await Server.terms.current()
-  live vacant = @current.filter(term => term.vacancy is not none)
+  live vacant = @current.filter(term => not term.vacancies.is_empty())
   var is_naming = false
 
   <Heading title={say(:title)} lead={say(:lead)}>

@@ -43,7 +43,7 @@ pub view Vacancy(term: Summary, days: Span, options: Options) {
   <div class="row notice vacancy">
     <Icon name={icons.calendar_clock}/>
     <p>
-      {say(:needed(parts.span_text(days)))}
+      {say(:needed(parts.spans_text(term.vacancies)))}
       if options.obstacle is some(obstacle) {
         why = obstacles.text(obstacle)
         " {say(if options.choice == :offer { :cannot_offer(why) } else { :cannot_serve(why) })}"
