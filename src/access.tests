@@ -99,7 +99,7 @@ test "other members can't tell that a holder has asked someone" with scenarios {
     Cast { rosa, ana, beto, cira, topil } = Cast()
     term = name_for(rosa, ana, topil, 2028)
     would_cover(beto, topil)
-    asking = Server.arranging.ask(term, ana.days(term), beto.id, "4,000 pesos")
+    asking = Server.arranging.ask(term, beto.id, ana.days(term), "4,000 pesos")
     _ = worlds.secretly(
       owner: ana.client,
       outsiders: [copy cira.client, anonymous()],

@@ -15,14 +15,14 @@ import ./state { State }
 // a limit one member could fill a mailbox and the server. Asking many people is never held up.
 const most_requests_a_day = 5
 
-// The holder asks a resident. `days` are those that the page showed as needing someone.
+// The holder asks a resident to serve a part of the term.
 export mutation ask(
   user: User,
   edit db: State,
   edit tx: Tx,
   term_id: Text,
-  days: Seen<Span>,
   stand_in_id: Text,
+  span: Span,
   message: Message,
 ) -> Text {
   term = access.own_term(db, access.viewer(db, user), term_id)
@@ -30,7 +30,6 @@ export mutation ask(
     fail calls.invalid("They aren't offering to cover this post.")
   }
 
-  span = schedule.seen_vacancy(db, term_id, days, calendar.today(tx.now))
   propose(
     edit db,
     edit tx,
@@ -45,11 +44,10 @@ export mutation offer(
   edit db: State,
   edit tx: Tx,
   term_id: Text,
-  days: Seen<Span>,
+  span: Span,
   message: Message,
 ) -> Text {
   stand_in_id = access.resident_id(db, access.viewer(db, user))
-  span = schedule.seen_vacancy(db, term_id, days, calendar.today(tx.now))
   propose(
     edit db,
     edit tx,
@@ -62,6 +60,7 @@ fn sign(db: State, tx: Tx) -> Signature { db.signature(tx.user_id, tx.now) }
 
 fn propose(edit db: State, edit tx: Tx, proposal: Arrangement, message: Message) -> Text {
   today = calendar.today(tx.now)
+  schedule.check_is_uncovered(db, proposal.term_id, proposal.span, today)
   _ = days_to_serve(db, proposal, today)
   if db.open_arrangements(proposal.term_id, today)
       .any(it => it.stand_in_id == proposal.stand_in_id) {

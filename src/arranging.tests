@@ -179,7 +179,7 @@ test "an offer for days that aren't those that need someone is refused" {
   play(() => {
     Cast { rosa, ana, beto, topil, .. } = Cast()
     term = name_for(rosa, ana, topil, 2028)
-    expect beto.client.send(Server.arranging.offer(term, Seen.of(whole_year(2029)), "")) fails e
-      and e.code == "changed_elsewhere"
+    expect beto.client.send(Server.arranging.offer(term, whole_year(2029), "")) fails e
+      and e.message == "Choose days that are within the term."
   })
 }

@@ -7,6 +7,7 @@ import ./account { joined, signed_in }
 import ./arrangements { Card }
 import ./arranging
 import ./corrections
+import ./in_person
 import ./links
 import ./naming
 import ./people { id_of, invited }
@@ -120,19 +121,29 @@ pub fn copy_from_book(
 
 pub fn Actor.term(self, term_id: Str) -> Summary { @client.send(Server.terms.one(term_id)).summary }
 
-// The days that this term needs someone for, or else all of its days.
-pub fn Actor.days(self, term_id: Str) -> Seen<Span> {
+// The first stretch that this term needs someone for, or else all of its days.
+pub fn Actor.days(self, term_id: Str) -> Span {
   term = @term(term_id)
-  Seen.of(term.vacancies.first() else term.span)
+  term.vacancies.first() else term.span
 }
 
 // These two return the arrangement's id.
-pub fn Actor.asks(self, resident: Actor, term_id: Str, message: Str = "") -> Text {
-  @client.send(Server.arranging.ask(term_id, @days(term_id), resident.id, message))
+pub fn Actor.asks(
+  self,
+  resident: Actor,
+  term_id: Str,
+  message: Str = "",
+  part: Span? = none,
+) -> Text {
+  @client.send(Server.arranging.ask(term_id, resident.id, part else @days(term_id), message))
 }
 
-pub fn Actor.offers(self, term_id: Str) -> Text {
-  @client.send(Server.arranging.offer(term_id, @days(term_id), ""))
+pub fn Actor.offers(self, term_id: Str, part: Span? = none) -> Text {
+  @client.send(Server.arranging.offer(term_id, part else @days(term_id), ""))
+}
+
+pub fn Actor.serves(self, term_id: Str, part: Span) {
+  @client.send(Server.in_person.serve(term_id, part))
 }
 
 pub fn Actor.agrees(self, id: Str) { @client.send(Server.arranging.agree(id)) }
@@ -153,8 +164,8 @@ pub fn Actor.cuts_short(self, term_id: Str, last: Date) {
 }
 
 // The resident offers and the holder agrees. Returns the arrangement's id.
-pub fn both_agree(holder: Actor, resident: Actor, term_id: Str) -> Text {
-  id = resident.offers(term_id)
+pub fn both_agree(holder: Actor, resident: Actor, term_id: Str, part: Span? = none) -> Text {
+  id = resident.offers(term_id, part: part)
   holder.agrees(id)
   id
 }

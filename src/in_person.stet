@@ -1,5 +1,5 @@
 // A holder who serves their own term needs nobody else's agreement.
-import calls { Seen }
+import calls
 import server/backend { Tx, User }
 import ../share/calendar { Span }
 import ./access
@@ -10,14 +10,14 @@ import ./schedule
 import ./state { State }
 
 // The secretary can do this for a holder who lives in town, and may have no account.
-export mutation serve(user: User, edit db: State, edit tx: Tx, term_id: Text, days: Seen<Span>) {
+export mutation serve(user: User, edit db: State, edit tx: Tx, term_id: Text, span: Span) {
   (viewer, term) = (access.viewer(db, user), access.term(db, term_id))
   if not access.may_put_down_in_person(db, viewer, term) {
     fail calls.forbidden("That isn't your term.")
   }
 
   today = calendar.today(tx.now)
-  span = schedule.seen_vacancy(db, term_id, days, today)
+  schedule.check_is_uncovered(db, term_id, span, today)
   service = Service { term_id, server_id: term.holder_id, span, basis: :in_person }
   schedule.add_service(edit db, tx.new_id(), service)
   notices.tell(db, edit tx, term.holder_id, :put_down, term_id)

@@ -18,7 +18,7 @@ fn try_step(step: Step, caller: Actor, cast: Cast, term: Str) {
   (client, days) = (copy caller.client, caller.days(term))
   newest = client.send(Server.arrangements.for_term(term)).first().map(card => card.standing)
   match step {
-    :ask => _ = client.post_call(Server.arranging.ask(term, days, cast.beto.id, "Please?"))
+    :ask => _ = client.post_call(Server.arranging.ask(term, cast.beto.id, days, "Please?"))
     :offer => _ = client.post_call(Server.arranging.offer(term, days, "I could."))
     :agree => _ = client.post_call(Server.arranging.agree(newest?.id else return))
     :back_out => _ = client.post_call(Server.arranging.back_out(Seen.of(newest else return), "No"))

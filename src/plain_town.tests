@@ -105,6 +105,10 @@ fn PlainTown.uncovered(self, term: Int) -> List<Int> {
 pub fn PlainTown.vacancies(self, term: Int) -> List<Days> { runs_of(@uncovered(term)) }
 pub fn PlainTown.vacancy(self, term: Int) -> Days? { @vacancies(term).first() }
 
+fn PlainTown.is_a_part(self, term: Int, days: Days) -> Bool {
+  days.all().all(day => @uncovered(term).has(day))
+}
+
 // How many of its days were served, and how many count.
 pub fn PlainTown.tally(self, term: Int) -> (Int, Int) {
   days = @terms[term].days
@@ -206,9 +210,9 @@ pub fn PlainTown.copy_from_book(edit self, holder: Int, server: Int, days: Days)
   true
 }
 
-pub fn PlainTown.serve_in_person(edit self, term: Int, is_by_secretary: Bool) -> Bool {
+pub fn PlainTown.serve_in_person(edit self, term: Int, days: Days, is_by_secretary: Bool) -> Bool {
   holder = @terms[term].holder
-  days = @vacancy(term) else return false
+  if not @is_a_part(term, days) { return false }
   if (is_by_secretary and @people[holder].is_abroad) or not @is_free(holder, term, days) {
     return false
   }
@@ -252,8 +256,15 @@ fn PlainTown.days_left(self, deal: Deal) -> Days {
   Days { first: max(deal.days.first, @today), last: deal.days.last }
 }
 
-pub fn PlainTown.propose(edit self, term: Int, stand_in: Int, is_by_holder: Bool) -> Bool {
-  deal = Deal { term, stand_in, days: @vacancy(term) else return false, made_on: @today }
+pub fn PlainTown.propose(
+  edit self,
+  term: Int,
+  stand_in: Int,
+  days: Days,
+  is_by_holder: Bool,
+) -> Bool {
+  deal = Deal { term, stand_in, days, made_on: @today }
+  if not @is_a_part(term, days) { return false }
   if not @can_go_ahead(deal) or (is_by_holder and not @people[stand_in].is_willing) { return false }
   theirs = @deals.filter(it => it.term == term and it.stand_in == stand_in)
   if theirs.any(it => @is_open(it)) or theirs.count(it => it.made_on == @today) == 5 {

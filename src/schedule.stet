@@ -1,5 +1,5 @@
 // Who is serving when, and so who is free and rested.
-import calls { Seen }
+import calls
 import time { Date }
 import ../share/calendar { Span }
 import ./access
@@ -84,14 +84,24 @@ pub fn vacancies(db: State, term_id: Str, term: Term, from: Date) -> List<Span> 
   calendar.gaps(term.span.from(from) else return [], covered)
 }
 
-// The days that a term needs someone for, as long as they're still those that the caller saw.
-pub fn seen_vacancy(db: State, term_id: Str, days: Seen<Span>, today: Date) -> Span {
+// Fails with the reason unless the term needs someone for every one of these days.
+pub fn check_is_uncovered(db: State, term_id: Str, days: Span, today: Date) {
+  claim succeeds
+    == (db.terms.row(term_id) is some(held) and every day: Date {
+      if days.has(day) { availability.is_uncovered(db, term_id, held, today, day) }
+    })
+
   term = access.term(db, term_id)
   if term.span.last < today { fail calls.invalid("That term has ended.") }
-  span = vacancies(db, term_id, term, today).first()
-    else fail calls.invalid("That term is already covered.")
-  days.check_unchanged(span)
-  span
+  if not days.is_within(term.span) { fail calls.invalid("Choose days that are within the term.") }
+  if days.first < today { fail calls.invalid("The first day can't be before today.") }
+  if vacancies(db, term_id, term, today).is_empty() {
+    fail calls.invalid("That term is already covered.")
+  }
+
+  if db.services_in(term_id).any(((_, other)) => other.span.overlaps(days)) {
+    fail calls.invalid("Some of those days are already covered.")
+  }
 }
 
 // Fails with the reason if there's an obstacle.

@@ -148,6 +148,17 @@ fn Season.some_days(edit self, from: Int) -> Days {
   Days { first, last: first + @rng.below(25) }
 }
 
+// Mostly some or all of a stretch that needs someone, but sometimes a day too many.
+fn Season.a_part(edit self, term: Int) -> Days {
+  stretches = @model.vacancies(term)
+  var days = stretches.get(@rng.below(max(stretches.size, 1))) else @model.terms[term].days
+  if @coin() { days.first += @rng.below(days.last - days.first + 1) }
+  if @coin() { days.last -= @rng.below(days.last - days.first + 1) }
+  if @rng.below(12) == 0 { days.first -= 1 }
+  if @rng.below(12) == 0 { days.last += 1 }
+  days
+}
+
 // ## The steps
 
 // Returns whether the model allowed it and whether the server did, or none if there was nothing to
@@ -205,28 +216,28 @@ fn Season.act_on_term(edit self, step: Step) -> (Bool, Bool)? {
     return (@model.strike_term(term), sent is not none)
   }
 
-  is_by_holder = @coin()
+  (is_by_holder, days) = (@coin(), @a_part(term))
   if is_by_holder { @caller = @model.terms[term].holder }
   if step is :serve {
     caller = if is_by_holder { holder } else { copy @rosa }
-    sent = attempt(() => caller.client.send(Server.in_person.serve(id, caller.days(id))))
-    return (@model.serve_in_person(term, not is_by_holder), sent is not none)
+    sent = attempt(() => caller.serves(id, span_of(days)))
+    return (@model.serve_in_person(term, days, not is_by_holder), sent is not none)
   }
 
-  (everyone, days) = (numbers(names.size), @model.vacancy(term) else @model.terms[term].days)
+  everyone = numbers(names.size)
   resident = try @one_of(
     everyone,
     everyone.filter(it => not @model.people[it].is_abroad and @model.is_free(it, term, days)),
   )
   if not is_by_holder { @caller = resident }
   made = attempt(() => if is_by_holder {
-    holder.asks(@actors[resident], id)
+    holder.asks(@actors[resident], id, part: span_of(days))
   } else {
-    @actors[resident].offers(id)
+    @actors[resident].offers(id, part: span_of(days))
   })
 
   if made is some(deal_id) { @deal_ids.push(deal_id) }
-  (@model.propose(term, resident, is_by_holder), made is not none)
+  (@model.propose(term, resident, days, is_by_holder), made is not none)
 }
 
 fn Season.act_on_deal(edit self, step: Step) -> (Bool, Bool)? {

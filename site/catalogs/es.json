@@ -28,7 +28,7 @@
   "ask_remove: Remove {name} from the roll?": "¿Quitar a {name} del padrón?",
   "ask_serve: Will {name} serve in person?": "¿{name} servirá en persona?",
   "ask_unlink: Unlink {email} from {name}?": "¿Desvincular {email} de {name}?",
-  "asking_is_agreeing: By asking, you agree to their standing in for {days}. It counts once they and the secretary agree too.": "Al pedirlo, aceptas que te supla en estas fechas: {days}. Valdrá cuando también acepten esa persona y la secretaría.",
+  "asking_is_agreeing: By asking, you agree to their standing in on these days. It counts once they and the secretary agree too.": "Al pedirlo, aceptas que te supla en estos días. Valdrá cuando también acepten esa persona y la secretaría.",
   "awaits: Waiting for {name}": "Espera a {name}",
   "awaits_secretary: Waiting for the secretary": "Espera a la secretaría",
   "awaits_you: Waiting for you": "Te toca responder",
@@ -162,7 +162,7 @@
   "not_yet: Hasn''t agreed": "No ha aceptado",
   "nothing_yet: No terms yet.": "Aún no tiene periodos.",
   "offer: Offer to stand in": "Ofrecerme como suplente",
-  "offering_is_agreeing: By offering, you agree to serve for {name} during {days}, and to rest afterwards. It counts once they and the secretary agree too.": "Al ofrecerte, aceptas servir por {name} en estas fechas: {days}, y descansar después. Valdrá cuando también acepten esa persona y la secretaría.",
+  "offering_is_agreeing: By offering, you agree to serve for {name} on these days, and to rest afterwards. It counts once they and the secretary agree too.": "Al ofrecerte, aceptas servir por {name} en estos días y descansar después. Valdrá cuando también acepten esa persona y la secretaría.",
   "old_password: Current password": "Contraseña actual",
   "only_three: Only the holder, the stand-in and the secretary can see these.": "Solo las ven el titular, el suplente y la secretaría.",
   "order: Those who have gone longest without serving come first.": "Primero van quienes llevan más tiempo sin servir.",
@@ -284,6 +284,7 @@
   "text: Another arrangement for this term is already waiting for the secretary.": "Otra suplencia de este periodo ya espera a la secretaría.",
   "text: Cancel": "Cancelar",
   "text: Choose a day of their service, before its last.": "Elige un día de su servicio, anterior al último.",
+  "text: Choose days that are within the term.": "Elige días que estén dentro del periodo.",
   "text: Choose one of the options.": "Elige una de las opciones.",
   "text: Dismiss": "Cerrar",
   "text: Done": "Listo",
@@ -318,6 +319,7 @@
   "text: Sign in again first.": "Primero vuelve a entrar.",
   "text: Signing out. Please keep this page open while your changes are sent.": "Cerrando la sesión. Deja esta página abierta mientras se envían tus cambios.",
   "text: Some changes haven't been saved. Sign out anyway?": "Hay cambios sin guardar. ¿Salir de todos modos?",
+  "text: Some of those days are already covered.": "Algunos de esos días ya están cubiertos.",
   "text: Some of what you typed was missed while the form was busy. Please check the form before you send it.": "Se perdió parte de lo que escribiste mientras el formulario estaba ocupado. Revísalo antes de enviarlo.",
   "text: Someone else is already down to serve those days.": "Otra persona ya está anotada para servir esos días.",
   "text: Something wasn't saved, because you were being signed in or out. Please try again.": "Algo no se guardó, porque estabas entrando o saliendo. Inténtalo de nuevo.",
@@ -358,6 +360,7 @@
   "text: That wasn't saved, because the server can't be reached. Please try again.": "No se guardó, porque no hay conexión con el servidor. Inténtalo de nuevo.",
   "text: That wasn't saved, because this has changed since you opened it. Please check it and try again.": "No se guardó, porque esto cambió desde que lo abriste. Revísalo e inténtalo de nuevo.",
   "text: The change that this page was checking on was saved after all.": "El cambio que la página estaba revisando sí se guardó.",
+  "text: The first day can't be before today.": "El primer día no puede ser anterior a hoy.",
   "text: The form was busy, so it didn't take what you typed: “{text}”": "El formulario estaba ocupado y no tomó lo que escribiste: «{text}»",
   "text: The form was busy, so your last press didn't count.": "El formulario estaba ocupado, así que tu último toque no contó.",
   "text: The holder and the stand-in both have to agree first.": "Primero tienen que aceptar el titular y el suplente.",

@@ -1,6 +1,5 @@
 // The residents who would cover a term, for its holder to choose from.
 import avatar { Avatar }
-import calls
 import locale
 import messages
 import widgets/toasts
@@ -8,23 +7,23 @@ import ../../share/calendar { Span }
 import ../../src/arranging
 import ../../src/matching { Candidate }
 import ./obstacles
-import ./parts { FormButtons, FormDialog, MessageField }
+import ./parts { FormButtons, FormDialog, MessageField, PartFields }
 
-table Say                        | text: Literal? {
-  free                           | `Free and rested`
-  order                          | `Those who have gone longest without serving come first.`
-  nobody_free                    | `None of the residents who would cover this post is free and rested. The others can see the term, and may still offer.`
-  not_free                       | `Willing, but not free`
-  never_served                   | `Hasn''t served before`
-  last_served(month: Text)       | `Last served in {month}`
-  knows_post                     | `Knows the post`
-  already_open                   | `Request open`
-  ask                            | `Ask`
-  ask_name(name: Text)           | `Ask {name}`
-  asking_is_agreeing(days: Text) | `By asking, you agree to their standing in for {days}. It counts once they and the secretary agree too.`
-  message                        | `A message (optional)`
-  send                           | `Send the request`
-  sent(name: Text)               | `You''ve asked {name}.`
+table Say                  | text: Literal? {
+  free                     | `Free and rested`
+  order                    | `Those who have gone longest without serving come first.`
+  nobody_free              | `None of the residents who would cover this post is free and rested. The others can see the term, and may still offer.`
+  not_free                 | `Willing, but not free`
+  never_served             | `Hasn''t served before`
+  last_served(month: Text) | `Last served in {month}`
+  knows_post               | `Knows the post`
+  already_open             | `Request open`
+  ask                      | `Ask`
+  ask_name(name: Text)     | `Ask {name}`
+  asking_is_agreeing       | `By asking, you agree to their standing in on these days. It counts once they and the secretary agree too.`
+  message                  | `A message (optional)`
+  send                     | `Send the request`
+  sent(name: Text)         | `You''ve asked {name}.`
 }
 
 Say is translated
@@ -89,17 +88,16 @@ view Description(candidate: Candidate) {
 }
 
 view AskDialog(term_id: Text, days: Span, candidate: Candidate, on.close) {
-  live decision = calls.deciding_on(days)
-
   <FormDialog title={say(:ask_name(candidate.who.name))} on.close={on.close()}>
-    <p>{say(:asking_is_agreeing(parts.span_text(days)))}</p>
+    <p>{say(:asking_is_agreeing)}</p>
     <form
       on.submit={
-        _ = await Server.arranging.ask(term_id, @decision.seen, candidate.who.id, form)
+        _ = await Server.arranging.ask(term_id, candidate.who.id, form)
         toasts.show(say(:sent(candidate.who.name)), kind: :success)
         on.close()
       }
     >
+      <PartFields suggested={days}/>
       <MessageField label={say(:message)} name="message"/>
       <FormButtons accept={say(:send)} on.cancel={on.close()}/>
     </form>

@@ -8,9 +8,12 @@ import widgets/dialog
 import ../../share/calendar { Span }
 import ../../src/contacts
 import ../../src/roll { Home }
+import ./layout { Field }
 
 table Say              | text: Literal? {
   cancel               | `Cancel`
+  first                | `First day`
+  last                 | `Last day`
   in_town              | `Lives in town`
   abroad               | `Lives abroad`
   start_day(day: Date) | `The town''s start day is {day, date, long}.`
@@ -47,6 +50,18 @@ pub view FormButtons(accept: Str, on.cancel) {
 
 pub view MessageField(label: Str, ...textarea) {
   <div><label>{label} <textarea rows="3" ...></textarea></label></div>
+}
+
+// The days of a part. They start as `suggested`, and don't follow it, so that someone else's step
+// can't change what a person is about to agree to.
+pub view PartFields(suggested: Span) {
+  var first: Date? = suggested.first
+  var last: Date? = suggested.last
+
+  <div class="pair">
+    <Field label={say(:first)} name="first" type="date" value={edit @first} required/>
+    <Field label={say(:last)} name="last" type="date" value={edit @last} required/>
+  </div>
 }
 
 pub view PersonLink(id: Str, name: Str) {

@@ -1,44 +1,33 @@
 // The days of a term that need someone, and what the viewer can do about them.
-import calls
 import icons { Icon }
 import messages
-import widgets/dialog
 import ../../share/calendar { Span }
 import ../../src/arranging
 import ../../src/in_person
 import ../../src/matching { Options }
 import ../../src/terms { Summary }
 import ./obstacles
-import ./parts { FormButtons, FormDialog, MessageField }
+import ./parts { FormButtons, FormDialog, MessageField, PartFields }
 
-table Say                                      | text: Literal? {
-  needed(days: Text)                           | `Someone is needed for {days}.`
-  cannot_offer(why: Text)                      | `You can''t stand in. {why}.`
-  cannot_serve(why: Text)                      | `It can''t be served in person. {why}.`
-  offer                                        | `Offer to stand in`
-  offering_is_agreeing(name: Text, days: Text) | `By offering, you agree to serve for {name} during {days}, and to rest afterwards. It counts once they and the secretary agree too.`
-  message                                      | `A message (optional)`
-  send                                         | `Send the offer`
-  serve                                        | `Serve in person`
-  ask_serve(name: Text)                        | `Will {name} serve in person?`
-  serving_means                                | `The rest period that follows will be theirs, and any open requests will end.`
-  step_back                                    | `I need a stand-in after all`
+table Say                          | text: Literal? {
+  needed(days: Text)               | `Someone is needed for {days}.`
+  cannot_offer(why: Text)          | `You can''t stand in. {why}.`
+  cannot_serve(why: Text)          | `It can''t be served in person. {why}.`
+  offer                            | `Offer to stand in`
+  offering_is_agreeing(name: Text) | `By offering, you agree to serve for {name} on these days, and to rest afterwards. It counts once they and the secretary agree too.`
+  message                          | `A message (optional)`
+  send                             | `Send the offer`
+  serve                            | `Serve in person`
+  ask_serve(name: Text)            | `Will {name} serve in person?`
+  serving_means                    | `The rest period that follows will be theirs, and any open requests will end.`
+  step_back                        | `I need a stand-in after all`
 }
 
 Say is translated
 
 pub view Vacancy(term: Summary, days: Span, options: Options) {
-  live decision = calls.deciding_on(days)
   var is_offering = false
-
-  action serve() {
-    skip if running
-
-    question = say(:ask_serve(term.holder.name))
-    if await dialog.confirm(question, detail: say(:serving_means), accept: say(:serve)) {
-      await Server.in_person.serve(term.id, @decision.seen)
-    }
-  }
+  var is_serving = false
 
   <div class="row notice vacancy">
     <Icon name={icons.calendar_clock}/>
@@ -54,7 +43,9 @@ pub view Vacancy(term: Summary, days: Span, options: Options) {
         some(:offer) => <button class="primary end" on.click={@is_offering = true}>
           {say(:offer)}
         </button>
-        some(:serve_in_person) => <button class="end" on.click={serve()}>{say(:serve)}</button>
+        some(:serve_in_person) => <button class="end" on.click={@is_serving = true}>
+          {say(:serve)}
+        </button>
         none => {}
       }
     }
@@ -62,21 +53,38 @@ pub view Vacancy(term: Summary, days: Span, options: Options) {
   if @is_offering {
     <OfferDialog term={term} days={days} on.close={@is_offering = false}/>
   }
+  if @is_serving {
+    <ServeDialog term={term} days={days} on.close={@is_serving = false}/>
+  }
 }
 
 view OfferDialog(term: Summary, days: Span, on.close) {
-  live decision = calls.deciding_on(days)
-
   <FormDialog title={say(:offer)} on.close={on.close()}>
-    <p>{say(:offering_is_agreeing(term.holder.name, parts.span_text(days)))}</p>
+    <p>{say(:offering_is_agreeing(term.holder.name))}</p>
     <form
       on.submit={
-        _ = await Server.arranging.offer(term.id, @decision.seen, form)
+        _ = await Server.arranging.offer(term.id, form)
         on.close()
       }
     >
+      <PartFields suggested={days}/>
       <MessageField label={say(:message)} name="message"/>
       <FormButtons accept={say(:send)} on.cancel={on.close()}/>
+    </form>
+  </FormDialog>
+}
+
+view ServeDialog(term: Summary, days: Span, on.close) {
+  <FormDialog title={say(:ask_serve(term.holder.name))} on.close={on.close()}>
+    <p>{say(:serving_means)}</p>
+    <form
+      on.submit={
+        await Server.in_person.serve(term.id, form)
+        on.close()
+      }
+    >
+      <PartFields suggested={days}/>
+      <FormButtons accept={say(:serve)} on.cancel={on.close()}/>
     </form>
   </FormDialog>
 }
