@@ -1,4 +1,5 @@
 // The rules about who may agree to an arrangement, and what can happen to it afterwards.
+import time { Date }
 import ./records { Arrangement, Signature }
 import ./state { State }
 
@@ -37,6 +38,19 @@ pub fn approvals_have_both_sides(before: State, after: State) -> Bool {
     after.links.get(holder.account_id) == term.holder_id
       and after.links.get(stand_in.account_id) == now.stand_in_id
   })
+}
+
+pub fn waiting_ones_share_no_day(before: State, after: State, today: Date) -> Bool {
+  after.arrangements.all_changes(before.arrangements, (id, _, changed) => {
+    now = changed else return true
+    not is_waiting(now, today) or after.arrangements_for(now.term_id).all(((other_id, other)) => {
+      other_id == id or not is_waiting(other, today) or not other.span.overlaps(now.span)
+    })
+  })
+}
+
+fn is_waiting(request: Arrangement, today: Date) -> Bool {
+  request.is_open(today) and request.has_both_sides()
 }
 
 // An arrangement keeps its term, its stand-in and its days. One that has ended is never taken up

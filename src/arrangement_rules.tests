@@ -78,6 +78,21 @@ test "nothing is approved before both sides agree, or once either's account is u
     .contains("can't be approved")
 }
 
+test "no two arrangements that wait for the secretary share a day" {
+  for (last, is_allowed) in [("2028-06-30", true), ("2028-07-01", false)] {
+    second_half = Arrangement { ..proposed(), span: span("2028-07-01", "2028-12-31") }
+    var before = with_deal(second_half)
+    before.arrangements.put("other", Arrangement {
+      ..accepted("beto"),
+      span: span("2028-01-01", last),
+    })
+
+    agreed = Arrangement { ..second_half, stand_in_yes: yes("cira") }
+    refusal = refusal_from(before, "cira", db => db.arrangements.put("deal", agreed))
+    expect if is_allowed { refusal == "" } else { refusal.contains("share a day") }
+  }
+}
+
 test "an outsider can't end an arrangement" {
   ended = Arrangement { ..accepted(), ending: :by_holder }
   expect refusal_of(accepted(), "ana", ended) == ""

@@ -63,8 +63,8 @@ fn propose(edit db: State, edit tx: Tx, proposal: Arrangement, message: Message)
   schedule.check_is_uncovered(db, proposal.term_id, proposal.span, today)
   _ = days_to_serve(db, proposal, today)
   if db.open_arrangements(proposal.term_id, today)
-      .any(it => it.stand_in_id == proposal.stand_in_id) {
-    fail calls.invalid("The two of you already have a request open for this term.")
+      .any(it => it.stand_in_id == proposal.stand_in_id and it.span.overlaps(proposal.span)) {
+    fail calls.invalid("The two of you already have a request open for some of those days.")
   }
 
   made_today = db.arrangements_for(proposal.term_id).count(((_, other)) => {
@@ -92,7 +92,8 @@ export mutation agree(user: User, edit db: State, edit tx: Tx, id: Text) {
 
   today = calendar.today(tx.now)
   _ = days_to_serve(db, saved, today)
-  if db.open_arrangements(saved.term_id, today).any(it => it.has_both_sides()) {
+  if db.open_arrangements(saved.term_id, today)
+      .any(it => it.has_both_sides() and it.span.overlaps(saved.span)) {
     fail calls.invalid("Another arrangement for this term is already waiting for the secretary.")
   }
 
@@ -125,30 +126,18 @@ export mutation approve(staff: Staff, edit db: State, edit tx: Tx, id: Text) {
   schedule.add_service(edit db, id, service)
   db.arrangements.put(id, approved)
   notices.tell_sides(db, edit tx, saved, :approved)
-  supersede_requests(edit db, edit tx, saved.term_id)
+  close_requests(edit db, edit tx, service)
 }
 
-// Ends the requests for a term that has just been covered.
-pub fn supersede_requests(edit db: State, edit tx: Tx, term_id: Str) {
-  notices.tell_requests_end(db, edit tx, term_id)
-  for (id, _) in db.arrangements_for(term_id) {
-    invariant every key: Text {
-      is_same_or_superseded((old db).arrangements.row(key), db.arrangements.row(key), term_id)
-    }
-
-    other = db.arrangements.get(id) else continue
-    if other.term_id == term_id and other.is_pending() {
-      db.arrangements.put(id, Arrangement { ..other, ending: :superseded })
+// Closes the requests that a part has made impossible, now that it's settled.
+pub fn close_requests(edit db: State, edit tx: Tx, part: Service) {
+  today = calendar.today(tx.now)
+  for (id, request) in db.arrangements_for(part.term_id) {
+    if request.is_open(today) and request.span.overlaps(part.span) {
+      db.arrangements.put(id, Arrangement { ..request, ending: :superseded })
+      notices.tell(db, edit tx, request.stand_in_id, :ended, request.term_id)
     }
   }
-}
-
-spec fn is_same_or_superseded(was: Arrangement?, now: Arrangement?, term_id: Str) -> Bool {
-  now == was
-    or (was is some(request)
-      and request.term_id == term_id
-      and request.is_pending()
-      and now == Arrangement { ..request, ending: :superseded })
 }
 
 // Ends the open requests that an account agreed to, now that it has been unlinked. They could never
@@ -254,7 +243,7 @@ fn check_has_not_ended(arrangement: Arrangement, today: Date) {
       :by_holder => calls.invalid("The holder has pulled out of this arrangement.")
       :by_stand_in => calls.invalid("The stand-in has pulled out of this arrangement.")
       :by_secretary => calls.invalid("The secretary has turned this arrangement down.")
-      :superseded => calls.invalid("The term has been covered in another way.")
+      :superseded => calls.invalid("Some of those days have been covered in another way.")
       :unlinked => account_is_gone()
     }
   }

@@ -63,7 +63,7 @@ test "an outsider can't ask for, see or answer someone else's arrangement" {
   })
 }
 
-test "one arrangement waits for the secretary at a time, and approving it ends the others" {
+test "one arrangement for the same days waits for the secretary, and approving it ends the others" {
   play(() => {
     Cast { rosa, ana, beto, cira, topil } = Cast()
     term = name_for(rosa, ana, topil, 2028)

@@ -21,7 +21,7 @@ export mutation serve(user: User, edit db: State, edit tx: Tx, term_id: Text, sp
   service = Service { term_id, server_id: term.holder_id, span, basis: :in_person }
   schedule.add_service(edit db, tx.new_id(), service)
   notices.tell(db, edit tx, term.holder_id, :put_down, term_id)
-  arranging.supersede_requests(edit db, edit tx, term_id)
+  arranging.close_requests(edit db, edit tx, service)
 
   // Nobody approves this, so the secretaries are told. That's once a day, since a holder can step
   // back and do it again.

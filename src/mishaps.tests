@@ -12,6 +12,7 @@ import ./links
 import ./main { play }
 import ./notices { mailed }
 import ./people
+import ./sharing { anas_term, in_2028 }
 
 with scenarios
 
@@ -47,6 +48,21 @@ test "of two residents who accept at once, one goes on to the secretary" {
       (copy cira.client, Server.arranging.agree(ciras)),
     ]))
     expect statuses.sorted() == [200, 400]
+  })
+}
+
+test "of three who accept at once, the two whose days overlap don't both go on" {
+  play(() => {
+    (Cast { ana, beto, cira, .. }, dani, term) = anas_term()
+    sends = [(beto, "01-01", "06-30"), (cira, "06-30", "09-30"), (dani, "10-01", "12-31")].map(
+      ((resident, first, last)) => {
+        id = ana.asks(resident, term, part: in_2028(first, last))
+        (copy resident.client, Server.arranging.agree(id))
+      }
+    )
+
+    statuses = simulate(only: [], () => at_once(sends))
+    expect statuses[..2].sorted() == [200, 400] and statuses[2] == 200
   })
 }
 

@@ -14,6 +14,7 @@ pub fn date_of(day: Int) -> Date {
 pub data Days { first: Int, last: Int }
 
 fn Days.has(self, day: Int) -> Bool { @first <= day and day <= @last }
+fn Days.shares_a_day(self, other: Days) -> Bool { @all().any(day => other.has(day)) }
 fn Days.all(self) -> List<Int> { List.filled_by(@last - @first + 1, i => @first + i) }
 
 // `account` goes up by one whenever they're given a new one.
@@ -224,9 +225,10 @@ pub fn PlainTown.serve_in_person(edit self, term: Int, days: Days, is_by_secreta
 
 fn PlainTown.cover(edit self, service: Service) {
   @services.push(service)
-  for edit deal in @deals {
-    if deal.term == service.term and not deal.is_approved and deal.ending is none {
-      deal.ending = :superseded
+  for number in 0..@deals.size {
+    deal = copy @deals[number]
+    if @is_open(deal) and deal.term == service.term and deal.days.shares_a_day(service.days) {
+      @deals[number].ending = :superseded
     }
   }
 }
@@ -267,7 +269,8 @@ pub fn PlainTown.propose(
   if not @is_a_part(term, days) { return false }
   if not @can_go_ahead(deal) or (is_by_holder and not @people[stand_in].is_willing) { return false }
   theirs = @deals.filter(it => it.term == term and it.stand_in == stand_in)
-  if theirs.any(it => @is_open(it)) or theirs.count(it => it.made_on == @today) == 5 {
+  if theirs.any(it => @is_open(it) and it.days.shares_a_day(days))
+      or theirs.count(it => it.made_on == @today) == 5 {
     return false
   }
 
@@ -289,7 +292,8 @@ pub fn PlainTown.agree(edit self, number: Int, is_by_holder: Bool) -> Bool {
   if not @is_open(deal) { return false }
   if (if is_by_holder { deal.holder_yes } else { deal.stand_in_yes }) is not none { return true }
   if not @can_go_ahead(deal) { return false }
-  if @deals.any(it => it.term == deal.term and @status(it) is :awaits_secretary) { return false }
+  waiting = @deals.filter(it => it.term == deal.term and @status(it) is :awaits_secretary)
+  if waiting.any(it => it.days.shares_a_day(deal.days)) { return false }
   @sign(number, is_by_holder)
   true
 }

@@ -59,7 +59,7 @@ pub type Ending =
   | by_holder
   | by_stand_in
   | by_secretary
-  | superseded  // Its term was covered in another way.
+  | superseded  // Some of its days were covered in another way.
   | unlinked    // Before it was approved, an account that had agreed to it was unlinked.
 
 // A proposal that someone stand in for a term's holder, and who has agreed to it so far.

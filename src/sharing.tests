@@ -1,10 +1,12 @@
 // A term that's shared out in parts. Ana holds Topil for 2028, which Beto, Cira and Dani would
 // cover.
 import test_tabs { BrowserTab, css }
-import server/scenarios
+import server/scenarios { checkpoint, wait }
 import ../share/calendar { Span, span }
+import ./arrangements { Status }
 import ./cast { Actor, Cast, actor, both_agree, name_for, would_cover }
 import ./main { play }
+import ./notices { mailed }
 
 with scenarios, test_tabs
 
@@ -89,5 +91,64 @@ test "a form keeps its days when someone else covers some of them, and is then r
     expect test_tabs.becomes_true(15s, () => resident.has_text(css(".servers"), "Cira"))
     resident.click("Send the offer")
     expect resident.is_visible("Some of those days are already covered.")
+  })
+}
+
+// ## Requests side by side
+
+pub fn status_of(someone: Actor, term: Str, id: Str) -> Status {
+  someone.card(term, id).standing.status
+}
+
+test "arrangements wait together if they share no day, and an approval closes just those that do" {
+  play(() => {
+    (Cast { rosa, ana, beto, cira, .. }, dani, term) = anas_term()
+    betos = both_agree(ana, beto, term, part: in_2028("01-01", "06-30"))
+    ciras = cira.offers(term, part: in_2028("06-30", "12-31"))
+    expect ana.agrees(ciras) fails e
+      and e.message == "Another arrangement for this term is already waiting for the secretary."
+    danis = dani.offers(term, part: in_2028("07-01", "12-31"))
+    has_agreed = each(false, true)
+    if has_agreed { ana.agrees(danis) }
+    wait(30s)
+
+    since = checkpoint()
+    rosa.approves(betos)
+    expect mailed(since) == ["ana", "beto", "cira"]
+    expect cira.client.open_tab("/terms/{term}").texts(css(".arrangement .badge"))
+      == ["Some days covered in another way"]
+    expect status_of(dani, term, danis)
+      == if has_agreed { :awaits_secretary } else { :awaits_holder }
+  })
+}
+
+test "two people may have several requests open if those share no day, and five a day" {
+  play(() => {
+    (Cast { ana, beto, .. }, _, term) = anas_term()
+    _ = ana.asks(beto, term, part: in_2028("01-01", "01-31"))
+    expect beto.offers(term, part: in_2028("01-31", "02-29")) fails e
+      and e.message == "The two of you already have a request open for some of those days."
+    for month in ["02", "03", "04", "05"] {
+      _ = beto.offers(term, part: in_2028("{month}-01", "{month}-28"))
+    }
+
+    expect ana.asks(beto, term, part: in_2028("06-01", "06-30")) fails e
+      and e.message.ends_with("Try again tomorrow.")
+  })
+}
+
+test "a holder's own part closes the requests that share a day with it, and no lapsed one" {
+  play(() => {
+    var (cast, dani, term) = anas_term()
+    lapsed = dani.offers(term, part: in_2028("01-01", "01-31"))
+    cast.wait_until("2028-02-01")
+    betos = cast.beto.offers(term, part: in_2028("02-01", "07-01"))
+    ciras = cast.cira.offers(term, part: in_2028("10-01", "12-31"))
+    wait(30s)
+    since = checkpoint()
+    cast.ana.serves(term, in_2028("07-01", "09-30"))
+    expect mailed(since) == ["admin", "beto", "rosa"]
+    expect [lapsed, betos, ciras].map(id => status_of(cast.ana, term, id))
+      == [:lapsed, :ended(:superseded), :awaits_holder]
   })
 }

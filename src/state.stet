@@ -207,6 +207,12 @@ pub State is saved_state.Stored {
     )
     proved require kept_signers
 
+    kept_queue = tx.keeps_rule(
+      "no two arrangements that wait for the secretary share a day",
+      arrangement_rules.waiting_ones_share_no_day(before, after, today),
+    )
+    proved require kept_queue
+
     kept_deal = tx.keeps_rule(
       "what was agreed never changes",
       arrangement_rules.deals_are_fixed(before, after),

@@ -218,7 +218,7 @@
   "serving: Serves": "Sirve",
   "serving: Serving": "En servicio",
   "serving: Serving another term, through {last, date, medium}": "Sirve otro periodo, hasta el {last, date, medium}",
-  "serving_means: The rest period that follows will be theirs, and any open requests will end.": "Le tocará el descanso posterior, y se cerrarán las solicitudes abiertas.",
+  "serving_means: The rest period that follows will be theirs, and any open requests that this rules out will end.": "Le tocará el descanso posterior, y se cerrarán las solicitudes abiertas que ya no sean posibles.",
   "set_password: Set password": "Guardar la contraseña",
   "set_rest: Set the rest period": "Fijar el tiempo de descanso",
   "set_up: Set up the town''s records": "Prepara los registros del pueblo",
@@ -242,7 +242,7 @@
   "stood_in: Terms as a stand-in": "Periodos como suplente",
   "strike_service: {name} doesn''t serve at all": "{name} no presta el servicio",
   "strike_term: Strike out this term": "Anular este periodo",
-  "superseded: Covered in another way": "Se cubrió de otra forma",
+  "superseded: Some days covered in another way": "Algunos días se cubrieron de otra forma",
   "table_ascending: {column}, ascending": "{column}, ascendente",
   "table_blank: (blank)": "(vacío)",
   "table_clear_filters: Clear filters": "Quitar filtros",
@@ -320,6 +320,7 @@
   "text: Signing out. Please keep this page open while your changes are sent.": "Cerrando la sesión. Deja esta página abierta mientras se envían tus cambios.",
   "text: Some changes haven't been saved. Sign out anyway?": "Hay cambios sin guardar. ¿Salir de todos modos?",
   "text: Some of those days are already covered.": "Algunos de esos días ya están cubiertos.",
+  "text: Some of those days have been covered in another way.": "Algunos de esos días se cubrieron de otra forma.",
   "text: Some of what you typed was missed while the form was busy. Please check the form before you send it.": "Se perdió parte de lo que escribiste mientras el formulario estaba ocupado. Revísalo antes de enviarlo.",
   "text: Someone else is already down to serve those days.": "Otra persona ya está anotada para servir esos días.",
   "text: Something wasn't saved, because you were being signed in or out. Please try again.": "Algo no se guardó, porque estabas entrando o saliendo. Inténtalo de nuevo.",
@@ -379,8 +380,7 @@
   "text: The server refused to sign you out, so you may still be signed in.": "El servidor no cerró tu sesión, así que puede seguir abierta.",
   "text: The service has begun, so only the secretary can end it.": "El servicio ya empezó, así que solo la secretaría puede terminarlo.",
   "text: The stand-in has pulled out of this arrangement.": "El suplente se retiró de esta suplencia.",
-  "text: The term has been covered in another way.": "El periodo se cubrió de otra forma.",
-  "text: The two of you already have a request open for this term.": "Ustedes dos ya tienen una solicitud abierta para este periodo.",
+  "text: The two of you already have a request open for some of those days.": "Ustedes dos ya tienen una solicitud abierta para algunos de esos días.",
   "text: The two of you have made too many requests for this term. Try again tomorrow.": "Ya hicieron demasiadas solicitudes para este periodo. Inténtalo de nuevo mañana.",
   "text: There have been too many attempts. Try again later.": "Hubo demasiados intentos. Inténtalo más tarde.",
   "text: There have been too many tries. Please wait a while, and try again.": "Hubo demasiados intentos. Espera un rato e inténtalo de nuevo.",

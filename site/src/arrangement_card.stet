@@ -19,7 +19,7 @@ table Say                             | text: Literal? {
   lapsed                              | `Not agreed in time`
   pulled_out(name: Text)              | `{name} said no`
   refused                             | `Ended by the secretary`
-  superseded                          | `Covered in another way`
+  superseded                          | `Some days covered in another way`
   unlinked                            | `Ended when an account was unlinked`
   holder                              | `Holder`
   stand_in                            | `Stand-in`

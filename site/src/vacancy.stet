@@ -19,7 +19,7 @@ table Say                          | text: Literal? {
   send                             | `Send the offer`
   serve                            | `Serve in person`
   ask_serve(name: Text)            | `Will {name} serve in person?`
-  serving_means                    | `The rest period that follows will be theirs, and any open requests will end.`
+  serving_means                    | `The rest period that follows will be theirs, and any open requests that this rules out will end.`
   step_back                        | `I need a stand-in after all`
 }
 
