@@ -138,6 +138,15 @@ pub fn close_requests(edit db: State, edit tx: Tx, part: Service) {
       notices.tell(db, edit tx, request.stand_in_id, :ended, request.term_id)
     }
   }
+
+  for (id, request) in db.arrangements_with_stand_in(part.server_id) {
+    if request.term_id == part.term_id or not request.is_pending() { continue }
+    days_left = request.span.from(today) else continue
+    if not calendar.leave_a_rest(part.span, days_left, db.rest_months()) {
+      db.arrangements.put(id, Arrangement { ..request, ending: :not_free })
+      notices.tell_sides(db, edit tx, request, :ended)
+    }
+  }
 }
 
 // Ends the open requests that an account agreed to, now that it has been unlinked. They could never
@@ -245,6 +254,7 @@ fn check_has_not_ended(arrangement: Arrangement, today: Date) {
       :by_secretary => calls.invalid("The secretary has turned this arrangement down.")
       :superseded => calls.invalid("Some of those days have been covered in another way.")
       :unlinked => account_is_gone()
+      :not_free => calls.invalid("The stand-in is no longer free and rested for those days.")
     }
   }
 }

@@ -5,6 +5,10 @@ pub fn State.arrangements_for(self, term_id: Str) -> List<(Text, Arrangement)> {
   @arrangements.all_with_key(it => it.term, term_id).to_list()
 }
 
+pub fn State.arrangements_with_stand_in(self, person_id: Str) -> List<(Text, Arrangement)> {
+  @arrangements.all_with_key(it => it.stand_in, person_id).to_list()
+}
+
 pub fn State.open_arrangements(self, term_id: Str, today: Date) -> List<Arrangement> {
   @arrangements_for(term_id).map(row => row.1).filter(it => it.is_open(today))
 }

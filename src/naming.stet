@@ -4,6 +4,7 @@ import time { Date }
 import server/backend { Staff, Tx }
 import ../share/calendar { Span }
 import ./access
+import ./arranging
 import ./notices
 import ./records { Service, Term, Town }
 import ./schedule
@@ -27,6 +28,7 @@ export mutation name_holder(staff: Staff, edit db: State, edit tx: Tx, naming: N
   if db.lives_in_town(term.holder_id) {
     service = Service { term_id, server_id: term.holder_id, span: term.span, basis: :in_person }
     schedule.add_service(edit db, tx.new_id(), service)
+    arranging.close_requests(edit db, edit tx, service)
   }
 
   notices.tell(db, edit tx, term.holder_id, :named, term_id)

@@ -13,7 +13,7 @@ with scenarios
 // Who has been mailed since then, once for each mail.
 pub fn mailed(since: Checkpoint) -> List<Text> {
   wait(30s)
-  ["admin", "ana", "beto", "cira", "dani", "rosa"].flat_map(name => {
+  ["admin", "ana", "beto", "cira", "dani", "efren", "rosa"].flat_map(name => {
     since.outgoing_calls("MAIL {name}@example.com").map(_ => Text(name))
   })
 }

@@ -189,12 +189,10 @@ pub fn PlainTown.name(edit self, holder: Int, days: Days) -> Bool {
     return false
   }
 
-  if not @people[holder].is_abroad {
-    if not @is_free(holder, @terms.size, days) { return false }
-    @services.push(Service { term: @terms.size, server: holder, days })
-  }
-
+  (term, is_abroad) = (@terms.size, @people[holder].is_abroad)
+  if not is_abroad and not @is_free(holder, term, days) { return false }
   @terms.push(Term { holder, days })
+  if not is_abroad { @cover(Service { term, server: holder, days }) }
   true
 }
 
@@ -225,10 +223,16 @@ pub fn PlainTown.serve_in_person(edit self, term: Int, days: Days, is_by_secreta
 
 fn PlainTown.cover(edit self, service: Service) {
   @services.push(service)
+
+  // What this part alone rules out is what a town with nothing else in it wouldn't allow.
+  alone = PlainTown { people: @people, rest_months: @rest_months, services: [service] }
   for number in 0..@deals.size {
     deal = copy @deals[number]
-    if @is_open(deal) and deal.term == service.term and deal.days.shares_a_day(service.days) {
-      @deals[number].ending = :superseded
+    if not @is_open(deal) { continue }
+    if deal.term == service.term {
+      if deal.days.shares_a_day(service.days) { @deals[number].ending = :superseded }
+    } else if not alone.is_free(deal.stand_in, deal.term, @days_left(deal)) {
+      @deals[number].ending = :not_free
     }
   }
 }

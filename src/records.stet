@@ -61,6 +61,7 @@ pub type Ending =
   | by_secretary
   | superseded  // Some of its days were covered in another way.
   | unlinked    // Before it was approved, an account that had agreed to it was unlinked.
+  | not_free    // Its stand-in was put down for another term, and couldn't serve both.
 
 // A proposal that someone stand in for a term's holder, and who has agreed to it so far.
 pub data Arrangement {

@@ -4,7 +4,9 @@ import test_tabs { BrowserTab, css }
 import server/scenarios { checkpoint, wait }
 import ../share/calendar { Span, span }
 import ./arrangements { Status }
-import ./cast { Actor, Cast, actor, both_agree, name_for, would_cover }
+import ./cast {
+  Actor, Cast, actor, both_agree, move_home, name_during, name_for, set_rest, would_cover,
+}
 import ./main { play }
 import ./notices { mailed }
 
@@ -150,5 +152,67 @@ test "a holder's own part closes the requests that share a day with it, and no l
     expect mailed(since) == ["admin", "beto", "rosa"]
     expect [lapsed, betos, ciras].map(id => status_of(cast.ana, term, id))
       == [:lapsed, :ended(:superseded), :awaits_holder]
+  })
+}
+
+test "an approval closes the stand-in's requests for other terms that it leaves no rest for" {
+  play(() => {
+    (Cast { rosa, ana, beto, cira, topil }, _, term) = anas_term()
+    efren = actor("Efren", :abroad)
+    (sooner, later) = (name_for(rosa, efren, topil, 2028), name_for(rosa, efren, topil, 2029))
+    agreed = both_agree(efren, beto, sooner, part: in_2028("10-01", "12-31"))
+    offered = beto.offers(later, part: span("2029-04-01", "2029-12-31"))
+    expect ana.client.open_tab("/terms/{term}").texts(css(".free .name"))
+      == ["Beto", "Cira", "Dani"]
+    anas = both_agree(ana, beto, term, part: in_2028("01-01", "03-31"))
+    wait(30s)
+
+    since = checkpoint()
+    rosa.approves(anas)
+    expect mailed(since) == ["ana", "beto", "beto", "efren"]
+    expect efren.client.open_tab("/terms/{sooner}").texts(css(".arrangement .badge"))
+      == ["Beto is no longer free"]
+    expect rosa.approves(agreed) fails e and e.message.contains("no longer free and rested")
+    expect status_of(efren, later, offered) is :awaits_holder
+    rosa.approves(both_agree(efren, cira, sooner, part: in_2028("10-01", "12-31")))
+  })
+}
+
+test "so does being named, or serving in person, and nobody is mailed about their own step" {
+  play(() => {
+    (Cast { rosa, beto, topil, .. }, _, term) = anas_term()
+    rested = beto.offers(term, part: in_2028("01-01", "06-30"))
+    too_close = beto.offers(term, part: in_2028("07-01", "07-01"))
+    days = span("2029-07-01", "2029-12-31")
+    is_named_abroad = each(false, true)
+    if is_named_abroad { move_home(beto, :abroad) }
+    wait(30s)
+
+    var since = checkpoint()
+    own = name_during(rosa, beto, topil, days)
+    if is_named_abroad {
+      expect mailed(since) == ["beto"] and status_of(beto, term, too_close) is :awaits_holder
+      since = checkpoint()
+      beto.serves(own, days)
+      expect mailed(since) == ["admin", "ana", "rosa"]
+    } else {
+      expect mailed(since) == ["ana", "beto", "beto"]
+    }
+
+    expect status_of(beto, term, too_close) == :ended(:not_free)
+    expect status_of(beto, term, rested) is :awaits_holder
+  })
+}
+
+test "a request that something else is holding up isn't closed by a part that it doesn't clash with" {
+  play(() => {
+    (Cast { rosa, ana, beto, topil, .. }, _, term) = anas_term()
+    _ = name_during(rosa, beto, topil, span("2027-03-01", "2027-03-31"))
+    id = both_agree(ana, beto, term, part: in_2028("04-01", "06-30"))
+    set_rest(rosa, 13)
+    rosa.approves(both_agree(ana, beto, name_for(rosa, ana, topil, 2031)))
+    expect rosa.card(term, id).obstacle is not none
+    set_rest(rosa, 12)
+    rosa.approves(id)
   })
 }

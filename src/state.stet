@@ -78,10 +78,13 @@ pub ServiceIndexes is store.Indexes<Text, Service> {
   }
 }
 
-pub data ArrangementIndexes { term: store.Index<Text> }
+pub data ArrangementIndexes { term: store.Index<Text>, stand_in: store.Index<Text> }
 
 pub ArrangementIndexes is store.Indexes<Text, Arrangement> {
-  fn add_keys(edit self, _id: Text, arrangement: Arrangement) { @term.add(arrangement.term_id) }
+  fn add_keys(edit self, _id: Text, arrangement: Arrangement) {
+    @term.add(arrangement.term_id)
+    @stand_in.add(arrangement.stand_in_id)
+  }
 }
 
 pub const database = saved_state.Database<State>.new()

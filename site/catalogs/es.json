@@ -157,6 +157,7 @@
   "nobody_served: Nobody served": "Nadie sirvió",
   "nobody_yet: Nobody yet": "Nadie todavía",
   "not_free: Willing, but not free": "Dispuestos, pero no libres",
+  "not_free: {name} is no longer free": "{name} ya no está libre",
   "not_linked: Not on the roll": "Fuera del padrón",
   "not_listed: New to the roll": "Aún no está",
   "not_yet: Hasn''t agreed": "No ha aceptado",
@@ -380,6 +381,7 @@
   "text: The server refused to sign you out, so you may still be signed in.": "El servidor no cerró tu sesión, así que puede seguir abierta.",
   "text: The service has begun, so only the secretary can end it.": "El servicio ya empezó, así que solo la secretaría puede terminarlo.",
   "text: The stand-in has pulled out of this arrangement.": "El suplente se retiró de esta suplencia.",
+  "text: The stand-in is no longer free and rested for those days.": "El suplente ya no está libre y descansado para esos días.",
   "text: The two of you already have a request open for some of those days.": "Ustedes dos ya tienen una solicitud abierta para algunos de esos días.",
   "text: The two of you have made too many requests for this term. Try again tomorrow.": "Ya hicieron demasiadas solicitudes para este periodo. Inténtalo de nuevo mañana.",
   "text: There have been too many attempts. Try again later.": "Hubo demasiados intentos. Inténtalo más tarde.",

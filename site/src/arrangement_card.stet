@@ -21,6 +21,7 @@ table Say                             | text: Literal? {
   refused                             | `Ended by the secretary`
   superseded                          | `Some days covered in another way`
   unlinked                            | `Ended when an account was unlinked`
+  not_free(name: Text)                | `{name} is no longer free`
   holder                              | `Holder`
   stand_in                            | `Stand-in`
   secretary                           | `Secretary`
@@ -100,6 +101,7 @@ fn status_message(card: Card) -> Say {
     :ended(:by_secretary) => :refused
     :ended(:superseded) => :superseded
     :ended(:unlinked) => :unlinked
+    :ended(:not_free) => :not_free(card.stand_in.name)
   }
 }
 
