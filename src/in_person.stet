@@ -9,6 +9,9 @@ import ./records { Service }
 import ./schedule
 import ./state { State }
 
+// For one term. Nobody approves these, so without a limit a holder could add one for every day.
+const most_parts_to_come = 5
+
 // The secretary can do this for a holder who lives in town, and may have no account.
 export mutation serve(user: User, edit db: State, edit tx: Tx, term_id: Text, span: Span) {
   (viewer, term) = (access.viewer(db, user), access.term(db, term_id))
@@ -18,6 +21,11 @@ export mutation serve(user: User, edit db: State, edit tx: Tx, term_id: Text, sp
 
   today = calendar.today(tx.now)
   schedule.check_is_uncovered(db, term_id, span, today)
+  to_come = db.services_in(term_id).count(row => row.1.basis is :in_person and today < row.1.span.first)
+  if today < span.first and to_come >= most_parts_to_come {
+    fail calls.invalid("A term can have at most five in-person parts that haven't begun.")
+  }
+
   service = Service { term_id, server_id: term.holder_id, span, basis: :in_person }
   schedule.add_service(edit db, tx.new_id(), service)
   notices.tell(db, edit tx, term.holder_id, :put_down, term_id)
@@ -31,7 +39,7 @@ export mutation serve(user: User, edit db: State, edit tx: Tx, term_id: Text, sp
   }
 }
 
-// A holder who is abroad finds that they can't come after all.
+// A holder who is abroad finds that they can't come for a part after all.
 export mutation step_back(user: User, edit db: State, edit tx: Tx, service_id: Text) {
   viewer = access.viewer(db, user)
   service = access.service(db, service_id)

@@ -3,6 +3,7 @@
 import calls { ExportCall, Seen }
 import random
 import server/scenarios { checkpoint, wait }
+import ../share/calendar { Span, day, whole_year }
 import ./arrangements
 import ./arranging
 import ./cast { Actor, Cast, name_for, would_cover }
@@ -14,8 +15,8 @@ import ./posts
 type Step = ask | offer | agree | back_out | serve | step_back | tick_post
 
 // It doesn't matter whether the step is refused.
-fn try_step(step: Step, caller: Actor, cast: Cast, term: Str) {
-  (client, days) = (copy caller.client, caller.days(term))
+fn try_step(step: Step, caller: Actor, cast: Cast, term: Str, days: Span) {
+  client = copy caller.client
   newest = client.send(Server.arrangements.for_term(term)).first().map(card => card.standing)
   match step {
     :ask => _ = client.post_call(Server.arranging.ask(term, cast.beto.id, days, "Please?"))
@@ -23,7 +24,7 @@ fn try_step(step: Step, caller: Actor, cast: Cast, term: Str) {
     :agree => _ = client.post_call(Server.arranging.agree(newest?.id else return))
     :back_out => _ = client.post_call(Server.arranging.back_out(Seen.of(newest else return), "No"))
     :serve => _ = client.post_call(Server.in_person.serve(term, days))
-    :step_back => for stint in caller.term(term).stints {
+    :step_back => for stint in caller.term(term).stints.filter(it => it.span.overlaps(days)) {
       _ = client.post_call(Server.in_person.step_back(stint.id))
     }
     :tick_post => for is_willing in [false, true] {
@@ -43,11 +44,20 @@ test "whatever two members do in a day, they cause few emails and few rows" (see
     (since, members) = (checkpoint(), [copy cast.ana, copy cast.beto])
     var rng = random.new(seed)
     for _ in 0..400 {
-      try_step(Step.all[rng.below(Step.all.size)], members[rng.below(2)], cast, term)
+      // Half of the steps are for the whole term, and half for one day of it.
+      one_day = day("2028-01-01").plus_days(rng.below(366)) else panic("a date")
+      days = if rng.below(2) == 0 {
+        whole_year(2028)
+      } else {
+        Span { first: one_day, last: one_day }
+      }
+
+      try_step(Step.all[rng.below(Step.all.size)], members[rng.below(2)], cast, term, days)
     }
 
     everyone_mailed = mailed(since)
     for name in Set.of(everyone_mailed) { expect everyone_mailed.count(it => it == name) <= 10 }
     expect 0 < cast.rosa.client.send(Server.arrangements.for_term(term)).size <= 10
+    expect cast.rosa.term(term).stints.size <= 5
   })
 }

@@ -216,6 +216,8 @@ pub fn PlainTown.serve_in_person(edit self, term: Int, days: Days, is_by_secreta
     return false
   }
 
+  own_parts = @services.filter(it => it.term == term and it.deal is none).map(it => it.days) + [days]
+  if own_parts.count(it => it.first > @today) > 5 { return false }
   if @people[holder].is_abroad { @homecomings.push((term, @today)) }
   @cover(Service { term, server: holder, days })
   true

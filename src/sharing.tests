@@ -7,6 +7,7 @@ import ./arrangements { Status }
 import ./cast {
   Actor, Cast, actor, both_agree, move_home, name_during, name_for, set_rest, would_cover,
 }
+import ./in_person
 import ./main { play }
 import ./notices { mailed }
 
@@ -93,6 +94,63 @@ test "a form keeps its days when someone else covers some of them, and is then r
     expect test_tabs.becomes_true(15s, () => resident.has_text(css(".servers"), "Cira"))
     resident.click("Send the offer")
     expect resident.is_visible("Some of those days are already covered.")
+  })
+}
+
+// ## Several parts for one person
+
+test "a stand-in serves both sides of the holder's part, and backs out of one alone" {
+  play(() => {
+    var (cast, _, term) = anas_term()
+    (spring, summer, autumn) =
+      (in_2028("01-01", "06-30"), in_2028("07-01", "09-30"), in_2028("10-01", "12-31"))
+    cast.ana.serves(term, summer)
+    expect cast.ana.term(term).vacancies == [spring, autumn]
+    ids = [spring, autumn].map(part => cast.ana.asks(cast.beto, term, part: part))
+    for id in ids { cast.beto.agrees(id) }
+    for id in ids { cast.rosa.approves(id) }
+
+    cast.wait_until("2028-08-01")
+    before = cast.ana.term(term).stints
+    expect cast.ana.client.open_tab("/terms/{term}").count(css(".step-back")) == 0
+    expect cast.ana.client.send(Server.in_person.step_back(before[1].id)) fails e
+      and e.message.starts_with("The service has begun")
+    cast.beto.backs_out(term, ids[1])
+    after = cast.ana.term(term)
+    expect after.tally.served == 274 and after.stints == before[..2]
+    expect status_of(cast.beto, term, ids[0]) is :approved
+  })
+}
+
+test "a holder has at most five parts to come, and gives up each separately" {
+  play(() => {
+    (Cast { ana, .. }, _, term) = anas_term()
+    wait(30s)
+    since = checkpoint()
+    for month in 1..=5 { ana.serves(term, first_of(month)) }
+    expect mailed(since) == ["admin", "rosa"]
+    expect ana.serves(term, first_of(6)) fails e and e.message.contains("at most five")
+
+    holder = ana.client.open_tab("/terms/{term}")
+    expect holder.count(css(".step-back button")) == 5
+    holder.click("Give up Mar 1, 2028 – Mar 1, 2028")
+    expect ana.term(term).stints.map(it => it.span) == [1, 2, 4, 5].map(first_of)
+    ana.serves(term, first_of(6))
+  })
+}
+
+fn first_of(month: Int) -> Span { in_2028("{month.zero_pad(2)}-01", "{month.zero_pad(2)}-01") }
+
+test "a part that has begun, or a stand-in's, isn't one of the five" {
+  play(() => {
+    var (cast, _, term) = anas_term()
+    cast.rosa.approves(both_agree(cast.ana, cast.beto, term, part: first_of(12)))
+    for month in 2..=6 { cast.ana.serves(term, first_of(month)) }
+    cast.wait_until("2028-01-01")
+    cast.ana.serves(term, first_of(1))
+    expect cast.ana.serves(term, first_of(7)) fails e and e.message.contains("at most five")
+    cast.wait_until("2028-02-01")
+    cast.ana.serves(term, first_of(7))
   })
 }
 

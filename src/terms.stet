@@ -41,8 +41,8 @@ pub data Summary {
   is_credited: Bool,
 }
 
-// `step_back_from` is a service of the viewer's that they may still give up.
-pub data Overview { summary: Summary, duties: Text, step_back_from: Text?, may_correct: Bool }
+// `step_back_from` has the services of the viewer's that they may still give up.
+pub data Overview { summary: Summary, duties: Text, step_back_from: List<Text>, may_correct: Bool }
 
 // The terms that haven't ended, soonest first.
 export query current(user: User, db: State, now: Now) -> List<Summary> {
@@ -61,7 +61,7 @@ export query one(user: User, db: State, now: Now, id: Text) -> Overview {
     summary: summary(db, id, term, today),
     duties: access.post(db, term.post_id).duties,
     step_back_from: db.services_in(id)
-      .first_where(row => access.step_back_refusal(db, viewer, row.1, today) is none)
+      .filter(row => access.step_back_refusal(db, viewer, row.1, today) is none)
       .map(row => row.0),
     may_correct: access.may_correct(db, viewer, id),
   }

@@ -89,6 +89,7 @@
   "from_book: From the book": "Del libro",
   "from_now: A change applies from now on. What is already settled stays as it is.": "Un cambio vale de ahora en adelante. Lo ya acordado queda como está.",
   "gets_credit: Gets the credit when the term ends, if more than half of it was served.": "El cargo le contará al terminar el periodo, si se sirvió más de la mitad.",
+  "give_up: Give up {days}": "Ceder {days}",
   "go_home: Go to the first page": "Ir al inicio",
   "held: Named to": "Nombramientos",
   "hello: Hello, {name}": "Hola, {name}",
@@ -282,6 +283,7 @@
   "text: A password has to be 1 to 4,096 bytes.": "La contraseña debe tener de 1 a 4,096 bytes.",
   "text: A service that this site needs isn't available. Please try again.": "Un servicio que este sitio necesita no está disponible. Inténtalo de nuevo.",
   "text: A stand-in has been approved for this term. Strike out their service first.": "Este periodo tiene un suplente aprobado. Anula primero su servicio.",
+  "text: A term can have at most five in-person parts that haven't begun.": "Un periodo puede tener como máximo cinco partes en persona que no hayan empezado.",
   "text: Another arrangement for this term is already waiting for the secretary.": "Otra suplencia de este periodo ya espera a la secretaría.",
   "text: Cancel": "Cancelar",
   "text: Choose a day of their service, before its last.": "Elige un día de su servicio, anterior al último.",

@@ -12,7 +12,7 @@ import ./layout { Shell }
 import ./parts { Heading, HomeLabel, PersonLink }
 import ./term_list { Coverage, Credit }
 import ./timeline { Track }
-import ./vacancy { StepBackButton, Vacancy }
+import ./vacancy { StepBackButtons, Vacancy }
 
 table Say                   | text: Literal? {
   from_book                 | `Copied from the town''s book.`
@@ -42,7 +42,9 @@ view TermScreen(id: Text) at "/terms/{id}" in Shell {
   for stint in @term.stints if stint.is_short_of_rest and @term.stage is not :ended {
     <p class="alert warning">{say(:short_of_rest(stint.server.name))}</p>
   }
-  if @overview.step_back_from is some(service_id) { <StepBackButton service_id={service_id}/> }
+  if not @overview.step_back_from.is_empty() {
+    <StepBackButtons term={@term} service_ids={@overview.step_back_from}/>
+  }
   if @term.vacancies.first() is some(days) {
     <Vacancy term={@term} days={days} options={@options}/>
   }

@@ -21,6 +21,7 @@ table Say                          | text: Literal? {
   ask_serve(name: Text)            | `Will {name} serve in person?`
   serving_means                    | `The rest period that follows will be theirs, and any open requests that this rules out will end.`
   step_back                        | `I need a stand-in after all`
+  give_up(days: Text) | `Give up {days}`
 }
 
 Say is translated
@@ -89,8 +90,12 @@ view ServeDialog(term: Summary, days: Span, on.close) {
   </FormDialog>
 }
 
-pub view StepBackButton(service_id: Text) {
-  <div>
-    <button on.click={await Server.in_person.step_back(service_id)}>{say(:step_back)}</button>
+pub view StepBackButtons(term: Summary, service_ids: [Text]) {
+  <div class="row step-back">
+    for stint in term.stints if service_ids.has(stint.id) {
+      <button on.click={await Server.in_person.step_back(stint.id)}>
+        {say(if stint.span == term.span { :step_back } else { :give_up(parts.span_text(stint.span)) })}
+      </button>
+    }
   </div>
 }
