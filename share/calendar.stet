@@ -78,6 +78,34 @@ pub fn leave_a_rest(a: Span, b: Span, rest_months: Size) -> Bool {
   last_day_of_rest(a, rest_months) < b.first or last_day_of_rest(b, rest_months) < a.first
 }
 
+// The days on which whoever serves `served` can't serve another term. Before it, they couldn't rest
+// in time, and after it they're resting.
+pub fn with_rests(served: Span, rest_months: Size) -> Span {
+  claim every day: Date {
+    result.has(day)
+      == not (months.has_rested(served.last, rest_months, day)
+        or months.has_rested(day, rest_months, served.first))
+  }
+
+  Span {
+    first: served.first.plus_months(-rest_months) else start_of_calendar,
+    last: last_day_of_rest(served, rest_months),
+  }
+}
+
+// The earliest one, if there's a tie.
+pub fn longest(spans: [Span]) -> Span? {
+  claim (result is none) == spans.is_empty()
+  claim if result is some(found) {
+    spans.has(found) and every other in spans {
+      other.day_count() < found.day_count()
+        or (other.day_count() == found.day_count() and found.first <= other.first)
+    }
+  }
+
+  spans.min_by(span => (-span.day_count(), span.first))
+}
+
 // Each is over, with at least a day to spare, before the next begins.
 pub spec fn are_separate(spans: [Span]) -> Bool {
   every later in 0..spans.size {

@@ -41,6 +41,32 @@ test "a month of rest has 28 to 31 days, and a year of it has 365 or 366" {
   }
 }
 
+test "a service and its rests take just the days that would leave no rest, at any month's end" {
+  for first in day("2028-01-27").through(day("2028-04-02")) {
+    served = Span { first, last: first }
+    for count in [0, 1, 2, 12] {
+      taken = with_rests(served, count)
+      for edge in [taken.first, taken.last] {
+        for date in [-1, 0, 1].filter_map(offset => edge.plus_days(offset)) {
+          expect taken.has(date)
+            == not leave_a_rest(served, Span { first: date, last: date }, count)
+        }
+      }
+    }
+  }
+
+  expect with_rests(span("0001-01-01", "9999-01-01"), 240) == span("0000-01-01", "9999-12-31")
+}
+
+test "the longest span is the earliest of those that tie" {
+  (january, february, march) = (
+    span("2028-01-01", "2028-01-31"),
+    span("2028-02-01", "2028-02-29"),
+    span("2028-03-01", "2028-03-31"),
+  )
+  expect longest([february, march]) == march and longest([march, february, january]) == january
+}
+
 type DayOfMarch = Int where 1 <= it <= 20
 
 fn in_march(ends: (DayOfMarch, DayOfMarch)) -> Span {

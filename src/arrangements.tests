@@ -69,7 +69,12 @@ test "the secretary is shown what has come up since both agreed, and turns it do
     office.click("Turn down")
     office.click(css("dialog button", text: "Turn down"))
     expect beto.card(term, id).standing.status == :ended(:by_secretary)
-    expect beto.client.open_tab("/terms/{term}").has_text(css(".vacancy"), "You can't stand in.")
+    resident = beto.client.open_tab("/terms/{term}")
+    expect resident.has_text(css(".vacancy"), "You could stand in for Jul 1, 2029 – Dec 31, 2029.")
+    set_rest(rosa, 24)
+    resident.reload()
+    expect resident.has_text(css(".vacancy"), "You can't stand in. Resting through Dec 31, 2029.")
+    expect not resident.is_visible("Offer to stand in")
   })
 }
 

@@ -35,6 +35,23 @@ pub spec fn needs_someone_during(db: State, term_id: Str, term: Term, days: Span
   }
 }
 
+// The runs have just those uncovered days on which they're free and rested, and none could be
+// joined to the next.
+pub spec fn are_free_runs(
+  db: State,
+  person_id: Str,
+  term_id: Str,
+  term: Term,
+  today: Date,
+  runs: [Span],
+) -> Bool {
+  calendar.are_separate(runs) and every day: Date {
+    runs.any(run => run.has(day))
+      == (is_uncovered(db, term_id, term, today, day)
+        and is_free_and_rested(db, person_id, term_id, Span { first: day, last: day }))
+  }
+}
+
 // It's a day of the term, from `today` on, that nobody is down to serve.
 pub spec fn is_uncovered(db: State, term_id: Str, term: Term, today: Date, day: Date) -> Bool {
   today <= day and term.span.has(day) and not is_served_on(db, term_id, day)

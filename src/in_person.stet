@@ -21,7 +21,8 @@ export mutation serve(user: User, edit db: State, edit tx: Tx, term_id: Text, sp
 
   today = calendar.today(tx.now)
   schedule.check_is_uncovered(db, term_id, span, today)
-  to_come = db.services_in(term_id).count(row => row.1.basis is :in_person and today < row.1.span.first)
+  to_come =
+    db.services_in(term_id).count(row => row.1.basis is :in_person and today < row.1.span.first)
   if today < span.first and to_come >= most_parts_to_come {
     fail calls.invalid("A term can have at most five in-person parts that haven't begun.")
   }

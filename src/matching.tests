@@ -62,7 +62,8 @@ test "a resident isn't told the candidates, and a disabled account isn't one" {
     Cast { rosa, ana, beto, cira, topil } = Cast()
     term = name_for(rosa, ana, topil, 2028)
     would_cover(beto, topil)
-    expect cira.client.send(Server.matching.options(term)) == Options { choice: :offer }
+    expect cira.client.send(Server.matching.options(term))
+      == Options { choice: :offer, runs: [whole_year(2028)] }
     rosa.client.send(Server.people.set_disabled(beto.account_id, true))
     expect ana.client.send(Server.matching.options(term)).candidates?.size == 0
   })

@@ -104,7 +104,10 @@ fn PlainTown.uncovered(self, term: Int) -> List<Int> {
 }
 
 pub fn PlainTown.vacancies(self, term: Int) -> List<Days> { runs_of(@uncovered(term)) }
-pub fn PlainTown.vacancy(self, term: Int) -> Days? { @vacancies(term).first() }
+
+pub fn PlainTown.free_runs(self, person: Int, term: Int) -> List<Days> {
+  runs_of(@uncovered(term).filter(day => @is_free(person, term, Days { first: day, last: day })))
+}
 
 fn PlainTown.is_a_part(self, term: Int, days: Days) -> Bool {
   days.all().all(day => @uncovered(term).has(day))
@@ -216,7 +219,8 @@ pub fn PlainTown.serve_in_person(edit self, term: Int, days: Days, is_by_secreta
     return false
   }
 
-  own_parts = @services.filter(it => it.term == term and it.deal is none).map(it => it.days) + [days]
+  own_parts =
+    @services.filter(it => it.term == term and it.deal is none).map(it => it.days) + [days]
   if own_parts.count(it => it.first > @today) > 5 { return false }
   if @people[holder].is_abroad { @homecomings.push((term, @today)) }
   @cover(Service { term, server: holder, days })

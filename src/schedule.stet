@@ -84,6 +84,33 @@ pub fn vacancies(db: State, term_id: Str, term: Term, from: Date) -> List<Span> 
   calendar.gaps(term.span.from(from) else return [], covered)
 }
 
+// Each unbroken run of a term's uncovered days on which this person is free and rested.
+pub fn free_runs(db: State, person_id: Str, term_id: Str, term: Term, today: Date) -> List<Span> {
+  claim availability.are_free_runs(db, person_id, term_id, term, today, result)
+
+  covered = db.services_in(term_id).map(((_, service)) => service.span)
+  promised = db.services_by(person_id)
+    .filter(((_, other)) => other.term_id != term_id)
+    .map(((_, other)) => calendar.with_rests(other.span, db.rest_months()))
+  named = db.terms_held_by(person_id)
+    .filter(((id, _)) => id != term_id)
+    .flat_map(((id, own)) => vacancies(db, id, own, today))
+  calendar.gaps(term.span.from(today) else return [], covered + promised + named)
+}
+
+// What keeps this person from the first of these stretches that they can't serve all of.
+pub fn first_obstacle(db: State, person_id: Str, term_id: Str, stretches: [Span]) -> Obstacle? {
+  claim (result is none) == every days in stretches {
+    availability.is_free_and_rested(db, person_id, term_id, days)
+  }
+
+  for days in stretches {
+    if obstacle(db, person_id, term_id, days) is some(found) { return found }
+  }
+
+  none
+}
+
 // Fails with the reason unless the term needs someone for every one of these days.
 pub fn check_is_uncovered(db: State, term_id: Str, days: Span, today: Date) {
   claim succeeds

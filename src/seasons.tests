@@ -121,7 +121,8 @@ fn Season.live_terms(self) -> List<Int> {
 fn Season.a_term(edit self) -> Int? {
   all = @live_terms()
   likely = all.filter(
-    term => @model.vacancy(term) is not none and @model.people[@model.terms[term].holder].is_abroad
+    term => not @model.vacancies(term).is_empty()
+      and @model.people[@model.terms[term].holder].is_abroad
   )
   @one_of(all, likely)
 }
@@ -363,13 +364,17 @@ fn Season.compare_terms(self) {
 fn Season.compare_candidates(self, term: Int) {
   holder = @model.terms[term].holder
   shown = @actors[holder].client.send(Server.matching.options(@term_ids[term])).candidates
-  days = if @model.people[holder].is_abroad { @model.vacancy(term) } else { none }
-  expect (shown is none) == (days is none)
-  (some(candidates), some(open)) = (shown, days) else return
+  open = @model.vacancies(term)
+  expect (shown is not none) == (@model.people[holder].is_abroad and not open.is_empty())
+  candidates = shown else return
   willing = numbers(names.size)
     .filter(it => @model.people[it].is_willing and not @model.people[it].is_abroad)
-  expect candidates.map(it => (copy it.who.name, it.obstacle is none)).sorted()
-    == willing.map(it => (copy names[it], @model.is_free(it, term, open)))
+  expect candidates.map(it => copy it.who.name).sorted() == willing.map(it => copy names[it])
+  for person in willing {
+    candidate = candidates.first_where(it => it.who.name == names[person]) else panic("it's listed")
+    runs = @model.free_runs(person, term)
+    expect candidate.runs == runs.map(span_of) and (candidate.obstacle is none) == (runs == open)
+  }
 }
 
 fn Season.compare_cards(self, term: Int, person: Int) {

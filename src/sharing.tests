@@ -5,10 +5,12 @@ import server/scenarios { checkpoint, wait }
 import ../share/calendar { Span, span }
 import ./arrangements { Status }
 import ./cast {
-  Actor, Cast, actor, both_agree, move_home, name_during, name_for, set_rest, would_cover,
+  Actor, Cast, actor, both_agree, copy_from_book, move_home, name_during, name_for, set_rest,
+  would_cover,
 }
 import ./in_person
 import ./main { play }
+import ./matching
 import ./notices { mailed }
 
 with scenarios, test_tabs
@@ -272,5 +274,99 @@ test "a request that something else is holding up isn't closed by a part that it
     expect rosa.card(term, id).obstacle is not none
     set_rest(rosa, 12)
     rosa.approves(id)
+  })
+}
+
+// ## Who is free
+
+// Beto rests through January, and Cira has promised a term that she has to rest for from July on.
+pub fn leave_two_partly_free(cast: Cast) {
+  _ = copy_from_book(cast.rosa, cast.beto, cast.beto, cast.topil, span("2026-02-01", "2027-01-31"))
+  _ = name_during(cast.rosa, cast.cira, cast.topil, span("2029-07-01", "2030-06-30"))
+}
+
+fn days_in_form(tab: BrowserTab) -> List<Text> { [tab.value("First day"), tab.value("Last day")] }
+
+test "someone who is free for some of the days is shown with each run, and is asked for no more" {
+  play(() => {
+    (cast, dani, term) = anas_term()
+    leave_two_partly_free(cast)
+    Cast { rosa, ana, beto, cira, .. } = cast
+    holder = ana.client.open_tab("/terms/{term}")
+    expect holder.texts(css(".free .name")) == ["Dani"]
+    expect holder.texts(css(".partly-free .name, .free-days")) == [
+      "Cira",
+      "Free for Jan 1, 2028 – Jun 30, 2028",
+      "Beto",
+      "Free for Feb 1, 2028 – Dec 31, 2028",
+    ]
+    expect ana.asks(beto, term, part: in_2028("01-31", "12-31")) fails e
+      and e.message.contains("resting")
+    expect ana.asks(cira, term, part: in_2028("01-01", "07-01")) fails e
+      and e.message.contains("couldn't rest")
+
+    rosa.approves(both_agree(ana, dani, term, part: in_2028("03-01", "10-31")))
+    holder.reload()
+    expect holder.texts(css(".free .name")) == ["Dani"]
+    expect holder.texts(css(".free-days")) == [
+      "Free for Jan 1, 2028 – Feb 29, 2028",
+      "Free for Feb 1, 2028 – Feb 29, 2028 and Nov 1, 2028 – Dec 31, 2028",
+    ]
+    holder.click("Ask Beto")
+    expect days_in_form(holder) == ["2028-11-01", "2028-12-31"]
+    holder.click("Cancel")
+    holder.click("Ask Cira")
+    expect days_in_form(holder) == ["2028-01-01", "2028-02-29"]
+    holder.click("Send the request")
+    expect holder.is_visible("Waiting for Cira")
+  })
+}
+
+test "the forms to offer and to serve start with their server's longest run, or the earlier of two" {
+  play(() => {
+    (cast, dani, term) = anas_term()
+    leave_two_partly_free(cast)
+    cast.rosa.approves(both_agree(cast.ana, dani, term, part: in_2028("03-01", "11-01")))
+    resident = cast.beto.client.open_tab("/terms/{term}")
+    expect resident.has_text(
+      css(".vacancy"),
+      "You could stand in for Feb 1, 2028 – Feb 29, 2028 and Nov 2",
+    )
+    resident.click("Offer to stand in")
+    expect days_in_form(resident) == ["2028-11-02", "2028-12-31"]
+
+    // Both stretches have 60 days.
+    holder = cast.ana.client.open_tab("/terms/{term}")
+    holder.click("Serve in person")
+    expect days_in_form(holder) == ["2028-01-01", "2028-02-29"]
+  })
+}
+
+test "someone whose own term needs a server is free only outside those days" {
+  play(() => {
+    (Cast { rosa, ana, beto, topil, .. }, _, term) = anas_term()
+    move_home(beto, :abroad)
+    own = name_during(rosa, beto, topil, in_2028("03-01", "08-31"))
+    rosa.approves(both_agree(beto, actor("Eva", :in_town), own, part: in_2028("05-01", "05-31")))
+    move_home(beto, :in_town)
+    found = ana.client.send(Server.matching.options(term)).candidates else []
+    expect found[0].runs
+      == [in_2028("01-01", "02-29"), in_2028("05-01", "05-31"), in_2028("09-01", "12-31")]
+  })
+}
+
+test "an open request leaves a resident free, and they can be asked until all their days have one" {
+  play(() => {
+    (Cast { ana, beto, .. }, _, term) = anas_term()
+    for (part, has_days_left) in [
+      (in_2028("01-01", "06-30"), true), (in_2028("07-01", "12-31"), false),
+    ] {
+      _ = ana.asks(beto, term, part: part)
+      holder = ana.client.open_tab("/terms/{term}")
+      expect holder.texts(css(".free .name, .free .badge"))
+        == ["Beto", "Request open", "Cira", "Dani"]
+      expect holder.is_visible("Ask Beto") == has_days_left
+      expect beto.client.open_tab("/terms/{term}").is_visible("Offer to stand in") == has_days_left
+    }
   })
 }

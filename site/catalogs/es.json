@@ -56,6 +56,8 @@
   "corrections: Corrections": "Correcciones",
   "could_cover: You could stand in": "Podrías suplir",
   "could_cover_lead: These holders are abroad, and you''re free and rested for their terms.": "Estos titulares están en el extranjero, y tú estás libre y con el descanso cumplido para sus periodos.",
+  "could_offer: You could stand in for {days}.": "Podrías suplir en estas fechas: {days}.",
+  "could_serve: It could be served in person for {days}.": "Se podría servir en persona en estas fechas: {days}.",
   "create: Create an account": "Crear una cuenta",
   "credit: Credit": "Reconocimiento",
   "credited: Credited": "Cumplido",
@@ -83,8 +85,9 @@
   "for_holder: {post}, for {holder}": "{post}, por {holder}",
   "forgot: Forgot your password?": "¿Olvidaste tu contraseña?",
   "free: Free": "Libre",
-  "free: Free and rested": "Libres y descansados",
+  "free: Free and rested for all of the days": "Libres y descansados todos los días",
   "free: {count, plural, =0 {No willing resident is free and rested yet.} one {# resident is free and rested, and would cover it.} other {# residents are free and rested, and would cover it.}}": "{count, plural, =0 {Aún no hay nadie dispuesto que esté libre y descansado.} one {# persona del pueblo está libre y descansada, y lo cubriría.} other {# personas del pueblo están libres y descansadas, y lo cubrirían.}}",
+  "free_for: Free for {days}": "Libre en estas fechas: {days}",
   "from_book: Copied from the town''s book.": "Copiado del libro del pueblo.",
   "from_book: From the book": "Del libro",
   "from_now: A change applies from now on. What is already settled stays as it is.": "Un cambio vale de ahora en adelante. Lo ya acordado queda como está.",
@@ -154,7 +157,7 @@
   "no_terms: Nobody has been named to a coming term.": "No hay nombramientos para los próximos periodos.",
   "nobody: Nobody": "Nadie",
   "nobody: Nobody is on the roll yet.": "Aún no hay nadie en el padrón.",
-  "nobody_free: None of the residents who would cover this post is free and rested. The others can see the term, and may still offer.": "Nadie de quienes cubrirían este cargo está libre y descansado. Los demás pueden ver el periodo y ofrecerse.",
+  "nobody_free: None of the residents who would cover this post is free and rested for all of the days. The others can see the term, and may still offer.": "Nadie de quienes cubrirían este cargo está libre y descansado todos los días. Los demás pueden ver el periodo y todavía pueden ofrecerse.",
   "nobody_served: Nobody served": "Nadie sirvió",
   "nobody_yet: Nobody yet": "Nadie todavía",
   "not_free: Willing, but not free": "Dispuestos, pero no libres",
@@ -173,6 +176,7 @@
   "pagination_page: Page {page, number}": "Página {page, number}",
   "pagination_pages: Pages": "Páginas",
   "pagination_previous: Previous page": "Página anterior",
+  "partly_free: Free for some of the days": "Libres algunos de los días",
   "password: Password": "Contraseña",
   "person: Person on the roll": "Persona del padrón",
   "person_renamed: The name of {from} was changed to {to}.": "El nombre de {from} se cambió a {to}.",

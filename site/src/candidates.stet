@@ -3,16 +3,17 @@ import avatar { Avatar }
 import locale
 import messages
 import widgets/toasts
-import ../../share/calendar { Span }
+import ../../share/calendar
 import ../../src/arranging
 import ../../src/matching { Candidate }
 import ./obstacles
 import ./parts { FormButtons, FormDialog, MessageField, PartFields }
 
 table Say                  | text: Literal? {
-  free                     | `Free and rested`
+  free                     | `Free and rested for all of the days`
+  partly_free              | `Free for some of the days`
   order                    | `Those who have gone longest without serving come first.`
-  nobody_free              | `None of the residents who would cover this post is free and rested. The others can see the term, and may still offer.`
+  nobody_free              | `None of the residents who would cover this post is free and rested for all of the days. The others can see the term, and may still offer.`
   not_free                 | `Willing, but not free`
   never_served             | `Hasn''t served before`
   last_served(month: Text) | `Last served in {month}`
@@ -28,19 +29,25 @@ table Say                  | text: Literal? {
 
 Say is translated
 
-pub view Candidates(term_id: Text, days: Span, candidates: [Candidate], may_ask: Bool) {
+pub view Candidates(term_id: Text, candidates: [Candidate], may_ask: Bool) {
   live free = candidates.filter(it => it.obstacle is none)
-  live busy = candidates.filter(it => it.obstacle is not none)
+  live partly_free = candidates.filter(it => it.obstacle is not none and not it.runs.is_empty())
+  live busy = candidates.filter(it => it.runs.is_empty())
+
+  // The dialog isn't in a row, so it stays open if its resident moves to another group.
+  var asking: Candidate? = none
 
   <section class="free">
     <hgroup><h2>{say(:free)}</h2><p>{say(:order)}</p></hgroup>
     if @free.is_empty() { <p class="empty">{say(:nobody_free)}</p> }
-    <ul class="list">
-      for candidate in @free key candidate.who.id {
-        <FreeRow term_id={term_id} days={days} candidate={candidate} may_ask={may_ask}/>
-      }
-    </ul>
+    <Group candidates={@free} may_ask={may_ask} on.ask={@asking = value}/>
   </section>
+  if not @partly_free.is_empty() {
+    <section class="partly-free">
+      <h2>{say(:partly_free)}</h2>
+      <Group candidates={@partly_free} may_ask={may_ask} on.ask={@asking = value}/>
+    </section>
+  }
   if not @busy.is_empty() {
     <section class="busy">
       <h2>{say(:not_free)}</h2>
@@ -51,25 +58,29 @@ pub view Candidates(term_id: Text, days: Span, candidates: [Candidate], may_ask:
       </ul>
     </section>
   }
+  if @asking is some(candidate) {
+    <AskDialog term_id={term_id} candidate={candidate} on.close={@asking = none}/>
+  }
 }
 
-view FreeRow(term_id: Text, days: Span, candidate: Candidate, may_ask: Bool) {
-  live name = candidate.who.name
-  var is_asking = false
-
-  <li>
-    <Description candidate={candidate}/>
-    if candidate.has_open_request {
-      <span class="badge">{say(:already_open)}</span>
-    } else if may_ask {
-      <button class="primary" aria-label={say(:ask_name(@name))} on.click={@is_asking = true}>
-        {say(:ask)}
-      </button>
+view Group(candidates: [Candidate], may_ask: Bool, on.ask: Candidate) {
+  <ul class="list">
+    for candidate in candidates key candidate.who.id {
+      <li>
+        <Description candidate={candidate}/>
+        if candidate.requests is not :none_open { <span class="badge">{say(:already_open)}</span> }
+        if may_ask and candidate.requests is not :for_all {
+          <button
+            class="primary"
+            aria-label={say(:ask_name(candidate.who.name))}
+            on.click={on.ask(candidate)}
+          >
+            {say(:ask)}
+          </button>
+        }
+      </li>
     }
-    if @is_asking {
-      <AskDialog term_id={term_id} days={days} candidate={candidate} on.close={@is_asking = false}/>
-    }
-  </li>
+  </ul>
 }
 
 view Description(candidate: Candidate) {
@@ -77,17 +88,20 @@ view Description(candidate: Candidate) {
   <div>
     <a class="person name" href="/roll/{candidate.who.id}">{candidate.who.name}</a>
     if candidate.has_served_this_post { " " <span class="badge success">{say(:knows_post)}</span> }
+    if candidate.obstacle is not none and not candidate.runs.is_empty() {
+      <small class="free-days">{parts.free_text(candidate.runs)}</small>
+    }
     <small>
       match (candidate.obstacle, candidate.last_served) {
-        (some(obstacle), _) => "{obstacles.text(obstacle)}"
-        (none, some(day)) => "{say(:last_served(locale.date(day, :month_and_year)))}"
-        (none, none) => "{say(:never_served)}"
+        (some(obstacle), _) if candidate.runs.is_empty() => "{obstacles.text(obstacle)}"
+        (_, some(day)) => "{say(:last_served(locale.date(day, :month_and_year)))}"
+        (_, none) => "{say(:never_served)}"
       }
     </small>
   </div>
 }
 
-view AskDialog(term_id: Text, days: Span, candidate: Candidate, on.close) {
+view AskDialog(term_id: Text, candidate: Candidate, on.close) {
   <FormDialog title={say(:ask_name(candidate.who.name))} on.close={on.close()}>
     <p>{say(:asking_is_agreeing)}</p>
     <form
@@ -97,7 +111,7 @@ view AskDialog(term_id: Text, days: Span, candidate: Candidate, on.close) {
         on.close()
       }
     >
-      <PartFields suggested={days}/>
+      <PartFields runs={candidate.runs}/>
       <MessageField label={say(:message)} name="message"/>
       <FormButtons accept={say(:send)} on.cancel={on.close()}/>
     </form>

@@ -14,6 +14,7 @@ table Say              | text: Literal? {
   cancel               | `Cancel`
   first                | `First day`
   last                 | `Last day`
+  free_for(days: Text) | `Free for {days}`
   in_town              | `Lives in town`
   abroad               | `Lives abroad`
   start_day(day: Date) | `The town''s start day is {day, date, long}.`
@@ -52,12 +53,13 @@ pub view MessageField(label: Str, ...textarea) {
   <div><label>{label} <textarea rows="3" ...></textarea></label></div>
 }
 
-// The days of a part. They start as `suggested`, and don't follow it, so that someone else's step
-// can't change what a person is about to agree to.
-pub view PartFields(suggested: Span) {
-  var first: Date? = suggested.first
-  var last: Date? = suggested.last
+// The days of a part, which start as the longest of its server's free `runs`. They don't follow
+// those, so that someone else's step can't change what a person is about to agree to.
+pub view PartFields(runs: [Span]) {
+  var first = calendar.longest(runs)?.first
+  var last = calendar.longest(runs)?.last
 
+  if not runs.is_empty() { <p class="muted">{free_text(runs)}</p> }
   <div class="pair">
     <Field label={say(:first)} name="first" type="date" value={edit @first} required/>
     <Field label={say(:last)} name="last" type="date" value={edit @last} required/>
@@ -87,6 +89,8 @@ pub view HomeLabel(home: Home) {
 pub fn span_text(span: Span) -> Text { "{locale.date(span.first)} – {locale.date(span.last)}" }
 
 pub fn spans_text(spans: [Span]) -> Text { locale.list(spans.map(span_text)) }
+
+pub fn free_text(runs: [Span]) -> Text { say(:free_for(spans_text(runs))) }
 
 pub fn start_day_text(day: Date) -> Text { say(:start_day(day)) }
 

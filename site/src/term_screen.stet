@@ -45,17 +45,15 @@ view TermScreen(id: Text) at "/terms/{id}" in Shell {
   if not @overview.step_back_from.is_empty() {
     <StepBackButtons term={@term} service_ids={@overview.step_back_from}/>
   }
-  if @term.vacancies.first() is some(days) {
-    <Vacancy term={@term} days={days} options={@options}/>
-  }
+  if not @term.vacancies.is_empty() { <Vacancy term={@term} options={@options}/> }
   if not @cards.is_empty() {
     <section>
       <hgroup><h2>{say(:arrangements)}</h2><p>{say(:only_three)}</p></hgroup>
       for card in @cards key card.standing.id { <ArrangementCard card={card}/> }
     </section>
   }
-  if (@term.vacancies.first(), @options.candidates) is (some(days), some(found)) {
-    <Candidates term_id={id} days={days} candidates={found} may_ask={@options.may_ask}/>
+  if @options.candidates is some(found) {
+    <Candidates term_id={id} candidates={found} may_ask={@options.may_ask}/>
   }
   if @overview.may_correct { <Corrections term={@term}/> }
 }

@@ -13,6 +13,8 @@ table Say                          | text: Literal? {
   needed(days: Text)               | `Someone is needed for {days}.`
   cannot_offer(why: Text)          | `You can''t stand in. {why}.`
   cannot_serve(why: Text)          | `It can''t be served in person. {why}.`
+  could_offer(days: Text)          | `You could stand in for {days}.`
+  could_serve(days: Text)          | `It could be served in person for {days}.`
   offer                            | `Offer to stand in`
   offering_is_agreeing(name: Text) | `By offering, you agree to serve for {name} on these days, and to rest afterwards. It counts once they and the secretary agree too.`
   message                          | `A message (optional)`
@@ -21,12 +23,12 @@ table Say                          | text: Literal? {
   ask_serve(name: Text)            | `Will {name} serve in person?`
   serving_means                    | `The rest period that follows will be theirs, and any open requests that this rules out will end.`
   step_back                        | `I need a stand-in after all`
-  give_up(days: Text) | `Give up {days}`
+  give_up(days: Text)              | `Give up {days}`
 }
 
 Say is translated
 
-pub view Vacancy(term: Summary, days: Span, options: Options) {
+pub view Vacancy(term: Summary, options: Options) {
   var is_offering = false
   var is_serving = false
 
@@ -34,12 +36,9 @@ pub view Vacancy(term: Summary, days: Span, options: Options) {
     <Icon name={icons.calendar_clock}/>
     <p>
       {say(:needed(parts.spans_text(term.vacancies)))}
-      if options.obstacle is some(obstacle) {
-        why = obstacles.text(obstacle)
-        " {say(if options.choice == :offer { :cannot_offer(why) } else { :cannot_serve(why) })}"
-      }
+      if options.obstacle is some(obstacle) { " {say(limits(options, obstacles.text(obstacle)))}" }
     </p>
-    if options.obstacle is none {
+    if not options.runs.is_empty() {
       match options.choice {
         some(:offer) => <button class="primary end" on.click={@is_offering = true}>
           {say(:offer)}
@@ -52,14 +51,24 @@ pub view Vacancy(term: Summary, days: Span, options: Options) {
     }
   </div>
   if @is_offering {
-    <OfferDialog term={term} days={days} on.close={@is_offering = false}/>
+    <OfferDialog term={term} runs={options.runs} on.close={@is_offering = false}/>
   }
   if @is_serving {
-    <ServeDialog term={term} days={days} on.close={@is_serving = false}/>
+    <ServeDialog term={term} runs={options.runs} on.close={@is_serving = false}/>
   }
 }
 
-view OfferDialog(term: Summary, days: Span, on.close) {
+// What to tell someone who can't serve all of the days.
+fn limits(options: Options, why: Text) -> Say {
+  match (options.choice == :offer, options.runs.is_empty()) {
+    (true, true) => :cannot_offer(why)
+    (false, true) => :cannot_serve(why)
+    (true, false) => :could_offer(parts.spans_text(options.runs))
+    (false, false) => :could_serve(parts.spans_text(options.runs))
+  }
+}
+
+view OfferDialog(term: Summary, runs: [Span], on.close) {
   <FormDialog title={say(:offer)} on.close={on.close()}>
     <p>{say(:offering_is_agreeing(term.holder.name))}</p>
     <form
@@ -68,14 +77,14 @@ view OfferDialog(term: Summary, days: Span, on.close) {
         on.close()
       }
     >
-      <PartFields suggested={days}/>
+      <PartFields runs={runs}/>
       <MessageField label={say(:message)} name="message"/>
       <FormButtons accept={say(:send)} on.cancel={on.close()}/>
     </form>
   </FormDialog>
 }
 
-view ServeDialog(term: Summary, days: Span, on.close) {
+view ServeDialog(term: Summary, runs: [Span], on.close) {
   <FormDialog title={say(:ask_serve(term.holder.name))} on.close={on.close()}>
     <p>{say(:serving_means)}</p>
     <form
@@ -84,7 +93,7 @@ view ServeDialog(term: Summary, days: Span, on.close) {
         on.close()
       }
     >
-      <PartFields suggested={days}/>
+      <PartFields runs={runs}/>
       <FormButtons accept={say(:serve)} on.cancel={on.close()}/>
     </form>
   </FormDialog>
@@ -94,7 +103,9 @@ pub view StepBackButtons(term: Summary, service_ids: [Text]) {
   <div class="row step-back">
     for stint in term.stints if service_ids.has(stint.id) {
       <button on.click={await Server.in_person.step_back(stint.id)}>
-        {say(if stint.span == term.span { :step_back } else { :give_up(parts.span_text(stint.span)) })}
+        {say(
+          if stint.span == term.span { :step_back } else { :give_up(parts.span_text(stint.span)) }
+        )}
       </button>
     }
   </div>
