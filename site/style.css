@@ -94,6 +94,7 @@ fieldset[name=code] { display: contents }
 .timeline a:hover { text-decoration: underline }
 .timeline small { display: block; color: var(--muted-foreground) }
 .timeline .whole { grid-column: 1 / -2 }
+small.free-days { color: var(--foreground) }
 .years {
   display: flex;
   width: 42%;

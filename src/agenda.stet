@@ -1,7 +1,7 @@
 // What the first screen has for each person.
 import time { Date }
 import server/backend { Now, User }
-import ../share/calendar
+import ../share/calendar { Span }
 import ./access { Viewer }
 import ./arrangements { Card }
 import ./history { Member }
@@ -9,15 +9,19 @@ import ./matching
 import ./state { State }
 import ./terms { Summary }
 
-// One of the viewer's terms that needs someone, and how many willing residents are free and rested.
-pub data OwnVacancy { term: Summary, free_count: Int }
+// One of the viewer's terms that needs someone, and how many willing residents are free and rested
+// for all of those days, or just for some.
+pub data OwnVacancy { term: Summary, free_count: Int, partly_free_count: Int }
+
+// Someone else's term, and the days of it that the viewer could serve.
+pub data Opening { term: Summary, runs: List<Span> }
 
 // For someone on the roll. `commitments` are the covered terms that they hold or serve.
 pub data Personal {
   member: Member,
   vacancies: List<OwnVacancy>,
   commitments: List<Summary>,
-  could_cover: List<Summary>,
+  could_cover: List<Opening>,
   has_chosen_posts: Bool,
 }
 
@@ -78,7 +82,7 @@ fn personal(db: State, viewer: Viewer, id: Str, current: [Summary], today: Date)
     member: history.member(db, id, today),
     vacancies: current
       .filter(term => term.holder.id == id and not term.vacancies.is_empty())
-      .map(term => OwnVacancy { term, free_count: free_count(db, viewer, term, today) }),
+      .map(term => own_vacancy(db, viewer, term, today)),
     commitments: current.filter(term => {
       if term.holder.id == id {
         term.vacancies.is_empty()
@@ -86,17 +90,21 @@ fn personal(db: State, viewer: Viewer, id: Str, current: [Summary], today: Date)
         term.stints.any(it => it.server.id == id)
       }
     }),
-    could_cover: current.filter(term => {
-      options = matching.options_for(db, viewer, term.id, today)
-      options.choice == :offer and options.obstacle is none
-    }),
+    could_cover: current
+      .filter(term => not term.vacancies.is_empty())
+      .map(term => Opening { term, runs: matching.days_to_offer(db, viewer, term.id, today) })
+      .filter(opening => not opening.runs.is_empty()),
     has_chosen_posts: db.posts.all().keys().any(post_id => db.willing.has((post_id, id))),
   }
 }
 
-fn free_count(db: State, viewer: Viewer, term: Summary, today: Date) -> Int {
+fn own_vacancy(db: State, viewer: Viewer, term: Summary, today: Date) -> OwnVacancy {
   candidates = matching.options_for(db, viewer, term.id, today).candidates else []
-  candidates.count(candidate => candidate.obstacle is none)
+  OwnVacancy {
+    term,
+    free_count: candidates.count(it => it.obstacle is none),
+    partly_free_count: candidates.count(it => it.obstacle is not none and not it.runs.is_empty()),
+  }
 }
 
 fn desk(db: State, current: [Summary]) -> Desk {

@@ -7,6 +7,7 @@ import ./cast {
   would_cover,
 }
 import ./main { play }
+import ./sharing { anas_term, in_2028, leave_two_partly_free }
 
 with scenarios, test_tabs
 
@@ -35,7 +36,7 @@ test "a holder is told how many are free, and only those who are free are told o
     _ = (name_for(rosa, cira, topil, 2027), name_for(rosa, ana, topil, 2028))
     holder = ana.client.open_tab("/")
     expect holder.texts(css(".free-count"))
-      == ["1 resident is free and rested, and would cover it."]
+      == ["1 willing resident is free for all of the days. None is free for just some of them."]
     expect holder.is_visible("1 post credited")
     expect beto.client.open_tab("/").texts(css(".could-cover li a")) == ["Topil · Ana"]
     resting = cira.client.open_tab("/")
@@ -43,6 +44,33 @@ test "a holder is told how many are free, and only those who are free are told o
     expect resting.texts(css(".commitments li a")) == ["Topil · Cira"]
     expect rosa.client.open_tab("/").texts(css(".uncovered li a")) == ["Topil · Ana"]
   })
+}
+
+test "those who are free for some of the days are counted apart, and are told which days" {
+  play(() => {
+    (cast, dani, term) = anas_term()
+    leave_two_partly_free(cast)
+    expect cast.ana.client.open_tab("/").texts(css(".free-count"))
+      == ["1 willing resident is free for all of the days. 2 are free for just some of them."]
+    expect could_cover(cast.beto) == ["Topil · Ana", "Free for Feb 1, 2028 – Dec 31, 2028"]
+    expect could_cover(dani) == ["Topil · Ana"]
+
+    cast.ana.serves(term, in_2028("01-01", "06-30"))
+    expect cast.ana.client.open_tab("/").texts(css(".free-count"))
+      == ["2 willing residents are free for all of the days. None is free for just some of them."]
+    expect could_cover(cast.cira).is_empty()
+    _ = dani.offers(term, part: in_2028("07-01", "09-30"))
+    expect could_cover(dani) == ["Topil · Ana", "Free for Jul 1, 2028 – Dec 31, 2028"]
+    _ = dani.offers(term, part: in_2028("10-01", "12-31"))
+    expect could_cover(dani).is_empty()
+  })
+}
+
+fn could_cover(resident: Actor) -> List<Text> {
+  tab = resident.client.open_tab("/")
+  found = tab.texts(css(".could-cover li a, .could-cover .free-days"))
+  tab.close()
+  found
 }
 
 test "an arrangement is in front of whoever has to answer it next" {

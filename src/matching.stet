@@ -85,6 +85,16 @@ pub fn options_for(db: State, viewer: Viewer, term_id: Str, today: Date) -> Opti
   found
 }
 
+// The days that the viewer could offer to stand in for.
+pub fn days_to_offer(db: State, viewer: Viewer, term_id: Str, today: Date) -> List<Span> {
+  term = access.term(db, term_id)
+  if viewer.person_id is some(id) and choice(db, viewer, term_id, term, today) == :offer {
+    schedule.free_runs(db, id, term_id, term, today)
+  } else {
+    []
+  }
+}
+
 fn choice(db: State, viewer: Viewer, term_id: Str, term: Term, today: Date) -> Choice? {
   if access.may_put_down_in_person(db, viewer, term) { return :serve_in_person }
   if db.lives_in_town(term.holder_id) { return none }

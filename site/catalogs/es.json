@@ -55,7 +55,7 @@
   "copy_term: Add to the history": "Agregar al historial",
   "corrections: Corrections": "Correcciones",
   "could_cover: You could stand in": "Podrías suplir",
-  "could_cover_lead: These holders are abroad, and you''re free and rested for their terms.": "Estos titulares están en el extranjero, y tú estás libre y con el descanso cumplido para sus periodos.",
+  "could_cover_lead: These holders are abroad, and you''re free and rested for their terms, or for the days shown.": "Estos titulares están en el extranjero, y tú estás libre y con el descanso cumplido para sus periodos, o para las fechas indicadas.",
   "could_offer: You could stand in for {days}.": "Podrías suplir en estas fechas: {days}.",
   "could_serve: It could be served in person for {days}.": "Se podría servir en persona en estas fechas: {days}.",
   "create: Create an account": "Crear una cuenta",
@@ -86,7 +86,7 @@
   "forgot: Forgot your password?": "¿Olvidaste tu contraseña?",
   "free: Free": "Libre",
   "free: Free and rested for all of the days": "Libres y descansados todos los días",
-  "free: {count, plural, =0 {No willing resident is free and rested yet.} one {# resident is free and rested, and would cover it.} other {# residents are free and rested, and would cover it.}}": "{count, plural, =0 {Aún no hay nadie dispuesto que esté libre y descansado.} one {# persona del pueblo está libre y descansada, y lo cubriría.} other {# personas del pueblo están libres y descansadas, y lo cubrirían.}}",
+  "free: {count, plural, =0 {No willing resident is} one {# willing resident is} other {# willing residents are}} free for all of the days.": "{count, plural, =0 {Nadie que lo cubriría está libre} one {# persona que lo cubriría está libre} other {# personas que lo cubrirían están libres}} todos los días.",
   "free_for: Free for {days}": "Libre en estas fechas: {days}",
   "from_book: Copied from the town''s book.": "Copiado del libro del pueblo.",
   "from_book: From the book": "Del libro",
@@ -177,6 +177,7 @@
   "pagination_pages: Pages": "Páginas",
   "pagination_previous: Previous page": "Página anterior",
   "partly_free: Free for some of the days": "Libres algunos de los días",
+  "partly_free: {count, plural, =0 {None is} one {# is} other {# are}} free for just some of them.": "{count, plural, =0 {Nadie está libre} one {# está libre} other {# están libres}} solo algunos días.",
   "password: Password": "Contraseña",
   "person: Person on the roll": "Persona del padrón",
   "person_renamed: The name of {from} was changed to {to}.": "El nombre de {from} se cambió a {to}.",

@@ -24,12 +24,13 @@ table Say              | text: Literal? {
   stand_in_abroad_lead | `They are still down to serve, until someone ends their service.`
   all_clear            | `Nothing is waiting for your answer.`
   named_to(post: Text) | `You''ve been named {post}`
-  free(count: Int)     | `{count, plural, =0 {No willing resident is free and rested yet.} one {# resident is free and rested, and would cover it.} other {# residents are free and rested, and would cover it.}}`
+  free(count: Int) | `{count, plural, =0 {No willing resident is} one {# willing resident is} other {# willing residents are}} free for all of the days.`
+  partly_free(count: Int) | `{count, plural, =0 {None is} one {# is} other {# are}} free for just some of them.`
   find                 | `Find a stand-in`
   see_term             | `See the term`
   commitments          | `Your terms`
   could_cover          | `You could stand in`
-  could_cover_lead     | `These holders are abroad, and you''re free and rested for their terms.`
+  could_cover_lead     | `These holders are abroad, and you''re free and rested for their terms, or for the days shown.`
   would_you            | `Would you serve for someone who is away? Say which posts you would cover, and they can ask you.`
   choose_posts         | `Choose posts`
 }
@@ -78,7 +79,11 @@ view VacancyCard(vacancy: OwnVacancy) {
     <hgroup>
       <h2>{say(:named_to(@term.post))}</h2>
       <p>{parts.span_text(@term.span)}</p>
-      if @term.is_holder_abroad { <p class="free-count">{say(:free(vacancy.free_count))}</p> }
+      if @term.is_holder_abroad {
+        <p class="free-count">
+          "{say(:free(vacancy.free_count))} {say(:partly_free(vacancy.partly_free_count))}"
+        </p>
+      }
     </hgroup>
     <a class="button primary end" href="/terms/{@term.id}">
       {say(if @term.is_holder_abroad { :find } else { :see_term })}
@@ -106,7 +111,8 @@ view OwnTerms(own: Personal, today: Date) {
     class="could-cover"
     title={say(:could_cover)}
     lead={say(:could_cover_lead)}
-    summaries={own.could_cover}
+    summaries={own.could_cover.map(it => it.term)}
+    free_runs={Map.of(own.could_cover, it => (it.term.id, it.runs))}
     today={today}
   />
   if own.member.entry.home is :in_town and not own.has_chosen_posts {

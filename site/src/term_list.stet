@@ -2,6 +2,7 @@
 import locale
 import messages
 import time { Date }
+import ../../share/calendar { Span }
 import ../../src/terms { Summary }
 import ./parts
 import ./timeline { Legend, Track, Years }
@@ -20,7 +21,8 @@ table Say                                | text: Literal? {
 
 Say is translated
 
-pub view TermList(summaries: [Summary], today: Date) {
+// `free_runs` has the days that the reader could serve, by the term's id.
+pub view TermList(summaries: [Summary], today: Date, free_runs: Map<Text, List<Span>> = Map()) {
   live scale = timeline.scale_for(summaries.map(term => term.span), today)
 
   <div class="timeline">
@@ -31,6 +33,9 @@ pub view TermList(summaries: [Summary], today: Date) {
           <div>
             <a href="/terms/{term.id}">"{term.post} · {term.holder.name}"</a>
             <small>{parts.span_text(term.span)}</small>
+            if free_runs.get(term.id) is some(runs) and runs != [term.span] {
+              <small class="free-days">{parts.free_text(runs)}</small>
+            }
           </div>
           <Coverage term={term}/>
           <Track bars={timeline.term_bars(term)} scale={@scale} today={today}/>
@@ -42,14 +47,14 @@ pub view TermList(summaries: [Summary], today: Date) {
 }
 
 // A list under a heading, or nothing if it would be empty.
-pub view TermSection(title: Str, lead: Str = "", summaries: [Summary], today: Date, ...section) {
+pub view TermSection(title: Str, lead: Str = "", summaries: [Summary], today: Date, free_runs: Map<Text, List<Span>> = Map(), ...section) {
   if not summaries.is_empty() {
     <section ...>
       <hgroup>
         <h2>{title}</h2>
         if not lead.is_empty() { <p>{lead}</p> }
       </hgroup>
-      <TermList summaries={summaries} today={today}/>
+      <TermList summaries={summaries} today={today} free_runs={free_runs}/>
     </section>
   }
 }
