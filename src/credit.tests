@@ -8,6 +8,7 @@ import ./in_person
 import ./main { play }
 import ./records { Service, Town }
 import ./rules { sample, yalina }
+import ./sharing { anas_term, in_2028 }
 import ./terms
 
 with scenarios, test_tabs
@@ -82,9 +83,54 @@ test "days before the start day that nobody is down for aren't counted" {
     term = name_during(cast.rosa, cast.ana, cast.topil, span("2026-05-01", "2027-04-30"))
     cast.wait_until(approved_on)
     cast.rosa.approves(both_agree(cast.ana, cast.beto, term))
+    expect progress(cast.cira, term) == ["{served} of 61 days covered."]
     cast.wait_until("2027-05-01")
     expect credits(cast.ana) == 1
     expect verdict(cast.cira, term) == ["Credited", "{served} of 61 days served"]
+  })
+}
+
+// What the term's screen says of its days, until it ends.
+pub fn progress(someone: Actor, term: Str) -> List<Text> {
+  tab = someone.client.open_tab("/terms/{term}")
+  found = tab.texts(css(".progress"))
+  tab.close()
+  found
+}
+
+test "a term's screen says how many more days would earn the credit" {
+  play(() => {
+    (Cast { ana, cira, .. }, _, term) = anas_term()
+    expect progress(cira, term) == ["0 of 366 days covered. 184 more are needed for the credit."]
+    for (first, last, shown) in [
+      ("07-01", "09-30", "92 of 366 days covered. 92 more are needed for the credit."),
+      ("01-01", "03-31", "183 of 366 days covered. 1 more is needed for the credit."),
+      ("12-31", "12-31", "184 of 366 days covered."),
+    ] {
+      ana.serves(term, in_2028(first, last))
+      expect progress(cira, term) == [shown]
+    }
+  })
+}
+
+test "it says so until too few days are left, and says nothing once the term has ended" {
+  play(() => {
+    var (cast, _, term) = anas_term()
+    id = both_agree(cast.ana, cast.beto, term, part: in_2028("03-01", "08-31"))
+    cast.wait_until("2028-03-11")
+    cast.rosa.approves(id)
+    for (date, ending) in [
+      ("2028-03-11", "10 more are needed for the credit."),
+      ("2028-12-22", "10 more are needed for the credit."),
+      ("2028-12-23", "Too few days are left to earn the credit."),
+      ("2028-12-31", "Too few days are left to earn the credit."),
+    ] {
+      cast.wait_until(date)
+      expect progress(cast.cira, term) == ["174 of 366 days covered. {ending}"]
+    }
+
+    cast.wait_until("2029-01-01")
+    expect progress(cast.cira, term).is_empty()
   })
 }
 

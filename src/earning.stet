@@ -22,6 +22,17 @@ pub spec fn days_counted(db: State, term_id: Str, term: Term) -> Int {
   })
 }
 
+// Whether it would earn the credit if so many more of its days were covered.
+pub spec fn would_earn_with(db: State, term_id: Str, term: Term, more: Int) -> Bool {
+  2 * (days_served(db, term_id, term) + more) > days_counted(db, term_id, term)
+}
+
+// The days that could still be covered.
+pub spec fn days_left(db: State, term_id: Str, term: Term, today: Date) -> Int {
+  term.span.first.through(term.span.last)
+    .count(day => availability.is_uncovered(db, term_id, term, today, day))
+}
+
 // Whatever the start day, an empty term earns nothing, and one that was served throughout does.
 pub proof fn credit_follows_service(db: State, term_id: Str, term: Term, today: Date) {
   claim if has_earned_credit(db, term_id, term, today) {

@@ -5,6 +5,7 @@ import time { Date }
 import ./arrangements { Status }
 import ./history { Standing }
 import ./records { Ending }
+import ./terms { Outlook }
 
 // Day 0 is 2027-03-01, when a scene starts. It's the town's start day.
 pub fn date_of(day: Int) -> Date {
@@ -123,6 +124,19 @@ pub fn PlainTown.tally(self, term: Int) -> (Int, Int) {
 pub fn PlainTown.is_credited(self, term: Int) -> Bool {
   (served, counted) = @tally(term)
   @terms[term].days.last < @today and served > counted - served
+}
+
+// This covers one more day at a time, until the credit would be earned.
+pub fn PlainTown.outlook(self, term: Int) -> Outlook? {
+  if @terms[term].days.last < @today { return none }
+  (served, counted) = @tally(term)
+  for more in 0..=@uncovered(term).size {
+    if served + more > counted - served - more {
+      return if more == 0 { :enough } else { :short_by(more) }
+    }
+  }
+
+  :too_few_left
 }
 
 pub fn PlainTown.credits(self, person: Int) -> Int {

@@ -422,7 +422,12 @@ fn play_season(seed: Int, step_count: Int) -> List<(Step, Bool)> {
     if step is not :let_days_pass { season.expect_mail(before, since) }
     season.compare_roll()
     season.compare_terms()
-    if season.a_term() is some(term) { season.compare_candidates(term) }
+    if season.a_term() is some(term) {
+      season.compare_candidates(term)
+      expect season.rosa.client.send(Server.terms.one(season.term_ids[term])).outlook
+        == season.model.outlook(term)
+    }
+
     if season.a_deal(status => status is not :ended(_) | :lapsed) is some(number) {
       deal = copy season.model.deals[number]
       for person in [deal.stand_in, season.a_person(true)] {

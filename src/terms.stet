@@ -41,8 +41,18 @@ pub data Summary {
   is_credited: Bool,
 }
 
-// `step_back_from` has the services of the viewer's that they may still give up.
-pub data Overview { summary: Summary, duties: Text, step_back_from: List<Text>, may_correct: Bool }
+// Whether the days that are covered would earn the credit, and if not, how many more would.
+pub type Outlook = enough | short_by(Int) | too_few_left
+
+// `step_back_from` has the services of the viewer's that they may still give up. A term that has
+// ended has no outlook.
+pub data Overview {
+  summary: Summary,
+  outlook: Outlook?,
+  duties: Text,
+  step_back_from: List<Text>,
+  may_correct: Bool,
+}
 
 // The terms that haven't ended, soonest first.
 export query current(user: User, db: State, now: Now) -> List<Summary> {
@@ -55,10 +65,15 @@ pub fn not_ended(db: State, today: Date) -> List<Summary> {
 }
 
 export query one(user: User, db: State, now: Now, id: Text) -> Overview {
+  claim if succeeds {
+    db.terms.row(id) is some(held) and result.outlook == outlook(db, id, held, calendar.today(now))
+  }
+
   (viewer, today) = (access.viewer(db, user), calendar.today(now))
   term = access.term(db, id)
   Overview {
     summary: summary(db, id, term, today),
+    outlook: outlook(db, id, term, today),
     duties: access.post(db, term.post_id).duties,
     step_back_from: db.services_in(id)
       .filter(row => access.step_back_refusal(db, viewer, row.1, today) is none)
@@ -123,6 +138,26 @@ pub fn is_credited(db: State, term_id: Str, term: Term, today: Date) -> Bool {
 
   Tally { served, counted } = tally(db, term_id, term)
   term.span.last < today and 2 * served > counted
+}
+
+fn outlook(db: State, term_id: Str, term: Term, today: Date) -> Outlook? {
+  spec left = earning.days_left(db, term_id, term, today)
+  claim (result is none) == (term.span.last < today)
+  claim match result {
+    none => true
+    some(:enough) => earning.would_earn_with(db, term_id, term, 0)
+    some(:short_by(more)) => 0 < more <= left
+      and earning.would_earn_with(db, term_id, term, more)
+      and not earning.would_earn_with(db, term_id, term, more - 1)
+    some(:too_few_left) => not earning.would_earn_with(db, term_id, term, left)
+  }
+
+  if term.span.last < today { return none }
+  Tally { served, counted } = tally(db, term_id, term)
+  needed = counted / 2 + 1 - served
+  if needed <= 0 { return :enough }
+  uncovered = calendar.days_covered(term.span, schedule.vacancies(db, term_id, term, today))
+  if needed <= uncovered { :short_by(needed) } else { :too_few_left }
 }
 
 fn tally(db: State, term_id: Str, term: Term) -> Tally {

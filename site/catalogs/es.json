@@ -58,6 +58,7 @@
   "could_cover_lead: These holders are abroad, and you''re free and rested for their terms, or for the days shown.": "Estos titulares están en el extranjero, y tú estás libre y con el descanso cumplido para sus periodos, o para las fechas indicadas.",
   "could_offer: You could stand in for {days}.": "Podrías suplir en estas fechas: {days}.",
   "could_serve: It could be served in person for {days}.": "Se podría servir en persona en estas fechas: {days}.",
+  "covered: {served, number} of {counted, plural, one {# day} other {# days}} covered.": "{served, number} de {counted, plural, one {# día cubierto} other {# días cubiertos}}.",
   "create: Create an account": "Crear una cuenta",
   "credit: Credit": "Reconocimiento",
   "credited: Credited": "Cumplido",
@@ -229,6 +230,7 @@
   "set_password: Set password": "Guardar la contraseña",
   "set_rest: Set the rest period": "Fijar el tiempo de descanso",
   "set_up: Set up the town''s records": "Prepara los registros del pueblo",
+  "short_by: {count, plural, one {# more is} other {# more are}} needed for the credit.": "{count, plural, one {Falta # más} other {Faltan # más}} para que cuente como cargo cumplido.",
   "short_of_rest: Settled without a full rest": "Acordados sin descanso completo",
   "short_of_rest: This was settled, but by the records as they are now, {name} starts it without a full rest.": "Esto ya se acordó, pero según los registros actuales, {name} empieza sin su descanso completo.",
   "short_of_rest_lead: These were settled before the rest period or the history changed. They stand unless you correct them.": "Se acordaron antes de que cambiara el tiempo de descanso o el historial. Siguen en pie salvo que los corrijas.",
@@ -457,6 +459,7 @@
   "title: {stand_in} for {holder}": "{stand_in} por {holder}",
   "today: In Oaxaca it''s {day}.": "En Oaxaca es {day}.",
   "today: Today": "Hoy",
+  "too_few_left: Too few days are left to earn the credit.": "Ya no quedan días suficientes para que cuente como cargo cumplido.",
   "too_late: The book only takes a term that has ended, and that began before {day, date, long}.": "Solo se puede copiar del libro un periodo que ya terminó y que empezó antes del {day, date, long}.",
   "town: Town": "Pueblo",
   "type_a_name: Type a name": "Escribe un nombre",

@@ -47,7 +47,14 @@ pub view TermList(summaries: [Summary], today: Date, free_runs: Map<Text, List<S
 }
 
 // A list under a heading, or nothing if it would be empty.
-pub view TermSection(title: Str, lead: Str = "", summaries: [Summary], today: Date, free_runs: Map<Text, List<Span>> = Map(), ...section) {
+pub view TermSection(
+  title: Str,
+  lead: Str = "",
+  summaries: [Summary],
+  today: Date,
+  free_runs: Map<Text, List<Span>> = Map(),
+  ...section,
+) {
   if not summaries.is_empty() {
     <section ...>
       <hgroup>

@@ -4,7 +4,7 @@ import time { Date }
 import ../../src/account
 import ../../src/arrangements
 import ../../src/matching
-import ../../src/terms { Stint, Summary }
+import ../../src/terms { Outlook, Stint, Summary, Tally }
 import ./arrangement_card { ArrangementCard }
 import ./candidates { Candidates }
 import ./correction_forms { Corrections }
@@ -14,18 +14,21 @@ import ./term_list { Coverage, Credit }
 import ./timeline { Track }
 import ./vacancy { StepBackButtons, Vacancy }
 
-table Say                   | text: Literal? {
-  from_book                 | `Copied from the town''s book.`
-  short_of_rest(name: Text) | `This was settled, but by the records as they are now, {name} starts it without a full rest.`
-  arrangements              | `Arrangements`
-  only_three                | `Only the holder, the stand-in and the secretary can see these.`
-  named                     | `Named`
-  gets_credit               | `Gets the credit when the term ends, if more than half of it was served.`
-  serving                   | `Serves`
-  served                    | `Served`
-  nobody_yet                | `Nobody yet`
-  nobody                    | `Nobody`
-  rests_until(day: Date)    | `Then rests through {day, date, medium}.`
+table Say                            | text: Literal? {
+  from_book                          | `Copied from the town''s book.`
+  short_of_rest(name: Text)          | `This was settled, but by the records as they are now, {name} starts it without a full rest.`
+  arrangements                       | `Arrangements`
+  only_three                         | `Only the holder, the stand-in and the secretary can see these.`
+  named                              | `Named`
+  gets_credit                        | `Gets the credit when the term ends, if more than half of it was served.`
+  covered(served: Int, counted: Int) | `{served, number} of {counted, plural, one {# day} other {# days}} covered.`
+  short_by(count: Int)               | `{count, plural, one {# more is} other {# more are}} needed for the credit.`
+  too_few_left                       | `Too few days are left to earn the credit.`
+  serving                            | `Serves`
+  served                             | `Served`
+  nobody_yet                         | `Nobody yet`
+  nobody                             | `Nobody`
+  rests_until(day: Date)             | `Then rests through {day, date, medium}.`
 }
 
 Say is translated
@@ -38,7 +41,7 @@ view TermScreen(id: Text) at "/terms/{id}" in Shell {
   live term = @overview.summary
 
   <Heading title={@term.post} lead={parts.span_text(@term.span)}><Coverage term={@term}/></Heading>
-  <TermCard term={@term} duties={@overview.duties} today={@me.today}/>
+  <TermCard term={@term} outlook={@overview.outlook} duties={@overview.duties} today={@me.today}/>
   for stint in @term.stints if stint.is_short_of_rest and @term.stage is not :ended {
     <p class="alert warning">{say(:short_of_rest(stint.server.name))}</p>
   }
@@ -58,7 +61,7 @@ view TermScreen(id: Text) at "/terms/{id}" in Shell {
   if @overview.may_correct { <Corrections term={@term}/> }
 }
 
-view TermCard(term: Summary, duties: Str, today: Date) {
+view TermCard(term: Summary, outlook: Outlook?, duties: Str, today: Date) {
   <div class="card term-card">
     <div class="pair">
       <div class="side holder">
@@ -86,8 +89,20 @@ view TermCard(term: Summary, duties: Str, today: Date) {
       </div>
     </div>
     <Track bars={timeline.term_bars(term)} scale={term.span} today={today}/>
+    if outlook is some(ahead) { <Progress tally={term.tally} outlook={ahead}/> }
     if not duties.is_blank() { <p class="duties muted">{duties}</p> }
   </div>
+}
+
+view Progress(tally: Tally, outlook: Outlook) {
+  <p class="progress">
+    {say(:covered(tally.served, tally.counted))}
+    match outlook {
+      :enough => {}
+      :short_by(count) => " {say(:short_by(count))}"
+      :too_few_left => " {say(:too_few_left)}"
+    }
+  </p>
 }
 
 view StintLines(stint: Stint) {
