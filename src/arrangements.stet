@@ -44,6 +44,7 @@ pub data Card {
   term_id: Text,
   post: Text,
   span: Span,
+  service: Span?,  // which begins later after a late approval, and ends sooner if it's cut short
   holder: Who,
   stand_in: Who,
   holder_contact: contacts.Details = contacts.Details {},
@@ -52,7 +53,7 @@ pub data Card {
   stand_in_agreed: Date?,
   approved: Date?,
   approver: Text?,
-  rests_until: Date,  // if the stand-in serves it all
+  rests_until: Date?,  // if the stand-in serves it all, and the town has a rest
   message: Text,
   reason: Text,
   obstacle: Obstacle?,  // what has come up, since it was proposed, to keep the stand-in from it
@@ -98,19 +99,30 @@ fn card(db: State, viewer: Viewer, id: Str, arrangement: Arrangement, today: Dat
     term_id: arrangement.term_id,
     post: access.post(db, term.post_id).name,
     span: arrangement.span,
+    service: db.services.get(id)?.span,
     holder: terms.who(db, term.holder_id),
     stand_in: terms.who(db, arrangement.stand_in_id),
     holder_agreed: arrangement.holder_yes.map(yes => calendar.today(yes.at)),
     stand_in_agreed: arrangement.stand_in_yes.map(yes => calendar.today(yes.at)),
     approved: arrangement.approval.map(yes => calendar.today(yes.at)),
     approver: arrangement.approval.map(yes => db.signer_name(yes)),
-    rests_until: calendar.last_day_of_rest(arrangement.span, db.rest_months()),
+    rests_until: rests_until(db, arrangement),
     message: notes.message,
     reason: notes.reason,
     obstacle: obstacle(db, arrangement, today),
     my_side: access.side_of(db, viewer.person_id, arrangement),
     steps: steps(db, viewer, id, arrangement, today),
   }
+}
+
+// Someone who serves several parts of a term rests after the last.
+fn rests_until(db: State, arrangement: Arrangement) -> Date? {
+  settled = db.services_in(arrangement.term_id)
+    .filter(row => row.1.server_id == arrangement.stand_in_id)
+    .map(row => row.1.span)
+  last_part = try (settled + [arrangement.span]).max_by(span => span.last)
+  until = calendar.last_day_of_rest(last_part, db.rest_months())
+  if last_part.last < until { until } else { none }
 }
 
 fn obstacle(db: State, arrangement: Arrangement, today: Date) -> Obstacle? {

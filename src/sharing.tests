@@ -2,12 +2,16 @@
 // cover.
 import test_tabs { BrowserTab, css }
 import server/scenarios { checkpoint, wait }
-import ../share/calendar { Span, span }
+import ../share/calendar { Span, day, span }
+import ./agenda
 import ./arrangements { Status }
 import ./cast {
   Actor, Cast, actor, both_agree, copy_from_book, move_home, name_during, name_for, set_rest,
   would_cover,
 }
+import ./contacts { save_phone }
+import ./credit { progress }
+import ./history
 import ./in_person
 import ./main { play }
 import ./matching
@@ -368,5 +372,73 @@ test "an open request leaves a resident free, and they can be asked until all th
       expect holder.is_visible("Ask Beto") == has_days_left
       expect beto.client.open_tab("/terms/{term}").is_visible("Offer to stand in") == has_days_left
     }
+  })
+}
+
+// ## What the screens say of parts
+
+test "two neighbors serve half a year each, and neither sees the other's card or phone" {
+  play(() => {
+    var (cast, _, term) = anas_term()
+    save_phone(cast.beto, "555 0101")
+    save_phone(cast.cira, "555 0202")
+    betos = cast.ana.asks(cast.beto, term, part: in_2028("01-01", "06-30"))
+    ciras = cast.ana.asks(cast.cira, term, part: in_2028("07-01", "12-31"))
+    cast.beto.agrees(betos)
+    cast.cira.agrees(ciras)
+    expect cast.rosa.client.send(Server.agenda.mine()).my_turn.map(it => it.standing.id)
+      == [betos, ciras]
+    cast.rosa.approves(betos)
+    expect progress(cast.ana, term)
+      == ["182 of 366 days covered. 2 more are needed for the credit."]
+    expect status_of(cast.cira, term, ciras) is :awaits_secretary
+    cast.rosa.approves(ciras)
+    for (resident, title, phone) in [
+      (copy cast.beto, "Beto for Ana", "555 0101"),
+      (copy cast.cira, "Cira for Ana", "555 0202"),
+    ] {
+      tab = resident.client.open_tab("/terms/{term}")
+      expect tab.texts(css(".arrangement h3, .contact, .service-days")) == [title, phone]
+      tab.close()
+    }
+
+    cast.wait_until("2029-01-01")
+    members = cast.ana.client.send(Server.history.members()).sorted_by(it => it.entry.name[..])
+    expect members[..3].map(it => (it.credits, it.until))
+      == [(1, none), (0, day("2029-06-30")), (0, day("2029-12-31"))]
+    expect cast.ana.client.open_tab("/history").texts(css(".server"))
+      == ["Beto Stand-in Jan 1, 2028 – Jun 30, 2028", "Cira Stand-in Jul 1, 2028 – Dec 31, 2028"]
+  })
+}
+
+test "a card gives the days of its service beside those that were agreed" {
+  play(() => {
+    var (cast, _, term) = anas_term()
+    id = both_agree(cast.ana, cast.beto, term, part: in_2028("03-01", "08-31"))
+    cast.wait_until("2028-03-11")
+    cast.rosa.approves(id)
+    tab = cast.beto.client.open_tab("/terms/{term}")
+    expect tab.texts(css(".arrangement hgroup p"))
+      == ["Topil · Mar 1, 2028 – Aug 31, 2028", "Days of service: Mar 11, 2028 – Aug 31, 2028"]
+    cast.rosa.cuts_short(term, day("2028-04-30"))
+    tab.reload()
+    expect tab.is_visible("Days of service: Mar 11, 2028 – Apr 30, 2028")
+  })
+}
+
+test "someone who serves two parts is named once, and rests after the second" {
+  play(() => {
+    (Cast { rosa, ana, beto, .. }, _, term) = anas_term()
+    rosa.approves(both_agree(ana, beto, term, part: in_2028("07-01", "12-31")))
+    _ = both_agree(ana, beto, term)
+    office = rosa.client.open_tab("/terms/{term}")
+    expect office.is_visible("Beto would then rest through Dec 31, 2029.")
+    office.click("Approve")
+    expect office.is_visible("Stand-in: Beto")
+    expect office.texts(css(".stint small")) == [
+      "Jan 1, 2028 – Jun 30, 2028",
+      "Jul 1, 2028 – Dec 31, 2028",
+      "Then rests through Dec 31, 2029.",
+    ]
   })
 }

@@ -222,6 +222,7 @@
   "served: Service and rest": "Servicio y descanso",
   "server: Who stood in, if anyone": "Quién suplió, si hubo suplente",
   "serves_soon: Serves from {first, date, medium}, with no time to rest first": "Sirve desde el {first, date, medium}, sin tiempo para descansar antes",
+  "service: Days of service: {days}": "Días de servicio: {days}",
   "service_struck: The service of {name} was struck out.": "Se anuló el servicio de {name}.",
   "serving: Serves": "Sirve",
   "serving: Serving": "En servicio",

@@ -12,6 +12,7 @@ import ./parts { ContactLine, FormButtons, FormDialog, MessageField }
 
 table Say                             | text: Literal? {
   title(stand_in: Text, holder: Text) | `{stand_in} for {holder}`
+  service(days: Text)                 | `Days of service: {days}`
   awaits(name: Text)                  | `Waiting for {name}`
   awaits_you                          | `Waiting for you`
   awaits_secretary                    | `Waiting for the secretary`
@@ -49,6 +50,9 @@ pub view ArrangementCard(card: Card) {
       <hgroup>
         <h3>{say(:title(card.stand_in.name, card.holder.name))}</h3>
         <p><a href="/terms/{card.term_id}">{card.post}</a> " · {parts.span_text(card.span)}"</p>
+        if card.service is some(days) and days != card.span {
+          <p class="service-days">{say(:service(parts.span_text(days)))}</p>
+        }
       </hgroup>
       <StatusBadge card={card}/>
     </div>
@@ -68,9 +72,9 @@ pub view ArrangementCard(card: Card) {
         {say(:cannot_serve(card.stand_in.name, obstacles.text(obstacle)))}
       </p>
     }
-    if is_my_turn(card) and card.obstacle is none and card.rests_until > card.span.last {
+    if is_my_turn(card) and card.obstacle is none and card.rests_until is some(day) {
       <p class="with-icon muted">
-        <Icon name={icons.moon}/>{say(:would_rest(card.stand_in.name, card.rests_until))}
+        <Icon name={icons.moon}/>{say(:would_rest(card.stand_in.name, day))}
       </p>
     }
     if not card.steps.is_empty() { <Steps card={card}/> }

@@ -68,7 +68,8 @@ pub view TermSection(
 
 // Says in a few words how a term is covered.
 pub view Coverage(term: Summary) {
-  live stand_ins = term.stints.filter(stint => stint.server.id != term.holder.id)
+  live others = term.stints.map(stint => stint.server).filter(who => who.id != term.holder.id)
+  live stand_ins = Map.of(@others, who => (who.id, who.name)).values()
 
   if not term.vacancies.is_empty() {
     <span class="badge warning">
@@ -79,9 +80,7 @@ pub view Coverage(term: Summary) {
   } else if @stand_ins.is_empty() {
     <span class="badge">{say(:in_person)}</span>
   } else {
-    <span class="badge primary">
-      {say(:stand_in(locale.list(@stand_ins.map(stint => stint.server.name))))}
-    </span>
+    <span class="badge primary">{say(:stand_in(locale.list(@stand_ins)))}</span>
   }
 }
 

@@ -80,7 +80,10 @@ view TermCard(term: Summary, outlook: Outlook?, duties: Str, today: Date) {
         <h2>
           {say(if term.stage is :ended { :served } else { :serving })}
         </h2>
-        for stint in term.stints { <StintLines stint={stint}/> }
+        for stint in term.stints {
+          last_part = term.stints.last_where(it => it.server.id == stint.server.id)
+          <StintLines stint={stint} is_last_part={last_part?.id == stint.id}/>
+        }
         if term.stints.is_empty() {
           <p class="muted">
             {say(if term.stage is :ended { :nobody } else { :nobody_yet })}
@@ -105,11 +108,14 @@ view Progress(tally: Tally, outlook: Outlook) {
   </p>
 }
 
-view StintLines(stint: Stint) {
+// Someone who serves several parts rests after the last.
+view StintLines(stint: Stint, is_last_part: Bool) {
   <div class="side stint">
     <PersonLink id={stint.server.id} name={stint.server.name}/>
     <small>{parts.span_text(stint.span)}</small>
     if stint.basis is :from_book { <small>{say(:from_book)}</small> }
-    if stint.rests_until > stint.span.last { <small>{say(:rests_until(stint.rests_until))}</small> }
+    if is_last_part and stint.rests_until > stint.span.last {
+      <small>{say(:rests_until(stint.rests_until))}</small>
+    }
   </div>
 }
