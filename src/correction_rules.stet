@@ -40,7 +40,9 @@ fn is_announced(before: State, after: State, term_id: Str, change: Change) -> Bo
 // it, since a service can only go or end sooner.
 fn change_to(before: State, was: Service, changed: Service?) -> Change? {
   server = try before.roll.get(was.server_id)?.name
-  now = changed else return :service_struck(server)
+  is_whole = before.terms.get(was.term_id)?.span == was.span
+  now = changed
+    else return if is_whole { :service_struck(server) } else { :part_struck(server, was.span) }
   ends_sooner = now.span.first == was.span.first and now.span.last < was.span.last
   if ends_sooner and Service { ..now, span: was.span } == was {
     :cut_short(server, now.span.last)

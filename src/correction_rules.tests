@@ -51,6 +51,23 @@ test "nothing is struck out or cut short without a correction" {
     .contains("without a correction")
 }
 
+test "the correction that strikes out a part gives its days" {
+  var before = sample()
+  lose(edit before, :second_half)
+  for (change, is_allowed) in [
+    (Change.part_struck("beto", span("2028-01-01", "2028-06-30")), true),
+    (Change.part_struck("beto", span("2028-07-01", "2028-12-31")), false),
+    (Change.service_struck("beto"), false),
+  ] {
+    refused = refusal_from(before, "sec", db => {
+      lose(edit db, :whole_service)
+      db.corrections.put(("betos", "1"), saying(change))
+    })
+
+    expect if is_allowed { refused == "" } else { refused.contains("that says so") }
+  }
+}
+
 test "a server can give up a service on their own only before it begins" {
   expect refusal("beto", db => db.services.remove("1")) == ""
 

@@ -78,7 +78,15 @@ export mutation strike_service(
     db.arrangements.put(id, Arrangement { ..arrangement, ending: :by_secretary })
   }
 
-  record(edit db, edit tx, service.term_id, :service_struck(db.name_of(service.server_id)), reason)
+  server = db.name_of(service.server_id)
+  is_whole = service.span == access.term(db, service.term_id).span
+  change: Change = if is_whole {
+    :service_struck(server)
+  } else {
+    :part_struck(server, service.span)
+  }
+
+  record(edit db, edit tx, service.term_id, change, reason)
 }
 
 // `record` tells the holder.

@@ -13,6 +13,7 @@ import ./links
 import ./people
 import ./posts
 import ./roll
+import ./sharing { anas_term, in_2028 }
 
 with scenarios, test_tabs
 
@@ -53,6 +54,21 @@ test "someone who stopped early may go back to the same term" {
       and e.code == "changed_elsewhere"
     beto.client.send(Server.in_person.serve(term, beto.days(term)))
     expect beto.term(term).vacancies.is_empty()
+  })
+}
+
+test "striking out one of someone's parts says which, and leaves the other" {
+  play(() => {
+    (Cast { rosa, ana, beto, .. }, _, term) = anas_term()
+    (spring, autumn) = (in_2028("01-01", "06-30"), in_2028("10-01", "12-31"))
+    for part in [spring, autumn] { rosa.approves(both_agree(ana, beto, term, part: part)) }
+    office = rosa.client.open_tab("/terms/{term}")
+    office.click("Beto (Oct 1, 2028 – Dec 31, 2028) doesn't serve at all")
+    office.type("Reason", "The harvest")
+    office.click("Record the correction")
+    expect ana.term(term).stints.map(it => it.span) == [spring]
+    expect ana.client.open_tab("/history").texts(css(".corrections .reason"))
+      == ["The service of Beto for Oct 1, 2028 – Dec 31, 2028 was struck out. “The harvest”"]
   })
 }
 

@@ -125,7 +125,11 @@ pub data Contact { phone: Phone, place: Place }
 pub type Reason = Text
   where not it.is_blank() and it.char_count() <= 1_000, "Give a reason, in up to 1,000 characters."
 
-pub type Change = term_struck | service_struck(server: Text) | cut_short(server: Text, last: Date)
+pub type Change =
+  | term_struck
+  | service_struck(server: Text)  // It was the whole term, or else an older release saved this.
+  | cut_short(server: Text, last: Date)
+  | part_struck(server: Text, days: Span)  // Its server may have other parts, so this says which.
 
 // A correction has names and not ids, so that it still reads well once its term has gone.
 pub data Correction {

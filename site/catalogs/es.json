@@ -177,6 +177,7 @@
   "pagination_page: Page {page, number}": "Página {page, number}",
   "pagination_pages: Pages": "Páginas",
   "pagination_previous: Previous page": "Página anterior",
+  "part_struck: The service of {name} for {days} was struck out.": "Se anuló el servicio de {name} en estas fechas: {days}.",
   "partly_free: Free for some of the days": "Libres algunos de los días",
   "partly_free: {count, plural, =0 {None is} one {# is} other {# are}} free for just some of them.": "{count, plural, =0 {Nadie está libre} one {# está libre} other {# están libres}} solo algunos días.",
   "password: Password": "Contraseña",

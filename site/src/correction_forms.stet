@@ -29,13 +29,12 @@ pub view Corrections(term: Summary) {
     <hgroup><h2>{say(:title)}</h2><p>{say(:is_public)}</p></hgroup>
     <div class="row">
       for stint in term.stints {
-        <button on.click={@fix = :cut_short(stint.id)}>{say(:cut_short(stint.server.name))}</button>
-        <button on.click={@fix = :strike_service(stint.id)}>
-          {say(:strike_service(stint.server.name))}
-        </button>
+        name = label(term, stint)
+        <button on.click={@fix = :cut_short(stint.id)}>{say(:cut_short(name))}</button>
+        <button on.click={@fix = :strike_service(stint.id)}>{say(:strike_service(name))}</button>
         if @fix == :cut_short(stint.id) { <CutShortDialog stint={stint} on.close={@fix = none}/> }
         if @fix == :strike_service(stint.id) {
-          <StrikeServiceDialog stint={stint} on.close={@fix = none}/>
+          <StrikeServiceDialog stint={stint} name={name} on.close={@fix = none}/>
         }
       }
       <button on.click={@fix = :strike_term}>{say(:strike_term)}</button>
@@ -44,6 +43,12 @@ pub view Corrections(term: Summary) {
       <StrikeTermDialog term_id={term.id} on.close={@fix = none}/>
     }
   </section>
+}
+
+// Someone's name isn't enough if they serve several parts.
+fn label(term: Summary, stint: Stint) -> Text {
+  if term.stints.count(it => it.server.id == stint.server.id) == 1 { return stint.server.name }
+  "{stint.server.name} ({parts.span_text(stint.span)})"
 }
 
 view CutShortDialog(stint: Stint, on.close) {
@@ -68,10 +73,10 @@ view CutShortDialog(stint: Stint, on.close) {
   </FormDialog>
 }
 
-view StrikeServiceDialog(stint: Stint, on.close) {
+view StrikeServiceDialog(stint: Stint, name: Text, on.close) {
   live decision = calls.deciding_on(stint)
 
-  <FormDialog title={say(:strike_service(stint.server.name))} on.close={on.close()}>
+  <FormDialog title={say(:strike_service(name))} on.close={on.close()}>
     <form
       on.submit={
         await Server.corrections.strike_service(@decision.seen, form)

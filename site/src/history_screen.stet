@@ -31,6 +31,7 @@ table Say                              | text: Literal? {
   corrections                          | `Corrections`
   term_struck                          | `The term was struck out.`
   service_struck(name: Text)           | `The service of {name} was struck out.`
+  part_struck(name: Text, days: Text)  | `The service of {name} for {days} was struck out.`
   cut_short(name: Text, last: Date)    | `The last day for {name} was changed to {last, date, medium}.`
   unlinked(name: Text)                 | `The account of {name} was unlinked.`
   person_renamed(from: Text, to: Text) | `The name of {from} was changed to {to}.`
@@ -141,6 +142,7 @@ view TermCorrectionLines(correction: corrections.TermCorrection) {
   live what = match correction.change {
     :term_struck => say(:term_struck)
     :service_struck(name) => say(:service_struck(name))
+    :part_struck(name, days) => say(:part_struck(name, parts.span_text(days)))
     :cut_short(name, last) => say(:cut_short(name, last))
   }
 
