@@ -79,6 +79,10 @@ fieldset[name=code] { display: contents }
 .term-card .side { display: grid; gap: .375rem; align-content: start; justify-items: start }
 .stint + .stint { margin-top: .75rem }
 
+/* These can name several people or days, which may not fit on one line of a phone. */
+.fixes button, .badge.stand-ins { max-width: 100%; height: auto; white-space: normal }
+.fixes button { padding-block: .4rem; text-align: start }
+
 /* Timelines. Each row has its words and then its track, and the years stand over the tracks. */
 .timeline > ul:not(.legend) { margin: 0; padding: 0; list-style: none }
 .timeline > ul:not(.legend) > li {
@@ -95,6 +99,7 @@ fieldset[name=code] { display: contents }
 .timeline small { display: block; color: var(--muted-foreground) }
 .timeline .whole { grid-column: 1 / -2 }
 small.free-days { color: var(--foreground) }
+.partly-free small { white-space: normal }
 .years {
   display: flex;
   width: 42%;

@@ -442,3 +442,32 @@ test "someone who serves two parts is named once, and rests after the second" {
     ]
   })
 }
+
+test "a shared term and a part's refusals can be read in Spanish" {
+  play(() => {
+    (cast, _, term) = anas_term()
+    leave_two_partly_free(cast)
+    cast.ana.serves(term, in_2028("04-01", "04-30"))
+    cast.ana.serves(term, in_2028("07-01", "08-31"))
+    holder = cast.ana.client.open_tab("/terms/{term}")
+    expect holder.texts(css(".vacancy p")) == [
+      "Someone is needed for Jan 1, 2028 – Mar 31, 2028; May 1, 2028 – Jun 30, 2028; Sep 1, 2028 – Dec 31, 2028.",
+    ]
+    holder.click("Español")
+    expect holder.is_visible(
+      "92 de 366 días cubiertos. Faltan 92 más para que cuente como cargo cumplido."
+    )
+    expect holder.is_visible("Libres para algunas fechas")
+    holder.click("Pedirle a Beto")
+    for (first, last, reason) in [
+      ("2028-06-01", "2028-10-31", "Algunos de esos días ya están cubiertos."),
+      ("2027-12-31", "2028-01-31", "Elige días que estén dentro del periodo."),
+      ("2028-03-02", "2028-03-01", "El último día no puede ser anterior al primero."),
+    ] {
+      holder.type("Primer día", first)
+      holder.type("Último día", last)
+      holder.click("Enviar la solicitud")
+      expect holder.is_visible(reason)
+    }
+  })
+}

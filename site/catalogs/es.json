@@ -86,8 +86,8 @@
   "for_holder: {post}, for {holder}": "{post}, por {holder}",
   "forgot: Forgot your password?": "¿Olvidaste tu contraseña?",
   "free: Free": "Libre",
-  "free: Free and rested for all of the days": "Libres y descansados todos los días",
-  "free: {count, plural, =0 {No willing resident is} one {# willing resident is} other {# willing residents are}} free for all of the days.": "{count, plural, =0 {Nadie que lo cubriría está libre} one {# persona que lo cubriría está libre} other {# personas que lo cubrirían están libres}} todos los días.",
+  "free: Free and rested for all of the days": "Libres y descansados para todas las fechas",
+  "free: {count, plural, =0 {No willing resident is} one {# willing resident is} other {# willing residents are}} free for all of the days.": "{count, plural, =0 {Nadie que lo cubriría está libre} one {# persona que lo cubriría está libre} other {# personas que lo cubrirían están libres}} para todas las fechas.",
   "free_for: Free for {days}": "Libre en estas fechas: {days}",
   "from_book: Copied from the town''s book.": "Copiado del libro del pueblo.",
   "from_book: From the book": "Del libro",
@@ -158,7 +158,7 @@
   "no_terms: Nobody has been named to a coming term.": "No hay nombramientos para los próximos periodos.",
   "nobody: Nobody": "Nadie",
   "nobody: Nobody is on the roll yet.": "Aún no hay nadie en el padrón.",
-  "nobody_free: None of the residents who would cover this post is free and rested for all of the days. The others can see the term, and may still offer.": "Nadie de quienes cubrirían este cargo está libre y descansado todos los días. Los demás pueden ver el periodo y todavía pueden ofrecerse.",
+  "nobody_free: None of the residents who would cover this post is free and rested for all of the days. The others can see the term, and may still offer.": "Nadie de quienes cubrirían este cargo está libre y descansado para todas las fechas. Los demás pueden ver el periodo y todavía pueden ofrecerse.",
   "nobody_served: Nobody served": "Nadie sirvió",
   "nobody_yet: Nobody yet": "Nadie todavía",
   "not_free: Willing, but not free": "Dispuestos, pero no libres",
@@ -178,8 +178,8 @@
   "pagination_pages: Pages": "Páginas",
   "pagination_previous: Previous page": "Página anterior",
   "part_struck: The service of {name} for {days} was struck out.": "Se anuló el servicio de {name} en estas fechas: {days}.",
-  "partly_free: Free for some of the days": "Libres algunos de los días",
-  "partly_free: {count, plural, =0 {None is} one {# is} other {# are}} free for just some of them.": "{count, plural, =0 {Nadie está libre} one {# está libre} other {# están libres}} solo algunos días.",
+  "partly_free: Free for some of the days": "Libres para algunas fechas",
+  "partly_free: {count, plural, =0 {None is} one {# is} other {# are}} free for just some of them.": "{count, plural, =0 {Nadie está libre} one {# está libre} other {# están libres}} solo para algunas.",
   "password: Password": "Contraseña",
   "person: Person on the roll": "Persona del padrón",
   "person_renamed: The name of {from} was changed to {to}.": "El nombre de {from} se cambió a {to}.",

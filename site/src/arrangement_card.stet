@@ -173,6 +173,7 @@ view EndingDialog(card: Card, on.close) {
   live decision = calls.deciding_on(card.standing)
 
   <FormDialog title={say(:title(card.stand_in.name, card.holder.name))} on.close={on.close()}>
+    <p>{parts.span_text(card.span)}</p>
     // allow(unchecked-edit): the reason starts empty, and replaces nothing.
     <form
       on.submit={

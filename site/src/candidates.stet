@@ -104,6 +104,7 @@ view Description(candidate: Candidate) {
 view AskDialog(term_id: Text, candidate: Candidate, on.close) {
   <FormDialog title={say(:ask_name(candidate.who.name))} on.close={on.close()}>
     <p>{say(:asking_is_agreeing)}</p>
+    // allow(unchecked-edit): this adds a part, and its days are only suggested.
     <form
       on.submit={
         _ = await Server.arranging.ask(term_id, candidate.who.id, form)

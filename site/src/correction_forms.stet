@@ -27,7 +27,7 @@ pub view Corrections(term: Summary) {
 
   <section>
     <hgroup><h2>{say(:title)}</h2><p>{say(:is_public)}</p></hgroup>
-    <div class="row">
+    <div class="row fixes">
       for stint in term.stints {
         name = label(term, stint)
         <button on.click={@fix = :cut_short(stint.id)}>{say(:cut_short(name))}</button>

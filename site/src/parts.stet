@@ -88,7 +88,11 @@ pub view HomeLabel(home: Home) {
 
 pub fn span_text(span: Span) -> Text { "{locale.date(span.first)} – {locale.date(span.last)}" }
 
-pub fn spans_text(spans: [Span]) -> Text { locale.list(spans.map(span_text)) }
+// A date may have a comma of its own, so a longer list has semicolons.
+pub fn spans_text(spans: [Span]) -> Text {
+  texts = spans.map(span_text)
+  if texts.size <= 2 { locale.list(texts) } else { texts.join("; ") }
+}
 
 pub fn free_text(runs: [Span]) -> Text { say(:free_for(spans_text(runs))) }
 

@@ -80,7 +80,7 @@ pub view Coverage(term: Summary) {
   } else if @stand_ins.is_empty() {
     <span class="badge">{say(:in_person)}</span>
   } else {
-    <span class="badge primary">{say(:stand_in(locale.list(@stand_ins)))}</span>
+    <span class="badge primary stand-ins">{say(:stand_in(locale.list(@stand_ins)))}</span>
   }
 }
 

@@ -71,6 +71,7 @@ fn limits(options: Options, why: Text) -> Say {
 view OfferDialog(term: Summary, runs: [Span], on.close) {
   <FormDialog title={say(:offer)} on.close={on.close()}>
     <p>{say(:offering_is_agreeing(term.holder.name))}</p>
+    // allow(unchecked-edit): this adds a part, and its days are only suggested.
     <form
       on.submit={
         _ = await Server.arranging.offer(term.id, form)
@@ -87,6 +88,7 @@ view OfferDialog(term: Summary, runs: [Span], on.close) {
 view ServeDialog(term: Summary, runs: [Span], on.close) {
   <FormDialog title={say(:ask_serve(term.holder.name))} on.close={on.close()}>
     <p>{say(:serving_means)}</p>
+    // allow(unchecked-edit): this adds a part, and its days are only suggested.
     <form
       on.submit={
         await Server.in_person.serve(term.id, form)
