@@ -124,10 +124,30 @@ pub fn gaps(whole: Span, covered: [Span]) -> List<Span> {
   claim are_separate(result)
 
   var found = List<Span>(), rest = whole
-  for span in covered.sorted_by(it => it.first) {
+  in_order = covered.sorted_by(span => span.first)
+  for done, span in in_order {
+    invariant rest.is_within(whole) and rest.last == whole.last
+    invariant every gap in found {
+      gap.is_within(whole) and covered.all(it => not it.overlaps(gap))
+    }
+
+    invariant every day: Date {
+      if whole.has(day) and day < rest.first {
+        found.any(gap => gap.has(day)) or covered.any(it => it.has(day))
+      }
+    }
+
+    invariant every earlier in in_order[..done] { not earlier.overlaps(rest) }
+    invariant are_separate(found)
+    invariant every gap in found { time.days_between(gap.last, rest.first) > 1 }
+
     if not span.overlaps(rest) { continue }
     if rest.first < span.first {
       last = span.first.plus_days(-1) else panic("a day comes before it")
+      prove every other in in_order {
+        other.last < rest.first or rest.last < other.first or span.first <= other.first
+      }
+
       found.push(Span { first: rest.first, last })
     }
 
@@ -136,6 +156,7 @@ pub fn gaps(whole: Span, covered: [Span]) -> List<Span> {
     rest = Span { first, last: rest.last }
   }
 
+  prove covered.all(it => not it.overlaps(rest))
   found.push(rest)
   found
 }

@@ -6,9 +6,11 @@ import server/private_rows { Private }
 import ../share/calendar { Span }
 import ./access
 import ./arrangements { Standing }
+import ./availability
 import ./notices
 import ./records { Arrangement, Ending, Message, Notes, Service, Signature }
 import ./schedule
+import ./settling
 import ./state { State }
 
 // For one term and one stand-in. Each request is kept for good and mails the other side, so without
@@ -25,6 +27,10 @@ export mutation ask(
   span: Span,
   message: Message,
 ) -> Text {
+  claim if succeeds {
+    is_requested(db, result, term_id, span, calendar.today(tx.now))
+  }
+
   term = access.own_term(db, access.viewer(db, user), term_id)
   if not db.residents_willing(term.post_id).has(stand_in_id) {
     fail calls.invalid("They aren't offering to cover this post.")
@@ -47,6 +53,10 @@ export mutation offer(
   span: Span,
   message: Message,
 ) -> Text {
+  claim if succeeds {
+    is_requested(db, result, term_id, span, calendar.today(tx.now))
+  }
+
   stand_in_id = access.resident_id(db, access.viewer(db, user))
   propose(
     edit db,
@@ -54,6 +64,15 @@ export mutation offer(
     Arrangement { term_id, stand_in_id, span, stand_in_yes: sign(db, tx) },
     message,
   )
+}
+
+// The request is for just the days that were chosen, and its stand-in could serve them.
+spec fn is_requested(db: State, id: Str, term_id: Str, days: Span, today: Date) -> Bool {
+  db.arrangements.row(id) is some(request)
+    and request.term_id == term_id
+    and request.span == days
+    and today <= days.first
+    and availability.has_time_to_rest(db, request.stand_in_id, term_id, days)
 }
 
 fn sign(db: State, tx: Tx) -> Signature { db.signature(tx.user_id, tx.now) }
@@ -131,22 +150,67 @@ export mutation approve(staff: Staff, edit db: State, edit tx: Tx, id: Text) {
 
 // Closes the requests that a part has made impossible, now that it's settled.
 pub fn close_requests(edit db: State, edit tx: Tx, part: Service) {
-  today = calendar.today(tx.now)
-  for (id, request) in db.arrangements_for(part.term_id) {
-    if request.is_open(today) and request.span.overlaps(part.span) {
-      db.arrangements.put(id, Arrangement { ..request, ending: :superseded })
-      notices.tell(db, edit tx, request.stand_in_id, :ended, request.term_id)
+  claim if succeeds {
+    every key: Text {
+      db.arrangements.row(key) == settling.outcome(
+        (old db).arrangements.row(key),
+        part,
+        db.rest_months(),
+        calendar.today(tx.now),
+      )
     }
   }
 
-  for (id, request) in db.arrangements_with_stand_in(part.server_id) {
-    if request.term_id == part.term_id or not request.is_pending() { continue }
-    days_left = request.span.from(today) else continue
-    if not calendar.leave_a_rest(part.span, days_left, db.rest_months()) {
-      db.arrangements.put(id, Arrangement { ..request, ending: :not_free })
+  (today, rest_months) = (calendar.today(tx.now), db.rest_months())
+  rows = requests_touched_by(db, part)
+  for done, (id, request) in rows {
+    invariant every key: Text {
+      db.arrangements.row(key) == (old db).arrangements.row(key)
+        or db.arrangements.row(key)
+          == settling.outcome((old db).arrangements.row(key), part, rest_months, today)
+    }
+
+    invariant every (earlier_id, earlier) in rows[..done] {
+      db.arrangements.row(earlier_id) == settling.outcome(earlier, part, rest_months, today)
+    }
+
+    ending = reason_to_close(request, part, rest_months, today) else continue
+    db.arrangements.put(id, Arrangement { ..request, ending })
+    if ending is :not_free {
       notices.tell_sides(db, edit tx, request, :ended)
+    } else {
+      notices.tell(db, edit tx, request.stand_in_id, :ended, request.term_id)
     }
   }
+}
+
+// Those for its term, and its server's for other terms.
+fn requests_touched_by(db: State, part: Service) -> List<(Text, Arrangement)> {
+  claim every (id, request) in result { db.arrangements.row(id) == request }
+  claim every id: Text {
+    if db.arrangements.row(id) is some(request)
+        and (request.term_id == part.term_id or request.stand_in_id == part.server_id) {
+      result.has((id, request))
+    }
+  }
+
+  db.arrangements_for(part.term_id)
+    + db.arrangements_with_stand_in(part.server_id).filter(row => row.1.term_id != part.term_id)
+}
+
+fn reason_to_close(request: Arrangement, part: Service, rest_months: Size, today: Date) -> Ending? {
+  claim settling.outcome(request, part, rest_months, today)
+    == if result is none { request } else { Arrangement { ..request, ending: result } }
+
+  if not request.is_pending() { return none }
+  days_left = try request.span.from(today)
+  if request.term_id == part.term_id {
+    if request.span.overlaps(part.span) { return :superseded }
+  } else if request.stand_in_id == part.server_id {
+    if not calendar.leave_a_rest(part.span, days_left, rest_months) { return :not_free }
+  }
+
+  none
 }
 
 // Ends the open requests that an account agreed to, now that it has been unlinked. They could never

@@ -52,6 +52,15 @@ pub spec fn are_free_runs(
   }
 }
 
+// So nobody is shown days that they're then refused, or given days that they weren't shown.
+pub proof fn freedom_goes_by_the_day(db: State, person_id: Str, term_id: Str, days: Span) {
+  claim is_free_and_rested(db, person_id, term_id, days) == every day: Date {
+    if days.has(day) {
+      is_free_and_rested(db, person_id, term_id, Span { first: day, last: day })
+    }
+  }
+}
+
 // It's a day of the term, from `today` on, that nobody is down to serve.
 pub spec fn is_uncovered(db: State, term_id: Str, term: Term, today: Date, day: Date) -> Bool {
   today <= day and term.span.has(day) and not is_served_on(db, term_id, day)

@@ -14,6 +14,16 @@ const most_parts_to_come = 5
 
 // The secretary can do this for a holder who lives in town, and may have no account.
 export mutation serve(user: User, edit db: State, edit tx: Tx, term_id: Text, span: Span) {
+  // It's for just the days that were chosen, and none has passed.
+  claim if succeeds {
+    calendar.today(tx.now) <= span.first and any id: Text {
+      db.services.row(id) is some(part)
+        and part.term_id == term_id
+        and part.span == span
+        and part.basis is :in_person
+    }
+  }
+
   (viewer, term) = (access.viewer(db, user), access.term(db, term_id))
   if not access.may_put_down_in_person(db, viewer, term) {
     fail calls.forbidden("That isn't your term.")

@@ -10,6 +10,14 @@ pub fn State.arrangements_with_stand_in(self, person_id: Str) -> List<(Text, Arr
 }
 
 pub fn State.open_arrangements(self, term_id: Str, today: Date) -> List<Arrangement> {
+  claim every id: Text {
+    if @arrangements.row(id) is some(request)
+        and request.term_id == term_id
+        and request.is_open(today) {
+      result.has(request)
+    }
+  }
+
   @arrangements_for(term_id).map(row => row.1).filter(it => it.is_open(today))
 }
 

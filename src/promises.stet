@@ -12,6 +12,8 @@ pub spec fn hold(db: State, today: Date) -> Bool {
     and only_early_terms_lack_agreement(db, today)
     and services_have_their_terms(db)
     and open_requests_have_their_signers(db, today)
+    and open_requests_are_for_uncovered_days(db, today)
+    and waiting_requests_share_no_day(db, today)
 }
 
 pub proof fn hold_at_the_start(today: Date) { claim hold(State {}, today) }
@@ -108,13 +110,52 @@ spec fn is_signed_three_times(deal: Arrangement) -> Bool {
 // day only leaves fewer requests open.
 spec fn open_requests_have_their_signers(db: State, today: Date) -> Bool {
   every id: Text {
-    if db.arrangements.row(id) is some(deal)
-        and deal.approval is none
-        and deal.ending is none
-        and today <= deal.span.last {
+    if db.arrangements.row(id) is some(deal) and is_open(deal, today) {
       db.terms.row(deal.term_id) is some(term)
         and (if deal.holder_yes is some(yes) { db.links.row(yes.account_id) == term.holder_id })
         and (if deal.stand_in_yes is some(yes) { db.links.row(yes.account_id) == deal.stand_in_id })
     }
   }
+}
+
+spec fn is_open(deal: Arrangement, today: Date) -> Bool {
+  deal.approval is none and deal.ending is none and today <= deal.span.last
+}
+
+// So nobody is left waiting on a request for days that are outside the term, or that someone else
+// has.
+spec fn open_requests_are_for_uncovered_days(db: State, today: Date) -> Bool {
+  every id: Text {
+    if db.arrangements.row(id) is some(deal) and is_open(deal, today) {
+      db.terms.row(deal.term_id) is some(term)
+        and term.span.first <= deal.span.first
+        and deal.span.last <= term.span.last
+        and every other: Text {
+          if db.services.row(other) is some(service) and service.term_id == deal.term_id {
+            service.span.last < deal.span.first or deal.span.last < service.span.first
+          }
+        }
+    }
+  }
+}
+
+// So approving one never closes another of that term's that all but the secretary have agreed to.
+spec fn waiting_requests_share_no_day(db: State, today: Date) -> Bool {
+  every a: Text {
+    every b: Text {
+      if a != b
+          and db.arrangements.row(a) is some(one)
+          and db.arrangements.row(b) is some(other)
+          and is_waiting(one, today)
+          and is_waiting(other, today) {
+        one.term_id != other.term_id
+          or one.span.last < other.span.first
+          or other.span.last < one.span.first
+      }
+    }
+  }
+}
+
+spec fn is_waiting(deal: Arrangement, today: Date) -> Bool {
+  is_open(deal, today) and deal.holder_yes is not none and deal.stand_in_yes is not none
 }

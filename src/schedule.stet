@@ -89,13 +89,69 @@ pub fn free_runs(db: State, person_id: Str, term_id: Str, term: Term, today: Dat
   claim availability.are_free_runs(db, person_id, term_id, term, today, result)
 
   covered = db.services_in(term_id).map(((_, service)) => service.span)
-  promised = db.services_by(person_id)
-    .filter(((_, other)) => other.term_id != term_id)
-    .map(((_, other)) => calendar.with_rests(other.span, db.rest_months()))
-  named = db.terms_held_by(person_id)
-    .filter(((id, _)) => id != term_id)
-    .flat_map(((id, own)) => vacancies(db, id, own, today))
-  calendar.gaps(term.span.from(today) else return [], covered + promised + named)
+  prove every day: Date {
+    covered.any(it => it.has(day)) == availability.is_served_on(db, term_id, day)
+  }
+
+  prove every day: Date {
+    every id: Text {
+      if db.terms.row(id) is some(own) {
+        availability.needs_someone_during(db, id, own, Span { first: day, last: day })
+          == (own.span.has(day) and not availability.is_served_on(db, id, day))
+      }
+    }
+  }
+
+  taken = covered
+    + serving_or_resting(db, person_id, term_id)
+    + own_vacancies(db, person_id, term_id, today)
+  calendar.gaps(term.span.from(today) else return [], taken)
+}
+
+// The days of a term that this person's services rule out. Its own parts need no rest between them.
+fn serving_or_resting(db: State, person_id: Str, term_id: Str) -> List<Span> {
+  claim every day: Date {
+    result.any(it => it.has(day))
+      == not availability.has_time_to_rest(db, person_id, term_id, Span { first: day, last: day })
+  }
+
+  db.services_by(person_id).map(((_, other)) => {
+    if other.term_id == term_id {
+      other.span
+    } else {
+      calendar.with_rests(other.span, db.rest_months())
+    }
+  })
+}
+
+// The days for which this person's other terms still need someone.
+fn own_vacancies(db: State, person_id: Str, term_id: Str, today: Date) -> List<Span> {
+  claim every day: Date {
+    result.any(it => it.has(day)) == any id: Text {
+      id != term_id
+        and db.terms.row(id) is some(own)
+        and own.holder_id == person_id
+        and availability.is_uncovered(db, id, own, today, day)
+    }
+  }
+
+  var found = List<Span>()
+  held = db.terms_held_by(person_id)
+  prove every id: Text {
+    if db.terms.row(id) is some(own) and own.holder_id == person_id { held.has((id, own)) }
+  }
+
+  for done, (id, term) in held {
+    invariant every day: Date {
+      found.any(it => it.has(day)) == held[..done].any(((earlier_id, earlier)) => {
+        earlier_id != term_id and availability.is_uncovered(db, earlier_id, earlier, today, day)
+      })
+    }
+
+    if id != term_id { found.append(vacancies(db, id, term, today)) }
+  }
+
+  found
 }
 
 // What keeps this person from the first of these stretches that they can't serve all of.

@@ -20,6 +20,7 @@ import ./records {
 import ./roles { Role }
 import ./rules
 import ./service_rules
+import ./settling
 
 pub type State {
   pub town: Town? = none,
@@ -279,6 +280,7 @@ pub State is saved_state.Stored {
     // The `if` leaves out the tests that break a rule on purpose.
     if not tx.skips_proof {
       proved require if promises.hold(before, today) { promises.hold(after, today) }
+      proved require settling.is_exact(before, after, today)
     }
   }
 }

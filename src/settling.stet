@@ -1,0 +1,78 @@
+// What settling a part may do, for claims. It reads the rows themselves, and calls nothing in
+// arranging.stet or lookups.stet, so that one slip can't change both.
+import time { Date }
+import ../share/calendar { Span }
+import ../share/months
+import ./availability
+import ./records { Arrangement, Service }
+import ./state { State }
+
+// What becomes of an arrangement when someone is put down for `part`.
+pub spec fn outcome(
+  was: Arrangement?,
+  part: Service,
+  rest_months: Int,
+  today: Date,
+) -> Arrangement? {
+  request = try was
+  if request.approval is not none or request.ending is not none or request.span.last < today {
+    return request
+  }
+
+  if request.term_id == part.term_id {
+    shares_a_day = request.span.first <= part.span.last and part.span.first <= request.span.last
+    return if shares_a_day { Arrangement { ..request, ending: :superseded } } else { request }
+  }
+
+  first = if request.span.first < today { today } else { request.span.first }
+  can_serve_both = request.stand_in_id != part.server_id
+    or months.has_rested(part.span.last, rest_months, first)
+    or months.has_rested(request.span.last, rest_months, part.span.first)
+  if can_serve_both { request } else { Arrangement { ..request, ending: :not_free } }
+}
+
+// A change that settles a part leaves every other service as it was, and every other arrangement
+// too, unless it's a request that the part rules out.
+pub spec fn is_exact(before: State, after: State, today: Date) -> Bool {
+  every id: Text {
+    if before.services.row(id) is none
+        and after.services.row(id) is some(part)
+        and part.basis is not :from_book {
+      every other: Text {
+        (other == id or after.services.row(other) == before.services.row(other))
+          and ((other == id and part.basis is :agreed)
+            or after.arrangements.row(other) == outcome(
+              before.arrangements.row(other),
+              part,
+              availability.rest_months(after),
+              today,
+            ))
+      }
+    }
+  }
+}
+
+// A request for another term that could have gone ahead is closed just if it no longer can.
+pub proof fn closes_just_the_impossible(
+  before: State,
+  after: State,
+  id: Text,
+  part: Service,
+  request: Arrangement,
+  today: Date,
+  days_left: Span,
+) {
+  require after.town == before.town
+    and before.services.row(id) is none
+    and after.services.row(id) == part
+  require every other: Text {
+    other == id or after.services.row(other) == before.services.row(other)
+  }
+
+  require request.is_pending()
+    and request.term_id != part.term_id
+    and request.span.from(today) == days_left
+  require availability.has_time_to_rest(before, request.stand_in_id, request.term_id, days_left)
+  claim (outcome(request, part, availability.rest_months(after), today) == request)
+    == availability.has_time_to_rest(after, request.stand_in_id, request.term_id, days_left)
+}
