@@ -395,6 +395,15 @@ fn Season.compare_cards(self, term: Int, person: Int) {
   }
 }
 
+// What has become of each request that was open before a part was settled.
+fn Season.compare_requests(self, before: PlainTown) {
+  for number, deal in before.deals {
+    if not before.is_open(deal) { continue }
+    shown = @rosa.card(@term_ids[deal.term], @deal_ids[number])
+    expect shown.standing.status == @model.status(@model.deals[number])
+  }
+}
+
 // Whoever's affairs someone else has changed is mailed, and so is the secretary when it's theirs to
 // check.
 fn Season.expect_mail(self, before: PlainTown, since: Checkpoint) {
@@ -409,8 +418,8 @@ fn Season.expect_mail(self, before: PlainTown, since: Checkpoint) {
   expect since.outgoing_calls("MAIL rosa@example.com").size == due
 }
 
-// Returns each step that was taken, and whether it was allowed.
-fn play_season(seed: Int, step_count: Int) -> List<(Step, Bool)> {
+// Returns each step that was taken and whether it was allowed, and the town at the end.
+fn play_season(seed: Int, step_count: Int) -> (List<(Step, Bool)>, PlainTown) {
   var season = Season(seed), taken = List<(Step, Bool)>()
   deck = Step.all.flat_map(step => List.filled(step.weight, step))
   for _ in 0..step_count {
@@ -420,6 +429,7 @@ fn play_season(seed: Int, step_count: Int) -> List<(Step, Bool)> {
     expect (step, by_server) == (step, by_model)
     taken.push((step, by_model))
     if step is not :let_days_pass { season.expect_mail(before, since) }
+    if by_model and step is :approve | :serve | :name_holder { season.compare_requests(before) }
     season.compare_roll()
     season.compare_terms()
     if season.a_term() is some(term) {
@@ -436,7 +446,7 @@ fn play_season(seed: Int, step_count: Int) -> List<(Step, Bool)> {
     }
   }
 
-  taken
+  (taken, season.model)
 }
 
 test "as days pass and plans change, the server agrees with the model" (seed: u32) with scenarios {
@@ -447,7 +457,9 @@ test "as days pass and plans change, the server agrees with the model" (seed: u3
 test "a long season has every kind of step, both accepted and refused" with scenarios {
   set_time_limit(5m)
   play(() => {
-    taken = play_season(4, 700)
+    (taken, town) = play_season(4, 700)
+    endings = town.deals.filter_map(deal => deal.ending)
+    expect endings.has(:superseded) and endings.has(:not_free)
     expect Step.all.filter(step => not taken.has((step, true))) == []
     expect Step.all.filter(step => step.may_be_refused and not taken.has((step, false))) == []
   })
