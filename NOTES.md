@@ -1,7 +1,10 @@
 # Notes
 
 ## Open questions
-There are none.
+Each says what the app does until the assembly decides otherwise.
+
+1. **Should naming a resident close their requests to stand in?** It closes those that the new term overlaps or leaves no rest for, since it puts them down in person. So a naming that's a slip, and is struck out, leaves those people to agree again. The alternative is to leave the requests open, with a warning on each card.
+2. **Should settling a part close a request that was already held up by something else?** Only if the part rules it out too. One that's held up just by a longer rest period, say, stays open with its warning. If both sides have agreed, it keeps anyone else from agreeing on its days until somebody ends it. The alternative is to close every request that its server isn't free for, whatever the cause.
 
 ## Rules that must always hold
 - Nobody serves two terms on the same day, and no term is served by two people on the same day.
