@@ -3,8 +3,8 @@
 ## Open questions
 Each says what the app does until the assembly decides otherwise.
 
-1. **Should naming a resident close their requests to stand in?** It closes those that the new term overlaps or leaves no rest for, since it puts them down in person. So a naming that's a slip, and is struck out, leaves those people to agree again. The alternative is to leave the requests open, with a warning on each card.
-2. **Should settling a part close a request that was already held up by something else?** Only if the part rules it out too. One that's held up just by a longer rest period, say, stays open with its warning. If both sides have agreed, it keeps anyone else from agreeing on its days until somebody ends it. The alternative is to close every request that its server isn't free for, whatever the cause.
+1. **Should a stand-in stay on when a handover is moved?** The ticket says that whoever is down for the old last day does. But a stand-in would then serve days that neither they nor the holder had agreed to, and what was agreed never changes. So the term is moved, the stand-in's part and rest stay as they were, and they're mailed. The added days need someone, and the same two can arrange them as another part, with no rest in between. The alternative is for the assembly to rule that agreeing to a term's last day means agreeing to stay until the handover, whenever that is.
+2. **What if a holder who would stay on isn't free to?** They may serve another term on the added days, still be resting then, or have promised a term that they could no longer rest before. The rules below forbid each of those, so the move is refused with the reason, until the other service has been given up or corrected. The alternative is to move the term without them, and leave the added days uncovered.
 
 ## Rules that must always hold
 - Nobody serves two terms on the same day, and no term is served by two people on the same day.
@@ -22,6 +22,8 @@ Each says what the app does until the assembly decides otherwise.
 - Only the secretary changes the roll, the posts, the terms and the rest period.
 - Only you say which posts you would cover, and how to reach you.
 - No term or service is struck out or cut short without a public correction that says what was changed, unless one side backs out before the service begins. A correction tells only of what happened, and is never changed.
+- No term's last day changes without a public correction that gives both days.
+- Moving a handover takes no day from anyone's service.
 - No account in use is unlinked, and no name in the history changes, without a public record.
 - Nobody corrects a term that they hold or serve any part of, or copies such a term from the book.
 - Nobody names themselves to a term whose first day has passed.
@@ -48,7 +50,7 @@ Each says what the app does until the assembly decides otherwise.
 ### Terms
 - A day is a day in Oaxaca, wherever the reader is. A term includes its first day and its last.
 - Nobody is named until the rest period has been entered. It is in whole months, and is the same for every post. A rest of two months after June 15 runs through August 15. After a month's last day, or into a month that's too short, it runs to the month's end.
-- The town's **start day** is the day on which its rest period was first entered, and is shown beside it. A town that was saved without one gets it at its next naming or copy from the book, and not by changing its rest period. Until then every day of a term is counted, so one that was entered late, and ends before then, can lose its credit for good.
+- The town's **start day** is the day on which its rest period was first entered, and is shown beside it. A town that was saved without one gets it at its next naming or copy from the book, and not by changing its rest period or moving a handover. Until then every day of a term is counted, so one that was entered late, and ends before then, can lose its credit for good.
 - A new rest period applies to whatever is settled from then on, counting from each person's last day served. A settled term that it leaves short of rest is pointed out to the secretary.
 - A short part earns the whole rest, counted from its last day. One person may serve several parts of a term with no rest between them, and their rest is shown after the last.
 - Someone who is resting may be named only if they live abroad. They can then arrange a stand-in, but can't serve in person until they have rested.
@@ -66,13 +68,14 @@ Each says what the app does until the assembly decides otherwise.
 - A term has at most five in-person parts that haven't begun. One that starts today has begun. A holder abroad can give up each separately until then.
 - A term's screen lists every uncovered stretch from today on. Candidates are free for all of those days, for some, or for none. Someone who is free for some is shown with each unbroken run, and someone who is free for none with what keeps them from the first stretch. Open requests don't affect who is free.
 - Each form starts with its server's longest run, the earliest if there's a tie. Asking and offering are no longer suggested, on the term's screen or the resident's first, once the two have requests open for all of the resident's free days.
-- The holder's first screen counts those who are free for all and for some separately. A resident's lists each term that they could serve any of, with their days unless those are the whole term.
+- The holder's first screen gives the days that still need someone, unless those are the whole term. It counts those who are free for all and for some separately. A resident's lists each term that they could serve any of, with their days unless those are the whole term.
 - The history gives a server's days unless they're the whole term. So does the correction that strikes out a service, unless an older release saved it.
 
 ### Arrangements
 - A holder may ask several residents who would cover the post, and any resident who is free and rested may offer. The same two people may have several requests open for a term, if those share no day.
 - Several arrangements for a term may wait for the secretary, if they share no day. Someone whose agreement would break that is told that another is waiting, but not whose or for which days.
-- Approving a part, or putting a holder down in person, closes that term's open requests that share a day with it. It also closes the server's open requests to stand in for other terms, if it overlaps their remaining days or leaves no rest between. Naming a resident puts them down in person, so does this too. Every other request stays open, even one that something else is holding up.
+- Approving a part, or putting a holder down in person, closes that term's open requests that share a day with it. It also closes the server's open requests to stand in for other terms, if it overlaps their remaining days or leaves no rest between. Naming a resident puts them down in person, so does this too, and striking that term out doesn't bring the requests back.
+- Every other request stays open, even one that something else is holding up, such as a longer rest period. It keeps its warning, and if both sides have agreed, nobody else can agree on its days until it's ended.
 - A request that's closed in that way says why. Its stand-in is mailed, and so is its holder if it was for another term. Nobody is mailed about their own step.
 - A holder and a resident can make five requests a day between them for one term, counting those that have ended.
 - If an arrangement is approved after its part has begun, the service starts on the day of approval. Once its days are over, it can't be approved. Its card gives the days of the service beside those that were agreed, when they differ.
@@ -84,6 +87,15 @@ Each says what the app does until the assembly decides otherwise.
 - A correction and an approval keep the name that their secretary had on the day, whatever becomes of that account. One that an older release saved without a name keeps the one that it showed at the upgrade.
 - A term with an approved stand-in can't be struck out until their service has been.
 - People are emailed, in Spanish and English, when they're named, when it's their turn to answer, and when an arrangement or a term of theirs is decided or corrected. The holder and the server of a term that's copied from the book are mailed once each. An email names nobody, and at most the post.
+
+### Moving a handover
+- The secretary can move the last day of a term that hasn't ended to a later one, with a reason. It's a correction, so it isn't for a term that they hold or serve. A first day is never moved, and a term never ends sooner.
+- A move is refused if the screen showed an outdated last day, or if the holder holds another term on any of the added days.
+- The term keeps its first day, its holder, its parts and its arrangements, open or approved, with the days that were agreed.
+- A holder who is down in person for the old last day stays on through the new one, wherever they live. It's one longer part, and their rest counts from its new end. They have to be free and rested for just the added days, and their requests for other terms close as if they had been put down for just those.
+- A stand-in who is down for the old last day doesn't stay on (question 1). The form says who will stay on, or that the added days will need someone.
+- The added days count toward the credit, which waits for the new last day. So a move can leave a term short of a credit that it would have earned.
+- The correction gives both last days, under the term's days as they were. The holder, and a stand-in who is down for the old last day, are each mailed once about the move. A request that it closes has its own mail.
 
 ### Saved data
 - The server starts even on rows that break a rule, which only a faulty release could have saved. The secretary can strike them out, but nothing points them out.
