@@ -202,7 +202,7 @@ small.free-days { color: var(--foreground) }
 .call-to-act hgroup { flex: 1 1 18rem }
 .call-to-act .button { margin: 0 }
 .call-to-act { border-inline-start: 4px solid var(--primary) }
-.call-to-act .free-count { margin-top: .5rem; color: var(--foreground) }
+.call-to-act :is(.still-needed, .free-count) { margin-top: .5rem; color: var(--foreground) }
 
 /* A band of stepped frets, as on the walls of Mitla. */
 .frieze { height: 18px; background: #a3213f url(./frieze.svg) repeat-x }

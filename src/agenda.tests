@@ -66,6 +66,32 @@ test "those who are free for some of the days are counted apart, and are told wh
   })
 }
 
+test "a holder is told which days still need someone, unless those are the whole term" {
+  play(() => {
+    (Cast { rosa, ana, beto, topil, .. }, _, term) = anas_term()
+    expect still_needed(ana).is_empty()
+    ana.serves(term, in_2028("04-01", "10-31"))
+    expect still_needed(ana)
+      == ["Someone is still needed for Jan 1, 2028 – Mar 31, 2028 and Nov 1, 2028 – Dec 31, 2028."]
+
+    // Days that have passed need nobody.
+    efren = actor("Efren", :abroad)
+    _ = name_for(rosa, efren, topil, 2027)
+    expect still_needed(efren) == ["Someone is still needed for Mar 1, 2027 – Dec 31, 2027."]
+
+    rosa.cuts_short(name_for(rosa, beto, topil, 2028), day("2028-10-31"))
+    expect beto.client.open_tab("/?lang=es").texts(css(".still-needed"))
+      == ["Aún falta quien sirva en estas fechas: 1 nov 2028 – 31 dic 2028."]
+  })
+}
+
+pub fn still_needed(holder: Actor) -> List<Text> {
+  tab = holder.client.open_tab("/")
+  found = tab.texts(css(".still-needed"))
+  tab.close()
+  found
+}
+
 fn could_cover(resident: Actor) -> List<Text> {
   tab = resident.client.open_tab("/")
   found = tab.texts(css(".could-cover li a, .could-cover .free-days"))

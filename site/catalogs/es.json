@@ -250,6 +250,7 @@
   "step_back: I need a stand-in after all": "Al final sí necesito suplente",
   "step_credit: You get the credit, and they get the rest period.": "El cargo te cuenta a ti, y el descanso es para quien sirvió.",
   "step_find: See who is willing, free and rested.": "Mira quién está dispuesto, libre y descansado.",
+  "still_needed: Someone is still needed for {days}.": "Aún falta quien sirva en estas fechas: {days}.",
   "stood_in: Terms as a stand-in": "Periodos como suplente",
   "strike_service: {name} doesn''t serve at all": "{name} no presta el servicio",
   "strike_term: Strike out this term": "Anular este periodo",

@@ -24,6 +24,7 @@ table Say                 | text: Literal? {
   stand_in_abroad_lead    | `They are still down to serve, until someone ends their service.`
   all_clear               | `Nothing is waiting for your answer.`
   named_to(post: Text)    | `You''ve been named {post}`
+  still_needed(days: Text) | `Someone is still needed for {days}.`
   free(count: Int)        | `{count, plural, =0 {No willing resident is} one {# willing resident is} other {# willing residents are}} free for all of the days.`
   partly_free(count: Int) | `{count, plural, =0 {None is} one {# is} other {# are}} free for just some of them.`
   find                    | `Find a stand-in`
@@ -79,6 +80,9 @@ view VacancyCard(vacancy: OwnVacancy) {
     <hgroup>
       <h2>{say(:named_to(@term.post))}</h2>
       <p>{parts.span_text(@term.span)}</p>
+      if @term.vacancies != [@term.span] {
+        <p class="still-needed">{say(:still_needed(parts.spans_text(@term.vacancies)))}</p>
+      }
       if @term.is_holder_abroad {
         <p class="free-count">
           "{say(:free(vacancy.free_count))} {say(:partly_free(vacancy.partly_free_count))}"
