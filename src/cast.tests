@@ -1,5 +1,5 @@
 // The people and the town that scenes begin with. A scene starts on Monday 2027-03-01.
-import calls { Edit, Seen }
+import calls { Edit, ExportCall, Seen }
 import time { Date }
 import server/scenarios { TestClient, wait }
 import ../share/calendar { Span, day, whole_year }
@@ -162,6 +162,14 @@ pub fn Actor.backs_out(self, term_id: Str, id: Str) {
 pub fn Actor.cuts_short(self, term_id: Str, last: Date) {
   @client.send(Server.corrections.cut_short(Seen.of(@term(term_id).stints[0]), last, "They left."))
 }
+
+// The call that moves a term's last day, from a screen that this person opens now.
+pub fn Actor.moving(self, term_id: Str, last: Date) -> ExportCall<()> {
+  seen = Seen.of(corrections.Handover { term_id, last: @term(term_id).span.last })
+  Server.corrections.move_last_day(seen, last, "The fiesta was put off")
+}
+
+pub fn Actor.moves(self, term_id: Str, last: Date) { @client.send(@moving(term_id, last)) }
 
 // The resident offers and the holder agrees. Returns the arrangement's id.
 pub fn both_agree(holder: Actor, resident: Actor, term_id: Str, part: Span? = none) -> Text {

@@ -1,5 +1,5 @@
-// The rules that keep the history honest: whatever is struck out or cut short has a correction that
-// says so, and a correction says nothing else.
+// The rules that keep the history honest: whatever is struck out, cut short or moved has a
+// correction that says so, and a correction says nothing else.
 import time { Date }
 import ./records { Change, Service, Signature }
 import ./state { State }
@@ -8,8 +8,8 @@ import ./state { State }
 // wish.
 pub fn losses_are_recorded(before: State, after: State, account_id: Str, today: Date) -> Bool {
   person_id = before.links.get(account_id)
-  after.terms.all_changes(before.terms, (id, was, _) => {
-    was is none or is_announced(before, after, id, :term_struck)
+  after.terms.all_changes(before.terms, (id, was, now) => {
+    was is none or now is not none or is_announced(before, after, id, :term_struck)
   })
     and after.services.all_changes(before.services, (_, previous, changed) => {
       was = previous else return true
@@ -17,9 +17,27 @@ pub fn losses_are_recorded(before: State, after: State, account_id: Str, today: 
         and (was.server_id == id or before.terms.get(was.term_id)?.holder_id == id)
       (changed is none and is_theirs and today < was.span.first)
         or (changed is none and is_announced(before, after, was.term_id, :term_struck))
+        or (changed is some(now) and stays_on(before, after, was, now))
         or (change_to(before, was, changed) is some(change)
           and is_announced(before, after, was.term_id, change))
     })
+}
+
+// Whether a service that ended with its term still does, now that the term ends later.
+fn stays_on(before: State, after: State, was: Service, now: Service) -> Bool {
+  before.terms.get(was.term_id)?.span.last == was.span.last
+    and after.terms.get(was.term_id)?.span.last == now.span.last
+    and was.span.last < now.span.last
+    and was.span.first == now.span.first
+    and Service { ..now, span: was.span } == was
+}
+
+pub fn moves_are_recorded(before: State, after: State) -> Bool {
+  after.terms.all_changes(before.terms, (id, previous, changed) => {
+    (some(was), some(now)) = (previous, changed) else return true
+    was.span.last == now.span.last
+      or is_announced(before, after, id, :moved(was.span.last, now.span.last))
+  })
 }
 
 // Whether the term has gained a correction that says this.
@@ -37,7 +55,7 @@ fn is_announced(before: State, after: State, term_id: Str, change: Change) -> Bo
 }
 
 // What a correction has to say of a service that was `was`. It's none if no correction could say
-// it, since a service can only go or end sooner.
+// it, since those about a service only say that it went or ends sooner.
 fn change_to(before: State, was: Service, changed: Service?) -> Change? {
   server = try before.roll.get(was.server_id)?.name
   is_whole = before.terms.get(was.term_id)?.span == was.span
@@ -96,6 +114,12 @@ pub fn owner_of(db: State, account_id: Str) -> Text? {
 
 fn has_happened(before: State, after: State, term_id: Str, change: Change) -> Bool {
   if change is :term_struck { return not after.terms.has(term_id) }
+  if change is :moved(from, to) {
+    return from != to
+      and before.terms.get(term_id)?.span.last == from
+      and after.terms.get(term_id)?.span.last == to
+  }
+
   before.services_in(term_id)
     .any(((id, was)) => change_to(before, was, after.services.get(id)) == change)
 }

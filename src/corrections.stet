@@ -4,8 +4,10 @@ import time { Date }
 import server/backend { Staff, Tx, User }
 import ../share/calendar { Span }
 import ./access { Viewer }
+import ./arranging
 import ./notices
 import ./records { Amendment, Arrangement, Correction, Service, Signature, Term }
+import ./schedule
 import ./state { State }
 import ./terms { Stint }
 
@@ -103,6 +105,42 @@ fn service_to_correct(db: State, viewer: Viewer, seen: Seen<Stint>) -> Service {
   service
 }
 
+// A term's last day, as the secretary saw it.
+pub data Handover { term_id: Text, last: Date }
+
+// For a handover that the assembly has put off.
+export mutation move_last_day(
+  staff: Staff,
+  edit db: State,
+  edit tx: Tx,
+  seen: Seen<Handover>,
+  last: Date,
+  reason: Reason,
+) {
+  (term_id, term) = (seen.value.term_id, access.term(db, seen.value.term_id))
+  access.check_may_correct(db, access.secretary(db, staff, tx), term_id)
+  seen.check_unchanged(Handover { term_id, last: term.span.last })
+  if term.span.last < calendar.today(tx.now) { fail calls.invalid("That term has ended.") }
+  if last <= term.span.last {
+    fail calls.invalid("Choose a day after the term's last day.", field: "last")
+  }
+
+  added = Span { first: term.span.last.plus_days(1) else panic("a day comes after it"), last }
+  schedule.check_holds_no_term(db, term.holder_id, added)
+  record(edit db, edit tx, term_id, :moved(term.span.last, last), reason)
+  db.terms.put(term_id, Term { ..term, span: Span { ..term.span, last } })
+
+  (id, service) =
+    db.services_in(term_id).first_where(row => row.1.span.last == term.span.last) else return
+  if service.basis is :in_person and service.server_id == term.holder_id {
+    schedule.extend_service(edit db, id, service, added)
+    arranging.close_requests(edit db, edit tx, Service { ..service, span: added })
+  } else {
+    // A stand-in agreed to just their own days, so the added ones need a new arrangement.
+    notices.tell(db, edit tx, service.server_id, :moved, term_id)
+  }
+}
+
 // For a term that was entered by mistake, or that the assembly has taken back. An agreed service
 // has to be struck out first, so this can't undo an approval that the secretary hasn't seen.
 export mutation strike_term(
@@ -171,7 +209,8 @@ fn remove_arrangements(edit db: State, term_id: Str) {
 
 fn record(edit db: State, edit tx: Tx, term_id: Str, change: Change, reason: Reason) {
   term = access.term(db, term_id)
-  notices.tell(db, edit tx, term.holder_id, :corrected, term_id)
+  event: notices.Event = if change is :moved(_, _) { :moved } else { :corrected }
+  notices.tell(db, edit tx, term.holder_id, event, term_id)
   db.corrections.insert((term_id, tx.new_id()), Correction {
     post: access.post(db, term.post_id).name,
     holder: db.name_of(term.holder_id),

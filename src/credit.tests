@@ -13,7 +13,7 @@ import ./terms
 
 with scenarios, test_tabs
 
-fn credits(someone: Actor) -> Int {
+pub fn credits(someone: Actor) -> Int {
   someone.client.send(Server.history.of_person(someone.id)).member.credits
 }
 

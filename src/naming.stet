@@ -81,16 +81,12 @@ fn settle_start_day(edit db: State, today: Date) -> Date {
 fn checked_term(db: State, naming: Naming) -> Term {
   Naming { post_id, holder_id, first, last } = naming
   _ = access.post(db, post_id)
-  holder = access.person(db, holder_id)
+  _ = access.person(db, holder_id)
   if last < first {
     fail calls.invalid("The last day can't be before the first.", field: "last")
   }
 
   span = Span { first, last }
-  if db.terms_held_by(holder_id).any(((_, other)) => other.span.overlaps(span)) {
-    fail calls.invalid(`{name} already holds a post on some of those days.`)
-      .with_value("name", holder.name)
-  }
-
+  schedule.check_holds_no_term(db, holder_id, span)
   Term { post_id, holder_id, span }
 }

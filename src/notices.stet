@@ -25,6 +25,7 @@ pub table Event | spanish: Str                                   | english: Str 
   ended         | "Tu suplencia no sigue adelante"               | "Your arrangement isn't going ahead"
   unlinked      | "Tu cuenta se desvinculó del padrón"           | "Your account has been unlinked from the town's roll"
   corrected     | "Se corrigió un periodo tuyo"                  | "A term of yours has been corrected"
+  moved         | "Se pospuso el último día de un periodo tuyo"  | "The last day of a term of yours has been put off"
 }
 
 // One that's about the account itself has no post or term.

@@ -130,6 +130,7 @@ pub type Change =
   | service_struck(server: Text)  // It was the whole term, or else an older release saved this.
   | cut_short(server: Text, last: Date)
   | part_struck(server: Text, days: Span)  // Its server may have other parts, so this says which.
+  | moved(from: Date, to: Date)            // the term's old last day and its new one
 
 // A correction has names and not ids, so that it still reads well once its term has gone.
 pub data Correction {

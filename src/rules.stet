@@ -21,7 +21,7 @@ pub fn start_day_is_fixed(before: State, after: State, today: Date) -> Bool {
   if before.town?.start_day is some(day) { return after.town?.start_day == day }
   if after.town?.start_day is some(day) { return day == today }
   (after.town is none) == (before.town is none)
-    and after.terms.all_changes(before.terms, (_, _, term) => term is none)
+    and after.terms.all_changes(before.terms, (_, was, term) => was is not none or term is none)
 }
 
 pub fn keeps_own_link(before: State, after: State, account_id: Str) -> Bool {

@@ -207,8 +207,15 @@ fn refusal(db: State, person_id: Str, found: Obstacle) -> calls.CallError {
   error.with_value("name", db.name_of(person_id))
 }
 
-// Every service is added by one of these two, so each is checked against the schedule as it is
-// then.
+pub fn check_holds_no_term(db: State, person_id: Str, days: Span) {
+  if db.terms_held_by(person_id).any(((_, other)) => other.span.overlaps(days)) {
+    fail calls.invalid(`{name} already holds a post on some of those days.`)
+      .with_value("name", db.name_of(person_id))
+  }
+}
+
+// Every day of service is added by one of these three, so each is checked against the schedule as
+// it is then.
 pub fn add_service(edit db: State, id: Str, service: Service) {
   check_is_free(db, service.server_id, service.term_id, service.span)
   insert(edit db, id, service)
@@ -222,7 +229,20 @@ pub fn add_past_service(edit db: State, id: Str, service: Service) {
   insert(edit db, id, service)
 }
 
+// `added` begins the day after the service ends. Only those days are checked, since the others are
+// settled, even if the rest has been lengthened since.
+pub fn extend_service(edit db: State, id: Str, service: Service, added: Span) {
+  check_is_free(db, service.server_id, service.term_id, added)
+  check_term_has_room(db, Service { ..service, span: added })
+  db.services.put(id, Service { ..service, span: Span { ..service.span, last: added.last } })
+}
+
 fn insert(edit db: State, id: Str, service: Service) {
+  check_term_has_room(db, service)
+  db.services.insert(id, service)
+}
+
+fn check_term_has_room(db: State, service: Service) {
   if not service.span.is_within(access.term(db, service.term_id).span) {
     panic("a service's days come from its term")
   }
@@ -230,8 +250,6 @@ fn insert(edit db: State, id: Str, service: Service) {
   if db.services_in(service.term_id).any(((_, other)) => other.span.overlaps(service.span)) {
     fail calls.invalid("Someone else is already down to serve those days.")
   }
-
-  db.services.insert(id, service)
 }
 
 // Whether it begins before its server has rested. That's never so when it's settled, but the

@@ -6,15 +6,30 @@ import ./records { Service }
 import ./state { State }
 
 // Whether `rule` is true of each service that puts its server down for a day that it didn't before.
+// If one has only come to end later, `rule` is given just the added days.
 inline fn all_new_days(before: State, after: State, rule: fn(Text, Service) -> Bool) -> Bool {
   after.services.all_changes(before.services, (id, old_service, new_service) => {
     service = new_service else return true
-    (old_service is some(was) and is_part_of(service, was)) or rule(id, service)
+    was = old_service else return rule(id, service)
+    is_part_of(service, was) or rule(id, added_days(was, service) else service)
   })
 }
 
 fn is_part_of(service: Service, whole: Service) -> Bool {
   service.span.is_within(whole.span) and Service { ..service, span: whole.span } == whole
+}
+
+fn added_days(was: Service, now: Service) -> Service? {
+  if not is_part_of(was, now) or was.span.first != now.span.first { return none }
+  Service { ..now, span: try now.span.from(try was.span.last.plus_days(1)) }
+}
+
+pub fn moves_take_no_day(before: State, after: State) -> Bool {
+  after.terms.all_changes(before.terms, (_, was, now) => was is none or now is none)
+    or after.services.all_changes(before.services, (_, previous, changed) => {
+      was = previous else return true
+      changed is some(now) and is_part_of(was, now)
+    })
 }
 
 pub fn nobody_serves_twice(before: State, after: State) -> Bool {

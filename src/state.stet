@@ -229,6 +229,18 @@ pub State is saved_state.Stored {
     )
     proved require kept_losses
 
+    kept_moves = tx.keeps_rule(
+      "no last day is moved without a correction that gives both days",
+      correction_rules.moves_are_recorded(before, after),
+    )
+    proved require kept_moves
+
+    kept_days = tx.keeps_rule(
+      "moving a handover takes no day from anyone's service",
+      service_rules.moves_take_no_day(before, after),
+    )
+    proved require kept_days
+
     kept_corrections = tx.keeps_rule(
       "a correction is never changed",
       after.corrections.all_old_rows(before.corrections, _ => false),

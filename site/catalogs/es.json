@@ -138,6 +138,7 @@
   "message: A message (optional)": "Un mensaje (opcional)",
   "months: Months of rest": "Meses de descanso",
   "months: {count, plural, one {# month} other {# months}}": "{count, plural, one {# mes} other {# meses}}",
+  "moved: The term''s last day was moved from {from, date, medium} to {to, date, medium}.": "El último día del periodo se pospuso del {from, date, medium} al {to, date, medium}.",
   "my_turn: Waiting for your answer": "Esperan tu respuesta",
   "name: Full name": "Nombre completo",
   "name: Name": "Nombre",
@@ -296,6 +297,7 @@
   "text: A term can have at most five in-person parts that haven't begun.": "Un periodo puede tener como máximo cinco partes en persona que no hayan empezado.",
   "text: Another arrangement for this term is already waiting for the secretary.": "Otra suplencia de este periodo ya espera a la secretaría.",
   "text: Cancel": "Cancelar",
+  "text: Choose a day after the term's last day.": "Elige un día posterior al último día del periodo.",
   "text: Choose a day of their service, before its last.": "Elige un día de su servicio, anterior al último.",
   "text: Choose days that are within the term.": "Elige días que estén dentro del periodo.",
   "text: Choose one of the options.": "Elige una de las opciones.",

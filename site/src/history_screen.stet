@@ -33,6 +33,7 @@ table Say                              | text: Literal? {
   service_struck(name: Text)           | `The service of {name} was struck out.`
   part_struck(name: Text, days: Text)  | `The service of {name} for {days} was struck out.`
   cut_short(name: Text, last: Date)    | `The last day for {name} was changed to {last, date, medium}.`
+  moved(from: Date, to: Date)          | `The term''s last day was moved from {from, date, medium} to {to, date, medium}.`
   unlinked(name: Text)                 | `The account of {name} was unlinked.`
   person_renamed(from: Text, to: Text) | `The name of {from} was changed to {to}.`
   post_renamed(from: Text, to: Text)   | `The name of the post {from} was changed to {to}.`
@@ -144,6 +145,7 @@ view TermCorrectionLines(correction: corrections.TermCorrection) {
     :service_struck(name) => say(:service_struck(name))
     :part_struck(name, days) => say(:part_struck(name, parts.span_text(days)))
     :cut_short(name, last) => say(:cut_short(name, last))
+    :moved(from, to) => say(:moved(from, to))
   }
 
   <strong>"{correction.post} · {correction.holder} · {parts.span_text(correction.span)}"</strong>

@@ -14,26 +14,26 @@ import ./parts { Heading }
 import ./person_record { StandingLabel }
 import ./term_list { TermSection }
 
-table Say                 | text: Literal? {
-  hello(name: Text)       | `Hello, {name}`
-  today(day: Text)        | `In Oaxaca it''s {day}.`
-  credits(count: Int)     | `{count, plural, =0 {No posts credited yet} one {# post credited} other {# posts credited}}`
-  my_turn                 | `Waiting for your answer`
-  waiting                 | `Waiting for others`
-  stand_in_abroad         | `A stand-in now lives abroad`
-  stand_in_abroad_lead    | `They are still down to serve, until someone ends their service.`
-  all_clear               | `Nothing is waiting for your answer.`
-  named_to(post: Text)    | `You''ve been named {post}`
+table Say                  | text: Literal? {
+  hello(name: Text)        | `Hello, {name}`
+  today(day: Text)         | `In Oaxaca it''s {day}.`
+  credits(count: Int)      | `{count, plural, =0 {No posts credited yet} one {# post credited} other {# posts credited}}`
+  my_turn                  | `Waiting for your answer`
+  waiting                  | `Waiting for others`
+  stand_in_abroad          | `A stand-in now lives abroad`
+  stand_in_abroad_lead     | `They are still down to serve, until someone ends their service.`
+  all_clear                | `Nothing is waiting for your answer.`
+  named_to(post: Text)     | `You''ve been named {post}`
   still_needed(days: Text) | `Someone is still needed for {days}.`
-  free(count: Int)        | `{count, plural, =0 {No willing resident is} one {# willing resident is} other {# willing residents are}} free for all of the days.`
-  partly_free(count: Int) | `{count, plural, =0 {None is} one {# is} other {# are}} free for just some of them.`
-  find                    | `Find a stand-in`
-  see_term                | `See the term`
-  commitments             | `Your terms`
-  could_cover             | `You could stand in`
-  could_cover_lead        | `These holders are abroad, and you''re free and rested for their terms, or for the days shown.`
-  would_you               | `Would you serve for someone who is away? Say which posts you would cover, and they can ask you.`
-  choose_posts            | `Choose posts`
+  free(count: Int)         | `{count, plural, =0 {No willing resident is} one {# willing resident is} other {# willing residents are}} free for all of the days.`
+  partly_free(count: Int)  | `{count, plural, =0 {None is} one {# is} other {# are}} free for just some of them.`
+  find                     | `Find a stand-in`
+  see_term                 | `See the term`
+  commitments              | `Your terms`
+  could_cover              | `You could stand in`
+  could_cover_lead         | `These holders are abroad, and you''re free and rested for their terms, or for the days shown.`
+  would_you                | `Would you serve for someone who is away? Say which posts you would cover, and they can ask you.`
+  choose_posts             | `Choose posts`
 }
 
 Say is translated
