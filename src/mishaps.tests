@@ -3,9 +3,10 @@ import calls { ExportCall, Seen }
 import tasks
 import test_tabs { becomes_true, css }
 import server/scenarios { TestClient, checkpoint, kill, start, wait }
+import ../share/calendar { day }
 import ./account { signed_in }
 import ./arranging
-import ./cast { Cast, actor, both_agree, name_for, would_cover }
+import ./cast { Cast, actor, both_agree, name_for, the_admin, would_cover }
 import ./corrections
 import ./in_person
 import ./links
@@ -82,6 +83,36 @@ test "an approval races a withdrawal and the holder's return, and the term has o
     } else {
       expect ana.servers_of(term) == ["Ana"]
     }
+  })
+}
+
+test "of two secretaries who move one handover at once, one is refused" {
+  play(() => {
+    Cast { rosa, beto, topil, .. } = Cast()
+    (term, days) = (name_for(rosa, beto, topil, 2028), [day("2029-01-15"), day("2029-01-31")])
+    admin = the_admin()
+    sends = [
+      (copy rosa.client, rosa.moving(term, days[0])),
+      (copy admin.client, admin.moving(term, days[1])),
+    ]
+    statuses = simulate(only: [], () => at_once(sends))
+    expect statuses.sorted() == [200, 400] and rosa.client.send(Server.corrections.list()).size == 1
+    expect rosa.term(term).stints.map(it => it.span.last)
+      == [days[if statuses[0] == 200 { 0 } else { 1 }]]
+  })
+}
+
+test "a move races an approval that it leaves no rest for, and one is refused" {
+  play(() => {
+    Cast { rosa, ana, beto, topil, .. } = Cast()
+    (betos, anas) = (name_for(rosa, beto, topil, 2028), name_for(rosa, ana, topil, 2030))
+    sends = [
+      (copy rosa.client, rosa.moving(betos, day("2029-01-15"))),
+      (signed_in("admin"), Server.arranging.approve(both_agree(ana, beto, anas))),
+    ]
+    statuses = simulate(only: [], () => at_once(sends))
+    expect statuses.sorted() == [200, 400]
+    expect ana.servers_of(anas).is_empty() == (rosa.term(betos).span.last == day("2029-01-15"))
   })
 }
 

@@ -3,7 +3,9 @@ import test_tabs { css }
 import server/scenarios { checkpoint, last_as_reply, wait }
 import ../share/calendar { Span, day, span, whole_year }
 import ./agenda { still_needed }
-import ./cast { Actor, Cast, both_agree, name_for, the_admin, would_cover }
+import ./cast {
+  Actor, Cast, both_agree, copy_from_book, name_during, name_for, set_rest, the_admin, would_cover,
+}
 import ./credit { credits, progress }
 import ./history
 import ./main { play }
@@ -170,6 +172,37 @@ test "a service that was cut short stays so, and its correction reads as it did"
   })
 }
 
+test "a holder abroad stays on too, in just the part that ends with the term" {
+  play(() => {
+    (Cast { rosa, ana, .. }, _, term) = anas_term()
+    for part in [in_2028("01-01", "01-31"), in_2028("12-31", "12-31")] { ana.serves(term, part) }
+    wait(30s)
+    since = checkpoint()
+    rosa.moves(term, day("2029-01-15"))
+    expect mailed(since) == ["ana"]
+    expect parts_of(ana, term) == [in_2028("01-01", "01-31"), span("2028-12-31", "2029-01-15")]
+  })
+}
+
+test "a rest that was lengthened since holds up no move, and the move closes no request for that" {
+  play(() => {
+    Cast { rosa, ana, beto, topil, .. } = Cast()
+    set_rest(rosa, 1)
+    _ = copy_from_book(rosa, beto, beto, topil, span("2026-03-01", "2027-02-28"))
+    (betos, anas) = (name_for(rosa, beto, topil, 2028), name_for(rosa, ana, topil, 2027))
+    offer = beto.offers(anas, part: span("2027-06-01", "2027-06-30"))
+    set_rest(rosa, 12)
+    rosa.moves(betos, day("2029-01-15"))
+    expect parts_of(rosa, betos) == [span("2028-01-01", "2029-01-15")]
+    expect status_of(ana, anas, offer) is :awaits_holder
+
+    // The added days themselves are now within his rest.
+    set_rest(rosa, 23)
+    expect rosa.moves(betos, day("2029-01-31")) fails e
+      and e.message == "Beto won't have finished resting by then."
+  })
+}
+
 // ## Where a rule that must always hold comes first
 
 test "a stand-in isn't put down for days that weren't agreed, but is told, and can arrange them" {
@@ -207,5 +240,29 @@ test "a move is refused if whoever would stay on couldn't rest before their next
     expect rosa.term(betos) == before and corrections_read_by(rosa).is_empty()
     expect mailed(since).is_empty()
     rosa.moves(betos, day("2029-01-15"))
+  })
+}
+
+test "a term isn't moved onto another of its holder's" {
+  play(() => {
+    (Cast { rosa, ana, topil, .. }, _, term) = anas_term()
+    _ = name_during(rosa, ana, topil, span("2029-01-16", "2029-01-20"))
+    expect rosa.moves(term, day(each("2029-01-16", "2029-01-21"))) fails e
+      and e.message == "Ana already holds a post on some of those days."
+    rosa.moves(term, day("2029-01-15"))
+  })
+}
+
+test "a secretary doesn't move a term that she holds or serves, and the admin can" {
+  play(() => {
+    Cast { rosa, ana, topil, .. } = Cast()
+    (admin, holder) = (the_admin(), each(rosa, ana))
+    term = name_for(rosa, holder, topil, 2028)
+    if holder.id == ana.id {
+      admin.approves(both_agree(ana, rosa, term, part: in_2028("01-01", "01-31")))
+    }
+
+    expect rosa.moves(term, day("2029-01-15")) fails e and e.kind is :forbidden
+    admin.moves(term, day("2029-01-15"))
   })
 }
