@@ -1,5 +1,5 @@
 // Moving a handover to a later day. The terms are for Topil in 2028, unless a test says otherwise.
-import test_tabs { css }
+import test_tabs { BrowserTab, css }
 import server/scenarios { checkpoint, last_as_reply, wait }
 import ../share/calendar { Span, day, span, whole_year }
 import ./agenda { still_needed }
@@ -200,6 +200,93 @@ test "a rest that was lengthened since holds up no move, and the move closes no 
     set_rest(rosa, 23)
     expect rosa.moves(betos, day("2029-01-31")) fails e
       and e.message == "Beto won't have finished resting by then."
+  })
+}
+
+// ## The form
+
+fn send_move(office: BrowserTab, last: Str, reason: Str = "The fiesta was put off") {
+  office.type("The new last day", last)
+  office.type("Reason", reason)
+  office.click("Record the correction")
+}
+
+test "the form says why it's refused, and then moves the term" {
+  play(() => {
+    Cast { rosa, beto, cira, topil, .. } = Cast()
+    term = name_for(rosa, beto, topil, 2028)
+    expect not cira.client.open_tab("/terms/{term}").is_visible("Move the last day")
+    wait(30s)
+    (office, since) = (rosa.client.open_tab("/terms/{term}"), checkpoint())
+    office.click("Move the last day")
+    send_move(office, "2028-12-31")
+    expect office.is_visible("Choose a day after the term's last day.")
+    send_move(office, "2029-01-15", reason: "  ")
+    expect office.is_visible("Give a reason, in up to 1,000 characters.")
+    expect corrections_read_by(cira).is_empty() and mailed(since).is_empty()
+
+    send_move(office, "2029-01-15")
+    expect office.count(css("dialog")) == 0
+    expect office.texts(css("main > header hgroup")) == ["Topil Jan 1, 2028 – Jan 15, 2029"]
+    expect office.is_visible("Then rests through Jan 15, 2030.")
+  })
+}
+
+test "the form says who will stay on, and a term that has ended has none" {
+  play(() => {
+    (Cast { rosa, ana, beto, cira, topil }, _, shared) = anas_term()
+    rosa.approves(both_agree(ana, beto, shared, part: in_2028("01-01", "12-30")))
+    stood_in = name_for(rosa, ana, topil, 2031)
+    rosa.approves(both_agree(ana, beto, stood_in))
+    for (term, words) in [
+      (name_for(rosa, cira, topil, 2028), "Cira stays on through the new last day"),
+      (stood_in, "Beto stands in for just the days that were agreed"),
+      (shared, "Nobody is down for the last day"),
+    ] {
+      office = rosa.client.open_tab("/terms/{term}")
+      office.click("Move the last day")
+      expect office.texts(css("dialog > p"))[0].starts_with(words)
+    }
+
+    ended = copy_from_book(rosa, ana, ana, topil, whole_year(2026))
+    expect reads(rosa, "/terms/{ended}", ".fixes button")
+      == ["Ana stops early", "Ana doesn't serve at all", "Strike out this term"]
+  })
+}
+
+test "a form that was open during someone else's move is stopped once" {
+  play(() => {
+    Cast { rosa, beto, topil, .. } = Cast()
+    term = name_for(rosa, beto, topil, 2028)
+    office = the_admin().client.open_tab("/terms/{term}")
+    office.click("Move the last day")
+    rosa.moves(term, day("2029-01-15"))
+    wait(30s)
+    send_move(office, "2029-01-31")
+    expect office.has_text(css("dialog"), "changed")
+    expect office.has_text(css("dialog"), "The term now ends on Jan 15, 2029.")
+    expect rosa.term(term).span.last == day("2029-01-15")
+    office.click("Record the correction")
+    expect rosa.term(term).span.last == day("2029-01-31")
+  })
+}
+
+test "a move can be made and read in Spanish" {
+  play(() => {
+    Cast { rosa, beto, topil, .. } = Cast()
+    office = rosa.client.open_tab("/terms/{name_for(rosa, beto, topil, 2028)}?lang=es")
+    office.click("Posponer el último día")
+    expect office.has_text(css("dialog"), "Beto sigue sirviendo hasta el nuevo último día")
+    office.type("Motivo", "Se pospuso la fiesta")
+    office.type("Nuevo último día", "2028-12-31")
+    office.click("Registrar la corrección")
+    expect office.is_visible("Elige un día posterior al último día del periodo.")
+    office.type("Nuevo último día", "2029-01-15")
+    office.click("Registrar la corrección")
+    office.click("Historial")
+    expect office.texts(css(".corrections .reason")) == [
+      "El último día del periodo se pospuso del 31 dic 2028 al 15 ene 2029. “Se pospuso la fiesta”",
+    ]
   })
 }
 

@@ -80,6 +80,7 @@
   "empty: No term has begun yet.": "Aún no empieza ningún periodo.",
   "enable: Enable": "Activar",
   "ended: Your session has ended.": "Tu sesión terminó.",
+  "ends_on: The term now ends on {day, date, medium}. It can''t be moved back afterwards.": "Ahora el periodo termina el {day, date, medium}. Una vez pospuesto, no se puede adelantar.",
   "find: Find a stand-in": "Buscar suplente",
   "find: Find on the roll": "Buscar en el padrón",
   "first: First day": "Primer día",
@@ -138,6 +139,7 @@
   "message: A message (optional)": "Un mensaje (opcional)",
   "months: Months of rest": "Meses de descanso",
   "months: {count, plural, one {# month} other {# months}}": "{count, plural, one {# mes} other {# meses}}",
+  "move_last_day: Move the last day": "Posponer el último día",
   "moved: The term''s last day was moved from {from, date, medium} to {to, date, medium}.": "El último día del periodo se pospuso del {from, date, medium} al {to, date, medium}.",
   "my_turn: Waiting for your answer": "Esperan tu respuesta",
   "name: Full name": "Nombre completo",
@@ -151,6 +153,7 @@
   "needs_someone: Needs someone to serve": "Falta quien sirva",
   "needs_stand_in: Needs a stand-in": "Necesita suplente",
   "never_served: Hasn''t served before": "No ha servido antes",
+  "new_last_day: The new last day": "Nuevo último día",
   "new_link: Get a new link": "Pedir otro enlace",
   "new_password: New password": "Contraseña nueva",
   "no_credit: No credit": "No cumplido",
@@ -161,6 +164,7 @@
   "nobody: Nobody is on the roll yet.": "Aún no hay nadie en el padrón.",
   "nobody_free: None of the residents who would cover this post is free and rested for all of the days. The others can see the term, and may still offer.": "Nadie de quienes cubrirían este cargo está libre y descansado para todas las fechas. Los demás pueden ver el periodo y todavía pueden ofrecerse.",
   "nobody_served: Nobody served": "Nadie sirvió",
+  "nobody_stays: Nobody is down for the last day, so the added days will need someone.": "No hay nadie anotado para el último día, así que faltará quien sirva los días agregados.",
   "nobody_yet: Nobody yet": "Nadie todavía",
   "not_free: Willing, but not free": "Dispuestos, pero no libres",
   "not_free: {name} is no longer free": "{name} ya no está libre",
@@ -171,6 +175,7 @@
   "offer: Offer to stand in": "Ofrecerme como suplente",
   "offering_is_agreeing: By offering, you agree to serve for {name} on these days, and to rest afterwards. It counts once they and the secretary agree too.": "Al ofrecerte, aceptas servir por {name} en estos días y descansar después. Valdrá cuando también acepten esa persona y la secretaría.",
   "old_password: Current password": "Contraseña actual",
+  "only_agreed: {name} stands in for just the days that were agreed, so the added days will need someone.": "{name} suple solo los días que se acordaron, así que faltará quien sirva los días agregados.",
   "only_three: Only the holder, the stand-in and the secretary can see these.": "Solo las ven el titular, el suplente y la secretaría.",
   "order: Those who have gone longest without serving come first.": "Primero van quienes llevan más tiempo sin servir.",
   "pagination_next: Next page": "Página siguiente",
@@ -247,6 +252,7 @@
   "stand_in_abroad: A stand-in now lives abroad": "Un suplente ahora vive en el extranjero",
   "stand_in_abroad_lead: They are still down to serve, until someone ends their service.": "Sigue anotado para servir, hasta que alguien termine su servicio.",
   "start_day: The town''s start day is {day, date, long}.": "El día de inicio del pueblo es el {day, date, long}.",
+  "stays_on: {name} stays on through the new last day, and rests after it. Any open requests that this rules out will end.": "{name} sigue sirviendo hasta el nuevo último día, y descansa después. Se cerrarán las solicitudes abiertas que ya no sean posibles.",
   "step_agree: You both agree, and the secretary approves.": "Los dos aceptan, y la secretaría aprueba.",
   "step_back: I need a stand-in after all": "Al final sí necesito suplente",
   "step_credit: You get the credit, and they get the rest period.": "El cargo te cuenta a ti, y el descanso es para quien sirvió.",

@@ -2,7 +2,8 @@
 import calls
 import messages
 import router
-import ../../src/corrections
+import time { Date }
+import ../../src/corrections { Handover }
 import ../../src/terms { Stint, Summary }
 import ./layout { Field }
 import ./parts { FormButtons, FormDialog, MessageField }
@@ -12,6 +13,12 @@ table Say                    | text: Literal? {
   is_public                  | `Every member can read a correction, with its reason and your name.`
   cut_short(name: Text)      | `{name} stops early`
   strike_service(name: Text) | `{name} doesn''t serve at all`
+  move_last_day | `Move the last day`
+  stays_on(name: Text) | `{name} stays on through the new last day, and rests after it. Any open requests that this rules out will end.`
+  only_agreed(name: Text) | `{name} stands in for just the days that were agreed, so the added days will need someone.`
+  nobody_stays | `Nobody is down for the last day, so the added days will need someone.`
+  new_last_day | `The new last day`
+  ends_on(day: Date) | `The term now ends on {day, date, medium}. It can''t be moved back afterwards.`
   strike_term                | `Strike out this term`
   last_day                   | `Their last day`
   reason                     | `Reason`
@@ -20,7 +27,7 @@ table Say                    | text: Literal? {
 
 Say is translated
 
-type Fix = cut_short(Text) | strike_service(Text) | strike_term
+type Fix = cut_short(Text) | strike_service(Text) | move_last_day | strike_term
 
 pub view Corrections(term: Summary) {
   var fix: Fix? = none
@@ -37,8 +44,12 @@ pub view Corrections(term: Summary) {
           <StrikeServiceDialog stint={stint} name={name} on.close={@fix = none}/>
         }
       }
+      if term.stage is not :ended {
+        <button on.click={@fix = :move_last_day}>{say(:move_last_day)}</button>
+      }
       <button on.click={@fix = :strike_term}>{say(:strike_term)}</button>
     </div>
+    if @fix == :move_last_day { <MoveDialog term={term} on.close={@fix = none}/> }
     if @fix == :strike_term {
       <StrikeTermDialog term_id={term.id} on.close={@fix = none}/>
     }
@@ -86,6 +97,34 @@ view StrikeServiceDialog(stint: Stint, name: Text, on.close) {
       <ReasonAndButtons on.cancel={on.close()}/>
     </form>
   </FormDialog>
+}
+
+view MoveDialog(term: Summary, on.close) {
+  live decision = calls.deciding_on(Handover { term_id: term.id, last: term.span.last })
+
+  <FormDialog title={say(:move_last_day)} on.close={on.close()}>
+    <p>{say(who_stays(term))}</p>
+    <form
+      on.submit={
+        await Server.corrections.move_last_day(@decision.seen, form)
+        on.close()
+      }
+    >
+      <Field
+        label={say(:new_last_day)}
+        hint={say(:ends_on(term.span.last))}
+        name="last"
+        type="date"
+        required
+      />
+      <ReasonAndButtons on.cancel={on.close()}/>
+    </form>
+  </FormDialog>
+}
+
+fn who_stays(term: Summary) -> Say {
+  stint = term.stints.first_where(it => it.span.last == term.span.last) else return :nobody_stays
+  if stint.basis is :in_person { :stays_on(stint.server.name) } else { :only_agreed(stint.server.name) }
 }
 
 view StrikeTermDialog(term_id: Text, on.close) {
