@@ -243,8 +243,11 @@ pub fn PlainTown.serve_in_person(edit self, term: Int, days: Days, is_by_secreta
 
 fn PlainTown.cover(edit self, service: Service) {
   @services.push(service)
+  @close_requests(service)
+}
 
-  // What this part alone rules out is what a town with nothing else in it wouldn't allow.
+// What this part alone rules out is what a town with nothing else in it wouldn't allow.
+fn PlainTown.close_requests(edit self, service: Service) {
   alone = PlainTown { people: @people, rest_months: @rest_months, services: [service] }
   for number in 0..@deals.size {
     deal = copy @deals[number]
@@ -355,6 +358,23 @@ pub fn PlainTown.cut_short(edit self, number: Int, last: Int) -> Bool {
   edit days = @services[number].days
   if not days.has(last) or last == days.last { return false }
   days.last = last
+  true
+}
+
+pub fn PlainTown.move_last_day(edit self, term: Int, last: Int) -> Bool {
+  Term { holder, days, .. } = copy @terms[term]
+  if days.last < @today or last <= days.last { return false }
+  added = Days { first: days.last + 1, last }
+  if added.all().any(day => not @terms_held_on(holder, day).is_empty()) { return false }
+
+  in_person = @services.find_where(it => it.term == term and it.deal is none and it.days.has(days.last))
+  if in_person is some(number) {
+    if not @is_free(holder, term, added) { return false }
+    @services[number].days.last = last
+    @close_requests(Service { term, server: holder, days: added })
+  }
+
+  @terms[term].days.last = last
   true
 }
 

@@ -36,6 +36,7 @@ table Step       | weight: Int | may_be_refused: Bool {
   cut_short      | 3           | true
   strike_service | 1           | false
   strike_term    | 1           | true
+  move_last_day  | 4           | true
   move_home      | 2           | false
   change_rest    | 1           | false
   new_account    | 1           | false
@@ -171,6 +172,7 @@ fn Season.take(edit self, step: Step) -> (Bool, Bool)? {
     :propose | :serve | :strike_term => @act_on_term(step)
     :agree | :approve | :turn_down | :back_out => @act_on_deal(step)
     :step_back | :cut_short | :strike_service => @act_on_service(step)
+    :move_last_day => @move_a_handover()
     :tick_post => {
       (person, is_willing) = (@rng.below(names.size), @rng.below(5) > 0)
       sent =
@@ -239,6 +241,19 @@ fn Season.act_on_term(edit self, step: Step) -> (Bool, Bool)? {
 
   if made is some(deal_id) { @deal_ids.push(deal_id) }
   (@model.propose(term, resident, days, is_by_holder), made is not none)
+}
+
+fn Season.move_a_handover(edit self) -> (Bool, Bool)? {
+  all = @live_terms()
+  served_to_the_end = all.filter(term => {
+    end = @model.terms[term].days.last
+    end >= @model.today and @model.services.any(it => it.term == term and it.days.last == end)
+  })
+
+  term = try (if @coin() { @a_term() } else { @one_of(all, served_to_the_end) })
+  last = @model.terms[term].days.last - 1 + @rng.below(20)
+  sent = attempt(() => @rosa.moves(@term_ids[term], date_of(last)))
+  (@model.move_last_day(term, last), sent is not none)
 }
 
 fn Season.act_on_deal(edit self, step: Step) -> (Bool, Bool)? {
@@ -429,7 +444,10 @@ fn play_season(seed: Int, step_count: Int) -> (List<(Step, Bool)>, PlainTown) {
     expect (step, by_server) == (step, by_model)
     taken.push((step, by_model))
     if step is not :let_days_pass { season.expect_mail(before, since) }
-    if by_model and step is :approve | :serve | :name_holder { season.compare_requests(before) }
+    if by_model and step is :approve | :serve | :name_holder | :move_last_day {
+      season.compare_requests(before)
+    }
+
     season.compare_roll()
     season.compare_terms()
     if season.a_term() is some(term) {
