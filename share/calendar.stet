@@ -39,6 +39,17 @@ pub fn Span.from(self, day: Date) -> Span? {
   Span { first: if day < @first { @first } else { day }, last: @last }
 }
 
+// The days that come after `day`, through `last`.
+pub fn days_after(day: Date, last: Date) -> Span? {
+  claim (result is none) == (last <= day)
+  claim if result is some(days) {
+    days.last == last and time.days_between(day, days.first) == 1
+  }
+
+  if last <= day { return none }
+  Span { first: day.plus_days(1) else panic("a day comes after it"), last }
+}
+
 const start_of_calendar = Date { year: 0, month: 1, day: 1 }
 const end_of_calendar = Date { year: 9999, month: 12, day: 31 }
 

@@ -117,15 +117,18 @@ export mutation move_last_day(
   last: Date,
   reason: Reason,
 ) {
+  // It's from the day that the secretary saw, to just the one that they chose.
+  claim if succeeds {
+    (old db).terms.row(seen.value.term_id)?.span.last == seen.value.last
+      and db.terms.row(seen.value.term_id)?.span.last == last
+  }
+
   (term_id, term) = (seen.value.term_id, access.term(db, seen.value.term_id))
   access.check_may_correct(db, access.secretary(db, staff, tx), term_id)
   seen.check_unchanged(Handover { term_id, last: term.span.last })
   if term.span.last < calendar.today(tx.now) { fail calls.invalid("That term has ended.") }
-  if last <= term.span.last {
-    fail calls.invalid("Choose a day after the term's last day.", field: "last")
-  }
-
-  added = Span { first: term.span.last.plus_days(1) else panic("a day comes after it"), last }
+  added = calendar.days_after(term.span.last, last)
+    else fail calls.invalid("Choose a day after the term's last day.", field: "last")
   schedule.check_holds_no_term(db, term.holder_id, added)
   record(edit db, edit tx, term_id, :moved(term.span.last, last), reason)
   db.terms.put(term_id, Term { ..term, span: Span { ..term.span, last } })

@@ -367,7 +367,8 @@ pub fn PlainTown.move_last_day(edit self, term: Int, last: Int) -> Bool {
   added = Days { first: days.last + 1, last }
   if added.all().any(day => not @terms_held_on(holder, day).is_empty()) { return false }
 
-  in_person = @services.find_where(it => it.term == term and it.deal is none and it.days.has(days.last))
+  in_person =
+    @services.find_where(it => it.term == term and it.deal is none and it.days.has(days.last))
   if in_person is some(number) {
     if not @is_free(holder, term, added) { return false }
     @services[number].days.last = last

@@ -70,14 +70,16 @@ spec fn services_have_their_terms(db: State) -> Bool {
   }
 }
 
-// Each agreed service has an arrangement for its term and its server, which all three have signed
-// and nobody has ended.
+// Each agreed service has an arrangement for its term, its server and every one of its days,
+// which all three have signed and nobody has ended.
 spec fn stand_ins_have_agreed(db: State) -> Bool {
   every id: Text {
     if db.services.row(id) is some(service) and service.basis is :agreed {
       db.arrangements.row(id) is some(deal)
         and deal.term_id == service.term_id
         and deal.stand_in_id == service.server_id
+        and deal.span.first <= service.span.first
+        and service.span.last <= deal.span.last
         and is_signed_three_times(deal)
         and deal.ending is none
     }

@@ -208,6 +208,12 @@ fn refusal(db: State, person_id: Str, found: Obstacle) -> calls.CallError {
 }
 
 pub fn check_holds_no_term(db: State, person_id: Str, days: Span) {
+  claim succeeds == every id: Text {
+    if db.terms.row(id) is some(own) and own.holder_id == person_id {
+      own.span.last < days.first or days.last < own.span.first
+    }
+  }
+
   if db.terms_held_by(person_id).any(((_, other)) => other.span.overlaps(days)) {
     fail calls.invalid(`{name} already holds a post on some of those days.`)
       .with_value("name", db.name_of(person_id))
@@ -232,6 +238,25 @@ pub fn add_past_service(edit db: State, id: Str, service: Service) {
 // `added` begins the day after the service ends. Only those days are checked, since the others are
 // settled, even if the rest has been lengthened since.
 pub fn extend_service(edit db: State, id: Str, service: Service, added: Span) {
+  proved require time.days_between(service.span.last, added.first) == 1
+  claim if succeeds {
+    db.services.differs_only_at((old db).services, id)
+      and db.services.row(id) is some(longer)
+      and Service { ..longer, span: service.span } == service
+      and longer.span.first == service.span.first
+      and longer.span.last == added.last
+  }
+
+  // It runs into no other service of its server's or its term's.
+  claim if succeeds {
+    every key: Text {
+      if (old db).services.row(key) is some(other)
+          and (other.server_id == service.server_id or other.term_id == service.term_id) {
+        other.span.last <= service.span.last or added.last < other.span.first
+      }
+    }
+  }
+
   check_is_free(db, service.server_id, service.term_id, added)
   check_term_has_room(db, Service { ..service, span: added })
   db.services.put(id, Service { ..service, span: Span { ..service.span, last: added.last } })

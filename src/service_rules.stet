@@ -20,8 +20,8 @@ fn is_part_of(service: Service, whole: Service) -> Bool {
 }
 
 fn added_days(was: Service, now: Service) -> Service? {
-  if not is_part_of(was, now) or was.span.first != now.span.first { return none }
-  Service { ..now, span: try now.span.from(try was.span.last.plus_days(1)) }
+  if now.span.first != was.span.first or Service { ..now, span: was.span } != was { return none }
+  Service { ..now, span: try calendar.days_after(was.span.last, now.span.last) }
 }
 
 pub fn moves_take_no_day(before: State, after: State) -> Bool {

@@ -1,10 +1,10 @@
-// What settling a part may do, for claims. It reads the rows themselves, and calls nothing in
-// arranging.stet or lookups.stet, so that one slip can't change both.
+// What settling a part or moving a handover may do, for claims. It reads the rows themselves, and
+// calls nothing in arranging.stet or lookups.stet, so that one slip can't change both.
 import time { Date }
 import ../share/calendar { Span }
 import ../share/months
 import ./availability
-import ./records { Arrangement, Service }
+import ./records { Arrangement, Service, Term }
 import ./state { State }
 
 // What becomes of an arrangement when someone is put down for `part`.
@@ -50,6 +50,44 @@ pub spec fn is_exact(before: State, after: State, today: Date) -> Bool {
       }
     }
   }
+}
+
+// Only a term that hasn't ended is moved. Whoever is down in person for its old last day stays on,
+// which settles the added days. No other service changes, and no other arrangement.
+pub spec fn moves_are_exact(before: State, after: State, today: Date) -> Bool {
+  every term_id: Text {
+    if before.terms.row(term_id) is some(was)
+        and after.terms.row(term_id) is some(now)
+        and now != was {
+      today <= was.span.last
+        and calendar.days_after(was.span.last, now.span.last) is some(added)
+        and (every id: Text {
+          if before.services.row(id) is some(own) and stays_on(own, term_id, was) {
+            after.services.row(id) is some(longer)
+              and Service { ..longer, span: own.span } == own
+              and longer.span.first == own.span.first
+              and longer.span.last == now.span.last
+              and every key: Text {
+                after.arrangements.row(key) == outcome(
+                  before.arrangements.row(key),
+                  Service { ..own, span: added },
+                  availability.rest_months(after),
+                  today,
+                )
+              }
+          } else {
+            after.services.row(id) == before.services.row(id)
+          }
+        })
+        and ((any id: Text {
+          before.services.row(id) is some(own) and stays_on(own, term_id, was)
+        }) or every key: Text { after.arrangements.row(key) == before.arrangements.row(key) })
+    }
+  }
+}
+
+spec fn stays_on(service: Service, term_id: Str, term: Term) -> Bool {
+  service.term_id == term_id and service.basis is :in_person and service.span.has(term.span.last)
 }
 
 // A request for another term that could have gone ahead is closed just if it no longer can.

@@ -293,6 +293,9 @@ pub State is saved_state.Stored {
     if not tx.skips_proof {
       proved require if promises.hold(before, today) { promises.hold(after, today) }
       proved require settling.is_exact(before, after, today)
+      proved require if promises.hold(before, today) {
+        settling.moves_are_exact(before, after, today)
+      }
     }
   }
 }

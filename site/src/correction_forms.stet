@@ -13,12 +13,12 @@ table Say                    | text: Literal? {
   is_public                  | `Every member can read a correction, with its reason and your name.`
   cut_short(name: Text)      | `{name} stops early`
   strike_service(name: Text) | `{name} doesn''t serve at all`
-  move_last_day | `Move the last day`
-  stays_on(name: Text) | `{name} stays on through the new last day, and rests after it. Any open requests that this rules out will end.`
-  only_agreed(name: Text) | `{name} stands in for just the days that were agreed, so the added days will need someone.`
-  nobody_stays | `Nobody is down for the last day, so the added days will need someone.`
-  new_last_day | `The new last day`
-  ends_on(day: Date) | `The term now ends on {day, date, medium}. It can''t be moved back afterwards.`
+  move_last_day              | `Move the last day`
+  stays_on(name: Text)       | `{name} stays on through the new last day, and rests after it. Any open requests that this rules out will end.`
+  only_agreed(name: Text)    | `{name} stands in for just the days that were agreed, so the added days will need someone.`
+  nobody_stays               | `Nobody is down for the last day, so the added days will need someone.`
+  new_last_day               | `The new last day`
+  ends_on(day: Date)         | `The term now ends on {day, date, medium}. It can''t be moved back afterwards.`
   strike_term                | `Strike out this term`
   last_day                   | `Their last day`
   reason                     | `Reason`
@@ -124,7 +124,11 @@ view MoveDialog(term: Summary, on.close) {
 
 fn who_stays(term: Summary) -> Say {
   stint = term.stints.first_where(it => it.span.last == term.span.last) else return :nobody_stays
-  if stint.basis is :in_person { :stays_on(stint.server.name) } else { :only_agreed(stint.server.name) }
+  if stint.basis is :in_person {
+    :stays_on(stint.server.name)
+  } else {
+    :only_agreed(stint.server.name)
+  }
 }
 
 view StrikeTermDialog(term_id: Text, on.close) {
