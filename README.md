@@ -1,6 +1,6 @@
 # Standing In Back Home
 
-A web app for an Oaxacan town and its members abroad, in Spanish and English. The secretary enters the posts, the rest period and who has been named. Residents say which posts they would cover, and each absent holder sees who is free and rested. Both agree, the secretary approves, and the history shows who was named and who served. A term can be shared out in parts, among several stand-ins and the holder. NOTES.md has the rules, and the questions that the assembly should settle.
+A web app for an Oaxacan town and its members abroad, in Spanish and English. The secretary enters the posts, the rest period and who has been named. Residents say which posts they would cover, and each absent holder sees who is free and rested. Both agree, the secretary approves, and the history shows who was named and who served. A term can be shared out in parts, among several stand-ins and the holder, and its handover can be moved to a later day. NOTES.md has the rules, and the questions that the assembly should settle.
 
 ## Starting it
 
@@ -11,11 +11,13 @@ Open http://127.0.0.1:8081 and sign in as that admin. The first screen leads you
 ## What's proved
 For every mutation, including any that is added later:
 - Nobody serves two terms on one day, nobody holds two, and no term has two servers on one day. Every service lies within a term that is in the records.
-- A stand-in is put down to serve only by an arrangement that three different accounts have agreed to: the holder's, the stand-in's, and that of a secretary who is neither. Both sides' accounts are still theirs when it's approved, and the service goes if the arrangement is ended. The exception is a term that has ended and that began before the town's start day, which the secretary copies from the book.
+- A stand-in is put down to serve only the days of an arrangement that three different accounts have agreed to: the holder's, the stand-in's, and that of a secretary who is neither. Both sides' accounts are still theirs when it's approved, and the service goes if the arrangement is ended. The exception is a term that has ended and that began before the town's start day, which the secretary copies from the book.
 - Settling a part, by an approval, by serving in person or by naming a resident, changes no other service. It closes that term's open requests that share a day with it, and its server's requests for other terms that it overlaps or leaves no rest for. Each is marked with which of those it was, and no other arrangement changes.
+- A term keeps its post, its holder and its first day. Its last day only moves later, before the term has ended, and with a new correction that gives both days.
+- Moving a handover takes no day from anyone's service. A holder who is down in person for the old last day stays on through the new one, which closes the requests that settling the added days would. No other service or arrangement changes, so a stand-in doesn't stay on.
 - No two arrangements that wait for the secretary share a day of one term. An open request's days are within its term, and none of them is covered.
 - The start day is the day on which it was set, and never changes. No town or term is entered without one.
-- Nobody is put down for a term that is within the rest period of another of theirs, before or after. This goes by the rest period at that moment, and leaves out a term that is being copied from the book. A rest ends on the same day of the month as the service did, that many months later. If the service ended with its month, or the later month is too short, the rest runs to that month's end.
+- Nobody is put down for a term that is within the rest period of another of theirs, before or after. This goes by the rest period at that moment, and by just the added days for someone who stays on. It leaves out a term that is being copied from the book. A rest ends on the same day of the month as the service did, that many months later. If the service ended with its month, or the later month is too short, the rest runs to that month's end.
 - No term or service is struck out or cut short without a new correction that says which of those happened, to whom, and any new last day. If a struck service wasn't the whole term, it gives its days. A struck term's correction covers its services. The exception is a service that its server or its holder gives up before it begins. A correction has the term's post, holder and days, and its real author under the name that they had then, and never tells of something that didn't happen.
 - Nobody corrects a term that they hold or serve any part of, or copies such a term from the book. Nobody names themselves to a term whose first day has passed. These go by whom their account is linked to.
 - No account is unlinked without a new record of whose it was, unless the account itself is deleted. That only an unused invitation is ever deleted is only tested.
@@ -29,6 +31,7 @@ These are about changes, starting from an empty server. Rows from a backup or an
 For what the server replies:
 - When an absent holder's term needs someone, they and the secretary get the list of candidates, and nobody else does. It has just the residents with an account who would cover the post. Each has the unbroken runs of just those uncovered days, from today on, on which they're free and rested, and is marked as free for all just if that's every one. It gives the last day that each served, which is today for someone who is serving, and puts first those who have gone longest without. Which obstacle is named, who knows the post, and the page's three groups are only tested. So is passing a person's own free days to their forms and their first screen.
 - When asking, offering or serving in person is accepted, it's for just the days that were chosen, and none of those has passed.
+- When a move is accepted, it's from the last day that the caller saw, to the one that they chose. That the page sends the day that it showed is only tested.
 - On the roll and on each person's screen, their credits are the terms in their own name that have ended with more than half of their counted days served. So standing in earns none, an empty term earns none, and one that was served throughout always does. Whether they're serving or resting, and when the rest ends, goes by the days that they served themselves.
 - A term's summary names its holder and everyone who served it, with their days, and every uncovered stretch from today on. It has the right counts of days served and days counted, and says whether that earned the credit. Until a term ends, its screen is told just how many more days would earn it, or that too few are left. Which terms each list has is only tested.
 - No reply or refusal depends on your phone or your city, unless it's to you, to a secretary, or to the other side of an arrangement that you agreed to and that still stands. NOTES.md says how long one stands. This says nothing of timing, or of a new route that tells whether you have saved any.
@@ -37,7 +40,7 @@ For what the server replies:
 The proofs take the store's word for its rows, and the sign-in's for who is calling. They say nothing of a call that panics, which saves nothing.
 
 ## What's only tested
-- That a valid request is accepted, and the rest of NOTES.md's rules on terms and arrangements. src/seasons.tests plays months of random steps against a day-by-day model. In it days pass, people back out, move and change accounts, services are cut short, and the rest period changes. Whoever a step affects has to be mailed, and the secretary has to get just the mail that's due.
+- That a valid request or move is accepted, and the rest of NOTES.md's rules on terms and arrangements. src/seasons.tests plays months of random steps against a day-by-day model. In it days pass, people back out, move and change accounts, services are cut short, handovers are moved, and the rest period changes. Whoever a step affects has to be mailed, and the secretary has to get just the mail that's due.
 - The limit of five in-person parts to come, and that two people's open requests for a term share no day.
 - Each route refuses newcomers, members and secretaries what isn't for them. An outsider's replies don't reveal an email address, or that a holder has asked someone. The exception is that someone who tries to agree to a term is told if another arrangement is waiting for any of the same days.
 - Whatever two members do about a term, it causes only a few emails and rows in a day.
@@ -46,7 +49,7 @@ The proofs take the store's word for its rows, and the sign-in's for who is call
 - Races, old screens, lost replies, crashes and a restart, in src/mishaps.tests.
 - The list of corrections, and the rest of what the first screen is sent, such as its counts of who is free and the stand-ins who live abroad. Everything on the page, and the emails. No native speaker has checked the Spanish.
 
-The secretary is trusted to say whose each account is. They could link accounts of their own making to a holder and a resident, and so give all three agreements. Replacing an account mails its address and is listed for all to see, but nothing stops it, and linking someone who had no account is neither mailed nor listed. The proofs don't say that a holder who is put down in person really came. Naming a resident puts them down for days that have passed, too. Any admin can demote or disable the others.
+The secretary is trusted to say whose each account is. They could link accounts of their own making to a holder and a resident, and so give all three agreements. Replacing an account mails its address and is listed for all to see, but nothing stops it, and linking someone who had no account is neither mailed nor listed. The proofs don't say that a holder who is put down in person really came. Naming a resident puts them down for days that have passed, too. Moving a handover keeps a holder on without asking them, even one who lives abroad. Any admin can demote or disable the others.
 
 A town that an older release saved without a start day counts every day of a term until it gets one, at its next naming or copy from the book. A term that was entered late, and ends before then, can lose its credit for good. So name someone or copy a term soon after upgrading.
 
