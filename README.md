@@ -9,35 +9,63 @@ A web app for an Oaxacan town and its members abroad, in Spanish and English. Th
 Open http://127.0.0.1:8081 and sign in as that admin. The first screen leads you through setting up. Invite people from the roll, or let them join and then find them on it. To choose the secretary, go to People, and then Accounts and roles. `stet run` prints each email in place of sending it, and needs Node 22.15 or later. The server also starts with no settings, but nobody can be let in until there's an admin.
 
 ## What's proved
-For every mutation, including any that is added later:
-- Nobody serves two terms on one day, nobody holds two, and no term has two servers on one day. Every service lies within a term that is in the records.
-- A stand-in is put down to serve only the days of an arrangement that three different accounts have agreed to: the holder's, the stand-in's, and that of a secretary who is neither. Both sides' accounts are still theirs when it's approved, and the service goes if the arrangement is ended. The exception is a term that has ended and that began before the town's start day, which the secretary copies from the book.
-- Settling a part, by an approval, by serving in person or by naming a resident, changes no other service. It closes that term's open requests that share a day with it, and its server's requests for other terms that it overlaps or leaves no rest for. Each is marked with which of those it was, and no other arrangement changes.
+A *service* is the days of a term that one person is put down for. Days count as served if someone is down for them, since the app can't know who really came. A part is *settled* when it's approved, when a holder is put down in person, or when a resident is named. The *start day* is the day on which the town's rest period was first entered. "The secretary" includes admins, and who someone is goes by the person that their account is linked to.
+
+### About every change
+These also hold for any kind of change that's added later.
+
+**Serving and resting**
+- Nobody serves two terms on one day, nobody holds two at once, and no term has two servers on one day. Every service lies within a term that is in the records.
+- Nobody is put down for a term without a full rest between it and their other terms, by the rest period at that moment. For someone who stays on after a move, just the added days are checked. A term that's copied from the book isn't checked.
+- A rest ends on the same day of the month as the service did, that many months later. If the service ended with its month, or the later month is too short, it runs to that month's end.
+
+**Agreeing**
+- A stand-in serves only days that three different accounts agreed to: the holder's, the stand-in's, and that of a secretary who is neither. The exception is a term that's copied from the book, which has to have ended, and to have begun before the start day.
+- While a request is open, and when it's approved, each side's agreement is from an account that's still theirs.
+- An arrangement's term, stand-in and days never change. If it's ended, its service goes too.
+- An open request is for uncovered days of its term. No two that wait for the secretary share a day of one term.
+- Settling a part changes no other service. It closes that term's requests that share a day with it, and its server's requests for other terms that it overlaps or leaves no rest for. Each says which of those it was, and no other arrangement changes.
+
+**Moving a handover**
 - A term keeps its post, its holder and its first day. Its last day only moves later, before the term has ended, and with a new correction that gives both days.
-- Moving a handover takes no day from anyone's service. A holder who is down in person for the old last day stays on through the new one, which closes the requests that settling the added days would. No other service or arrangement changes, so a stand-in doesn't stay on.
-- No two arrangements that wait for the secretary share a day of one term. An open request's days are within its term, and none of them is covered.
+- A move takes no day from anyone's service. A holder who is down in person for the old last day stays on through the new one, which closes requests as settling the added days would. No other service or arrangement changes, so a stand-in doesn't stay on.
+
+**The public record**
+- No term or service is struck out or cut short without a new correction, unless its server or its holder gives up a service before it begins. One correction covers a struck term and its services.
+- A correction gives the term's post, holder and days, and says what happened and to whom. It gives the new last day of a service that was cut short, and the days of a struck one that wasn't the whole term.
+- No account is unlinked without a new record of whose it was, unless the account is deleted. That only an unused invitation is ever deleted is only tested.
+- A person who holds or serves a term, or a post that has one, is never removed, and isn't renamed without a new record of both names.
+- Corrections and these records never change, and tell only of what happened. Each has its real time and author, under the name that they had then.
 - The start day is the day on which it was set, and never changes. No town or term is entered without one.
-- Nobody is put down for a term that is within the rest period of another of theirs, before or after. This goes by the rest period at that moment, and by just the added days for someone who stays on. It leaves out a term that is being copied from the book. A rest ends on the same day of the month as the service did, that many months later. If the service ended with its month, or the later month is too short, the rest runs to that month's end.
-- No term or service is struck out or cut short without a new correction that says which of those happened, to whom, and any new last day. If a struck service wasn't the whole term, it gives its days. A struck term's correction covers its services. The exception is a service that its server or its holder gives up before it begins. A correction has the term's post, holder and days, and its real author under the name that they had then, and never tells of something that didn't happen.
-- Nobody corrects a term that they hold or serve any part of, or copies such a term from the book. Nobody names themselves to a term whose first day has passed. These go by whom their account is linked to.
-- No account is unlinked without a new record of whose it was, unless the account itself is deleted. That only an unused invitation is ever deleted is only tested.
-- A person who holds or serves a term, or a post that has one, is never removed, and isn't renamed without a new record of both names. These records and those of unlinking have their real author and time, never tell of something that didn't happen, and never change.
-- Each agreement on an open request is from an account that's still that person's.
-- An arrangement's term, stand-in and days never change, and nor does a correction.
-- Only a secretary or an admin changes the roll, the posts, the terms and the rest period. Only you save your contact details and choose the posts that you would cover, and nobody unlinks their own account.
 
-These are about changes, starting from an empty server. Rows from a backup or another release aren't checked again at a start.
+**Who may do what**
+- Only the secretary changes the roll, the posts, the terms and the rest period.
+- Only you save your contact details, and choose the posts that you would cover.
+- Nobody corrects a term that they hold or serve any part of, or copies such a term from the book. Nobody names themselves to a term whose first day has passed, or unlinks their own account.
 
-For what the server replies:
-- When an absent holder's term needs someone, they and the secretary get the list of candidates, and nobody else does. It has just the residents with an account who would cover the post. Each has the unbroken runs of just those uncovered days, from today on, on which they're free and rested, and is marked as free for all just if that's every one. It gives the last day that each served, which is today for someone who is serving, and puts first those who have gone longest without. Which obstacle is named, who knows the post, and the page's three groups are only tested. So is passing a person's own free days to their forms and their first screen.
-- When asking, offering or serving in person is accepted, it's for just the days that were chosen, and none of those has passed.
-- When a move is accepted, it's from the last day that the caller saw, to the one that they chose. That the page sends the day that it showed is only tested.
-- On the roll and on each person's screen, their credits are the terms in their own name that have ended with more than half of their counted days served. So standing in earns none, an empty term earns none, and one that was served throughout always does. Whether they're serving or resting, and when the rest ends, goes by the days that they served themselves.
-- A term's summary names its holder and everyone who served it, with their days, and every uncovered stretch from today on. It has the right counts of days served and days counted, and says whether that earned the credit. Until a term ends, its screen is told just how many more days would earn it, or that too few are left. Which terms each list has is only tested.
-- No reply or refusal depends on your phone or your city, unless it's to you, to a secretary, or to the other side of an arrangement that you agreed to and that still stands. NOTES.md says how long one stands. This says nothing of timing, or of a new route that tells whether you have saved any.
-- An arrangement's card is made, and its notes are read, only for its two sides and the secretary. That no other reply gives a request away is only tested.
+### About the server's replies
+**Who is free**
+- When an absent holder's term needs someone, just they and the secretary get the list of candidates. It has all of the residents with an account who would cover the post, and nobody else.
+- Each candidate has just the uncovered days, from today on, on which they're free and rested, and is marked as free for all just when that's every one.
+- Each has the last day that they served, which is today if they're serving. Those who have gone longest without serving come first.
+- Why someone isn't free, who knows the post, and the free days on a person's own forms and first screen are only tested.
 
-The proofs take the store's word for its rows, and the sign-in's for who is calling. They say nothing of a call that panics, which saves nothing.
+**The days that you chose**
+- When asking, offering or serving in person is accepted, it's for just the days that were chosen, and none of those has passed. That an approval puts the stand-in down for all of the agreed days that are left is only tested.
+- When a move is accepted, it's from the last day that the secretary's page sent as the present one, to the day that they chose.
+
+**Credit and rest**
+- On the roll and on a person's screen, their credits are the terms in their own name that have ended with more than half of their counted days served. Every day counts, except that a term that was under way on the start day leaves out the earlier days that nobody is down for. So standing in earns no credit, an empty term earns none, and one that was served throughout always does.
+- In the same two places, whether they're serving or resting goes by the days that they served themselves. The end of their rest is counted from the last day that they have served so far. That leaves out a part that's still to come, so between two parts of a term it's too early (REVIEWS.md).
+- A term's summary names its holder and everyone who serves it, with their days, and every uncovered stretch from today on. It has the right counts of days served and days counted, and says whether that earned the credit. Until the term ends, its screen is told just how many more days would earn it, or that too few are left.
+- The end of a rest on a term's screen or an arrangement's card, the day that someone is "serving through", and which terms each list has are only tested.
+
+**Privacy**
+- No reply or refusal gives away your phone or your city, except to you, to the secretary, and to the other side of an arrangement that you agreed to and that still stands. Asking or offering counts as agreeing, so the other side sees them before they answer. NOTES.md says how long an arrangement stands. This doesn't cover how long a reply takes, or a route that's added later to tell whether you have saved any.
+- Only its two sides and the secretary get an arrangement's card and its notes. That no other reply gives a request away is only tested.
+
+### Where the proofs stop
+They're about the server, so what the page sends and shows is only tested. They start from an empty server, and rows from a backup or another release aren't checked again at a start. They trust the store for its rows, and the sign-in for who is calling. They say nothing of a call that panics, which saves nothing.
 
 ## What's only tested
 - That a valid request or move is accepted, and the rest of NOTES.md's rules on terms and arrangements. src/seasons.tests plays months of random steps against a day-by-day model. In it days pass, people back out, move and change accounts, services are cut short, handovers are moved, and the rest period changes. Whoever a step affects has to be mailed, and the secretary has to get just the mail that's due.
