@@ -31,3 +31,36 @@ I saw each of these. None plainly breaks a rule, and most follow one, but each c
 9. **The naming form replaces a last day that was typed,** whenever the post or the first day is then changed. Type Jan 1 to Jun 30 and then choose Topil, and the last day becomes Dec 31, with no message. Once saved, a term can't end sooner.
 10. **A request can be stuck with no warning on its card.** If Ana moves back to town, Beto's still says "Waiting for the secretary", and Rosa learns why only when Approve is refused. If Beto is disabled before he answers, Ana's still says "Waiting for Beto".
 11. **A secretary can link the admin's account to anyone on the roll who has none.** Neither of them can then unlink it, so it takes a second admin.
+
+## 2027-01-09, second review, of commit 5799b79
+The code is the same as above, and so are the people and the first day. I looked where that review didn't.
+
+### What I tried
+- Data from the first release (480f94c) and the last (37b5e4c), opened by this one, with approvals, corrections, open requests, an unlinked account and a book term. Nothing was lost, and a mail that the first release had queued was sent.
+- A mail relay on the loopback address that refused one recipient, deferred one, and went down over a restart. Nobody else's mail was held up, and what was queued in the outage was sent.
+- The built page in Chromium: every screen in Spanish at phone width with long names, a time zone 20 hours ahead, double clicks on Approve, Back with a dialog open, cancelled edits, half-typed names, odd numbers and years, and searching and sorting with accents. With 1,200 people and 3,900 terms on a slowed processor, the four long screens each opened within 1.5 s.
+- Accounts: demoting, unlinking and disabling someone whose page is open, two admins demoting each other at once (25 rounds), and invitations that are repeated, withdrawn or 15 months old.
+- Not tried: a relay with TLS or a login, and backups, since `stet deploy` needs a tool that this toolchain lacks.
+
+### Bugs
+I found one new one, and it's small. I saw no lost data, no leak and no panic.
+
+1. **On a phone, the list of candidates cuts off its dates.**
+   - **Input:** Beto served in 2020. Dani is named to a term in 2028, and his service is struck out. Both would cover Topil. Ana opens her 2028 term in Spanish, 390 px wide.
+   - **Right answer:** "Sirvió por última vez en diciembre de 2020" for Beto, and "Tiene su propio nombramiento, hasta el 31 dic 2028" for Dani. The list goes by who served longest ago, so the year is what Ana needs. Those who are free for only some days do get the whole line.
+   - **What it did:** "Sirvió por última vez en diciembre d…" and "Tiene su propio nombramiento, hasta el 31 dic 2…". Beto's year is lost at 360 and 414 px too. In English, Dani's line loses its year at 360 and 390 px.
+
+**The first review's bug is in one more place.** With Beto approved for Jan 1 to Mar 31 and Jul 1 to Dec 31, 2028, the candidates for another term, in May and June 2028, have him "Resting through Mar 31, 2029". He rests through Dec 31, 2029.
+
+### For the owner to decide
+I saw each of these, and none is in the list above. The worst come first.
+
+1. **A secretary can sign a correction with another name, and leave no trace.** Rosa has no terms, so renaming her isn't listed. She renames herself "Admin", strikes out Beto's term, and takes her name back. The public list has just that one entry, by "Admin".
+2. **An unlinked account stays a secretary, and can then act on its owner's own terms.** Rosa lives abroad, and the admin unlinks her account and gives her a new one. She agrees with Beto from the new one and approves from the old, so the card has "Holder Rosa" and "Secretary Rosa". The old one also copied a term of hers from the book, which gave her a credit. The Unlink dialog doesn't say that the role stays.
+3. **A resident can undo a correction, and no secretary is told.** Beto leaves his post, and on Apr 1 Rosa cuts him short at Mar 31. He puts himself down in person for Apr 1 to Dec 31. Nobody is mailed, the term leaves Rosa's "Still to be covered", and he is credited. A holder abroad who did that would have set off a mail.
+4. **A secretary can drop her own coming service with no record.** Rosa is down in person for 2028. She marks herself as living abroad, gives the service up, and marks herself as in town again. Nothing is listed and nobody is mailed, though another resident would need a correction.
+5. **The book can't record a term that two people shared.** Beto served half of Ana's 2022 term and Cira the rest. The book takes one server for a term, so one of them is left out. Entering it as two halves gives Ana two credits.
+6. **An offer to a holder with no account reaches nobody.** Beto's first screen suggests Flor's term, though she has no account. He offers, and his card says "Waiting for Flor". Nobody is mailed, and Rosa's first screen doesn't show the offer, so nothing prompts her to invite Flor.
+7. **The secretary isn't mailed when an approved stand-in backs out,** even on the day before the term begins. Only the holder is.
+8. **An invitation that can't be sent looks as if it was.** Inviting florñ@example.com, through a relay that takes only ASCII addresses, succeeds and lists the account as invited. Only the server's log says that the mail was given up.
+9. **A new account inherits the posts that the old one ticked.** If an account was linked to Beto by mistake and ticked Topil, the real Beto is then shown as willing, and can be asked.
