@@ -1,10 +1,7 @@
 # Notes
 
 ## Open questions
-Each says what the app does until the assembly decides otherwise.
-
-1. **Should a stand-in stay on when a handover is moved?** The ticket says that whoever is down for the old last day does. But a stand-in would then serve days that neither they nor the holder had agreed to, and what was agreed never changes. So the term is moved, the stand-in's part and rest stay as they were, and they're mailed. The added days need someone, and the same two can arrange them as another part, with no rest in between. The alternative is for the assembly to rule that agreeing to a term's last day means agreeing to stay until the handover, whenever that is.
-2. **What if a holder who would stay on isn't free to?** They may serve another term on the added days, still be resting then, or have promised a term that they could no longer rest before. The rules below forbid each of those, so the move is refused with the reason, until the other service has been given up or corrected. The alternative is to move the term without them, and leave the added days uncovered.
+None.
 
 ## Rules that must always hold
 - Nobody serves two terms on the same day, and no term is served by two people on the same day.
@@ -93,7 +90,9 @@ Each says what the app does until the assembly decides otherwise.
 - A move is refused if the screen showed an outdated last day, or if the holder holds another term on any of the added days.
 - The term keeps its first day, its holder, its parts and its arrangements, open or approved, with the days that were agreed.
 - A holder who is down in person for the old last day stays on through the new one, wherever they live. It's one longer part, and their rest counts from its new end. They have to be free and rested for just the added days, and their requests for other terms close as if they had been put down for just those.
-- A stand-in who is down for the old last day doesn't stay on (question 1). The form says who will stay on, or that the added days will need someone.
+- If that holder isn't free and rested for the added days, the move is refused with the reason, until the service that's in the way has been given up or corrected.
+- A stand-in who is down for the old last day doesn't stay on, since nobody agreed to the added days. Their part and their rest stay as they were, and the same two can arrange the added days as another part, with no rest in between.
+- The form says who will stay on, or that the added days will need someone.
 - The added days count toward the credit, which waits for the new last day. So a move can leave a term short of a credit that it would have earned.
 - The correction gives both last days, under the term's days as they were. The holder, and a stand-in who is down for the old last day, are each mailed once about the move. A request that it closes has its own mail.
 

@@ -1,6 +1,6 @@
 # Standing In Back Home
 
-A web app for an Oaxacan town and its members abroad, in Spanish and English. The secretary enters the posts, the rest period and who has been named. Residents say which posts they would cover, and each absent holder sees who is free and rested. Both agree, the secretary approves, and the history shows who was named and who served. A term can be shared out in parts, among several stand-ins and the holder, and its handover can be moved to a later day. NOTES.md has the rules, and the questions that the assembly should settle.
+A web app for an Oaxacan town and its members abroad, in Spanish and English. The secretary enters the posts, the rest period and who has been named. Residents say which posts they would cover, and each absent holder sees who is free and rested. Both agree, the secretary approves, and the history shows who was named and who served. A term can be shared out in parts, among several stand-ins and the holder, and its handover can be moved to a later day. NOTES.md has the rules.
 
 ## Starting it
 
