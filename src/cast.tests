@@ -3,6 +3,7 @@ import calls { Edit, ExportCall, Seen }
 import time { Date }
 import server/scenarios { TestClient, wait }
 import ../share/calendar { Span, day, whole_year }
+import ../share/warning
 import ./account { joined, signed_in }
 import ./arrangements { Card }
 import ./arranging
@@ -158,15 +159,27 @@ pub fn Actor.backs_out(self, term_id: Str, id: Str) {
   @client.send(Server.arranging.back_out(Seen.of(@card(term_id, id).standing), ""))
 }
 
+// Sends a correction, and goes on if it's warned of. Returns the days in the warning, or else 0.
+pub fn Actor.insists(self, correction: fn(Int) -> ExportCall<()>) -> Int {
+  @client.send(correction(0)) catch e {
+    days = warning.days_in(e) else fail e
+    @client.send(correction(days))
+    return days
+  }
+
+  0
+}
+
 // Ends the term's first service on this day.
 pub fn Actor.cuts_short(self, term_id: Str, last: Date) {
-  @client.send(Server.corrections.cut_short(Seen.of(@term(term_id).stints[0]), last, "They left."))
+  seen = Seen.of(@term(term_id).stints[0])
+  _ = @insists(days => Server.corrections.cut_short(seen, last, "They left.", warned_of: days))
 }
 
 // The call that moves a term's last day, from a screen that this person opens now.
-pub fn Actor.moving(self, term_id: Str, last: Date) -> ExportCall<()> {
+pub fn Actor.moving(self, term_id: Str, last: Date, warned_of: Int = 0) -> ExportCall<()> {
   seen = Seen.of(corrections.Handover { term_id, last: @term(term_id).span.last })
-  Server.corrections.move_last_day(seen, last, "The fiesta was put off")
+  Server.corrections.move_last_day(seen, last, "The fiesta was put off", warned_of: warned_of)
 }
 
 pub fn Actor.moves(self, term_id: Str, last: Date) { @client.send(@moving(term_id, last)) }

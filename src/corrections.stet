@@ -10,6 +10,7 @@ import ./records { Amendment, Arrangement, Correction, Service, Signature, Term 
 import ./schedule
 import ./state { State }
 import ./terms { Stint }
+import ./warnings
 
 pub type Amended = records.Amended
 pub type Change = records.Change
@@ -53,7 +54,13 @@ export mutation cut_short(
   seen: Seen<Stint>,
   last: Date,
   reason: Reason,
+  warned_of: Int = 0,
 ) {
+  claim if succeeds {
+    (old db).services.row(seen.value.id) is some(was)
+      and warnings.was_warned(old db, db, was.term_id, calendar.today(tx.now), warned_of)
+  }
+
   service = service_to_correct(db, access.secretary(db, staff, tx), seen)
   if last < service.span.first or service.span.last <= last {
     fail calls.invalid("Choose a day of their service, before its last.", field: "last")
@@ -72,7 +79,13 @@ export mutation strike_service(
   edit tx: Tx,
   seen: Seen<Stint>,
   reason: Reason,
+  warned_of: Int = 0,
 ) {
+  claim if succeeds {
+    (old db).services.row(seen.value.id) is some(was)
+      and warnings.was_warned(old db, db, was.term_id, calendar.today(tx.now), warned_of)
+  }
+
   (id, service) = (seen.value.id, service_to_correct(db, access.secretary(db, staff, tx), seen))
   tell_stand_in(db, edit tx, service)
   db.services.remove(id)
@@ -116,12 +129,16 @@ export mutation move_last_day(
   seen: Seen<Handover>,
   last: Date,
   reason: Reason,
+  warned_of: Int = 0,
 ) {
   // It's from the day that the secretary saw, to just the one that they chose.
   claim if succeeds {
     (old db).terms.row(seen.value.term_id)?.span.last == seen.value.last
       and db.terms.row(seen.value.term_id)?.span.last == last
   }
+
+  spec added_count = time.days_between(seen.value.last, last)
+  claim if succeeds { added_count <= 90 or added_count == warned_of }
 
   (term_id, term) = (seen.value.term_id, access.term(db, seen.value.term_id))
   access.check_may_correct(db, access.secretary(db, staff, tx), term_id)
@@ -152,7 +169,12 @@ export mutation strike_term(
   edit tx: Tx,
   term_id: Text,
   reason: Reason,
+  warned_of: Int = 0,
 ) {
+  claim if succeeds {
+    warnings.was_warned(old db, db, term_id, calendar.today(tx.now), warned_of)
+  }
+
   access.check_may_correct(db, access.secretary(db, staff, tx), term_id)
   record(edit db, edit tx, term_id, :term_struck, reason)
   notices.tell_requests_end(db, edit tx, term_id)

@@ -354,6 +354,18 @@ pub fn PlainTown.replace_account(edit self, person: Int) {
 
 // ## Corrections
 
+// The number of days that whoever changed the town from `before` had to be warned of, or else 0.
+pub fn PlainTown.warning_since(self, before: PlainTown) -> Int {
+  for term, was in before.terms {
+    added = @terms[term].days.last - was.days.last
+    if added > 90 { return added }
+  }
+
+  before.services.sum(was => was.days.all().count(day => {
+    day < before.today and not @serves_on(was.server, day)
+  }))
+}
+
 pub fn PlainTown.cut_short(edit self, number: Int, last: Int) -> Bool {
   edit days = @services[number].days
   if not days.has(last) or last == days.last { return false }

@@ -1,7 +1,7 @@
 // Plays months of the town's life, with steps of every kind drawn at random, on both the server and
-// plain_town.tests. After each step, the two have to agree on whether it was allowed, and on what
-// people are shown, and whoever it affects has to have been mailed.
-import calls { CallError, Seen }
+// plain_town.tests. After each step, the two have to agree on whether it was allowed, on what it
+// warned of and on what people are shown, and whoever it affects has to have been mailed.
+import calls { CallError, ExportCall, Seen }
 import random
 import server/scenarios { Checkpoint, becomes_true, checkpoint, wait }
 import ../share/calendar { Span }
@@ -55,6 +55,7 @@ type Season {
   term_ids: List<Text> = [],
   deal_ids: List<Text> = [],
   caller: Int? = none,  // who took the last step, unless it was the secretary
+  warned_of: Int = 0,   // the days in the last step's warning
 }
 
 fn Season.new(seed: Int) -> Season {
@@ -96,6 +97,11 @@ fn attempt<T>(call: fn() -> T fails CallError) -> T? {
     expect e.kind is :invalid | :forbidden
     return none
   }
+}
+
+fn Season.correct(edit self, correction: fn(Int) -> ExportCall<()>) -> ()? {
+  @warned_of = try attempt(() => @rosa.insists(correction))
+  ()
 }
 
 // ## Drawing what a step is about
@@ -167,6 +173,7 @@ fn Season.a_part(edit self, term: Int) -> Days {
 // take it on.
 fn Season.take(edit self, step: Step) -> (Bool, Bool)? {
   @caller = none
+  @warned_of = 0
   match step {
     :name_holder | :copy_book => @add_term(step)
     :propose | :serve | :strike_term => @act_on_term(step)
@@ -215,7 +222,7 @@ fn Season.act_on_term(edit self, step: Step) -> (Bool, Bool)? {
     try (if step is :strike_term and @coin() { @one_of(@live_terms(), agreed) } else { @a_term() })
   (id, holder) = (copy @term_ids[term], copy @actors[@model.terms[term].holder])
   if step is :strike_term {
-    sent = attempt(() => @rosa.client.send(Server.corrections.strike_term(id, "A slip")))
+    sent = @correct(days => Server.corrections.strike_term(id, "A slip", warned_of: days))
     return (@model.strike_term(term), sent is not none)
   }
 
@@ -251,8 +258,9 @@ fn Season.move_a_handover(edit self) -> (Bool, Bool)? {
   })
 
   term = try (if @coin() { @a_term() } else { @one_of(all, served_to_the_end) })
-  last = @model.terms[term].days.last - 1 + @rng.below(20)
-  sent = attempt(() => @rosa.moves(@term_ids[term], date_of(last)))
+  added = if @rng.below(6) == 0 { 90 + @rng.below(3) } else { @rng.below(20) - 1 }
+  (rosa, id, last) = (copy @rosa, copy @term_ids[term], @model.terms[term].days.last + added)
+  sent = @correct(days => rosa.moving(id, date_of(last), warned_of: days))
   (@model.move_last_day(term, last), sent is not none)
 }
 
@@ -291,7 +299,7 @@ fn Season.act_on_deal(edit self, step: Step) -> (Bool, Bool)? {
 
 fn Season.act_on_service(edit self, step: Step) -> (Bool, Bool)? {
   (number, stint) = try @a_service()
-  service = copy @model.services[number]
+  (service, seen) = (copy @model.services[number], Seen.of(stint))
   if step is :step_back { @caller = service.server }
   last = service.days.first - 1 + @rng.below(service.days.last - service.days.first + 2)
   (is_allowed, sent) = match step {
@@ -301,13 +309,11 @@ fn Season.act_on_service(edit self, step: Step) -> (Bool, Bool)? {
     )
     :cut_short => (
       @model.cut_short(number, last),
-      attempt(
-        () => @rosa.client.send(Server.corrections.cut_short(Seen.of(stint), date_of(last), "Ill"))
-      ),
+      @correct(days => Server.corrections.cut_short(seen, date_of(last), "Ill", warned_of: days)),
     )
     else => (
       @model.strike_service(number),
-      attempt(() => @rosa.client.send(Server.corrections.strike_service(Seen.of(stint), "Ill"))),
+      @correct(days => Server.corrections.strike_service(seen, "Ill", warned_of: days)),
     )
   }
 
@@ -433,16 +439,19 @@ fn Season.expect_mail(self, before: PlainTown, since: Checkpoint) {
   expect since.outgoing_calls("MAIL rosa@example.com").size == due
 }
 
-// Returns each step that was taken and whether it was allowed, and the town at the end.
-fn play_season(seed: Int, step_count: Int) -> (List<(Step, Bool)>, PlainTown) {
-  var season = Season(seed), taken = List<(Step, Bool)>()
+// Returns each step that was taken and whether it was allowed, the kinds that were warned of, and
+// the town at the end.
+fn play_season(seed: Int, step_count: Int) -> (List<(Step, Bool)>, Set<Step>, PlainTown) {
+  var season = Season(seed), taken = List<(Step, Bool)>(), warned = Set<Step>()
   deck = Step.all.flat_map(step => List.filled(step.weight, step))
   for _ in 0..step_count {
     step = deck[season.rng.below(deck.size)]
     (before, since) = (copy season.model, checkpoint())
     (by_model, by_server) = season.take(step) else continue
     expect (step, by_server) == (step, by_model)
+    expect (step, season.warned_of) == (step, season.model.warning_since(before))
     taken.push((step, by_model))
+    if season.warned_of > 0 { warned.add(step) }
     if step is not :let_days_pass { season.expect_mail(before, since) }
     if by_model and step is :approve | :serve | :name_holder | :move_last_day {
       season.compare_requests(before)
@@ -464,7 +473,7 @@ fn play_season(seed: Int, step_count: Int) -> (List<(Step, Bool)>, PlainTown) {
     }
   }
 
-  (taken, season.model)
+  (taken, warned, season.model)
 }
 
 test "as days pass and plans change, the server agrees with the model" (seed: u32) with scenarios {
@@ -475,10 +484,12 @@ test "as days pass and plans change, the server agrees with the model" (seed: u3
 test "a long season has every kind of step, both accepted and refused" with scenarios {
   set_time_limit(5m)
   play(() => {
-    (taken, town) = play_season(4, 700)
+    (taken, warned, town) = play_season(4, 700)
     endings = town.deals.filter_map(deal => deal.ending)
     expect endings.has(:superseded) and endings.has(:not_free)
     expect Step.all.filter(step => not taken.has((step, true))) == []
     expect Step.all.filter(step => step.may_be_refused and not taken.has((step, false))) == []
+    expect Step.all.filter(step => warned.has(step))
+      == [:cut_short, :strike_service, :strike_term, :move_last_day]
   })
 }
