@@ -19,6 +19,7 @@ None.
 - Only the secretary changes the roll, the posts, the terms and the rest period.
 - Only you say which posts you would cover, and how to reach you.
 - No term or service is struck out or cut short without a public correction that says what was changed, unless one side backs out before the service begins. A correction tells only of what happened, and is never changed.
+- No day that has already been served is taken away without a warning.
 - No term's last day changes without a public correction that gives both days.
 - Moving a handover takes no day from anyone's service.
 - No account in use is unlinked, and no name in the history changes, without a public record.
@@ -84,6 +85,12 @@ None.
 - A correction and an approval keep the name that their secretary had on the day, whatever becomes of that account. One that an older release saved without a name keeps the one that it showed at the upgrade.
 - A term with an approved stand-in can't be struck out until their service has been.
 - People are emailed, in Spanish and English, when they're named, when it's their turn to answer, and when an arrangement or a term of theirs is decided or corrected. The holder and the server of a term that's copied from the book are mailed once each. An email names nobody, and at most the post.
+
+### Warnings
+- A correction can't be undone. The page says so, and asks once more, before one that takes away served days from before today, and before a move that adds more than 90 days. It gives the number of those days. Other corrections have no second step.
+- Canceling records nothing, and keeps what was typed.
+- The days are counted when the correction is sent. If their number has changed by the time that it's confirmed, as it may overnight, the page asks again.
+- A correction that would be refused gives its reason, with no warning first.
 
 ### Moving a handover
 - The secretary can move the last day of a term that hasn't ended to a later one, with a reason. It's a correction, so it isn't for a term that they hold or serve. A first day is never moved, and a term never ends sooner.

@@ -2,6 +2,8 @@
 
 A web app for an Oaxacan town and its members abroad, in Spanish and English. The secretary enters the posts, the rest period and who has been named. Residents say which posts they would cover, and each absent holder sees who is free and rested. Both agree, the secretary approves, and the history shows who was named and who served. A term can be shared out in parts, among several stand-ins and the holder, and its handover can be moved to a later day. NOTES.md has the rules.
 
+**There's no undo for a correction.** Served days that are struck out or cut off may be gone for good, along with the credit that they earned, and a last day can't be moved back. The page asks once more before it takes away served days, or adds more than 90.
+
 ## Starting it
 
     ADMIN_EMAIL=you@example.com ADMIN_PASSWORD=… stet run --watch
@@ -53,6 +55,9 @@ These also hold for any kind of change that's added later.
 **The days that you chose**
 - When asking, offering or serving in person is accepted, it's for just the days that were chosen, and none of those has passed. That an approval puts the stand-in down for all of the agreed days that are left is only tested.
 - When a move is accepted, it's from the last day that the secretary's page sent as the present one, to the day that they chose.
+
+**Warnings**
+- Cutting a service short, or striking out a service or a term, takes away days from before today only if the call gives just their number. A move adds more than 90 days only if it gives theirs. That the page first shows the secretary that number, and that other corrections need no second step, are only tested.
 
 **Credit and rest**
 - On the roll and on a person's screen, their credits are the terms in their own name that have ended with more than half of their counted days served. Every day counts, except that a term that was under way on the start day leaves out the earlier days that nobody is down for. So standing in earns no credit, an empty term earns none, and one that was served throughout always does.

@@ -39,6 +39,16 @@ pub fn Span.from(self, day: Date) -> Span? {
   Span { first: if day < @first { @first } else { day }, last: @last }
 }
 
+// The days of it that come before `day`.
+pub fn Span.before(self, day: Date) -> Span? {
+  claim every other: Date {
+    (result is some(days) and days.has(other)) == (@has(other) and other < day)
+  }
+
+  if day <= @first { return none }
+  Span { first: @first, last: min(@last, day.plus_days(-1) else panic("a day comes before it")) }
+}
+
 // The days that come after `day`, through `last`.
 pub fn days_after(day: Date, last: Date) -> Span? {
   claim (result is none) == (last <= day)

@@ -1,18 +1,16 @@
 // How the server tells the page that a correction needs a second step, and over how many days.
 import calls { CallError }
 
-const code = "needs_warning"
+// The days are in the code, since the page isn't given a message's values. Only a page from an
+// older release shows the message.
+const prefix = "warn_of:"
 
 pub fn refusal(days: Int) -> CallError {
-  calls.invalid(`This affects {days} days and can't be undone, so it has to be confirmed.`)
-    .with_value("days", "{days}")
-    .with_code(code)
+  calls.invalid("This correction has to be confirmed. Reload the page, and try again.")
+    .with_code("{prefix}{days}")
 }
 
 // It's none for any other refusal.
-pub fn days_in(error: CallError) -> Int? {
-  if error.code != code { return none }
-  (try (try error.message_template()).values.first()).1.to_int()
-}
+pub fn days_in(error: CallError) -> Int? { error.code?.strip_prefix(prefix)?.to_int() }
 
 expect days_in(refusal(274)) == 274 and days_in(calls.invalid("No.")) is none

@@ -70,6 +70,13 @@ export mutation cut_short(
   tell_stand_in(db, edit tx, service)
   db.services.put(seen.value.id, Service { ..service, span })
   record(edit db, edit tx, service.term_id, :cut_short(db.name_of(service.server_id), last), reason)
+  taken = calendar.days_after(last, service.span.last) else panic("it ends sooner")
+  warnings.check_taking(
+    access.term(db, service.term_id),
+    [taken],
+    calendar.today(tx.now),
+    warned_of,
+  )
 }
 
 // For someone who never served, or won't. They need no rest for it.
@@ -93,15 +100,15 @@ export mutation strike_service(
     db.arrangements.put(id, Arrangement { ..arrangement, ending: :by_secretary })
   }
 
-  server = db.name_of(service.server_id)
-  is_whole = service.span == access.term(db, service.term_id).span
-  change: Change = if is_whole {
+  (server, term) = (db.name_of(service.server_id), access.term(db, service.term_id))
+  change: Change = if service.span == term.span {
     :service_struck(server)
   } else {
     :part_struck(server, service.span)
   }
 
   record(edit db, edit tx, service.term_id, change, reason)
+  warnings.check_taking(term, [service.span], calendar.today(tx.now), warned_of)
 }
 
 // `record` tells the holder.
@@ -149,6 +156,13 @@ export mutation move_last_day(
   schedule.check_holds_no_term(db, term.holder_id, added)
   record(edit db, edit tx, term_id, :moved(term.span.last, last), reason)
   db.terms.put(term_id, Term { ..term, span: Span { ..term.span, last } })
+  keep_on(edit db, edit tx, term_id, term, added)
+  warnings.check_adding(added, warned_of)
+}
+
+// Keeps on a holder who is down for the last day that `term` had.
+fn keep_on(edit db: State, edit tx: Tx, term_id: Str, term: Term, added: Span) {
+  proved require time.days_between(term.span.last, added.first) == 1
 
   (id, service) =
     db.services_in(term_id).first_where(row => row.1.span.last == term.span.last) else return
@@ -176,6 +190,7 @@ export mutation strike_term(
   }
 
   access.check_may_correct(db, access.secretary(db, staff, tx), term_id)
+  (term, taken) = (access.term(db, term_id), db.services_in(term_id).map(row => row.1.span))
   record(edit db, edit tx, term_id, :term_struck, reason)
   notices.tell_requests_end(db, edit tx, term_id)
   for (_, service) in db.services_in(term_id) { tell_stand_in(db, edit tx, service) }
@@ -183,10 +198,23 @@ export mutation strike_term(
   remove_services(edit db, term_id)
   db.homecomings.remove(term_id)
   db.terms.remove(term_id)
+  prove every day: Date {
+    taken.any(span => span.has(day)) == warnings.is_taken(old db, db, day)
+  }
+
+  warnings.check_taking(term, taken, calendar.today(tx.now), warned_of)
 }
 
 fn remove_services(edit db: State, term_id: Str) {
   claim every key: Text { db.services.row(key)?.term_id != term_id }
+  claim every key: Text {
+    db.services.row(key)
+      == if (old db).services.row(key)?.term_id == term_id {
+        none
+      } else {
+        (old db).services.row(key)
+      }
+  }
 
   services = db.services_in(term_id)
   for done, (id, _) in services {

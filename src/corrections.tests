@@ -126,8 +126,11 @@ test "a secretary can't copy or correct a term that she held or served, and the 
 
     expect rosa.cuts_short(term, day("2026-06-30")) fails e and needs_another(e)
     admin.cuts_short(term, day("2026-06-30"))
-    striking_service =
-      Server.corrections.strike_service(Seen.of(rosa.term(term).stints[0]), "A slip")
+    striking_service = Server.corrections.strike_service(
+      Seen.of(rosa.term(term).stints[0]),
+      "A slip",
+      warned_of: 181,
+    )
     strikes = [striking_service, Server.corrections.strike_term(term, "A slip")]
     for strike in strikes { expect rosa.client.send(strike) fails e and needs_another(e) }
     for strike in strikes { admin.client.send(strike) }

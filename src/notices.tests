@@ -140,7 +140,7 @@ test "a stand-in from the book is told when their service goes with its term" {
     Cast { rosa, ana, beto, topil, .. } = Cast()
     term = copy_from_book(rosa, ana, beto, topil, whole_year(2026))
     since = checkpoint()
-    rosa.client.send(Server.corrections.strike_term(term, "The wrong year"))
+    rosa.client.send(Server.corrections.strike_term(term, "The wrong year", warned_of: 365))
     expect mailed(since) == ["ana", "beto"]
   })
 }

@@ -361,9 +361,8 @@ pub fn PlainTown.warning_since(self, before: PlainTown) -> Int {
     if added > 90 { return added }
   }
 
-  before.services.sum(was => was.days.all().count(day => {
-    day < before.today and not @serves_on(was.server, day)
-  }))
+  before.services.sum(was => was.days.all()
+    .count(day => { day < before.today and not @serves_on(was.server, day) }))
 }
 
 pub fn PlainTown.cut_short(edit self, number: Int, last: Int) -> Bool {

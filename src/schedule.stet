@@ -257,6 +257,17 @@ pub fn extend_service(edit db: State, id: Str, service: Service, added: Span) {
     }
   }
 
+  // And it leaves them a rest on either side.
+  claim if succeeds {
+    every key: Text {
+      if (old db).services.row(key) is some(other)
+          and other.server_id == service.server_id
+          and other.term_id != service.term_id {
+        calendar.leave_a_rest(other.span, added, db.rest_months())
+      }
+    }
+  }
+
   check_is_free(db, service.server_id, service.term_id, added)
   check_term_has_room(db, Service { ..service, span: added })
   db.services.put(id, Service { ..service, span: Span { ..service.span, last: added.last } })

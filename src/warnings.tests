@@ -11,7 +11,7 @@ import ./sharing { anas_term, in_2028 }
 
 with scenarios, test_tabs
 
-const warning = "dialog:not(.form-dialog)"
+const second_step = "dialog:not(.form-dialog)"
 
 fn record(office: BrowserTab, button: Str, fields: [(Str, Str)] = []) {
   office.click(button)
@@ -21,12 +21,14 @@ fn record(office: BrowserTab, button: Str, fields: [(Str, Str)] = []) {
 }
 
 fn warns_of(office: BrowserTab, days: Str) -> Bool {
-  office.count(css(warning)) == 1
-    and office.has_text(css(warning), days)
-    and office.has_text(css(warning), "A correction can't be undone.")
+  office.count(css(second_step)) == 1
+    and office.has_text(css(second_step), days)
+    and office.has_text(css(second_step), "A correction can't be undone.")
 }
 
-fn answer(office: BrowserTab, button: Str) { office.click(css("{warning} button", text: button)) }
+fn answer(office: BrowserTab, button: Str) {
+  office.click(css("{second_step} button", text: button))
+}
 
 fn corrections_made(someone: Actor) -> Int { someone.client.send(Server.corrections.list()).size }
 
@@ -121,6 +123,33 @@ test "a page that was left open overnight warns of the days as they are now" {
   })
 }
 
+test "a correction that was confirmed is recorded once, whatever the network does" {
+  play(() => {
+    Cast { rosa, ana, beto, topil, .. } = Cast()
+    term = copy_from_book(rosa, ana, beto, topil, whole_year(2020))
+    office = rosa.client.open_tab("/terms/{term}")
+    record(office, "Beto stops early", [("Their last day", "2020-06-30")])
+    office.set_network(each(:lost_request(1), :lost_reply(1), :repeat(5s)))
+    answer(office, "Record it anyway")
+    wait(45s)
+    expect office.count(css("dialog")) == 0 and corrections_made(ana) == 1
+  })
+}
+
+test "pressing Enter twice doesn't confirm a correction" {
+  play(() => {
+    Cast { rosa, beto, topil, .. } = Cast()
+    office = rosa.client.open_tab("/terms/{name_for(rosa, beto, topil, 2028)}")
+    office.click("Move the last day")
+    office.type("Reason", "A slip")
+    office.type("The new last day", "2092-01-15")
+    office.press_in("Record the correction", "enter")
+    expect warns_of(office, "23,025 days")
+    office.press("enter")
+    expect corrections_made(rosa) == 0
+  })
+}
+
 test "a correction that would be refused gives its reason, and no warning" {
   play(() => {
     Cast { rosa, ana, beto, cira, topil } = Cast()
@@ -135,7 +164,7 @@ test "a correction that would be refused gives its reason, and no warning" {
     moving = rosa.client.open_tab("/terms/{ciras}")
     record(moving, "Move the last day", [("The new last day", "2029-12-31")])
     expect moving.has_text(css("dialog"), "Cira has promised another term")
-    expect striking.count(css(warning)) + moving.count(css(warning)) == 0
+    expect striking.count(css(second_step)) + moving.count(css(second_step)) == 0
   })
 }
 
@@ -155,9 +184,9 @@ test "the warnings can be read in Spanish" {
     ] {
       office.type("Motivo", "Un error")
       office.click("Registrar la corrección")
-      expect office.has_text(css(warning), question)
-      expect office.has_text(css(warning), "Una corrección no se puede deshacer.")
-      expect office.texts(css("{warning} button")) == ["Cancelar", "Registrarla de todos modos"]
+      expect office.has_text(css(second_step), question)
+      expect office.has_text(css(second_step), "Una corrección no se puede deshacer.")
+      expect office.texts(css("{second_step} button")) == ["Cancelar", "Registrarla de todos modos"]
       answer(office, "Registrarla de todos modos")
     }
 

@@ -7,6 +7,7 @@
   "add_title: Add a person": "Agregar a una persona",
   "add_title: Add a post": "Agregar un cargo",
   "added: {name} is on the roll.": "{name} ya está en el padrón.",
+  "adds: Add {count, number} days to this term?": "¿Agregar {count, number} días a este periodo?",
   "admin: Admin": "Administración",
   "again: Sign in again": "Vuelve a entrar",
   "agree: Agree": "Aceptar",
@@ -96,6 +97,7 @@
   "gets_credit: Gets the credit when the term ends, if more than half of it was served.": "El cargo le contará al terminar el periodo, si se sirvió más de la mitad.",
   "give_up: Give up {days}": "Ceder {days}",
   "go_home: Go to the first page": "Ir al inicio",
+  "go_on: Record it anyway": "Registrarla de todos modos",
   "held: Named to": "Nombramientos",
   "hello: Hello, {name}": "Hola, {name}",
   "history: History": "Historial",
@@ -160,6 +162,7 @@
   "no_posts: No posts have been entered yet.": "Aún no se anota ningún cargo.",
   "no_rest_yet: The rest period hasn''t been entered yet.": "Aún no se anota el tiempo de descanso.",
   "no_terms: Nobody has been named to a coming term.": "No hay nombramientos para los próximos periodos.",
+  "no_undo: A correction can''t be undone.": "Una corrección no se puede deshacer.",
   "nobody: Nobody": "Nadie",
   "nobody: Nobody is on the roll yet.": "Aún no hay nadie en el padrón.",
   "nobody_free: None of the residents who would cover this post is free and rested for all of the days. The others can see the term, and may still offer.": "Nadie de quienes cubrirían este cargo está libre y descansado para todas las fechas. Los demás pueden ver el periodo y todavía pueden ofrecerse.",
@@ -289,6 +292,7 @@
   "table_sort_rank: {column}, sort {rank, number}": "{column}, orden {rank, number}",
   "table_unsorted: Default order": "Orden habitual",
   "table_yes: Yes": "Sí",
+  "takes_away: Take away {count, plural, one {# day that has} other {# days that have}} been served?": "¿Quitar {count, plural, one {# día que ya se sirvió} other {# días que ya se sirvieron}}?",
   "term: Term": "Periodo",
   "term_months: Months in a term": "Meses que dura",
   "term_struck: The term was struck out.": "Se anuló el periodo.",
@@ -413,6 +417,7 @@
   "text: This browser is too old for this page, so parts of it may not work.": "Este navegador es muy antiguo, así que algunas partes de la página pueden fallar.",
   "text: This changed to “{text}” while you were editing.": "Esto cambió a «{text}» mientras lo editabas.",
   "text: This changed while you were editing.": "Esto cambió mientras lo editabas.",
+  "text: This correction has to be confirmed. Reload the page, and try again.": "Hay que confirmar esta corrección. Vuelve a cargar la página e inténtalo de nuevo.",
   "text: This form hasn't finished loading. Please try again.": "El formulario no ha terminado de cargar. Inténtalo de nuevo.",
   "text: This is required.": "Este dato es obligatorio.",
   "text: This isn't valid.": "Esto no es válido.",

@@ -3,7 +3,9 @@ import calls
 import messages
 import router
 import time { Date }
-import ../../src/corrections { Handover }
+import widgets/dialog
+import ../../share/warning
+import ../../src/corrections { Handover, Reason }
 import ../../src/terms { Stint, Summary }
 import ./layout { Field }
 import ./parts { FormButtons, FormDialog, MessageField }
@@ -23,6 +25,10 @@ table Say                    | text: Literal? {
   last_day                   | `Their last day`
   reason                     | `Reason`
   record                     | `Record the correction`
+  takes_away(count: Int)     | `Take away {count, plural, one {# day that has} other {# days that have}} been served?`
+  adds(count: Int)           | `Add {count, number} days to this term?`
+  no_undo                    | `A correction can''t be undone.`
+  go_on                      | `Record it anyway`
 }
 
 Say is translated
@@ -62,16 +68,39 @@ fn label(term: Summary, stint: Stint) -> Text {
   "{stint.server.name} ({parts.span_text(stint.span)})"
 }
 
+// Sends a correction, and asks first if the server says to. The server counts the days, since this
+// page may have been open for long. Returns whether it was recorded.
+fn records(question: fn(Int) -> Say, send: fn(Int) fails calls.CallError) -> Bool {
+  var warned_of = 0
+  loop {
+    await send(warned_of) catch e {
+      warned_of = warning.days_in(e) else fail e
+      goes_on = await dialog.confirm(
+        say(question(warned_of)),
+        detail: say(:no_undo),
+        accept: say(:go_on),
+        is_destructive: true,
+      )
+      if goes_on { continue }
+      return false
+    }
+
+    return true
+  }
+}
+
 view CutShortDialog(stint: Stint, on.close) {
   live decision = calls.deciding_on(stint)
 
+  fn submit(last: Date, reason: Reason) -> Bool {
+    await records(
+      days => :takes_away(days),
+      days => await Server.corrections.cut_short(@decision.seen, last, reason, warned_of: days),
+    )
+  }
+
   <FormDialog title={say(:cut_short(stint.server.name))} on.close={on.close()}>
-    <form
-      on.submit={
-        await Server.corrections.cut_short(@decision.seen, form)
-        on.close()
-      }
-    >
+    <form on.submit={if await submit(form) { on.close() }}>
       <Field
         label={say(:last_day)}
         hint={parts.span_text(stint.span)}
@@ -87,13 +116,15 @@ view CutShortDialog(stint: Stint, on.close) {
 view StrikeServiceDialog(stint: Stint, name: Text, on.close) {
   live decision = calls.deciding_on(stint)
 
+  fn submit(reason: Reason) -> Bool {
+    await records(
+      days => :takes_away(days),
+      days => await Server.corrections.strike_service(@decision.seen, reason, warned_of: days),
+    )
+  }
+
   <FormDialog title={say(:strike_service(name))} on.close={on.close()}>
-    <form
-      on.submit={
-        await Server.corrections.strike_service(@decision.seen, form)
-        on.close()
-      }
-    >
+    <form on.submit={if await submit(form) { on.close() }}>
       <ReasonAndButtons on.cancel={on.close()}/>
     </form>
   </FormDialog>
@@ -102,14 +133,16 @@ view StrikeServiceDialog(stint: Stint, name: Text, on.close) {
 view MoveDialog(term: Summary, on.close) {
   live decision = calls.deciding_on(Handover { term_id: term.id, last: term.span.last })
 
+  fn submit(last: Date, reason: Reason) -> Bool {
+    await records(
+      days => :adds(days),
+      days => await Server.corrections.move_last_day(@decision.seen, last, reason, warned_of: days),
+    )
+  }
+
   <FormDialog title={say(:move_last_day)} on.close={on.close()}>
     <p>{say(who_stays(term))}</p>
-    <form
-      on.submit={
-        await Server.corrections.move_last_day(@decision.seen, form)
-        on.close()
-      }
-    >
+    <form on.submit={if await submit(form) { on.close() }}>
       <Field
         label={say(:new_last_day)}
         hint={say(:ends_on(term.span.last))}
@@ -132,13 +165,15 @@ fn who_stays(term: Summary) -> Say {
 }
 
 view StrikeTermDialog(term_id: Text, on.close) {
+  fn submit(reason: Reason) -> Bool {
+    await records(
+      days => :takes_away(days),
+      days => await Server.corrections.strike_term(term_id, reason, warned_of: days),
+    )
+  }
+
   <FormDialog title={say(:strike_term)} on.close={on.close()}>
-    <form
-      on.submit={
-        await Server.corrections.strike_term(term_id, form)
-        router.replace("/terms")
-      }
-    >
+    <form on.submit={if await submit(form) { router.replace("/terms") }}>
       <ReasonAndButtons on.cancel={on.close()}/>
     </form>
   </FormDialog>
