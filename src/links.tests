@@ -1,8 +1,9 @@
 import calls { Seen }
-import test_tabs { css }
+import test_tabs { becomes_true, css, in_row }
 import server/scenarios { checkpoint, wait }
+import ../share/calendar { whole_year }
 import ./account { joined, mailed_code, signed_in }
-import ./cast { Cast, both_agree, name_for, replace_account }
+import ./cast { Cast, both_agree, copy_from_book, move_home, name_for, replace_account, the_admin }
 import ./main { play }
 import ./notices { mailed }
 import ./people { id_of, invited }
@@ -150,5 +151,56 @@ test "a character that can't be seen doesn't make a name another one" {
     name = each("{unseen}José Luna", "José {unseen} Luna", "José Lu{unseen}na")
     expect admin.send(Server.roll.add(Details { name, home: :in_town })) fails e
       and e.field == "name"
+  })
+}
+
+// ## Roles
+
+test "a secretary's old account can't approve what she agreed to from her new one" with test_tabs {
+  play(() => {
+    (Cast { rosa, beto, topil, .. }, admin) = (Cast(), the_admin())
+    move_home(rosa, :abroad)
+    term = name_for(admin, rosa, topil, 2028)
+    (tab, old_account) = (rosa.client.open_tab("/roll"), copy rosa)
+    id = both_agree(replace_account(admin, rosa, "second"), beto, term)
+
+    expect old_account.approves(id) fails e and e.kind is :forbidden
+    expect copy_from_book(old_account, rosa, rosa, topil, whole_year(2020)) fails e
+      and e.kind is :forbidden
+    expect old_account.client.send(Server.roll.list()) fails e and e.code == "waiting"
+    expect becomes_true(30s, () => tab.is_visible("You've joined"))
+    expect admin.client.open_tab("/").texts(css(".newcomers small")) == ["rosa@example.com"]
+    admin.approves(id)
+    expect beto.servers_of(term) == ["Beto"]
+  })
+}
+
+test "enabling or linking an account again doesn't bring its role back, and an admin can" {
+  play(() => {
+    (Cast { rosa, .. }, admin) = (Cast(), signed_in("admin"))
+    for is_disabled in [true, false] {
+      admin.send(Server.people.set_disabled(rosa.account_id, is_disabled))
+    }
+
+    back = signed_in("Rosa")
+    expect back.send(Server.roll.list()) fails e and e.code == "waiting"
+    admin.send(Server.links.let_in(rosa.account_id, rosa.id))
+    expect not back.send(Server.account.me()).is_secretary
+    admin.send(Server.people.set_role(rosa.account_id, :secretary))
+    expect back.send(Server.account.me()).is_secretary
+  })
+}
+
+test "the dialogs for unlinking and disabling say that the role goes" with test_tabs {
+  play(() => {
+    _ = invited("rosa", :secretary)
+    (language, button, words) = each(
+      ("en", "Unlink", "loses any role of secretary or admin"),
+      ("en", "Disable", "loses any role of secretary or admin"),
+      ("es", "Desvincular", "pierde cualquier función de secretaría o de administración"),
+    )
+    office = signed_in("admin").open_tab("/people?lang={language}")
+    office.click(in_row("rosa@example.com", button))
+    expect office.has_text(css("dialog"), words)
   })
 }
