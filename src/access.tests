@@ -142,6 +142,8 @@ fn set_up_users(name: Str) -> Customer {
   ((clerk, _), (leaver, leaver_id)) =
     (invited("clerk-{name}", :secretary), invited("left-{name}", :secretary))
   admin.send(Server.people.set_disabled(leaver_id, true))
+  (unlinked, unlinked_id) = invited("unlinked-{name}", :admin)
+  admin.send(Server.links.unlink(unlinked_id))
   Customer {
     people: members_with_terms(name),
     staff: [copy admin, copy clerk],
@@ -150,6 +152,7 @@ fn set_up_users(name: Str) -> Customer {
       (signed_out, "/_calls/account/me"),
       (newcomer, not_for_newcomers),
       (leaver, not_for_newcomers),
+      (unlinked, not_for_newcomers),
       (clerk, only_for_admins),
     ],
   }

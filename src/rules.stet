@@ -1,6 +1,8 @@
 // The rules about who may change what. `State.rules` applies them to every change, and each
 // compares the State before it with the State after it.
 import time { Date }
+import server/members { Members }
+import ./roles { Role }
 import ./state { State }
 
 pub fn only_own_name(before: State, after: State, account_id: Str) -> Bool {
@@ -26,6 +28,14 @@ pub fn start_day_is_fixed(before: State, after: State, today: Date) -> Bool {
 
 pub fn keeps_own_link(before: State, after: State, account_id: Str) -> Bool {
   after.links.all_changes(before.links, (id, old_link, _) => id != account_id or old_link is none)
+}
+
+// The rules about a secretary's own terms go by their link, so wouldn't hold for such an account.
+pub fn unlinked_accounts_keep_no_role(before: State, after: State, accounts: Members) -> Bool {
+  after.links.all_changes(before.links, (account_id, was, _) => {
+    account = accounts.get(account_id) else return true
+    was is none or account.role < Role.secretary.rank()
+  })
 }
 
 pub fn nobody_names_themselves_late(

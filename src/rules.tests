@@ -4,7 +4,7 @@ import server/private_rows { Private }
 import server/saved_state
 import ../share/calendar { day, span, whole_year }
 import ./records { Contact, Person, Post, Service, Term, Town }
-import ./roles { Role }
+import ./state { database }
 
 // Ana lives abroad. Beto, Cira and the secretary live in town. Each has the same id on the roll as
 // their account has, and that is their name too. Ana and Beto hold terms in 2028, when he serves
@@ -95,6 +95,20 @@ test "only the secretary changes the roll, or says whose an account is" {
 test "nobody unlinks their own account" {
   expect refusal("sec", db => db.links.remove("ana")) == ""
   expect refusal("sec", db => db.links.remove("sec")).contains("their own account")
+}
+
+test "an account that's unlinked or handed on keeps no role" {
+  var tx = saved_state.fake_tx("sec", Moment.epoch())
+  id = members.add_account(edit tx, "dani", members.no_password(), database).to_member().id
+  role = each(Role.all)
+  members.set_role(edit tx, id, role.rank(), members.allowed_by_app(), database)
+  var linked = sample()
+  linked.links.put(id, "dani")
+  expect unlinked_accounts_keep_no_role(sample(), linked, tx.members)
+
+  var after = copy linked
+  if each(true, false) { after.links.remove(id) } else { after.links.put(id, "eva") }
+  expect unlinked_accounts_keep_no_role(linked, after, tx.members) == (role is :member)
 }
 
 test "only the secretary changes the posts and the terms" {

@@ -153,6 +153,12 @@ pub State is saved_state.Stored {
     )
     proved require kept_own_link
 
+    kept_roles = tx.keeps_rule(
+      "an account that's unlinked keeps no role",
+      rules.unlinked_accounts_keep_no_role(before, after, tx.members),
+    )
+    proved require kept_roles
+
     kept_own_posts = tx.keeps_rule(
       "only you say which posts you would cover",
       rules.only_own_willingness(before, after, tx.user_id),
