@@ -23,6 +23,8 @@ None.
 - No term's last day changes without a public correction that gives both days.
 - Moving a handover takes no day from anyone's service.
 - No account in use is unlinked, and no name in the history changes, without a public record.
+- Once an account is unlinked, it can do no more than a newcomer's, until it's linked or given a role.
+- An admin is always left.
 - Nobody corrects a term that they hold or serve any part of, or copies such a term from the book.
 - Nobody names themselves to a term whose first day has passed.
 - Nobody sees the town's records until the secretary has found them on the roll.
@@ -40,6 +42,7 @@ None.
 ### The roll
 - Someone can be on the roll, be named and serve in person with no account. They need one to agree to an arrangement.
 - Disabling an account unlinks it from the roll. Unlinking ends the open requests that the account had agreed to, and linking it again doesn't bring them back.
+- Unlinking an account, also by disabling it, at once takes away its role of secretary or admin, and the dialog says so. Linking or enabling it again doesn't bring the role back, though an admin can give it. An account that wasn't linked keeps its role, and so does one that an older release unlinked.
 - When an account is unlinked, also by being disabled, its address is mailed. That's listed among the corrections with the person, the secretary and the day, but no email address, and needs no reason. Withdrawing an unused invitation is neither mailed nor listed, and nor is disabling an account that wasn't linked.
 - The secretary says who lives in town and who lives abroad.
 - No two people on the roll, and no two posts, have the same name. A person or a post that is in the records can't be removed.

@@ -44,6 +44,7 @@ These also hold for any kind of change that's added later.
 - Only the secretary changes the roll, the posts, the terms and the rest period.
 - Only you save your contact details, and choose the posts that you would cover.
 - Nobody corrects a term that they hold or serve any part of, or copies such a term from the book. Nobody names themselves to a term whose first day has passed, or unlinks their own account.
+- Whatever unlinks an account also sets its role to member, unless it deletes the account. That the sign-in then treats it as a newcomer's, even in an open session, and that an admin is always left, are only tested.
 
 ### About the server's replies
 **Who is free**
@@ -82,7 +83,9 @@ They're about the server, so what the page sends and shows is only tested. They 
 - Races, old screens, lost replies, crashes and a restart, in src/mishaps.tests.
 - The list of corrections, and the rest of what the first screen is sent, such as its counts of who is free and the stand-ins who live abroad. Everything on the page, and the emails. No native speaker has checked the Spanish.
 
-The secretary is trusted to say whose each account is. They could link accounts of their own making to a holder and a resident, and so give all three agreements. Replacing an account mails its address and is listed for all to see, but nothing stops it, and linking someone who had no account is neither mailed nor listed. The proofs don't say that a holder who is put down in person really came. Naming a resident puts them down for days that have passed, too. Moving a handover keeps a holder on without asking them, even one who lives abroad. Any admin can demote or disable the others.
+The secretary is trusted to say whose each account is. They could link accounts of their own making to a holder and a resident, and so give all three agreements. Replacing an account mails its address and is listed for all to see, but nothing stops it, and linking someone who had no account is neither mailed nor listed. The proofs don't say that a holder who is put down in person really came. Naming a resident puts them down for days that have passed, too. Moving a handover keeps a holder on without asking them, even one who lives abroad. Any admin can demote, unlink or disable the others.
+
+The app can't tell whose an unlinked account is. If an admin gives one a role, nothing keeps its owner from approving their own arrangement or correcting their own term. That also goes for the first admin's account, and for one that an older release unlinked, which keeps its role. So look over Accounts and roles after upgrading.
 
 A town that an older release saved without a start day counts every day of a term until it gets one, at its next naming or copy from the book. A term that was entered late, and ends before then, can lose its credit for good. So name someone or copy a term soon after upgrading.
 

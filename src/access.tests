@@ -12,7 +12,7 @@ import ./contacts { Details }
 import ./links
 import ./main { play }
 import ./naming
-import ./people { invited }
+import ./people { id_of, invited }
 import ./roll
 import ./arranging
 import ./in_person
@@ -142,7 +142,12 @@ fn set_up_users(name: Str) -> Customer {
   ((clerk, _), (leaver, leaver_id)) =
     (invited("clerk-{name}", :secretary), invited("left-{name}", :secretary))
   admin.send(Server.people.set_disabled(leaver_id, true))
-  (unlinked, unlinked_id) = invited("unlinked-{name}", :admin)
+  _ = joined("far-{name}")
+  far = roll.Details { name: "far-{name}", home: :abroad }
+  admin.send(Server.links.enroll(id_of(admin, far.name), far))
+
+  // Not an admin, since the test would repeat the one request that gives that role.
+  (unlinked, unlinked_id) = invited("unlinked-{name}", :secretary)
   admin.send(Server.links.unlink(unlinked_id))
   Customer {
     people: members_with_terms(name),

@@ -2,6 +2,7 @@
 // owner see the town's records, and agree to arrangements in that person's name.
 import calls
 import server/backend { Staff, Tx }
+import server/members
 import ./access
 import ./account
 import ./arranging
@@ -65,11 +66,12 @@ export mutation unlink(staff: Staff, edit db: State, edit tx: Tx, account_id: Te
     roles.check_at_least(staff.role, :admin)
   }
 
-  remove_link(edit db, edit tx, account_id)
+  remove_link(staff, edit db, edit tx, account_id)
 }
 
-// A secretary who could unlink their own account could then approve their own arrangement.
-pub fn remove_link(edit db: State, edit tx: Tx, account_id: Str) {
+// The account loses its role, since nothing now says whose terms it mustn't decide on. The caller
+// keeps theirs, so an admin is always left.
+pub fn remove_link(staff: Staff, edit db: State, edit tx: Tx, account_id: Str) {
   if account_id == tx.user_id { fail calls.forbidden("You can't unlink your own account.") }
   person_id = db.links.get(account_id)
   db.links.remove(account_id)
@@ -77,6 +79,7 @@ pub fn remove_link(edit db: State, edit tx: Tx, account_id: Str) {
 
   // An invitation that was withdrawn has no account by now, and nobody ever used it.
   if person_id is some(id) and tx.members.get(account_id) is not none {
+    members.set_role(edit tx, account_id, Role.member.rank(), members.as_staff(staff), database)
     corrections.amend(edit db, edit tx, account_id, :unlinked(db.name_of(id)))
     notices.tell_unlinked(edit tx, account_id)
   }

@@ -1,6 +1,6 @@
 import calls { Seen }
 import test_tabs { becomes_true, css, in_row }
-import server/scenarios { checkpoint, wait }
+import server/scenarios { checkpoint, kill, start, wait }
 import ../share/calendar { whole_year }
 import ./account { joined, mailed_code, signed_in }
 import ./cast { Cast, both_agree, copy_from_book, move_home, name_for, replace_account, the_admin }
@@ -188,6 +188,29 @@ test "enabling or linking an account again doesn't bring its role back, and an a
     expect not back.send(Server.account.me()).is_secretary
     admin.send(Server.people.set_role(rosa.account_id, :secretary))
     expect back.send(Server.account.me()).is_secretary
+  })
+}
+
+test "an account that wasn't linked keeps its role" {
+  play(() => {
+    (admin, _) = (signed_in("admin"), joined("eva"))
+    id = id_of(admin, "eva")
+    admin.send(Server.people.set_role(id, :secretary))
+    admin.send(Server.links.unlink(id))
+    for is_disabled in [true, false] { admin.send(Server.people.set_disabled(id, is_disabled)) }
+    expect signed_in("eva").send(Server.account.me()).is_secretary
+  })
+}
+
+test "the first admin doesn't get the role back when the server restarts" {
+  play(() => {
+    ((ann, _), first) = (invited("ann", :admin), signed_in("admin"))
+    id = id_of(ann, "admin")
+    ann.send(Server.links.enroll(id, Details { name: "Eva", home: :in_town }))
+    ann.send(Server.links.unlink(id))
+    kill()
+    start([])
+    expect first.send(Server.roll.list()) fails e and e.code == "waiting"
   })
 }
 

@@ -12,7 +12,7 @@ import ./in_person
 import ./links
 import ./main { play }
 import ./notices { mailed }
-import ./people
+import ./people { id_of, invited }
 import ./sharing { anas_term, in_2028 }
 
 with scenarios
@@ -127,6 +127,22 @@ test "an account that's unlinked and disabled at once is listed once, and mailed
     expect statuses == [200, 200] and mailed(since) == ["ana"]
     expect cira.client.send(Server.corrections.list()).map(it => it.entry)
       == [:amendment(:unlinked("Ana"))]
+  })
+}
+
+test "of two admins who unlink or disable each other at once, one is left" {
+  play(() => {
+    ((ann, ann_id), (bo, bo_id)) = (invited("ann", :admin), invited("bo", :admin))
+    ann.send(Server.people.set_role(id_of(ann, "admin"), :member))
+    against_ann = each(Server.links.unlink(ann_id), Server.people.set_disabled(ann_id, true))
+    statuses = simulate(only: [], () => at_once([
+      (copy ann, Server.links.unlink(bo_id)),
+      (copy bo, against_ann),
+    ]))
+    expect statuses.count(it => it == 200) == 1
+    (winner, name) = if statuses[0] == 200 { (ann, "ann") } else { (bo, "bo") }
+    expect winner.send(Server.people.list()).filter(it => it.role is :admin).map(it => it.name)
+      == [name]
   })
 }
 

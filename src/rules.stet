@@ -33,8 +33,9 @@ pub fn keeps_own_link(before: State, after: State, account_id: Str) -> Bool {
 // The rules about a secretary's own terms go by their link, so wouldn't hold for such an account.
 pub fn unlinked_accounts_keep_no_role(before: State, after: State, accounts: Members) -> Bool {
   after.links.all_changes(before.links, (account_id, was, _) => {
-    account = accounts.get(account_id) else return true
-    was is none or account.role < Role.secretary.rank()
+    was is none
+      or accounts.get(account_id) is none
+      or accounts.new_roles().last_where(it => it.id == account_id)?.role == Role.member.rank()
   })
 }
 

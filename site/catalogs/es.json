@@ -484,7 +484,7 @@
   "unlink: Unlink": "Desvincular",
   "unlinked: Ended when an account was unlinked": "Se cerró al desvincular una cuenta",
   "unlinked: The account of {name} was unlinked.": "Se desvinculó la cuenta de {name}.",
-  "unlinking_means: Its owner can no longer answer in that name, and the open requests that they agreed to end. Arrangements that are already approved stand. If it''s on the roll, its address is mailed, and this is listed among the corrections.": "Ya no podrá responder con ese nombre, y se cerrarán las solicitudes abiertas que haya aceptado. Las suplencias ya aprobadas siguen en pie. Si la cuenta está en el padrón, se le avisará por correo y esto aparecerá entre las correcciones.",
+  "unlinking_means: Its owner can no longer answer in that name, and the open requests that they agreed to end. Arrangements that are already approved stand. If it''s on the roll, it loses any role of secretary or admin at once, its address is mailed, and this is listed among the corrections.": "Ya no podrá responder con ese nombre, y se cerrarán las solicitudes abiertas que haya aceptado. Las suplencias ya aprobadas siguen en pie. Si la cuenta está en el padrón, pierde cualquier función de secretaría o de administración de inmediato, se le avisará por correo y esto aparecerá entre las correcciones.",
   "until: through {day, date, medium}": "hasta el {day, date, medium}",
   "vacant: Nobody serving": "Nadie sirve",
   "vacant: Not covered ({count})": "Sin cubrir ({count})",

@@ -27,7 +27,7 @@ table Say                             | text: Literal? {
   ask_unlink(email: Text, name: Text) | `Unlink {email} from {name}?`
   disable                             | `Disable`
   ask_disable(email: Text)            | `Disable {email}?`
-  unlinking_means                     | `Its owner can no longer answer in that name, and the open requests that they agreed to end. Arrangements that are already approved stand. If it''s on the roll, its address is mailed, and this is listed among the corrections.`
+  unlinking_means                     | `Its owner can no longer answer in that name, and the open requests that they agreed to end. Arrangements that are already approved stand. If it''s on the roll, it loses any role of secretary or admin at once, its address is mailed, and this is listed among the corrections.`
   enable                              | `Enable`
   withdraw                            | `Withdraw the invitation`
 }
