@@ -1,0 +1,95 @@
+// The days on which someone's service and their rest are shown to end, when they serve in parts.
+import test_tabs { css, in_row }
+import server/scenarios
+import ../share/calendar { day, span }
+import ./cast { Actor, Cast, actor, both_agree, name_during, set_rest }
+import ./main { play }
+import ./sharing { anas_term, in_2028 }
+
+with scenarios, test_tabs
+
+// Beto serves Ana's term for January to March, and July to December. Returns the id of Efrén's
+// term too, which is for May and June.
+fn two_parts(rest_months: Int) -> (Cast, Text) {
+  (cast, _, term) = anas_term()
+  set_rest(cast.rosa, rest_months)
+  for part in [in_2028("01-01", "03-31"), in_2028("07-01", "12-31")] {
+    cast.rosa.approves(both_agree(cast.ana, cast.beto, term, part: part))
+  }
+
+  efrens = name_during(cast.rosa, actor("Efren", :abroad), cast.topil, in_2028("05-01", "06-30"))
+  (cast, efrens)
+}
+
+// What People, Beto's own screen and his first screen say of him.
+fn expect_standing(beto: Actor, words: Str) {
+  tab = beto.client.open_tab("/roll")
+  expect tab.texts(in_row("Beto", css(".status"))) == [words]
+  tab.visit("/roll/{beto.id}")
+  expect tab.texts(css(".stats > :first-child dd")).join(" ") == words
+  tab.visit("/")
+  expect (tab.texts(css(".own-standing .status")).first() else "Free") == words
+  tab.close()
+}
+
+fn why_busy(secretary: Actor, term: Str) -> List<Text> {
+  secretary.client.open_tab("/terms/{term}").texts(css(".busy small"))
+}
+
+test "a rest counts from a later part that begins during it, or on the day after it" {
+  play(() => {
+    (rest_months, words) =
+      each((12, "Resting through Dec 31, 2029"), (3, "Resting through Mar 31, 2029"))
+    (town, efrens) = two_parts(rest_months)
+    var cast = town
+    cast.wait_until("2028-02-01")
+    expect_standing(cast.beto, "Serving through Mar 31, 2028")
+    cast.wait_until("2028-05-01")
+    expect_standing(cast.beto, words)
+    expect why_busy(cast.rosa, efrens) == [words]
+  })
+}
+
+test "a rest that's over before the next part ends when it did" {
+  play(() => {
+    (town, efrens) = two_parts(1)
+    var cast = town
+    cast.wait_until("2028-04-15")
+    expect_standing(cast.beto, "Resting through Apr 30, 2028")
+    cast.wait_until("2028-05-01")
+    expect_standing(cast.beto, "Free")
+    expect cast.rosa.client.open_tab("/terms/{efrens}").texts(css(".free-days"))
+      == ["Free for May 1, 2028 – May 31, 2028"]
+  })
+}
+
+test "a service runs on across parts that have no day between them" {
+  play(() => {
+    (first, last) = each(("2029-01-01", "Jan 15, 2029"), ("2029-01-02", "Dec 31, 2028"))
+    (town, _, term) = anas_term()
+    var cast = town
+    cast.rosa.approves(both_agree(cast.ana, cast.beto, term))
+    cast.rosa.moves(term, day("2029-01-15"))
+    cast.rosa.approves(both_agree(cast.ana, cast.beto, term, part: span(first, "2029-01-15")))
+    efrens = name_during(cast.rosa, actor("Efren", :abroad), cast.topil, in_2028("12-01", "12-20"))
+    cast.wait_until("2028-12-01")
+    expect_standing(cast.beto, "Serving through {last}")
+    expect why_busy(cast.rosa, efrens) == ["Serving another term, through {last}"]
+  })
+}
+
+test "neither runs on into another term" {
+  play(() => {
+    var cast = Cast()
+    set_rest(cast.rosa, 0)
+    for days in [span("2027-03-01", "2027-03-31"), span("2027-04-01", "2027-04-30")] {
+      _ = name_during(cast.rosa, cast.beto, cast.topil, days)
+    }
+
+    expect_standing(cast.beto, "Serving through Mar 31, 2027")
+    set_rest(cast.rosa, 1)
+    _ = name_during(cast.rosa, cast.beto, cast.topil, span("2027-06-01", "2027-06-30"))
+    cast.wait_until("2027-05-15")
+    expect_standing(cast.beto, "Resting through May 31, 2027")
+  })
+}
