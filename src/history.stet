@@ -136,7 +136,8 @@ spec fn standing_on(db: State, person_id: Str, today: Date) -> Standing {
   if is_serving { :serving } else if is_resting { :resting } else { :free }
 }
 
-// Someone who is resting is told the day after which they have rested from all that they've served.
+// Someone is told the true end of the service that they're in, or of a rest that they have begun.
+// By then they have rested from all that they've served.
 spec fn is_right_end(
   db: State,
   person_id: Str,
@@ -144,14 +145,31 @@ spec fn is_right_end(
   standing: Standing,
   until: Date?,
 ) -> Bool {
-  standing is not :resting
-    or (until is some(last) and every day: Date {
-      (last < day) == every id: Text {
+  last = until else return standing is :free
+  match standing {
+    :free => false
+    :serving => any id: Text {
+      db.services.row(id) is some(own)
+        and own.server_id == person_id
+        and own.span.has(today)
+        and availability.is_end_of_service(db, own, last)
+    }
+    :resting => (any id: Text {
+      db.services.row(id) is some(own)
+        and own.server_id == person_id
+        and own.span.last < today
+        and availability.is_end_of_rest(db, own, last)
+    })
+      and every id: Text {
         if db.services.row(id) is some(own)
             and own.server_id == person_id
             and own.span.last < today {
-          months.has_rested(own.span.last, availability.rest_months(db), day)
+          every day: Date {
+            if last < day {
+              months.has_rested(own.span.last, availability.rest_months(db), day)
+            }
+          }
         }
       }
-    })
+  }
 }

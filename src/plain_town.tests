@@ -145,10 +145,33 @@ pub fn PlainTown.credits(self, person: Int) -> Int {
     .count(term => @terms[term].holder == person and @is_credited(term))
 }
 
+// These two go on from a service for as long as its term has its server serving, or else resting.
+pub fn PlainTown.serves_through(self, service: Service) -> Int {
+  last_of_run(service.days.last, @parts_like(service))
+}
+
+pub fn PlainTown.rests_through(self, service: Service) -> Int {
+  with_rests = @parts_like(service).map(it => Days { ..it, last: @rests_until(it.last) })
+  last_of_run(service.days.last, with_rests)
+}
+
+fn PlainTown.parts_like(self, service: Service) -> List<Days> {
+  @services.filter(it => it.term == service.term and it.server == service.server).map(it => it.days)
+}
+
+fn last_of_run(from: Int, taken: [Days]) -> Int {
+  var day = from
+  while taken.any(it => it.has(day + 1)) { day += 1 }
+  day
+}
+
 pub fn PlainTown.standing(self, person: Int) -> (Standing, Int?) {
   own = @services.filter(it => it.server == person and it.days.first <= @today)
-  if own.first_where(it => it.days.has(@today)) is some(now) { return (:serving, now.days.last) }
-  until = own.map(it => @rests_until(it.days.last)).max() else return (:free, none)
+  if own.first_where(it => it.days.has(@today)) is some(now) {
+    return (:serving, @serves_through(now))
+  }
+
+  until = own.map(it => @rests_through(it)).max() else return (:free, none)
   if until < @today { (:free, none) } else { (:resting, until) }
 }
 

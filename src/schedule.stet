@@ -18,6 +18,7 @@ pub type Obstacle =
 // Returns why this person can't serve these days of a term, or none if they're free and rested.
 pub fn obstacle(db: State, person_id: Str, term_id: Str, span: Span) -> Obstacle? {
   claim (result is none) == availability.is_free_and_rested(db, person_id, term_id, span)
+  claim availability.has_true_end(db, person_id, result)
 
   if clash(db, person_id, term_id, span) is some(found) { return found }
   held = db.terms_held_by(person_id)

@@ -376,6 +376,8 @@ fn Season.compare_terms(self) {
     expect shown.holder.name == names[@model.terms[term].holder]
     expect shown.stints.map(it => (copy it.server.name, it.span))
       == services.map(it => (copy names[it.server], span_of(it.days)))
+    expect shown.stints.map(it => it.rests_until)
+      == services.map(it => date_of(@model.rests_through(it)))
     expect shown.vacancies == @model.vacancies(term).map(span_of)
     expect (shown.tally.served, shown.tally.counted) == @model.tally(term)
     expect shown.is_credited == @model.is_credited(term)

@@ -106,6 +106,7 @@ pub fn summary(db: State, id: Str, term: Term, today: Date) -> Summary {
         and db.roll.row(service.server_id)?.name == shown.server.name
         and service.span == shown.span
         and service.basis == shown.basis
+        and availability.is_end_of_rest(db, service, shown.rests_until)
     }
   }
 
