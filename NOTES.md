@@ -7,6 +7,7 @@ None.
 - Nobody serves two terms on the same day, and no term is served by two people on the same day.
 - Nobody is put down to serve during their rest, or so soon before a term that they have promised that they couldn't rest in between.
 - The rest falls on whoever served, and the credit goes to the holder.
+- On the day after the end shown for someone's rest, that same term has them neither serving nor resting.
 - A holder is credited just when the term has ended and more than half of its counted days were served.
 - A resident is shown as free for just those uncovered days on which they're free and rested.
 - Settling one part never changes another, and closes just the requests that it makes impossible.
@@ -53,7 +54,8 @@ None.
 - Nobody is named until the rest period has been entered. It is in whole months, and is the same for every post. A rest of two months after June 15 runs through August 15. After a month's last day, or into a month that's too short, it runs to the month's end.
 - The town's **start day** is the day on which its rest period was first entered, and is shown beside it. A town that was saved without one gets it at its next naming or copy from the book, and not by changing its rest period or moving a handover. Until then every day of a term is counted, so one that was entered late, and ends before then, can lose its credit for good.
 - A new rest period applies to whatever is settled from then on, counting from each person's last day served. A settled term that it leaves short of rest is pointed out to the secretary.
-- A short part earns the whole rest, counted from its last day. One person may serve several parts of a term with no rest between them, and their rest is shown after the last.
+- A short part earns the whole rest, counted from its last day. One person may serve several parts of a term with no rest between them. A term's screen and an arrangement's card give the rest after the last.
+- Wherever else a rest is shown, its end counts from a later part of theirs in the same term, if that begins during the rest or on the day after it, and so on. Likewise, "Serving through" runs on across their parts of a term that have no day between them. That's so on People, on their own screens and their timeline, and in what keeps them from another term. It doesn't change who is free on which days.
 - Someone who is resting may be named only if they live abroad. They can then arrange a stand-in, but can't serve in person until they have rested.
 - A term's days served are added up over everyone who served it, and exactly half earns no credit. All of its days are counted, unless it was under way on the start day. Then the earlier days that nobody is down for are left out. This goes for saved terms too, and a town with no start day yet leaves nothing out.
 - Until a term ends, its screen shows how many of its counted days are covered, past or to come. If that wouldn't earn the credit, it says how many more are needed, or that too few uncovered days are left, counting today.

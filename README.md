@@ -51,7 +51,7 @@ These also hold for any kind of change that's added later.
 - When an absent holder's term needs someone, just they and the secretary get the list of candidates. It has all of the residents with an account who would cover the post, and nobody else.
 - Each candidate has just the uncovered days, from today on, on which they're free and rested, and is marked as free for all just when that's every one.
 - Each has the last day that they served, which is today if they're serving. Those who have gone longest without serving come first.
-- Why someone isn't free, who knows the post, and the free days on a person's own forms and first screen are only tested.
+- Which reason is given for someone who isn't free, who knows the post, and the free days on a person's own forms and first screen are only tested.
 
 **The days that you chose**
 - When asking, offering or serving in person is accepted, it's for just the days that were chosen, and none of those has passed. That an approval puts the stand-in down for all of the agreed days that are left is only tested.
@@ -62,9 +62,11 @@ These also hold for any kind of change that's added later.
 
 **Credit and rest**
 - On the roll and on a person's screen, their credits are the terms in their own name that have ended with more than half of their counted days served. Every day counts, except that a term that was under way on the start day leaves out the earlier days that nobody is down for. So standing in earns no credit, an empty term earns none, and one that was served throughout always does.
-- In the same two places, whether they're serving or resting goes by the days that they served themselves. The end of their rest is counted from the last day that they have served so far. That leaves out a part that's still to come, so between two parts of a term it's too early (REVIEWS.md).
+- In the same two places, whether they're serving or resting goes by the days that they served themselves.
+- There and among the candidates, the day that someone is "serving through" is a true end: one term has them serving until then without a break, and not on the next day. So is the end of a rest: one term has them serving or resting until then, and neither on the next day. The same goes for the rest after each part in a term's summary.
+- On the roll and on a person's screen, that end is no sooner than the end of the rest after any part that they have served. That it's the latest, if two terms have them resting, is only tested.
 - A term's summary names its holder and everyone who serves it, with their days, and every uncovered stretch from today on. It has the right counts of days served and days counted, and says whether that earned the credit. Until the term ends, its screen is told just how many more days would earn it, or that too few are left.
-- The end of a rest on a term's screen or an arrangement's card, the day that someone is "serving through", and which terms each list has are only tested.
+- The end of a rest on an arrangement's card, and which terms each list has, are only tested.
 
 **Privacy**
 - No reply or refusal gives away your phone or your city, except to you, to the secretary, and to the other side of an arrangement that you agreed to and that still stands. Asking or offering counts as agreeing, so the other side sees them before they answer. NOTES.md says how long an arrangement stands. This doesn't cover how long a reply takes, or a route that's added later to tell whether you have saved any.
@@ -91,7 +93,7 @@ A town that an older release saved without a start day counts every day of a ter
 
 ## Reading it
 - src/records.stet has the saved rows, and src/state.stet the tables and the rules that every change passes. src/access.stet says who may do what, src/schedule.stet who is free, and src/arranging.stet has the steps of an arrangement.
-- What the claims mean by each rule is written apart from the code, in src/promises.stet, src/availability.stet, src/settling.stet, src/earning.stet, src/privacy.stet, share/months.stet and the end of src/history.stet.
+- What the claims mean by each rule is written apart from the code, in src/promises.stet, src/availability.stet, src/settling.stet, src/earning.stet, src/privacy.stet, share/months.stet and the ends of src/history.stet and src/warnings.stet.
 - site/src/ has the screens. Each file's words are in a table at its top, and site/catalogs/es.json has their Spanish. `stet build` lists any that are missing.
 - `stet prove --thorough` and then `stet test --thorough --scripts` check it all. src/demo.tests has a town to take screenshots of. Run `stet accept` after changing a saved type.
 

@@ -114,6 +114,29 @@ pub fn with_rests(served: Span, rest_months: Size) -> Span {
   }
 }
 
+// The last of the days that `spans` cover without a break after `day`, or else `day` itself.
+pub fn end_of_run(day: Date, spans: [Span]) -> Date {
+  claim day <= result and every later: Date {
+    if day < later and time.days_between(result, later) <= 1 {
+      (later <= result) == spans.any(span => span.has(later))
+    }
+  }
+
+  var last = day
+  in_order = spans.sorted_by(span => span.first)
+  for done, span in in_order {
+    invariant day <= last and every earlier in in_order[..done] { earlier.last <= last }
+    invariant every later: Date {
+      if day < later and later <= last { spans.any(it => it.has(later)) }
+    }
+
+    if time.days_between(last, span.first) > 1 { return last }
+    last = max(last, span.last)
+  }
+
+  last
+}
+
 // The earliest one, if there's a tie.
 pub fn longest(spans: [Span]) -> Span? {
   claim (result is none) == spans.is_empty()

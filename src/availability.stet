@@ -92,6 +92,7 @@ spec fn serves_on(db: State, person_id: Str, day: Date) -> Bool {
 // This service's term has its server serving on every day from then through `last`, and not on the
 // day after.
 pub spec fn is_end_of_service(db: State, service: Service, last: Date) -> Bool {
+  opaque
   service.span.last <= last and every day: Date {
     if service.span.last < day and time.days_between(last, day) <= 1 {
       (day <= last) == any id: Text {
@@ -101,18 +102,26 @@ pub spec fn is_end_of_service(db: State, service: Service, last: Date) -> Bool {
   }
 }
 
-// This service's term has its server serving or resting on every day from then through `last`, and
-// neither on the day after.
+// The rest after this service is over by `last`. If it's over sooner, the term has its server
+// serving or resting on every day from then through `last`. On the day after, it has them do
+// neither.
 pub spec fn is_end_of_rest(db: State, service: Service, last: Date) -> Bool {
-  service.span.last <= last and every day: Date {
-    if service.span.last < day and time.days_between(last, day) <= 1 {
-      (day <= last) == any id: Text {
-        db.services.row(id) is some(part)
-          and is_alike(part, service)
-          and part.span.first <= day
-          and not months.has_rested(part.span.last, rest_months(db), day)
-      }
+  opaque
+  every day: Date {
+    if months.has_rested(service.span.last, rest_months(db), day) {
+      if time.days_between(last, day) <= 1 { (day <= last) == serves_or_rests_on(db, service, day) }
+    } else {
+      day <= last
     }
+  }
+}
+
+pub spec fn serves_or_rests_on(db: State, service: Service, day: Date) -> Bool {
+  any id: Text {
+    db.services.row(id) is some(part)
+      and is_alike(part, service)
+      and part.span.first <= day
+      and not months.has_rested(part.span.last, rest_months(db), day)
   }
 }
 

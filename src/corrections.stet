@@ -119,6 +119,8 @@ fn tell_stand_in(db: State, edit tx: Tx, service: Service) {
 }
 
 fn service_to_correct(db: State, viewer: Viewer, seen: Seen<Stint>) -> Service {
+  claim if succeeds { db.services_in(result.term_id).has((seen.value.id, result)) }
+
   service = access.service(db, seen.value.id)
   access.check_may_correct(db, viewer, service.term_id)
   seen.check_unchanged(terms.stint(db, seen.value.id, service))

@@ -7,8 +7,9 @@ import ../share/months
 import ./access
 import ./availability
 import ./earning
-import ./records
+import ./records { Service }
 import ./roll
+import ./schedule
 import ./state { State }
 import ./terms { Summary }
 
@@ -98,11 +99,42 @@ fn credits(db: State, id: Str, today: Date) -> Int {
 fn standing_of(db: State, id: Str, today: Date) -> (Standing, Date?) {
   claim result.0 == standing_on(db, id, today) and is_right_end(db, id, today, result.0, result.1)
 
-  begun = db.services_by(id).map(row => row.1.span).filter(span => span.first <= today)
-  latest = begun.max_by(span => span.last) else return (:free, none)
-  if today <= latest.last { return (:serving, latest.last) }
-  until = calendar.last_day_of_rest(latest, db.rest_months())
-  if today <= until { (:resting, until) } else { (:free, none) }
+  services = db.services_by(id)
+  if services.first_where(row => row.1.span.has(today)) is some((_, current)) {
+    return (:serving, schedule.serves_through(db, current))
+  }
+
+  resting = services.filter(((_, own)) => {
+    own.span.last < today and today <= calendar.last_day_of_rest(own.span, db.rest_months())
+  })
+
+  until = end_of_rests(db, resting) else return (:free, none)
+  prove any (key, own) in resting {
+    db.services.row(key) == own
+      and own.server_id == id
+      and own.span.last < today
+      and availability.is_end_of_rest(db, own, until)
+  }
+
+  prove every (_, own) in services {
+    if own.span.last < today {
+      calendar.last_day_of_rest(own.span, db.rest_months()) <= until
+    }
+  }
+
+  (:resting, until)
+}
+
+fn end_of_rests(db: State, services: [(Text, Service)]) -> Date? {
+  claim (result is none) == services.is_empty()
+  claim if result is some(last) {
+    (any (_, service) in services { availability.is_end_of_rest(db, service, last) })
+      and every (_, service) in services {
+        calendar.last_day_of_rest(service.span, db.rest_months()) <= last
+      }
+  }
+
+  services.map(row => schedule.rests_through(db, row.1)).max()
 }
 
 // ## What the claims mean by credit and rest

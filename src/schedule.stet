@@ -40,22 +40,27 @@ pub fn obstacle(db: State, person_id: Str, term_id: Str, span: Span) -> Obstacle
 fn clash(db: State, person_id: Str, term_id: Str, span: Span) -> Obstacle? {
   // Nobody is offered days that overlap their own or cut into a rest, and nobody else is held back.
   claim (result is none) == availability.has_time_to_rest(db, person_id, term_id, span)
+  claim availability.has_true_end(db, person_id, result)
 
   var found: Obstacle? = none
   services = db.services_by(person_id)
   for done, (_, other) in services {
+    invariant availability.has_true_end(db, person_id, found)
     invariant (found is none) == services[..done].all(((_, earlier)) => {
       not earlier.span.overlaps(span)
         and (earlier.term_id == term_id
           or calendar.leave_a_rest(earlier.span, span, db.rest_months()))
     })
 
-    if other.span.overlaps(span) { return :serving(other.span) }
+    if other.span.overlaps(span) {
+      return :serving(Span { ..other.span, last: serves_through(db, other) })
+    }
+
     if other.term_id == term_id or calendar.leave_a_rest(other.span, span, db.rest_months()) {
       continue
     }
 
-    until = calendar.last_day_of_rest(other.span, db.rest_months())
+    until = rests_through(db, other)
     if other.span.first > span.first {
       if found is none { found = :serves_soon(other.span.first) }
     } else if not (found is some(:resting(later)) and later > until) {
@@ -64,6 +69,34 @@ fn clash(db: State, person_id: Str, term_id: Str, span: Span) -> Obstacle? {
   }
 
   found
+}
+
+// The last day that its server serves, running on through any parts of theirs that follow at once.
+pub fn serves_through(db: State, service: Service) -> Date {
+  claim availability.is_end_of_service(db, service, result)
+
+  calendar.end_of_run(service.span.last, own_parts(db, service))
+}
+
+// The last day of the rest after it. That counts from a later part of theirs in the same term, if
+// one begins during the rest or on the day after.
+pub fn rests_through(db: State, service: Service) -> Date {
+  claim availability.is_end_of_rest(db, service, result)
+  claim calendar.last_day_of_rest(service.span, db.rest_months()) <= result
+
+  with_rests = own_parts(db, service)
+    .map(part => Span { ..part, last: calendar.last_day_of_rest(part, db.rest_months()) })
+  prove every day: Date {
+    with_rests.any(it => it.has(day)) == availability.serves_or_rests_on(db, service, day)
+  }
+
+  calendar.end_of_run(calendar.last_day_of_rest(service.span, db.rest_months()), with_rests)
+}
+
+fn own_parts(db: State, service: Service) -> List<Span> {
+  db.services_in(service.term_id)
+    .filter(row => row.1.server_id == service.server_id)
+    .map(row => row.1.span)
 }
 
 fn has_uncovered_day(db: State, term_id: Str, term: Term, during: Span) -> Bool {
@@ -160,6 +193,8 @@ pub fn first_obstacle(db: State, person_id: Str, term_id: Str, stretches: [Span]
   claim (result is none) == every days in stretches {
     availability.is_free_and_rested(db, person_id, term_id, days)
   }
+
+  claim availability.has_true_end(db, person_id, result)
 
   for days in stretches {
     if obstacle(db, person_id, term_id, days) is some(found) { return found }

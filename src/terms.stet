@@ -189,7 +189,7 @@ pub fn stint(db: State, id: Str, service: Service) -> Stint {
     server: who(db, service.server_id),
     span: service.span,
     basis: service.basis,
-    rests_until: calendar.last_day_of_rest(service.span, db.rest_months()),
+    rests_until: schedule.rests_through(db, service),
     is_short_of_rest: schedule.is_short_of_rest(db, service),
   }
 }
