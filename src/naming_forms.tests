@@ -1,9 +1,11 @@
 // The last day that's suggested in the forms for naming someone and for copying from the book.
+import random
 import test_tabs { BrowserTab, css }
 import server/scenarios
 import ../share/calendar { span }
 import ./cast { Actor, Cast }
 import ./main { play }
+import ./posts
 import ./terms
 
 with scenarios, test_tabs
@@ -37,5 +39,53 @@ test "a last day that was only suggested follows the first day" {
     expect office.value("Last day") == "2028-12-31"
     office.type("First day", "2028-02-01")
     expect office.value("Last day") == "2029-01-31"
+  })
+}
+
+type Entry = post | first | last | same_last | clear_last | holder
+
+// Each first day, and the last day that it suggests for Topil and for Fiscal.
+const first_days: List<(Text, Text, Text)> = [
+  ("2028-01-01", "2028-12-31", "2028-06-30"),
+  ("2028-02-01", "2029-01-31", "2028-07-31"),
+]
+
+test "in any order, a typed last day stays, and any other follows the post and the first day" (
+  seed: u32,
+) {
+  set_time_limit(2m)
+  play(() => {
+    rosa = Cast().rosa
+    _ = rosa.client.send(Server.posts.add(posts.Details { name: "Fiscal", duties: "", months: 6 }))
+    office = open_form(rosa, is_book: each(false, true))
+    var rng = random.new(seed), post: Int? = none, first: Int? = none, last = "", is_typed = false
+    for _ in 0..40 {
+      entry = Entry.all[rng.below(Entry.all.size)]
+      match entry {
+        :post => {
+          next = 1 - (post else rng.below(2))
+          office.type(css("dialog select"), ["Topil", "Fiscal"][next])
+          post = next
+        }
+        :first => {
+          next = 1 - (first else rng.below(2))
+          office.type("First day", first_days[next].0)
+          first = next
+        }
+        :last | :same_last | :clear_last => {
+          if entry is :last { last = "2028-0{3 + rng.below(7)}-15" }
+          if entry is :clear_last { last = "" }
+          office.type("Last day", last)
+          is_typed = not last.is_empty()
+        }
+        :holder => office.type("Who was named", ["Ana", "Beto"][rng.below(2)])
+      }
+
+      if entry is :post | :first and not is_typed and (post, first) is (some(which), some(from)) {
+        last = if which == 0 { first_days[from].1 } else { first_days[from].2 }
+      }
+
+      expect (entry, office.value("Last day")) == (entry, last)
+    }
   })
 }
