@@ -56,6 +56,7 @@ None.
 - A new rest period applies to whatever is settled from then on, counting from each person's last day served. A settled term that it leaves short of rest is pointed out to the secretary.
 - A short part earns the whole rest, counted from its last day. One person may serve several parts of a term with no rest between them. A term's screen and an arrangement's card give the rest after the last.
 - Wherever else a rest is shown, its end counts from a later part of theirs in the same term, if that begins during the rest or on the day after it, and so on. Likewise, "Serving through" runs on across their parts of a term that have no day between them. That's so on People, on their own screens and their timeline, and in what keeps them from another term. It doesn't change who is free on which days.
+- The forms for naming and for the book suggest a last day from the post and the first day, and it follows them. One that was typed stays, whatever else is changed, until it's emptied.
 - Someone who is resting may be named only if they live abroad. They can then arrange a stand-in, but can't serve in person until they have rested.
 - A term's days served are added up over everyone who served it, and exactly half earns no credit. All of its days are counted, unless it was under way on the start day. Then the earlier days that nobody is down for are left out. This goes for saved terms too, and a town with no start day yet leaves nothing out.
 - Until a term ends, its screen shows how many of its counted days are covered, past or to come. If that wouldn't earn the credit, it says how many more are needed, or that too few uncovered days are left, counting today.

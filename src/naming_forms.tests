@@ -50,15 +50,17 @@ const first_days: List<(Text, Text, Text)> = [
   ("2028-02-01", "2029-01-31", "2028-07-31"),
 ]
 
-test "in any order, a typed last day stays, and any other follows the post and the first day" (
-  seed: u32,
-) {
+test "in any order, a typed last day stays, and any other follows the post and the first day" {
   set_time_limit(2m)
   play(() => {
     rosa = Cast().rosa
     _ = rosa.client.send(Server.posts.add(posts.Details { name: "Fiscal", duties: "", months: 6 }))
     office = open_form(rosa, is_book: each(false, true))
-    var rng = random.new(seed), post: Int? = none, first: Int? = none, last = "", is_typed = false
+    var rng = random.new(each(0..6))
+    var post: Int? = none
+    var first: Int? = none
+    var last = ""
+    var is_typed = false
     for _ in 0..40 {
       entry = Entry.all[rng.below(Entry.all.size)]
       match entry {

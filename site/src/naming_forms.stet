@@ -84,8 +84,10 @@ view TermFields(entries: [roll.Entry]) {
   var post_id = ""
   var first: Date? = none
   var last: Date? = none
+  var is_last_typed = false
 
   fn suggest_last_day() {
+    if @is_last_typed { return }
     post = @choices.first_where(post => post.id == @post_id) else return
     @last = calendar.last_day_of(post.details.months, @first else return)
   }
@@ -109,6 +111,6 @@ view TermFields(entries: [roll.Entry]) {
       on.change={suggest_last_day()}
       required
     />
-    <Field label={say(:last)} name="last" type="date" value={edit @last} required/>
+    <Field label={say(:last)} name="last" type="date" value={edit @last} on.input={@is_last_typed = @last is not none} required/>
   </div>
 }
