@@ -109,5 +109,8 @@ None.
 - The added days count toward the credit, which waits for the new last day. So a move can leave a term short of a credit that it would have earned.
 - The correction gives both last days, under the term's days as they were. The holder, and a stand-in who is down for the old last day, are each mailed once about the move. A request that it closes has its own mail.
 
+### The page
+- Every date can be read whole, on any screen from 360 px wide, in both languages.
+
 ### Saved data
 - The server starts even on rows that break a rule, which only a faulty release could have saved. The secretary can strike them out, but nothing points them out.

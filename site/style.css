@@ -19,6 +19,10 @@ main > section { border-top: 1px solid var(--border) }
 .list > li > div { flex: 1 1 10rem }
 td .status { vertical-align: middle }
 
+/* Stet's look keeps each of these to one line, which would cut off a date at its end. */
+.list small { white-space: normal; overflow-wrap: anywhere }
+td, td .status { white-space: normal }
+
 .sign-in { width: 100%; max-width: 24rem; margin-inline: auto }
 .signed-out { visibility: hidden }
 .sign-in-again { width: 26rem; border: 0; background: none; box-shadow: none }
@@ -99,7 +103,6 @@ fieldset[name=code] { display: contents }
 .timeline small { display: block; color: var(--muted-foreground) }
 .timeline .whole { grid-column: 1 / -2 }
 small.free-days { color: var(--foreground) }
-.partly-free small { white-space: normal }
 .years {
   display: flex;
   width: 42%;

@@ -111,6 +111,13 @@ view TermFields(entries: [roll.Entry]) {
       on.change={suggest_last_day()}
       required
     />
-    <Field label={say(:last)} name="last" type="date" value={edit @last} on.input={@is_last_typed = @last is not none} required/>
+    <Field
+      label={say(:last)}
+      name="last"
+      type="date"
+      value={edit @last}
+      on.input={@is_last_typed = @last is not none}
+      required
+    />
   </div>
 }

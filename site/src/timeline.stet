@@ -88,7 +88,10 @@ pub view Years(scale: Span) {
 
   <div class="years" aria-hidden="true">
     for group in @years.chunks(@step) key group[0] {
-      <span style.flex-grow="{group.size}">"{group[0]}"</span>
+      // The last group may be too short for its label.
+      <span style.flex-grow="{group.size}">
+        if group.size == @step { "{group[0]}" }
+      </span>
     }
   </div>
 }
