@@ -44,7 +44,7 @@ These also hold for any kind of change that's added later.
 - Only the secretary changes the roll, the posts, the terms and the rest period.
 - Only you save your contact details, and choose the posts that you would cover.
 - Nobody corrects a term that they hold or serve any part of, or copies such a term from the book. Nobody names themselves to a term whose first day has passed, or unlinks their own account.
-- Whatever unlinks an account also sets its role to member, unless it deletes the account. That the sign-in then treats it as a newcomer's, even in an open session, and that an admin is always left, are only tested.
+- Unlinking an account also sets its role to member, unless the account is deleted. That the sign-in then treats it as a newcomer's, even in an open session, and that an admin is always left, are only tested.
 
 ### About the server's replies
 **Who is free**
@@ -76,11 +76,12 @@ These also hold for any kind of change that's added later.
 They're about the server, so what the page sends and shows is only tested. They start from an empty server, and rows from a backup or another release aren't checked again at a start. They trust the store for its rows, and the sign-in for who is calling. They say nothing of a call that panics, which saves nothing.
 
 ## What's only tested
-- That a valid request or move is accepted, and the rest of NOTES.md's rules on terms and arrangements. src/seasons.tests plays months of random steps against a day-by-day model. In it days pass, people back out, move and change accounts, services are cut short, handovers are moved, and the rest period changes. Whoever a step affects has to be mailed, and the secretary has to get just the mail that's due.
+- That a valid request or move is accepted, and the rest of NOTES.md's rules on terms and arrangements. src/seasons.tests plays months of random steps against a day-by-day model. In it days pass, people back out, move and change accounts, services are cut short, handovers are moved, and the rest period changes. A step has to be warned of just when it should be, whoever it affects has to be mailed, and the secretary has to get just the mail that's due.
 - The limit of five in-person parts to come, and that two people's open requests for a term share no day.
 - Each route refuses newcomers, members and secretaries what isn't for them. An outsider's replies don't reveal an email address, or that a holder has asked someone. The exception is that someone who tries to agree to a term is told if another arrangement is waiting for any of the same days.
 - Whatever two members do about a term, it causes only a few emails and rows in a day.
 - Which day it is in Oaxaca.
+- That a typed last day stays, and that no date is cut off. src/phones.tests measures the screens in Chromium, at nine widths from 360 px.
 - That other renamings aren't listed, and that a signature from an older release keeps its name.
 - Races, old screens, lost replies, crashes and a restart, in src/mishaps.tests.
 - The list of corrections, and the rest of what the first screen is sent, such as its counts of who is free and the stand-ins who live abroad. Everything on the page, and the emails. No native speaker has checked the Spanish.
