@@ -64,7 +64,7 @@ These also hold for any kind of change that's added later.
 - On the roll and on a person's screen, their credits are the terms in their own name that have ended with more than half of their counted days served. Every day counts, except that a term that was under way on the start day leaves out the earlier days that nobody is down for. So standing in earns no credit, an empty term earns none, and one that was served throughout always does.
 - In the same two places, whether they're serving or resting goes by the days that they served themselves.
 - There and among the candidates, the day that someone is "serving through" is a true end: one term has them serving until then without a break, and not on the next day. So is the end of a rest: one term has them serving or resting until then, and neither on the next day. The same goes for the rest after each part in a term's summary.
-- On the roll and on a person's screen, that end is no sooner than the end of the rest after any part that they have served. That it's the latest, if two terms have them resting, is only tested.
+- On the roll and on a person's screen, a rest is shown to end no sooner than the one after any part that they have served. That it's the latest, if two terms have them resting, is only tested.
 - A term's summary names its holder and everyone who serves it, with their days, and every uncovered stretch from today on. It has the right counts of days served and days counted, and says whether that earned the credit. Until the term ends, its screen is told just how many more days would earn it, or that too few are left.
 - The end of a rest on an arrangement's card, and which terms each list has, are only tested.
 

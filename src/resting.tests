@@ -2,7 +2,7 @@
 import test_tabs { css, in_row }
 import server/scenarios
 import ../share/calendar { day, span }
-import ./cast { Actor, Cast, actor, both_agree, name_during, set_rest }
+import ./cast { Actor, Cast, actor, both_agree, name_during, name_for, set_rest }
 import ./main { play }
 import ./sharing { anas_term, in_2028 }
 
@@ -75,6 +75,22 @@ test "a service runs on across parts that have no day between them" {
     cast.wait_until("2028-12-01")
     expect_standing(cast.beto, "Serving through {last}")
     expect why_busy(cast.rosa, efrens) == ["Serving another term, through {last}"]
+  })
+}
+
+test "of two rests that a longer rest period has made overlap, the one that ends later is shown" {
+  play(() => {
+    var cast = Cast()
+    set_rest(cast.rosa, 0)
+    anas = name_for(cast.rosa, cast.ana, cast.topil, 2027)
+    for part in [span("2027-03-01", "2027-03-05"), span("2027-06-01", "2027-06-30")] {
+      cast.rosa.approves(both_agree(cast.ana, cast.beto, anas, part: part))
+    }
+
+    _ = name_during(cast.rosa, cast.beto, cast.topil, span("2027-03-10", "2027-03-20"))
+    set_rest(cast.rosa, 3)
+    cast.wait_until("2027-04-01")
+    expect_standing(cast.beto, "Resting through Sep 30, 2027")
   })
 }
 

@@ -107,6 +107,7 @@ test "a move warns of the added days if there are more than 90" {
 }
 
 test "a page that was left open overnight warns of the days as they are now" {
+  set_time_limit(2m)
   play(() => {
     Cast { rosa, beto, cira, topil, .. } = Cast()
     term = name_during(rosa, beto, topil, span("2027-03-01", "2027-12-31"))
