@@ -4,7 +4,7 @@ import ../share/calendar { day, whole_year }
 import ./account { signed_in }
 import ./cast {
   Actor, Cast, actor, add_post, both_agree, copy_from_book, move_home, name_for, set_rest,
-  would_cover,
+  the_admin, would_cover,
 }
 import ./main { play }
 import ./sharing { anas_term, in_2028, leave_two_partly_free }
@@ -116,6 +116,18 @@ test "an arrangement is in front of whoever has to answer it next" {
     for side in [ana, beto] {
       expect side.client.open_tab("/").texts(css(".commitments .badge")) == ["Stand-in: Beto"]
     }
+  })
+}
+
+test "a secretary's own arrangement is in front of the admin, and she can only withdraw it" {
+  play(() => {
+    (Cast { rosa, ana, .. }, _, term) = anas_term()
+    _ = both_agree(ana, rosa, term)
+    shown = ":is(.my-turn, .waiting) :is(h2, .badge, button)"
+    expect rosa.client.open_tab("/").texts(css(shown))
+      == ["Waiting for others", "Waiting for the secretary", "Withdraw"]
+    expect the_admin().client.open_tab("/").texts(css(shown))
+      == ["Waiting for your answer", "Waiting for you", "Approve", "Turn down"]
   })
 }
 

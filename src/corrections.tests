@@ -1,5 +1,5 @@
 import test_tabs { css }
-import server/scenarios
+import server/scenarios { checkpoint, wait }
 import ../share/calendar { day, span, whole_year }
 import ./account { signed_in }
 import ./cast {
@@ -8,8 +8,10 @@ import ./cast {
 }
 import ./main { play }
 import ./arranging
+import ./history
 import ./in_person
 import ./links
+import ./notices { mailed }
 import ./people
 import ./posts
 import ./roll
@@ -97,6 +99,44 @@ test "a term with a stand-in is struck out only after their service is, which fr
   })
 }
 
+test "striking out a term takes its parts and its requests, and mails each person once" {
+  play(() => {
+    var (cast, _, term) = anas_term()
+    for part in [in_2028("01-01", "01-31"), in_2028("03-01", "03-31")] {
+      cast.ana.serves(term, part)
+    }
+
+    _ = cast.cira.offers(term, part: in_2028("07-01", "12-31"))
+    wait(30s)
+    cast.wait_until("2028-03-11")
+    Cast { rosa, ana, cira, .. } = take cast
+    expect cira.client.open_tab("/").count(css(".arrangement")) == 1
+
+    since = checkpoint()
+    expect rosa.insists(days => Server.corrections.strike_term(term, "A slip", warned_of: days))
+      == 41
+    expect mailed(since) == ["ana", "cira"]
+    expect cira.client.send(Server.corrections.list()).map(change_of) == [:term_struck]
+    expect ana.client.send(Server.history.of_person(ana.id)).member.standing is :free
+    expect cira.client.open_tab("/").count(css(".arrangement")) == 0
+  })
+}
+
+test "a term that can't be struck out keeps its requests, and nobody is mailed" {
+  play(() => {
+    (Cast { rosa, ana, beto, cira, .. }, _, term) = anas_term()
+    _ = cira.offers(term, part: in_2028("07-01", "12-31"))
+    rosa.approves(both_agree(ana, beto, term, part: in_2028("01-01", "06-30")))
+    wait(30s)
+    since = checkpoint()
+    expect rosa.client.send(Server.corrections.strike_term(term, "A slip")) fails e
+      and e.message == "A stand-in has been approved for this term. Strike out their service first."
+    expect rosa.client.send(Server.corrections.list()).is_empty() and mailed(since).is_empty()
+    expect cira.client.open_tab("/terms/{term}").texts(css(".arrangement .badge"))
+      == ["Waiting for Ana"]
+  })
+}
+
 test "a secretary's corrections and approvals stay hers when the office's account is handed on" {
   play(() => {
     Cast { rosa, ana, beto, topil, .. } = Cast()
@@ -176,6 +216,20 @@ test "renaming is listed for a person or a post that has a term, with both names
       "Topil · Ana · Jan 1, 2030 – Dec 31, 2030 The term was struck out. “A slip” Rosa, Mar 1, 2027",
       "The name of Beto was changed to Alberto. Rosa, Mar 1, 2027",
     ]
+  })
+}
+
+test "someone who only ever offered is renamed unlisted, but stays on the roll" {
+  play(() => {
+    (Cast { rosa, ana, cira, .. }, _, term) = anas_term()
+    cira.backs_out(term, cira.offers(term))
+    rosa.renames(cira, "Cirila")
+    rosa.client.send(Server.links.unlink(cira.account_id))
+    entry = rosa.client.send(Server.history.of_person(cira.id)).member.entry
+    expect rosa.client.send(Server.roll.remove(Seen.of(entry))) fails e
+      and e.message == "They're in the town's records, so they stay on the roll."
+    expect ana.client.open_tab("/history").texts(css(".corrections .reason"))
+      == ["The account of Cirila was unlinked."]
   })
 }
 

@@ -2,7 +2,7 @@
 import test_tabs { css, in_row }
 import server/scenarios
 import ../share/calendar { day, span }
-import ./cast { Actor, Cast, actor, both_agree, name_during, name_for, set_rest }
+import ./cast { Actor, Cast, actor, both_agree, copy_from_book, name_during, name_for, set_rest }
 import ./main { play }
 import ./sharing { anas_term, in_2028 }
 
@@ -60,6 +60,72 @@ test "a rest that's over before the next part ends when it did" {
     expect_standing(cast.beto, "Free")
     expect cast.rosa.client.open_tab("/terms/{efrens}").texts(css(".free-days"))
       == ["Free for May 1, 2028 – May 31, 2028"]
+  })
+}
+
+test "a rest runs on through several parts, in whatever order they were approved" {
+  play(() => {
+    var (cast, _, term) = anas_term()
+    set_rest(cast.rosa, 1)
+    for month in ["05", "01", "03"] {
+      part = in_2028("{month}-01", "{month}-31")
+      cast.rosa.approves(both_agree(cast.ana, cast.beto, term, part: part))
+    }
+
+    cast.wait_until("2028-02-10")
+    expect_standing(cast.beto, "Resting through Jun 30, 2028")
+  })
+}
+
+test "a card and a term's screen give the rest after the last part, and People the present one" {
+  play(() => {
+    var (cast, _, term) = anas_term()
+    set_rest(cast.rosa, 1)
+    cast.rosa.approves(both_agree(cast.ana, cast.beto, term, part: in_2028("07-01", "12-31")))
+    _ = both_agree(cast.ana, cast.beto, term, part: in_2028("01-01", "03-31"))
+    office = cast.rosa.client.open_tab("/terms/{term}")
+    expect office.is_visible("Beto would then rest through Jan 31, 2029.")
+    office.click("Approve")
+    office.close()
+
+    cast.wait_until("2028-04-15")
+    expect_standing(cast.beto, "Resting through Apr 30, 2028")
+    expect cast.rosa.client.open_tab("/terms/{term}").texts(css(".stint small")) == [
+      "Jan 1, 2028 – Mar 31, 2028",
+      "Jul 1, 2028 – Dec 31, 2028",
+      "Then rests through Jan 31, 2029.",
+    ]
+  })
+}
+
+test "in a town with no rest period, neither a card nor a term's screen speaks of a rest" {
+  play(() => {
+    var (cast, _, term) = anas_term()
+    set_rest(cast.rosa, 0)
+    ids = [in_2028("01-01", "06-30"), in_2028("07-01", "12-31")].map(
+      part => both_agree(cast.ana, cast.beto, term, part: part)
+    )
+    office = cast.rosa.client.open_tab("/terms/{term}")
+    cards = office.texts(css(".arrangement"))
+    expect cards.size == 2 and cards.all(card => not card.contains("rest"))
+
+    for id in ids { cast.rosa.approves(id) }
+    office.reload()
+    expect office.texts(css(".stint small"))
+      == ["Jan 1, 2028 – Jun 30, 2028", "Jul 1, 2028 – Dec 31, 2028"]
+    office.close()
+    cast.wait_until("2029-01-01")
+    expect_standing(cast.beto, "Free")
+  })
+}
+
+test "a candidate who is resting, and has also promised a term, is shown as resting" {
+  play(() => {
+    (Cast { rosa, ana, beto, topil, .. }, _, term) = anas_term()
+    _ = name_during(rosa, beto, topil, span("2029-03-01", "2029-12-31"))
+    _ = copy_from_book(rosa, beto, beto, topil, span("2026-03-01", "2027-02-28"))
+    expect ana.client.open_tab("/terms/{term}").texts(css(".busy h2, .busy .name, .busy small"))
+      == ["Willing, but not free", "Beto", "Resting through Feb 29, 2028"]
   })
 }
 
