@@ -2,7 +2,7 @@
 // change, without an amendment that says so, and an amendment says nothing else.
 import server/members { Members }
 import ./correction_rules
-import ./records { Amended, Signature }
+import ./records { AmendmentKind, Signature }
 import ./state { State }
 
 // The exception is an account that's gone, which only happens to an unused invitation.
@@ -32,7 +32,7 @@ pub fn renamings_are_recorded(before: State, after: State) -> Bool {
 }
 
 // Whether there's a new amendment about this id that says this.
-fn is_announced(before: State, after: State, id: Str, what: Amended) -> Bool {
+fn is_announced(before: State, after: State, id: Str, what: AmendmentKind) -> Bool {
   claim result == any key: (Text, Text) {
     key.0 == id and before.amendments.row(key) is none and after.amendments.row(key)?.what == what
   }
@@ -54,7 +54,7 @@ pub fn amendments_are_true(before: State, after: State, account_id: Str, now: Mo
   })
 }
 
-fn has_happened(before: State, after: State, id: Str, what: Amended) -> Bool {
+fn has_happened(before: State, after: State, id: Str, what: AmendmentKind) -> Bool {
   match what {
     :unlinked(name) => before.links.get(id) is some(person_id)
       and before.roll.get(person_id)?.name == name

@@ -4,7 +4,7 @@ import ./records { Amendment }
 import ./rules { refusal, refusal_from, sample }
 import ./state { database }
 
-fn saying(what: Amended) -> Amendment {
+fn saying(what: AmendmentKind) -> Amendment {
   Amendment { what, signature: Signature { account_id: "sec", at: Moment.epoch(), name: "sec" } }
 }
 
@@ -61,7 +61,7 @@ fn rename(edit db: State, id: Str) {
 test "a name in the history changes only with a record of both names, and isn't removed" {
   var before = sample()
   _ = before.services.update("1", service => { service.server_id = "cira" })
-  (id, right, wrong): (Text, Amended, Amended) = each(
+  (id, right, wrong): (Text, AmendmentKind, AmendmentKind) = each(
     ("ana", :person_renamed("ana", "new"), :person_renamed("beto", "new")),
     ("cira", :person_renamed("cira", "new"), :person_renamed("cira", "newer")),
     ("topil", :post_renamed("Topil", "new"), :person_renamed("Topil", "new")),

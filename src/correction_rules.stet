@@ -1,7 +1,7 @@
 // The rules that keep the history honest: whatever is struck out, cut short or moved has a
 // correction that says so, and a correction says nothing else.
 import time { Date }
-import ./records { Change, Service, Signature }
+import ./records { CorrectionKind, Service, Signature }
 import ./state { State }
 
 // Without a correction, a service can only go before it begins, by its server's or its holder's
@@ -41,7 +41,7 @@ pub fn moves_are_recorded(before: State, after: State) -> Bool {
 }
 
 // Whether the term has gained a correction that says this.
-fn is_announced(before: State, after: State, term_id: Str, change: Change) -> Bool {
+fn is_announced(before: State, after: State, term_id: Str, change: CorrectionKind) -> Bool {
   claim result == any key: (Text, Text) {
     key.0 == term_id
       and before.corrections.row(key) is none
@@ -56,7 +56,7 @@ fn is_announced(before: State, after: State, term_id: Str, change: Change) -> Bo
 
 // What a correction has to say of a service that was `was`. It's none if no correction could say
 // it, since those about a service only say that it went or ends sooner.
-fn change_to(before: State, was: Service, changed: Service?) -> Change? {
+fn change_to(before: State, was: Service, changed: Service?) -> CorrectionKind? {
   server = try before.roll.get(was.server_id)?.name
   is_whole = before.terms.get(was.term_id)?.span == was.span
   now = changed
@@ -112,7 +112,7 @@ pub fn owner_of(db: State, account_id: Str) -> Text? {
   db.roll.get(person_id)?.name
 }
 
-fn has_happened(before: State, after: State, term_id: Str, change: Change) -> Bool {
+fn has_happened(before: State, after: State, term_id: Str, change: CorrectionKind) -> Bool {
   if change is :term_struck { return not after.terms.has(term_id) }
   if change is :moved(from, to) {
     return from != to

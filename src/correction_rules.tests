@@ -3,7 +3,7 @@ import ../share/calendar { Span, day, span, whole_year }
 import ./records { Correction }
 import ./rules { refusal, refusal_from, sample, yalina }
 
-fn saying(change: Change) -> Correction {
+fn saying(change: CorrectionKind) -> Correction {
   Correction {
     post: "Topil",
     holder: "beto",
@@ -14,7 +14,7 @@ fn saying(change: Change) -> Correction {
   }
 }
 
-fn cut_short_to(last: Str) -> Change { :cut_short("beto", day(last)) }
+fn cut_short_to(last: Str) -> CorrectionKind { :cut_short("beto", day(last)) }
 
 type Loss = whole_term | whole_service | second_half
 
@@ -28,7 +28,7 @@ fn lose(edit db: State, loss: Loss) {
   if loss is :whole_term { db.terms.remove("betos") }
 }
 
-fn truth_about(loss: Loss) -> Change {
+fn truth_about(loss: Loss) -> CorrectionKind {
   match loss {
     :whole_term => :term_struck
     :whole_service => :service_struck("beto")
@@ -55,9 +55,9 @@ test "the correction that strikes out a part gives its days" {
   var before = sample()
   lose(edit before, :second_half)
   for (change, is_allowed) in [
-    (Change.part_struck("beto", span("2028-01-01", "2028-06-30")), true),
-    (Change.part_struck("beto", span("2028-07-01", "2028-12-31")), false),
-    (Change.service_struck("beto"), false),
+    (CorrectionKind.part_struck("beto", span("2028-01-01", "2028-06-30")), true),
+    (CorrectionKind.part_struck("beto", span("2028-07-01", "2028-12-31")), false),
+    (CorrectionKind.service_struck("beto"), false),
   ] {
     refused = refusal_from(before, "sec", db => {
       lose(edit db, :whole_service)
@@ -163,7 +163,7 @@ test "a secretary doesn't correct a term that they hold or serve, or copy one fr
 
 // ## Moving a handover
 
-fn moved(from: Str, to: Str) -> Change { :moved(day(from), day(to)) }
+fn moved(from: Str, to: Str) -> CorrectionKind { :moved(day(from), day(to)) }
 
 // Gives Beto's term these days, and says so truthfully.
 fn move_to(edit db: State, days: Span) {

@@ -1,4 +1,6 @@
 // The secretary corrects the records. Each correction is kept, with its reason, for all to see.
+part correction_list
+
 import calls { Seen }
 import time { Date }
 import server/backend { Staff, Tx, User }
@@ -6,45 +8,14 @@ import ../share/calendar { Span }
 import ./access { Viewer }
 import ./arranging
 import ./notices
-import ./records { Amendment, Arrangement, Correction, Service, Signature, Term }
+import ./public_record
+import ./records { Arrangement, Correction, Service, Signature, Term }
 import ./schedule
 import ./state { State }
 import ./terms { Stint }
 import ./warnings
 
-pub type Amended = records.Amended
-pub type Change = records.Change
 pub type Reason = records.Reason
-
-pub data TermCorrection { post: Text, holder: Text, span: Span, change: Change, reason: Text }
-pub type Entry = of_term(TermCorrection) | amendment(Amended)
-pub data Listed { key id: Text, entry: Entry, author: Text, day: Date }
-
-// Newest first.
-export query list(user: User, db: State) -> List<Listed> {
-  _ = access.viewer(db, user)
-  of_terms = db.corrections.all().to_list().map(((key, saved)) => {
-    Correction { post, holder, span, change, reason, signature } = saved
-    listed(db, key.1, :of_term(TermCorrection { post, holder, span, change, reason }), signature)
-  })
-
-  amendments = db.amendments.all()
-    .to_list()
-    .map(((key, saved)) => listed(db, key.1, :amendment(saved.what), saved.signature))
-  (of_terms + amendments).sorted_by(it => it.id[..]).reversed()
-}
-
-fn listed(db: State, id: Str, take entry: Entry, signature: Signature) -> Listed {
-  Listed { id, entry, author: db.signer_name(signature), day: calendar.today(signature.at) }
-}
-
-// Lists something that was done to the account, the person or the post with this id.
-pub fn amend(edit db: State, edit tx: Tx, id: Str, what: Amended) {
-  db.amendments.insert((id, tx.new_id()), Amendment {
-    what,
-    signature: db.signature(tx.user_id, tx.now),
-  })
-}
 
 // For someone who has to stop early. Their rest starts sooner, and the term needs someone again.
 export mutation cut_short(
@@ -66,17 +37,13 @@ export mutation cut_short(
     fail calls.invalid("Choose a day of their service, before its last.", field: "last")
   }
 
-  span = Span { first: service.span.first, last }
-  tell_stand_in(db, edit tx, service)
-  db.services.put(seen.value.id, Service { ..service, span })
-  record(edit db, edit tx, service.term_id, :cut_short(db.name_of(service.server_id), last), reason)
+  (term_id, term) = (service.term_id, access.term(db, service.term_id))
+  db.services.put(seen.value.id, Service { ..service, span: Span { ..service.span, last } })
+  change: CorrectionKind = :cut_short(db.name_of(service.server_id), last)
+  public_record.add_correction(edit db, edit tx, term_id, term, change, reason)
+  tell_server_and_holder(db, edit tx, term, service)
   taken = calendar.days_after(last, service.span.last) else panic("it ends sooner")
-  warnings.check_taking(
-    access.term(db, service.term_id),
-    [taken],
-    calendar.today(tx.now),
-    warned_of,
-  )
+  warnings.check_taking(term, [taken], calendar.today(tx.now), warned_of)
 }
 
 // For someone who never served, or won't. They need no rest for it.
@@ -94,26 +61,31 @@ export mutation strike_service(
   }
 
   (id, service) = (seen.value.id, service_to_correct(db, access.secretary(db, staff, tx), seen))
-  tell_stand_in(db, edit tx, service)
   db.services.remove(id)
   if db.arrangements.get(id) is some(arrangement) and arrangement.ending is none {
     db.arrangements.put(id, Arrangement { ..arrangement, ending: :by_secretary })
   }
 
   (server, term) = (db.name_of(service.server_id), access.term(db, service.term_id))
-  change: Change = if service.span == term.span {
+  change: CorrectionKind = if service.span == term.span {
     :service_struck(server)
   } else {
     :part_struck(server, service.span)
   }
 
-  record(edit db, edit tx, service.term_id, change, reason)
+  public_record.add_correction(edit db, edit tx, service.term_id, term, change, reason)
+  tell_server_and_holder(db, edit tx, term, service)
   warnings.check_taking(term, [service.span], calendar.today(tx.now), warned_of)
 }
 
-// `record` tells the holder.
-fn tell_stand_in(db: State, edit tx: Tx, service: Service) {
-  if service.server_id != access.term(db, service.term_id).holder_id {
+fn tell_server_and_holder(db: State, edit tx: Tx, term: Term, service: Service) {
+  tell_if_stand_in(db, edit tx, term, service)
+  notices.tell(db, edit tx, term.holder_id, :corrected, service.term_id)
+}
+
+// A holder who serves is mailed as the holder, and not again for each of their parts.
+fn tell_if_stand_in(db: State, edit tx: Tx, term: Term, service: Service) {
+  if service.server_id != term.holder_id {
     notices.tell(db, edit tx, service.server_id, :corrected, service.term_id)
   }
 }
@@ -156,8 +128,10 @@ export mutation move_last_day(
   added = calendar.days_after(term.span.last, last)
     else fail calls.invalid("Choose a day after the term's last day.", field: "last")
   schedule.check_holds_no_term(db, term.holder_id, added)
-  record(edit db, edit tx, term_id, :moved(term.span.last, last), reason)
   db.terms.put(term_id, Term { ..term, span: Span { ..term.span, last } })
+  change: CorrectionKind = :moved(term.span.last, last)
+  public_record.add_correction(edit db, edit tx, term_id, term, change, reason)
+  notices.tell(db, edit tx, term.holder_id, :moved, term_id)
   keep_on(edit db, edit tx, term_id, term, added)
   warnings.check_adding(added, warned_of)
 }
@@ -193,9 +167,12 @@ export mutation strike_term(
 
   access.check_may_correct(db, access.secretary(db, staff, tx), term_id)
   (term, taken) = (access.term(db, term_id), db.services_in(term_id).map(row => row.1.span))
-  record(edit db, edit tx, term_id, :term_struck, reason)
+  public_record.add_correction(edit db, edit tx, term_id, term, :term_struck, reason)
+
+  // A notice looks up its term's post, so these come before the term goes.
+  notices.tell(db, edit tx, term.holder_id, :corrected, term_id)
   notices.tell_requests_end(db, edit tx, term_id)
-  for (_, service) in db.services_in(term_id) { tell_stand_in(db, edit tx, service) }
+  for (_, service) in db.services_in(term_id) { tell_if_stand_in(db, edit tx, term, service) }
   remove_arrangements(edit db, term_id)
   remove_services(edit db, term_id)
   db.homecomings.remove(term_id)
@@ -260,18 +237,4 @@ fn remove_arrangements(edit db: State, term_id: Str) {
     db.arrangements.remove(id)
     db.notes.remove(id)
   }
-}
-
-fn record(edit db: State, edit tx: Tx, term_id: Str, change: Change, reason: Reason) {
-  term = access.term(db, term_id)
-  event: notices.Event = if change is :moved(_, _) { :moved } else { :corrected }
-  notices.tell(db, edit tx, term.holder_id, event, term_id)
-  db.corrections.insert((term_id, tx.new_id()), Correction {
-    post: access.post(db, term.post_id).name,
-    holder: db.name_of(term.holder_id),
-    span: term.span,
-    change,
-    reason,
-    signature: db.signature(tx.user_id, tx.now),
-  })
 }

@@ -19,7 +19,7 @@ import ./sharing { anas_term, in_2028 }
 
 with scenarios, test_tabs
 
-fn change_of(listed: Listed) -> Change? {
+fn change_of(listed: ListRow) -> CorrectionKind? {
   if listed.entry is :of_term(correction) { correction.change } else { none }
 }
 

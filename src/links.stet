@@ -6,8 +6,8 @@ import server/members
 import ./access
 import ./account
 import ./arranging
-import ./corrections
 import ./notices
+import ./public_record
 import ./roles { Role }
 import ./roll
 import ./state { database, State }
@@ -80,7 +80,7 @@ pub fn remove_link(staff: Staff, edit db: State, edit tx: Tx, account_id: Str) {
   // An invitation that was withdrawn has no account by now, and nobody ever used it.
   if person_id is some(id) and tx.members.get(account_id) is not none {
     members.set_role(edit tx, account_id, Role.member.rank(), members.as_staff(staff), database)
-    corrections.amend(edit db, edit tx, account_id, :unlinked(db.name_of(id)))
+    public_record.add_amendment(edit db, edit tx, account_id, :unlinked(db.name_of(id)))
     notices.tell_unlinked(edit tx, account_id)
   }
 }

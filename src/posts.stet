@@ -2,7 +2,7 @@
 import calls { Edit, Seen }
 import server/backend { Staff, Tx, User }
 import ./access
-import ./corrections
+import ./public_record
 import ./records { Duties, Name, TermMonths }
 import ./state { State }
 
@@ -53,7 +53,7 @@ fn put(edit db: State, edit tx: Tx, id: Str, details: Details) {
 
   Details { name, duties, months } = details
   if db.posts.get(id) is some(was) and was.name != name and has_terms(db, id) {
-    corrections.amend(edit db, edit tx, id, :post_renamed(was.name, name))
+    public_record.add_amendment(edit db, edit tx, id, :post_renamed(was.name, name))
   }
 
   db.posts.put(id, records.Post { name, duties, months })

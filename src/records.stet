@@ -125,7 +125,8 @@ pub data Contact { phone: Phone, place: Place }
 pub type Reason = Text
   where not it.is_blank() and it.char_count() <= 1_000, "Give a reason, in up to 1,000 characters."
 
-pub type Change =
+// What a correction did to its term.
+pub type CorrectionKind =
   | term_struck
   | service_struck(server: Text)  // It was the whole term, or else an older release saved this.
   | cut_short(server: Text, last: Date)
@@ -137,16 +138,17 @@ pub data Correction {
   post: Text,
   holder: Text,
   span: Span,
-  change: Change,
+  change: CorrectionKind,
   reason: Reason,
   signature: Signature,
 }
 
-// Each has the names as they were then, and never an email address.
-pub type Amended =
+// What an amendment did. Each has the names as they were then, and never an email address.
+pub type AmendmentKind =
   | unlinked(person: Text)
   | person_renamed(from: Text, to: Text)
   | post_renamed(from: Text, to: Text)
 
-// A correction that isn't about one term. It needs no reason.
-pub data Amendment { what: Amended, signature: Signature }
+// A public record about an account or a name, where a correction is about a term. It's listed among
+// the corrections, but needs no reason.
+pub data Amendment { what: AmendmentKind, signature: Signature }

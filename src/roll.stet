@@ -3,7 +3,7 @@ import calls { Edit, Seen }
 import fields
 import server/backend { Staff, Tx, User }
 import ./access
-import ./corrections
+import ./public_record
 import ./records { Name, Person }
 import ./state { State }
 
@@ -54,7 +54,7 @@ pub fn put(edit db: State, edit tx: Tx, id: Str, details: Details) {
   }
 
   if db.roll.get(id) is some(was) and was.name != details.name and has_terms(db, id) {
-    corrections.amend(edit db, edit tx, id, :person_renamed(was.name, details.name))
+    public_record.add_amendment(edit db, edit tx, id, :person_renamed(was.name, details.name))
   }
 
   db.roll.put(id, Person { name: details.name, home: details.home })

@@ -127,7 +127,7 @@ view Servers(term: Summary) {
   }
 }
 
-view CorrectionRow(correction: corrections.Listed) {
+view CorrectionRow(correction: corrections.ListRow) {
   <li>
     <div>
       match correction.entry {
@@ -139,7 +139,7 @@ view CorrectionRow(correction: corrections.Listed) {
   </li>
 }
 
-view TermCorrectionLines(correction: corrections.TermCorrection) {
+view TermCorrectionLines(correction: corrections.ShownCorrection) {
   live what = match correction.change {
     :term_struck => say(:term_struck)
     :service_struck(name) => say(:service_struck(name))
@@ -152,7 +152,7 @@ view TermCorrectionLines(correction: corrections.TermCorrection) {
   <p class="reason">"{@what} “{correction.reason}”"</p>
 }
 
-fn amendment_text(what: corrections.Amended) -> Text {
+fn amendment_text(what: corrections.AmendmentKind) -> Text {
   match what {
     :unlinked(name) => say(:unlinked(name))
     :person_renamed(from, to) => say(:person_renamed(from, to))
