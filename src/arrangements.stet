@@ -1,9 +1,11 @@
 // Arrangements as their two sides and the secretary see them. Nobody else sees one at all.
+import json { Json }
 import time { Date }
 import server/backend { Now, User }
 import ../share/calendar { Span }
 import ./access { Viewer }
 import ./contacts
+import ./ends
 import ./records { Arrangement }
 import ./schedule
 import ./state { State }
@@ -53,13 +55,16 @@ pub data Card {
   stand_in_agreed: Date?,
   approved: Date?,
   approver: Text?,
-  rests_until: Date?,  // if the stand-in serves it all, and the town has a rest
+  rest_after_last_part: Date?,  // if the stand-in serves it all, and the town has a rest
   message: Text,
   reason: Text,
   obstacle: Obstacle?,  // what has come up, since it was proposed, to keep the stand-in from it
   my_side: Side?,
   steps: List<Step>,
 }
+
+// Pages that are open, and other clients, know the field by this name.
+pub Card is Json { rest_after_last_part as "rests_until" }
 
 // The viewer's arrangements for a term, newest first.
 export query for_term(user: User, db: State, now: Now, term_id: Text) -> List<Card> {
@@ -106,23 +111,13 @@ fn card(db: State, viewer: Viewer, id: Str, arrangement: Arrangement, today: Dat
     stand_in_agreed: arrangement.stand_in_yes.map(yes => calendar.today(yes.at)),
     approved: arrangement.approval.map(yes => calendar.today(yes.at)),
     approver: arrangement.approval.map(yes => db.signer_name(yes)),
-    rests_until: rests_until(db, arrangement),
+    rest_after_last_part: ends.rest_after_last_part(db, arrangement),
     message: notes.message,
     reason: notes.reason,
     obstacle: obstacle(db, arrangement, today),
     my_side: access.side_of(db, viewer.person_id, arrangement),
     steps: steps(db, viewer, id, arrangement, today),
   }
-}
-
-// Someone who serves several parts of a term rests after the last.
-fn rests_until(db: State, arrangement: Arrangement) -> Date? {
-  settled = db.services_in(arrangement.term_id)
-    .filter(row => row.1.server_id == arrangement.stand_in_id)
-    .map(row => row.1.span)
-  last_part = try (settled + [arrangement.span]).max_by(span => span.last)
-  until = calendar.last_day_of_rest(last_part, db.rest_months())
-  if last_part.last < until { until } else { none }
 }
 
 fn obstacle(db: State, arrangement: Arrangement, today: Date) -> Obstacle? {

@@ -1,10 +1,11 @@
-// What "free and rested" means, for claims. It reads the rows themselves, and calls nothing in
-// schedule.stet or lookups.stet, so that one slip can't change both.
+// What the claims mean by who could serve a term: which of its days are uncovered, who is free and
+// rested, who would cover its post, and when each last served. It reads the rows themselves, and
+// calls nothing in schedule.stet, matching.stet or lookups.stet, so that one slip can't change
+// both.
 import time { Date }
 import ../share/calendar { Span }
 import ../share/months
-import ./records { Service, Term }
-import ./schedule { Obstacle }
+import ./records { Term }
 import ./state { State }
 
 pub spec fn is_free_and_rested(db: State, person_id: Str, term_id: Str, days: Span) -> Bool {
@@ -86,64 +87,6 @@ spec fn serves_on(db: State, person_id: Str, day: Date) -> Bool {
     db.services.row(id) is some(service)
       and service.server_id == person_id
       and service.span.has(day)
-  }
-}
-
-// This service's term has its server serving on every day from then through `last`, and not on the
-// day after.
-pub spec fn is_end_of_service(db: State, service: Service, last: Date) -> Bool {
-  opaque
-  service.span.last <= last and every day: Date {
-    if service.span.last < day and time.days_between(last, day) <= 1 {
-      (day <= last) == any id: Text {
-        db.services.row(id) is some(part) and is_alike(part, service) and part.span.has(day)
-      }
-    }
-  }
-}
-
-// The rest after this service is over by `last`. If it's over sooner, the term has its server
-// serving or resting on every day from then through `last`. On the day after, it has them do
-// neither.
-pub spec fn is_end_of_rest(db: State, service: Service, last: Date) -> Bool {
-  opaque
-  every day: Date {
-    if months.has_rested(service.span.last, rest_months(db), day) {
-      if time.days_between(last, day) <= 1 { (day <= last) == serves_or_rests_on(db, service, day) }
-    } else {
-      day <= last
-    }
-  }
-}
-
-pub spec fn serves_or_rests_on(db: State, service: Service, day: Date) -> Bool {
-  any id: Text {
-    db.services.row(id) is some(part)
-      and is_alike(part, service)
-      and part.span.first <= day
-      and not months.has_rested(part.span.last, rest_months(db), day)
-  }
-}
-
-spec fn is_alike(a: Service, b: Service) -> Bool {
-  a.term_id == b.term_id and a.server_id == b.server_id
-}
-
-// If it says that they're serving or resting, it gives the true end of a service or a rest of
-// theirs.
-pub spec fn has_true_end(db: State, person_id: Str, obstacle: Obstacle?) -> Bool {
-  match obstacle {
-    some(:serving(days)) => any id: Text {
-      db.services.row(id) is some(own)
-        and own.server_id == person_id
-        and is_end_of_service(db, own, days.last)
-    }
-    some(:resting(last)) => any id: Text {
-      db.services.row(id) is some(own)
-        and own.server_id == person_id
-        and is_end_of_rest(db, own, last)
-    }
-    else => true
   }
 }
 

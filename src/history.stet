@@ -7,11 +7,12 @@ import ../share/months
 import ./access
 import ./availability
 import ./earning
-import ./records { Service }
+import ./ends
+import ./records
 import ./roll
-import ./schedule
 import ./state { State }
 import ./terms { Summary }
+import ./true_ends
 
 pub type Standing = free | serving | resting
 
@@ -101,19 +102,19 @@ fn standing_of(db: State, id: Str, today: Date) -> (Standing, Date?) {
 
   services = db.services_by(id)
   if services.first_where(row => row.1.span.has(today)) is some((_, current)) {
-    return (:serving, schedule.serves_through(db, current))
+    return (:serving, ends.serves_through(db, current))
   }
 
   resting = services.filter(((_, own)) => {
     own.span.last < today and today <= calendar.last_day_of_rest(own.span, db.rest_months())
   })
 
-  until = end_of_rests(db, resting) else return (:free, none)
+  until = ends.rests_run_through(db, resting) else return (:free, none)
   prove any (key, own) in resting {
     db.services.row(key) == own
       and own.server_id == id
       and own.span.last < today
-      and availability.is_end_of_rest(db, own, until)
+      and true_ends.is_end_of_rest(db, own, until)
   }
 
   prove every (_, own) in services {
@@ -123,18 +124,6 @@ fn standing_of(db: State, id: Str, today: Date) -> (Standing, Date?) {
   }
 
   (:resting, until)
-}
-
-fn end_of_rests(db: State, services: [(Text, Service)]) -> Date? {
-  claim (result is none) == services.is_empty()
-  claim if result is some(last) {
-    (any (_, service) in services { availability.is_end_of_rest(db, service, last) })
-      and every (_, service) in services {
-        calendar.last_day_of_rest(service.span, db.rest_months()) <= last
-      }
-  }
-
-  services.map(row => schedule.rests_through(db, row.1)).max()
 }
 
 // ## What the claims mean by credit and rest
@@ -184,13 +173,13 @@ spec fn is_right_end(
       db.services.row(id) is some(own)
         and own.server_id == person_id
         and own.span.has(today)
-        and availability.is_end_of_service(db, own, last)
+        and true_ends.is_end_of_service(db, own, last)
     }
     :resting => (any id: Text {
       db.services.row(id) is some(own)
         and own.server_id == person_id
         and own.span.last < today
-        and availability.is_end_of_rest(db, own, last)
+        and true_ends.is_end_of_rest(db, own, last)
     })
       and every id: Text {
         if db.services.row(id) is some(own)

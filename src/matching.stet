@@ -8,6 +8,7 @@ import ./records { Term }
 import ./schedule { Obstacle }
 import ./state { State }
 import ./terms { Who }
+import ./true_ends
 
 // A resident who would cover the post. `runs` are the uncovered days on which they're free and
 // rested, and there's an obstacle unless that's all of them.
@@ -111,7 +112,7 @@ spec fn is_right_list(db: State, term_id: Str, term: Term, today: Date, list: [C
     availability.would_cover(db, shown.who.id, term.post_id)
       and db.roll.row(shown.who.id)?.name == shown.who.name
       and availability.are_free_runs(db, shown.who.id, term_id, term, today, shown.runs)
-      and availability.has_true_end(db, shown.who.id, shown.obstacle)
+      and true_ends.has_true_end(db, shown.who.id, shown.obstacle)
       and (shown.obstacle is none) == every days in schedule.vacancies(db, term_id, term, today) {
         availability.is_free_and_rested(db, shown.who.id, term_id, days)
       }

@@ -154,7 +154,7 @@ test "a move from a screen with an outdated last day is refused" {
       "Topil · Beto · Jan 1, 2028 – Jan 15, 2029 The term's last day was moved from Jan 15, 2029 to Jan 31, 2029. “The fiesta was put off” Admin, Mar 1, 2027",
       "Topil · Beto · Jan 1, 2028 – Dec 31, 2028 The term's last day was moved from Dec 31, 2028 to Jan 15, 2029. “The fiesta was put off” Rosa, Mar 1, 2027",
     ]
-    expect cira.term(term).stints.map(it => it.rests_until) == [day("2030-01-31")]
+    expect cira.term(term).stints.map(it => it.rest_runs_through) == [day("2030-01-31")]
   })
 }
 

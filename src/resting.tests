@@ -2,9 +2,11 @@
 import test_tabs { css, in_row }
 import server/scenarios
 import ../share/calendar { day, span }
+import ./arrangements
 import ./cast { Actor, Cast, actor, both_agree, copy_from_book, name_during, name_for, set_rest }
 import ./main { play }
 import ./sharing { anas_term, in_2028 }
+import ./terms
 
 with scenarios, test_tabs
 
@@ -173,5 +175,23 @@ test "neither runs on into another term" {
     _ = name_during(cast.rosa, cast.beto, cast.topil, span("2027-06-01", "2027-06-30"))
     cast.wait_until("2027-05-15")
     expect_standing(cast.beto, "Resting through May 31, 2027")
+  })
+}
+
+test "a part and a card both send their end of a rest as rests_until" {
+  play(() => {
+    (cast, _, term) = anas_term()
+    set_rest(cast.rosa, 1)
+    for part in [in_2028("01-01", "03-31"), in_2028("07-01", "12-31")] {
+      cast.rosa.approves(both_agree(cast.ana, cast.beto, term, part: part))
+    }
+
+    (parts, cards) = (
+      cast.ana.client.post_call(Server.terms.one(term)),
+      cast.ana.client.post_call(Server.arrangements.for_term(term)),
+    )
+    (running_on, after_the_last) = (`"rests_until":"2028-04-30"`, `"rests_until":"2029-01-31"`)
+    expect parts.contains(running_on) and parts.contains(after_the_last)
+    expect not cards.contains(running_on) and cards.contains(after_the_last)
   })
 }

@@ -4,8 +4,10 @@ import time { Date }
 import ../share/calendar { Span }
 import ./access
 import ./availability
+import ./ends
 import ./records { Service, Term }
 import ./state { State }
+import ./true_ends
 
 // What keeps someone from serving.
 pub type Obstacle =
@@ -18,9 +20,9 @@ pub type Obstacle =
 // Returns why this person can't serve these days of a term, or none if they're free and rested.
 pub fn obstacle(db: State, person_id: Str, term_id: Str, span: Span) -> Obstacle? {
   claim (result is none) == availability.is_free_and_rested(db, person_id, term_id, span)
-  claim availability.has_true_end(db, person_id, result)
+  claim true_ends.has_true_end(db, person_id, result)
 
-  if clash(db, person_id, term_id, span) is some(found) { return found }
+  if reason_for(db, clashes(db, person_id, term_id, span), span) is some(found) { return found }
   held = db.terms_held_by(person_id)
   prove every id: Text {
     if db.terms.row(id) is some(own) and own.holder_id == person_id { held.has((id, own)) }
@@ -37,66 +39,31 @@ pub fn obstacle(db: State, person_id: Str, term_id: Str, span: Span) -> Obstacle
   none
 }
 
-fn clash(db: State, person_id: Str, term_id: Str, span: Span) -> Obstacle? {
+// This person's services that share a day with `days`, or leave no time to rest on one side.
+fn clashes(db: State, person_id: Str, term_id: Str, days: Span) -> List<(Text, Service)> {
   // Nobody is offered days that overlap their own or cut into a rest, and nobody else is held back.
-  claim (result is none) == availability.has_time_to_rest(db, person_id, term_id, span)
-  claim availability.has_true_end(db, person_id, result)
+  claim result.is_empty() == availability.has_time_to_rest(db, person_id, term_id, days)
+  claim every (id, own) in result { db.services.row(id) == own and own.server_id == person_id }
 
-  var found: Obstacle? = none
-  services = db.services_by(person_id)
-  for done, (_, other) in services {
-    invariant availability.has_true_end(db, person_id, found)
-    invariant (found is none) == services[..done].all(((_, earlier)) => {
-      not earlier.span.overlaps(span)
-        and (earlier.term_id == term_id
-          or calendar.leave_a_rest(earlier.span, span, db.rest_months()))
-    })
+  db.services_by(person_id).filter(((_, own)) => {
+    own.span.overlaps(days)
+      or (own.term_id != term_id and not calendar.leave_a_rest(own.span, days, db.rest_months()))
+  })
+}
 
-    if other.span.overlaps(span) {
-      return :serving(Span { ..other.span, last: serves_through(db, other) })
-    }
+// The one reason to show for these clashes: a service on the same days, or else the rest that ends
+// last, or else a term that they have promised.
+fn reason_for(db: State, clashing: [(Text, Service)], days: Span) -> Obstacle? {
+  claim (result is none) == clashing.is_empty()
 
-    if other.term_id == term_id or calendar.leave_a_rest(other.span, span, db.rest_months()) {
-      continue
-    }
-
-    until = rests_through(db, other)
-    if other.span.first > span.first {
-      if found is none { found = :serves_soon(other.span.first) }
-    } else if not (found is some(:resting(later)) and later > until) {
-      found = :resting(until)
-    }
+  if clashing.first_where(row => row.1.span.overlaps(days)) is some((_, own)) {
+    return :serving(Span { ..own.span, last: ends.serves_through(db, own) })
   }
 
-  found
-}
-
-// The last day that its server serves, running on through any parts of theirs that follow at once.
-pub fn serves_through(db: State, service: Service) -> Date {
-  claim availability.is_end_of_service(db, service, result)
-
-  calendar.end_of_run(service.span.last, own_parts(db, service))
-}
-
-// The last day of the rest after it. That counts from a later part of theirs in the same term, if
-// one begins during the rest or on the day after.
-pub fn rests_through(db: State, service: Service) -> Date {
-  claim availability.is_end_of_rest(db, service, result)
-  claim calendar.last_day_of_rest(service.span, db.rest_months()) <= result
-
-  with_rests = own_parts(db, service)
-    .map(part => Span { ..part, last: calendar.last_day_of_rest(part, db.rest_months()) })
-  prove every day: Date {
-    with_rests.any(it => it.has(day)) == availability.serves_or_rests_on(db, service, day)
-  }
-
-  calendar.end_of_run(calendar.last_day_of_rest(service.span, db.rest_months()), with_rests)
-}
-
-fn own_parts(db: State, service: Service) -> List<Span> {
-  db.services_in(service.term_id)
-    .filter(row => row.1.server_id == service.server_id)
-    .map(row => row.1.span)
+  earlier = clashing.filter(row => row.1.span.last < days.first)
+  if ends.rests_run_through(db, earlier) is some(last) { return :resting(last) }
+  (_, promised) = try clashing.first()
+  :serves_soon(promised.span.first)
 }
 
 fn has_uncovered_day(db: State, term_id: Str, term: Term, during: Span) -> Bool {
@@ -194,7 +161,7 @@ pub fn first_obstacle(db: State, person_id: Str, term_id: Str, stretches: [Span]
     availability.is_free_and_rested(db, person_id, term_id, days)
   }
 
-  claim availability.has_true_end(db, person_id, result)
+  claim true_ends.has_true_end(db, person_id, result)
 
   for days in stretches {
     if obstacle(db, person_id, term_id, days) is some(found) { return found }

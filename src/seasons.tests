@@ -376,7 +376,7 @@ fn Season.compare_terms(self) {
     expect shown.holder.name == names[@model.terms[term].holder]
     expect shown.stints.map(it => (copy it.server.name, it.span))
       == services.map(it => (copy names[it.server], span_of(it.days)))
-    expect shown.stints.map(it => it.rests_until)
+    expect shown.stints.map(it => it.rest_runs_through)
       == services.map(it => date_of(@model.rests_through(it)))
     expect shown.vacancies == @model.vacancies(term).map(span_of)
     expect (shown.tally.served, shown.tally.counted) == @model.tally(term)

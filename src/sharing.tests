@@ -124,8 +124,9 @@ test "a stand-in serves both sides of the holder's part, and backs out of one al
       and e.message.starts_with("The service has begun")
     cast.beto.backs_out(term, ids[1])
     after = cast.ana.term(term)
-    expect after.tally.served == 274 and before[0].rests_until == day("2029-12-31")
-    expect after.stints == [Stint { ..before[0], rests_until: day("2029-06-30") }, copy before[1]]
+    expect after.tally.served == 274 and before[0].rest_runs_through == day("2029-12-31")
+    expect after.stints
+      == [Stint { ..before[0], rest_runs_through: day("2029-06-30") }, copy before[1]]
     expect status_of(cast.beto, term, ids[0]) is :approved
   })
 }

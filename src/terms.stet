@@ -1,13 +1,16 @@
 // Terms as every member sees them: who was named, and who serves.
+import json { Json }
 import time { Date }
 import server/backend { Now, User }
 import ../share/calendar { Span }
 import ./access
 import ./availability
 import ./earning
+import ./ends
 import ./records { Service, Term }
 import ./schedule
 import ./state { State }
+import ./true_ends
 
 pub type Basis = records.Basis
 pub type Stage = upcoming | under_way | ended
@@ -20,9 +23,12 @@ pub data Stint {
   server: Who,
   span: Span,
   basis: Basis,
-  rests_until: Date,
+  rest_runs_through: Date,  // on through any later part that begins during the rest or just after
   is_short_of_rest: Bool,
 }
+
+// Pages that are open, and other clients, know the field by this name.
+pub Stint is Json { rest_runs_through as "rests_until" }
 
 // How many of a term's days somebody is down for, out of those that count toward its credit.
 pub data Tally { served: Int, counted: Int }
@@ -106,7 +112,7 @@ pub fn summary(db: State, id: Str, term: Term, today: Date) -> Summary {
         and db.roll.row(service.server_id)?.name == shown.server.name
         and service.span == shown.span
         and service.basis == shown.basis
-        and availability.is_end_of_rest(db, service, shown.rests_until)
+        and true_ends.is_end_of_rest(db, service, shown.rest_runs_through)
     }
   }
 
@@ -189,7 +195,7 @@ pub fn stint(db: State, id: Str, service: Service) -> Stint {
     server: who(db, service.server_id),
     span: service.span,
     basis: service.basis,
-    rests_until: schedule.rests_through(db, service),
+    rest_runs_through: ends.rest_runs_through(db, service),
     is_short_of_rest: schedule.is_short_of_rest(db, service),
   }
 }

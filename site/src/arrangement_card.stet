@@ -72,7 +72,7 @@ pub view ArrangementCard(card: Card) {
         {say(:cannot_serve(card.stand_in.name, obstacles.text(obstacle)))}
       </p>
     }
-    if is_my_turn(card) and card.obstacle is none and card.rests_until is some(day) {
+    if is_my_turn(card) and card.obstacle is none and card.rest_after_last_part is some(day) {
       <p class="with-icon muted">
         <Icon name={icons.moon}/>{say(:would_rest(card.stand_in.name, day))}
       </p>

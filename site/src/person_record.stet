@@ -126,4 +126,6 @@ view Services(person_id: Text, served: [Summary], today: Date) {
   </section>
 }
 
-fn with_rest(stint: Stint) -> Span { Span { first: stint.span.first, last: stint.rests_until } }
+fn with_rest(stint: Stint) -> Span {
+  Span { first: stint.span.first, last: stint.rest_runs_through }
+}

@@ -81,8 +81,7 @@ view TermCard(term: Summary, outlook: Outlook?, duties: Str, today: Date) {
           {say(if term.stage is :ended { :served } else { :serving })}
         </h2>
         for stint in term.stints {
-          last_part = term.stints.last_where(it => it.server.id == stint.server.id)
-          <StintLines stint={stint} is_last_part={last_part?.id == stint.id}/>
+          <StintLines stint={stint} rest={rest_after_last_part(term, stint)}/>
         }
         if term.stints.is_empty() {
           <p class="muted">
@@ -108,14 +107,18 @@ view Progress(tally: Tally, outlook: Outlook) {
   </p>
 }
 
-// Someone who serves several parts rests after the last.
-view StintLines(stint: Stint, is_last_part: Bool) {
+// The same end as an arrangement's card gives, since the rest after a last part has nothing to run
+// on through. It's none for an earlier part, or if the town has no rest.
+fn rest_after_last_part(term: Summary, stint: Stint) -> Date? {
+  is_last = term.stints.last_where(it => it.server.id == stint.server.id)?.id == stint.id
+  if is_last and stint.span.last < stint.rest_runs_through { stint.rest_runs_through } else { none }
+}
+
+view StintLines(stint: Stint, rest: Date?) {
   <div class="side stint">
     <PersonLink id={stint.server.id} name={stint.server.name}/>
     <small>{parts.span_text(stint.span)}</small>
     if stint.basis is :from_book { <small>{say(:from_book)}</small> }
-    if is_last_part and stint.rests_until > stint.span.last {
-      <small>{say(:rests_until(stint.rests_until))}</small>
-    }
+    if rest is some(last) { <small>{say(:rests_until(last))}</small> }
   </div>
 }
