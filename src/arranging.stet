@@ -10,7 +10,7 @@ import ./availability
 import ./notices
 import ./records { Arrangement, Ending, Message, Notes, Service, Signature }
 import ./schedule
-import ./settling
+import ./serving
 import ./state { State }
 
 // For one term and one stand-in. Each request is kept for good and mails the other side, so without
@@ -141,76 +141,12 @@ export mutation approve(staff: Staff, edit db: State, edit tx: Tx, id: Text) {
   }
 
   span = days_to_serve(db, saved, calendar.today(tx.now))
-  service = Service { term_id: saved.term_id, server_id: saved.stand_in_id, span, basis: :agreed }
-  schedule.add_service(edit db, id, service)
-  db.arrangements.put(id, approved)
   notices.tell_sides(db, edit tx, saved, :approved)
-  close_requests(edit db, edit tx, service)
-}
 
-// Closes the requests that a part has made impossible, now that it's settled.
-pub fn close_requests(edit db: State, edit tx: Tx, part: Service) {
-  claim if succeeds {
-    every key: Text {
-      db.arrangements.row(key) == settling.outcome(
-        (old db).arrangements.row(key),
-        part,
-        db.rest_months(),
-        calendar.today(tx.now),
-      )
-    }
-  }
-
-  (today, rest_months) = (calendar.today(tx.now), db.rest_months())
-  rows = requests_touched_by(db, part)
-  for done, (id, request) in rows {
-    invariant every key: Text {
-      db.arrangements.row(key) == (old db).arrangements.row(key)
-        or db.arrangements.row(key)
-          == settling.outcome((old db).arrangements.row(key), part, rest_months, today)
-    }
-
-    invariant every (earlier_id, earlier) in rows[..done] {
-      db.arrangements.row(earlier_id) == settling.outcome(earlier, part, rest_months, today)
-    }
-
-    ending = reason_to_close(request, part, rest_months, today) else continue
-    db.arrangements.put(id, Arrangement { ..request, ending })
-    if ending is :not_free {
-      notices.tell_sides(db, edit tx, request, :ended)
-    } else {
-      notices.tell(db, edit tx, request.stand_in_id, :ended, request.term_id)
-    }
-  }
-}
-
-// Those for its term, and its server's for other terms.
-fn requests_touched_by(db: State, part: Service) -> List<(Text, Arrangement)> {
-  claim every (id, request) in result { db.arrangements.row(id) == request }
-  claim every id: Text {
-    if db.arrangements.row(id) is some(request)
-        and (request.term_id == part.term_id or request.stand_in_id == part.server_id) {
-      result.has((id, request))
-    }
-  }
-
-  db.arrangements_for(part.term_id)
-    + db.arrangements_with_stand_in(part.server_id).filter(row => row.1.term_id != part.term_id)
-}
-
-fn reason_to_close(request: Arrangement, part: Service, rest_months: Size, today: Date) -> Ending? {
-  claim settling.outcome(request, part, rest_months, today)
-    == if result is none { request } else { Arrangement { ..request, ending: result } }
-
-  if not request.is_pending() { return none }
-  days_left = try request.span.from(today)
-  if request.term_id == part.term_id {
-    if request.span.overlaps(part.span) { return :superseded }
-  } else if request.stand_in_id == part.server_id {
-    if not calendar.leave_a_rest(part.span, days_left, rest_months) { return :not_free }
-  }
-
-  none
+  // It's saved as approved first, or settling would close it as a request for the same days.
+  db.arrangements.put(id, approved)
+  part = Service { term_id: saved.term_id, server_id: saved.stand_in_id, span, basis: :agreed }
+  serving.settle_part(edit db, edit tx, id, part)
 }
 
 // Ends the open requests that an account agreed to, now that it has been unlinked. They could never

@@ -8,11 +8,11 @@ import time { Date }
 import server/backend { Staff, Tx, User }
 import ../share/calendar { Span }
 import ./access { Viewer }
-import ./arranging
 import ./notices
 import ./public_record
 import ./records { Arrangement, Correction, Service, Signature, Term }
 import ./schedule
+import ./serving
 import ./state { State }
 import ./term_removal
 import ./terms { Stint }

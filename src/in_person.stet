@@ -3,10 +3,10 @@ import calls
 import server/backend { Tx, User }
 import ../share/calendar { Span }
 import ./access
-import ./arranging
 import ./notices
 import ./records { Service }
 import ./schedule
+import ./serving
 import ./state { State }
 
 // For one term. Nobody approves these, so without a limit a holder could add one for every day.
@@ -37,10 +37,9 @@ export mutation serve(user: User, edit db: State, edit tx: Tx, term_id: Text, sp
     fail calls.invalid("A term can have at most five in-person parts that haven't begun.")
   }
 
-  service = Service { term_id, server_id: term.holder_id, span, basis: :in_person }
-  schedule.add_service(edit db, tx.new_id(), service)
   notices.tell(db, edit tx, term.holder_id, :put_down, term_id)
-  arranging.close_requests(edit db, edit tx, service)
+  service = Service { term_id, server_id: term.holder_id, span, basis: :in_person }
+  serving.settle_part(edit db, edit tx, tx.new_id(), service)
 
   // Nobody approves this, so the secretaries are told. That's once a day, since a holder can step
   // back and do it again.

@@ -37,8 +37,7 @@ export mutation move_last_day(
   on_old_last_day = db.services_in(term_id).first_where(row => row.1.span.last == term.span.last)
   if on_old_last_day is some((id, service)) {
     if service.basis is :in_person and service.server_id == term.holder_id {
-      schedule.extend_service(edit db, id, service, added)
-      arranging.close_requests(edit db, edit tx, Service { ..service, span: added })
+      serving.settle_added_days(edit db, edit tx, id, service, added)
     } else {
       // A stand-in agreed to just their own days, so the added ones need a new arrangement.
       notices.tell(db, edit tx, service.server_id, :moved, term_id)

@@ -4,10 +4,10 @@ import time { Date }
 import server/backend { Staff, Tx }
 import ../share/calendar { Span }
 import ./access
-import ./arranging
 import ./notices
 import ./records { Service, Term, Town }
 import ./schedule
+import ./serving
 import ./state { State }
 
 pub data Naming { post_id: Text, holder_id: Text, first: Date, last: Date }
@@ -27,8 +27,7 @@ export mutation name_holder(staff: Staff, edit db: State, edit tx: Tx, naming: N
   db.terms.insert(term_id, term)
   if db.lives_in_town(term.holder_id) {
     service = Service { term_id, server_id: term.holder_id, span: term.span, basis: :in_person }
-    schedule.add_service(edit db, tx.new_id(), service)
-    arranging.close_requests(edit db, edit tx, service)
+    serving.settle_part(edit db, edit tx, tx.new_id(), service)
   }
 
   notices.tell(db, edit tx, term.holder_id, :named, term_id)
@@ -55,7 +54,7 @@ export mutation copy_from_book(
   access.check_may_copy(access.secretary(db, staff, tx), term.holder_id, served_by)
   db.terms.insert(term_id, term)
   service = Service { term_id, server_id: served_by, span: term.span, basis: :from_book }
-  schedule.add_past_service(edit db, tx.new_id(), service)
+  serving.add_from_book(edit db, tx.new_id(), service)
   notices.tell(db, edit tx, term.holder_id, :copied, term_id)
   if served_by != term.holder_id { notices.tell(db, edit tx, served_by, :copied, term_id) }
   term_id

@@ -1,4 +1,5 @@
-// Who is serving when, and so who is free and rested.
+// Which days of a term are uncovered, who is free and rested for them, and the refusals that follow
+// from that. It changes nothing. serving.stet puts people down for days.
 import calls
 import time { Date }
 import ../share/calendar { Span }
@@ -197,6 +198,13 @@ pub fn check_is_free(db: State, person_id: Str, term_id: Str, span: Span) {
   if obstacle(db, person_id, term_id, span) is some(found) { fail refusal(db, person_id, found) }
 }
 
+// Unlike `check_is_free`, this asks for no rest.
+pub fn check_is_not_serving(db: State, person_id: Str, days: Span) {
+  if db.services_by(person_id).any(((_, other)) => other.span.overlaps(days)) {
+    fail refusal(db, person_id, :serving(days))
+  }
+}
+
 fn refusal(db: State, person_id: Str, found: Obstacle) -> calls.CallError {
   error = match found {
     :abroad => calls.invalid(`{name} lives abroad.`)
@@ -220,74 +228,6 @@ pub fn check_holds_no_term(db: State, person_id: Str, days: Span) {
   if db.terms_held_by(person_id).any(((_, other)) => other.span.overlaps(days)) {
     fail calls.invalid(`{name} already holds a post on some of those days.`)
       .with_value("name", db.name_of(person_id))
-  }
-}
-
-// Every day of service is added by one of these three, so each is checked against the schedule as
-// it is then.
-pub fn add_service(edit db: State, id: Str, service: Service) {
-  check_is_free(db, service.server_id, service.term_id, service.span)
-  insert(edit db, id, service)
-}
-
-pub fn add_past_service(edit db: State, id: Str, service: Service) {
-  if db.services_by(service.server_id).any(((_, other)) => other.span.overlaps(service.span)) {
-    fail refusal(db, service.server_id, :serving(service.span))
-  }
-
-  insert(edit db, id, service)
-}
-
-// `added` begins the day after the service ends. Only those days are checked, since the others are
-// settled, even if the rest has been lengthened since.
-pub fn extend_service(edit db: State, id: Str, service: Service, added: Span) {
-  proved require time.days_between(service.span.last, added.first) == 1
-  claim if succeeds {
-    db.services.differs_only_at((old db).services, id)
-      and db.services.row(id) is some(longer)
-      and Service { ..longer, span: service.span } == service
-      and longer.span.first == service.span.first
-      and longer.span.last == added.last
-  }
-
-  // It runs into no other service of its server's or its term's.
-  claim if succeeds {
-    every key: Text {
-      if (old db).services.row(key) is some(other)
-          and (other.server_id == service.server_id or other.term_id == service.term_id) {
-        other.span.last <= service.span.last or added.last < other.span.first
-      }
-    }
-  }
-
-  // And it leaves them a rest on either side.
-  claim if succeeds {
-    every key: Text {
-      if (old db).services.row(key) is some(other)
-          and other.server_id == service.server_id
-          and other.term_id != service.term_id {
-        calendar.leave_a_rest(other.span, added, db.rest_months())
-      }
-    }
-  }
-
-  check_is_free(db, service.server_id, service.term_id, added)
-  check_term_has_room(db, Service { ..service, span: added })
-  db.services.put(id, Service { ..service, span: Span { ..service.span, last: added.last } })
-}
-
-fn insert(edit db: State, id: Str, service: Service) {
-  check_term_has_room(db, service)
-  db.services.insert(id, service)
-}
-
-fn check_term_has_room(db: State, service: Service) {
-  if not service.span.is_within(access.term(db, service.term_id).span) {
-    panic("a service's days come from its term")
-  }
-
-  if db.services_in(service.term_id).any(((_, other)) => other.span.overlaps(service.span)) {
-    fail calls.invalid("Someone else is already down to serve those days.")
   }
 }
 

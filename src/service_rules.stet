@@ -1,5 +1,5 @@
-// The rules about who serves when. They share no checks with schedule.stet, so that one slip can't
-// get past both.
+// The rules about who serves when. They share no checks with schedule.stet or serving.stet, so that
+// one slip can't get past both.
 import time { Date }
 import ../share/calendar
 import ./records { Service }

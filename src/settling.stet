@@ -1,5 +1,5 @@
 // What settling a part or moving a handover may do, for claims. It reads the rows themselves, and
-// calls nothing in arranging.stet or lookups.stet, so that one slip can't change both.
+// calls nothing in serving.stet or lookups.stet, so that one slip can't change both.
 import time { Date }
 import ../share/calendar { Span }
 import ../share/months
