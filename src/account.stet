@@ -30,7 +30,7 @@ export query me(user: User, db: State, now: Now) -> Me {
   Me {
     name: db.name_of_account(user.id),
     town: db.town?.name,
-    home: db.roll.get(person_id else "")?.home,
+    home: if person_id is some(id) { db.roll.get(id)?.home } else { none },
     person_id,
     is_secretary: access.is_secretary(user),
     is_admin: user.role >= Role.admin.rank(),

@@ -2,6 +2,7 @@
 import time { Date }
 import server/backend { Now, User }
 import ../share/calendar { Span }
+import ../share/turns { is_my_turn }
 import ./access { Viewer }
 import ./arrangements { Card }
 import ./history { Member }
@@ -51,8 +52,8 @@ export query mine(user: User, db: State, now: Now) -> Agenda {
 fn agenda_for(db: State, viewer: Viewer, cards: [Card], today: Date) -> Agenda {
   current = terms.not_ended(db, today)
   Agenda {
-    my_turn: cards.filter(card => is_my_turn(card)),
-    waiting: cards.filter(card => card.my_side is not none and not is_my_turn(card)),
+    my_turn: cards.filter(card => is_my_turn(card.steps)),
+    waiting: cards.filter(card => card.my_side is not none and not is_my_turn(card.steps)),
     stand_in_abroad: current.filter(term => {
       (viewer.is_secretary or viewer.person_id == term.holder.id)
         and has_stand_in_abroad(db, term, today)
@@ -74,8 +75,6 @@ fn open_cards(db: State, viewer: Viewer, today: Date) -> List<Card> {
   open = db.arrangements.all().to_list().filter(row => row.1.is_open(today))
   arrangements.cards(db, viewer, open.sorted_by(row => row.1.span.first), today)
 }
-
-fn is_my_turn(card: Card) -> Bool { card.steps.has(:agree) or card.steps.has(:approve) }
 
 fn personal(db: State, viewer: Viewer, id: Str, current: [Summary], today: Date) -> Personal {
   Personal {

@@ -3,6 +3,7 @@ import json { Json }
 import time { Date }
 import server/backend { Now, User }
 import ../share/calendar { Span }
+import ../share/turns { Step }
 import ./access { Viewer }
 import ./contacts
 import ./ends
@@ -37,9 +38,6 @@ fn status(arrangement: Arrangement, today: Date) -> Status {
   if arrangement.holder_yes is none { return :awaits_holder }
   if arrangement.stand_in_yes is none { :awaits_stand_in } else { :awaits_secretary }
 }
-
-// What the viewer can do to an arrangement.
-pub type Step = agree | back_out | approve | refuse
 
 pub data Card {
   standing: Standing,

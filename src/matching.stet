@@ -78,7 +78,11 @@ pub fn options_for(db: State, viewer: Viewer, term_id: Str, today: Date) -> Opti
   }
 
   if found.choice is some(chosen) {
-    server_id = if chosen is :offer { viewer.person_id else "" } else { term.holder_id }
+    server_id = match chosen {
+      :offer => viewer.person_id else panic("only someone on the roll has the choice to offer")
+      :serve_in_person => term.holder_id
+    }
+
     found.runs = schedule.free_runs(db, server_id, term_id, term, today)
     found.obstacle = schedule.first_obstacle(db, server_id, term_id, vacancies)
   }

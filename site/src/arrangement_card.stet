@@ -5,6 +5,7 @@ import locale
 import messages
 import time { Date }
 import widgets/toasts
+import ../../share/turns { is_my_turn }
 import ../../src/arrangements { Card }
 import ../../src/arranging
 import ./obstacles
@@ -72,7 +73,7 @@ pub view ArrangementCard(card: Card) {
         {say(:cannot_serve(card.stand_in.name, obstacles.text(obstacle)))}
       </p>
     }
-    if is_my_turn(card) and card.obstacle is none and card.rest_after_last_part is some(day) {
+    if is_my_turn(card.steps) and card.obstacle is none and card.rest_after_last_part is some(day) {
       <p class="with-icon muted">
         <Icon name={icons.moon}/>{say(:would_rest(card.stand_in.name, day))}
       </p>
@@ -81,15 +82,13 @@ pub view ArrangementCard(card: Card) {
   </article>
 }
 
-fn is_my_turn(card: Card) -> Bool { card.steps.has(:agree) or card.steps.has(:approve) }
-
 view StatusBadge(card: Card) {
   <span
     class="badge end"
-    class.warning={is_my_turn(card)}
+    class.warning={is_my_turn(card.steps)}
     class.success={card.standing.status is :approved}
   >
-    {say(if is_my_turn(card) { :awaits_you } else { status_message(card) })}
+    {say(if is_my_turn(card.steps) { :awaits_you } else { status_message(card) })}
   </span>
 }
 
