@@ -1,8 +1,8 @@
 // The rules that keep names honest: an account isn't unlinked, and a name in the history doesn't
 // change, without an amendment that says so, and an amendment says nothing else.
 import server/members { Members }
-import ./correction_rules
 import ./records { AmendmentKind, Signature }
+import ./signature_rules
 import ./state { State }
 
 // The exception is an account that's gone, which only happens to an unused invitation.
@@ -49,7 +49,7 @@ pub fn amendments_are_true(before: State, after: State, account_id: Str, now: Mo
     was is none
       and added is some(amendment)
       and amendment.signature
-        == Signature { account_id, at: now, name: correction_rules.owner_of(before, account_id) }
+        == Signature { account_id, at: now, name: signature_rules.owner_of(before, account_id) }
       and has_happened(before, after, key.0, amendment.what)
   })
 }

@@ -1,7 +1,7 @@
-// As in rules.tests, these break each rule on purpose.
+// As in permission_rules.tests, these break each rule on purpose.
 import server/saved_state
 import ./records { Amendment }
-import ./rules { refusal, refusal_from, sample }
+import ./sample_town { refusal, refusal_from, sample }
 import ./state { database }
 
 fn saying(what: AmendmentKind) -> Amendment {

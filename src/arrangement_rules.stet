@@ -1,6 +1,6 @@
 // The rules about who may agree to an arrangement, and what can happen to it afterwards.
 import time { Date }
-import ./records { Arrangement, Signature, Term }
+import ./records { Arrangement, Signature }
 import ./state { State }
 
 // `account_id` and `is_secretary` say who made the change.
@@ -54,19 +54,13 @@ fn is_waiting(request: Arrangement, today: Date) -> Bool {
 }
 
 // An arrangement keeps its term, its stand-in and its days. One that has ended is never taken up
-// again, and one is only removed with its term. A term can only come to end later.
+// again, and one is only removed with its term.
 pub fn deals_are_fixed(before: State, after: State) -> Bool {
-  after.terms.all_changes(before.terms, (_, previous, changed) => {
-    (some(was), some(now)) = (previous, changed) else return true
-    was.span.last < now.span.last
-      and now.span.first == was.span.first
-      and Term { ..now, span: was.span } == was
+  after.arrangements.all_changes(before.arrangements, (_, previous, changed) => {
+    was = previous else return true
+    now = changed else return not after.terms.has(was.term_id)
+    was.ending is none and is_same_deal(was, now)
   })
-    and after.arrangements.all_changes(before.arrangements, (_, previous, changed) => {
-      was = previous else return true
-      now = changed else return not after.terms.has(was.term_id)
-      was.ending is none and is_same_deal(was, now)
-    })
 }
 
 fn is_same_deal(a: Arrangement, b: Arrangement) -> Bool {

@@ -1,7 +1,8 @@
-// As in rules.tests, these break each rule on purpose. The arrangement "deal" is for Ana's term.
+// As in permission_rules.tests, these break each rule on purpose. The arrangement "deal" is for
+// Ana's term.
 import ../share/calendar { span, whole_year }
 import ./records { Service }
-import ./rules { refusal_from, sample }
+import ./sample_town { refusal_from, sample }
 
 fn yes(account_id: Str) -> Signature? { Signature { account_id, at: Moment.epoch() } }
 
@@ -108,9 +109,6 @@ test "what was agreed never changes, and what has ended stays ended" {
   expect refusal_of(accepted(), "sec", changed).contains("never changes")
   ended = Arrangement { ..accepted(), ending: :by_stand_in }
   expect refusal_of(ended, "ana", accepted()).contains("never changes")
-  expect refusal_from(sample(), "sec", db => _ =
-      db.terms.update("anas", term => { term.holder_id = "cira" }))
-    .contains("never changes")
 }
 
 test "a stand-in's service goes when its arrangement does" {

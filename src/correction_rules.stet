@@ -1,7 +1,9 @@
-// The rules that keep the history honest: whatever is struck out, cut short or moved has a
-// correction that says so, and a correction says nothing else.
+// The rules that keep the history honest: whatever is struck out or cut short has a correction
+// that says so, and a correction says nothing else.
 import time { Date }
+import ./move_rules
 import ./records { CorrectionKind, Service, Signature }
+import ./signature_rules
 import ./state { State }
 
 // Without a correction, a service can only go before it begins, by its server's or its holder's
@@ -17,31 +19,14 @@ pub fn losses_are_recorded(before: State, after: State, account_id: Str, today: 
         and (was.server_id == id or before.terms.get(was.term_id)?.holder_id == id)
       (changed is none and is_theirs and today < was.span.first)
         or (changed is none and is_announced(before, after, was.term_id, :term_struck))
-        or (changed is some(now) and stays_on(before, after, was, now))
+        or (changed is some(now) and move_rules.stays_on(before, after, was, now))
         or (change_to(before, was, changed) is some(change)
           and is_announced(before, after, was.term_id, change))
     })
 }
 
-// Whether a service that ended with its term still does, now that the term ends later.
-fn stays_on(before: State, after: State, was: Service, now: Service) -> Bool {
-  before.terms.get(was.term_id)?.span.last == was.span.last
-    and after.terms.get(was.term_id)?.span.last == now.span.last
-    and was.span.last < now.span.last
-    and was.span.first == now.span.first
-    and Service { ..now, span: was.span } == was
-}
-
-pub fn moves_are_recorded(before: State, after: State) -> Bool {
-  after.terms.all_changes(before.terms, (id, previous, changed) => {
-    (some(was), some(now)) = (previous, changed) else return true
-    was.span.last == now.span.last
-      or is_announced(before, after, id, :moved(was.span.last, now.span.last))
-  })
-}
-
 // Whether the term has gained a correction that says this.
-fn is_announced(before: State, after: State, term_id: Str, change: CorrectionKind) -> Bool {
+pub fn is_announced(before: State, after: State, term_id: Str, change: CorrectionKind) -> Bool {
   claim result == any key: (Text, Text) {
     key.0 == term_id
       and before.corrections.row(key) is none
@@ -95,21 +80,9 @@ pub fn corrections_are_true(before: State, after: State, account_id: Str, now: M
       and before.roll.get(term.holder_id)?.name == correction.holder
       and term.span == correction.span
       and correction.signature
-        == Signature { account_id, at: now, name: owner_of(before, account_id) }
+        == Signature { account_id, at: now, name: signature_rules.owner_of(before, account_id) }
       and has_happened(before, after, term_id, correction.change)
   })
-}
-
-pub fn old_signers_are_fixed(before: State, after: State) -> Bool {
-  after.old_signers.all_changes(before.old_signers, (account_id, was, name) => {
-    was is none and name == owner_of(before, account_id)
-  })
-}
-
-// An admin who isn't on the roll goes by their account's name.
-pub fn owner_of(db: State, account_id: Str) -> Text? {
-  person_id = db.links.get(account_id) else return db.names.get(account_id) else ""
-  db.roll.get(person_id)?.name
 }
 
 fn has_happened(before: State, after: State, term_id: Str, change: CorrectionKind) -> Bool {

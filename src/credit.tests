@@ -7,7 +7,7 @@ import ./history
 import ./in_person
 import ./main { play }
 import ./records { Service, Town }
-import ./rules { sample, yalina }
+import ./sample_town { sample, yalina }
 import ./sharing { anas_term, in_2028 }
 import ./terms
 

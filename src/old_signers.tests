@@ -1,6 +1,6 @@
 import ../share/calendar { whole_year }
 import ./records { Arrangement, Correction, Signature }
-import ./rules { refusal_from, sample }
+import ./sample_town { refusal_from, sample }
 
 const by_sec = Signature { account_id: "sec", at: Moment.epoch() }
 const by_cira = Signature { account_id: "cira", at: Moment.epoch() }
@@ -43,4 +43,8 @@ test "the name that's saved is the one that it showed, and is never changed" {
     .contains("old signature")
   save_names(edit db)
   expect refusal_from(db, "sec", after => after.old_signers.remove("sec")).contains("old signature")
+}
+
+test "a signature that was saved without a name goes by whose its account is" {
+  expect sample().signer_name(Signature { account_id: "cira", at: Moment.epoch() }) == "cira"
 }

@@ -15,21 +15,13 @@ inline fn all_new_days(before: State, after: State, rule: fn(Text, Service) -> B
   })
 }
 
-fn is_part_of(service: Service, whole: Service) -> Bool {
+pub fn is_part_of(service: Service, whole: Service) -> Bool {
   service.span.is_within(whole.span) and Service { ..service, span: whole.span } == whole
 }
 
 fn added_days(was: Service, now: Service) -> Service? {
   if now.span.first != was.span.first or Service { ..now, span: was.span } != was { return none }
   Service { ..now, span: try calendar.days_after(was.span.last, now.span.last) }
-}
-
-pub fn moves_take_no_day(before: State, after: State) -> Bool {
-  after.terms.all_changes(before.terms, (_, was, now) => was is none or now is none)
-    or after.services.all_changes(before.services, (_, previous, changed) => {
-      was = previous else return true
-      changed is some(now) and is_part_of(was, now)
-    })
 }
 
 pub fn nobody_serves_twice(before: State, after: State) -> Bool {

@@ -1,7 +1,7 @@
-// As in rules.tests, these break each rule on purpose.
+// As in permission_rules.tests, these break each rule on purpose.
 import ../share/calendar { Span, span, whole_year }
 import ./records { Basis, Term, Town }
-import ./rules { refusal, refusal_from, sample, yalina }
+import ./sample_town { refusal, refusal_from, sample, yalina }
 
 fn serve(edit db: State, server_id: Str, term_id: Str, days: Span, basis: Basis = :in_person) {
   db.services.put("new", Service { term_id, server_id, span: days, basis })

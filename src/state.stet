@@ -1,5 +1,6 @@
 // What the server saves. Rows are held in memory, and each change is synced to a log on disk before
-// the reply is sent. records.stet has the rows' types, and rules.stet what every change must obey.
+// the reply is sent. records.stet has the rows' types. `State.rules`, below, lists what every
+// change must obey, and each rule is written in the *_rules.stet file for its subject.
 part lookups
 
 import time { Date }
@@ -12,15 +13,17 @@ import ./amendment_rules
 import ./arrangement_rules
 import ./availability
 import ./correction_rules
+import ./move_rules
+import ./permission_rules
 import ./promises
 import ./records {
   Amendment, Arrangement, Contact, Correction, Name, Notes, Person, Post, Service, Signature, Term,
   Town,
 }
 import ./roles { Role }
-import ./rules
 import ./service_rules
 import ./settling
+import ./signature_rules
 
 pub type State {
   pub town: Town? = none,
@@ -105,7 +108,7 @@ pub State is saved_state.Stored {
   staff_role = Role.secretary.rank()  // The lowest rank for an export that takes `Staff`.
 
   // This runs after every change, whichever mutation, job or sign-up made it. If a rule is broken,
-  // nothing is saved.
+  // nothing is saved. Each rule compares the State before the change with the State after it.
   fn rules(before: State, after: State, edit tx: saved_state.Tx) {
     // A new table won't compile until it's listed here. Give it a rule first.
     State {
@@ -131,49 +134,49 @@ pub State is saved_state.Stored {
 
     kept_own_name = tx.keeps_rule(
       "only the secretary can set someone else's name",
-      is_secretary or rules.only_own_name(before, after, tx.user_id),
+      is_secretary or permission_rules.only_own_name(before, after, tx.user_id),
     )
     proved require kept_own_name
 
     kept_records = tx.keeps_rule(
       "only the secretary changes the town's records",
-      is_secretary or rules.records_are_untouched(before, after),
+      is_secretary or permission_rules.records_are_untouched(before, after),
     )
     proved require kept_records
 
     kept_start_day = tx.keeps_rule(
       "the start day is set once, to that day",
-      rules.start_day_is_fixed(before, after, today),
+      permission_rules.start_day_is_fixed(before, after, today),
     )
     proved require kept_start_day
 
     kept_own_link = tx.keeps_rule(
       "nobody unlinks their own account",
-      rules.keeps_own_link(before, after, tx.user_id),
+      permission_rules.keeps_own_link(before, after, tx.user_id),
     )
     proved require kept_own_link
 
     kept_roles = tx.keeps_rule(
       "an account that's unlinked keeps no role",
-      rules.unlinked_accounts_keep_no_role(before, after, tx.members),
+      permission_rules.unlinked_accounts_keep_no_role(before, after, tx.members),
     )
     proved require kept_roles
 
     kept_own_posts = tx.keeps_rule(
       "only you say which posts you would cover",
-      rules.only_own_willingness(before, after, tx.user_id),
+      permission_rules.only_own_willingness(before, after, tx.user_id),
     )
     proved require kept_own_posts
 
     kept_own_contact = tx.keeps_rule(
       "only you say how to reach you",
-      rules.only_own_contact(before, after, tx.user_id),
+      permission_rules.only_own_contact(before, after, tx.user_id),
     )
     proved require kept_own_contact
 
     kept_own_homecoming = tx.keeps_rule(
       "only a term's holder says that they're coming home for it",
-      rules.only_own_homecoming(before, after, tx.user_id, today),
+      permission_rules.only_own_homecoming(before, after, tx.user_id, today),
     )
     proved require kept_own_homecoming
 
@@ -235,15 +238,21 @@ pub State is saved_state.Stored {
     )
     proved require kept_losses
 
+    kept_terms = tx.keeps_rule(
+      "a term never changes, except to end later",
+      move_rules.terms_only_end_later(before, after),
+    )
+    proved require kept_terms
+
     kept_moves = tx.keeps_rule(
       "no last day is moved without a correction that gives both days",
-      correction_rules.moves_are_recorded(before, after),
+      move_rules.moves_are_recorded(before, after),
     )
     proved require kept_moves
 
     kept_days = tx.keeps_rule(
       "moving a handover takes no day from anyone's service",
-      service_rules.moves_take_no_day(before, after),
+      move_rules.moves_take_no_day(before, after),
     )
     proved require kept_days
 
@@ -267,7 +276,7 @@ pub State is saved_state.Stored {
 
     kept_own_naming = tx.keeps_rule(
       "nobody names themselves to a term whose first day has passed",
-      rules.nobody_names_themselves_late(before, after, tx.user_id, today),
+      permission_rules.nobody_names_themselves_late(before, after, tx.user_id, today),
     )
     proved require kept_own_naming
 
@@ -291,7 +300,7 @@ pub State is saved_state.Stored {
 
     kept_old_signers = tx.keeps_rule(
       "an old signature keeps the name that it showed",
-      correction_rules.old_signers_are_fixed(before, after),
+      signature_rules.old_signers_are_fixed(before, after),
     )
     proved require kept_old_signers
 

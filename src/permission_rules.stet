@@ -1,5 +1,4 @@
-// The rules about who may change what. `State.rules` applies them to every change, and each
-// compares the State before it with the State after it.
+// The rules about who may change what.
 import time { Date }
 import server/members { Members }
 import ./roles { Role }
