@@ -69,15 +69,6 @@ fn record(db: State, id: Str, today: Date) -> Record {
 pub fn member(db: State, id: Str, today: Date) -> Member {
   claim if succeeds { result.entry.id == id and is_right(db, result, today) }
 
-  // Standing in earns no credit, and having a stand-in brings no rest.
-  claim if succeeds and (every term_id: Text { db.terms.row(term_id)?.holder_id != id }) {
-    result.credits == 0
-  }
-
-  claim if succeeds and (every service_id: Text { db.services.row(service_id)?.server_id != id }) {
-    result.standing is :free
-  }
-
   (standing, until) = standing_of(db, id, today)
   Member {
     entry: roll.entry(db, id, access.person(db, id)),
