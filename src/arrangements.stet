@@ -24,11 +24,11 @@ pub type Status =
   | lapsed  // Its days passed before all three had agreed.
   | ended(Ending)
 
-// What someone's decision to back out depends on.
-pub data Standing { id: Text, status: Status }
+// An arrangement's status now, which is what someone's decision to back out depends on.
+pub data CurrentStatus { id: Text, status: Status }
 
-pub fn Standing.new(id: Str, arrangement: Arrangement, today: Date) -> Standing {
-  Standing { id, status: status(arrangement, today) }
+pub fn CurrentStatus.new(id: Str, arrangement: Arrangement, today: Date) -> CurrentStatus {
+  CurrentStatus { id, status: status(arrangement, today) }
 }
 
 fn status(arrangement: Arrangement, today: Date) -> Status {
@@ -40,7 +40,7 @@ fn status(arrangement: Arrangement, today: Date) -> Status {
 }
 
 pub data Card {
-  standing: Standing,
+  current: CurrentStatus,
   term_id: Text,
   post: Text,
   span: Span,
@@ -61,8 +61,11 @@ pub data Card {
   steps: List<Step>,
 }
 
-// Pages that are open, and other clients, know the field by this name.
-pub Card is Json { rest_after_last_part as "rests_until" }
+// Pages that are open, and other clients, know these fields by these names.
+pub Card is Json {
+  rest_after_last_part as "rests_until"
+  current as "standing"
+}
 
 // The viewer's arrangements for a term, newest first.
 export query for_term(user: User, db: State, now: Now, term_id: Text) -> List<Card> {
@@ -81,7 +84,7 @@ fn bare_cards(db: State, viewer: Viewer, rows: [(Text, Arrangement)], today: Dat
 }
 
 fn with_contacts(db: State, viewer: Viewer, bare: Card, today: Date) -> Card {
-  id = bare.standing.id
+  id = bare.current.id
   Card {
     ..bare,
     holder_contact: contacts.Details(access.contact_of_side(db, viewer, id, :holder, today)),
@@ -98,7 +101,7 @@ fn card(db: State, viewer: Viewer, id: Str, arrangement: Arrangement, today: Dat
   term = access.term(db, arrangement.term_id)
   notes = access.notes(db, viewer, id)
   Card {
-    standing: Standing(id, arrangement, today),
+    current: CurrentStatus(id, arrangement, today),
     term_id: arrangement.term_id,
     post: access.post(db, term.post_id).name,
     span: arrangement.span,

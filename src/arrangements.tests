@@ -68,7 +68,7 @@ test "the secretary is shown what has come up since both agreed, and turns it do
     expect office.is_disabled("Approve")
     office.click("Turn down")
     office.click(css("dialog button", text: "Turn down"))
-    expect beto.card(term, id).standing.status == :ended(:by_secretary)
+    expect beto.card(term, id).current.status == :ended(:by_secretary)
     resident = beto.client.open_tab("/terms/{term}")
     expect resident.has_text(css(".vacancy"), "You could stand in for Jul 1, 2029 – Dec 31, 2029.")
     set_rest(rosa, 24)
@@ -109,5 +109,14 @@ test "each candidate is described by their own record, and each seal has its own
     ]
     expect holder.texts(css(".seals .signed"))
       == ["Holder Ana Agreed Mar 2, 2027", "Stand-in Beto Agreed Mar 1, 2027"]
+  })
+}
+
+test "a card's id and status are sent as its standing" {
+  play(() => {
+    Cast { rosa, ana, beto, topil, .. } = Cast()
+    term = name_for(rosa, ana, topil, 2028)
+    _ = beto.offers(term)
+    expect ana.client.post_call(Server.arrangements.for_term(term)).contains(`"standing":{"id":`)
   })
 }

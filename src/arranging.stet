@@ -5,7 +5,7 @@ import server/backend { Staff, Tx, User }
 import server/private_rows { Private }
 import ../share/calendar { Span }
 import ./access
-import ./arrangements { Standing }
+import ./arrangements { CurrentStatus }
 import ./availability
 import ./notices
 import ./records { Arrangement, Ending, Message, Notes, Service, Signature }
@@ -180,13 +180,13 @@ export mutation back_out(
   user: User,
   edit db: State,
   edit tx: Tx,
-  seen: Seen<Standing>,
+  seen: Seen<CurrentStatus>,
   reason: Message,
 ) {
   (id, viewer, today) = (seen.value.id, access.viewer(db, user), calendar.today(tx.now))
   (saved, side) = access.own_arrangement(db, viewer, id)
   check_has_not_ended(saved, today)
-  seen.check_unchanged(Standing(id, saved, today))
+  seen.check_unchanged(CurrentStatus(id, saved, today))
   if db.services.get(id) is some(service) {
     if service.term_id != saved.term_id or service.server_id != saved.stand_in_id {
       panic("a service that has an arrangement's id is that arrangement's")

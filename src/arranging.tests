@@ -58,7 +58,7 @@ test "an outsider can't ask for, see or answer someone else's arrangement" {
     id = ana.asks(beto, term)
     expect cira.client.send(Server.arrangements.for_term(term)).is_empty()
     expect cira.agrees(id) fails e and e.kind is :not_found
-    backing_out = Server.arranging.back_out(Seen.of(ana.card(term, id).standing), "")
+    backing_out = Server.arranging.back_out(Seen.of(ana.card(term, id).current), "")
     expect cira.client.send(backing_out) fails e and e.kind is :not_found
   })
 }
@@ -71,7 +71,7 @@ test "one arrangement for the same days waits for the secretary, and approving i
     expect cira.offers(term) fails e and e.message.contains("already have a request open")
     expect ana.agrees(ciras) fails e and e.message.starts_with("Another arrangement")
     rosa.approves(betos)
-    expect cira.card(term, ciras).standing.status == :ended(:superseded)
+    expect cira.card(term, ciras).current.status == :ended(:superseded)
     expect cira.offers(term) fails e and e.message == "That term is already covered."
   })
 }
@@ -121,7 +121,7 @@ test "someone who hasn't seen the approval doesn't undo it by withdrawing" {
     Cast { rosa, ana, beto, topil, .. } = Cast()
     term = name_for(rosa, ana, topil, 2028)
     id = both_agree(ana, beto, term)
-    withdrawing = Server.arranging.back_out(Seen.of(ana.card(term, id).standing), "")
+    withdrawing = Server.arranging.back_out(Seen.of(ana.card(term, id).current), "")
     rosa.approves(id)
     expect ana.client.send(withdrawing) fails e and e.code == "changed_elsewhere"
     expect rosa.client.send(Server.arranging.refuse(id, "")) fails e
@@ -141,7 +141,7 @@ test "a late approval starts the service that day, and one after the term is ref
     expect ana.term(anas).stints[0].span == span("2027-03-03", "2027-03-04")
     wait(48h)
     expect rosa.approves(too_late) fails e and e.message == "Those days have already passed."
-    expect dani.card(danis, too_late).standing.status is :lapsed
+    expect dani.card(danis, too_late).current.status is :lapsed
     expect dani.backs_out(danis, too_late) fails e
       and e.message == "Those days have already passed."
     expect rosa.offers(danis) fails e and e.message == "That term has ended."

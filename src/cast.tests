@@ -152,11 +152,11 @@ pub fn Actor.approves(self, id: Str) { @client.send(Server.arranging.approve(id)
 
 pub fn Actor.card(self, term_id: Str, id: Str) -> Card {
   cards = @client.send(Server.arrangements.for_term(term_id))
-  copy (cards.first_where(card => card.standing.id == id) else panic("they can't see it"))
+  copy (cards.first_where(card => card.current.id == id) else panic("they can't see it"))
 }
 
 pub fn Actor.backs_out(self, term_id: Str, id: Str) {
-  @client.send(Server.arranging.back_out(Seen.of(@card(term_id, id).standing), ""))
+  @client.send(Server.arranging.back_out(Seen.of(@card(term_id, id).current), ""))
 }
 
 // Sends a correction, and goes on if it's warned of. Returns the days in the warning, or else 0.

@@ -67,7 +67,7 @@ test "a request whose account was unlinked or disabled keeps nobody else from th
     )
     rosa.approves(both_agree(ana, cira, term))
     expect ana.servers_of(term) == ["Cira"]
-    expect ana.card(term, id).standing.status == :ended(:unlinked)
+    expect ana.card(term, id).current.status == :ended(:unlinked)
   })
 }
 

@@ -76,7 +76,7 @@ test "a holder who comes back serves in person, and can step back until it begin
     (offer, serving) = (beto.offers(term), Server.in_person.serve(term, ana.days(term)))
     expect each(beto, rosa).client.send(serving) fails e and e.kind is :forbidden
     ana.client.send(serving)
-    expect beto.card(term, offer).standing.status == :ended(:superseded)
+    expect beto.card(term, offer).current.status == :ended(:superseded)
 
     stepping_back = Server.in_person.step_back(ana.term(term).stints[0].id)
     expect beto.client.send(stepping_back) fails e and e.kind is :forbidden

@@ -72,10 +72,10 @@ test "an approval races a withdrawal and the holder's return, and the term has o
     Cast { rosa, ana, beto, topil, .. } = Cast()
     term = name_for(rosa, ana, topil, 2028)
     id = both_agree(ana, beto, term)
-    (standing, days) = (Seen.of(beto.card(term, id).standing), ana.days(term))
+    (seen, days) = (Seen.of(beto.card(term, id).current), ana.days(term))
     statuses = simulate(only: [], () => at_once([
       (copy rosa.client, Server.arranging.approve(id)),
-      (copy beto.client, Server.arranging.back_out(standing, "")),
+      (copy beto.client, Server.arranging.back_out(seen, "")),
       (copy ana.client, Server.in_person.serve(term, days)),
     ]))
     if statuses[0] == 200 {
@@ -155,7 +155,7 @@ test "an approval is saved once and whole, even if the server crashes or its dis
     same_call = rosa.client.with_header("idempotency-key", "approval")
     _ = simulate(() => same_call.post_call(Server.arranging.approve(id)))
     same_call.send(Server.arranging.approve(id))
-    expect ana.servers_of(term) == ["Beto"] and ana.card(term, id).standing.status is :approved
+    expect ana.servers_of(term) == ["Beto"] and ana.card(term, id).current.status is :approved
   })
 }
 

@@ -17,7 +17,7 @@ type Step = ask | offer | agree | back_out | serve | step_back | tick_post
 // It doesn't matter whether the step is refused.
 fn try_step(step: Step, caller: Actor, cast: Cast, term: Str, days: Span) {
   client = copy caller.client
-  newest = client.send(Server.arrangements.for_term(term)).first().map(card => card.standing)
+  newest = client.send(Server.arrangements.for_term(term)).first().map(card => card.current)
   match step {
     :ask => _ = client.post_call(Server.arranging.ask(term, cast.beto.id, days, "Please?"))
     :offer => _ = client.post_call(Server.arranging.offer(term, days, "I could."))

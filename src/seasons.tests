@@ -407,10 +407,10 @@ fn Season.compare_cards(self, term: Int, person: Int) {
     deal.term == term and (deal.stand_in == person or @model.holder_of(deal) == person)
   })
 
-  expect shown.map(card => copy card.standing.id) == theirs.map(it => copy @deal_ids[it])
+  expect shown.map(card => copy card.current.id) == theirs.map(it => copy @deal_ids[it])
   for at, number in theirs {
     (deal, (has_holders, has_stand_ins)) = (copy @model.deals[number], @model.shows_phones(number))
-    expect shown[at].standing.status == @model.status(deal)
+    expect shown[at].current.status == @model.status(deal)
     expect shown[at].holder_contact.phone
       == if has_holders { @login(@model.holder_of(deal)) } else { "" }
     expect shown[at].stand_in_contact.phone
@@ -423,7 +423,7 @@ fn Season.compare_requests(self, before: PlainTown) {
   for number, deal in before.deals {
     if not before.is_open(deal) { continue }
     shown = @rosa.card(@term_ids[deal.term], @deal_ids[number])
-    expect shown.standing.status == @model.status(@model.deals[number])
+    expect shown.current.status == @model.status(@model.deals[number])
   }
 }
 

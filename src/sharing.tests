@@ -166,7 +166,7 @@ test "a part that has begun, or a stand-in's, isn't one of the five" {
 // ## Requests side by side
 
 pub fn status_of(someone: Actor, term: Str, id: Str) -> Status {
-  someone.card(term, id).standing.status
+  someone.card(term, id).current.status
 }
 
 test "arrangements wait together if they share no day, and an approval closes just those that do" {
@@ -389,7 +389,7 @@ test "two neighbors serve half a year each, and neither sees the other's card or
     ciras = cast.ana.asks(cast.cira, term, part: in_2028("07-01", "12-31"))
     cast.beto.agrees(betos)
     cast.cira.agrees(ciras)
-    expect cast.rosa.client.send(Server.agenda.mine()).my_turn.map(it => it.standing.id)
+    expect cast.rosa.client.send(Server.agenda.mine()).my_turn.map(it => it.current.id)
       == [betos, ciras]
     cast.rosa.approves(betos)
     expect progress(cast.ana, term)

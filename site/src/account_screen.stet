@@ -4,8 +4,8 @@ import messages
 import widgets/toasts
 import ../../src/account
 import ../../src/contacts
+import ./common { Heading }
 import ./layout { Field, Shell }
-import ./parts { Heading }
 
 table Say         | text: Literal? {
   title           | `Your account`

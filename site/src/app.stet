@@ -3,10 +3,10 @@ import calls { CallError }
 import messages
 import site
 import ./account_screen
+import ./accounts_and_roles_screen
 import ./history_screen
 import ./home_screen
 import ./layout { Layout }
-import ./people_screen
 import ./person_screen
 import ./posts_screen
 import ./reset_screens

@@ -8,8 +8,8 @@ import widgets/toasts
 import ../../share/turns { is_my_turn }
 import ../../src/arrangements { Card }
 import ../../src/arranging
+import ./common { ContactLine, FormButtons, FormDialog, MessageField }
 import ./obstacles
-import ./parts { ContactLine, FormButtons, FormDialog, MessageField }
 
 table Say                             | text: Literal? {
   title(stand_in: Text, holder: Text) | `{stand_in} for {holder}`
@@ -50,9 +50,9 @@ pub view ArrangementCard(card: Card) {
     <div class="row">
       <hgroup>
         <h3>{say(:title(card.stand_in.name, card.holder.name))}</h3>
-        <p><a href="/terms/{card.term_id}">{card.post}</a> " · {parts.span_text(card.span)}"</p>
+        <p><a href="/terms/{card.term_id}">{card.post}</a> " · {common.span_text(card.span)}"</p>
         if card.service is some(days) and days != card.span {
-          <p class="service-days">{say(:service(parts.span_text(days)))}</p>
+          <p class="service-days">{say(:service(common.span_text(days)))}</p>
         }
       </hgroup>
       <StatusBadge card={card}/>
@@ -86,14 +86,14 @@ view StatusBadge(card: Card) {
   <span
     class="badge end"
     class.warning={is_my_turn(card.steps)}
-    class.success={card.standing.status is :approved}
+    class.success={card.current.status is :approved}
   >
     {say(if is_my_turn(card.steps) { :awaits_you } else { status_message(card) })}
   </span>
 }
 
 fn status_message(card: Card) -> Say {
-  match card.standing.status {
+  match card.current.status {
     :awaits_holder => :awaits(card.holder.name)
     :awaits_stand_in => :awaits(card.stand_in.name)
     :awaits_secretary => :awaits_secretary
@@ -125,7 +125,7 @@ view Seal(role: Str, name: Str, day: Date?, children: view()) {
 }
 
 view Steps(card: Card) {
-  live id = card.standing.id
+  live id = card.current.id
   live is_blocked = card.obstacle is not none
   var is_ending = false
 
@@ -165,19 +165,19 @@ view Steps(card: Card) {
 fn ending_verb(card: Card) -> Text {
   if card.steps.has(:refuse) { return say(:refuse) }
   if card.steps.has(:agree) { return say(:decline) }
-  say(if card.standing.status is :approved { :call_off } else { :withdraw })
+  say(if card.current.status is :approved { :call_off } else { :withdraw })
 }
 
 view EndingDialog(card: Card, on.close) {
-  live decision = calls.deciding_on(card.standing)
+  live decision = calls.deciding_on(card.current)
 
   <FormDialog title={say(:title(card.stand_in.name, card.holder.name))} on.close={on.close()}>
-    <p>{parts.span_text(card.span)}</p>
+    <p>{common.span_text(card.span)}</p>
     // allow(unchecked-edit): the reason starts empty, and replaces nothing.
     <form
       on.submit={
         if card.steps.has(:refuse) {
-          await Server.arranging.refuse(card.standing.id, form)
+          await Server.arranging.refuse(card.current.id, form)
         } else {
           await Server.arranging.back_out(@decision.seen, form)
         }

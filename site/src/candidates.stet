@@ -6,8 +6,8 @@ import widgets/toasts
 import ../../share/calendar
 import ../../src/arranging
 import ../../src/matching { Candidate }
+import ./common { FormButtons, FormDialog, MessageField, PartFields }
 import ./obstacles
-import ./parts { FormButtons, FormDialog, MessageField, PartFields }
 
 table Say                  | text: Literal? {
   free                     | `Free and rested for all of the days`
@@ -89,7 +89,7 @@ view Description(candidate: Candidate) {
     <a class="person name" href="/roll/{candidate.who.id}">{candidate.who.name}</a>
     if candidate.has_served_this_post { " " <span class="badge success">{say(:knows_post)}</span> }
     if candidate.obstacle is not none and not candidate.runs.is_empty() {
-      <small class="free-days">{parts.free_text(candidate.runs)}</small>
+      <small class="free-days">{common.free_text(candidate.runs)}</small>
     }
     <small>
       match (candidate.obstacle, candidate.last_served) {

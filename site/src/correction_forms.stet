@@ -7,8 +7,8 @@ import widgets/dialog
 import ../../share/warning
 import ../../src/corrections { Handover, Reason }
 import ../../src/terms { Stint, Summary }
+import ./common { FormButtons, FormDialog, MessageField }
 import ./layout { Field }
-import ./parts { FormButtons, FormDialog, MessageField }
 
 table Say                    | text: Literal? {
   title                      | `Correct the record`
@@ -65,12 +65,12 @@ pub view Corrections(term: Summary) {
 // Someone's name isn't enough if they serve several parts.
 fn label(term: Summary, stint: Stint) -> Text {
   if term.stints.count(it => it.server.id == stint.server.id) == 1 { return stint.server.name }
-  "{stint.server.name} ({parts.span_text(stint.span)})"
+  "{stint.server.name} ({common.span_text(stint.span)})"
 }
 
 // Sends a correction, and asks first if the server says to. The server counts the days, since this
 // page may have been open for long. Returns whether it was recorded.
-fn records(question: fn(Int) -> Say, send: fn(Int) fails calls.CallError) -> Bool {
+fn confirm_and_send(question: fn(Int) -> Say, send: fn(Int) fails calls.CallError) -> Bool {
   var warned_of = 0
   loop {
     await send(warned_of) catch e {
@@ -93,7 +93,7 @@ view CutShortDialog(stint: Stint, on.close) {
   live decision = calls.deciding_on(stint)
 
   fn submit(last: Date, reason: Reason) -> Bool {
-    await records(
+    await confirm_and_send(
       days => :takes_away(days),
       days => await Server.corrections.cut_short(@decision.seen, last, reason, warned_of: days),
     )
@@ -103,7 +103,7 @@ view CutShortDialog(stint: Stint, on.close) {
     <form on.submit={if await submit(form) { on.close() }}>
       <Field
         label={say(:last_day)}
-        hint={parts.span_text(stint.span)}
+        hint={common.span_text(stint.span)}
         name="last"
         type="date"
         required
@@ -117,7 +117,7 @@ view StrikeServiceDialog(stint: Stint, name: Text, on.close) {
   live decision = calls.deciding_on(stint)
 
   fn submit(reason: Reason) -> Bool {
-    await records(
+    await confirm_and_send(
       days => :takes_away(days),
       days => await Server.corrections.strike_service(@decision.seen, reason, warned_of: days),
     )
@@ -134,7 +134,7 @@ view MoveDialog(term: Summary, on.close) {
   live decision = calls.deciding_on(Handover { term_id: term.id, last: term.span.last })
 
   fn submit(last: Date, reason: Reason) -> Bool {
-    await records(
+    await confirm_and_send(
       days => :adds(days),
       days => await Server.corrections.move_last_day(@decision.seen, last, reason, warned_of: days),
     )
@@ -166,7 +166,7 @@ fn who_stays(term: Summary) -> Say {
 
 view StrikeTermDialog(term_id: Text, on.close) {
   fn submit(reason: Reason) -> Bool {
-    await records(
+    await confirm_and_send(
       days => :takes_away(days),
       days => await Server.corrections.strike_term(term_id, reason, warned_of: days),
     )

@@ -10,9 +10,9 @@ import ../../src/corrections
 import ../../src/history
 import ../../src/terms { Summary }
 import ../../src/town
+import ./common { Heading }
 import ./layout { Shell }
 import ./naming_forms { BookDialog }
-import ./parts { Heading }
 import ./term_list { Credit }
 
 table Say                              | text: Literal? {
@@ -102,7 +102,7 @@ view HistoryTable(summaries: [Summary]) {
       term = @by_id.get(row.id) else return
       match field {
         "post" => <a class="row-link" href="/terms/{row.id}">{row.post}</a>
-        "first" => "{parts.span_text(term.span)}"
+        "first" => "{common.span_text(term.span)}"
         "holder" => "{row.holder}"
         "servers" => <Servers term={term}/>
         else => <Credit term={term}/>
@@ -121,7 +121,7 @@ view Servers(term: Summary) {
       }
       if stint.basis is :from_book { " " <small class="muted">{say(:from_book)}</small> }
       if stint.span != term.span {
-        " " <small class="muted">{parts.span_text(stint.span)}</small>
+        " " <small class="muted">{common.span_text(stint.span)}</small>
       }
     </div>
   }
@@ -143,12 +143,12 @@ view TermCorrectionLines(correction: corrections.ShownCorrection) {
   live what = match correction.change {
     :term_struck => say(:term_struck)
     :service_struck(name) => say(:service_struck(name))
-    :part_struck(name, days) => say(:part_struck(name, parts.span_text(days)))
+    :part_struck(name, days) => say(:part_struck(name, common.span_text(days)))
     :cut_short(name, last) => say(:cut_short(name, last))
     :moved(from, to) => say(:moved(from, to))
   }
 
-  <strong>"{correction.post} · {correction.holder} · {parts.span_text(correction.span)}"</strong>
+  <strong>"{correction.post} · {correction.holder} · {common.span_text(correction.span)}"</strong>
   <p class="reason">"{@what} “{correction.reason}”"</p>
 }
 

@@ -7,10 +7,10 @@ import ../../src/account
 import ../../src/agenda { OwnVacancy, Personal }
 import ../../src/arrangements { Card }
 import ./arrangement_card { ArrangementCard }
+import ./common { Heading }
 import ./desk { SetUp, Watchlist }
 import ./layout { Shell }
 import ./newcomers { Newcomers }
-import ./parts { Heading }
 import ./person_record { StandingLabel }
 import ./term_list { TermSection }
 
@@ -79,9 +79,9 @@ view VacancyCard(vacancy: OwnVacancy) {
   <div class="card row call-to-act">
     <hgroup>
       <h2>{say(:named_to(@term.post))}</h2>
-      <p>{parts.span_text(@term.span)}</p>
+      <p>{common.span_text(@term.span)}</p>
       if @term.vacancies != [@term.span] {
-        <p class="still-needed">{say(:still_needed(parts.spans_text(@term.vacancies)))}</p>
+        <p class="still-needed">{say(:still_needed(common.spans_text(@term.vacancies)))}</p>
       }
       if @term.is_holder_abroad {
         <p class="free-count">
@@ -99,7 +99,7 @@ view CardSection(title: Str, cards: [Card], ...section) {
   if not cards.is_empty() {
     <section ...>
       <h2>{title}</h2>
-      for card in cards key card.standing.id { <ArrangementCard card={card}/> }
+      for card in cards key card.current.id { <ArrangementCard card={card}/> }
     </section>
   }
 }

@@ -8,8 +8,8 @@ import ../../share/calendar
 import ../../src/naming
 import ../../src/posts
 import ../../src/roll
+import ./common { FormButtons, FormDialog }
 import ./layout { Field }
-import ./parts { FormButtons, FormDialog }
 import ./person_forms { PersonPicker }
 
 table Say                | text: Literal? {

@@ -5,7 +5,7 @@ import messages
 import ../../src/account { UserName }
 import ../../src/links { Newcomer }
 import ../../src/roll { Details }
-import ./parts { FormButtons, FormDialog }
+import ./common { FormButtons, FormDialog }
 import ./person_forms { PersonFields, PersonPicker }
 
 table Say                  | text: Literal? {

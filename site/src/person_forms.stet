@@ -7,8 +7,8 @@ import widgets/combobox
 import widgets/toasts
 import ../../src/people
 import ../../src/roll { Details, Entry, Home }
+import ./common { FormButtons, FormDialog }
 import ./layout { Field }
-import ./parts { FormButtons, FormDialog }
 
 table Say                  | text: Literal? {
   add_title                | `Add a person`
@@ -73,7 +73,7 @@ pub view PersonFields(edit person: Draft<Details>) {
     for home in Home.all key home {
       <label>
         <input type="radio" value={home.name} checked={edit @person.home}/>
-        {parts.home_text(home)}
+        {common.home_text(home)}
       </label>
     }
   </fieldset>

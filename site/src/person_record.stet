@@ -6,7 +6,7 @@ import time { Date }
 import ../../share/calendar { Span }
 import ../../src/history { Member, Record, Standing }
 import ../../src/terms { Stint, Summary }
-import ./parts
+import ./common
 import ./term_list { Coverage, Credit }
 import ./timeline { Bar, Legend, Track, Years }
 
@@ -71,7 +71,7 @@ pub view PersonRecord(record: Record, today: Date) {
         for term in record.held.reversed() {
           <li>
             <div>
-              <a href="/terms/{term.id}">{term.post}</a><small>{parts.span_text(term.span)}</small>
+              <a href="/terms/{term.id}">{term.post}</a><small>{common.span_text(term.span)}</small>
             </div>
             <Coverage term={term}/>
             if term.stage is not :upcoming { <Credit term={term}/> }
@@ -107,7 +107,7 @@ view Services(person_id: Text, served: [Summary], today: Date) {
                     }
                   )}
                 </a>
-                <small>{parts.span_text(stint.span)}</small>
+                <small>{common.span_text(stint.span)}</small>
               </div>
               <Track
                 bars={[

@@ -7,8 +7,8 @@ import ../../src/account
 import ../../src/contacts
 import ../../src/history
 import ../../src/roll { Entry }
+import ./common { ContactLine, Heading }
 import ./layout { Shell }
-import ./parts { ContactLine, Heading }
 import ./person_forms { EditPersonDialog, InviteDialog }
 import ./person_record { PersonRecord }
 
@@ -26,7 +26,7 @@ view PersonScreen(id: Text) at "/roll/{id}" in Shell {
   live record = await Server.history.of_person(id)
   live entry = @record.member.entry
 
-  <Heading title={@entry.name} lead={parts.home_text(@entry.home)}>
+  <Heading title={@entry.name} lead={common.home_text(@entry.home)}>
     if @me.is_secretary {
       <SecretaryButtons entry={@entry} has_terms={@record.held.size + @record.served.size > 0}/>
     }

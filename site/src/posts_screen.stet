@@ -7,8 +7,8 @@ import widgets/dialog
 import ../../src/account
 import ../../src/posts { Details, Listed, Post }
 import ../../src/town
+import ./common { FormButtons, FormDialog, Heading }
 import ./layout { Field, Shell }
-import ./parts { FormButtons, FormDialog, Heading }
 
 table Say                  | text: Literal? {
   title                    | `Posts`
@@ -57,7 +57,7 @@ view PostsScreen() at "/posts" in Shell {
       <span>
         {say(if @decisions is some(chosen) { :rest(chosen.rest_months) } else { :no_rest_yet })}
       </span>
-      if @start_day is some(day) { " " <span>{parts.start_day_text(day)}</span> }
+      if @start_day is some(day) { " " <span>{common.start_day_text(day)}</span> }
     </p>
     if @me.is_secretary { <a class="end" href="/town">{say(:set_rest)}</a> }
   </div>

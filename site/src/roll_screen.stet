@@ -1,13 +1,13 @@
-// Everyone on the town's roll.
+// The People screen, which lists everyone on the town's roll.
 import icons { Icon }
 import messages
 import extra/data_table { DataTable, FilterOption }
 import ../../src/account
 import ../../src/history { Standing }
 import ../../src/roll { Home }
+import ./common { Heading, HomeLabel, PersonLink }
 import ./layout { Shell }
 import ./newcomers { Newcomers }
-import ./parts { Heading, HomeLabel, PersonLink }
 import ./person_forms { NewPersonDialog }
 import ./person_record { StandingLabel }
 
@@ -28,7 +28,7 @@ Say is translated
 view RollScreen() at "/roll" in Shell {
   live me = await Server.account.me()
   live members = await Server.history.members()
-  live homes = Home.all.map(it => FilterOption { value: it.name, label: parts.home_text(it) })
+  live homes = Home.all.map(it => FilterOption { value: it.name, label: common.home_text(it) })
   live standings =
     Standing.all.map(it => FilterOption { value: it.name, label: person_record.standing_text(it) })
   live columns = [

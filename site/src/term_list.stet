@@ -4,7 +4,7 @@ import messages
 import time { Date }
 import ../../share/calendar { Span }
 import ../../src/terms { Summary }
-import ./parts
+import ./common
 import ./timeline { Legend, Track, Years }
 
 table Say                                | text: Literal? {
@@ -32,9 +32,9 @@ pub view TermList(summaries: [Summary], today: Date, free_runs: Map<Text, List<S
         <li>
           <div>
             <a href="/terms/{term.id}">"{term.post} · {term.holder.name}"</a>
-            <small>{parts.span_text(term.span)}</small>
+            <small>{common.span_text(term.span)}</small>
             if free_runs.get(term.id) is some(runs) and runs != [term.span] {
-              <small class="free-days">{parts.free_text(runs)}</small>
+              <small class="free-days">{common.free_text(runs)}</small>
             }
           </div>
           <Coverage term={term}/>

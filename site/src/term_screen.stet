@@ -7,9 +7,9 @@ import ../../src/matching
 import ../../src/terms { Outlook, Stint, Summary, Tally }
 import ./arrangement_card { ArrangementCard }
 import ./candidates { Candidates }
+import ./common { Heading, HomeLabel, PersonLink }
 import ./correction_forms { Corrections }
 import ./layout { Shell }
-import ./parts { Heading, HomeLabel, PersonLink }
 import ./term_list { Coverage, Credit }
 import ./timeline { Track }
 import ./vacancy { StepBackButtons, Vacancy }
@@ -40,7 +40,7 @@ view TermScreen(id: Text) at "/terms/{id}" in Shell {
   live cards = await Server.arrangements.for_term(id)
   live term = @overview.summary
 
-  <Heading title={@term.post} lead={parts.span_text(@term.span)}><Coverage term={@term}/></Heading>
+  <Heading title={@term.post} lead={common.span_text(@term.span)}><Coverage term={@term}/></Heading>
   <TermCard term={@term} outlook={@overview.outlook} duties={@overview.duties} today={@me.today}/>
   for stint in @term.stints if stint.is_short_of_rest and @term.stage is not :ended {
     <p class="alert warning">{say(:short_of_rest(stint.server.name))}</p>
@@ -52,7 +52,7 @@ view TermScreen(id: Text) at "/terms/{id}" in Shell {
   if not @cards.is_empty() {
     <section>
       <hgroup><h2>{say(:arrangements)}</h2><p>{say(:only_three)}</p></hgroup>
-      for card in @cards key card.standing.id { <ArrangementCard card={card}/> }
+      for card in @cards key card.current.id { <ArrangementCard card={card}/> }
     </section>
   }
   if @options.candidates is some(found) {
@@ -117,7 +117,7 @@ fn rest_after_last_part(term: Summary, stint: Stint) -> Date? {
 view StintLines(stint: Stint, rest: Date?) {
   <div class="side stint">
     <PersonLink id={stint.server.id} name={stint.server.name}/>
-    <small>{parts.span_text(stint.span)}</small>
+    <small>{common.span_text(stint.span)}</small>
     if stint.basis is :from_book { <small>{say(:from_book)}</small> }
     if rest is some(last) { <small>{say(:rests_until(last))}</small> }
   </div>

@@ -3,9 +3,9 @@ import icons { Icon }
 import messages
 import ../../src/account
 import ../../src/terms
+import ./common { Heading }
 import ./layout { Shell }
 import ./naming_forms { NamingDialog }
-import ./parts { Heading }
 import ./term_list { TermList }
 
 table Say            | text: Literal? {

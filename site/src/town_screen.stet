@@ -3,8 +3,8 @@ import editing { Draft }
 import messages
 import widgets/toasts
 import ../../src/town
+import ./common
 import ./layout { Field, Shell }
-import ./parts
 
 table Say  | text: Literal? {
   title    | `Rest period`
@@ -42,7 +42,7 @@ view TownScreen() at "/town" in Shell {
       value={edit @draft.rest_months}
       required
     />
-    if @start_day is some(day) { <p>{parts.start_day_text(day)}</p> }
+    if @start_day is some(day) { <p>{common.start_day_text(day)}</p> }
     <footer><button class="primary">{say(:save)}</button></footer>
   </form>
 }

@@ -6,8 +6,8 @@ import ../../src/arranging
 import ../../src/in_person
 import ../../src/matching { Options }
 import ../../src/terms { Summary }
+import ./common { FormButtons, FormDialog, MessageField, PartFields }
 import ./obstacles
-import ./parts { FormButtons, FormDialog, MessageField, PartFields }
 
 table Say                          | text: Literal? {
   needed(days: Text)               | `Someone is needed for {days}.`
@@ -35,7 +35,7 @@ pub view Vacancy(term: Summary, options: Options) {
   <div class="row notice vacancy">
     <Icon name={icons.calendar_clock}/>
     <p>
-      {say(:needed(parts.spans_text(term.vacancies)))}
+      {say(:needed(common.spans_text(term.vacancies)))}
       if options.obstacle is some(obstacle) { " {say(limits(options, obstacles.text(obstacle)))}" }
     </p>
     if not options.runs.is_empty() {
@@ -63,8 +63,8 @@ fn limits(options: Options, why: Text) -> Say {
   match (options.choice == :offer, options.runs.is_empty()) {
     (true, true) => :cannot_offer(why)
     (false, true) => :cannot_serve(why)
-    (true, false) => :could_offer(parts.spans_text(options.runs))
-    (false, false) => :could_serve(parts.spans_text(options.runs))
+    (true, false) => :could_offer(common.spans_text(options.runs))
+    (false, false) => :could_serve(common.spans_text(options.runs))
   }
 }
 
@@ -106,7 +106,7 @@ pub view StepBackButtons(term: Summary, service_ids: [Text]) {
     for stint in term.stints if service_ids.has(stint.id) {
       <button on.click={await Server.in_person.step_back(stint.id)}>
         {say(
-          if stint.span == term.span { :step_back } else { :give_up(parts.span_text(stint.span)) }
+          if stint.span == term.span { :step_back } else { :give_up(common.span_text(stint.span)) }
         )}
       </button>
     }

@@ -1,5 +1,5 @@
-// The secretary's list of accounts. For anyone else the query is refused, and they get the error
-// page.
+// Accounts and roles, which is the secretary's list of accounts. For anyone else the query is
+// refused, and they get the error page.
 import avatar { Avatar }
 import messages
 import widgets/dialog
@@ -7,9 +7,9 @@ import ../../src/account
 import ../../src/links { Newcomer }
 import ../../src/people { Account }
 import ../../src/roles { Role }
+import ./common { Heading }
 import ./layout { Shell }
 import ./newcomers { LinkDialog }
-import ./parts { Heading }
 
 table Say                             | text: Literal? {
   title                               | `Accounts and roles`
@@ -42,7 +42,7 @@ fn role_text(role: Role) -> Text {
   }
 }
 
-view PeopleScreen() at "/people" in Shell {
+view AccountsAndRolesScreen() at "/people" in Shell {
   live everyone = await Server.people.list()
   live me = await Server.account.me()
 

@@ -1,4 +1,4 @@
-// Small views that several screens draw.
+// The small views and the words that several screens use.
 import avatar { Avatar }
 import icons { Icon }
 import locale
