@@ -4,6 +4,7 @@ import server/scenarios { TestClient, anonymous, wait }
 import server/two_worlds
 import ../share/calendar { day, whole_year }
 import ./account { joined, signed_in }
+import ./arranging
 import ./cast {
   Cast, actor, add_post, both_agree, copy_from_book, set_rest, name_for, replace_account,
   would_cover,
@@ -14,8 +15,6 @@ import ./main { play }
 import ./naming
 import ./people { id_of, invited }
 import ./roll
-import ./arranging
-import ./in_person
 
 // Members share the town's records, so this tests the roles: it fails if a newcomer can use
 // anything but their own account, a member what's for the secretary, or a secretary what's for an
@@ -176,6 +175,6 @@ fn members_with_terms(name: Str) -> List<TestClient> {
   _ = holder.asks(resident, name_for(secretary, holder, post, 2031), "From {name}")
   _ = name_for(secretary, holder, post, 2032)
   own = name_for(secretary, holder, post, 2034)
-  holder.client.send(Server.in_person.serve(own, holder.days(own)))
+  holder.serves(own, holder.days(own))
   [holder.client, resident.client]
 }

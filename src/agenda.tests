@@ -3,11 +3,11 @@ import server/scenarios
 import ../share/calendar { day, whole_year }
 import ./account { signed_in }
 import ./cast {
-  Actor, Cast, actor, add_post, both_agree, copy_from_book, move_home, name_for, set_rest,
-  the_admin, would_cover,
+  Actor, Cast, actor, add_post, anas_term, both_agree, copy_from_book, in_2028,
+  leave_two_partly_free, move_home, name_for, set_rest, the_admin, would_cover,
 }
 import ./main { play }
-import ./sharing { anas_term, in_2028, leave_two_partly_free }
+import ./screens { reads, still_needed }
 
 with scenarios, test_tabs
 
@@ -85,18 +85,8 @@ test "a holder is told which days still need someone, unless those are the whole
   })
 }
 
-pub fn still_needed(holder: Actor) -> List<Text> {
-  tab = holder.client.open_tab("/")
-  found = tab.texts(css(".still-needed"))
-  tab.close()
-  found
-}
-
 fn could_cover(resident: Actor) -> List<Text> {
-  tab = resident.client.open_tab("/")
-  found = tab.texts(css(".could-cover li a, .could-cover .free-days"))
-  tab.close()
-  found
+  reads(resident, "/", ".could-cover li a, .could-cover .free-days")
 }
 
 test "an arrangement is in front of whoever has to answer it next" {
@@ -146,10 +136,7 @@ test "a longer rest leaves what's settled standing, and the secretary is shown i
 }
 
 fn pointed_out_to(someone: Actor) -> List<Text> {
-  tab = someone.client.open_tab("/")
-  found = tab.texts(css(".stand-in-abroad li a, .stand-in-abroad .badge"))
-  tab.close()
-  found
+  reads(someone, "/", ".stand-in-abroad li a, .stand-in-abroad .badge")
 }
 
 test "a stand-in who moves abroad is pointed out to the secretary and the holder, until they're back" {

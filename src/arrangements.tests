@@ -68,7 +68,7 @@ test "the secretary is shown what has come up since both agreed, and turns it do
     expect office.is_disabled("Approve")
     office.click("Turn down")
     office.click(css("dialog button", text: "Turn down"))
-    expect beto.card(term, id).current.status == :ended(:by_secretary)
+    expect beto.status_of(term, id) == :ended(:by_secretary)
     resident = beto.client.open_tab("/terms/{term}")
     expect resident.has_text(css(".vacancy"), "You could stand in for Jul 1, 2029 – Dec 31, 2029.")
     set_rest(rosa, 24)

@@ -2,8 +2,8 @@ import server/scenarios { wait }
 import ../share/calendar { span, whole_year }
 import ./account { signed_in }
 import ./cast { Cast, actor, both_agree, move_home, name_during, name_for, set_rest, would_cover }
-import ./main { play }
 import ./links
+import ./main { play }
 
 with scenarios
 
@@ -71,7 +71,7 @@ test "one arrangement for the same days waits for the secretary, and approving i
     expect cira.offers(term) fails e and e.message.contains("already have a request open")
     expect ana.agrees(ciras) fails e and e.message.starts_with("Another arrangement")
     rosa.approves(betos)
-    expect cira.card(term, ciras).current.status == :ended(:superseded)
+    expect cira.status_of(term, ciras) == :ended(:superseded)
     expect cira.offers(term) fails e and e.message == "That term is already covered."
   })
 }
@@ -141,7 +141,7 @@ test "a late approval starts the service that day, and one after the term is ref
     expect ana.term(anas).stints[0].span == span("2027-03-03", "2027-03-04")
     wait(48h)
     expect rosa.approves(too_late) fails e and e.message == "Those days have already passed."
-    expect dani.card(danis, too_late).current.status is :lapsed
+    expect dani.status_of(danis, too_late) is :lapsed
     expect dani.backs_out(danis, too_late) fails e
       and e.message == "Those days have already passed."
     expect rosa.offers(danis) fails e and e.message == "That term has ended."

@@ -2,11 +2,10 @@
 import test_tabs { css }
 import server/scenarios { checkpoint }
 import ../share/calendar { span, whole_year }
-import ./cast { Cast, copy_from_book, name_during, set_rest }
+import ./cast { Cast, copy_from_book, mailed, name_during, set_rest }
 import ./corrections
 import ./history
 import ./main { play }
-import ./notices { mailed }
 
 with scenarios
 

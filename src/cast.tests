@@ -1,13 +1,16 @@
-// The people and the town that scenes begin with. A scene starts on Monday 2027-03-01.
+// The people and the town that scenes begin with, and the steps that they take. screens.tests has
+// the helpers for the page. A scene starts on Monday 2027-03-01.
 import calls { Edit, ExportCall, Seen }
 import time { Date }
-import server/scenarios { TestClient, wait }
-import ../share/calendar { Span, day, whole_year }
+import server/scenarios { Checkpoint, TestClient, wait }
+import ../share/calendar { Span, day, span, whole_year }
 import ../share/warning
 import ./account { joined, signed_in }
-import ./arrangements { Card }
+import ./arrangements { Card, Status }
 import ./arranging
+import ./contacts
 import ./corrections
+import ./history { Member }
 import ./in_person
 import ./links
 import ./naming
@@ -18,7 +21,6 @@ import ./roles { Role }
 import ./roll
 import ./terms { Summary }
 import ./town
-import ./history
 
 // `id` is their id on the roll.
 pub type Actor { pub client: TestClient, pub id: Text, pub account_id: Text }
@@ -37,6 +39,23 @@ pub fn Cast.new() -> Cast {
     topil: add_post(rosa, "Topil"),
     rosa,
   }
+}
+
+// Ana holds Topil for 2028, which Beto, Cira and Dani would cover. Returns the cast, Dani and the
+// term's id.
+pub fn anas_term() -> (Cast, Actor, Text) {
+  (cast, dani) = (Cast(), actor("Dani", :in_town))
+  for resident in [copy cast.beto, copy cast.cira, copy dani] { would_cover(resident, cast.topil) }
+  term = name_for(cast.rosa, cast.ana, cast.topil, 2028)
+  (cast, dani, term)
+}
+
+pub fn in_2028(first: Str, last: Str) -> Span { span("2028-{first}", "2028-{last}") }
+
+// Beto rests through January, and Cira has promised a term that she has to rest for from July on.
+pub fn leave_two_partly_free(cast: Cast) {
+  _ = copy_from_book(cast.rosa, cast.beto, cast.beto, cast.topil, span("2026-02-01", "2027-01-31"))
+  _ = name_during(cast.rosa, cast.cira, cast.topil, span("2029-07-01", "2030-06-30"))
 }
 
 // Lets time pass until this day. A session lasts 30 days, so everyone signs in again.
@@ -99,6 +118,12 @@ pub fn would_cover(resident: Actor, post_id: Str) {
   resident.client.send(Server.posts.set_willing(post_id, true))
 }
 
+pub fn save_phone(someone: Actor, phone: Str) {
+  _ = someone.client.send(
+    Server.contacts.save(Edit.of(contacts.Details {}, contacts.Details { phone }))
+  )
+}
+
 // Names someone to a post for a calendar year, and returns the term's id.
 pub fn name_for(secretary: Actor, holder: Actor, post_id: Str, year: Int) -> Text {
   name_during(secretary, holder, post_id, whole_year(year))
@@ -119,6 +144,9 @@ pub fn copy_from_book(
   named = naming.Naming { post_id, holder_id: holder.id, first: span.first, last: span.last }
   secretary.client.send(Server.naming.copy_from_book(named, Text(server.id)))
 }
+
+// Their own line on the roll, with their standing and their credits.
+pub fn Actor.member(self) -> Member { @client.send(Server.history.of_person(@id)).member }
 
 pub fn Actor.term(self, term_id: Str) -> Summary { @client.send(Server.terms.one(term_id)).summary }
 
@@ -154,6 +182,8 @@ pub fn Actor.card(self, term_id: Str, id: Str) -> Card {
   cards = @client.send(Server.arrangements.for_term(term_id))
   copy (cards.first_where(card => card.current.id == id) else panic("they can't see it"))
 }
+
+pub fn Actor.status_of(self, term_id: Str, id: Str) -> Status { @card(term_id, id).current.status }
 
 pub fn Actor.backs_out(self, term_id: Str, id: Str) {
   @client.send(Server.arranging.back_out(Seen.of(@card(term_id, id).current), ""))
@@ -193,4 +223,12 @@ pub fn both_agree(holder: Actor, resident: Actor, term_id: Str, part: Span? = no
 
 pub fn Actor.servers_of(self, term_id: Str) -> List<Text> {
   @term(term_id).stints.map(stint => stint.server.name)
+}
+
+// Who has been mailed since then, once for each mail.
+pub fn mailed(since: Checkpoint) -> List<Text> {
+  wait(30s)
+  ["admin", "ana", "beto", "cira", "dani", "efren", "rosa"].flat_map(name => {
+    since.outgoing_calls("MAIL {name}@example.com").map(_ => Text(name))
+  })
 }

@@ -1,14 +1,12 @@
 import test_tabs { css }
 import server/scenarios { wait }
 import ../share/calendar { day, span }
-import ./cast { Actor, Cast, both_agree, name_during, name_for, replace_account, would_cover }
+import ./cast {
+  Actor, Cast, both_agree, name_during, name_for, replace_account, save_phone, would_cover,
+}
 import ./main { play }
 
 with scenarios, test_tabs
-
-pub fn save_phone(someone: Actor, phone: Str) {
-  _ = someone.client.send(Server.contacts.save(Edit.of(Details {}, Details { phone })))
-}
 
 test "you see someone's phone once they have agreed, and until it's called off" {
   play(() => {

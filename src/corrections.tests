@@ -2,20 +2,18 @@ import test_tabs { css }
 import server/scenarios { checkpoint, wait }
 import ../share/calendar { day, span, whole_year }
 import ./account { signed_in }
-import ./cast {
-  Actor, Cast, actor, add_post, both_agree, copy_from_book, move_home, name_for, replace_account,
-  set_rest, the_admin,
-}
-import ./main { play }
 import ./arranging
+import ./cast {
+  Actor, Cast, actor, add_post, anas_term, both_agree, copy_from_book, in_2028, mailed, move_home,
+  name_for, replace_account, set_rest, the_admin,
+}
 import ./history
-import ./in_person
 import ./links
-import ./notices { mailed }
+import ./main { play }
 import ./people
 import ./posts
 import ./roll
-import ./sharing { anas_term, in_2028 }
+import ./screens { correct }
 
 with scenarios, test_tabs
 
@@ -54,7 +52,7 @@ test "someone who stopped early may go back to the same term" {
     rosa.client.send(Server.corrections.cut_short(seen, day("2028-06-30"), "A slip"))
     expect rosa.client.send(Server.corrections.strike_service(seen, "From an old screen")) fails e
       and e.code == "changed_elsewhere"
-    beto.client.send(Server.in_person.serve(term, beto.days(term)))
+    beto.serves(term, beto.days(term))
     expect beto.term(term).vacancies.is_empty()
   })
 }
@@ -65,9 +63,7 @@ test "striking out one of someone's parts says which, and leaves the other" {
     (spring, autumn) = (in_2028("01-01", "06-30"), in_2028("10-01", "12-31"))
     for part in [spring, autumn] { rosa.approves(both_agree(ana, beto, term, part: part)) }
     office = rosa.client.open_tab("/terms/{term}")
-    office.click("Beto (Oct 1, 2028 – Dec 31, 2028) doesn't serve at all")
-    office.type("Reason", "The harvest")
-    office.click("Record the correction")
+    correct(office, "Beto (Oct 1, 2028 – Dec 31, 2028) doesn't serve at all", reason: "The harvest")
     expect ana.term(term).stints.map(it => it.span) == [spring]
     expect ana.client.open_tab("/history").texts(css(".corrections .reason"))
       == ["The service of Beto for Oct 1, 2028 – Dec 31, 2028 was struck out. “The harvest”"]
@@ -87,9 +83,7 @@ test "a term with a stand-in is struck out only after their service is, which fr
 
     office = rosa.client.open_tab("/terms/{term}")
     for button in ["Beto doesn't serve at all", "Strike out this term"] {
-      office.click(button)
-      office.type("Reason", "The wrong year")
-      office.click("Record the correction")
+      correct(office, button, reason: "The wrong year")
     }
 
     expect office.is_visible("Nobody has been named to a coming term.")
@@ -117,7 +111,7 @@ test "striking out a term takes its parts and its requests, and mails each perso
       == 41
     expect mailed(since) == ["ana", "cira"]
     expect cira.client.send(Server.corrections.list()).map(change_of) == [:term_struck]
-    expect ana.client.send(Server.history.of_person(ana.id)).member.standing is :free
+    expect ana.member().standing is :free
     expect cira.client.open_tab("/").count(css(".arrangement")) == 0
   })
 }

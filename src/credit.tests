@@ -2,24 +2,19 @@
 import test_tabs { css }
 import server/scenarios
 import ../share/calendar { day, span }
-import ./cast { Actor, Cast, both_agree, name_during, name_for }
+import ./cast { Actor, Cast, anas_term, both_agree, in_2028, name_during, name_for }
 import ./history
-import ./in_person
 import ./main { play }
 import ./records { Service, Town }
 import ./sample_town { sample, yalina }
-import ./sharing { anas_term, in_2028 }
+import ./screens { progress, reads }
 import ./terms
 
 with scenarios, test_tabs
 
-pub fn credits(someone: Actor) -> Int {
-  someone.client.send(Server.history.of_person(someone.id)).member.credits
-}
-
 // What the term's screen says of its holder's credit.
 fn verdict(someone: Actor, term: Str) -> List<Text> {
-  someone.client.open_tab("/terms/{term}").texts(css(".holder .badge, .holder .days-served"))
+  reads(someone, "/terms/{term}", ".holder .badge, .holder .days-served")
 }
 
 test "a holder who turns up for the last day of an empty year has no credit, and rests" {
@@ -27,7 +22,7 @@ test "a holder who turns up for the last day of an empty year has no credit, and
     var cast = Cast()
     term = name_for(cast.rosa, cast.ana, cast.topil, 2028)
     cast.wait_until("2028-12-31")
-    cast.ana.client.send(Server.in_person.serve(term, cast.ana.days(term)))
+    cast.ana.serves(term, cast.ana.days(term))
     cast.wait_until("2029-01-01")
     ana = cast.cira.client.send(Server.history.of_person(cast.ana.id)).member
     expect ana.credits == 0 and ana.standing is :resting
@@ -41,7 +36,7 @@ test "a holder who serves all but the last day has the credit" {
     term = name_for(cast.rosa, cast.beto, cast.topil, 2028)
     cast.rosa.cuts_short(term, day("2028-12-30"))
     cast.wait_until("2029-01-01")
-    expect credits(cast.beto) == 1
+    expect cast.beto.member().credits == 1
     expect verdict(cast.cira, term) == ["Credited", "365 of 366 days served"]
   })
 }
@@ -54,9 +49,9 @@ test "exactly half isn't enough, and one more day is, once the term has ended" {
     cast.rosa.approves(both_agree(cast.ana, cast.beto, term))
     cast.rosa.cuts_short(term, day(last))
     cast.wait_until("2028-12-31")
-    expect credits(cast.ana) == 0
+    expect cast.ana.member().credits == 0
     cast.wait_until("2029-01-01")
-    expect credits(cast.ana) == earned and credits(cast.beto) == 0
+    expect cast.ana.member().credits == earned and cast.beto.member().credits == 0
     expect verdict(cast.cira, term)[1..] == ["{served} of 366 days served"]
   })
 }
@@ -71,7 +66,7 @@ test "the days of everyone who served are added up" {
     cast.wait_until(approved_on)
     cast.rosa.approves(both_agree(cast.ana, cast.cira, term))
     cast.wait_until("2029-01-01")
-    expect credits(cast.ana) == earned
+    expect cast.ana.member().credits == earned
     expect verdict(cast.cira, term)[1..] == ["{served} of 366 days served"]
   })
 }
@@ -85,17 +80,9 @@ test "days before the start day that nobody is down for aren't counted" {
     cast.rosa.approves(both_agree(cast.ana, cast.beto, term))
     expect progress(cast.cira, term) == ["{served} of 61 days covered."]
     cast.wait_until("2027-05-01")
-    expect credits(cast.ana) == 1
+    expect cast.ana.member().credits == 1
     expect verdict(cast.cira, term) == ["Credited", "{served} of 61 days served"]
   })
-}
-
-// What the term's screen says of its days, until it ends.
-pub fn progress(someone: Actor, term: Str) -> List<Text> {
-  tab = someone.client.open_tab("/terms/{term}")
-  found = tab.texts(css(".progress"))
-  tab.close()
-  found
 }
 
 test "a term's screen says how many more days would earn the credit" {

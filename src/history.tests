@@ -3,14 +3,10 @@ import test_tabs { BrowserTab, css }
 import server/scenarios { wait }
 import ../share/calendar { day, span, whole_year }
 import ./cast { Actor, Cast, both_agree, copy_from_book, name_during, name_for }
-import ./main { play }
 import ./corrections
+import ./main { play }
 
 with scenarios
-
-fn member_of(someone: Actor) -> Member {
-  someone.client.send(Server.history.of_person(someone.id)).member
-}
 
 test "the holder gets the credit once the term ends, and the stand-in gets the rest" {
   play(() => {
@@ -19,11 +15,11 @@ test "the holder gets the credit once the term ends, and the stand-in gets the r
       both_agree(ana, beto, name_during(rosa, ana, topil, span("2027-03-01", "2027-03-02")))
     )
     wait(24h)
-    expect member_of(ana).credits == 0 and member_of(beto).standing is :serving
+    expect ana.member().credits == 0 and beto.member().standing is :serving
     wait(24h)
-    expect member_of(ana).credits == 1 and member_of(ana).standing is :free
-    expect member_of(beto).credits == 0 and member_of(beto).standing is :resting
-    expect member_of(beto).until == day("2028-03-02")
+    expect ana.member().credits == 1 and ana.member().standing is :free
+    expect beto.member().credits == 0 and beto.member().standing is :resting
+    expect beto.member().until == day("2028-03-02")
   })
 }
 
@@ -36,7 +32,7 @@ test "there's no credit for a term that nobody served, or that was only half ser
     stint = Seen.of(rosa.term(betos).stints[0])
     rosa.client.send(Server.corrections.cut_short(stint, days.first, "He left."))
     wait(48h)
-    expect member_of(ana).credits == 0 and member_of(beto).credits == 0
+    expect ana.member().credits == 0 and beto.member().credits == 0
   })
 }
 
@@ -44,9 +40,9 @@ test "a term from the book gives credit and rest, which ends on the right day" {
   play(() => {
     Cast { rosa, ana, beto, topil, .. } = Cast()
     _ = copy_from_book(rosa, ana, beto, topil, span("2025-03-02", "2026-03-01"))
-    expect member_of(ana).credits == 1 and member_of(beto).standing is :resting
+    expect ana.member().credits == 1 and beto.member().standing is :resting
     wait(24h)
-    expect member_of(beto).standing is :free
+    expect beto.member().standing is :free
   })
 }
 

@@ -3,13 +3,14 @@ import test_tabs { becomes_true, css, in_row }
 import server/scenarios { checkpoint, kill, start, wait }
 import ../share/calendar { whole_year }
 import ./account { joined, mailed_code, signed_in }
-import ./cast { Cast, both_agree, copy_from_book, move_home, name_for, replace_account, the_admin }
+import ./cast {
+  Cast, both_agree, copy_from_book, mailed, move_home, name_for, replace_account, the_admin,
+}
+import ./corrections
+import ./history
 import ./main { play }
-import ./notices { mailed }
 import ./people { id_of, invited }
 import ./roll { Details }
-import ./history
-import ./corrections
 
 with scenarios
 
@@ -67,7 +68,7 @@ test "a request whose account was unlinked or disabled keeps nobody else from th
     )
     rosa.approves(both_agree(ana, cira, term))
     expect ana.servers_of(term) == ["Cira"]
-    expect ana.card(term, id).current.status == :ended(:unlinked)
+    expect ana.status_of(term, id) == :ended(:unlinked)
   })
 }
 

@@ -3,9 +3,9 @@ import ../share/calendar { day, span, whole_year }
 import ./cast {
   Cast, actor, add_post, copy_from_book, move_home, name_during, name_for, would_cover,
 }
+import ./in_person
 import ./main { play }
 import ./people
-import ./in_person
 
 with scenarios
 
@@ -76,7 +76,7 @@ test "a holder who comes back serves in person, and can step back until it begin
     (offer, serving) = (beto.offers(term), Server.in_person.serve(term, ana.days(term)))
     expect each(beto, rosa).client.send(serving) fails e and e.kind is :forbidden
     ana.client.send(serving)
-    expect beto.card(term, offer).current.status == :ended(:superseded)
+    expect beto.status_of(term, offer) == :ended(:superseded)
 
     stepping_back = Server.in_person.step_back(ana.term(term).stints[0].id)
     expect beto.client.send(stepping_back) fails e and e.kind is :forbidden
@@ -99,7 +99,6 @@ test "a holder who lives in town can't step back, and has to be rested to serve"
     move_home(beto, :abroad)
     next = name_for(rosa, beto, topil, 2029)
     move_home(beto, :in_town)
-    expect rosa.client.send(Server.in_person.serve(next, beto.days(next))) fails e
-      and e.message.contains("resting")
+    expect rosa.serves(next, beto.days(next)) fails e and e.message.contains("resting")
   })
 }

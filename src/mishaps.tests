@@ -6,14 +6,14 @@ import server/scenarios { TestClient, checkpoint, kill, start, wait }
 import ../share/calendar { day }
 import ./account { signed_in }
 import ./arranging
-import ./cast { Cast, actor, both_agree, name_for, the_admin, would_cover }
+import ./cast {
+  Cast, actor, anas_term, both_agree, in_2028, mailed, name_for, the_admin, would_cover,
+}
 import ./corrections
 import ./in_person
 import ./links
 import ./main { play }
-import ./notices { mailed }
 import ./people { id_of, invited }
-import ./sharing { anas_term, in_2028 }
 
 with scenarios
 
@@ -155,7 +155,7 @@ test "an approval is saved once and whole, even if the server crashes or its dis
     same_call = rosa.client.with_header("idempotency-key", "approval")
     _ = simulate(() => same_call.post_call(Server.arranging.approve(id)))
     same_call.send(Server.arranging.approve(id))
-    expect ana.servers_of(term) == ["Beto"] and ana.card(term, id).current.status is :approved
+    expect ana.servers_of(term) == ["Beto"] and ana.status_of(term, id) is :approved
   })
 }
 

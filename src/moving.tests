@@ -2,29 +2,18 @@
 import test_tabs { BrowserTab, css }
 import server/scenarios { checkpoint, last_as_reply, wait }
 import ../share/calendar { Span, day, span, whole_year }
-import ./agenda { still_needed }
 import ./cast {
-  Actor, Cast, both_agree, copy_from_book, name_during, name_for, set_rest, the_admin, would_cover,
+  Actor, Cast, anas_term, both_agree, copy_from_book, in_2028, mailed, name_during, name_for,
+  set_rest, the_admin, would_cover,
 }
-import ./credit { credits, progress }
-import ./history
 import ./main { play }
 import ./matching
-import ./notices { mailed }
-import ./sharing { anas_term, in_2028, status_of }
+import ./screens { progress, reads, send_correction, still_needed }
 
 with scenarios, test_tabs
 
 fn parts_of(someone: Actor, term: Str) -> List<Span> {
   someone.term(term).stints.map(it => it.span)
-}
-
-// This closes its tab, which would otherwise keep working while a test lets years pass.
-fn reads(someone: Actor, path: Str, selector: Str) -> List<Text> {
-  tab = someone.client.open_tab(path)
-  found = tab.texts(css(selector))
-  tab.close()
-  found
 }
 
 fn corrections_read_by(someone: Actor) -> List<Text> {
@@ -53,10 +42,10 @@ test "a holder who is down for the last day stays on, and rests and is credited 
     ]
 
     cast.wait_until("2029-01-15")
-    member = cast.beto.client.send(Server.history.of_person(cast.beto.id)).member
+    member = cast.beto.member()
     expect member.standing is :serving and member.credits == 0
     cast.wait_until("2029-01-16")
-    expect credits(cast.beto) == 1
+    expect cast.beto.member().credits == 1
   })
 }
 
@@ -70,7 +59,7 @@ test "an arrangement that's waiting keeps its days, and the added ones can be as
     expect parts_of(ana, term) == [in_2028("01-01", "06-30")]
     expect progress(ana, term) == ["182 of 397 days covered. 17 more are needed for the credit."]
     asked = ana.asks(cira, term, part: span("2028-07-01", "2029-01-31"))
-    expect status_of(cira, term, asked) is :awaits_stand_in
+    expect cira.status_of(term, asked) is :awaits_stand_in
   })
 }
 
@@ -135,8 +124,8 @@ test "staying on closes just the requests for other terms that the longer rest r
 
     // Beto has one mail about the move, and one about his offer.
     expect mailed(since) == ["ana", "beto", "beto"]
-    expect status_of(ana, anas, first) == :ended(:not_free)
-    expect status_of(ana, anas, second) is :awaits_holder
+    expect ana.status_of(anas, first) == :ended(:not_free)
+    expect ana.status_of(anas, second) is :awaits_holder
     expect (ana.client.send(Server.matching.options(anas)).candidates else []).map(it => it.runs)
       == [[span("2030-01-16", "2030-12-31")]]
   })
@@ -194,7 +183,7 @@ test "a rest that was lengthened since holds up no move, and the move closes no 
     set_rest(rosa, 12)
     rosa.moves(betos, day("2029-01-15"))
     expect parts_of(rosa, betos) == [span("2028-01-01", "2029-01-15")]
-    expect status_of(ana, anas, offer) is :awaits_holder
+    expect ana.status_of(anas, offer) is :awaits_holder
 
     // The added days themselves are now within his rest.
     set_rest(rosa, 23)
@@ -205,12 +194,6 @@ test "a rest that was lengthened since holds up no move, and the move closes no 
 
 // ## The form
 
-fn send_move(office: BrowserTab, last: Str, reason: Str = "The fiesta was put off") {
-  office.type("The new last day", last)
-  office.type("Reason", reason)
-  office.click("Record the correction")
-}
-
 test "the form says why it's refused, and then moves the term" {
   play(() => {
     Cast { rosa, beto, cira, topil, .. } = Cast()
@@ -219,13 +202,13 @@ test "the form says why it's refused, and then moves the term" {
     wait(30s)
     (office, since) = (rosa.client.open_tab("/terms/{term}"), checkpoint())
     office.click("Move the last day")
-    send_move(office, "2028-12-31")
+    send_correction(office, [("The new last day", "2028-12-31")])
     expect office.is_visible("Choose a day after the term's last day.")
-    send_move(office, "2029-01-15", reason: "  ")
+    send_correction(office, [("The new last day", "2029-01-15")], reason: "  ")
     expect office.is_visible("Give a reason, in up to 1,000 characters.")
     expect corrections_read_by(cira).is_empty() and mailed(since).is_empty()
 
-    send_move(office, "2029-01-15")
+    send_correction(office, [("The new last day", "2029-01-15")])
     expect office.count(css("dialog")) == 0
     expect office.texts(css("main > header hgroup")) == ["Topil Jan 1, 2028 – Jan 15, 2029"]
     expect office.is_visible("Then rests through Jan 15, 2030.")
@@ -262,7 +245,7 @@ test "a form that was open during someone else's move is stopped once" {
     office.click("Move the last day")
     rosa.moves(term, day("2029-01-15"))
     wait(30s)
-    send_move(office, "2029-01-31")
+    send_correction(office, [("The new last day", "2029-01-31")])
     expect office.has_text(css("dialog"), "changed")
     expect office.has_text(css("dialog"), "The term now ends on Jan 15, 2029.")
     expect rosa.term(term).span.last == day("2029-01-15")

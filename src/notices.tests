@@ -1,22 +1,14 @@
 import calls { Seen }
 import server/scenarios { Checkpoint, checkpoint, kill, last_as_reply, start, wait }
 import ../share/calendar { whole_year }
-import ./cast { Actor, Cast, both_agree, copy_from_book, move_home, name_for, would_cover }
-import ./main { play }
+import ./cast { Actor, Cast, both_agree, copy_from_book, mailed, move_home, name_for, would_cover }
 import ./corrections
 import ./in_person
 import ./links
+import ./main { play }
 import ./people
 
 with scenarios
-
-// Who has been mailed since then, once for each mail.
-pub fn mailed(since: Checkpoint) -> List<Text> {
-  wait(30s)
-  ["admin", "ana", "beto", "cira", "dani", "efren", "rosa"].flat_map(name => {
-    since.outgoing_calls("MAIL {name}@example.com").map(_ => Text(name))
-  })
-}
 
 test "each step mails whoever has to know, and not whoever took it" {
   play(() => {
@@ -75,7 +67,7 @@ test "a holder is told when the secretary puts them down to serve in person" {
     move_home(ana, :in_town)
     wait(30s)
     since = checkpoint()
-    rosa.client.send(Server.in_person.serve(term, rosa.days(term)))
+    rosa.serves(term, rosa.days(term))
     expect mailed(since) == ["ana"]
   })
 }
@@ -87,14 +79,14 @@ test "the secretary and the admin are told when a holder abroad says that they'r
     cast.wait_until("2028-12-31")
     wait(30s)
     since = checkpoint()
-    cast.ana.client.send(Server.in_person.serve(term, cast.ana.days(term)))
+    cast.ana.serves(term, cast.ana.days(term))
     expect mailed(since) == ["admin", "rosa"]
   })
 }
 
 // Serves in person, and then steps back.
 fn waver(holder: Actor, term: Str) {
-  holder.client.send(Server.in_person.serve(term, holder.days(term)))
+  holder.serves(term, holder.days(term))
   holder.client.send(Server.in_person.step_back(holder.term(term).stints[0].id))
 }
 

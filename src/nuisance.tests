@@ -6,10 +6,9 @@ import server/scenarios { checkpoint, wait }
 import ../share/calendar { Span, day, whole_year }
 import ./arrangements
 import ./arranging
-import ./cast { Actor, Cast, name_for, would_cover }
+import ./cast { Actor, Cast, mailed, name_for, would_cover }
 import ./in_person
 import ./main { play }
-import ./notices { mailed }
 import ./posts
 
 type Step = ask | offer | agree | back_out | serve | step_back | tick_post

@@ -4,11 +4,11 @@ import test_tabs { BrowserTab, css }
 import server/scenarios
 import ../share/calendar { day, span, whole_year }
 import ./cast {
-  Actor, Cast, both_agree, copy_from_book, name_during, name_for, the_admin, would_cover,
+  Actor, Cast, anas_term, both_agree, copy_from_book, in_2028, name_during, name_for, the_admin,
+  would_cover,
 }
 import ./corrections
 import ./main { play }
-import ./sharing { anas_term, in_2028 }
 
 with scenarios, test_tabs
 

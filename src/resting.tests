@@ -3,9 +3,12 @@ import test_tabs { css, in_row }
 import server/scenarios
 import ../share/calendar { day, span }
 import ./arrangements
-import ./cast { Actor, Cast, actor, both_agree, copy_from_book, name_during, name_for, set_rest }
+import ./cast {
+  Actor, Cast, actor, anas_term, both_agree, copy_from_book, in_2028, name_during, name_for,
+  set_rest,
+}
 import ./main { play }
-import ./sharing { anas_term, in_2028 }
+import ./screens { reads }
 import ./terms
 
 with scenarios, test_tabs
@@ -35,7 +38,7 @@ fn expect_standing(beto: Actor, words: Str) {
 }
 
 fn why_busy(secretary: Actor, term: Str) -> List<Text> {
-  secretary.client.open_tab("/terms/{term}").texts(css(".busy small"))
+  reads(secretary, "/terms/{term}", ".busy small")
 }
 
 test "a rest counts from a later part that begins during it, or on the day after it" {

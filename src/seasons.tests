@@ -9,9 +9,8 @@ import ./account { signed_in }
 import ./arrangements
 import ./arranging
 import ./cast {
-  Actor, Cast, actor, copy_from_book, move_home, name_during, replace_account, set_rest,
+  Actor, Cast, actor, copy_from_book, move_home, name_during, replace_account, save_phone, set_rest,
 }
-import ./contacts { save_phone }
 import ./corrections
 import ./history
 import ./in_person

@@ -4,33 +4,20 @@ import test_tabs { BrowserTab, css }
 import server/scenarios { checkpoint, wait }
 import ../share/calendar { Span, day, span }
 import ./agenda
-import ./arrangements { Status }
 import ./cast {
-  Actor, Cast, actor, both_agree, copy_from_book, move_home, name_during, name_for, set_rest,
-  would_cover,
+  Actor, Cast, actor, anas_term, both_agree, copy_from_book, in_2028, leave_two_partly_free, mailed,
+  move_home, name_during, name_for, save_phone, set_rest, would_cover,
 }
-import ./contacts { save_phone }
-import ./credit { progress }
 import ./history
 import ./in_person
 import ./main { play }
 import ./matching
-import ./notices { mailed }
+import ./screens { progress }
 import ./terms { Stint }
 
 with scenarios, test_tabs
 
-// Returns the cast, Dani and the term's id.
-pub fn anas_term() -> (Cast, Actor, Text) {
-  (cast, dani) = (Cast(), actor("Dani", :in_town))
-  for resident in [copy cast.beto, copy cast.cira, copy dani] { would_cover(resident, cast.topil) }
-  term = name_for(cast.rosa, cast.ana, cast.topil, 2028)
-  (cast, dani, term)
-}
-
-pub fn in_2028(first: Str, last: Str) -> Span { span("2028-{first}", "2028-{last}") }
-
-pub fn choose_days(tab: BrowserTab, first: Str, last: Str) {
+fn choose_days(tab: BrowserTab, first: Str, last: Str) {
   tab.type("First day", first)
   tab.type("Last day", last)
 }
@@ -127,7 +114,7 @@ test "a stand-in serves both sides of the holder's part, and backs out of one al
     expect after.tally.served == 274 and before[0].rest_runs_through == day("2029-12-31")
     expect after.stints
       == [Stint { ..before[0], rest_runs_through: day("2029-06-30") }, copy before[1]]
-    expect status_of(cast.beto, term, ids[0]) is :approved
+    expect cast.beto.status_of(term, ids[0]) is :approved
   })
 }
 
@@ -165,10 +152,6 @@ test "a part that has begun, or a stand-in's, isn't one of the five" {
 
 // ## Requests side by side
 
-pub fn status_of(someone: Actor, term: Str, id: Str) -> Status {
-  someone.card(term, id).current.status
-}
-
 test "arrangements wait together if they share no day, and an approval closes just those that do" {
   play(() => {
     (Cast { rosa, ana, beto, cira, .. }, dani, term) = anas_term()
@@ -186,7 +169,7 @@ test "arrangements wait together if they share no day, and an approval closes ju
     expect mailed(since) == ["ana", "beto", "cira"]
     expect cira.client.open_tab("/terms/{term}").texts(css(".arrangement .badge"))
       == ["Some days covered in another way"]
-    expect status_of(dani, term, danis)
+    expect dani.status_of(term, danis)
       == if has_agreed { :awaits_secretary } else { :awaits_holder }
   })
 }
@@ -217,7 +200,7 @@ test "a holder's own part closes the requests that share a day with it, and no l
     since = checkpoint()
     cast.ana.serves(term, in_2028("07-01", "09-30"))
     expect mailed(since) == ["admin", "beto", "rosa"]
-    expect [lapsed, betos, ciras].map(id => status_of(cast.ana, term, id))
+    expect [lapsed, betos, ciras].map(id => cast.ana.status_of(term, id))
       == [:lapsed, :ended(:superseded), :awaits_holder]
   })
 }
@@ -240,7 +223,7 @@ test "an approval closes the stand-in's requests for other terms that it leaves 
     expect efren.client.open_tab("/terms/{sooner}").texts(css(".arrangement .badge"))
       == ["Beto is no longer free"]
     expect rosa.approves(agreed) fails e and e.message.contains("no longer free and rested")
-    expect status_of(efren, later, offered) is :awaits_holder
+    expect efren.status_of(later, offered) is :awaits_holder
     rosa.approves(both_agree(efren, cira, sooner, part: in_2028("10-01", "12-31")))
   })
 }
@@ -258,7 +241,7 @@ test "so does being named, or serving in person, and nobody is mailed about thei
     var since = checkpoint()
     own = name_during(rosa, beto, topil, days)
     if is_named_abroad {
-      expect mailed(since) == ["beto"] and status_of(beto, term, too_close) is :awaits_holder
+      expect mailed(since) == ["beto"] and beto.status_of(term, too_close) is :awaits_holder
       since = checkpoint()
       beto.serves(own, days)
       expect mailed(since) == ["admin", "ana", "rosa"]
@@ -266,8 +249,8 @@ test "so does being named, or serving in person, and nobody is mailed about thei
       expect mailed(since) == ["ana", "beto", "beto"]
     }
 
-    expect status_of(beto, term, too_close) == :ended(:not_free)
-    expect status_of(beto, term, rested) is :awaits_holder
+    expect beto.status_of(term, too_close) == :ended(:not_free)
+    expect beto.status_of(term, rested) is :awaits_holder
   })
 }
 
@@ -285,12 +268,6 @@ test "a request that something else is holding up isn't closed by a part that it
 }
 
 // ## Who is free
-
-// Beto rests through January, and Cira has promised a term that she has to rest for from July on.
-pub fn leave_two_partly_free(cast: Cast) {
-  _ = copy_from_book(cast.rosa, cast.beto, cast.beto, cast.topil, span("2026-02-01", "2027-01-31"))
-  _ = name_during(cast.rosa, cast.cira, cast.topil, span("2029-07-01", "2030-06-30"))
-}
 
 fn days_in_form(tab: BrowserTab) -> List<Text> { [tab.value("First day"), tab.value("Last day")] }
 
@@ -394,7 +371,7 @@ test "two neighbors serve half a year each, and neither sees the other's card or
     cast.rosa.approves(betos)
     expect progress(cast.ana, term)
       == ["182 of 366 days covered. 2 more are needed for the credit."]
-    expect status_of(cast.cira, term, ciras) is :awaits_secretary
+    expect cast.cira.status_of(term, ciras) is :awaits_secretary
     cast.rosa.approves(ciras)
     for (resident, title, phone) in [
       (copy cast.beto, "Beto for Ana", "555 0101"),

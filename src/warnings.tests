@@ -2,23 +2,16 @@
 import test_tabs { BrowserTab, css }
 import server/scenarios { checkpoint, wait }
 import ../share/calendar { day, span, whole_year }
-import ./cast { Actor, Cast, both_agree, copy_from_book, name_during, name_for }
+import ./cast {
+  Actor, Cast, anas_term, both_agree, copy_from_book, in_2028, mailed, name_during, name_for,
+}
 import ./corrections
-import ./credit { credits }
 import ./main { play }
-import ./notices { mailed }
-import ./sharing { anas_term, in_2028 }
+import ./screens { correct }
 
 with scenarios, test_tabs
 
 const second_step = "dialog:not(.form-dialog)"
-
-fn record(office: BrowserTab, button: Str, fields: [(Str, Str)] = []) {
-  office.click(button)
-  for (label, text) in fields { office.type(label, text) }
-  office.type("Reason", "A slip")
-  office.click("Record the correction")
-}
 
 fn warns_of(office: BrowserTab, days: Str) -> Bool {
   office.count(css(second_step)) == 1
@@ -40,7 +33,7 @@ test "cutting short or striking out a service warns of the served days, if it ta
     wait(30s)
     cast.wait_until("2028-11-01")
     (office, since) = (cast.rosa.client.open_tab("/terms/{term}"), checkpoint())
-    record(office, "Beto stops early", [("Their last day", "2028-01-31")])
+    correct(office, "Beto stops early", [("Their last day", "2028-01-31")])
     expect warns_of(office, "Take away 274 days that have been served?")
     answer(office, "Cancel")
     expect office.value("Reason") == "A slip" and office.value("Their last day") == "2028-01-31"
@@ -54,7 +47,7 @@ test "cutting short or striking out a service warns of the served days, if it ta
 
     cast.wait_until("2029-01-10")
     later = cast.rosa.client.open_tab("/terms/{term}")
-    record(later, "Beto doesn't serve at all")
+    correct(later, "Beto doesn't serve at all")
     expect warns_of(later, "Take away 305 days that have been served?")
     answer(later, "Record it anyway")
     expect later.count(css("dialog")) == 0 and corrections_made(cast.cira) == 2
@@ -68,10 +61,10 @@ test "striking out a term that was served warns of its days, and canceling keeps
     term = name_for(cast.rosa, cast.beto, cast.topil, 2028)
     cast.wait_until("2029-01-10")
     office = cast.rosa.client.open_tab("/terms/{term}")
-    record(office, "Strike out this term")
+    correct(office, "Strike out this term")
     expect warns_of(office, "Take away 366 days that have been served?")
     if each(true, false) { answer(office, "Cancel") } else { office.press("escape") }
-    expect credits(cast.beto) == 1 and corrections_made(cast.cira) == 0
+    expect cast.beto.member().credits == 1 and corrections_made(cast.cira) == 0
     expect office.value("Reason") == "A slip"
   })
 }
@@ -82,7 +75,7 @@ test "a term is struck out on its first day with no second step" {
     term = name_for(cast.rosa, cast.beto, cast.topil, 2028)
     cast.wait_until("2028-01-01")
     office = cast.rosa.client.open_tab("/terms/{term}")
-    record(office, "Strike out this term")
+    correct(office, "Strike out this term")
     expect office.address() == "/terms" and corrections_made(cast.cira) == 1
   })
 }
@@ -92,7 +85,7 @@ test "a move warns of the added days if there are more than 90" {
     Cast { rosa, beto, cira, topil, .. } = Cast()
     term = name_for(rosa, beto, topil, 2028)
     office = rosa.client.open_tab("/terms/{term}")
-    record(office, "Move the last day", [("The new last day", "2092-01-15")])
+    correct(office, "Move the last day", [("The new last day", "2092-01-15")])
     expect warns_of(office, "Add 23,025 days to this term?")
     answer(office, "Cancel")
     office.type("The new last day", "2029-04-01")
@@ -113,7 +106,7 @@ test "a page that was left open overnight warns of the days as they are now" {
     term = name_during(rosa, beto, topil, span("2027-03-01", "2027-12-31"))
     office = rosa.client.open_tab("/terms/{term}")
     wait(24h)
-    record(office, "Strike out this term")
+    correct(office, "Strike out this term")
     expect warns_of(office, "Take away 1 day that has been served?")
     wait(24h)
     answer(office, "Record it anyway")
@@ -129,7 +122,7 @@ test "a correction that was confirmed is recorded once, whatever the network doe
     Cast { rosa, ana, beto, topil, .. } = Cast()
     term = copy_from_book(rosa, ana, beto, topil, whole_year(2020))
     office = rosa.client.open_tab("/terms/{term}")
-    record(office, "Beto stops early", [("Their last day", "2020-06-30")])
+    correct(office, "Beto stops early", [("Their last day", "2020-06-30")])
     office.set_network(each(:lost_request(1), :lost_reply(1), :repeat(5s)))
     answer(office, "Record it anyway")
     wait(45s)
@@ -160,10 +153,10 @@ test "a correction that would be refused gives its reason, and no warning" {
     rosa.approves(both_agree(ana, cira, name_for(rosa, ana, topil, 2030)))
     wait(48h)
     striking = rosa.client.open_tab("/terms/{anas}")
-    record(striking, "Strike out this term")
+    correct(striking, "Strike out this term")
     expect striking.has_text(css("dialog"), "Strike out their service first.")
     moving = rosa.client.open_tab("/terms/{ciras}")
-    record(moving, "Move the last day", [("The new last day", "2029-12-31")])
+    correct(moving, "Move the last day", [("The new last day", "2029-12-31")])
     expect moving.has_text(css("dialog"), "Cira has promised another term")
     expect striking.count(css(second_step)) + moving.count(css(second_step)) == 0
   })
