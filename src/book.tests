@@ -1,8 +1,8 @@
-// The book is only for terms from before the town's start day, which is 2027-03-01.
+// Copying from the book, which is only for terms from before the start day. That's 2027-03-01.
 import test_tabs { css }
-import server/scenarios { checkpoint }
+import server/scenarios { checkpoint, wait }
 import ../share/calendar { span, whole_year }
-import ./cast { Cast, copy_from_book, mailed, name_during, set_rest }
+import ./cast { Cast, copy_from_book, mailed, name_during, name_for, set_rest }
 import ./corrections
 import ./history
 import ./main { play }
@@ -44,6 +44,38 @@ test "a holder who served their own term from the book is mailed once" {
     since = checkpoint()
     _ = copy_from_book(rosa, beto, beto, topil, whole_year(2026))
     expect mailed(since) == ["beto"]
+  })
+}
+
+test "a term from the book gives credit and rest, which ends on the right day" {
+  play(() => {
+    Cast { rosa, ana, beto, topil, .. } = Cast()
+    _ = copy_from_book(rosa, ana, beto, topil, span("2025-03-02", "2026-03-01"))
+    expect ana.member().credits == 1 and beto.member().standing is :resting
+    wait(24h)
+    expect beto.member().standing is :free
+  })
+}
+
+test "the book can't be used for a term that hasn't ended, or to have someone serve twice" {
+  play(() => {
+    Cast { rosa, ana, beto, cira, topil } = Cast()
+    expect copy_from_book(rosa, ana, beto, topil, span("2026-03-02", "2027-03-01")) fails e
+      and e.field == "last"
+    _ = copy_from_book(rosa, ana, beto, topil, span("2025-01-01", "2025-12-31"))
+    expect copy_from_book(rosa, cira, beto, topil, span("2025-12-31", "2026-12-31")) fails e
+      and e.message == "Beto is already serving on some of those days."
+  })
+}
+
+test "the book says what happened, and a term that it leaves short of rest is marked" {
+  play(() => {
+    Cast { rosa, ana, beto, topil, .. } = Cast()
+    term = name_for(rosa, beto, topil, 2027)
+    expect not rosa.term(term).stints[0].is_short_of_rest
+    earlier = copy_from_book(rosa, ana, beto, topil, span("2026-01-01", "2026-12-31"))
+    expect rosa.term(term).stints[0].is_short_of_rest
+    expect not rosa.term(earlier).stints[0].is_short_of_rest
   })
 }
 

@@ -36,38 +36,6 @@ test "there's no credit for a term that nobody served, or that was only half ser
   })
 }
 
-test "a term from the book gives credit and rest, which ends on the right day" {
-  play(() => {
-    Cast { rosa, ana, beto, topil, .. } = Cast()
-    _ = copy_from_book(rosa, ana, beto, topil, span("2025-03-02", "2026-03-01"))
-    expect ana.member().credits == 1 and beto.member().standing is :resting
-    wait(24h)
-    expect beto.member().standing is :free
-  })
-}
-
-test "the book can't be used for a term that hasn't ended, or to have someone serve twice" {
-  play(() => {
-    Cast { rosa, ana, beto, cira, topil } = Cast()
-    expect copy_from_book(rosa, ana, beto, topil, span("2026-03-02", "2027-03-01")) fails e
-      and e.field == "last"
-    _ = copy_from_book(rosa, ana, beto, topil, span("2025-01-01", "2025-12-31"))
-    expect copy_from_book(rosa, cira, beto, topil, span("2025-12-31", "2026-12-31")) fails e
-      and e.message == "Beto is already serving on some of those days."
-  })
-}
-
-test "the book says what happened, and a term that it leaves short of rest is marked" {
-  play(() => {
-    Cast { rosa, ana, beto, topil, .. } = Cast()
-    term = name_for(rosa, beto, topil, 2027)
-    expect not rosa.term(term).stints[0].is_short_of_rest
-    earlier = copy_from_book(rosa, ana, beto, topil, span("2026-01-01", "2026-12-31"))
-    expect rosa.term(term).stints[0].is_short_of_rest
-    expect not rosa.term(earlier).stints[0].is_short_of_rest
-  })
-}
-
 // ## Through the page
 
 test "the history shows who was named and who served, newest first, and each correction"

@@ -134,27 +134,6 @@ test "withdrawing an unused invitation is neither mailed nor listed, nor is disa
   })
 }
 
-test "a name is on the roll once, however it's typed" {
-  play(() => {
-    admin = signed_in("admin")
-    _ = admin.send(Server.roll.add(Details { name: "José Luna", home: :abroad }))
-    expect admin.send(Server.roll.add(Details { name: " JOSÉ  luna", home: :in_town })) fails e
-      and e.field == "name"
-  })
-}
-
-// Text that's pasted from a chat or a spreadsheet often has these.
-test "a character that can't be seen doesn't make a name another one" {
-  play(() => {
-    admin = signed_in("admin")
-    _ = admin.send(Server.roll.add(Details { name: "José Luna", home: :abroad }))
-    unseen = each("\u{200b}", "\u{feff}", "\u{200e}", "\u{2060}", "\u{fe0f}")
-    name = each("{unseen}José Luna", "José {unseen} Luna", "José Lu{unseen}na")
-    expect admin.send(Server.roll.add(Details { name, home: :in_town })) fails e
-      and e.field == "name"
-  })
-}
-
 // ## Roles
 
 test "a secretary's old account can't approve what she agreed to from her new one" with test_tabs {

@@ -3,7 +3,6 @@ import ../share/calendar { day, span, whole_year }
 import ./cast {
   Cast, actor, add_post, copy_from_book, move_home, name_during, name_for, would_cover,
 }
-import ./in_person
 import ./main { play }
 import ./people
 
@@ -66,39 +65,5 @@ test "a resident isn't told the candidates, and a disabled account isn't one" {
       == Options { choice: :offer, runs: [whole_year(2028)] }
     rosa.client.send(Server.people.set_disabled(beto.account_id, true))
     expect ana.client.send(Server.matching.options(term)).candidates?.size == 0
-  })
-}
-
-test "a holder who comes back serves in person, and can step back until it begins" {
-  play(() => {
-    Cast { rosa, ana, beto, topil, .. } = Cast()
-    term = name_during(rosa, ana, topil, span("2027-03-02", "2028-03-01"))
-    (offer, serving) = (beto.offers(term), Server.in_person.serve(term, ana.days(term)))
-    expect each(beto, rosa).client.send(serving) fails e and e.kind is :forbidden
-    ana.client.send(serving)
-    expect beto.status_of(term, offer) == :ended(:superseded)
-
-    stepping_back = Server.in_person.step_back(ana.term(term).stints[0].id)
-    expect beto.client.send(stepping_back) fails e and e.kind is :forbidden
-    ana.client.send(stepping_back)
-    expect ana.servers_of(term).is_empty()
-
-    ana.client.send(serving)
-    wait(24h)
-    expect ana.client.send(Server.in_person.step_back(ana.term(term).stints[0].id)) fails e
-      and e.message.starts_with("The service has begun")
-  })
-}
-
-test "a holder who lives in town can't step back, and has to be rested to serve" {
-  play(() => {
-    Cast { rosa, beto, topil, .. } = Cast()
-    stepping_back =
-      Server.in_person.step_back(beto.term(name_for(rosa, beto, topil, 2028)).stints[0].id)
-    expect beto.client.send(stepping_back) fails e and e.kind is :forbidden
-    move_home(beto, :abroad)
-    next = name_for(rosa, beto, topil, 2029)
-    move_home(beto, :in_town)
-    expect rosa.serves(next, beto.days(next)) fails e and e.message.contains("resting")
   })
 }

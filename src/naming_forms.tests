@@ -1,9 +1,9 @@
-// The last day that's suggested in the forms for naming someone and for copying from the book.
+// The forms for naming someone and for copying from the book, and the last day that they suggest.
 import random
 import test_tabs { BrowserTab, css }
 import server/scenarios
 import ../share/calendar { span }
-import ./cast { Actor, Cast }
+import ./cast { Actor, Cast, name_for }
 import ./main { play }
 import ./posts
 import ./terms
@@ -14,6 +14,36 @@ fn open_form(secretary: Actor, is_book: Bool = false) -> BrowserTab {
   office = secretary.client.open_tab(if is_book { "/history" } else { "/terms" })
   office.click(if is_book { "Copy from the book" } else { "Name someone" })
   office
+}
+
+test "the secretary names a resident, who is then down to serve and to rest" {
+  play(() => {
+    office = Cast().rosa.client.open_tab("/terms")
+    expect office.is_visible("Nobody has been named to a coming term.")
+    office.click("Name someone")
+    office.type("Post", "Topil")
+    office.type("Who was named", "Beto")
+    office.type("First day", "2028-01-01")
+    expect office.value("Last day") == "2028-12-31"
+    office.click("Record the naming")
+    expect office.texts(css(".stint small"))
+      == ["Jan 1, 2028 – Dec 31, 2028", "Then rests through Dec 31, 2029."]
+  })
+}
+
+test "the page and the server's refusals can be read in Spanish" {
+  play(() => {
+    Cast { rosa, beto, topil, .. } = Cast()
+    _ = name_for(rosa, beto, topil, 2027)
+    office = rosa.client.open_tab("/terms")
+    office.click("Español")
+    office.click("Nombrar a alguien")
+    office.type("Cargo", "Topil")
+    office.type("A quién se nombró", "Beto")
+    office.type("Primer día", "2028-01-01")
+    office.click("Registrar el nombramiento")
+    expect office.is_visible("Beto no habrá terminado su descanso para entonces.")
+  })
 }
 
 test "a last day that was typed stays when the post and the first day change" {

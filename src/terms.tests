@@ -8,21 +8,6 @@ import ./main { play }
 
 with scenarios, test_tabs
 
-test "the secretary names a resident, who is then down to serve and to rest" {
-  play(() => {
-    office = Cast().rosa.client.open_tab("/terms")
-    expect office.is_visible("Nobody has been named to a coming term.")
-    office.click("Name someone")
-    office.type("Post", "Topil")
-    office.type("Who was named", "Beto")
-    office.type("First day", "2028-01-01")
-    expect office.value("Last day") == "2028-12-31"
-    office.click("Record the naming")
-    expect office.texts(css(".stint small"))
-      == ["Jan 1, 2028 – Dec 31, 2028", "Then rests through Dec 31, 2029."]
-  })
-}
-
 test "the list has the terms that haven't ended, soonest first, and how each is covered" {
   play(() => {
     Cast { rosa, ana, beto, cira, topil } = Cast()
@@ -65,20 +50,5 @@ test "a bar is drawn where its days fall" {
     expect tab.texts(css(".years span")) == ["2027"]
     style = tab.attribute(css(".track .in-person"), "style") else ""
     expect style.contains("left: 20%") and style.contains("width: 40%")
-  })
-}
-
-test "the page and the server's refusals can be read in Spanish" {
-  play(() => {
-    Cast { rosa, beto, topil, .. } = Cast()
-    _ = name_for(rosa, beto, topil, 2027)
-    office = rosa.client.open_tab("/terms")
-    office.click("Español")
-    office.click("Nombrar a alguien")
-    office.type("Cargo", "Topil")
-    office.type("A quién se nombró", "Beto")
-    office.type("Primer día", "2028-01-01")
-    office.click("Registrar el nombramiento")
-    expect office.is_visible("Beto no habrá terminado su descanso para entonces.")
   })
 }

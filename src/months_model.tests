@@ -1,5 +1,5 @@
-// Plays generated steps against the server, and compares it with a plain model that counts in
-// months.
+// A small model of just who has room to serve, which counts in whole months, and a test that plays
+// generated steps against it. The main model is plain_town.tests.
 import calls { Seen }
 import time { Date }
 import server/scenarios
