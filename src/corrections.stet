@@ -9,10 +9,12 @@ import server/backend { Staff, Tx, User }
 import ../share/calendar { Span }
 import ./access { Viewer }
 import ./notices
+import ./promises
 import ./public_record
 import ./records { Arrangement, Correction, Service, Signature, Term }
 import ./schedule
 import ./serving
+import ./settling
 import ./state { State }
 import ./term_removal
 import ./terms { Stint }

@@ -18,29 +18,15 @@ pub fn settle_part(edit db: State, edit tx: Tx, id: Str, part: Service) {
   close_requests(edit db, edit tx, part)
 }
 
-// The same, for days that are added to the end of a part.
+// The same, for days that are added to the end of a part. Only those are checked, since the others
+// are settled, even if the rest has been lengthened since.
 pub fn settle_added_days(edit db: State, edit tx: Tx, id: Str, part: Service, added: Span) {
   proved require time.days_between(part.span.last, added.first) == 1
-
-  extend_service(edit db, id, part, added)
-  close_requests(edit db, edit tx, Service { ..part, span: added })
-}
-
-// The book says what happened, so this asks for no rest, and closes no request.
-pub fn add_from_book(edit db: State, id: Str, service: Service) {
-  schedule.check_is_not_serving(db, service.server_id, service.span)
-  insert(edit db, id, service)
-}
-
-// `added` begins the day after the service ends. Only those days are checked, since the others are
-// settled, even if the rest has been lengthened since.
-fn extend_service(edit db: State, id: Str, service: Service, added: Span) {
-  proved require time.days_between(service.span.last, added.first) == 1
   claim if succeeds {
     db.services.differs_only_at((old db).services, id)
       and db.services.row(id) is some(longer)
-      and Service { ..longer, span: service.span } == service
-      and longer.span.first == service.span.first
+      and Service { ..longer, span: part.span } == part
+      and longer.span.first == part.span.first
       and longer.span.last == added.last
   }
 
@@ -48,8 +34,8 @@ fn extend_service(edit db: State, id: Str, service: Service, added: Span) {
   claim if succeeds {
     every key: Text {
       if (old db).services.row(key) is some(other)
-          and (other.server_id == service.server_id or other.term_id == service.term_id) {
-        other.span.last <= service.span.last or added.last < other.span.first
+          and (other.server_id == part.server_id or other.term_id == part.term_id) {
+        other.span.last <= part.span.last or added.last < other.span.first
       }
     }
   }
@@ -58,16 +44,35 @@ fn extend_service(edit db: State, id: Str, service: Service, added: Span) {
   claim if succeeds {
     every key: Text {
       if (old db).services.row(key) is some(other)
-          and other.server_id == service.server_id
-          and other.term_id != service.term_id {
+          and other.server_id == part.server_id
+          and other.term_id != part.term_id {
         calendar.leave_a_rest(other.span, added, db.rest_months())
       }
     }
   }
 
-  schedule.check_is_free(db, service.server_id, service.term_id, added)
-  check_term_has_room(db, Service { ..service, span: added })
-  db.services.put(id, Service { ..service, span: Span { ..service.span, last: added.last } })
+  // It closes just the requests that the added days rule out.
+  claim if succeeds {
+    every key: Text {
+      db.arrangements.row(key) == settling.outcome(
+        (old db).arrangements.row(key),
+        Service { ..part, span: added },
+        db.rest_months(),
+        calendar.today(tx.now),
+      )
+    }
+  }
+
+  schedule.check_is_free(db, part.server_id, part.term_id, added)
+  check_term_has_room(db, Service { ..part, span: added })
+  db.services.put(id, Service { ..part, span: Span { ..part.span, last: added.last } })
+  close_requests(edit db, edit tx, Service { ..part, span: added })
+}
+
+// The book says what happened, so this asks for no rest, and closes no request.
+pub fn add_from_book(edit db: State, id: Str, service: Service) {
+  schedule.check_is_not_serving(db, service.server_id, service.span)
+  insert(edit db, id, service)
 }
 
 fn insert(edit db: State, id: Str, service: Service) {
