@@ -48,11 +48,11 @@
 
 ### Terms
 - A day is a day in Oaxaca, wherever the reader is. A term includes its first day and its last.
-- Several people may hold one post at once, but nobody holds two terms at once.
+- Several people may hold one post at once.
 - A holder who lives in town is put down to serve in person, so has to be free and rested for the whole term, including any days that have passed. One who lives abroad may be named while resting. They need a stand-in, unless they say that they'll come back to serve, for days on which they have rested.
 - Someone whose own term still needs a server isn't free to stand in during it.
 - The forms for naming and for the book suggest a last day from the post and the first day, and it follows them. One that was typed stays, whatever else is changed, until it's emptied.
-- The secretary alone may copy a term from the town's book, if it has ended and began before the start day. The refusal gives that day. The history marks the term as copied, and today's rest period isn't held against it.
+- The history marks a term that the secretary copied from the town's book. One that's too late for the book is refused with the start day.
 
 ### Rest
 - Nobody is named until the rest period has been entered. It is in whole months, and is the same for every post. A rest of two months after June 15 runs through August 15. After a month's last day, or into a month that's too short, it runs to the month's end.

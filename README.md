@@ -1,111 +1,105 @@
 # Standing In Back Home
 
-A web app for an Oaxacan town and its members abroad, in Spanish and English. The secretary enters the posts, the rest period and who has been named. Residents say which posts they would cover, and each absent holder sees who is free and rested. Both agree, the secretary approves, and the history shows who was named and who served. A term can be shared out in parts, among several stand-ins and the holder, and its handover can be moved to a later day. NOTES.md has the rules.
+In some Oaxacan towns, members take turns holding community posts, and someone who is named while living abroad may find a resident to stand in. This web app, in Spanish and English, brings the two together and keeps the town's record.
 
-**There's no undo for a correction.** Served days that are struck out or cut off may be gone for good, along with the credit that they earned, and a last day can't be moved back. The page asks once more before it takes away served days, or adds more than 90.
+The town's secretary enters the posts, the rest period and who has been named to each term. Residents say which posts they would cover, and each absent holder sees who is free and rested. Both agree, and the secretary approves. The holder gets the credit, and whoever served has to rest. Several people can share a term, each serving a part of its days. NOTES.md has the rules in detail.
 
-## Starting it
+## From an empty server to an approved stand-in
+In this example Ana lives abroad and is named Topil, Beto stands in for her, and the admin acts as the secretary. Start the server in this folder. It needs Node 22.15 or later, saves in data/, and prints each email in place of sending it.
 
-    ADMIN_EMAIL=you@example.com ADMIN_PASSWORD=… stet run --watch
+    ADMIN_EMAIL=admin@example.com ADMIN_PASSWORD=a-long-password stet run
 
-Open http://127.0.0.1:8081 and sign in as that admin. The first screen leads you through setting up. Invite people from the roll, or let them join and then find them on it. To choose the secretary, go to People, and then Accounts and roles. `stet run` prints each email in place of sending it, and needs Node 22.15 or later. The server also starts with no settings, but nobody can be let in until there's an admin.
+**The admin sets up the town.**
+1. Open http://127.0.0.1:8080, and sign in with that email and password.
+2. Press **Enter the town's name and the rest period**. Type `Yalina` as the Town and `12` as the Months of rest, and press **Save**.
+3. Under **Posts**, press **Add a post**. Type `Topil` as its name, and press **Add**.
+4. Under **People**, press **Add a person**. Type `Ana` as the Full name, choose **Lives abroad**, and press **Add**. Then press her name and **Invite by email**, type `ana@example.com`, and press **Send the invitation**.
+5. Do the same for `Beto`, with **Lives in town** and `beto@example.com`.
+6. Under **Terms**, press **Name someone**. Choose Topil as the Post, Ana as Who was named, and January 1, 2035 as the First day. The Last day fills itself in. Press **Record the naming**.
 
-## What's proved
-A *service* is the days of a term that one person is put down for. Days count as served if someone is down for them, since the app can't know who really came. A part is *settled* when it's approved, when a holder is put down in person, or when a resident is named. The *start day* is the day on which the town's rest period was first entered. "The secretary" includes admins, and who someone is goes by the person that their account is linked to.
+The two invitations appear in the server's terminal. Each has its link on the line after the address, where the link is what's between the quotes:
 
-### About every change
-These also hold for any kind of change that's added later.
+    mail: not sent, to "beto@example.com": "Tu invitación / You're invited"
+    mail:   "http://127.0.0.1:8080/reset#…"
 
-**Serving and resting**
-- Nobody serves two terms on one day, nobody holds two at once, and no term has two servers on one day. Every service lies within a term that is in the records.
-- Nobody is put down for a term without a full rest between it and their other terms, by the rest period at that moment. For someone who stays on after a move, just the added days are checked. A term that's copied from the book isn't checked.
-- A rest ends on the same day of the month as the service did, that many months later. If the service ended with its month, or the later month is too short, it runs to that month's end.
+**The three agree.** One browser will do for all of them.
 
-**Agreeing**
-- A stand-in serves only days that three different accounts agreed to: the holder's, the stand-in's, and that of a secretary who is neither. The exception is a term that's copied from the book, which has to have ended, and to have begun before the start day.
-- While a request is open, and when it's approved, each side's agreement is from an account that's still theirs.
-- An arrangement's term, stand-in and days never change. If it's ended, its service goes too.
-- An open request is for uncovered days of its term. No two that wait for the secretary share a day of one term.
-- Settling a part changes no other service. It closes that term's requests that share a day with it, and its server's requests for other terms that it overlaps or leaves no rest for. Each says which of those it was, and no other arrangement changes.
+7. Open Beto's link, type a password such as `a-long-password`, and press **Set password** and then **Sign in with it**. Sign in as Beto. Under **Posts**, tick **I would cover this**.
+8. Open Ana's link, and sign in as her in the same way. Press **Find a stand-in**, then **Ask** beside Beto, and then **Send the request**.
+9. Sign out with the icon at the top right, and sign in as Beto. Press **Agree**.
+10. Sign out, and sign in as the admin. Press **Approve**, and the page says "The arrangement is approved."
 
-**Moving a handover**
-- A term keeps its post, its holder and its first day. Its last day only moves later, before the term has ended, and with a new correction that gives both days.
-- A move takes no day from anyone's service. A holder who is down in person for the old last day stays on through the new one, which closes requests as settling the added days would. No other service or arrangement changes, so a stand-in doesn't stay on.
+Under **Terms**, press **Topil · Ana**. The screen says "Stand-in: Beto", "Then rests through Dec 31, 2036." and "365 of 365 days covered."
 
-**The public record**
-- No term or service is struck out or cut short without a new correction, unless its server or its holder gives up a service before it begins. One correction covers a struck term and its services.
-- A correction gives the term's post, holder and days, and says what happened and to whom. It gives the new last day of a service that was cut short, and the days of a struck one that wasn't the whole term.
-- No account is unlinked without a new record of whose it was, unless the account is deleted. That only an unused invitation is ever deleted is only tested.
-- A person who holds or serves a term, or a post that has one, is never removed, and isn't renamed without a new record of both names.
-- Corrections and these records never change, and tell only of what happened. Each has its real time and author, under the name that they had then.
-- The start day is the day on which it was set, and never changes. No town or term is entered without one.
+In a real town, the admin chooses a secretary under **People**, and then **Accounts and roles**. People can also create their own accounts, and wait for the secretary to find them on the roll.
 
-**Who may do what**
-- Only the secretary changes the roll, the posts, the terms and the rest period.
-- Only you save your contact details, and choose the posts that you would cover.
-- Nobody corrects a term that they hold or serve any part of, or copies such a term from the book. Nobody names themselves to a term whose first day has passed, or unlinks their own account.
-- Unlinking an account also sets its role to member, unless the account is deleted. That the sign-in then treats it as a newcomer's, even in an open session, and that an admin is always left, are only tested.
+## What is proved
+Here "the secretary" includes admins, and a *service* is the days of a term that one person is put down for. NOTES.md explains the *start day*, and when a part is *settled* and an arrangement *stands*.
 
-### About the server's replies
-**Who is free**
-- When an absent holder's term needs someone, just they and the secretary get the list of candidates. It has all of the residents with an account who would cover the post, and nobody else.
-- Each candidate has just the uncovered days, from today on, on which they're free and rested, and is marked as free for all just when that's every one.
-- Each has the last day that they served, which is today if they're serving. Those who have gone longest without serving come first.
-- Which reason is given for someone who isn't free, who knows the post, and the free days on a person's own forms and first screen are only tested.
+These hold for every change to the saved data, including any kind that's added later.
+- **Nobody is in two places.** Nobody serves or holds two terms on one day, no term has two servers on one day, and every service lies within its term.
+- **Whoever serves gets to rest.** Nobody is put down for new days without a whole rest between those and their other terms, except in a term that's copied from the town's book.
+- **A stand-in needs three agreements.** They come from three accounts, which at the approval are the holder's, the stand-in's and that of a secretary who is neither, and what was agreed never changes. The exception is a term from the book, which has to have ended, and to have begun before the start day. That day never changes.
+- **Requests don't collide.** An open request is for uncovered days, and no two that wait for the secretary share a day of one term. Settling a part closes just the requests that it rules out, and changes no other service.
+- **A term only changes by ending later.** That takes no day from anyone's service, and keeps on only a holder who was down in person for the old last day.
+- **The record is honest.** A term or a service is only struck out, cut short or moved with a public correction, unless a side gives up a service before it begins. Unless an account is deleted, unlinking it is listed too, and sets its role to member. A person or a post in the history is never removed, or renamed without a record of both names. These records tell just what happened, when and by whom, and never change.
+- **Each person changes only what's theirs to change.** Only the secretary changes the roll, the posts, the terms and the rest period. Only you save your contact details and the posts that you would cover. Nobody corrects or copies a term that they hold or serve, names themselves to one whose first day has passed, or unlinks their own account.
 
-**The days that you chose**
-- When asking, offering or serving in person is accepted, it's for just the days that were chosen, and none of those has passed. That an approval puts the stand-in down for all of the agreed days that are left is only tested.
-- When a move is accepted, it's from the last day that the secretary's page sent as the present one, to the day that they chose.
+These hold for the server's replies.
+- **The candidates are right.** Just an absent holder and the secretary get a term's list. It has each resident with an account who would cover the post, with just the uncovered days on which they're free and rested. Those who have gone longest without serving come first.
+- **You get the days that you chose,** when asking, offering, serving in person or moving a last day is accepted.
+- **Credit and rest are right.** A person's credits, whether they're serving or resting, and each term's servers, uncovered days and counts follow the rules in NOTES.md. On the roll, among the candidates and in a term's summary, the end that's given for a service or a rest is a true one.
+- **A costly correction has to be confirmed.** It takes away days from before today, or adds more than 90, only if the call gives just their number.
+- **Private things stay private.** No reply or refusal gives your phone or your city to anyone but you, the secretary, and the other side of an arrangement that you agreed to and that still stands. Only its two sides and the secretary get an arrangement's card and its notes.
 
-**Warnings**
-- Cutting a service short, or striking out a service or a term, takes away days from before today only if the call gives just their number. A move adds more than 90 days only if it gives theirs. That the page first shows the secretary that number, and that other corrections need no second step, are only tested.
+The proofs start from an empty server, so they don't cover rows from a backup or another release. They trust the store for its rows, and the sign-in for who is calling. They say nothing of how long a reply takes, of a later route that tells whether you have saved a phone, or of a call that panics, which saves nothing.
 
-**Credit and rest**
-- On the roll and on a person's screen, their credits are the terms in their own name that have ended with more than half of their counted days served. Every day counts, except that a term that was under way on the start day leaves out the earlier days that nobody is down for. So standing in earns no credit, an empty term earns none, and one that was served throughout always does.
-- In the same two places, whether they're serving or resting goes by the days that they served themselves.
-- There and among the candidates, the day that someone is "serving through" is a true end: one term has them serving until then without a break, and not on the next day. So is the end of a rest: one term has them serving or resting until then, and neither on the next day. The same goes for the rest after each part in a term's summary.
-- On the roll and on a person's screen, a rest is shown to end no sooner than the one after any part that they have served. That it's the latest, if two terms have them resting, is only tested.
-- A term's summary names its holder and everyone who serves it, with their days, and every uncovered stretch from today on. It has the right counts of days served and days counted, and says whether that earned the credit. Until the term ends, its screen is told just how many more days would earn it, or that too few are left.
-- The end of a rest on an arrangement's card, and which terms each list has, are only tested.
+## What is only tested
+- Everything that the page sends and shows is only tested, and so are the emails. That includes the example above, and measuring the screens' dates in Chromium, at nine widths from 360 px.
+- Tests check that a valid step is accepted, and that an approval puts the stand-in down for all of the agreed days that are left. src/seasons.tests plays months of random steps against a day-by-day model, and compares the refusals, the warnings, the replies and who is mailed.
+- The rest of each reply is only tested. That means the reason why someone isn't free, their own free days, who knows the post, the later of two rests, the rest on an arrangement's card, the first screen's counts, and what each list of terms or corrections has.
+- Tests check that each route refuses those who may not use it, that an unlinked account loses its access even in an open session, that an admin is always left, and that only an unused invitation is ever deleted. They also check that an outsider's replies reveal no email address and no request, apart from the refusal that says that another arrangement is waiting.
+- Races, old screens, lost replies, crashes and a restart are tested in src/mishaps.tests.
+- The other rules in NOTES.md are only tested too, such as the limits on requests and parts, and which day it is in Oaxaca.
 
-**Privacy**
-- No reply or refusal gives away your phone or your city, except to you, to the secretary, and to the other side of an arrangement that you agreed to and that still stands. Asking or offering counts as agreeing, so the other side sees them before they answer. NOTES.md says how long an arrangement stands. This doesn't cover how long a reply takes, or a route that's added later to tell whether you have saved any.
-- Only its two sides and the secretary get an arrangement's card and its notes. That no other reply gives a request away is only tested.
+## Limits
+**Days and credit**
+- There's no undo for a correction. Served days that are struck out or cut off may be gone for good, along with their credit, and a last day can't be moved back.
+- Days count as served if someone is down for them, since the app can't know who really came. Naming a resident puts them down for days that have passed, and moving a last day keeps a holder on without asking, even one who lives abroad.
+- A late approval can cost the holder the credit, since the days before it aren't counted as served.
+- The book takes one server for a term.
 
-### Where the proofs stop
-They're about the server, so what the page sends and shows is only tested. They start from an empty server, and rows from a backup or another release aren't checked again at a start. They trust the store for its rows, and the sign-in for who is calling. They say nothing of a call that panics, which saves nothing.
+**Who is told**
+- Asking or offering shows your phone and your city to the other side before they answer.
+- An offer to a holder with no account reaches nobody.
+- No secretary is told when an approved stand-in backs out, or when a resident who was cut short puts themselves back down.
+- An invitation that can't be sent looks as if it was. Only the server's log says otherwise.
+- No native speaker has checked the Spanish.
 
-## What's only tested
-- That a valid request or move is accepted, and the rest of NOTES.md's rules on terms and arrangements. src/seasons.tests plays months of random steps against a day-by-day model. In it days pass, people back out, move and change accounts, services are cut short, handovers are moved, and the rest period changes. A step has to be warned of just when it should be, whoever it affects has to be mailed, and the secretary has to get just the mail that's due.
-- The limit of five in-person parts to come, and that two people's open requests for a term share no day.
-- Each route refuses newcomers, members and secretaries what isn't for them. An outsider's replies don't reveal an email address, or that a holder has asked someone. The exception is that someone who tries to agree to a term is told if another arrangement is waiting for any of the same days.
-- Whatever two members do about a term, it causes only a few emails and rows in a day.
-- Which day it is in Oaxaca.
-- That a typed last day stays, and that no date is cut off. src/phones.tests measures the screens in Chromium, at nine widths from 360 px.
-- That other renamings aren't listed, and that a signature from an older release keeps its name.
-- Races, old screens, lost replies, crashes and a restart, in src/mishaps.tests.
-- The list of corrections, and the rest of what the first screen is sent, such as its counts of who is free and the stand-ins who live abroad. Everything on the page, and the emails. No native speaker has checked the Spanish.
+**Who is trusted**
+- The secretary says whose each account is, so could link accounts of their own making and give all three agreements. Replacing an account is mailed and listed, but linking someone who had none isn't. Any admin can demote, unlink or disable the others.
+- A change of the rest period or of someone's residence isn't listed. A secretary with no terms can also rename herself unlisted, and so sign under another name.
+- The app can't tell whose an unlinked account is. If one has a role, as the first admin's does, nothing keeps its owner from approving their own arrangement or correcting their own term.
 
-The secretary is trusted to say whose each account is. They could link accounts of their own making to a holder and a resident, and so give all three agreements. Replacing an account mails its address and is listed for all to see, but nothing stops it, and linking someone who had no account is neither mailed nor listed. The proofs don't say that a holder who is put down in person really came. Naming a resident puts them down for days that have passed, too. Moving a handover keeps a holder on without asking them, even one who lives abroad. Any admin can demote, unlink or disable the others.
+**After an upgrade**
+- An account that an older release unlinked keeps its role, so look over Accounts and roles.
+- A town that was saved without a start day counts every day of a term until it gets one. A term that was entered late can then lose its credit for good, so name someone or copy a term soon.
 
-The app can't tell whose an unlinked account is. If an admin gives one a role, nothing keeps its owner from approving their own arrangement or correcting their own term. That also goes for the first admin's account, and for one that an older release unlinked, which keeps its role. So look over Accounts and roles after upgrading.
+## Reading the code
+The server is in src/, the page is in site/, and share/ has what both use.
+- src/records.stet has the saved rows. src/state.stet has the tables, and lists the rules that every change passes, which are written in src/*_rules.stet.
+- src/access.stet says who may do what, and src/schedule.stet who is free. src/arranging.stet has the steps of an arrangement, and src/serving.stet puts people down to serve.
+- What the claims mean is written apart from the code, mostly in promises.stet, availability.stet, true_ends.stet, settling.stet, earning.stet and privacy.stet.
+- Each screen's words are in a table at the top of its file, and site/catalogs/es.json has their Spanish.
 
-A town that an older release saved without a start day counts every day of a term until it gets one, at its next naming or copy from the book. A term that was entered late, and ends before then, can lose its credit for good. So name someone or copy a term soon after upgrading.
-
-## Reading it
-- src/records.stet has the saved rows, and src/state.stet the tables and the rules that every change passes. src/access.stet says who may do what, src/schedule.stet who is free, and src/arranging.stet has the steps of an arrangement.
-- What the claims mean by each rule is written apart from the code, in src/promises.stet, src/availability.stet, src/settling.stet, src/earning.stet, src/privacy.stet, share/months.stet and the ends of src/history.stet and src/warnings.stet.
-- site/src/ has the screens. Each file's words are in a table at its top, and site/catalogs/es.json has their Spanish. `stet build` lists any that are missing.
-- `stet prove --thorough` and then `stet test --thorough --scripts` check it all. src/demo.tests has a town to take screenshots of. Run `stet accept` after changing a saved type.
+To check it all, run `stet prove --thorough` and then `stet test --thorough --scripts`. AGENTS.md says how to make a change.
 
 The page uses Stet's look, its data table, dialogs, toasts, combobox, avatars and icons. It leaves out widgets/tabs, since its two pairs of buttons only filter a list or switch a form, which the look's `segmented` does. The timelines are drawn by hand, as Stet has no part for them.
 
 ## Putting it online
-Stet's pages are experimental, and `stet doc KNOWN.pages` lists their known bugs.
-
-For a hosting service, run `stet release --verify --target x86_64-linux-gnu` and then `stet deploy docker`, which adds a Dockerfile and out/backup. Ship everything in out/, and give it these settings. `stet doc DEPLOY BACKUPS` has the rest.
-- HOST=0.0.0.0 serves other machines, and PORT is 8080 by default. HOSTS lists the names that people call it by, separated by commas, such as notes.example.com or a router's nas.lan or nas.fritz.box. The server refuses any other, apart from an address or a local name such as localhost.
+Stet's pages are still experimental. Run `stet release`, copy everything in out/ to your machine, and start out/main there with these settings.
+- HOST=0.0.0.0 serves other machines, and PORT is 8080 by default. HOSTS lists the names that people call it by, separated by commas. The server refuses any other, apart from an address or a local name such as localhost.
 - STET_BEHIND_PROXY=https says that a proxy in front of it handles TLS. With no proxy, as on a local network, set it to `none`. Passwords and cookies then travel unencrypted.
-- DATA is the folder that it saves in, which has to be on a disk that lasts. After the first start, set DATA_THERE=1, so that it won't start empty if that disk is missing. Back it up with `out/backup --from FOLDER --to NEW_FOLDER`, and never with cp.
-- ADMIN_EMAIL and ADMIN_PASSWORD add an admin. Use an address that's yours, since its mail can reset the password. If no admin can sign in, a new address adds another.
+- DATA is the folder that it saves in, which has to be on a disk that lasts. After the first start, set DATA_THERE=1, so that it won't start empty if that disk is missing. To back it up, stop the server and copy the whole folder. Never copy it while the server is running.
+- ADMIN_EMAIL and ADMIN_PASSWORD add an admin, and nobody can be let in until there is one. Use an address that's yours, since its mail can reset the password. If no admin can sign in, a new address adds another.
 - SMTP is the mail relay's HOST:PORT, and SMTP_LOGIN is user:password@HOST if it needs a login. MAIL_FROM is the sender's address, and SITE_URL is where a mail's links lead.
